@@ -1,0 +1,120 @@
+// What each character of a formula is: part of a quote, a bracket, a separator and so on.
+
+// A formula is a list of cells. A line break of the layout isn't a character, since quoted text can
+// hold a newline of its own. It carries the next line's indentation, in levels, so that indenting a
+// line moves no other cell.
+pub type Cell = char(Char) | line_break(indent: Size)
+
+pub type Kind = blank | line_break | quoted | word | operator | separator | opener | closer
+
+// The quote that's open at some point in a formula. A column name in square brackets counts as one,
+// since `Sales[Price (net)]` has brackets that mustn't be counted either.
+pub type Quoting =
+  | outside
+  | text           // "…"
+  | sheet          // '…'
+  | column         // […]
+  | column_escape  // after a ' in […], which escapes the next character
+  | inner_column   // [[…]]
+  | inner_escape
+  | cut_off  // A line ended inside a quote, so nothing after it can be read.
+
+// A doubled quote mark needs no row: it ends one quote and begins the next.
+table quoting_after_char(quoting: Quoting, char: Char) -> Quoting {
+  :outside       | '"'  => :text
+  :outside       | '\'' => :sheet
+  :outside       | '['  => :column
+  :text          | '"'  => :outside
+  :sheet         | '\'' => :outside
+  :column        | ']'  => :outside
+  :column        | '['  => :inner_column
+  :column        | '\'' => :column_escape
+  :column_escape | _    => :column
+  :inner_column  | ']'  => :column
+  :inner_column  | '\'' => :inner_escape
+  :inner_escape  | _    => :inner_column
+  _              | _    => quoting
+}
+
+pub fn Quoting.after(self, cell: Cell) -> Quoting {
+  match cell {
+    :char(char) => quoting_after_char(self, char)
+    :line_break(_) => if self is :outside { :outside } else { :cut_off }
+  }
+}
+
+// Returns what `cell` is where no quote is open.
+pub fn unquoted_kind(cell: Cell) -> Kind {
+  :char(char) = cell else return :line_break
+  match char {
+    ' ' | '\t' | '\n' | '\r' => :blank
+    '"' | '\'' | '[' => :quoted
+    '+' | '-' | '*' | '/' | '^' | '&' | '=' | '<' | '>' | '%' | ':' => :operator
+    ',' | ';' => :separator
+    '(' | '{' => :opener
+    ')' | '}' => :closer
+    else => :word
+  }
+}
+
+// Returns what `cell` is, given the quote that's open just before it.
+pub fn Quoting.kind_of(self, cell: Cell) -> Kind {
+  if self is :outside { unquoted_kind(cell) } else { :quoted }
+}
+
+pub fn Kind.is_space(self) -> Bool { self is :blank | :line_break }
+
+pub spec fn quoting_at_end(cells: [Cell]) -> Quoting {
+  last = cells.last() else return :outside
+  quoting_at_end(cells[..cells.size - 1]).after(last)
+}
+
+// Returns the quote that's open after these cells.
+pub fn open_quote(cells: [Cell]) -> Quoting {
+  claim result == quoting_at_end(cells)
+
+  var quoting = Quoting.outside
+  for cell in cells { quoting = quoting.after(cell) }
+  quoting
+}
+
+// Returns where the first unfinished quote begins.
+pub fn unfinished_quote(cells: [Cell]) -> Size? {
+  claim (result is none) == (quoting_at_end(cells) is :outside)
+
+  var quoting = Quoting.outside, start: Size = 0
+  for at, cell in cells {
+    if quoting is :outside { start = at }
+    quoting = quoting.after(cell)
+  }
+
+  if quoting is :outside { none } else { start }
+}
+
+pub fn kinds_of(cells: [Cell]) -> List<Kind> {
+  claim result.size == cells.size
+
+  var kinds = List<Kind>(), quoting = Quoting.outside
+  for cell in cells {
+    kinds.push(quoting.kind_of(cell))
+    quoting = quoting.after(cell)
+  }
+
+  kinds
+}
+
+// Returns the text as a single line. Its newlines stay characters.
+pub fn cells_of(text: Str) -> List<Cell> { text.char_list().map(char => Cell.char(char)) }
+
+// Writes the cells out, with two spaces for each level of indentation.
+pub fn text_of(cells: [Cell]) -> Text {
+  var text = ""
+  for cell in cells {
+    match cell {
+      :char(char) => text.push_char(char)
+      :line_break(indent) => text.add("\n{"  ".repeat(indent)}")
+    }
+  }
+
+  text
+}
