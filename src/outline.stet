@@ -1,0 +1,113 @@
+// The structure of a formula: which brackets pair up, and where their arguments are. It's worked
+// out for any text, whether or not the brackets balance.
+//
+// A position is the gap before the cell with that index, so it can also be the formula's size.
+import ./syntax { Cell, Kind }
+
+// A pair of brackets, with the name before them if they're a call.
+pub data Group {
+  start: Size,  // where the name begins, or else the opener
+  opener: Size,
+  end: Size,  // the closer, or else the end of the formula
+  is_closed: Bool = false,
+  parent: Size?,  // an index into the outline's groups
+  separators: List<Size> = [],
+  is_empty: Bool = true,
+}
+
+pub fn Group.is_call(self) -> Bool { @start < @opener }
+
+pub fn Group.argument_count(self) -> Int {
+  if @is_empty { 0 } else { @separators.size + 1 }
+}
+
+pub data Outline {
+  kinds: List<Kind>,
+  groups: List<Group> = [],             // in the order of their openers
+  loose_separators: List<Size> = [],    // those outside every group
+  stray_closers: List<Size> = [],       // those that close nothing
+  mismatched_closers: List<Size> = [],  // as in (1}
+}
+
+pub fn Outline.new(cells: [Cell]) -> Outline {
+  var outline = Outline { kinds: kinds_with_decimal_commas(cells) }, open = List<Size>()
+  for at in 0..cells.size {
+    kind = outline.kinds[at]
+    if kind.is_space() { continue }
+
+    if open.last() is some(index) {
+      edit group = outline.groups[index]
+      if kind is :closer {
+        (group.end, group.is_closed) = (at, true)
+        _ = open.pop()
+        if cells[at] != closer_for(cells[group.opener]) { outline.mismatched_closers.push(at) }
+      } else {
+        group.is_empty = false
+        if kind is :separator { group.separators.push(at) }
+      }
+    } else if kind is :closer {
+      outline.stray_closers.push(at)
+    } else if kind is :separator {
+      outline.loose_separators.push(at)
+    }
+
+    if kind is :opener {
+      start = name_start(cells, outline.kinds, at)
+      outline.groups.push(Group { start, opener: at, end: cells.size, parent: open.last() })
+      open.push(outline.groups.size - 1)
+    }
+  }
+
+  outline
+}
+
+pub fn closer_for(opener: Cell) -> Cell {
+  if opener is :char('{') { :char('}') } else { :char(')') }
+}
+
+// Returns the character between arguments. Semicolons in braces divide an array's rows, so only one
+// outside them shows that the formula is from a country that writes 1,5 for 1.5.
+pub fn separator_in(cells: [Cell]) -> Char {
+  var open = List<Cell>()
+  for at, kind in syntax.kinds_of(cells) {
+    match kind {
+      :opener => open.push(cells[at])
+      :closer => _ = open.pop()
+      :separator if cells[at] is :char(';') and open.last() is not some(:char('{')) => return ';'
+      else => {}
+    }
+  }
+
+  ','
+}
+
+fn kinds_with_decimal_commas(cells: [Cell]) -> List<Kind> {
+  var kinds = syntax.kinds_of(cells)
+  if separator_in(cells) == ';' {
+    for at, edit kind in kinds {
+      if kind is :separator and cells[at] is :char(',') { kind = :word }
+    }
+  }
+
+  kinds
+}
+
+fn name_start(cells: [Cell], kinds: [Kind], opener: Size) -> Size {
+  var start = opener
+  if cells[opener] is :char('(') {
+    while start > 0 and kinds[start - 1] is :word { start -= 1 }
+  }
+
+  start
+}
+
+pub fn Outline.is_balanced(self) -> Bool {
+  @stray_closers.is_empty()
+    and @mismatched_closers.is_empty()
+    and @groups.all(group => group.is_closed)
+}
+
+// Returns the innermost group that has this position between its brackets.
+pub fn Outline.group_around(self, position: Size) -> Group? {
+  @groups.last_where(group => group.opener < position <= group.end)
+}
