@@ -6,6 +6,7 @@ import io
 import screen_io { ScreenIo }
 import terminal
 import extra/term_ui as ui
+import ./layout
 import ./syntax { Cell }
 import ./view
 
@@ -40,7 +41,7 @@ fn run_on_screen(edit cells: List<Cell>) -> ui.Ending {
 fn main() -> u8 {
   options = cli.read<Options>("brackets") catch e { return cli.report(e) }
   text = load_formula(options.file) catch e { return io.report(1, "brackets: {e}") }
-  var cells = syntax.cells_of(text)
+  var cells = layout.spread(syntax.cells_of(text), 0).cells
   ending = run_on_screen(edit cells) catch e {
     return io.report(1, "brackets: can't use the terminal: {e}")
   }

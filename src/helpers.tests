@@ -1,0 +1,45 @@
+// Tests write a formula as it's shown, with a | for the cursor.
+import ./formula { Formula }
+import ./syntax { Cell }
+
+// Each line of the picture is a line of the formula. With no |, the cursor is at the start.
+pub fn drawn(picture: Str) -> Formula {
+  var cells = List<Cell>(), cursor: Size = 0
+  for number, line in picture.split('\n').list() {
+    text = line.trim_start()
+    if number > 0 { cells.push(:line_break((line.size - text.size) / 2)) }
+    for char in text.chars {
+      if char == '|' { cursor = cells.size } else { cells.push(:char(char)) }
+    }
+  }
+
+  Formula(cells, cursor)
+}
+
+pub fn picture_of(shown: Formula) -> Text {
+  "{syntax.text_of(shown.cells[..shown.cursor])}|{syntax.text_of(shown.cells[shown.cursor..])}"
+}
+
+// Generated formulas are made of these, in any order, so most of them are broken in some way.
+pub table Piece | text: Str {
+  call          | "IF("
+  other_call    | "AND("
+  open          | "("
+  close         | ")"
+  close_too     | "),"
+  comma         | ","
+  semicolon     | ";"
+  array         | `{`
+  array_end     | `}`
+  cell          | "A1"
+  long_name     | "Quarterly_sales_before_returns"
+  plus          | "+"
+  less          | "<"
+  space         | " "
+  newline       | "\n"
+  words         | `"a ("")"`
+  sheet         | `'b ,)'`
+  column        | "[c (]"
+}
+
+pub fn joined(pieces: [Piece]) -> Text { pieces.map(piece => piece.text).join("") }

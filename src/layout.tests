@@ -1,0 +1,62 @@
+import ./helpers { Piece, drawn, joined, picture_of }
+
+fn spread_text(text: Str) -> Text { syntax.text_of(spread(syntax.cells_of(text), 0).cells) }
+
+test "a call that holds calls gets a line for each argument" {
+  expect spread_text(`=IF(AND(A1>0,B1<TODAY()),"a, (b",IF(OR(C1,D1),1,2))`) == """
+    =IF(
+      AND(A1>0, B1<TODAY()),
+      "a, (b",
+      IF(
+        OR(C1, D1),
+        1,
+        2))
+    """
+}
+
+test "what follows a spread call begins a line, so that the closer ends one" {
+  expect spread_text("=(SUM(a)+1)/MAX(b,c) > 2") == "=(\n  SUM(a)+1)\n/MAX(\n  b,\n  c)\n> 2"
+}
+
+test "an empty argument has its own line" {
+  expect spread_text("IF(a,,b,)") == "IF(\n  a,\n  ,\n  b,)"
+}
+
+test "a decimal comma doesn't break a line" {
+  expect spread_text("ROUND(1,5;2)") == "ROUND(\n  1,5;\n  2)"
+}
+
+test "a long line breaks at an operator, but not inside a range, a number or an error" {
+  name = "x".repeat(50)
+  value = each("A1:B2", "1E+9", "#N/A", "#DIV/0!")
+  expect spread_text("{name}!{value}&b") == "{name}!{value}\n&b"
+}
+
+test "brackets that don't balance are left as they are" {
+  expect spread_text("IF(AND(a,b,c)") == "IF(\n  AND(a, b, c)"
+  expect spread_text("F(a)),b") == "F(a)),\nb"
+}
+
+test "a formula with an unfinished quote isn't spread" {
+  expect spread_text(`IF(F(a), "b, c)`) == `IF(F(a), "b, c)`
+}
+
+test "the cursor stays with its token" {
+  before = drawn("F(a,  G(b|c))")
+  expect picture_of(spread(before.cells, before.cursor)) == "F(\n  a,\n  G(b|c))"
+}
+
+test "spreading and collapsing gives what collapsing alone does" (pieces: List<Piece>) {
+  cells = syntax.cells_of(joined(pieces))
+  expect spacing.collapsed(spread(cells, 0).cells) == spacing.collapsed(cells)
+}
+
+test "a formula with no spaces comes back exactly" (pieces: List<Piece>) {
+  cells = syntax.cells_of(joined(pieces.filter(piece => piece is not :space | :newline)))
+  expect spacing.collapsed(spread(cells, 0).cells) == cells
+}
+
+test "spreading a second time changes nothing" (pieces: List<Piece>) {
+  once = spread(syntax.cells_of(joined(pieces)), 0)
+  expect spread(once.cells, 0).cells == once.cells
+}
