@@ -57,6 +57,12 @@ fn indented(cells: [Cell]) -> List<Cell> {
   out
 }
 
+pub fn Formula.move_cursor(edit self, position: Size) {
+  require position <= @cells.size
+
+  @cursor = position
+}
+
 pub fn Formula.has_unfinished_quote(self) -> Bool { syntax.open_quote(@cells) is not :outside }
 
 // Returns the position just after the indentation of the line that has this position.

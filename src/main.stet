@@ -6,8 +6,7 @@ import io
 import screen_io { ScreenIo }
 import terminal
 import extra/term_ui as ui
-import ./layout
-import ./syntax { Cell }
+import ./editor { Editor }
 import ./view
 
 // Edits a nested formula, keeping its brackets and its indentation in agreement.
@@ -26,10 +25,11 @@ fn load_formula(file: cli.File?) -> Text {
 }
 
 // Takes over the terminal, runs the view until it ends, and then puts the terminal back.
-fn run_on_screen(edit cells: List<Cell>) -> ui.Ending {
+fn run_on_screen(edit state: Editor) -> ui.Ending {
+  options = ui.Options { uses_mouse: false }  // The mouse is left to select and paste text.
   (ending, received) = terminal.full_screen(time_to_stop, screen => with ScreenIo = screen.io() {
-    ui.run(edit cells, (edit draft, edit provider) => with ui.View = edit provider {
-      view.show(draft)
+    ui.run(edit state, options, (edit draft, edit provider) => with ui.View = edit provider {
+      view.show(edit draft)
     })
   })
 
@@ -41,8 +41,8 @@ fn run_on_screen(edit cells: List<Cell>) -> ui.Ending {
 fn main() -> u8 {
   options = cli.read<Options>("brackets") catch e { return cli.report(e) }
   text = load_formula(options.file) catch e { return io.report(1, "brackets: {e}") }
-  var cells = layout.spread(syntax.cells_of(text), 0).cells
-  ending = run_on_screen(edit cells) catch e {
+  var state = Editor(text)
+  ending = run_on_screen(edit state) catch e {
     return io.report(1, "brackets: can't use the terminal: {e}")
   }
 

@@ -1,23 +1,46 @@
 // What the screen shows, and what each key does.
 import extra/term_ui as ui
-import extra/tui { Style }
-import ./syntax { Cell }
+import extra/tui { Key, Mods }
+import ./editor { Editor }
+import ./motion { Motion }
+import ./outline { Outline }
+import ./paint
 
-pub fn show(cells: [Cell]) {
-  ui.canvas((edit frame) => {
-    var row = 0
-    for at, kind in syntax.kinds_of(cells) {
-      if cells[at] is :line_break(indent) {
-        row += 1
-        frame.put(0, row, "  ".repeat(indent), Style {})
-        continue
-      }
+table motion_for(key: Key, mods: Mods, page_rows: Int) -> Motion? {
+  :left      | _     | _ => :left
+  :right     | _     | _ => :right
+  :up        | _     | _ => :rows(-1)
+  :down      | _     | _ => :rows(1)
+  :page_up   | _     | _ => :rows(-page_rows)
+  :page_down | _     | _ => :rows(page_rows)
+  :home      | :ctrl | _ => :top
+  :end       | :ctrl | _ => :bottom
+  :home      | _     | _ => :line_start
+  :end       | _     | _ => :line_end
+  _          | _     | _ => none
+}
 
-      style = Style { color: if kind is :quoted { :green } else { :usual } }
-      frame.append(syntax.text_of(cells[at..=at]), style)
-    }
+// This runs again after every key, so only a handler may change the formula.
+pub fn show(edit state: Editor) {
+  ui.intercept_keys(event => handle(edit state, event))
+
+  shape = Outline(state.formula.cells)
+  ui.with_size((columns, rows) => {
+    state.page_rows = rows
+    paint.scroll_to_cursor(edit state, columns, rows)
+    ui.canvas((edit frame) => paint.draw(edit frame, state, shape))
   })
 
-  if ui.is_pressed(:char('q'), mods: :ctrl, help: "quit") { ui.quit() }
-  ui.key_help()
+  ui.label("^Q quit")
+}
+
+// Returns false for an event that means nothing here.
+fn handle(edit state: Editor, event: tui.Event) -> Bool {
+  match event {
+    :key(:char('q'), :ctrl) => ui.quit()
+    :key(key, mods) if motion_for(key, mods, state.page_rows) is some(step) => state.move(step)
+    else => return false
+  }
+
+  true
 }

@@ -1,0 +1,97 @@
+// Draws the formula, with line numbers, indentation guides and colors.
+import extra/tui { Color, Frame, Style }
+import ./editor { Editor }
+import ./formula { Formula }
+import ./motion { columns_per_level }
+import ./outline { Outline }
+import ./syntax
+
+// A pair of brackets has the same color as the guide beside the lines that it holds.
+const level_colors: [Color; 4] = [:cyan, :yellow, :magenta, :blue]
+
+fn level_color(level: Size) -> Color { level_colors[level % level_colors.size] }
+
+fn last_row(formula: Formula) -> Size { motion.row_of(formula, formula.cells.size) }
+
+fn gutter_width(formula: Formula) -> Int { max("{last_row(formula) + 1}".size, 2) + 2 }
+
+// Scrolls no further than it takes to show the cursor in a frame of this size.
+pub fn scroll_to_cursor(edit state: Editor, columns: Size, rows: Size) {
+  row = motion.row_of(state.formula, state.formula.cursor)
+  column = motion.column_of(state.formula, state.formula.cursor)
+  width = columns - gutter_width(state.formula)
+  lowest_top = max(last_row(state.formula) - rows + 1, 0)
+  state.top_row = min(scrolled(state.top_row, rows, row), lowest_top)
+  state.left_column = if column < width { 0 } else { scrolled(state.left_column, width, column) }
+}
+
+// Leaves some room on each side of the target, so that what's around it can be read.
+fn scrolled(first: Int, size: Int, target: Int) -> Int {
+  margin = max(size, 0) / 6
+  max(min(max(first, target + margin - size + 1), target - margin), 0)
+}
+
+pub fn draw(edit frame: Frame, state: Editor, shape: Outline) {
+  formula = state.formula
+  styles = styles_of(formula, shape)
+  gutter = gutter_width(formula)
+  origin = gutter - state.left_column
+  var start: Size = 0, indent: Size = 0
+  for row in 0..=min(last_row(formula), state.top_row + frame.rows) {
+    end = formula.line_end(start)
+    if row >= state.top_row {
+      frame.put(origin, row - state.top_row, "", Style {})
+      append_guides(edit frame, indent)
+      append_cells(edit frame, formula.cells[start..end], styles[start..end])
+      number = "{row + 1}".pad_start(gutter - 2)
+      frame.put(0, row - state.top_row, "{number}  ", Style {
+        dim: not start <= formula.cursor <= end,
+      })
+    }
+
+    if formula.cells.get(end) is some(:line_break(next_indent)) {
+      (start, indent) = (end + 1, next_indent)
+    }
+  }
+
+  frame.cursor = (
+    origin + motion.column_of(formula, formula.cursor),
+    motion.row_of(formula, formula.cursor) - state.top_row,
+  )
+}
+
+fn append_guides(edit frame: Frame, indent: Size) {
+  guide = "│".pad_end(columns_per_level)
+  for level in 0..indent {
+    frame.append(guide, Style { color: level_color(level), dim: true })
+  }
+}
+
+// Cells of one style are written together, so that an accent stays on its letter.
+fn append_cells(edit frame: Frame, cells: [syntax.Cell], styles: [Style]) {
+  var start: Size = 0
+  for run in styles.chunks_by(style => style) {
+    frame.append(motion.shown_text(cells[start..start + run.size]), run[0])
+    start += run.size
+  }
+}
+
+fn styles_of(formula: Formula, shape: Outline) -> List<Style> {
+  var styles =
+    shape.kinds.map(kind => Style { color: if kind is :quoted { :green } else { :usual } })
+  var levels = List<Size>()
+  for group in shape.groups {
+    level = if group.parent is some(parent) { levels[parent] + 1 } else { 0 }
+    levels.push(level)
+    style = Style { color: level_color(level), bold: true }
+    styles[group.start..=group.opener].fill(style)
+    if group.is_closed { styles[group.end] = style }
+  }
+
+  if syntax.unfinished_quote(formula.cells) is some(start) {
+    styles[start..].fill(Style {})
+    styles[start..formula.line_end(start)].fill(Style { color: :red })
+  }
+
+  styles
+}

@@ -1,0 +1,63 @@
+// A Session runs the view with no terminal.
+import ./helpers { picture_of }
+
+const up = "\x1b[A"
+const down = "\x1b[B"
+const right = "\x1b[C"
+const end = "\x1b[F"
+const ctrl_end = "\x1b[1;5F"
+const page_down = "\x1b[6~"
+
+data Outcome { state: Editor, frame: tui.Frame }
+
+// Opens the formula, and then types the keys.
+fn after_keys(text: Str, keys: Str, size: (Int, Int) = (80, 24)) -> Outcome {
+  var state = Editor(text), session = ui.Session.new(size)
+  _ = session.render((edit provider) => with ui.View = edit provider { show(edit state) })
+  session.send_keys(keys)
+  frame = session.render((edit provider) => with ui.View = edit provider { show(edit state) })
+  Outcome { state, frame }
+}
+
+fn Outcome.picture(self) -> Text { picture_of(@state.formula) }
+
+fn Outcome.row(self, number: Size) -> Text { @frame.text().lines()[number].trim_end() }
+
+test "the formula is shown spread out, with line numbers and guides" {
+  shown = after_keys("=IF(AND(F(a),b),1,2)", "")
+  expect List.filled_by(6, row => shown.row(row)) == [
+    " 1  =IF(",
+    " 2  │ AND(",
+    " 3  │ │ F(a),",
+    " 4  │ │ b),",
+    " 5  │ 1,",
+    " 6  │ 2)",
+  ]
+  expect shown.frame.cursor == (4, 0)
+}
+
+test "the cursor keeps its column across a short line" {
+  expect after_keys("F(abcd,e,fghi)", "{down}{right}{right}{right}{down}{down}").picture()
+    == "F(\n  abcd,\n  e,\n  fgh|i)"
+}
+
+test "the cursor stops at the first and last lines" {
+  expect after_keys("F(a,b)", up).picture() == "|F(\n  a,\n  b)"
+  expect after_keys("F(a,b)", page_down).picture() == "F(\n  a,\n  |b)"
+}
+
+test "wide characters and newlines in quotes take their own room" {
+  shown = after_keys("\"日本\n\"", end)
+  expect shown.row(0) == " 1  \"日本↵\"" and shown.frame.cursor == (11, 0)
+}
+
+test "the screen scrolls down and sideways to the cursor" {
+  shown = after_keys("{"F(1,".repeat(40)}last", ctrl_end, size: (40, 12))
+  (column, row) = shown.frame.cursor else panic("the cursor is hidden")
+  expect shown.row(row).ends_with("last")
+  expect column == shown.row(row).char_count()
+}
+
+test "a screen of any size can be drawn" (columns: u8, rows: u8) {
+  _ = after_keys("=IF(AND(F(a),b),1,2)", "{ctrl_end}{page_down}", size: (Int(columns), Int(rows)))
+}
