@@ -1,7 +1,7 @@
 // The formula that's being edited. Its indentation is always worked out from its brackets, so the
 // two can't disagree.
 import ./spacing { reading, tokens }
-import ./syntax { Cell, quoting_at_end }
+import ./syntax { Cell, quoted_text, quoting_at_end }
 
 // How many brackets are open after these cells. A closer with nothing to close is ignored.
 pub spec fn depth_at_end(cells: [Cell]) -> Int {
@@ -30,7 +30,8 @@ pub type Formula { pub readonly cells: List<Cell>, pub readonly cursor: Size }
 // were.
 pub fn Formula.new(take cells: List<Cell>, cursor: Size) -> Formula {
   require cursor <= cells.size
-  claim tokens(result.cells) == tokens(cells)
+  claim tokens(result.cells) == tokens(cells) and quoted_text(result.cells) == quoted_text(cells)
+  claim quoting_at_end(result.cells) == quoting_at_end(cells)
   claim if quoting_at_end(cells) is not :outside { result.cells == cells }
 
   is_finished = syntax.open_quote(cells) is :outside
@@ -40,12 +41,13 @@ pub fn Formula.new(take cells: List<Cell>, cursor: Size) -> Formula {
 fn indented(cells: [Cell]) -> List<Cell> {
   claim result.size == cells.size and indentation_agrees(result)
   claim quoting_at_end(result) == quoting_at_end(cells) and tokens(result) == tokens(cells)
+  claim quoted_text(result) == quoted_text(cells)
 
   var out = List<Cell>(), quoting = syntax.Quoting.outside, depth: Size = 0
   for at, cell in cells {
     invariant out.size == at and indentation_agrees(out) and depth == depth_at_end(out)
     invariant quoting == quoting_at_end(cells[..at]) and quoting == quoting_at_end(out)
-    invariant reading(out) == reading(cells[..at])
+    invariant reading(out) == reading(cells[..at]) and quoted_text(out) == quoted_text(cells[..at])
 
     out.push(if cell is :line_break(_) { :line_break(depth) } else { cell })
     kind = quoting.kind_of(cell)

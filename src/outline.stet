@@ -111,3 +111,30 @@ pub fn Outline.is_balanced(self) -> Bool {
 pub fn Outline.group_around(self, position: Size) -> Group? {
   @groups.last_where(group => group.opener < position <= group.end)
 }
+
+// Returns the first cell of this kind that isn't in a group that opens after `start`. If there's
+// none before the end of the group around `start`, it returns that end.
+pub fn Outline.next_at_same_depth(self, start: Size, wanted: Kind) -> Size {
+  var depth = 0
+  for at in start..@kinds.size {
+    kind = @kinds[at]
+    if depth == 0 and (kind == wanted or kind is :closer) { return at }
+    if kind is :opener { depth += 1 }
+    if kind is :closer { depth -= 1 }
+  }
+
+  @kinds.size
+}
+
+pub fn Outline.before_spaces(self, position: Size) -> Size {
+  if @kinds[..position].find_last_where(kind => not kind.is_space()) is some(at) {
+    at + 1
+  } else {
+    0
+  }
+}
+
+pub fn Outline.after_spaces(self, position: Size) -> Size {
+  position
+    + (@kinds[position..].find_where(kind => not kind.is_space()) else @kinds.size - position)
+}

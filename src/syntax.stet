@@ -69,6 +69,17 @@ pub spec fn quoting_at_end(cells: [Cell]) -> Quoting {
   quoting_at_end(cells[..cells.size - 1]).after(last)
 }
 
+// All that's quoted, with its quote marks, in order.
+pub spec fn quoted_text(cells: [Cell]) -> List<Char> {
+  last = cells.last() else return []
+  before = cells[..cells.size - 1]
+  if last is :char(char) and quoting_at_end(before).kind_of(last) is :quoted {
+    quoted_text(before) + [char]
+  } else {
+    quoted_text(before)
+  }
+}
+
 // Returns the quote that's open after these cells.
 pub fn open_quote(cells: [Cell]) -> Quoting {
   claim result == quoting_at_end(cells)

@@ -1,7 +1,8 @@
 // What the screen shows, and what each key does.
 import extra/term_ui as ui
-import extra/tui { Key, Mods }
+import extra/tui { Key, Mods, Style }
 import ./editor { Editor }
+import ./edits { Command }
 import ./motion { Motion }
 import ./outline { Outline }
 import ./paint
@@ -20,6 +21,12 @@ table motion_for(key: Key, mods: Mods, page_rows: Int) -> Motion? {
   _          | _     | _ => none
 }
 
+table command_for(key: Key, mods: Mods) -> Command? {
+  :tab | :plain => :indent
+  :tab | :shift => :outdent
+  _    | _      => none
+}
+
 // This runs again after every key, so only a handler may change the formula.
 pub fn show(edit state: Editor) {
   ui.intercept_keys(event => handle(edit state, event))
@@ -31,14 +38,17 @@ pub fn show(edit state: Editor) {
     ui.canvas((edit frame) => paint.draw(edit frame, state, shape))
   })
 
-  ui.label("^Q quit")
+  ui.label(state.notice, style: Style { color: :yellow })
+  ui.label("Tab indent  Shift-Tab outdent  ^Q quit")
 }
 
 // Returns false for an event that means nothing here.
 fn handle(edit state: Editor, event: tui.Event) -> Bool {
+  if event is :key(_, _) | :paste(_) { state.notice.clear() }
   match event {
     :key(:char('q'), :ctrl) => ui.quit()
     :key(key, mods) if motion_for(key, mods, state.page_rows) is some(step) => state.move(step)
+    :key(key, mods) if command_for(key, mods) is some(command) => state.run(command)
     else => return false
   }
 

@@ -6,6 +6,7 @@ const down = "\x1b[B"
 const right = "\x1b[C"
 const end = "\x1b[F"
 const ctrl_end = "\x1b[1;5F"
+const shift_tab = "\x1b[Z"
 const page_down = "\x1b[6~"
 
 data Outcome { state: Editor, frame: tui.Frame }
@@ -60,4 +61,14 @@ test "the screen scrolls down and sideways to the cursor" {
 
 test "a screen of any size can be drawn" (columns: u8, rows: u8) {
   _ = after_keys("=IF(AND(F(a),b),1,2)", "{ctrl_end}{page_down}", size: (Int(columns), Int(rows)))
+}
+
+test "Tab and Shift-Tab move a closer" {
+  expect after_keys("F(G(a),b)", "{down}{down}\t").picture() == "F(\n  G(a,\n    |b))"
+  expect after_keys("F(G(a),b)", "{down}{down}{shift_tab}").picture() == "F(\n  G(a)),\n|b"
+}
+
+test "a refusal is explained until the next key" {
+  expect after_keys("F(a)", shift_tab).frame.text().contains("no bracket open")
+  expect not after_keys("F(a)", "{shift_tab}{right}").frame.text().contains("no bracket open")
 }

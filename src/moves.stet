@@ -1,0 +1,93 @@
+// Works out which bracket has to move for a change of indentation. Nothing here touches the
+// indentation itself, which follows once the bracket has moved.
+import ./change { Change }
+import ./formula { Formula }
+import ./outline { Group, Outline }
+import ./refusal { Refusal }
+
+// The bracket that ends the line above moves to the end of this line and those nested under it.
+pub fn indent(formula: Formula, shape: Outline) -> Change {
+  start = formula.line_start(formula.cursor)
+  above = end_of_value(formula, shape, 0, start)
+  group = shape.groups.first_where(group => group.is_closed and group.end + 1 == above)
+    else fail Refusal.nothing_to_enter
+  block_end = shape.next_at_same_depth(start, :line_break)
+  extended(formula, shape, group, end_of_value(formula, shape, start, block_end))
+}
+
+// The bracket that closes around this line moves to the end of the line above. The lines between
+// this one and that bracket come out too, since a call can't have a hole in it.
+pub fn outdent(formula: Formula, shape: Outline) -> Change {
+  start = formula.line_start(formula.cursor)
+  group = shape.group_around(start) else fail Refusal.outside_brackets
+  shortened(formula, shape, group, end_of_value(formula, shape, group.opener + 1, start))
+}
+
+// Returns where a closer belongs after the cells from `start` to `end`, which is in front of any
+// separator or operator that leads on to the next line.
+pub fn end_of_value(formula: Formula, shape: Outline, start: Size, end: Size) -> Size {
+  var position = max(shape.before_spaces(end), start)
+  if position > start and shape.kinds[position - 1] is :separator {
+    position -= 1
+  } else {
+    while position > start
+        and shape.kinds[position - 1] is :operator
+        and formula.cells[position - 1] is not :char('%') {
+      position -= 1
+    }
+  }
+
+  while position > start and shape.kinds[position - 1] is :blank { position -= 1 }
+  position
+}
+
+// Moves the group's closer to the right. An empty call doesn't keep the separator that followed it,
+// which would give it an empty first argument.
+fn extended(formula: Formula, shape: Outline, group: Group, position: Size) -> Change {
+  var change = closer_moved(formula, shape, group, position)
+  next = shape.after_spaces(group.end + 1)
+  if group.is_empty and next < position and shape.kinds[next] is :separator {
+    change.removed.add(next)
+    if shape.kinds.get(next + 1) is some(:blank) { change.removed.add(next + 1) }
+  }
+
+  change
+}
+
+// Moves the group's closer to the left. A first argument that's left outside gets a separator.
+fn shortened(formula: Formula, shape: Outline, group: Group, position: Size) -> Change {
+  var change = closer_moved(formula, shape, group, position)
+  next = shape.after_spaces(position)
+  becomes_empty = shape.before_spaces(position) == group.opener + 1
+  if becomes_empty and next < group.end and shape.kinds[next] is not :separator {
+    change.add(position, :char(outline.separator_in(formula.cells)))
+  }
+
+  change
+}
+
+// A group that has no closer gets one.
+pub fn closer_moved(formula: Formula, shape: Outline, group: Group, position: Size) -> Change {
+  var change = Change { cursor: formula.cursor }
+  if group.is_closed {
+    change.add(position, formula.cells[group.end])
+    if position != group.end {
+      remove_keeping_apart(edit change, shape, group.end, group.end + 1)
+    }
+
+    change.removed.add(group.end)
+  } else {
+    change.add(position, outline.closer_for(formula.cells[group.opener]))
+  }
+
+  change
+}
+
+// Removes the cells from `start` to `end`, leaving a space if two values would run together.
+fn remove_keeping_apart(edit change: Change, shape: Outline, start: Size, end: Size) {
+  for at in start..end { change.removed.add(at) }
+  if shape.kinds.get(start - 1) is some(:word | :quoted)
+      and shape.kinds.get(end) is some(:word | :quoted | :opener) {
+    change.add(end, :char(' '))
+  }
+}

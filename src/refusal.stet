@@ -1,0 +1,6 @@
+// Why an edit wasn't made.
+pub table Refusal  | message: Str {
+  unfinished_quote | "Finish the quote first. Until then, brackets and lines stay as they are."
+  nothing_to_enter | "This line can't go further in: the one above doesn't end in a bracket."
+  outside_brackets | "There's no bracket open here."
+}
