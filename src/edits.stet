@@ -6,7 +6,7 @@ import ./outline { Outline }
 import ./refusal { Refusal }
 import ./syntax { quoted_text, quoting_at_end }
 
-pub type Command = indent | outdent
+pub type Command = indent | outdent | pull | push | unwrap
 
 pub fn after_command(before: Formula, command: Command) -> Formula {
   // While a quote is unfinished, the editor makes no structural changes.
@@ -20,5 +20,8 @@ pub fn after_command(before: Formula, command: Command) -> Formula {
   change.applied(before, match command {
     :indent => moves.indent(before, shape)
     :outdent => moves.outdent(before, shape)
+    :pull => moves.pull(before, shape)
+    :push => moves.push(before, shape)
+    :unwrap => moves.unwrap(before, shape)
   })
 }

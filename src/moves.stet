@@ -1,5 +1,5 @@
-// Works out which bracket has to move for a change of indentation. Nothing here touches the
-// indentation itself, which follows once the bracket has moved.
+// Works out which brackets have to move for each command. Nothing here touches the indentation,
+// which follows once they have.
 import ./change { Change }
 import ./formula { Formula }
 import ./outline { Group, Outline }
@@ -21,6 +21,59 @@ pub fn outdent(formula: Formula, shape: Outline) -> Change {
   start = formula.line_start(formula.cursor)
   group = shape.group_around(start) else fail Refusal.outside_brackets
   shortened(formula, shape, group, end_of_value(formula, shape, group.opener + 1, start))
+}
+
+// The current call takes in the rest of the argument that it's in, or else the next argument.
+pub fn pull(formula: Formula, shape: Outline) -> Change {
+  group = current_group(formula, shape) else fail Refusal.outside_brackets
+  if not group.is_closed { fail Refusal.nothing_to_pull }
+  next = shape.after_spaces(group.end + 1)
+  start = match shape.kinds.get(next) {
+    none | some(:closer) => fail Refusal.nothing_to_pull
+    some(:separator) => next + 1
+    else => next
+  }
+
+  end = shape.before_spaces(shape.next_at_same_depth(start, :separator))
+  var change = extended(formula, shape, group, end)
+  if formula.cursor == group.end { change.cursor = end }
+  change
+}
+
+// The current call gives up its last argument. The cursor stays in the call, ready for another
+// push.
+pub fn push(formula: Formula, shape: Outline) -> Change {
+  group = current_group(formula, shape) else fail Refusal.outside_brackets
+  if group.is_empty { fail Refusal.nothing_to_push }
+  end = shape.before_spaces(group.separators.last() else group.opener + 1)
+  Change { ..shortened(formula, shape, group, end), cursor: min(formula.cursor, end) }
+}
+
+// The current call's name and brackets go, and its arguments take its place.
+pub fn unwrap(formula: Formula, shape: Outline) -> Change {
+  group = current_group(formula, shape) else fail Refusal.outside_brackets
+  end = if group.is_closed { group.end + 1 } else { group.end }
+  var change = Change { cursor: formula.cursor }
+  if group.is_empty {
+    remove_keeping_apart(edit change, shape, group.start, end)
+  } else {
+    remove_keeping_apart(edit change, shape, group.start, shape.after_spaces(group.opener + 1))
+    remove_keeping_apart(edit change, shape, shape.before_spaces(group.end), end)
+  }
+
+  change
+}
+
+// Returns the group whose name or opener the cursor is on, or else the one around the cursor.
+pub fn current_group(formula: Formula, shape: Outline) -> Group? {
+  // At the start of a line such as =IF( the cursor counts as being on the name.
+  var position = formula.cursor
+  if position == formula.line_start(position) {
+    while shape.kinds.get(position) is some(:operator | :blank) { position += 1 }
+  }
+
+  shape.groups.first_where(group => group.start <= position <= group.opener)
+    else shape.group_around(position)
 }
 
 // Returns where a closer belongs after the cells from `start` to `end`, which is in front of any

@@ -1,5 +1,8 @@
 import ./edits { Command }
 import ./helpers { drawn, picture_of }
+import ./layout
+import ./spacing
+import ./syntax
 
 fn after(command: Command, picture: Str) -> Text {
   picture_of(edits.after_command(drawn(picture), command))
@@ -63,4 +66,98 @@ test "a line that has nowhere to go is refused" {
 
 test "nothing moves while a quote is unfinished" {
   expect after(each(Command.all), "F(\n  G(a),\n  |b,\n  \"c)") fails :unfinished_quote
+}
+
+// Checks that a pull makes the second picture from the first, and a push undoes that.
+fn check_pull(without: Str, with_argument: Str) {
+  expect after(:pull, without) == with_argument
+  expect after(:push, with_argument) == without
+}
+
+test "a pull takes the next argument, and a push gives it back" {
+  check_pull("IF(AND(|a), F(b,c), d)", "IF(AND(|a, F(b,c)), d)")
+  check_pull("IF(\n  |AND(a),\n  b\n  +c,\n  d)", "IF(\n  |AND(a,\n    b\n    +c),\n  d)")
+  check_pull(`F(G(|a),"),",c)`, `F(G(|a,"),"),c)`)
+  check_pull("F(G(|a);1,5;c)", "F(G(|a;1,5);c)")
+}
+
+test "an empty call can pull, and an empty argument can be pulled" {
+  check_pull("F(G(|),a,b)", "F(G(a|),b)")
+  check_pull("F(|G(a),,b)", "F(|G(a,),b)")
+}
+
+test "a pull finishes the argument that the call is in first" {
+  expect after(:pull, "=|IF(a)>5,b") == "=|IF(a>5),b"
+}
+
+test "a pull doesn't run two values together" { expect after(:pull, "F(|a)b") == "F(|a b)" }
+
+test "a pull doesn't reach out of the call around it" {
+  expect after(:pull, each("F(G(|a)),b", "F(|a)", "F(|a")) fails :nothing_to_pull
+}
+
+test "the cursor stays in the call that pushes" {
+  expect after(:push, "F(G(a,b,c|))") == "F(G(a,b|),c)"
+  expect after(:push, "F(| )") fails :nothing_to_push
+}
+
+test "unwrapping leaves the arguments" {
+  expect after(:unwrap, "F(\n  |G(\n    a,\n    H(\n      b)),\n  c)")
+    == "F(\n  |a,\n  H(\n    b),\n  c)"
+  expect after(:unwrap, "A1:INDEX(b|)") == "A1:b|"
+  expect after(:unwrap, "2*(a|+b)") == "2*a|+b"
+  expect after(:unwrap, "F(a,NO|W())") == "F(a,|)"
+  expect after(:unwrap, "|F(a") == "|a"
+}
+
+test "unwrapping doesn't run two quotes together" {
+  expect after(:unwrap, `"a"(|"b")"c"`) == `"a"| "b" "c"`
+}
+
+test "the current call is the one that the cursor is on, or else in" {
+  expect after(:unwrap, "|=F(G(a))") == "|=G(a)"
+  expect after(:unwrap, "F(G|(a))") == "F(|a)"
+  expect after(:unwrap, "F(G(a)|)") == "G(a)|"
+  expect after(each(:pull, :push, :unwrap), "F(a)+|b") fails :outside_brackets
+}
+
+// A plain model of a formula, on which each command is a change to a list of arguments.
+type Value = Int where 0 <= it <= 3
+type Node = leaf(Value) | call(Node, List<Node>)
+
+const leaves = ["A1", `"),("`, "'(x'!B2>T[y)]", "-5%"]
+
+fn Node.text(self) -> Text {
+  match self {
+    :leaf(value) => leaves[value]
+    :call(first, rest) => "G({first.text()}{following(rest)})"
+  }
+}
+
+fn following(nodes: [Node]) -> Text { nodes.map(node => ",{node.text()}").join("") }
+
+// Spreads the formula out, and runs the command with the cursor on `target`.
+fn collapsed_after(command: Command, text: Str, target: Str) -> Text {
+  cursor = text.find_bytes(target) else panic("the formula has no {target}")
+  changed = edits.after_command(layout.spread(syntax.cells_of(text), cursor), command)
+  syntax.text_of(spacing.collapsed(changed.cells))
+}
+
+test "each command does to the text what it would to a tree" (
+  before: List<Node>,
+  inside: List<Node>,
+  next: Node,
+  later: List<Node>,
+) {
+  head = "=OUTER(0{following(before)},"
+  kept = "1{following(inside)}"
+  moved = "NEXT({next.text()})"
+  tail = "{following(later)})"
+  apart = "{head}INNER({kept}),{moved}{tail}"
+  together = "{head}INNER({kept},{moved}){tail}"
+  expect collapsed_after(:pull, apart, "INNER") == together
+  expect collapsed_after(:indent, apart, "NEXT") == together
+  expect collapsed_after(:push, together, "INNER") == apart
+  expect collapsed_after(:outdent, together, "NEXT") == apart
+  expect collapsed_after(:unwrap, apart, "INNER") == "{head}{kept},{moved}{tail}"
 }

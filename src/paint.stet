@@ -3,6 +3,7 @@ import extra/tui { Color, Frame, Style }
 import ./editor { Editor }
 import ./formula { Formula }
 import ./motion { columns_per_level }
+import ./moves
 import ./outline { Outline }
 import ./syntax
 
@@ -91,6 +92,9 @@ fn styles_of(formula: Formula, shape: Outline) -> List<Style> {
   if syntax.unfinished_quote(formula.cells) is some(start) {
     styles[start..].fill(Style {})
     styles[start..formula.line_end(start)].fill(Style { color: :red })
+  } else if moves.current_group(formula, shape) is some(group) {
+    for edit style in styles[group.start..=group.opener] { style.reverse = true }
+    if group.is_closed { styles[group.end].reverse = true }
   }
 
   styles

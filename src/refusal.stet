@@ -3,4 +3,6 @@ pub table Refusal  | message: Str {
   unfinished_quote | "Finish the quote first. Until then, brackets and lines stay as they are."
   nothing_to_enter | "This line can't go further in: the one above doesn't end in a bracket."
   outside_brackets | "There's no bracket open here."
+  nothing_to_pull  | "There's nothing after this call to pull in."
+  nothing_to_push  | "This call has no argument to push out."
 }

@@ -22,9 +22,12 @@ table motion_for(key: Key, mods: Mods, page_rows: Int) -> Motion? {
 }
 
 table command_for(key: Key, mods: Mods) -> Command? {
-  :tab | :plain => :indent
-  :tab | :shift => :outdent
-  _    | _      => none
+  :tab       | :plain => :indent
+  :tab       | :shift => :outdent
+  :char('p') | :ctrl  => :pull
+  :char('o') | :ctrl  => :push
+  :char('u') | :ctrl  => :unwrap
+  _          | _      => none
 }
 
 // This runs again after every key, so only a handler may change the formula.
@@ -39,7 +42,7 @@ pub fn show(edit state: Editor) {
   })
 
   ui.label(state.notice, style: Style { color: :yellow })
-  ui.label("Tab indent  Shift-Tab outdent  ^Q quit")
+  ui.label("Tab indent  Shift-Tab outdent  ^P pull in  ^O push out  ^U unwrap  ^Q quit")
 }
 
 // Returns false for an event that means nothing here.

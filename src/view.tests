@@ -72,3 +72,13 @@ test "a refusal is explained until the next key" {
   expect after_keys("F(a)", shift_tab).frame.text().contains("no bracket open")
   expect not after_keys("F(a)", "{shift_tab}{right}").frame.text().contains("no bracket open")
 }
+
+test "Ctrl-P pulls, Ctrl-O pushes and Ctrl-U unwraps" {
+  expect after_keys("F(G(a),b)", "{down}\x10").picture() == "F(\n  |G(a,\n    b))"
+  expect after_keys("F(G(a),b)", "\x0f").picture() == "|F(\n  G(a)),\nb"
+  expect after_keys("F(G(a),b)", "{down}\x15").picture() == "F(\n  |a,\n  b)"
+}
+
+test "the call that the commands would act on is highlighted" {
+  expect ui.highlighted_text(after_keys("F(SUM(a),b)", down).frame).trim() == "SUM()"
+}
