@@ -4,6 +4,7 @@ import ./formula { Formula }
 import ./layout
 import ./motion { Motion }
 import ./syntax
+import ./typing { Typing }
 
 pub type Editor {
   pub readonly formula: Formula,
@@ -26,6 +27,15 @@ pub fn Editor.move(edit self, step: Motion) {
 
 pub fn Editor.run(edit self, command: Command) {
   @formula = edits.after_command(@formula, command) catch refusal {
+    @notice = refusal.message
+    return
+  }
+
+  @goal_column = none
+}
+
+pub fn Editor.press(edit self, key: Typing) {
+  @formula = typing.after_typing(@formula, key) catch refusal {
     @notice = refusal.message
     return
   }

@@ -15,9 +15,12 @@ pub spec fn depth_at_end(cells: [Cell]) -> Int {
   }
 }
 
+// Each line is indented by the brackets that are open at its start, and by no spaces of its own.
 pub spec fn indentation_agrees(cells: [Cell]) -> Bool {
   every at in 0..cells.size {
-    if cells[at] is :line_break(indent) { indent == depth_at_end(cells[..at]) }
+    if cells[at] is :line_break(indent) {
+      indent == depth_at_end(cells[..at]) and cells.get(at + 1) is not some(:char(' ' | '\t'))
+    }
   }
 }
 
@@ -34,30 +37,38 @@ pub fn Formula.new(take cells: List<Cell>, cursor: Size) -> Formula {
   claim quoting_at_end(result.cells) == quoting_at_end(cells)
   claim if quoting_at_end(cells) is not :outside { result.cells == cells }
 
-  is_finished = syntax.open_quote(cells) is :outside
-  Formula { cells: if is_finished { indented(cells) } else { cells }, cursor }
-}
+  if syntax.open_quote(cells) is not :outside { return Formula { cells, cursor } }
 
-fn indented(cells: [Cell]) -> List<Cell> {
-  claim result.size == cells.size and indentation_agrees(result)
-  claim quoting_at_end(result) == quoting_at_end(cells) and tokens(result) == tokens(cells)
-  claim quoted_text(result) == quoted_text(cells)
-
-  var out = List<Cell>(), quoting = syntax.Quoting.outside, depth: Size = 0
+  var out = List<Cell>(), new_cursor: Size = 0, quoting = syntax.Quoting.outside, depth: Size = 0
   for at, cell in cells {
-    invariant out.size == at and indentation_agrees(out) and depth == depth_at_end(out)
+    invariant depth == depth_at_end(out) and new_cursor <= out.size
     invariant quoting == quoting_at_end(cells[..at]) and quoting == quoting_at_end(out)
+    invariant quoting is :cut_off or indentation_agrees(out)
     invariant reading(out) == reading(cells[..at]) and quoted_text(out) == quoted_text(cells[..at])
 
-    out.push(if cell is :line_break(_) { :line_break(depth) } else { cell })
     kind = quoting.kind_of(cell)
+    is_leading_blank = kind is :blank and out.last() is some(:line_break(_))
+    if not is_leading_blank {
+      out.push(if cell is :line_break(_) { :line_break(depth) } else { cell })
+    }
+
+    if at < cursor { new_cursor = out.size }
+
     if kind is :opener { depth += 1 }
     if kind is :closer and depth > 0 { depth -= 1 }
     quoting = quoting.after(cell)
   }
 
-  out
+  Formula { cells: out, cursor: new_cursor }
 }
+
+// Returns the formula with these cells in front of the cursor.
+pub fn Formula.with_inserted(self, added: [Cell]) -> Formula {
+  Formula(@cells[..@cursor] + added + @cells[@cursor..], @cursor + added.size)
+}
+
+// Returns the formula with one cell left out, and the cursor in its place.
+pub fn Formula.without(self, at: Size) -> Formula { Formula(@cells[..at] + @cells[at + 1..], at) }
 
 pub fn Formula.move_cursor(edit self, position: Size) {
   require position <= @cells.size
@@ -66,6 +77,10 @@ pub fn Formula.move_cursor(edit self, position: Size) {
 }
 
 pub fn Formula.has_unfinished_quote(self) -> Bool { syntax.open_quote(@cells) is not :outside }
+
+pub fn Formula.is_in_quote(self) -> Bool { syntax.open_quote(@cells[..@cursor]) is not :outside }
+
+pub fn Formula.is_at_line_start(self) -> Bool { @cursor == 0 or is_line_break(@cells[@cursor - 1]) }
 
 // Returns the position just after the indentation of the line that has this position.
 pub fn Formula.line_start(self, position: Size) -> Size {

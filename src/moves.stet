@@ -68,7 +68,7 @@ pub fn unwrap(formula: Formula, shape: Outline) -> Change {
 pub fn current_group(formula: Formula, shape: Outline) -> Group? {
   // At the start of a line such as =IF( the cursor counts as being on the name.
   var position = formula.cursor
-  if position == formula.line_start(position) {
+  if formula.is_at_line_start() {
     while shape.kinds.get(position) is some(:operator | :blank) { position += 1 }
   }
 

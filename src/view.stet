@@ -6,6 +6,7 @@ import ./edits { Command }
 import ./motion { Motion }
 import ./outline { Outline }
 import ./paint
+import ./typing { Typing }
 
 table motion_for(key: Key, mods: Mods, page_rows: Int) -> Motion? {
   :left      | _     | _ => :left
@@ -30,6 +31,15 @@ table command_for(key: Key, mods: Mods) -> Command? {
   _          | _      => none
 }
 
+table typing_for(key: Key, mods: Mods) -> Typing? {
+  :char(char) | :plain => :char(char)
+  :enter      | _      => :enter
+  :backspace  | _      => :backspace
+  :char('h')  | :ctrl  => :backspace  // as some terminals send it
+  :delete     | _      => :delete
+  _           | _      => none
+}
+
 // This runs again after every key, so only a handler may change the formula.
 pub fn show(edit state: Editor) {
   ui.intercept_keys(event => handle(edit state, event))
@@ -52,6 +62,7 @@ fn handle(edit state: Editor, event: tui.Event) -> Bool {
     :key(:char('q'), :ctrl) => ui.quit()
     :key(key, mods) if motion_for(key, mods, state.page_rows) is some(step) => state.move(step)
     :key(key, mods) if command_for(key, mods) is some(command) => state.run(command)
+    :key(key, mods) if typing_for(key, mods) is some(typed) => state.press(typed)
     else => return false
   }
 

@@ -82,3 +82,7 @@ test "Ctrl-P pulls, Ctrl-O pushes and Ctrl-U unwraps" {
 test "the call that the commands would act on is highlighted" {
   expect ui.highlighted_text(after_keys("F(SUM(a),b)", down).frame).trim() == "SUM()"
 }
+
+test "a formula can be typed" {
+  expect after_keys("", "=IF(\rab\x7f,\r\"é)\")").picture() == "=IF(\n  a,\n  \"é)\")|"
+}
