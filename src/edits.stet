@@ -1,12 +1,14 @@
-// Everything that can be done to a formula, and what's allowed while a quote is unfinished.
+// The edits that aren't a single typed key: commands and pastes.
 import ./change
 import ./formula { Formula }
+import ./layout
 import ./moves
 import ./outline { Outline }
 import ./refusal { Refusal }
-import ./syntax { quoted_text, quoting_at_end }
+import ./spacing { tokens }
+import ./syntax { Cell, quoted_text, quoting_at_end }
 
-pub type Command = indent | outdent | pull | push | unwrap
+pub type Command = indent | outdent | pull | push | unwrap | spread
 
 pub fn after_command(before: Formula, command: Command) -> Formula {
   // While a quote is unfinished, the editor makes no structural changes.
@@ -17,11 +19,27 @@ pub fn after_command(before: Formula, command: Command) -> Formula {
 
   if before.has_unfinished_quote() { fail Refusal.unfinished_quote }
   shape = Outline(before.cells)
-  change.applied(before, match command {
-    :indent => moves.indent(before, shape)
-    :outdent => moves.outdent(before, shape)
-    :pull => moves.pull(before, shape)
-    :push => moves.push(before, shape)
-    :unwrap => moves.unwrap(before, shape)
-  })
+  match command {
+    :indent => change.applied(before, moves.indent(before, shape))
+    :outdent => change.applied(before, moves.outdent(before, shape))
+    :pull => change.applied(before, moves.pull(before, shape))
+    :push => change.applied(before, moves.push(before, shape))
+    :unwrap => change.applied(before, moves.unwrap(before, shape))
+    :spread => layout.spread(before.cells, before.cursor)
+  }
+}
+
+// A paste goes in as it is, even if its brackets don't balance. Unless it's only a small piece,
+// such as a cell's address, the formula is then spread out.
+pub fn after_paste(before: Formula, pasted: [Cell]) -> Formula {
+  spec expected = before.cells[..before.cursor] + pasted + before.cells[before.cursor..]
+  claim tokens(result.cells) == tokens(expected)
+  claim if quoting_at_end(expected) is not :outside { result.cells == expected }
+
+  if before.cells.is_empty() { return layout.spread(pasted, 0) }
+
+  plain = before.with_inserted(pasted)
+  has_structure = pasted.any(cell => cell is :char('(' | ')' | '{' | '}' | '\n'))
+  if before.has_unfinished_quote() or before.is_in_quote() or not has_structure { return plain }
+  layout.spread(plain.cells, plain.cursor)
 }

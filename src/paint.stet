@@ -55,6 +55,10 @@ pub fn draw(edit frame: Frame, state: Editor, shape: Outline) {
     }
   }
 
+  if formula.cells.is_empty() {
+    frame.put(origin, 0, "Paste or type a formula.", Style { dim: true })
+  }
+
   frame.cursor = (
     origin + motion.column_of(formula, formula.cursor),
     motion.row_of(formula, formula.cursor) - state.top_row,

@@ -1,5 +1,5 @@
 // Changes the spaces and line breaks of a formula without changing its tokens.
-import ./syntax { Cell, Kind, quoting_at_end }
+import ./syntax { Cell, Kind, quoted_text, quoting_at_end }
 
 pub type Gap = nothing | space | line_break
 
@@ -43,7 +43,7 @@ pub table space_matters(left: Kind, right: Kind) -> Bool {
 // quote and wherever space matters, so no choice of gaps can damage the formula.
 pub fn respaced(cells: [Cell], wanted: [Gap]) -> List<Cell> {
   require wanted.size == cells.size
-  claim tokens(result) == tokens(cells)
+  claim tokens(result) == tokens(cells) and quoted_text(result) == quoted_text(cells)
   claim if wanted.all(gap => gap is not :line_break) and quoting_at_end(cells) is :outside {
     result.all(cell => cell is :char(_))
   }
@@ -54,6 +54,7 @@ pub fn respaced(cells: [Cell], wanted: [Gap]) -> List<Cell> {
     invariant reading(cells[..at]).last == last and reading(out).last == last
     invariant reading(cells[..at]).has_space == has_space and not reading(out).has_space
     invariant reading(out).tokens == reading(cells[..at]).tokens
+    invariant quoted_text(out) == quoted_text(cells[..at])
     invariant quoting is :outside or (last is :quoted and not has_space)
 
     kind = quoting.kind_of(cell)
@@ -85,7 +86,7 @@ pub fn respaced(cells: [Cell], wanted: [Gap]) -> List<Cell> {
 
 // Returns the formula as one line, with only the spaces that matter.
 pub fn collapsed(cells: [Cell]) -> List<Cell> {
-  claim tokens(result) == tokens(cells)
+  claim tokens(result) == tokens(cells) and quoted_text(result) == quoted_text(cells)
   claim if quoting_at_end(cells) is :outside { result.all(cell => cell is :char(_)) }
 
   respaced(cells, List.filled(cells.size, Gap.nothing))

@@ -28,6 +28,7 @@ table command_for(key: Key, mods: Mods) -> Command? {
   :char('p') | :ctrl  => :pull
   :char('o') | :ctrl  => :push
   :char('u') | :ctrl  => :unwrap
+  :char('r') | :ctrl  => :spread
   _          | _      => none
 }
 
@@ -38,6 +39,26 @@ table typing_for(key: Key, mods: Mods) -> Typing? {
   :char('h')  | :ctrl  => :backspace  // as some terminals send it
   :delete     | _      => :delete
   _           | _      => none
+}
+
+const key_help: List<List<(Str, Str)>> = [
+  [
+    ("Tab", "indent"),
+    ("Shift-Tab", "outdent"),
+    ("^P", "pull in"),
+    ("^O", "push out"),
+    ("^U", "unwrap"),
+    ("^R", "spread"),
+  ],
+  [("^Z", "undo"), ("^Y", "redo"), ("^X", "clear"), ("^Q", "quit")],
+]
+
+fn help_runs(entry: (Str, Str)) -> List<tui.Run> {
+  (key, meaning) = entry
+  [
+    tui.Run { text: key, style: Style { bold: true } },
+    tui.Run { text: " {meaning}  ", style: Style { dim: true } },
+  ]
 }
 
 // This runs again after every key, so only a handler may change the formula.
@@ -52,13 +73,17 @@ pub fn show(edit state: Editor) {
   })
 
   ui.label(state.notice, style: Style { color: :yellow })
-  ui.label("Tab indent  Shift-Tab outdent  ^P pull in  ^O push out  ^U unwrap  ^Q quit")
+  for line in key_help { ui.styled_text(line.flat_map(help_runs), wraps: false) }
 }
 
 // Returns false for an event that means nothing here.
 fn handle(edit state: Editor, event: tui.Event) -> Bool {
   if event is :key(_, _) | :paste(_) { state.notice.clear() }
   match event {
+    :paste(text) => state.paste(text)
+    :key(:char('z'), :ctrl) => state.undo()
+    :key(:char('y'), :ctrl) => state.redo()
+    :key(:char('x'), :ctrl) => state.clear()
     :key(:char('q'), :ctrl) => ui.quit()
     :key(key, mods) if motion_for(key, mods, state.page_rows) is some(step) => state.move(step)
     :key(key, mods) if command_for(key, mods) is some(command) => state.run(command)

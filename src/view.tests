@@ -86,3 +86,17 @@ test "the call that the commands would act on is highlighted" {
 test "a formula can be typed" {
   expect after_keys("", "=IF(\rab\x7f,\r\"é)\")").picture() == "=IF(\n  a,\n  \"é)\")|"
 }
+
+fn pasted(text: Str) -> Text { "\x1b[200~{text}\x1b[201~" }
+
+test "a paste is spread out, and so is typing after Ctrl-R" {
+  expect after_keys("", "").row(0) == " 1  Paste or type a formula."
+  expect after_keys("", pasted("=F(a,\r\tb)\r")).picture() == "|=F(\n  a,\n  b)"
+  expect after_keys("", "=F(a,b)\x12").picture() == "=F(\n  a,\n  b)|"
+}
+
+test "Ctrl-X clears, Ctrl-Z undoes and Ctrl-Y redoes" {
+  expect after_keys("a", "\x18").picture() == "|"
+  expect after_keys("a", "\x18\x1a").picture() == "|a"
+  expect after_keys("a", "\x18\x1a\x19").picture() == "|"
+}

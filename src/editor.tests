@@ -1,0 +1,116 @@
+import ./helpers { Piece, joined, picture_of }
+import ./outline { Outline }
+
+fn Editor.type_text(edit self, text: Str) {
+  for char in text.chars { @press(:char(char)) }
+}
+
+test "a small paste leaves the layout alone, and a call is spread" {
+  var state = Editor("")
+  state.type_text("F(a,")
+  state.paste("B1\r")
+  expect picture_of(state.formula) == "F(a,B1|)"
+  state.paste("+G(1)")
+  expect picture_of(state.formula) == "F(\n  a,\n  B1+G(1)|)"
+}
+
+test "a paste into a quote is only text" {
+  var state = Editor("")
+  state.type_text(`F(a,"`)
+  state.paste("G(1,\r\n2\"")
+  expect picture_of(state.formula) == "F(a,\"G(1,\n2\"|)"
+}
+
+test "a paste with an unfinished quote goes in as it is" {
+  var state = Editor("")
+  state.paste(`=IF(F(a),  "b,c)`)
+  expect picture_of(state.formula) == `|=IF(F(a),  "b,c)`
+}
+
+test "a word is undone at once, and a new edit ends what could be redone" {
+  var state = Editor("")
+  state.type_text("ab+cd")
+  state.undo()
+  expect picture_of(state.formula) == "ab+|"
+  state.type_text("e")
+  state.redo()
+  expect picture_of(state.formula) == "ab+e|" and state.notice == "There's nothing to redo."
+}
+
+// One thing that a user might do, at any place in the formula.
+data Step { place: u16, action: Action }
+
+type Action = run(Command) | press(Typing) | type_piece(Piece) | paste(List<Piece>) | clear
+
+fn Editor.take_step(edit self, step: Step) {
+  @formula.move_cursor(step.place % (@formula.cells.size + 1))
+  match step.action {
+    :run(command) => @run(command)
+    :press(key) => @press(key)
+    :type_piece(piece) => @type_text(piece.text)
+    :paste(pieces) => @paste(joined(pieces))
+    :clear => @clear()
+  }
+}
+
+test "whatever is done can be undone, and then redone" (start: List<Piece>, steps: List<Step>) {
+  var state = Editor(joined(start))
+  first = state.formula.cells
+  for step in steps { state.take_step(step) }
+  last = state.formula.cells
+
+  while not state.past.is_empty() { state.undo() }
+  expect state.formula.cells == first
+  while not state.future.is_empty() { state.redo() }
+  expect state.formula.cells == last
+}
+
+const nested = `=IF(AND(a>1,F()),SUM({1,2},T[(])&")",-IF(OR(b,(c+d)*2),,'x)'!A1)%)+G(H(e),f)`
+
+test "brackets that balance stay balanced, unless a quote mark or a paste changes that" (
+  steps: List<Step>,
+) {
+  var state = Editor(nested)
+  for step in steps {
+    quotes_before = quote_marks(state.formula)
+    state.take_step(step)
+    is_user_made = step.action is :paste(_) or quote_marks(state.formula) != quotes_before
+    if is_user_made { state = Editor(nested) }
+    expect Outline(state.formula.cells).is_balanced()
+  }
+}
+
+fn quote_marks(formula: Formula) -> Int {
+  formula.cells.count(cell => cell is :char('"' | '\'' | '[' | ']'))
+}
+
+// Returns all but the brackets, separators and spaces.
+fn values(formula: Formula) -> Text {
+  var text = ""
+  for at, kind in syntax.kinds_of(formula.cells) {
+    if kind is :word | :operator | :quoted { text.add(syntax.text_of(formula.cells[at..=at])) }
+  }
+
+  text
+}
+
+test "no command loses or reorders a value, even where the brackets don't balance" (
+  start: List<Piece>,
+  steps: List<(u16, Command)>,
+) {
+  var state = Editor(if each(true, false) { joined(start) } else { copy nested })
+  for (place, command) in steps {
+    before = values(state.formula)
+    state.take_step(Step { place, action: :run(command) })
+    after = values(state.formula)
+    expect after == before or (command is :unwrap and lacks_only_a_name(after, before))
+  }
+}
+
+fn lacks_only_a_name(after: Str, before: Str) -> Bool {
+  gone = before.size - after.size
+  gone > 0 and List.filled_by(after.size + 1, at => at).any(at => {
+    before[..at] + before[at + gone..] == after
+      and before[at..at + gone].chars.all(char => syntax.unquoted_kind(:char(char)) is :word)
+  })
+}
