@@ -3,12 +3,15 @@ import ./edits { Command }
 import ./formula { Formula }
 import ./layout
 import ./motion { Motion }
+import ./refusal { Refusal }
+import ./spacing
 import ./syntax
 import ./typing { Typing }
 
 pub type Editor {
   pub readonly formula: Formula,
-  pub notice: Text = "",  // what came of the last key, if that needs saying
+  pub notice: Text = "",            // what came of the last key, if that needs saying
+  pub for_clipboard: Text? = none,  // an export that main hasn't yet sent to the terminal
   pub top_row: Int = 0,
   pub left_column: Int = 0,
   pub page_rows: Size = 1,
@@ -53,6 +56,22 @@ pub fn Editor.paste(edit self, text: Str) {
 }
 
 pub fn Editor.clear(edit self) { @accept(Formula([], 0)) }
+
+// An unfinished quote hides where the tokens are, so such a formula can't be collapsed.
+pub fn Editor.one_line(self) -> Text {
+  if @formula.has_unfinished_quote() { fail Refusal.cannot_export }
+  syntax.text_of(spacing.collapsed(@formula.cells))
+}
+
+pub fn Editor.copy_one_line(edit self) {
+  line = @one_line() catch refusal {
+    @notice = refusal.message
+    return
+  }
+
+  @notice = "Sent to the clipboard: {line}"
+  @for_clipboard = line
+}
 
 // The letters of one word are undone together.
 fn Editor.accept(edit self, take next: Formula, is_word: Bool = false) {

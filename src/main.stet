@@ -1,12 +1,14 @@
 // brackets [FILE]
 //
-// Edits a spreadsheet formula on the whole screen.
+// Edits a spreadsheet formula on the whole screen, and then prints it as one line.
 import cli
 import io
 import screen_io { ScreenIo }
 import terminal
 import extra/term_ui as ui
+import extra/tui
 import ./editor { Editor }
+import ./syntax
 import ./view
 
 // Edits a nested formula, keeping its brackets and its indentation in agreement.
@@ -27,15 +29,46 @@ fn load_formula(file: cli.File?) -> Text {
 // Takes over the terminal, runs the view until it ends, and then puts the terminal back.
 fn run_on_screen(edit state: Editor) -> ui.Ending {
   options = ui.Options { uses_mouse: false }  // The mouse is left to select and paste text.
-  (ending, received) = terminal.full_screen(time_to_stop, screen => with ScreenIo = screen.io() {
-    ui.run(edit state, options, (edit draft, edit provider) => with ui.View = edit provider {
-      view.show(edit draft)
+  (ending, received) = terminal.take_over_output(() => {
+    terminal.full_screen(time_to_stop, screen => with ScreenIo = screen.io() {
+      ui.run(edit state, options, (edit draft, edit provider) => with ui.View = edit provider {
+        view.show(edit draft)
+        if draft.for_clipboard.take() is some(line) { ScreenIo.write(tui.copy_to_clipboard(line)) }
+      })
     })
   })
 
   // If a signal stopped the program, it exits by that signal once main has returned.
   if received is some(signal) { Signals.exit_with_signal(signal) }
   ending
+}
+
+// A formula may come from anyone, so a terminal isn't given its control characters to act on.
+fn safe_for_terminal(line: Str) -> Text {
+  var safe = ""
+  for char in line.chars {
+    safe.push_char(
+      if char.is_unsafe_to_print() and char is not '\n' | '\t' { '\u{fffd}' } else { char }
+    )
+  }
+
+  safe
+}
+
+// Leaves the work on standard error, where it can't be mistaken for an export.
+fn print_unexported(state: Editor) {
+  if not state.formula.cells.is_empty() { io.print_error(syntax.text_of(state.formula.cells)) }
+}
+
+fn export(state: Editor) -> u8 {
+  line = state.one_line() catch _ { panic("the view quit with a quote unfinished") }
+  shown = if Terminal.is_terminal(:output) { safe_for_terminal(line) } else { line }
+  io.write_stdout("{shown}\n") catch e {
+    print_unexported(state)
+    return io.report(1, "brackets: can't export the formula above: {e}")
+  }
+
+  0
 }
 
 fn main() -> u8 {
@@ -47,7 +80,10 @@ fn main() -> u8 {
   }
 
   match ending {
-    :quit => 0
-    :interrupted => 130  // as a shell reports Ctrl-C
+    :quit => export(state)
+    :interrupted => {
+      print_unexported(state)
+      130  // as a shell reports Ctrl-C
+    }
   }
 }

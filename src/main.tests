@@ -3,10 +3,20 @@ import sockets { FakeSignals }
 import system { FakeDisk, FakeEnv, FakeLog, FakeStdin, FakeStdout }
 import unix { FakeTerminal }
 
+shared type FakeStderr { out: List<u8> = [] }
+
+FakeStderr is Stderr {
+  fn write(edit self, bytes: [u8]) -> Stderr.write {
+    @out.extend(bytes)
+    :done
+  }
+}
+
 with Env = FakeEnv { vars: Map(), arguments: ["formula.txt"] },
   Fs, Disk = FakeDisk.new(),
   Log = FakeLog.new(),
   Signals = FakeSignals.new(),
+  Stderr = FakeStderr {},
   Stdin = FakeStdin { input: [], stays_open: true },
   Stdout, Console = FakeStdout.new(),
   Terminal = FakeTerminal.new()
@@ -25,17 +35,46 @@ test "the formula is shown, Ctrl-Q quits, and the terminal is put back" {
   expect Stdout.out.contains("Margin")
 }
 
-test "Ctrl-C isn't a success" {
-  given_formula("=1")
-  Stdin.after(1s, "\x03")
-  expect main() == 130
+test "quitting prints the edited formula as one line, and leaves the file alone" {
+  text = "\u{feff}=IF(AND(a), b,\r\n  1, 2)\r\n"
+  given_formula(text)
+  Stdin.after(1s, "\x1b[B\x1b[B\t{ctrl_q}")
+  expect main() == 0 and Stdout.out.ends_with("=IF(AND(a,b),1,2)\n")
+  expect Fs.files["formula.txt"] == text
 }
 
-test "the terminal is put back after SIGTERM" {
+test "Ctrl-E sends the line to the clipboard, once" {
+  given_formula("=F(a, b)")
+  Stdin.after(1s, "\x05")
+  Stdin.after(2s, ctrl_q)
+  expect main() == 0
+  expect (Stdout.out.utf8() else "").count(tui.copy_to_clipboard("=F(a,b)")) == 1
+}
+
+test "a control character is exported to a pipe, but not to a terminal" {
+  given_formula("\"\x07\"")
+  Terminal.has_piped_output = each(true, false)
+  Stdin.after(1s, ctrl_q)
+  expect main() == 0
+  expect Stdout.out.ends_with(
+    if Terminal.has_piped_output { "\"\x07\"\n" } else { "\"\u{fffd}\"\n" }
+  )
+}
+
+test "an unfinished quote isn't exported, and Ctrl-C leaves the work on standard error" {
+  given_formula("=F(a,b)")
+  Stdin.after(1s, "\"{ctrl_q}")
+  Stdin.after(2s, "\x03")
+  expect main() == 130 and Stdout.out.contains("exporting.")
+  expect Stderr.out == "\"=F(\n  a,\n  b)\n"
+}
+
+test "after SIGTERM, the terminal is put back and the work is on standard error" {
   given_formula("=1")
   Signals.after(1s, :term)
   _ = main()
   expect Terminal.mode is :normal and Signals.exit_signal == :term
+  expect Stderr.out == "=1\n"
 }
 
 test "it says so if the file is missing" {

@@ -7,4 +7,5 @@ pub table Refusal  | message: Str {
   nothing_to_push  | "This call has no argument to push out."
   inside_quote     | "A line can't be split inside a quote."
   wrong_closer     | "The bracket that's open here is of the other kind."
+  cannot_export    | "Finish the quote first, or press ^C to leave without exporting."
 }

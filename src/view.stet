@@ -50,7 +50,7 @@ const key_help: List<List<(Str, Str)>> = [
     ("^U", "unwrap"),
     ("^R", "spread"),
   ],
-  [("^Z", "undo"), ("^Y", "redo"), ("^X", "clear"), ("^Q", "quit")],
+  [("^Z", "undo"), ("^Y", "redo"), ("^X", "clear"), ("^E", "copy line"), ("^Q", "quit and print")],
 ]
 
 fn help_runs(entry: (Str, Str)) -> List<tui.Run> {
@@ -84,7 +84,8 @@ fn handle(edit state: Editor, event: tui.Event) -> Bool {
     :key(:char('z'), :ctrl) => state.undo()
     :key(:char('y'), :ctrl) => state.redo()
     :key(:char('x'), :ctrl) => state.clear()
-    :key(:char('q'), :ctrl) => ui.quit()
+    :key(:char('e'), :ctrl) => state.copy_one_line()
+    :key(:char('q'), :ctrl) => quit_if_exportable(edit state)
     :key(key, mods) if motion_for(key, mods, state.page_rows) is some(step) => state.move(step)
     :key(key, mods) if command_for(key, mods) is some(command) => state.run(command)
     :key(key, mods) if typing_for(key, mods) is some(typed) => state.press(typed)
@@ -92,4 +93,13 @@ fn handle(edit state: Editor, event: tui.Event) -> Bool {
   }
 
   true
+}
+
+fn quit_if_exportable(edit state: Editor) {
+  _ = state.one_line() catch refusal {
+    state.notice = refusal.message
+    return
+  }
+
+  ui.quit()
 }
