@@ -1,6 +1,7 @@
 // The state of an editing session. This module knows nothing about keys.
 import ./edits { Command }
 import ./formula { Formula }
+import ./functions { Functions }
 import ./layout
 import ./motion { Motion }
 import ./refusal { Refusal }
@@ -10,6 +11,7 @@ import ./typing { Typing }
 
 pub type Editor {
   pub readonly formula: Formula,
+  pub readonly known: Frozen<Functions>,
   pub notice: Text = "",            // what came of the last key, if that needs saying
   pub for_clipboard: Text? = none,  // an export that main hasn't yet sent to the terminal
   pub top_row: Int = 0,
@@ -22,8 +24,9 @@ pub type Editor {
   is_typing_word: Bool = false,
 }
 
-pub fn Editor.new(text: Str) -> Editor {
-  Editor { formula: layout.spread(syntax.cells_of(without_final_newlines(text)), 0) }
+pub fn Editor.new(text: Str, take known: Functions = Functions.built_in()) -> Editor {
+  cells = syntax.cells_of(without_final_newlines(text))
+  Editor { formula: layout.spread(cells, 0), known: Frozen.of(known) }
 }
 
 // A file or a copied spreadsheet cell ends in a newline that isn't part of the formula.

@@ -1,4 +1,4 @@
-// brackets [FILE]
+// brackets [FILE] [--functions LIST]
 //
 // Edits a spreadsheet formula on the whole screen, and then prints it as one line.
 import cli
@@ -8,20 +8,23 @@ import terminal
 import extra/term_ui as ui
 import extra/tui
 import ./editor { Editor }
+import ./functions { Functions }
 import ./syntax
 import ./view
 
 // Edits a nested formula, keeping its brackets and its indentation in agreement.
 data Options {
-  file: cli.File?,  // a formula to start with; the file is never changed
+  file: cli.File?,       // a formula to start with; the file is never changed
+  functions: cli.File?,  // more functions, with a line such as `MARGIN 2-3` for each
 }
 
-Options is cli.Cli { file as "FILE" }
+Options is cli.Cli { file as "FILE", functions as "--functions LIST" }
 
 // How long the program has to finish after a signal such as SIGTERM.
 const time_to_stop = 5s
 
-fn load_formula(file: cli.File?) -> Text {
+// Returns no text if no file was named.
+fn load(file: cli.File?) -> Text {
   path = file?.path() else return ""
   io.read_text(path).trim_prefix("\u{feff}")
 }
@@ -73,8 +76,11 @@ fn export(state: Editor) -> u8 {
 
 fn main() -> u8 {
   options = cli.read<Options>("brackets") catch e { return cli.report(e) }
-  text = load_formula(options.file) catch e { return io.report(1, "brackets: {e}") }
-  var state = Editor(text)
+  var known = Functions.built_in()
+  known.add_list(load(options.functions)) catch e { return io.report(1, "brackets: {e}") }
+  text = load(options.file) catch e { return io.report(1, "brackets: {e}") }
+
+  var state = Editor(text, known)
   ending = run_on_screen(edit state) catch e {
     return io.report(1, "brackets: can't use the terminal: {e}")
   }

@@ -86,3 +86,9 @@ test "it says so if there's no terminal" {
   Terminal.attached = false
   expect main() == 1 and Log.lines.any(line => line.contains("can't use the terminal"))
 }
+
+test "a mistake in the list of functions is reported with its line" {
+  Env.arguments = ["--functions", "ours.txt"]
+  Fs.files["ours.txt"] = copy "MARGIN 2\nMARKUP some\n".bytes
+  expect main() == 1 and Log.lines.any(line => line.contains("line 2 of the list of functions"))
+}

@@ -17,6 +17,14 @@ pub data Group {
 
 pub fn Group.is_call(self) -> Bool { @start < @opener }
 
+pub fn Group.name(self, cells: [Cell]) -> Text { syntax.text_of(cells[@start..@opener]) }
+
+// Returns what to call the group in a message.
+pub fn Group.label(self, cells: [Cell]) -> Text {
+  if @is_call() { return @name(cells) }
+  syntax.text_of([cells[@opener], :char('…'), closer_for(cells[@opener])])
+}
+
 pub fn Group.argument_count(self) -> Int {
   if @is_empty { 0 } else { @separators.size + 1 }
 }

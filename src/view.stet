@@ -4,6 +4,7 @@ import extra/tui { Key, Mods, Style }
 import ./editor { Editor }
 import ./edits { Command }
 import ./motion { Motion }
+import ./moves
 import ./outline { Outline }
 import ./paint
 import ./typing { Typing }
@@ -72,8 +73,27 @@ pub fn show(edit state: Editor) {
     ui.canvas((edit frame) => paint.draw(edit frame, state, shape))
   })
 
+  ui.label(current_call(state, shape), style: Style { reverse: true })
   ui.label(state.notice, style: Style { color: :yellow })
   for line in key_help { ui.styled_text(line.flat_map(help_runs), wraps: false) }
+}
+
+// Describes the call that the commands would act on.
+fn current_call(state: Editor, shape: Outline) -> Text {
+  formula = state.formula
+  if formula.has_unfinished_quote() { return " Paused until the quote is finished" }
+  group = moves.current_group(formula, shape) else return " "
+
+  count = group.argument_count()
+  place = if formula.cursor > group.opener and count > 0 {
+    "argument {group.separators.count(at => at < formula.cursor) + 1} of {count}"
+  } else {
+    count.with_noun("argument", "arguments")
+  }
+
+  arity = state.known.find(group.name(formula.cells))
+  takes = if arity is some(known) { " (takes {known.description()})" } else { "" }
+  " {group.label(formula.cells)}: {place}{takes}"
 }
 
 // Returns false for an event that means nothing here.

@@ -80,7 +80,7 @@ test "Ctrl-P pulls, Ctrl-O pushes and Ctrl-U unwraps" {
 }
 
 test "the call that the commands would act on is highlighted" {
-  expect ui.highlighted_text(after_keys("F(SUM(a),b)", down).frame).trim() == "SUM()"
+  expect ui.highlighted_text(after_keys("F(SUM(a),b)", down).frame).lines()[0] == "SUM()"
 }
 
 test "a formula can be typed" {
@@ -99,4 +99,11 @@ test "Ctrl-X clears, Ctrl-Z undoes and Ctrl-Y redoes" {
   expect after_keys("a", "\x18").picture() == "|"
   expect after_keys("a", "\x18\x1a").picture() == "|a"
   expect after_keys("a", "\x18\x1a\x19").picture() == "|"
+}
+
+test "the status line describes the current call" {
+  expect after_keys("if(a,b)", "").row(20) == " if: 2 arguments (takes 2 or 3)"
+  expect after_keys("F(a,b,c)", "{down}{down}").row(20) == " F: argument 2 of 3"
+  expect after_keys("(a)", "").row(20) == " (…): 1 argument"
+  expect after_keys("F(\"", "").row(20) == " Paused until the quote is finished"
 }

@@ -1,0 +1,71 @@
+// The names of functions, and how many arguments each takes. functions.txt shows the format.
+import unicode
+
+const built_in_list: Str = embed "functions.txt"
+
+pub type Count = Int where 0 <= it
+
+// `most` is none if there's no limit. With `in_pairs`, arguments after the fewest come two at a
+// time.
+pub data Arity { fewest: Count, most: Count?, in_pairs: Bool = false }
+
+pub fn Arity.accepts(self, count: Int) -> Bool {
+  @fewest <= count <= (@most else count) and not (@in_pairs and (count - @fewest) % 2 == 1)
+}
+
+pub fn Arity.description(self) -> Text {
+  match @most {
+    none if @in_pairs => "{@fewest}, then pairs"
+    none => "{@fewest} or more"
+    some(most) if most == @fewest => "{most}"
+    some(most) if most - 1 == @fewest => "{@fewest} or {most}"
+    some(most) => "{@fewest} to {most}"
+  }
+}
+
+pub type Functions { by_name: Map<Text, Arity> = Map() }
+
+pub data InvalidLine { number: Int }
+
+pub InvalidLine is Shown {
+  fn text(self) -> LogLine {
+    "line {@number} of the list of functions isn't like NOT 1, IF 2-3, SUM 1+ or SUMIFS 3+ pairs"
+  }
+}
+
+pub fn Functions.built_in() -> Functions {
+  var known = Functions {}
+  known.add_list(built_in_list) catch e { panic("in functions.txt, {e}") }
+  known
+}
+
+// A name that's already known gets the new count.
+pub fn Functions.add_list(edit self, list: Str) {
+  for index, line in list.lines() {
+    words = line.cut('#').0.words().list()
+    if words.is_empty() { continue }
+    @by_name[key_for(words[0])] = parse_arity(words[1..])
+      else fail InvalidLine { number: index + 1 }
+  }
+}
+
+pub fn Functions.find(self, name: Str) -> Arity? { @by_name.get(key_for(name)) }
+
+// Excel writes these prefixes on some names in the files that it saves.
+fn key_for(name: Str) -> Text {
+  unicode.upper(name).trim_prefix("@").trim_prefix("_XLFN.").trim_prefix("_XLWS.")
+}
+
+fn parse_arity(words: [Str]) -> Arity? {
+  ([counts] | [counts, "pairs"]) = words else return none
+  in_pairs = words.size == 2
+  if counts.strip_suffix("+") is some(digits) {
+    return Arity { fewest: try parse_count(digits), most: none, in_pairs }
+  }
+
+  (low, high) = counts.cut('-')
+  (fewest, most) = (try parse_count(low), try parse_count(high else low))
+  if in_pairs or most < fewest { none } else { Arity { fewest, most } }
+}
+
+fn parse_count(digits: Str) -> Count? { Count.of(try digits.parse_digits(10)) }
