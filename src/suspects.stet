@@ -1,0 +1,141 @@
+// Guesses which closing bracket is to blame when a call has the wrong number of arguments.
+//
+// Moving one closer hands arguments between a call and the call around it. So a closer is a suspect
+// if some such move leaves both of them with a number that they accept.
+import ./functions { Arity, Functions }
+import ./outline { Group, Outline }
+import ./syntax { Cell }
+
+// A call, a pair of plain brackets or the whole formula. `arity` is none if it isn't known.
+pub data Holder { group: Group?, count: Int, arity: Arity? }
+
+// `shift` is how many more arguments the group should have, or fewer if it's negative.
+pub data Suspect { group: Group, shift: Int }
+
+pub data Miscount { holder: Holder, suspect: Suspect? }
+
+// The least of these is the likeliest.
+data Doubt {
+  explains_one_fault: Bool,  // and not two, one in each call
+  splits_a_value: Bool,      // as pulling into the SUM of SUM(a)>1 would
+  looseness: Int,            // Any move suits SUM, so that says less than one that suits IF.
+  distance: Int,
+}
+
+Doubt is Ordered
+
+data Candidate { child: Size, shift: Int, doubt: Doubt }
+
+const one_value = Arity { fewest: 1, most: 1 }
+
+fn Holder.accepts(self, count: Int) -> Bool { @arity?.accepts(count) else true }
+
+fn Holder.is_miscounted(self) -> Bool { not @accepts(@count) }
+
+// Where one closer explains two miscounts, only the outer one is returned.
+pub fn miscounts(cells: [Cell], shape: Outline, known: Functions) -> List<Miscount> {
+  // The whole formula comes first, so each group is one place later here than in the outline.
+  whole = Holder { group: none, count: shape.loose_separators.size + 1, arity: one_value }
+  holders = [whole] + shape.groups.map(group => holder_for(cells, shape, known, group))
+
+  var best = Map<Size, Candidate>()
+  for child, group in shape.groups {
+    parent = if group.parent is some(index) { index + 1 } else { 0 }
+    (inner, outer) = (holders[child + 1], holders[parent])
+    if not group.is_closed or not (inner.is_miscounted() or outer.is_miscounted()) { continue }
+
+    separators = if outer.group is some(around) {
+      around.separators[..]
+    } else {
+      shape.loose_separators[..]
+    }
+
+    later = separators.size - separators.partition_point(at => at < group.end)
+    shift = smallest_shift(inner, outer, later) else continue
+    candidate = Candidate {
+      child,
+      shift,
+      doubt: doubt_about(cells, shape, group, inner, outer, shift),
+    }
+
+    for index in [child + 1, parent] {
+      if best.get(index) is not some(rival) or candidate.doubt < rival.doubt {
+        best[index] = candidate
+      }
+    }
+  }
+
+  var found = List<Miscount>(), blamed = Set<Size>()
+  for index, holder in holders {
+    if not holder.is_miscounted() { continue }
+    if best.get(index) is some(candidate) {
+      if blamed.has(candidate.child) { continue }
+      blamed.add(candidate.child)
+    }
+
+    suspect = best.get(index)
+      .map(chosen => Suspect { group: shape.groups[chosen.child], shift: chosen.shift })
+    found.push(Miscount { holder, suspect })
+  }
+
+  found
+}
+
+fn holder_for(cells: [Cell], shape: Outline, known: Functions, group: Group) -> Holder {
+  // An array holds any number of values, and so do the second brackets of LAMBDA(…)(…).
+  is_list = cells[group.opener] is :char('{') or shape.kinds.get(group.opener - 1) is some(:closer)
+  arity = if group.is_call() {
+    known.find(group.name(cells))
+  } else if is_list {
+    none
+  } else {
+    one_value
+  }
+
+  Holder { group, count: group.argument_count(), arity }
+}
+
+// Returns the fewest arguments to move into `inner`, or out of it, that would suit both. `later` is
+// how many of the outer one's come after it.
+fn smallest_shift(inner: Holder, outer: Holder, later: Int) -> Int? {
+  var low = 1 - inner.count, high = later
+  if inner.arity is some(arity) {
+    low = max(low, arity.fewest - inner.count)
+    if arity.most is some(most) { high = min(high, most - inner.count) }
+  }
+
+  if outer.arity is some(arity) {
+    high = min(high, outer.count - arity.fewest)
+    if arity.most is some(most) { low = max(low, outer.count - most) }
+  }
+
+  if low > high { return none }
+
+  // Its neighbors are tried too, for a function that takes its arguments in pairs.
+  nearest = max(low, min(high, 0))
+  [nearest, max(nearest - 1, low), min(nearest, high - 1) + 1].first_where(shift => {
+    inner.accepts(inner.count + shift) and outer.accepts(outer.count - shift)
+  })
+}
+
+fn doubt_about(
+  cells: [Cell],
+  shape: Outline,
+  group: Group,
+  inner: Holder,
+  outer: Holder,
+  shift: Int,
+) -> Doubt {
+  is_lone_condition = inner.count == 1 and group.name(cells).upper_ascii() is "AND" | "OR"
+  is_followed_by_separator = shape.kinds.get(shape.after_spaces(group.end + 1)) is some(:separator)
+  Doubt {
+    explains_one_fault: not (outer.is_miscounted()
+      and (inner.is_miscounted() or is_lone_condition)),
+    splits_a_value: shift > 0 and not is_followed_by_separator,
+    looseness: match inner.arity {
+      some(arity) => if arity.most is none { 1 } else { 0 }
+      none => 2
+    },
+    distance: shift.abs(),
+  }
+}
