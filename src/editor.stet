@@ -2,8 +2,10 @@
 import ./edits { Command }
 import ./formula { Formula }
 import ./functions { Functions }
+import ./hints
 import ./layout
 import ./motion { Motion }
+import ./outline { Outline }
 import ./refusal { Refusal }
 import ./spacing
 import ./syntax
@@ -41,6 +43,17 @@ pub fn Editor.move(edit self, step: Motion) {
   @formula.move_cursor(motion.destination(@formula, step, goal_column))
   @goal_column = if step is :rows(_) { goal_column } else { none }
   @is_typing_word = false
+}
+
+pub fn Editor.go_to_next_hint(edit self) {
+  found = hints.hints_for(@formula, Outline(@formula.cells), @known.value)
+  position = hints.next_position(found, @formula) else {
+    @notice = "Nothing looks misplaced."
+    return
+  }
+
+  @formula.move_cursor(position)
+  (@goal_column, @is_typing_word) = (none, false)
 }
 
 pub fn Editor.run(edit self, command: Command) {

@@ -2,6 +2,7 @@
 import extra/tui { Color, Frame, Style }
 import ./editor { Editor }
 import ./formula { Formula }
+import ./hints { Hint }
 import ./motion { columns_per_level }
 import ./moves
 import ./outline { Outline }
@@ -9,6 +10,8 @@ import ./syntax
 
 // A pair of brackets has the same color as the guide beside the lines that it holds.
 const level_colors: [Color; 4] = [:cyan, :yellow, :magenta, :blue]
+
+const hint_style = Style { color: :red, bold: true, reverse: true, underline: true }
 
 fn level_color(level: Size) -> Color { level_colors[level % level_colors.size] }
 
@@ -32,9 +35,10 @@ fn scrolled(first: Int, size: Int, target: Int) -> Int {
   max(min(max(first, target + margin - size + 1), target - margin), 0)
 }
 
-pub fn draw(edit frame: Frame, state: Editor, shape: Outline) {
+pub fn draw(edit frame: Frame, state: Editor, shape: Outline, hints: [Hint]) {
   formula = state.formula
-  styles = styles_of(formula, shape)
+  var styles = styles_of(formula, shape)
+  for hint in hints { styles[hint.at] = hint_style }
   gutter = gutter_width(formula)
   origin = gutter - state.left_column
   var start: Size = 0, indent: Size = 0
@@ -45,9 +49,9 @@ pub fn draw(edit frame: Frame, state: Editor, shape: Outline) {
       append_guides(edit frame, indent)
       append_cells(edit frame, formula.cells[start..end], styles[start..end])
       number = "{row + 1}".pad_start(gutter - 2)
-      frame.put(0, row - state.top_row, "{number}  ", Style {
-        dim: not start <= formula.cursor <= end,
-      })
+      frame.put(0, row - state.top_row, number, Style { dim: not start <= formula.cursor <= end })
+      has_hint = hints.any(hint => start <= hint.at < end)
+      frame.append(if has_hint { "! " } else { "  " }, Style { color: :red, bold: true })
     }
 
     if formula.cells.get(end) is some(:line_break(next_indent)) {

@@ -3,6 +3,7 @@ import extra/term_ui as ui
 import extra/tui { Key, Mods, Style }
 import ./editor { Editor }
 import ./edits { Command }
+import ./hints { Hint }
 import ./motion { Motion }
 import ./moves
 import ./outline { Outline }
@@ -51,7 +52,14 @@ const key_help: List<List<(Str, Str)>> = [
     ("^U", "unwrap"),
     ("^R", "spread"),
   ],
-  [("^Z", "undo"), ("^Y", "redo"), ("^X", "clear"), ("^E", "copy line"), ("^Q", "quit and print")],
+  [
+    ("^N", "next hint"),
+    ("^Z", "undo"),
+    ("^Y", "redo"),
+    ("^X", "clear"),
+    ("^E", "copy line"),
+    ("^Q", "quit and print"),
+  ],
 ]
 
 fn help_runs(entry: (Str, Str)) -> List<tui.Run> {
@@ -67,14 +75,15 @@ pub fn show(edit state: Editor) {
   ui.intercept_keys(event => handle(edit state, event))
 
   shape = Outline(state.formula.cells)
+  found = hints.hints_for(state.formula, shape, state.known.value)
   ui.with_size((columns, rows) => {
     state.page_rows = rows
     paint.scroll_to_cursor(edit state, columns, rows)
-    ui.canvas((edit frame) => paint.draw(edit frame, state, shape))
+    ui.canvas((edit frame) => paint.draw(edit frame, state, shape, found))
   })
 
   ui.label(current_call(state, shape), style: Style { reverse: true })
-  ui.label(state.notice, style: Style { color: :yellow })
+  ui.column(height: :fixed(2), () => message(state, found))
   for line in key_help { ui.styled_text(line.flat_map(help_runs), wraps: false) }
 }
 
@@ -96,11 +105,24 @@ fn current_call(state: Editor, shape: Outline) -> Text {
   " {group.label(formula.cells)}: {place}{takes}"
 }
 
+fn message(state: Editor, found: [Hint]) {
+  if not state.notice.is_empty() {
+    return ui.text(state.notice, style: Style { color: :yellow })
+  }
+
+  index = hints.at_cursor(found, state.formula) else 0
+  hint = found.get(index) else return
+  line = motion.row_of(state.formula, hint.at) + 1
+  others = if found.size > 1 { " (hint {index + 1} of {found.size})" } else { "" }
+  ui.text("Line {line}: {hint.message}{others}", style: Style { color: :red })
+}
+
 // Returns false for an event that means nothing here.
 fn handle(edit state: Editor, event: tui.Event) -> Bool {
   if event is :key(_, _) | :paste(_) { state.notice.clear() }
   match event {
     :paste(text) => state.paste(text)
+    :key(:char('n'), :ctrl) => state.go_to_next_hint()
     :key(:char('z'), :ctrl) => state.undo()
     :key(:char('y'), :ctrl) => state.redo()
     :key(:char('x'), :ctrl) => state.clear()

@@ -102,8 +102,19 @@ test "Ctrl-X clears, Ctrl-Z undoes and Ctrl-Y redoes" {
 }
 
 test "the status line describes the current call" {
-  expect after_keys("if(a,b)", "").row(20) == " if: 2 arguments (takes 2 or 3)"
-  expect after_keys("F(a,b,c)", "{down}{down}").row(20) == " F: argument 2 of 3"
-  expect after_keys("(a)", "").row(20) == " (…): 1 argument"
-  expect after_keys("F(\"", "").row(20) == " Paused until the quote is finished"
+  expect after_keys("if(a,b)", "").row(19) == " if: 2 arguments (takes 2 or 3)"
+  expect after_keys("F(a,b,c)", "{down}{down}").row(19) == " F: argument 2 of 3"
+  expect after_keys("(a)", "").row(19) == " (…): 1 argument"
+  expect after_keys("F(\"", "").row(19) == " Paused until the quote is finished"
+}
+
+test "a hint is marked and explained, and its bracket can be reached and moved" {
+  broken = "=IF(AND(a,b,1,2))"
+  shown = after_keys(broken, "")
+  expect shown.row(1) == " 2! │ AND(a, b, 1, 2))"
+  expect shown.row(20).starts_with("Line 2: AND probably closes too late")
+
+  mended = after_keys(broken, "\x0e\x0f\x0f")
+  expect mended.picture() == "=IF(\n  AND(a, b|), 1, 2)" and mended.row(20) == ""
+  expect after_keys("a", "\x0e").row(20) == "Nothing looks misplaced."
 }

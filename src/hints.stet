@@ -1,0 +1,102 @@
+// Says what looks wrong with a formula, and where. A hint never changes anything.
+import ./formula { Formula }
+import ./functions { Functions }
+import ./outline { Outline }
+import ./spacing
+import ./suspects { Holder, Miscount }
+import ./syntax { Cell, Kind }
+
+// `at` is the cell to point to.
+pub data Hint { at: Size, message: Text }
+
+// The most useful come first.
+pub fn hints_for(formula: Formula, shape: Outline, known: Functions) -> List<Hint> {
+  cells = formula.cells
+  if syntax.unfinished_quote(cells) is some(at) {
+    return [
+      Hint { at, message: "This quote isn't finished. No bracket or line will move until it is." },
+    ]
+  }
+
+  miscounts = suspects.miscounts(cells, shape, known).sorted_by(found => found.suspect is none)
+  miscounts.map(found => about_miscount(cells, shape, found))
+    + about_balance(cells, shape)
+    + about_unjoined_lines(shape)
+}
+
+// Returns the index of the hint that points to the cursor.
+pub fn at_cursor(hints: [Hint], formula: Formula) -> Size? {
+  hints.find_where(hint => hint.at == formula.cursor)
+}
+
+// Returns where to go for the next hint, which is the first unless the cursor is at one.
+pub fn next_position(hints: [Hint], formula: Formula) -> Size? {
+  var seen = Set<Size>()
+  for hint in hints { seen.add(hint.at) }
+  positions = seen.keys()
+  next = if positions.find(formula.cursor) is some(index) {
+    (index + 1) % positions.size
+  } else {
+    0
+  }
+
+  positions.get(next)
+}
+
+fn about_miscount(cells: [Cell], shape: Outline, found: Miscount) -> Hint {
+  problem = describe(cells, found.holder)
+  if found.suspect is some(suspect) {
+    advice = if suspect.shift < 0 { "too late (^O pushes out)" } else { "too early (^P pulls in)" }
+    message = "{suspect.group.label(cells)} probably closes {advice}. {problem}"
+    return Hint { at: suspect.group.end, message }
+  }
+
+  at = match found.holder.group {
+    some(group) => if group.is_closed { group.end } else { group.opener }
+    none => shape.loose_separators[0]
+  }
+
+  Hint { at, message: problem }
+}
+
+fn describe(cells: [Cell], holder: Holder) -> Text {
+  group = holder.group else return "An argument is outside every call."
+  arity = holder.arity else panic("any count suits a function that isn't known")
+  count = holder.count.with_noun("argument", "arguments")
+  "{group.label(cells)} has {count}, but takes {arity.description()}."
+}
+
+fn about_balance(cells: [Cell], shape: Outline) -> List<Hint> {
+  unclosed = shape.groups.filter(group => not group.is_closed).map(group => Hint {
+    at: group.opener,
+    message: "{group.label(cells)} is never closed. Type the missing bracket where it belongs.",
+  })
+
+  stray = shape.stray_closers.map(at => Hint {
+    at,
+    message: "This bracket closes nothing. Delete it, or an earlier one that's extra.",
+  })
+
+  mismatched = shape.mismatched_closers.map(at => Hint {
+    at,
+    message: "This bracket closes one of the other kind.",
+  })
+
+  unclosed + stray + mismatched
+}
+
+// A line break between two values would be exported as a space, which is seldom what's meant.
+fn about_unjoined_lines(shape: Outline) -> List<Hint> {
+  var hints = List<Hint>(), last = Kind.blank
+  for at, kind in shape.kinds {
+    if kind.is_space() { continue }
+    begins_line = at > 0 and shape.kinds[at - 1] is :line_break
+    if begins_line and kind is not :operator and spacing.space_matters(last, kind) {
+      hints.push(Hint { at, message: "No separator or operator joins this line to the one above." })
+    }
+
+    last = kind
+  }
+
+  hints
+}

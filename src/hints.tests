@@ -1,0 +1,60 @@
+import ./helpers { Piece, drawn, joined, picture_of }
+
+fn hints_in(formula: Formula) -> List<Hint> {
+  hints_for(formula, Outline(formula.cells), Functions.built_in())
+}
+
+// Returns each hint as the formula with a | where it points, and then its message.
+fn pointed(picture: Str) -> List<Text> {
+  formula = drawn(picture)
+  hints_in(formula).map(hint => "{picture_of(Formula(formula.cells, hint.at))} {hint.message}")
+}
+
+test "a suspect's closer is pointed to, with the reason" {
+  expect pointed("IF(AND(a,b))") == [
+    "IF(AND(a,b|)) AND probably closes too late (^O pushes out). IF has 1 argument, but takes 2 or 3.",
+  ]
+  expect pointed("IF(a,b),c")
+    == ["IF(a,b|),c IF probably closes too early (^P pulls in). An argument is outside every call."]
+}
+
+test "with no suspect, the call itself is pointed to" {
+  expect pointed("MID(a,1)") == ["MID(a,1|) MID has 2 arguments, but takes 3."]
+  expect pointed("a,b") == ["a|,b An argument is outside every call."]
+}
+
+test "a missing closer is traced to the call that took its parent's" {
+  expect pointed("IF(NOT(a,1,2)") == [
+    "IF(NOT(a,1,2|) NOT probably closes too late (^O pushes out). IF has 1 argument, but takes 2 or 3.",
+    "IF|(NOT(a,1,2) IF is never closed. Type the missing bracket where it belongs.",
+  ]
+}
+
+test "a closer that's extra or of the wrong kind is pointed to" {
+  expect pointed("F(a))")
+    == ["F(a)|) This bracket closes nothing. Delete it, or an earlier one that's extra."]
+  expect pointed("F(a}") == ["F(a|} This bracket closes one of the other kind."]
+}
+
+test "a line with nothing to join it to the one above is pointed to" {
+  expect pointed("F(a\n  b)")
+    == ["F(a\n  |b) No separator or operator joins this line to the one above."]
+  expect pointed("F(a b,\n  c\n  +\n  -d\n  )") == []
+}
+
+test "an unfinished quote is the only hint" {
+  expect pointed(`IF(MID(a),"b)`)
+    == [`IF(MID(a),|"b) This quote isn't finished. No bracket or line will move until it is.`]
+}
+
+test "going to the next hint visits each of them" (pieces: List<Piece>) {
+  var formula = drawn(joined(pieces))
+  hints = hints_in(formula)
+  var visited = Set<Size>()
+  for _ in hints {
+    formula.move_cursor(next_position(hints, formula) else panic("there's no next hint"))
+    visited.add(formula.cursor)
+  }
+
+  expect hints.all(hint => hint.at < formula.cells.size and visited.has(hint.at))
+}
