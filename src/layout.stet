@@ -71,8 +71,8 @@ fn wanted_gaps(cells: [Cell]) -> List<Gap> {
   gaps
 }
 
-// A group gets a line for each argument if it holds a call or is long. So does an outermost call
-// that has several arguments.
+// A group gets a line for each argument if it's long, or if it has two of these: several arguments,
+// a call inside it, and being an outermost call. So LEN(TRIM(A1)) stays whole inside another call.
 fn openers_to_spread(shape: Outline) -> Set<Size> {
   // Spaces aren't measured, so that spreading a second time changes nothing.
   var width_before: List<Int> = [0]
@@ -80,15 +80,18 @@ fn openers_to_spread(shape: Outline) -> Set<Size> {
     width_before.push(width_before[at] + if kind.is_space() { 0 } else { 1 })
   }
 
-  var openers = Set<Size>()
-  for _, group in reverse shape.groups {  // Children come before their parents this way.
+  var openers = Set<Size>(), holds_call = List.filled(shape.groups.size, false)
+  for index, group in reverse shape.groups {  // Children come before their parents this way.
     if group.is_empty { continue }
+
     is_long = width_before[group.end] - width_before[group.start] > comfortable_width
-    is_outermost_list = group.parent is none and group.argument_count() > 1
-    if is_long or is_outermost_list { openers.add(group.opener) }
-    if group.parent is some(parent) and (group.is_call() or openers.has(group.opener)) {
-      openers.add(shape.groups[parent].opener)
-    }
+    is_outermost_call = group.parent is none and group.is_call()
+    reasons = [group.argument_count() > 1, holds_call[index], is_outermost_call]
+    if is_long or reasons.count(applies => applies) >= 2 { openers.add(group.opener) }
+
+    parent = group.parent else continue
+    if group.is_call() or holds_call[index] { holds_call[parent] = true }
+    if openers.has(group.opener) { openers.add(shape.groups[parent].opener) }
   }
 
   openers

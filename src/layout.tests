@@ -15,7 +15,12 @@ test "a call that holds calls gets a line for each argument" {
 }
 
 test "what follows a spread call begins a line, so that the closer ends one" {
-  expect spread_text("=(SUM(a)+1)/MAX(b,c) > 2") == "=(\n  SUM(a)+1)\n/MAX(\n  b,\n  c)\n> 2"
+  expect spread_text("=(F(a,G(b))+1)/MAX(b,c) > 2")
+    == "=(\n  F(\n    a,\n    G(b))\n  +1)\n/MAX(\n  b,\n  c)\n> 2"
+}
+
+test "a short call with one argument stays on one line" {
+  expect spread_text("IF(LEN(TRIM(a))>0,(SUM(b)+1)/2)") == "IF(\n  LEN(TRIM(a))>0,\n  (SUM(b)+1)/2)"
 }
 
 test "an empty argument has its own line" {
