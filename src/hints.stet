@@ -44,7 +44,9 @@ pub fn next_position(hints: [Hint], formula: Formula) -> Size? {
 }
 
 fn about_miscount(cells: [Cell], shape: Outline, found: Miscount) -> Hint {
-  problem = describe(cells, found.holder)
+  // Nested calls often have the same name, so the message has to say which one is meant.
+  is_outer = found.suspect is some(blamed) and found.holder.group?.opener != blamed.group.opener
+  problem = describe(cells, found.holder, is_outer)
   if found.suspect is some(suspect) {
     advice = if suspect.shift < 0 { "too late (^O pushes out)" } else { "too early (^P pulls in)" }
     message = "{suspect.group.label(cells)} probably closes {advice}. {problem}"
@@ -59,11 +61,12 @@ fn about_miscount(cells: [Cell], shape: Outline, found: Miscount) -> Hint {
   Hint { at, message: problem }
 }
 
-fn describe(cells: [Cell], holder: Holder) -> Text {
+fn describe(cells: [Cell], holder: Holder, is_outer: Bool) -> Text {
   group = holder.group else return "An argument is outside every call."
   arity = holder.arity else panic("any count suits a function that isn't known")
   count = holder.count.with_noun("argument", "arguments")
-  "{group.label(cells)} has {count}, but takes {arity.description()}."
+  subject = if is_outer { "The {group.label(cells)} around it" } else { group.label(cells) }
+  "{subject} has {count}, but takes {arity.description()}."
 }
 
 fn about_balance(cells: [Cell], shape: Outline) -> List<Hint> {
