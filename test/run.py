@@ -1,0 +1,77 @@
+#!/usr/bin/env python3
+"""Types into the built program, $PROGRAM, on a pseudo-terminal, and checks the line it exports."""
+import fcntl
+import os
+import pty
+import struct
+import subprocess
+import termios
+import threading
+
+DOWN, SHIFT_TAB, CTRL_END = "\x1b[B", "\x1b[Z", "\x1b[1;5F"
+NEXT_HINT, PUSH, QUIT, UNDO, UNWRAP = "\x0e", "\x0f", "\x11", "\x1a", "\x15"
+
+
+def paste(text):
+    return f"\x1b[200~{text}\x1b[201~"
+
+
+def discard_screen(keyboard):
+    try:
+        while os.read(keyboard, 65536):
+            pass
+    except OSError:
+        pass  # On Linux, this is how a read says that the program has closed the terminal.
+
+
+def exported(keys, arguments=()):
+    """Runs the program with its output piped, types the keys and quits."""
+    keyboard, terminal = pty.openpty()
+    fcntl.ioctl(terminal, termios.TIOCSWINSZ, struct.pack("4H", 24, 80, 0, 0))
+    program = subprocess.Popen(
+        [os.environ["PROGRAM"], *arguments],
+        stdin=terminal,
+        stdout=subprocess.PIPE,
+        start_new_session=True,
+        preexec_fn=lambda: fcntl.ioctl(0, termios.TIOCSCTTY, 0),
+    )
+    try:
+        screen = b""
+        while b"undo" not in screen:
+            screen += os.read(keyboard, 4096)
+        threading.Thread(target=discard_screen, args=(keyboard,), daemon=True).start()
+
+        unsent = (keys + QUIT).encode()
+        while unsent:
+            unsent = unsent[os.write(keyboard, unsent) :]
+        output, _ = program.communicate(timeout=60)
+    finally:
+        program.kill()
+        os.close(terminal)
+
+    assert program.returncode == 0, program.returncode
+    return output.decode()
+
+
+def check(actual, line):
+    assert actual == line + "\n", actual[:500]
+
+
+def main():
+    # A misplaced bracket is mended by indentation, and then by following the hint.
+    check(exported(paste('=IF(AND(a, F(b), "(y"))') + DOWN * 4 + SHIFT_TAB), '=IF(AND(a,F(b)),"(y")')
+    check(exported(paste("=IF(AND(a,b,1,2))") + NEXT_HINT + PUSH * 2), "=IF(AND(a,b),1,2)")
+
+    with open("ours.txt", "w") as ours:
+        ours.write("MARGIN 1\n")
+    keys = paste("=SUM(MARGIN(a,b))") + NEXT_HINT + PUSH
+    check(exported(keys, ["--functions", "ours.txt"]), "=SUM(MARGIN(a),b)")
+
+    # Excel allows 8,192 characters and 64 levels. This is far past both.
+    levels = 2000
+    huge = "=" + 'IF(AND(A1>5,LEN(B1)<9),"é (""a""",' * levels + "0" + ")" * levels
+    check(exported(paste(huge) + DOWN * 4 + "\t" + UNWRAP + UNDO * 2 + CTRL_END + "+1"), huge + "+1")
+
+
+if __name__ == "__main__":
+    main()
