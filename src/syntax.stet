@@ -62,6 +62,23 @@ pub fn Quoting.kind_of(self, cell: Cell) -> Kind {
   if self is :outside { unquoted_kind(cell) } else { :quoted }
 }
 
+// The claims about tokens and quoted text rest on the functions above, so these pin them down.
+// Nothing but white space outside quotes is ever thought safe to drop.
+claim every quoting: Quoting {
+  every char: Char {
+    if quoting.kind_of(:char(char)) is :blank | :line_break {
+      quoting is :outside and char is ' ' | '\t' | '\n' | '\r'
+    }
+  }
+}
+
+// Text runs from one double quote to the next, and all of it is quoted, whatever it holds.
+claim every char: Char {
+  (Quoting.outside.after(:char(char)) is :text) == (char == '"')
+    and Quoting.text.after(:char(char)) == if char == '"' { Quoting.outside } else { Quoting.text }
+    and Quoting.text.kind_of(:char(char)) is :quoted
+}
+
 pub fn Kind.is_space(self) -> Bool { self is :blank | :line_break }
 
 pub spec fn quoting_at_end(cells: [Cell]) -> Quoting {
@@ -104,9 +121,15 @@ pub fn unfinished_quote(cells: [Cell]) -> Size? {
 
 pub fn kinds_of(cells: [Cell]) -> List<Kind> {
   claim result.size == cells.size
+  claim every at in 0..cells.size { result[at] == quoting_at_end(cells[..at]).kind_of(cells[at]) }
 
   var kinds = List<Kind>(), quoting = Quoting.outside
-  for cell in cells {
+  for at, cell in cells {
+    invariant kinds.size == at and quoting == quoting_at_end(cells[..at])
+    invariant every done in 0..at {
+      kinds[done] == quoting_at_end(cells[..done]).kind_of(cells[done])
+    }
+
     kinds.push(quoting.kind_of(cell))
     quoting = quoting.after(cell)
   }
