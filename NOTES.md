@@ -11,8 +11,33 @@
 ## Rules that must always hold
 1. Spreading my formula out and collapsing it again keeps every token, in order.
 2. Brackets inside quoted text are never moved or counted.
-3. While a quote is unfinished, the editor changes nothing but the characters that I type or delete.
+3. While a quote is unfinished, the editor changes nothing but what I type, paste, delete or undo.
 4. Once every quote is finished, each line is indented by the number of brackets open at its start.
 5. Indenting, pulling, pushing and unwrapping never lose or reorder my values, and never unbalance
    my brackets.
 6. I don't lose my work: every change can be undone, and the formula is printed however I leave.
+
+## Other rules
+- `"text"`, `'sheet names'` and `[column names]` are all quotes. A quote that's still open at the end
+  of its line is unfinished. A newline inside one is shown as ↵.
+- While a quote is unfinished, lines can't be split or joined, and nothing can be exported. A formula
+  that was pasted that way stays on one line until the quote is finished and Ctrl-R is pressed.
+- An array's braces move as round brackets do.
+- One semicolon outside braces makes semicolons the separator, and commas decimal points.
+- An export drops every space outside quotes, except one between two values or two operators.
+- A formula can be exported while it has hints, even if its brackets don't balance.
+- When the export goes to a terminal, control characters other than tabs and newlines are shown as �.
+- Indenting a line takes the lines nested under it along. Outdenting one takes its call's later lines
+  out too, and supplies the call's closing bracket if that's missing.
+- Pushing out a call's only argument adds a separator, and pulling into an empty call drops one.
+- A pull takes the rest of the current argument first, so `IF(a)>5,b` becomes `IF(a>5),b`.
+- Unwrapping adds no brackets to keep precedence, so `2*ABS(a+b)` becomes `2*a+b`.
+- While the brackets balance, deleting an opening bracket deletes its partner, the cursor steps over a
+  closing one in place of deleting it, and a closing bracket with nothing to close is refused. While
+  they don't, brackets are typed and deleted like any character.
+- Backspace at a line's start joins it to the line above if it's not indented or holds no value.
+  Delete at a line's end always joins.
+- A paste outside quotes spreads the whole formula again if it has a bracket or several lines.
+  Newlines at the end of a paste or a file are dropped.
+- A function that isn't in the list may have any number of arguments. Plain brackets should hold one,
+  so a union such as `(A1,B1)` gets a hint.
