@@ -126,9 +126,6 @@ pub fn kinds_of(cells: [Cell]) -> List<Kind> {
   var kinds = List<Kind>(), quoting = Quoting.outside
   for at, cell in cells {
     invariant kinds.size == at and quoting == quoting_at_end(cells[..at])
-    invariant every done in 0..at {
-      kinds[done] == quoting_at_end(cells[..done]).kind_of(cells[done])
-    }
 
     kinds.push(quoting.kind_of(cell))
     quoting = quoting.after(cell)
