@@ -49,13 +49,13 @@ a count, write a list in the same format:
 
 ## What's proved
 
-- Spreading a formula out and collapsing it keeps every token in order, and so does a paste. The
-  collapsed formula has none of the layout's line breaks.
+- Spreading a formula out and collapsing it keeps every token in order, and so does a paste. If its
+  quotes are finished, the collapsed formula has none of the layout's line breaks.
 - Once every quote is finished, each line is indented by the number of brackets that are open at its
   start, not counting those in quotes.
 - While a quote is unfinished, indenting, outdenting, pulling, pushing, unwrapping and spreading are
-  refused. Typing, deleting and pasting change only their own characters, though the one that
-  finishes the quote may indent the lines again.
+  refused. Typing, deleting and pasting change only their own characters. The one that finishes the
+  quote may also change the spacing, but no other token.
 - A bracket that's typed inside a quote adds itself, and moves no other.
 
 That indenting, outdenting, pulling, pushing and unwrapping leave all quoted text as it was is
