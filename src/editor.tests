@@ -14,6 +14,14 @@ test "a small paste leaves the layout alone, and a call is spread" {
   expect picture_of(state.formula) == "F(\n  a,\n  B1+G(1)|)"
 }
 
+test "a paste or an unwrap leaves no space at the start of the first line" {
+  var state = Editor("F() +a")
+  state.run(:unwrap)
+  expect picture_of(state.formula) == "|+a"
+  state.paste(" \t1")
+  expect picture_of(state.formula) == "1|+a"
+}
+
 test "a paste into a quote is only text" {
   var state = Editor("")
   state.type_text(`F(a,"`)

@@ -16,12 +16,17 @@ pub spec fn depth_at_end(cells: [Cell]) -> Int {
 }
 
 // Each line is indented by the brackets that are open at its start, and by no spaces of its own.
+// That goes for the first line too, where none is open.
 pub spec fn indentation_agrees(cells: [Cell]) -> Bool {
-  every at in 0..cells.size {
+  not is_blank_at(cells, 0) and every at in 0..cells.size {
     if cells[at] is :line_break(indent) {
-      indent == depth_at_end(cells[..at]) and cells.get(at + 1) is not some(:char(' ' | '\t'))
+      indent == depth_at_end(cells[..at]) and not is_blank_at(cells, at + 1)
     }
   }
+}
+
+pub spec fn is_blank_at(cells: [Cell], at: Int) -> Bool {
+  cells.get(at) is some(:char(' ' | '\t' | '\n' | '\r'))
 }
 
 // The cursor is the gap before the cell with that index.
@@ -44,10 +49,12 @@ pub fn Formula.new(take cells: List<Cell>, cursor: Size) -> Formula {
     invariant depth == depth_at_end(out) and new_cursor <= out.size
     invariant quoting == quoting_at_end(cells[..at]) and quoting == quoting_at_end(out)
     invariant quoting is :cut_off or indentation_agrees(out)
-    invariant reading(out) == reading(cells[..at]) and quoted_text(out) == quoted_text(cells[..at])
+    invariant tokens(out) == tokens(cells[..at]) and reading(out).last == reading(cells[..at]).last
+    invariant out.is_empty() or reading(out).has_space == reading(cells[..at]).has_space
+    invariant quoted_text(out) == quoted_text(cells[..at])
 
     kind = quoting.kind_of(cell)
-    is_leading_blank = kind is :blank and out.last() is some(:line_break(_))
+    is_leading_blank = kind is :blank and out.last() is none | some(:line_break(_))
     if not is_leading_blank {
       out.push(if cell is :line_break(_) { :line_break(depth) } else { cell })
     }

@@ -41,6 +41,13 @@ test "a new line is indented by its brackets" {
   expect typed(`"a|b"`, "\n") fails :inside_quote
 }
 
+test "the first line never begins with a space" {
+  expect pressed("|= 1", :delete) == "|1"
+  expect pressed("=|  1", :backspace) == "|1"
+  expect pressed("|( a)", :delete) == "|a"
+  expect picture_of(after_typing(Formula(syntax.cells_of(` "a`), 3), :char('"'))) == `"a"|`
+}
+
 test "Space and Backspace change the indentation at the start of a line" {
   expect typed("F(a),\n|b", " ") == "F(a,\n  |b)"
   expect pressed("F(a,\n  |b)", :backspace) == "F(a),\n|b"
