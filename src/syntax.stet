@@ -1,4 +1,5 @@
 // What each character of a formula is: part of a quote, a bracket, a separator and so on.
+part quote_rules
 
 // A formula is a list of cells. A line break of the layout isn't a character, since quoted text can
 // hold a newline of its own. It carries the next line's indentation, in levels, so that indenting a
@@ -62,8 +63,9 @@ pub fn Quoting.kind_of(self, cell: Cell) -> Kind {
   if self is :outside { unquoted_kind(cell) } else { :quoted }
 }
 
-// The claims about tokens and quoted text rest on the functions above, so these pin them down.
-// Nothing but white space outside quotes is ever thought safe to drop.
+// The claims about tokens and quoted text rest on the functions above, so these and the ones in
+// quote_rules.stet pin them down. Nothing but white space outside quotes is ever thought safe to
+// drop.
 claim every quoting: Quoting {
   every char: Char {
     if quoting.kind_of(:char(char)) is :blank | :line_break {
