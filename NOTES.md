@@ -31,6 +31,8 @@
   out too, and supplies the call's closing bracket if that's missing.
 - Pushing out a call's only argument adds a separator, and pulling into an empty call drops one.
 - A pull takes the rest of the current argument first, so `IF(a)>5,b` becomes `IF(a>5),b`.
+- A call's name is the letters, digits, `_`, `.`, `@` and `!` just before its bracket, unless they
+  begin as a number does. So unwrapping `2(a)` keeps the 2, but `A1(a)` is read as a call.
 - Unwrapping adds no brackets to keep precedence, so `2*ABS(a+b)` becomes `2*a+b`.
 - While the brackets balance, deleting an opening bracket deletes its partner, the cursor steps over a
   closing one in place of deleting it, and a closing bracket with nothing to close is refused. While

@@ -110,6 +110,13 @@ test "unwrapping leaves the arguments" {
   expect after(:unwrap, "|F(a") == "|a"
 }
 
+test "unwrapping takes only a name, and no value that stands in front of the bracket" {
+  expect after(:unwrap, "IF(A1,B1,SUM(|C1;C2))") == "IF(A1,B1,| C1;C2)"
+  expect after(:unwrap, "=2(|A1+B1)") == "=2| A1+B1"
+  expect after(:unwrap, "=1E5(|A1)") == "=1E5| A1"
+  expect after(:unwrap, "=A1×(|B1)") == "=A1×| B1"
+}
+
 test "unwrapping doesn't run two quotes together" {
   expect after(:unwrap, `"a"(|"b")"c"`) == `"a"| "b" "c"`
 }

@@ -2,6 +2,7 @@
 // out for any text, whether or not the brackets balance.
 //
 // A position is the gap before the cell with that index, so it can also be the formula's size.
+import unicode
 import ./syntax { Cell, Kind }
 
 // A pair of brackets, with the name before them if they're a call.
@@ -103,10 +104,20 @@ fn kinds_with_decimal_commas(cells: [Cell]) -> List<Kind> {
 fn name_start(cells: [Cell], kinds: [Kind], opener: Size) -> Size {
   var start = opener
   if cells[opener] is :char('(') {
-    while start > 0 and kinds[start - 1] is :word { start -= 1 }
+    while start > 0 and kinds[start - 1] is :word and is_name_part(cells[start - 1]) { start -= 1 }
   }
 
-  start
+  // A number in front of a bracket is a value, which unwrapping mustn't take for a name.
+  if cells[start] is :char('0'..='9' | '.') { opener } else { start }
+}
+
+// A name may have a prefix, as in @SUM and Book.xlam!MARGIN.
+pub fn is_name_part(cell: Cell) -> Bool {
+  match cell {
+    :char('A'..='Z' | 'a'..='z' | '0'..='9' | '_' | '.' | '@' | '!') => true
+    :char(char) if char > '\x7f' => not (char.is_space() or unicode.is_punctuation_or_symbol(char))
+    else => false
+  }
 }
 
 pub fn Outline.is_balanced(self) -> Bool {

@@ -3,13 +3,20 @@ fn outline_of(formula: Str) -> Outline { Outline.new(syntax.cells_of(formula)) }
 // Returns the name and the number of arguments of each group.
 fn calls(formula: Str) -> Text {
   outline_of(formula).groups
-    .map(group => "{formula[group.start..group.opener]}/{group.argument_count()}")
+    .map(group => "{group.name(syntax.cells_of(formula))}/{group.argument_count()}")
     .join(" ")
 }
 
 test "each call has its own arguments" {
   expect calls("=IF(AND(a,b),(1+2)*3,TODAY( ))") == "IF/3 AND/2 /1 TODAY/0"
   expect calls("A1:INDEX(B:B,2)") == "INDEX/2"
+}
+
+test "a name can have digits, dots, accents and a prefix, but isn't a number" {
+  name = each("LOG10", "_xlfn.T.TEST", "ZÄHLEN", "ZA\u{308}HLEN", "СУММ", "@SUM", "Book.xlam!F")
+  expect calls("=1+{name}(a)") == "{name}/1"
+  expect calls(each("2(a)", ".5(a)", "$A$1(a)", "a×(b)")) == "/1"
+  expect calls("F(a,\u{a0}G(b))") == "F/2 G/1"
 }
 
 test "an empty argument counts" {
