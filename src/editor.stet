@@ -7,8 +7,8 @@ import ./layout
 import ./motion { Motion }
 import ./outline { Outline }
 import ./refusal { Refusal }
-import ./spacing
-import ./syntax
+import ./spacing { reads_the_same }
+import ./syntax { Cell, characters, quoting_at_end }
 import ./typing { Typing }
 
 pub type Editor {
@@ -27,15 +27,29 @@ pub type Editor {
 }
 
 pub fn Editor.new(text: Str, take known: Functions = Functions.built_in()) -> Editor {
-  cells = syntax.cells_of(without_final_newlines(text))
+  claim reads_the_same(result.formula.cells, trimmed(characters(text)))
+
+  cells = without_final_newlines(syntax.cells_of(text))
   Editor { formula: layout.spread(cells, 0), known: Frozen.of(known) }
 }
 
 // A file or a copied spreadsheet cell ends in a newline that isn't part of the formula.
-fn without_final_newlines(text: Str) -> Str {
-  var rest = text
-  while (rest.strip_suffix("\n") else rest.strip_suffix("\r")) is some(shorter) { rest = shorter }
-  rest
+pub spec fn trimmed(cells: [Cell]) -> List<Cell> {
+  claim if quoting_at_end(cells) is :outside { reads_the_same(result, cells) }
+
+  if cells.last() is some(:char('\n' | '\r')) { trimmed(cells[..cells.size - 1]) } else { cells }
+}
+
+fn without_final_newlines(take cells: List<Cell>) -> List<Cell> {
+  claim result == trimmed(old cells)
+
+  while cells.last() is some(:char('\n' | '\r')) {
+    invariant trimmed(cells) == trimmed(old cells)
+
+    _ = cells.pop()
+  }
+
+  cells
 }
 
 pub fn Editor.move(edit self, step: Motion) {
@@ -66,20 +80,56 @@ pub fn Editor.press(edit self, key: Typing) {
 }
 
 pub fn Editor.paste(edit self, text: Str) {
-  // A terminal sends each pasted newline as a carriage return.
-  newlines_restored = without_final_newlines(text).replace("\r\n", "\n").replace("\r", "\n")
-  @accept(edits.after_paste(@formula, syntax.cells_of(newlines_restored)))
+  spec before = old @formula
+  spec pasted = trimmed(characters(with_newlines_restored(text)))
+  spec expected = before.cells[..before.cursor] + pasted + before.cells[before.cursor..]
+  claim reads_the_same(@formula.cells, expected)
+  claim if quoting_at_end(expected) is not :outside { @formula.cells == expected }
+
+  cells = without_final_newlines(syntax.cells_of(with_newlines_restored(text)))
+  @accept(edits.after_paste(@formula, cells))
 }
+
+// A terminal sends each pasted newline as a carriage return.
+fn with_newlines_restored(text: Str) -> Text {
+  claim not result.bytes.has('\r')
+  claim if not text.bytes.has('\r') { result == text }
+  claim utf8_chars(result).filter(is_not_newline) == utf8_chars(text).filter(is_not_newline)
+
+  proof utf8_chars_replaced(text, "\r\n", "\n", is_not_newline)
+  proof utf8_chars_replaced(text.replace("\r\n", "\n"), "\r", "\n", is_not_newline)
+  text.replace("\r\n", "\n").replace("\r", "\n")
+}
+
+spec fn is_not_newline(code: Int) -> Bool { code != '\n' and code != '\r' }
 
 pub fn Editor.clear(edit self) { @accept(Formula([], 0)) }
 
 // An unfinished quote hides where the tokens are, so such a formula can't be collapsed.
 pub fn Editor.one_line(self) -> Text {
+  claim succeeds == (quoting_at_end(@formula.cells) is :outside)
+  claim if succeeds { reads_the_same(characters(result), @formula.cells) }
+
   if @formula.has_unfinished_quote() { fail Refusal.cannot_export }
   syntax.text_of(spacing.collapsed(@formula.cells))
 }
 
+// A file whose quotes are finished can be exported, and gives back every token in order.
+pub proof fn load_and_export(text: Str, known: Functions) {
+  require quoting_at_end(characters(text)) is :outside
+  claim if Editor(text, known) returns loaded {
+    quoting_at_end(loaded.formula.cells) is :outside
+      and if loaded.one_line() returns line { reads_the_same(characters(line), characters(text)) }
+  }
+}
+
 pub fn Editor.copy_one_line(edit self) {
+  claim if quoting_at_end(@formula.cells) is :outside {
+    @for_clipboard is some(sent) and reads_the_same(characters(sent), @formula.cells)
+  } else {
+    @for_clipboard == old @for_clipboard
+  }
+
   line = @one_line() catch refusal {
     @notice = refusal.message
     return

@@ -35,6 +35,21 @@ test "a paste with an unfinished quote goes in as it is" {
   expect picture_of(state.formula) == `|=IF(F(a),  "b,c)`
 }
 
+test "a file's quoted newlines are exported as they were, and a paste's as line feeds" {
+  text = "=F(\"a\r\nb\rc\")\r\n\r\n"
+  expect Editor(text).one_line() == "=F(\"a\r\nb\rc\")"
+
+  var state = Editor("")
+  state.paste(text)
+  expect state.one_line() == "=F(\"a\nb\nc\")"
+}
+
+test "nothing is copied while a quote is unfinished" {
+  var state = Editor(each(`F("a`, "F('a", "F(T[a"))
+  state.copy_one_line()
+  expect state.for_clipboard is none and state.notice.starts_with("Finish the quote")
+}
+
 test "a word is undone at once, and a new edit ends what could be redone" {
   var state = Editor("")
   state.type_text("ab+cd")

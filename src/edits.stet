@@ -5,7 +5,7 @@ import ./layout
 import ./moves
 import ./outline { Outline }
 import ./refusal { Refusal }
-import ./spacing { tokens }
+import ./spacing { reads_the_same }
 import ./syntax { Cell, quoted_text, quoting_at_end }
 
 pub type Command = indent | outdent | pull | push | unwrap | spread
@@ -16,6 +16,10 @@ pub fn after_command(before: Formula, command: Command) -> Formula {
 
   // Quoted text, with any brackets in it, is never changed or reordered.
   claim if succeeds { quoted_text(result.cells) == quoted_text(before.cells) }
+
+  claim if command is :spread and quoting_at_end(before.cells) is :outside {
+    succeeds and reads_the_same(result.cells, before.cells)
+  }
 
   if before.has_unfinished_quote() { fail Refusal.unfinished_quote }
   shape = Outline(before.cells)
@@ -33,7 +37,7 @@ pub fn after_command(before: Formula, command: Command) -> Formula {
 // such as a cell's address, the formula is then spread out.
 pub fn after_paste(before: Formula, pasted: [Cell]) -> Formula {
   spec expected = before.cells[..before.cursor] + pasted + before.cells[before.cursor..]
-  claim tokens(result.cells) == tokens(expected)
+  claim reads_the_same(result.cells, expected)
   claim if quoting_at_end(expected) is not :outside { result.cells == expected }
 
   if before.cells.is_empty() { return layout.spread(pasted, 0) }

@@ -1,6 +1,6 @@
 // The formula that's being edited. Its indentation is always worked out from its brackets, so the
 // two can't disagree.
-import ./spacing { reading, tokens }
+import ./spacing { reading, reads_the_same, tokens }
 import ./syntax { Cell, quoted_text, quoting_at_end }
 
 // How many brackets are open after these cells. A closer with nothing to close is ignored.
@@ -38,8 +38,7 @@ pub type Formula { pub readonly cells: List<Cell>, pub readonly cursor: Size }
 // were.
 pub fn Formula.new(take cells: List<Cell>, cursor: Size) -> Formula {
   require cursor <= cells.size
-  claim tokens(result.cells) == tokens(cells) and quoted_text(result.cells) == quoted_text(cells)
-  claim quoting_at_end(result.cells) == quoting_at_end(cells)
+  claim reads_the_same(result.cells, cells)
   claim if quoting_at_end(cells) is not :outside { result.cells == cells }
 
   if syntax.open_quote(cells) is not :outside { return Formula { cells, cursor } }

@@ -2,8 +2,8 @@
 // it to `spacing.respaced` to keep the tokens.
 import ./formula { Formula }
 import ./outline { Outline }
-import ./spacing { Gap, tokens }
-import ./syntax { Cell, Kind, quoted_text, quoting_at_end }
+import ./spacing { Gap, reads_the_same, tokens }
+import ./syntax { Cell, Kind, quoting_at_end }
 
 // A call with more characters than this is spread out, and a longer line breaks at its next
 // operator.
@@ -12,7 +12,7 @@ const comfortable_width = 48
 // Lays the whole formula out afresh. The cursor stays with the token that it was at.
 pub fn spread(cells: [Cell], cursor: Size) -> Formula {
   require cursor <= cells.size
-  claim tokens(result.cells) == tokens(cells) and quoted_text(result.cells) == quoted_text(cells)
+  claim reads_the_same(result.cells, cells)
   claim if quoting_at_end(cells) is not :outside { result.cells == cells }
 
   if syntax.open_quote(cells) is not :outside { return Formula(copy cells, cursor) }

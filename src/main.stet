@@ -64,6 +64,11 @@ fn print_unexported(state: Editor) {
 }
 
 fn export(state: Editor) -> u8 {
+  // A file or a pipe gets the one line, exactly.
+  claim if result == 0 and Terminal.is_terminal(:output) returned false {
+    io.printed() == "{state.one_line()}\n".bytes
+  }
+
   line = state.one_line() catch _ { panic("the view quit with a quote unfinished") }
   shown = if Terminal.is_terminal(:output) { safe_for_terminal(line) } else { line }
   io.write_stdout("{shown}\n") catch e {

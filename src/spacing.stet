@@ -32,6 +32,13 @@ pub spec fn reading(cells: [Cell]) -> Reading {
 
 pub spec fn tokens(cells: [Cell]) -> List<List<Char>> { reading(cells).tokens }
 
+// Returns whether two formulas differ only in spacing that means nothing.
+pub spec fn reads_the_same(a: [Cell], b: [Cell]) -> Bool {
+  tokens(a) == tokens(b)
+    and quoted_text(a) == quoted_text(b)
+    and quoting_at_end(a) == quoting_at_end(b)
+}
+
 // Returns whether it would change the formula to add or remove a space between these two.
 pub table space_matters(left: Kind, right: Kind) -> Bool {
   :word or :quoted or :closer | :word or :quoted or :opener => true
@@ -43,7 +50,7 @@ pub table space_matters(left: Kind, right: Kind) -> Bool {
 // quote and wherever space matters, so no choice of gaps can damage the formula.
 pub fn respaced(cells: [Cell], wanted: [Gap]) -> List<Cell> {
   require wanted.size == cells.size
-  claim tokens(result) == tokens(cells) and quoted_text(result) == quoted_text(cells)
+  claim reads_the_same(result, cells)
   claim if wanted.all(gap => gap is not :line_break) and quoting_at_end(cells) is :outside {
     result.all(cell => cell is :char(_))
   }
@@ -86,7 +93,7 @@ pub fn respaced(cells: [Cell], wanted: [Gap]) -> List<Cell> {
 
 // Returns the formula as one line, with only the spaces that matter.
 pub fn collapsed(cells: [Cell]) -> List<Cell> {
-  claim tokens(result) == tokens(cells) and quoted_text(result) == quoted_text(cells)
+  claim reads_the_same(result, cells)
   claim if quoting_at_end(cells) is :outside { result.all(cell => cell is :char(_)) }
 
   respaced(cells, List.filled(cells.size, Gap.nothing))

@@ -136,15 +136,31 @@ pub fn kinds_of(cells: [Cell]) -> List<Kind> {
   kinds
 }
 
+// A cell for each character of the text.
+pub spec fn characters(text: Str) -> List<Cell> {
+  text.chars.remaining().map(char => Cell.char(char))
+}
+
 // Returns the text as a single line. Its newlines stay characters.
-pub fn cells_of(text: Str) -> List<Cell> { text.char_list().map(char => Cell.char(char)) }
+pub fn cells_of(text: Str) -> List<Cell> {
+  claim result == characters(text)
+
+  text.char_list().map(char => Cell.char(char))
+}
 
 // Writes the cells out, with two spaces for each level of indentation.
 pub fn text_of(cells: [Cell]) -> Text {
+  claim if cells.all(cell => cell is :char(_)) { characters(result) == cells }
+
   var text = ""
-  for cell in cells {
+  for at, cell in cells {
+    invariant if cells.all(each => each is :char(_)) { characters(text) == cells[..at] }
+
     match cell {
-      :char(char) => text.push_char(char)
+      :char(char) => {
+        proof utf8_push(text, Int(char))
+        text.push_char(char)
+      }
       :line_break(indent) => text.add("\n{"  ".repeat(indent)}")
     }
   }
