@@ -30,12 +30,16 @@ fn load(file: cli.File?) -> Text {
 }
 
 // Takes over the terminal, runs the view until it ends, and then puts the terminal back.
-fn run_on_screen(edit state: Editor) -> ui.Ending {
+// `ui.run` takes back a key whose handler panics, and carries on.
+fn run_on_screen(
+  edit state: Editor,
+  show: concurrent fn(edit Editor, edit ui.ViewProvider),
+) -> ui.Ending {
   options = ui.Options { uses_mouse: false }  // The mouse is left to select and paste text.
   (ending, received) = terminal.take_over_output(() => {
     terminal.full_screen(time_to_stop, screen => with ScreenIo = screen.io() {
-      ui.run(edit state, options, (edit draft, edit provider) => with ui.View = edit provider {
-        view.show(edit draft)
+      ui.run(edit state, options, (edit draft, edit provider) => {
+        show(edit draft, edit provider)
         if draft.for_clipboard.take() is some(line) { ScreenIo.write(tui.copy_to_clipboard(line)) }
       })
     })
@@ -60,18 +64,45 @@ fn safe_for_terminal(line: Str) -> Text {
 
 // Leaves the work on standard error, where it can't be mistaken for an export.
 fn print_unexported(state: Editor) {
+  claim state.formula.cells.is_empty()
+    or any io.print_error(text) returned _ { text == syntax.text_of(state.formula.cells) }
+
   if not state.formula.cells.is_empty() { io.print_error(syntax.text_of(state.formula.cells)) }
 }
 
-fn export(state: Editor) -> u8 {
+fn export(state: Editor) {
+  claim if succeeds { io.write_stdout returned _ }
+
   // A file or a pipe gets the one line, exactly.
-  claim if result == 0 and Terminal.is_terminal(:output) returned false {
+  claim if succeeds and Terminal.is_terminal(:output) returned false {
     io.printed() == "{state.one_line()}\n".bytes
   }
 
-  line = state.one_line() catch _ { panic("the view quit with a quote unfinished") }
+  line = state.one_line()
   shown = if Terminal.is_terminal(:output) { safe_for_terminal(line) } else { line }
-  io.write_stdout("{shown}\n") catch e {
+  io.write_stdout("{shown}\n")
+}
+
+// Returns the exit code.
+fn edit_and_print(
+  take state: Editor,
+  show: concurrent fn(edit Editor, edit ui.ViewProvider),
+) -> u8 {
+  // However the session ends, the formula is exported or else left on standard error.
+  claim succeeds
+  claim export returned _ or print_unexported called
+
+  ending = run_on_screen(edit state, show) catch e {
+    print_unexported(state)
+    return io.report(1, "brackets: can't use the terminal: {e}")
+  }
+
+  if ending is :interrupted {
+    print_unexported(state)
+    return 130  // as a shell reports Ctrl-C
+  }
+
+  export(state) catch e {
     print_unexported(state)
     return io.report(1, "brackets: can't export the formula above: {e}")
   }
@@ -85,16 +116,7 @@ fn main() -> u8 {
   known.add_list(load(options.functions)) catch e { return io.report(1, "brackets: {e}") }
   text = load(options.file) catch e { return io.report(1, "brackets: {e}") }
 
-  var state = Editor(text, known)
-  ending = run_on_screen(edit state) catch e {
-    return io.report(1, "brackets: can't use the terminal: {e}")
-  }
-
-  match ending {
-    :quit => export(state)
-    :interrupted => {
-      print_unexported(state)
-      130  // as a shell reports Ctrl-C
-    }
-  }
+  edit_and_print(Editor(text, known), (edit state, edit provider) => with ui.View = edit provider {
+    view.show(edit state)
+  })
 }

@@ -1,4 +1,5 @@
 // These tests run the real main on a fake terminal.
+import sim
 import sockets { FakeSignals }
 import system { FakeDisk, FakeEnv, FakeLog, FakeStdin, FakeStdout }
 import unix { FakeTerminal }
@@ -22,6 +23,8 @@ with Env = FakeEnv { vars: Map(), arguments: ["formula.txt"] },
   Terminal = FakeTerminal.new()
 
 const ctrl_q = "\x11"
+const ctrl_x = "\x18"
+const ctrl_z = "\x1a"
 
 fn given_formula(text: Str) {
   run_as_written()  // If a key were lost, the program would rightly keep running.
@@ -69,12 +72,58 @@ test "an unfinished quote isn't exported, and Ctrl-C leaves the work on standard
   expect Stderr.out == "\"=F(\n  a,\n  b)\n"
 }
 
-test "after SIGTERM, the terminal is put back and the work is on standard error" {
+test "after a signal, the terminal is put back and the work is on standard error" {
   given_formula("=1")
-  Signals.after(1s, :term)
+  signal: unix.SignalKind = each(:term, :hup, :int, :quit)
+  Signals.after(1s, signal)
   _ = main()
-  expect Terminal.mode is :normal and Signals.exit_signal == :term
+  expect Terminal.mode is :normal and Signals.exit_signal == signal
   expect Stderr.out == "=1\n"
+}
+
+test "the work is on standard error if the keyboard goes away" {
+  given_formula("=1")
+  Stdin.stays_open = false
+  Stdin.after(1s, "+2")
+  expect main() == 130 and Stderr.out == "+2=1\n"
+}
+
+test "the work is on standard error if the export can't be written" {
+  given_formula("=1")
+  Stdin.after(1s, "+2{ctrl_q}")
+  Terminal.has_piped_output = true
+  Stdout.lost = true
+  expect main() == 1 and Stderr.out == "+2=1\n"
+}
+
+test "a key that's typed ahead of the export changes nothing" {
+  given_formula("=1")
+  Stdin.after(1s, ctrl_q + each("\"", ctrl_x))
+  expect main() == 0 and Stdout.out.ends_with("=1\n")
+}
+
+// The real view, with a bug: Ctrl-B wipes the formula and its history, and then panics.
+fn show_with_bug(edit state: Editor, edit provider: ui.ViewProvider) {
+  with ui.View = edit provider {
+    ui.intercept_keys(event => {
+      if event is not :key(:char('b'), :ctrl) { return false }
+      state = Editor("")
+      panic("a bug in a key's handler")
+    })
+
+    view.show(edit state)
+  }
+}
+
+test "a panic costs only its own key: the work is kept, and can be undone, edited and exported" {
+  run_as_written()
+  sim.allow_panics(2)
+  Stdin.after(1s, "=F(a+b\x02{ctrl_z}c\x02{ctrl_q}")
+  expect edit_and_print(
+    Editor(""),
+    (edit state, edit provider) => show_with_bug(edit state, edit provider),
+  ) == 0
+  expect Stdout.out.ends_with("=F(a+c)\n")
 }
 
 test "it says so if the file is missing" {
@@ -85,6 +134,7 @@ test "it says so if there's no terminal" {
   given_formula("=1")
   Terminal.attached = false
   expect main() == 1 and Log.lines.any(line => line.contains("can't use the terminal"))
+  expect Stderr.out == "=1\n"
 }
 
 test "a mistake in the list of functions is reported with its line" {

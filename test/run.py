@@ -1,8 +1,10 @@
 #!/usr/bin/env python3
 """Types into the built program, $PROGRAM, on a pseudo-terminal, and checks the line it exports."""
+import contextlib
 import fcntl
 import os
 import pty
+import select
 import struct
 import subprocess
 import termios
@@ -24,33 +26,56 @@ def discard_screen(keyboard):
         pass  # On Linux, this is how a read says that the program has closed the terminal.
 
 
-def exported(keys, arguments=()):
-    """Runs the program with its output piped, types the keys and quits."""
+@contextlib.contextmanager
+def running(arguments=(), stderr=None):
+    """Starts the program with its output piped, and waits for its first screen."""
     keyboard, terminal = pty.openpty()
     fcntl.ioctl(terminal, termios.TIOCSWINSZ, struct.pack("4H", 24, 80, 0, 0))
     program = subprocess.Popen(
         [os.environ["PROGRAM"], *arguments],
         stdin=terminal,
         stdout=subprocess.PIPE,
+        stderr=stderr,
         start_new_session=True,
         preexec_fn=lambda: fcntl.ioctl(0, termios.TIOCSCTTY, 0),
     )
     try:
-        screen = b""
-        while b"undo" not in screen:
-            screen += os.read(keyboard, 4096)
-        threading.Thread(target=discard_screen, args=(keyboard,), daemon=True).start()
-
-        unsent = (keys + QUIT).encode()
-        while unsent:
-            unsent = unsent[os.write(keyboard, unsent) :]
-        output, _ = program.communicate(timeout=60)
+        wait_for(keyboard, b"undo")
+        yield program, keyboard
     finally:
         program.kill()
         os.close(terminal)
 
+
+def wait_for(keyboard, shown):
+    screen = b""
+    while shown not in screen:
+        assert select.select([keyboard], [], [], 60)[0], f"{shown} was never shown"
+        screen += os.read(keyboard, 4096)
+
+
+def exported(keys, arguments=()):
+    """Types the keys and quits."""
+    with running(arguments) as (program, keyboard):
+        threading.Thread(target=discard_screen, args=(keyboard,), daemon=True).start()
+        unsent = (keys + QUIT).encode()
+        while unsent:
+            unsent = unsent[os.write(keyboard, unsent) :]
+        output, _ = program.communicate(timeout=60)
+
     assert program.returncode == 0, program.returncode
     return output.decode()
+
+
+def left_by_closing_the_terminal(word):
+    with running(stderr=subprocess.PIPE) as (program, keyboard):
+        os.write(keyboard, paste(word).encode())
+        wait_for(keyboard, word.encode())
+        os.close(keyboard)
+        output, errors = program.communicate(timeout=60)
+
+    assert output == b"" and program.returncode != 0, (output, program.returncode)
+    return errors.decode()
 
 
 def check(actual, line):
@@ -66,6 +91,8 @@ def main():
         ours.write("MARGIN 1\n")
     keys = paste("=SUM(MARGIN(a,b))") + NEXT_HINT + PUSH
     check(exported(keys, ["--functions", "ours.txt"]), "=SUM(MARGIN(a),b)")
+
+    check(left_by_closing_the_terminal("98765"), "98765")
 
     # Excel allows 8,192 characters and 64 levels. This is far past both.
     levels = 2000
