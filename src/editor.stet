@@ -25,6 +25,47 @@ pub type Editor {
   future: List<Frozen<Formula>> = [],
   is_typing_word: Bool = false,
 }
+  claim if @is_typing_word { not @past.is_empty() }
+
+  // Whatever I do, undoing it all brings back the formula that I started with.
+  claim every pub method {
+    history(@past, @formula, @future).oldest() == old history(@past, @formula, @future).oldest()
+  }
+
+  // A change is one step to undo, and anything else leaves the history alone.
+  claim every pub method except [press, undo, redo] {
+    history(@past, @formula, @future).is_one_step_from(old history(@past, @formula, @future))
+  }
+
+  // While a quote is unfinished, only what I type, paste, delete or undo changes the formula.
+  claim every pub method except [press, paste, clear, undo, redo] {
+    if quoting_at_end((old @formula).cells) is not :outside {
+      @formula.cells == (old @formula).cells
+    }
+  }
+
+// The versions that undo and redo can reach. The nearest is last in each list.
+spec data History { past: List<Frozen<Formula>>, now: Formula, future: List<Frozen<Formula>> }
+
+spec fn history(past: [Frozen<Formula>], now: Formula, future: [Frozen<Formula>]) -> History {
+  History { past, now, future }
+}
+
+spec fn History.oldest(self) -> List<Cell> {
+  if @past.first() is some(first) { first.cells } else { @now.cells }
+}
+
+spec fn History.versions(self) -> List<Frozen<Formula>> {
+  @past + [Frozen.of(@now)] + @future.reversed()
+}
+
+spec fn History.is_one_step_from(self, before: History) -> Bool {
+  if @now.cells == before.now.cells {
+    @past == before.past and @future == before.future
+  } else {
+    @past == before.past + [Frozen.of(before.now)] and @future.is_empty()
+  }
+}
 
 pub fn Editor.new(text: Str, take known: Functions = Functions.built_in()) -> Editor {
   claim reads_the_same(result.formula.cells, trimmed(characters(text)))
@@ -71,10 +112,30 @@ pub fn Editor.go_to_next_hint(edit self) {
 }
 
 pub fn Editor.run(edit self, command: Command) {
+  claim if edits.after_command(old @formula, command) returns next {
+    @formula == next
+  } else {
+    @formula == old @formula
+  }
+
   @accept(edits.after_command(@formula, command)) catch refusal { @notice = refusal.message }
 }
 
 pub fn Editor.press(edit self, key: Typing) {
+  claim if typing.after_typing(old @formula, key) returns next {
+    @formula == next
+  } else {
+    @formula == old @formula
+  }
+
+  // Only a further letter of a word is undone along with the step before it.
+  claim history(@past, @formula, @future).is_one_step_from(old history(@past, @formula, @future))
+    or (old @is_typing_word
+      and @past == old @past
+      and @future.is_empty()
+      and key is :char(letter)
+      and syntax.unquoted_kind(:char(letter)) is :word)
+
   is_word = key is :char(char) and syntax.unquoted_kind(:char(char)) is :word
   @accept(typing.after_typing(@formula, key), is_word) catch refusal { @notice = refusal.message }
 }
@@ -141,16 +202,22 @@ pub fn Editor.copy_one_line(edit self) {
 
 // The letters of one word are undone together.
 fn Editor.accept(edit self, take next: Formula, is_word: Bool = false) {
-  if next.cells != @formula.cells {
+  is_change = next.cells != @formula.cells
+  if is_change {
     if not (is_word and @is_typing_word) { @past.push(Frozen.of(@formula)) }
     @future.clear()
   }
 
   @show(next)
-  @is_typing_word = is_word
+  @is_typing_word = is_word and is_change
 }
 
 pub fn Editor.undo(edit self) {
+  claim history(@past, @formula, @future).versions()
+      == old history(@past, @formula, @future).versions()
+    and @past.size == max(old @past.size - 1, 0)
+
+  @is_typing_word = false  // The word's step is about to leave the past.
   earlier = @past.pop() else {
     @notice = "There's nothing to undo."
     return
@@ -161,6 +228,10 @@ pub fn Editor.undo(edit self) {
 }
 
 pub fn Editor.redo(edit self) {
+  claim history(@past, @formula, @future).versions()
+      == old history(@past, @formula, @future).versions()
+    and @future.size == max(old @future.size - 1, 0)
+
   later = @future.pop() else {
     @notice = "There's nothing to redo."
     return

@@ -88,6 +88,30 @@ test "whatever is done can be undone, and then redone" (start: List<Piece>, step
   expect state.formula.cells == last
 }
 
+test "each change is one step to undo, and redo retraces them" (
+  start: List<Piece>,
+  steps: List<Step>,
+) {
+  var state = Editor(joined(start)), versions = List<List<Cell>>()
+  versions.push(state.formula.cells)
+  for step in steps.filter(step => step.action is not :type_piece(_)) {
+    state.move(:top)  // This ends a word.
+    state.take_step(step)
+    if versions.last() != state.formula.cells { versions.push(state.formula.cells) }
+  }
+
+  for version in reverse versions {
+    expect state.formula.cells == version
+    state.undo()
+  }
+
+  expect state.notice == "There's nothing to undo."
+  for version in versions {
+    expect state.formula.cells == version
+    state.redo()
+  }
+}
+
 const nested = `=IF(AND(a>1,F()),SUM({1,2},T[(])&")",-IF(OR(b,(c+d)*2),,'x)'!A1)%)+G(H(e),f)`
 
 test "brackets that balance stay balanced, unless a quote mark or a paste changes that" (
