@@ -2,8 +2,11 @@
 // out for any text, whether or not the brackets balance.
 //
 // A position is the gap before the cell with that index, so it can also be the formula's size.
+part outline_rules
+
 import unicode
-import ./syntax { Cell, Kind }
+import ./levels { level, only_spaces, stays_inside }
+import ./syntax { Cell, Kind, kind_at }
 
 // A pair of brackets, with the name before them if they're a call.
 pub data Group {
@@ -39,8 +42,15 @@ pub data Outline {
 }
 
 pub fn Outline.new(cells: [Cell]) -> Outline {
+  claim result.describes(cells)
+
   var outline = Outline { kinds: kinds_with_decimal_commas(cells) }, open = List<Size>()
+  spec kinds = outline.kinds
   for at in 0..cells.size {
+    invariant outline.kinds == kinds and outline.has_groups_until(at)
+    invariant are_open(open, outline.groups, kinds, at)
+    invariant every group in outline.groups { is_name(cells, group.start, group.opener) }
+
     kind = outline.kinds[at]
     if kind.is_space() { continue }
 
@@ -91,6 +101,8 @@ pub fn separator_in(cells: [Cell]) -> Char {
 }
 
 fn kinds_with_decimal_commas(cells: [Cell]) -> List<Kind> {
+  claim kinds_agree(result, cells)
+
   var kinds = syntax.kinds_of(cells)
   if separator_in(cells) == ';' {
     for at, edit kind in kinds {
@@ -102,6 +114,9 @@ fn kinds_with_decimal_commas(cells: [Cell]) -> List<Kind> {
 }
 
 fn name_start(cells: [Cell], kinds: [Kind], opener: Size) -> Size {
+  proved require kinds_agree(kinds, cells), opener < cells.size, kinds[opener] is :opener
+  claim is_name(cells, result, opener)
+
   var start = opener
   if cells[opener] is :char('(') {
     while start > 0 and kinds[start - 1] is :word and is_name_part(cells[start - 1]) { start -= 1 }
@@ -128,14 +143,33 @@ pub fn Outline.is_balanced(self) -> Bool {
 
 // Returns the innermost group that has this position between its brackets.
 pub fn Outline.group_around(self, position: Size) -> Group? {
+  claim if @has_groups_until(@kinds.size) and result is some(group) {
+    @groups.has(group)
+      and group.opener < position <= group.end
+      and level(@kinds, position) == level(@kinds, group.opener + 1)
+  }
+
+  proof if @has_groups_until(@kinds.size) and position <= @kinds.size {
+    innermost_has_group(self, position)
+  }
+
   @groups.last_where(group => group.opener < position <= group.end)
 }
 
 // Returns the first cell of this kind that isn't in a group that opens after `start`. If there's
 // none before the end of the group around `start`, it returns that end.
 pub fn Outline.next_at_same_depth(self, start: Size, wanted: Kind) -> Size {
+  claim if start <= @kinds.size { stays_inside(@kinds, start, result) }
+  claim result == @kinds.size
+    or (level(@kinds, result) == level(@kinds, start)
+      and (@kinds[result] == wanted or @kinds[result] is :closer))
+
   var depth = 0
   for at in start..@kinds.size {
+    invariant if start <= @kinds.size {
+      stays_inside(@kinds, start, at) and level(@kinds, at) == level(@kinds, start) + depth
+    }
+
     kind = @kinds[at]
     if depth == 0 and (kind == wanted or kind is :closer) { return at }
     if kind is :opener { depth += 1 }
@@ -146,6 +180,8 @@ pub fn Outline.next_at_same_depth(self, start: Size, wanted: Kind) -> Size {
 }
 
 pub fn Outline.before_spaces(self, position: Size) -> Size {
+  claim only_spaces(@kinds, result, position) and (result == 0 or not @kinds[result - 1].is_space())
+
   if @kinds[..position].find_last_where(kind => not kind.is_space()) is some(at) {
     at + 1
   } else {
@@ -154,6 +190,9 @@ pub fn Outline.before_spaces(self, position: Size) -> Size {
 }
 
 pub fn Outline.after_spaces(self, position: Size) -> Size {
+  claim only_spaces(@kinds, position, result)
+    and (result == @kinds.size or not @kinds[result].is_space())
+
   position
     + (@kinds[position..].find_where(kind => not kind.is_space()) else @kinds.size - position)
 }

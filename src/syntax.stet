@@ -88,6 +88,10 @@ pub spec fn quoting_at_end(cells: [Cell]) -> Quoting {
   quoting_at_end(cells[..cells.size - 1]).after(last)
 }
 
+pub spec fn kind_at(cells: [Cell], at: Int) -> Kind {
+  if 0 <= at < cells.size { quoting_at_end(cells[..at]).kind_of(cells[at]) } else { :blank }
+}
+
 // All that's quoted, with its quote marks, in order.
 pub spec fn quoted_text(cells: [Cell]) -> List<Char> {
   last = cells.last() else return []
@@ -123,7 +127,7 @@ pub fn unfinished_quote(cells: [Cell]) -> Size? {
 
 pub fn kinds_of(cells: [Cell]) -> List<Kind> {
   claim result.size == cells.size
-  claim every at in 0..cells.size { result[at] == quoting_at_end(cells[..at]).kind_of(cells[at]) }
+  claim every at in 0..cells.size { result[at] == kind_at(cells, at) }
 
   var kinds = List<Kind>(), quoting = Quoting.outside
   for at, cell in cells {
