@@ -1,7 +1,10 @@
-// Every bracket that the editor itself moves, adds or removes goes through `applied`, which is what
-// keeps quoted text out of reach.
+// Every bracket that the editor itself moves, adds or removes goes through `applied`. Its callers
+// have to prove that they leave quoted text alone.
+part change_rules
+
 import ./formula { Formula }
-import ./syntax { Cell, quoted_text, quoting_at_end }
+import ./syntax { Cell, is_outside_quotes, kind_at, quoted_text, quoting_at_end }
+import ./values { is_punctuation, is_value_at, values }
 
 // All the positions are in the formula as it was before the change.
 pub data Change {
@@ -16,39 +19,41 @@ pub fn Change.add(edit self, position: Size, cell: Cell) {
 
 pub fn applied(before: Formula, change: Change) -> Formula {
   require not before.has_unfinished_quote()
+  proved require change.spares_quotes(before.cells)
   claim quoted_text(result.cells) == quoted_text(before.cells)
   claim quoting_at_end(result.cells) is :outside
+  claim values(result.cells) == change.values_left(before.cells, before.cells.size)
+  claim if change.keeps_values(before.cells) { values(result.cells) == values(before.cells) }
 
   cells = before.cells
-  var out = List<Cell>(), quoting = syntax.Quoting.outside, cursor: Size = 0
+  var out = List<Cell>(), cursor: Size = 0
   for at, cell in cells {
-    invariant quoting == quoting_at_end(cells[..at]) and quoting == quoting_at_end(out)
+    invariant quoting_at_end(out) == quoting_at_end(cells[..at])
     invariant quoted_text(out) == quoted_text(cells[..at])
+    invariant values(out) == change.values_left(cells, at)
 
     if at == change.cursor { cursor = out.size }
-    if change.added.get(at) is some(added) { append_unquoted(edit out, quoting, added) }
-    if not change.removed.has(at) {
-      out.push(cell)
-    } else if quoting.kind_of(cell) is :quoted {
-      panic("a change tried to remove quoted text")
-    }
-
-    quoting = quoting.after(cell)
+    if change.added.get(at) is some(added) { append_punctuation(edit out, added) }
+    if not change.removed.has(at) { out.push(cell) }
   }
 
   if change.cursor == cells.size { cursor = out.size }
-  if change.added.get(cells.size) is some(added) { append_unquoted(edit out, quoting, added) }
+  if change.added.get(cells.size) is some(added) { append_punctuation(edit out, added) }
+  proof if change.keeps_values(cells) { all_but_dropped_are_left(change, cells, 0, 0, cells.size) }
   Formula(out, cursor)
 }
 
-fn append_unquoted(edit out: List<Cell>, quoting: syntax.Quoting, added: [Cell]) {
-  proved require quoting == quoting_at_end(out)
-  claim quoted_text(out) == quoted_text(old out) and quoting_at_end(out) == quoting
+fn append_punctuation(edit out: List<Cell>, added: [Cell]) {
+  proved require added.is_empty()
+    or (quoting_at_end(out) is :outside and added.all(cell => is_punctuation(cell)))
+  claim quoted_text(out) == quoted_text(old out) and quoting_at_end(out) == quoting_at_end(old out)
+  claim values(out) == values(old out)
 
   for cell in added {
-    invariant quoted_text(out) == quoted_text(old out) and quoting_at_end(out) == quoting
+    invariant quoted_text(out) == quoted_text(old out)
+      and quoting_at_end(out) == quoting_at_end(old out)
+    invariant values(out) == values(old out)
 
-    if quoting.kind_of(cell) is :quoted { panic("a change tried to add to quoted text") }
     out.push(cell)
   }
 }

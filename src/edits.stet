@@ -7,8 +7,18 @@ import ./outline { Outline }
 import ./refusal { Refusal }
 import ./spacing { reads_the_same }
 import ./syntax { Cell, quoted_text, quoting_at_end }
+import ./values { values }
 
 pub type Command = indent | outdent | pull | push | unwrap | spread
+
+pub spec fn lacks_only_a_name(after: [Cell], before: [Cell]) -> Bool {
+  any opener in 0..before.size {
+    syntax.kind_at(before, opener) is :opener and any start in 0..=opener {
+      outline.is_name(before, start, opener)
+        and values(after) == values(before[..start]) + values(before[opener..])
+    }
+  }
+}
 
 pub fn after_command(before: Formula, command: Command) -> Formula {
   // While a quote is unfinished, the editor makes no structural changes.
@@ -16,6 +26,10 @@ pub fn after_command(before: Formula, command: Command) -> Formula {
 
   // Quoted text, with any brackets in it, is never changed or reordered.
   claim if succeeds { quoted_text(result.cells) == quoted_text(before.cells) }
+
+  // No value is lost, added or reordered, except that unwrapping drops a call's name.
+  claim if succeeds and command is not :unwrap { values(result.cells) == values(before.cells) }
+  claim if succeeds and command is :unwrap { lacks_only_a_name(result.cells, before.cells) }
 
   claim if command is :spread and quoting_at_end(before.cells) is :outside {
     succeeds and reads_the_same(result.cells, before.cells)

@@ -2,6 +2,7 @@
 // two can't disagree.
 import ./spacing { reading, reads_the_same, tokens }
 import ./syntax { Cell, quoted_text, quoting_at_end }
+import ./values { values }
 
 // How many brackets are open after these cells. A closer with nothing to close is ignored.
 pub spec fn depth_at_end(cells: [Cell]) -> Int {
@@ -50,7 +51,7 @@ pub fn Formula.new(take cells: List<Cell>, cursor: Size) -> Formula {
     invariant quoting is :cut_off or indentation_agrees(out)
     invariant tokens(out) == tokens(cells[..at]) and reading(out).last == reading(cells[..at]).last
     invariant out.is_empty() or reading(out).has_space == reading(cells[..at]).has_space
-    invariant quoted_text(out) == quoted_text(cells[..at])
+    invariant quoted_text(out) == quoted_text(cells[..at]) and values(out) == values(cells[..at])
 
     kind = quoting.kind_of(cell)
     is_leading_blank = kind is :blank and out.last() is none | some(:line_break(_))
@@ -90,6 +91,17 @@ pub fn Formula.is_at_line_start(self) -> Bool { @cursor == 0 or is_line_break(@c
 
 // Returns the position just after the indentation of the line that has this position.
 pub fn Formula.line_start(self, position: Size) -> Size {
+  claim result <= position
+  claim if quoting_at_end(@cells) is :outside { syntax.is_outside_quotes(@cells, result) }
+
+  prove every at in 0..@cells.size {
+    if quoting_at_end(@cells) is :outside and @cells[at] is :line_break(_) {
+      syntax.is_outside_quotes(@cells, at)
+    }
+  } by {
+    if quoting_at_end(@cells[..at]) is not :outside { syntax.no_quote_spans_lines(@cells, at) }
+  }
+
   if @cells[..position].find_last_where(is_line_break) is some(at) { at + 1 } else { 0 }
 }
 

@@ -1,12 +1,25 @@
 // Works out which brackets have to move for each command. Nothing here touches the indentation,
 // which follows once they have.
-import ./change { Change }
+import ./change { Change, all_but_dropped_are_left }
 import ./formula { Formula }
 import ./outline { Group, Outline }
 import ./refusal { Refusal }
+import ./syntax { Cell, is_outside_quotes, quoting_at_end }
+import ./values { values }
+
+pub spec fn is_ready(formula: Formula, shape: Outline) -> Bool {
+  quoting_at_end(formula.cells) is :outside and shape.describes(formula.cells)
+}
+
+pub spec fn is_harmless(change: Change, formula: Formula) -> Bool {
+  change.spares_quotes(formula.cells) and change.keeps_values(formula.cells)
+}
 
 // The bracket that ends the line above moves to the end of this line and those nested under it.
 pub fn indent(formula: Formula, shape: Outline) -> Change {
+  proved require is_ready(formula, shape)
+  claim if succeeds { is_harmless(result, formula) }
+
   start = formula.line_start(formula.cursor)
   above = end_of_value(formula, shape, 0, start)
   group = shape.groups.first_where(group => group.is_closed and group.end + 1 == above)
@@ -18,6 +31,9 @@ pub fn indent(formula: Formula, shape: Outline) -> Change {
 // The bracket that closes around this line moves to the end of the line above. The lines between
 // this one and that bracket come out too, since a call can't have a hole in it.
 pub fn outdent(formula: Formula, shape: Outline) -> Change {
+  proved require is_ready(formula, shape)
+  claim if succeeds { is_harmless(result, formula) }
+
   start = formula.line_start(formula.cursor)
   group = shape.group_around(start) else fail Refusal.outside_brackets
   shortened(formula, shape, group, end_of_value(formula, shape, group.opener + 1, start))
@@ -25,6 +41,9 @@ pub fn outdent(formula: Formula, shape: Outline) -> Change {
 
 // The current call takes in the rest of the argument that it's in, or else the next argument.
 pub fn pull(formula: Formula, shape: Outline) -> Change {
+  proved require is_ready(formula, shape)
+  claim if succeeds { is_harmless(result, formula) }
+
   group = current_group(formula, shape) else fail Refusal.outside_brackets
   if not group.is_closed { fail Refusal.nothing_to_pull }
   next = shape.after_spaces(group.end + 1)
@@ -43,6 +62,9 @@ pub fn pull(formula: Formula, shape: Outline) -> Change {
 // The current call gives up its last argument. The cursor stays in the call, ready for another
 // push.
 pub fn push(formula: Formula, shape: Outline) -> Change {
+  proved require is_ready(formula, shape)
+  claim if succeeds { is_harmless(result, formula) }
+
   group = current_group(formula, shape) else fail Refusal.outside_brackets
   if group.is_empty { fail Refusal.nothing_to_push }
   end = shape.before_spaces(group.separators.last() else group.opener + 1)
@@ -51,6 +73,15 @@ pub fn push(formula: Formula, shape: Outline) -> Change {
 
 // The current call's name and brackets go, and its arguments take its place.
 pub fn unwrap(formula: Formula, shape: Outline) -> Change {
+  proved require is_ready(formula, shape)
+  claim if succeeds { result.spares_quotes(formula.cells) }
+  claim if succeeds {
+    any group in shape.groups {
+      result.values_left(formula.cells, formula.cells.size)
+        == values(formula.cells[..group.start]) + values(formula.cells[group.opener..])
+    }
+  }
+
   group = current_group(formula, shape) else fail Refusal.outside_brackets
   end = if group.is_closed { group.end + 1 } else { group.end }
   var change = Change { cursor: formula.cursor }
@@ -61,11 +92,16 @@ pub fn unwrap(formula: Formula, shape: Outline) -> Change {
     remove_keeping_apart(edit change, shape, shape.before_spaces(group.end), end)
   }
 
+  proof all_but_dropped_are_left(
+    change, formula.cells, group.start, group.opener, formula.cells.size,
+  )
   change
 }
 
 // Returns the group whose name or opener the cursor is on, or else the one around the cursor.
 pub fn current_group(formula: Formula, shape: Outline) -> Group? {
+  claim if result is some(group) { shape.groups.has(group) }
+
   // At the start of a line such as =IF( the cursor counts as being on the name.
   var position = formula.cursor
   if formula.is_at_line_start() {
@@ -79,6 +115,11 @@ pub fn current_group(formula: Formula, shape: Outline) -> Group? {
 // Returns where a closer belongs after the cells from `start` to `end`, which is in front of any
 // separator or operator that leads on to the next line.
 pub fn end_of_value(formula: Formula, shape: Outline, start: Size, end: Size) -> Size {
+  claim if start <= end { start <= result <= end }
+  claim every at in result..end {
+    shape.kinds[at] is :blank | :line_break | :separator | :operator
+  }
+
   var position = max(shape.before_spaces(end), start)
   if position > start and shape.kinds[position - 1] is :separator {
     position -= 1
@@ -97,6 +138,11 @@ pub fn end_of_value(formula: Formula, shape: Outline, start: Size, end: Size) ->
 // Moves the group's closer to the right. An empty call doesn't keep the separator that followed it,
 // which would give it an empty first argument.
 fn extended(formula: Formula, shape: Outline, group: Group, position: Size) -> Change {
+  proved require is_ready(formula, shape),
+    shape.groups.has(group),
+    is_outside_quotes(formula.cells, position)
+  claim is_harmless(result, formula)
+
   var change = closer_moved(formula, shape, group, position)
   next = shape.after_spaces(group.end + 1)
   if group.is_empty and next < position and shape.kinds[next] is :separator {
@@ -109,6 +155,11 @@ fn extended(formula: Formula, shape: Outline, group: Group, position: Size) -> C
 
 // Moves the group's closer to the left. A first argument that's left outside gets a separator.
 fn shortened(formula: Formula, shape: Outline, group: Group, position: Size) -> Change {
+  proved require is_ready(formula, shape),
+    shape.groups.has(group),
+    is_outside_quotes(formula.cells, position)
+  claim is_harmless(result, formula)
+
   var change = closer_moved(formula, shape, group, position)
   next = shape.after_spaces(position)
   becomes_empty = shape.before_spaces(position) == group.opener + 1
@@ -121,6 +172,11 @@ fn shortened(formula: Formula, shape: Outline, group: Group, position: Size) -> 
 
 // A group that has no closer gets one.
 pub fn closer_moved(formula: Formula, shape: Outline, group: Group, position: Size) -> Change {
+  proved require is_ready(formula, shape),
+    shape.groups.has(group),
+    is_outside_quotes(formula.cells, position)
+  claim is_harmless(result, formula)
+
   var change = Change { cursor: formula.cursor }
   if group.is_closed {
     change.add(position, formula.cells[group.end])
@@ -138,6 +194,15 @@ pub fn closer_moved(formula: Formula, shape: Outline, group: Group, position: Si
 
 // Removes the cells from `start` to `end`, leaving a space if two values would run together.
 fn remove_keeping_apart(edit change: Change, shape: Outline, start: Size, end: Size) {
+  claim every at: Size {
+    change.removed.has(at) == ((old change).removed.has(at) or start <= at < end)
+  }
+
+  claim every at: Size {
+    change.added_at(at) == (old change).added_at(at)
+      or (at == end and change.added_at(at) == (old change).added_at(at) + [Cell.char(' ')])
+  }
+
   for at in start..end { change.removed.add(at) }
   if shape.kinds.get(start - 1) is some(:word | :quoted)
       and shape.kinds.get(end) is some(:word | :quoted | :opener) {

@@ -143,10 +143,9 @@ pub fn Outline.is_balanced(self) -> Bool {
 
 // Returns the innermost group that has this position between its brackets.
 pub fn Outline.group_around(self, position: Size) -> Group? {
+  claim if result is some(group) { @groups.has(group) and group.opener < position <= group.end }
   claim if @has_groups_until(@kinds.size) and result is some(group) {
-    @groups.has(group)
-      and group.opener < position <= group.end
-      and level(@kinds, position) == level(@kinds, group.opener + 1)
+    level(@kinds, position) == level(@kinds, group.opener + 1)
   }
 
   proof if @has_groups_until(@kinds.size) and position <= @kinds.size {

@@ -1,5 +1,6 @@
 // Changes the spaces and line breaks of a formula without changing its tokens.
 import ./syntax { Cell, Kind, quoted_text, quoting_at_end }
+import ./values { values }
 
 pub type Gap = nothing | space | line_break
 
@@ -36,6 +37,7 @@ pub spec fn tokens(cells: [Cell]) -> List<List<Char>> { reading(cells).tokens }
 pub spec fn reads_the_same(a: [Cell], b: [Cell]) -> Bool {
   tokens(a) == tokens(b)
     and quoted_text(a) == quoted_text(b)
+    and values(a) == values(b)
     and quoting_at_end(a) == quoting_at_end(b)
 }
 
@@ -61,7 +63,7 @@ pub fn respaced(cells: [Cell], wanted: [Gap]) -> List<Cell> {
     invariant reading(cells[..at]).last == last and reading(out).last == last
     invariant reading(cells[..at]).has_space == has_space and not reading(out).has_space
     invariant reading(out).tokens == reading(cells[..at]).tokens
-    invariant quoted_text(out) == quoted_text(cells[..at])
+    invariant quoted_text(out) == quoted_text(cells[..at]) and values(out) == values(cells[..at])
     invariant quoting is :outside or (last is :quoted and not has_space)
 
     kind = quoting.kind_of(cell)

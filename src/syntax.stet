@@ -88,6 +88,10 @@ pub spec fn quoting_at_end(cells: [Cell]) -> Quoting {
   quoting_at_end(cells[..cells.size - 1]).after(last)
 }
 
+pub spec fn is_outside_quotes(cells: [Cell], position: Int) -> Bool {
+  0 <= position <= cells.size and quoting_at_end(cells[..position]) is :outside
+}
+
 pub spec fn kind_at(cells: [Cell], at: Int) -> Kind {
   if 0 <= at < cells.size { quoting_at_end(cells[..at]).kind_of(cells[at]) } else { :blank }
 }

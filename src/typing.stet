@@ -6,8 +6,9 @@ import ./formula { Formula }
 import ./moves
 import ./outline { Outline }
 import ./refusal { Refusal }
-import ./spacing { tokens }
-import ./syntax { Cell, quoting_at_end }
+import ./spacing { reads_the_same, tokens }
+import ./syntax { Cell, is_outside_quotes, quoted_text, quoting_at_end }
+import ./values { values }
 
 pub type Typing = char(Char) | enter | backspace | delete
 
@@ -15,6 +16,7 @@ pub type Typing = char(Char) | enter | backspace | delete
 spec fn plainly_typed(cells: [Cell], cursor: Size, typing: Typing) -> List<Cell> {
   match typing {
     :char(char) => cells[..cursor] + [Cell.char(char)] + cells[cursor..]
+    :enter => cells[..cursor] + [Cell.line_break(0)] + cells[cursor..]
     :backspace if cursor > 0 => cells[..cursor - 1] + cells[cursor..]
     :delete if cursor < cells.size => cells[..cursor] + cells[cursor + 1..]
     else => cells
@@ -36,6 +38,13 @@ pub fn after_typing(before: Formula, typing: Typing) -> Formula {
   // A bracket that's typed inside a quote is only a character.
   claim if typing is :char(_) and quoting_at_end(before.cells[..before.cursor]) is not :outside {
     succeeds and tokens(result.cells) == tokens(plainly_typed(before.cells, before.cursor, typing))
+  }
+
+  // A key that does more than it would in a plain editor leaves my values and quoted text alone.
+  claim if succeeds {
+    reads_the_same(result.cells, plainly_typed(before.cells, before.cursor, typing))
+      or (values(result.cells) == values(before.cells)
+        and quoted_text(result.cells) == quoted_text(before.cells))
   }
 
   match typing {
@@ -68,6 +77,10 @@ fn after_char(before: Formula, char: Char) -> Formula {
 
 // A new bracket closes at the end of its line, or of the lines nested under that.
 fn opening(before: Formula, shape: Outline, opener: Cell) -> Change {
+  proved require moves.is_ready(before, shape), is_outside_quotes(before.cells, before.cursor)
+  proved require syntax.unquoted_kind(opener) is :opener
+  claim moves.is_harmless(result, before)
+
   block_end = shape.next_at_same_depth(before.cursor, :line_break)
   var pair = Change { cursor: before.cursor }
   pair.add(before.cursor, opener)
@@ -77,6 +90,9 @@ fn opening(before: Formula, shape: Outline, opener: Cell) -> Change {
 
 // Typing a closer brings the one that's already there to the cursor.
 fn closing(before: Formula, shape: Outline, closer: Cell) -> Change {
+  proved require moves.is_ready(before, shape), is_outside_quotes(before.cells, before.cursor)
+  claim if succeeds { moves.is_harmless(result, before) }
+
   group = shape.group_around(before.cursor) else fail Refusal.outside_brackets
   if before.cells[group.end] != closer { fail Refusal.wrong_closer }
   moves.closer_moved(before, shape, group, before.cursor)

@@ -1,0 +1,63 @@
+// What a change has to be like, to keep quoted text and values.
+part of change
+
+pub spec fn Change.added_at(self, position: Int) -> List<Cell> {
+  if position >= 0 and @added.get(position) is some(cells) { cells } else { [] }
+}
+
+// It removes nothing that's quoted, and adds only punctuation, outside quotes.
+pub spec fn Change.spares_quotes(self, cells: [Cell]) -> Bool {
+  (every at in 0..cells.size {
+    if @removed.has(at) { kind_at(cells, at) is not :quoted }
+  })
+    and every at in 0..=cells.size {
+      @added_at(at).is_empty()
+        or (is_outside_quotes(cells, at) and @added_at(at).all(cell => is_punctuation(cell)))
+    }
+}
+
+// The values that it removes are those from `start` to `end`.
+pub spec fn Change.drops_values(self, cells: [Cell], start: Int, end: Int) -> Bool {
+  every at in 0..cells.size {
+    (@removed.has(at) and is_value_at(cells, at)) == (start <= at < end)
+  }
+}
+
+pub spec fn Change.keeps_values(self, cells: [Cell]) -> Bool { @drops_values(cells, 0, 0) }
+
+// The values in front of `end` that it doesn't remove.
+pub spec fn Change.values_left(self, cells: [Cell], end: Int) -> List<Cell> {
+  decreases end
+
+  if not 0 < end <= cells.size { return [] }
+  before = @values_left(cells, end - 1)
+  if is_value_at(cells, end - 1) and not @removed.has(end - 1) {
+    before + [cells[end - 1]]
+  } else {
+    before
+  }
+}
+
+pub proof fn all_but_dropped_are_left(
+  change: Change,
+  cells: [Cell],
+  start: Int,
+  end: Int,
+  read: Int,
+) {
+  require 0 <= start <= end <= cells.size, 0 <= read <= cells.size
+  require change.drops_values(cells, start, end), is_outside_quotes(cells, end)
+  decreases read
+  claim if read <= end {
+    change.values_left(cells, read) == values(cells[..min(read, start)])
+  }
+
+  claim if read >= end {
+    change.values_left(cells, read) == values(cells[..start]) + values(cells[end..read])
+      and quoting_at_end(cells[end..read]) == quoting_at_end(cells[..read])
+  }
+
+  if read > 0 {
+    all_but_dropped_are_left(change, cells, start, end, read - 1)
+  }
+}
