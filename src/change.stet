@@ -1,9 +1,14 @@
 // Every bracket that the editor itself moves, adds or removes goes through `applied`. Its callers
 // have to prove that they leave quoted text alone.
-part change_rules
+part change_rules, change_balance
 
+import ./balance {
+  Nesting, is_balanced, is_bracket, is_bracket_at, levels_count_owed, nesting, stays_owed,
+}
 import ./formula { Formula }
-import ./syntax { Cell, is_outside_quotes, kind_at, quoted_text, quoting_at_end }
+import ./levels { is_whole, kinds_agree, level, stays_inside }
+import ./outline { Group, Outline }
+import ./syntax { Cell, Kind, is_outside_quotes, kind_at, quoted_text, quoting_at_end }
 import ./values { is_punctuation, is_value_at, values }
 
 // All the positions are in the formula as it was before the change.
@@ -24,6 +29,7 @@ pub fn applied(before: Formula, change: Change) -> Formula {
   claim quoting_at_end(result.cells) is :outside
   claim values(result.cells) == change.values_left(before.cells, before.cells.size)
   claim if change.keeps_values(before.cells) { values(result.cells) == values(before.cells) }
+  claim nesting(result.cells) == change.nesting_after(before.cells, before.cells.size)
 
   cells = before.cells
   var out = List<Cell>(), cursor: Size = 0
@@ -31,6 +37,7 @@ pub fn applied(before: Formula, change: Change) -> Formula {
     invariant quoting_at_end(out) == quoting_at_end(cells[..at])
     invariant quoted_text(out) == quoted_text(cells[..at])
     invariant values(out) == change.values_left(cells, at)
+    invariant nesting(out) == change.nesting_before(cells, at)
 
     if at == change.cursor { cursor = out.size }
     if change.added.get(at) is some(added) { append_punctuation(edit out, added) }
@@ -48,11 +55,14 @@ fn append_punctuation(edit out: List<Cell>, added: [Cell]) {
     or (quoting_at_end(out) is :outside and added.all(cell => is_punctuation(cell)))
   claim quoted_text(out) == quoted_text(old out) and quoting_at_end(out) == quoting_at_end(old out)
   claim values(out) == values(old out)
+  claim nesting(out) == nesting(old out).after_all(added.filter(cell => is_bracket(cell)))
 
-  for cell in added {
+  for at, cell in added {
     invariant quoted_text(out) == quoted_text(old out)
       and quoting_at_end(out) == quoting_at_end(old out)
     invariant values(out) == values(old out)
+    invariant nesting(out)
+      == nesting(old out).after_all(added[..at].filter(each => is_bracket(each)))
 
     out.push(cell)
   }

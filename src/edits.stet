@@ -1,4 +1,5 @@
 // The edits that aren't a single typed key: commands and pastes.
+import ./balance { is_balanced }
 import ./change
 import ./formula { Formula }
 import ./layout
@@ -30,6 +31,9 @@ pub fn after_command(before: Formula, command: Command) -> Formula {
   // No value is lost, added or reordered, except that unwrapping drops a call's name.
   claim if succeeds and command is not :unwrap { values(result.cells) == values(before.cells) }
   claim if succeeds and command is :unwrap { lacks_only_a_name(result.cells, before.cells) }
+
+  // Brackets that balance still do.
+  claim if succeeds and is_balanced(before.cells) { is_balanced(result.cells) }
 
   claim if command is :spread and quoting_at_end(before.cells) is :outside {
     succeeds and reads_the_same(result.cells, before.cells)

@@ -1,5 +1,6 @@
 // The formula that's being edited. Its indentation is always worked out from its brackets, so the
 // two can't disagree.
+import ./balance { nesting }
 import ./spacing { reading, reads_the_same, tokens }
 import ./syntax { Cell, quoted_text, quoting_at_end }
 import ./values { values }
@@ -52,6 +53,7 @@ pub fn Formula.new(take cells: List<Cell>, cursor: Size) -> Formula {
     invariant tokens(out) == tokens(cells[..at]) and reading(out).last == reading(cells[..at]).last
     invariant out.is_empty() or reading(out).has_space == reading(cells[..at]).has_space
     invariant quoted_text(out) == quoted_text(cells[..at]) and values(out) == values(cells[..at])
+    invariant nesting(out) == nesting(cells[..at])
 
     kind = quoting.kind_of(cell)
     is_leading_blank = kind is :blank and out.last() is none | some(:line_break(_))

@@ -1,5 +1,12 @@
 // How deep each position of a formula is, for claims about which brackets pair up.
-import ./syntax { Kind }
+import ./syntax { Cell, Kind, kind_at }
+
+// Each kind is that of its cell, except that a comma may be a decimal point.
+pub spec fn kinds_agree(kinds: [Kind], cells: [Cell]) -> Bool {
+  kinds.size == cells.size and every at in 0..cells.size {
+    kinds[at] == kind_at(cells, at) or (kinds[at] is :word and kind_at(cells, at) is :separator)
+  }
+}
 
 // The openers before this position, less the closers.
 pub spec fn level(kinds: [Kind], position: Int) -> Int {
@@ -41,4 +48,14 @@ pub spec fn opener_around(kinds: [Kind], position: Int, end: Int) -> Int {
   } else {
     opener_around(kinds, position, end - 1)
   }
+}
+
+// The level changes only at a bracket.
+pub proof fn is_flat(kinds: [Kind], start: Int, end: Int) {
+  require 0 <= start <= end <= kinds.size,
+    every at in start..end { kinds[at] is not :opener | :closer }
+  decreases end
+  claim every position in start..=end { level(kinds, position) == level(kinds, start) }
+
+  if start < end { is_flat(kinds, start, end - 1) }
 }

@@ -1,12 +1,15 @@
 // Works out which brackets have to move for each command. Nothing here touches the indentation,
 // which follows once they have.
-import ./change { Change, all_but_dropped_are_left }
+import ./balance { is_balanced }
+import ./change { Change, all_but_dropped_are_left, moving_balances, removing_balances }
 import ./formula { Formula }
+import ./levels { is_whole }
 import ./outline { Group, Outline }
 import ./refusal { Refusal }
 import ./syntax { Cell, is_outside_quotes, quoting_at_end }
 import ./values { values }
 
+// No quote is unfinished, and the outline is this formula's.
 pub spec fn is_ready(formula: Formula, shape: Outline) -> Bool {
   quoting_at_end(formula.cells) is :outside and shape.describes(formula.cells)
 }
@@ -18,21 +21,30 @@ pub spec fn is_harmless(change: Change, formula: Formula) -> Bool {
 // The bracket that ends the line above moves to the end of this line and those nested under it.
 pub fn indent(formula: Formula, shape: Outline) -> Change {
   proved require is_ready(formula, shape)
-  claim if succeeds { is_harmless(result, formula) }
+  claim if succeeds {
+    is_harmless(result, formula) and result.keeps_balance(formula.cells)
+  }
 
   start = formula.line_start(formula.cursor)
   above = end_of_value(formula, shape, 0, start)
   group = shape.groups.first_where(group => group.is_closed and group.end + 1 == above)
     else fail Refusal.nothing_to_enter
   block_end = shape.next_at_same_depth(start, :line_break)
-  extended(formula, shape, group, end_of_value(formula, shape, start, block_end))
+  end = end_of_value(formula, shape, start, block_end)
+
+  // The closer passes only whole pairs: none up to this line, and then those of its block.
+  prove is_whole(shape.kinds, group.end + 1, start)
+    and if is_balanced(formula.cells) { is_whole(shape.kinds, start, end) }
+  extended(formula, shape, group, end)
 }
 
 // The bracket that closes around this line moves to the end of the line above. The lines between
 // this one and that bracket come out too, since a call can't have a hole in it.
 pub fn outdent(formula: Formula, shape: Outline) -> Change {
   proved require is_ready(formula, shape)
-  claim if succeeds { is_harmless(result, formula) }
+  claim if succeeds {
+    is_harmless(result, formula) and result.keeps_balance(formula.cells)
+  }
 
   start = formula.line_start(formula.cursor)
   group = shape.group_around(start) else fail Refusal.outside_brackets
@@ -42,7 +54,9 @@ pub fn outdent(formula: Formula, shape: Outline) -> Change {
 // The current call takes in the rest of the argument that it's in, or else the next argument.
 pub fn pull(formula: Formula, shape: Outline) -> Change {
   proved require is_ready(formula, shape)
-  claim if succeeds { is_harmless(result, formula) }
+  claim if succeeds {
+    is_harmless(result, formula) and result.keeps_balance(formula.cells)
+  }
 
   group = current_group(formula, shape) else fail Refusal.outside_brackets
   if not group.is_closed { fail Refusal.nothing_to_pull }
@@ -63,7 +77,9 @@ pub fn pull(formula: Formula, shape: Outline) -> Change {
 // push.
 pub fn push(formula: Formula, shape: Outline) -> Change {
   proved require is_ready(formula, shape)
-  claim if succeeds { is_harmless(result, formula) }
+  claim if succeeds {
+    is_harmless(result, formula) and result.keeps_balance(formula.cells)
+  }
 
   group = current_group(formula, shape) else fail Refusal.outside_brackets
   if group.is_empty { fail Refusal.nothing_to_push }
@@ -74,7 +90,10 @@ pub fn push(formula: Formula, shape: Outline) -> Change {
 // The current call's name and brackets go, and its arguments take its place.
 pub fn unwrap(formula: Formula, shape: Outline) -> Change {
   proved require is_ready(formula, shape)
-  claim if succeeds { result.spares_quotes(formula.cells) }
+  claim if succeeds {
+    result.spares_quotes(formula.cells) and result.keeps_balance(formula.cells)
+  }
+
   claim if succeeds {
     any group in shape.groups {
       result.values_left(formula.cells, formula.cells.size)
@@ -90,6 +109,10 @@ pub fn unwrap(formula: Formula, shape: Outline) -> Change {
   } else {
     remove_keeping_apart(edit change, shape, group.start, shape.after_spaces(group.opener + 1))
     remove_keeping_apart(edit change, shape, shape.before_spaces(group.end), end)
+  }
+
+  proof if is_balanced(formula.cells) {
+    removing_balances(change, formula.cells, shape.kinds, group.opener, group.end)
   }
 
   proof all_but_dropped_are_left(
@@ -115,7 +138,12 @@ pub fn current_group(formula: Formula, shape: Outline) -> Group? {
 // Returns where a closer belongs after the cells from `start` to `end`, which is in front of any
 // separator or operator that leads on to the next line.
 pub fn end_of_value(formula: Formula, shape: Outline, start: Size, end: Size) -> Size {
-  claim if start <= end { start <= result <= end }
+  claim if start <= end {
+    start <= result <= end and is_whole(shape.kinds, result, end)
+  } by {
+    if start <= end { levels.is_flat(shape.kinds, result, end) }
+  }
+
   claim every at in result..end {
     shape.kinds[at] is :blank | :line_break | :separator | :operator
   }
@@ -138,10 +166,10 @@ pub fn end_of_value(formula: Formula, shape: Outline, start: Size, end: Size) ->
 // Moves the group's closer to the right. An empty call doesn't keep the separator that followed it,
 // which would give it an empty first argument.
 fn extended(formula: Formula, shape: Outline, group: Group, position: Size) -> Change {
-  proved require is_ready(formula, shape),
-    shape.groups.has(group),
-    is_outside_quotes(formula.cells, position)
+  proved require is_ready(formula, shape), shape.groups.has(group)
+  proved require is_outside_quotes(formula.cells, position)
   claim is_harmless(result, formula)
+  claim if is_whole(shape.kinds, group.end + 1, position) { result.keeps_balance(formula.cells) }
 
   var change = closer_moved(formula, shape, group, position)
   next = shape.after_spaces(group.end + 1)
@@ -150,15 +178,16 @@ fn extended(formula: Formula, shape: Outline, group: Group, position: Size) -> C
     if shape.kinds.get(next + 1) is some(:blank) { change.removed.add(next + 1) }
   }
 
+  proof moving_balances(change, formula.cells, shape, group, position)
   change
 }
 
 // Moves the group's closer to the left. A first argument that's left outside gets a separator.
 fn shortened(formula: Formula, shape: Outline, group: Group, position: Size) -> Change {
-  proved require is_ready(formula, shape),
-    shape.groups.has(group),
-    is_outside_quotes(formula.cells, position)
+  proved require is_ready(formula, shape), shape.groups.has(group)
+  proved require is_outside_quotes(formula.cells, position)
   claim is_harmless(result, formula)
+  claim if is_whole(shape.kinds, position, group.end) { result.keeps_balance(formula.cells) }
 
   var change = closer_moved(formula, shape, group, position)
   next = shape.after_spaces(position)
@@ -167,15 +196,16 @@ fn shortened(formula: Formula, shape: Outline, group: Group, position: Size) -> 
     change.add(position, :char(outline.separator_in(formula.cells)))
   }
 
+  proof moving_balances(change, formula.cells, shape, group, position)
   change
 }
 
 // A group that has no closer gets one.
 pub fn closer_moved(formula: Formula, shape: Outline, group: Group, position: Size) -> Change {
-  proved require is_ready(formula, shape),
-    shape.groups.has(group),
-    is_outside_quotes(formula.cells, position)
+  proved require is_ready(formula, shape), shape.groups.has(group)
+  proved require is_outside_quotes(formula.cells, position)
   claim is_harmless(result, formula)
+  claim if group.is_closed { result.moves_bracket(formula.cells, group.end, position) }
 
   var change = Change { cursor: formula.cursor }
   if group.is_closed {

@@ -5,7 +5,8 @@
 part outline_rules
 
 import unicode
-import ./levels { level, only_spaces, stays_inside }
+import ./balance { is_balanced, levels_count_owed }
+import ./levels { is_whole, kinds_agree, level, only_spaces, stays_inside }
 import ./syntax { Cell, Kind, kind_at }
 
 // A pair of brackets, with the name before them if they're a call.
@@ -77,6 +78,7 @@ pub fn Outline.new(cells: [Cell]) -> Outline {
     }
   }
 
+  proof if is_balanced(cells) { levels_count_owed(cells, kinds) }
   outline
 }
 
@@ -180,6 +182,7 @@ pub fn Outline.next_at_same_depth(self, start: Size, wanted: Kind) -> Size {
 
 pub fn Outline.before_spaces(self, position: Size) -> Size {
   claim only_spaces(@kinds, result, position) and (result == 0 or not @kinds[result - 1].is_space())
+  claim is_whole(@kinds, result, position) by { levels.is_flat(@kinds, result, position) }
 
   if @kinds[..position].find_last_where(kind => not kind.is_space()) is some(at) {
     at + 1
@@ -191,6 +194,7 @@ pub fn Outline.before_spaces(self, position: Size) -> Size {
 pub fn Outline.after_spaces(self, position: Size) -> Size {
   claim only_spaces(@kinds, position, result)
     and (result == @kinds.size or not @kinds[result].is_space())
+  claim is_whole(@kinds, position, result) by { levels.is_flat(@kinds, position, result) }
 
   position
     + (@kinds[position..].find_where(kind => not kind.is_space()) else @kinds.size - position)

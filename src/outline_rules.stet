@@ -4,14 +4,8 @@ part of outline
 pub spec fn Outline.describes(self, cells: [Cell]) -> Bool {
   kinds_agree(@kinds, cells)
     and @has_groups_until(@kinds.size)
+    and (not is_balanced(cells) or is_whole(@kinds, 0, @kinds.size))
     and every group in @groups { is_name(cells, group.start, group.opener) }
-}
-
-// Each kind is that of its cell, except that a comma may be a decimal point.
-pub spec fn kinds_agree(kinds: [Kind], cells: [Cell]) -> Bool {
-  kinds.size == cells.size and every at in 0..cells.size {
-    kinds[at] == kind_at(cells, at) or (kinds[at] is :word and kind_at(cells, at) is :separator)
-  }
 }
 
 // A name may be empty. It holds no separator or operator, and isn't a number.

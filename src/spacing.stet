@@ -1,4 +1,5 @@
 // Changes the spaces and line breaks of a formula without changing its tokens.
+import ./balance { nesting }
 import ./syntax { Cell, Kind, quoted_text, quoting_at_end }
 import ./values { values }
 
@@ -38,6 +39,7 @@ pub spec fn reads_the_same(a: [Cell], b: [Cell]) -> Bool {
   tokens(a) == tokens(b)
     and quoted_text(a) == quoted_text(b)
     and values(a) == values(b)
+    and nesting(a) == nesting(b)
     and quoting_at_end(a) == quoting_at_end(b)
 }
 
@@ -64,6 +66,7 @@ pub fn respaced(cells: [Cell], wanted: [Gap]) -> List<Cell> {
     invariant reading(cells[..at]).has_space == has_space and not reading(out).has_space
     invariant reading(out).tokens == reading(cells[..at]).tokens
     invariant quoted_text(out) == quoted_text(cells[..at]) and values(out) == values(cells[..at])
+    invariant nesting(out) == nesting(cells[..at])
     invariant quoting is :outside or (last is :quoted and not has_space)
 
     kind = quoting.kind_of(cell)
