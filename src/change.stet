@@ -30,6 +30,9 @@ pub fn applied(before: Formula, change: Change) -> Formula {
   claim values(result.cells) == change.values_left(before.cells, before.cells.size)
   claim if change.keeps_values(before.cells) { values(result.cells) == values(before.cells) }
   claim nesting(result.cells) == change.nesting_after(before.cells, before.cells.size)
+  claim if change.cursor <= before.cells.size and change.adds_bracket_first(change.cursor) {
+    result.cursor < result.cells.size
+  }
 
   cells = before.cells
   var out = List<Cell>(), cursor: Size = 0
@@ -38,6 +41,10 @@ pub fn applied(before: Formula, change: Change) -> Formula {
     invariant quoted_text(out) == quoted_text(cells[..at])
     invariant values(out) == change.values_left(cells, at)
     invariant nesting(out) == change.nesting_before(cells, at)
+    invariant cursor <= out.size
+    invariant if change.cursor < at and change.adds_bracket_first(change.cursor) {
+      out.get(cursor) is some(added) and is_bracket(added)
+    }
 
     if at == change.cursor { cursor = out.size }
     if change.added.get(at) is some(added) { append_punctuation(edit out, added) }
@@ -54,13 +61,13 @@ fn append_punctuation(edit out: List<Cell>, added: [Cell]) {
   proved require added.is_empty()
     or (quoting_at_end(out) is :outside and added.all(cell => is_punctuation(cell)))
   claim quoted_text(out) == quoted_text(old out) and quoting_at_end(out) == quoting_at_end(old out)
-  claim values(out) == values(old out)
+  claim out == old out + added and values(out) == values(old out)
   claim nesting(out) == nesting(old out).after_all(added.filter(cell => is_bracket(cell)))
 
   for at, cell in added {
     invariant quoted_text(out) == quoted_text(old out)
       and quoting_at_end(out) == quoting_at_end(old out)
-    invariant values(out) == values(old out)
+    invariant out == old out + added[..at] and values(out) == values(old out)
     invariant nesting(out)
       == nesting(old out).after_all(added[..at].filter(each => is_bracket(each)))
 

@@ -6,6 +6,10 @@ pub spec fn Change.brackets_added_at(self, position: Int) -> List<Cell> {
   @added_at(position).filter(cell => is_bracket(cell))
 }
 
+pub spec fn Change.adds_bracket_first(self, position: Int) -> Bool {
+  @added_at(position).first() is some(cell) and is_bracket(cell)
+}
+
 pub spec fn Change.removes_bracket(self, cells: [Cell], at: Int) -> Bool {
   is_bracket_at(cells, at) and @removed.has(at)
 }

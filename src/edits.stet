@@ -22,6 +22,8 @@ pub spec fn lacks_only_a_name(after: [Cell], before: [Cell]) -> Bool {
 }
 
 pub fn after_command(before: Formula, command: Command) -> Formula {
+  claim never panics
+
   // While a quote is unfinished, the editor makes no structural changes.
   claim if quoting_at_end(before.cells) is not :outside { fails }
 
@@ -54,6 +56,8 @@ pub fn after_command(before: Formula, command: Command) -> Formula {
 // A paste goes in as it is, even if its brackets don't balance. Unless it's only a small piece,
 // such as a cell's address, the formula is then spread out.
 pub fn after_paste(before: Formula, pasted: [Cell]) -> Formula {
+  claim never panics
+
   spec expected = before.cells[..before.cursor] + pasted + before.cells[before.cursor..]
   claim reads_the_same(result.cells, expected)
   claim if quoting_at_end(expected) is not :outside { result.cells == expected }

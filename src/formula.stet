@@ -42,6 +42,9 @@ pub fn Formula.new(take cells: List<Cell>, cursor: Size) -> Formula {
   require cursor <= cells.size
   claim reads_the_same(result.cells, cells)
   claim if quoting_at_end(cells) is not :outside { result.cells == cells }
+  claim if cursor < cells.size and not is_blank_at(cells, cursor) {
+    result.cursor < result.cells.size
+  }
 
   if syntax.open_quote(cells) is not :outside { return Formula { cells, cursor } }
 
@@ -53,6 +56,7 @@ pub fn Formula.new(take cells: List<Cell>, cursor: Size) -> Formula {
     invariant tokens(out) == tokens(cells[..at]) and reading(out).last == reading(cells[..at]).last
     invariant out.is_empty() or reading(out).has_space == reading(cells[..at]).has_space
     invariant quoted_text(out) == quoted_text(cells[..at]) and values(out) == values(cells[..at])
+    invariant if cursor < at and not is_blank_at(cells, cursor) { new_cursor < out.size }
     invariant nesting(out) == nesting(cells[..at])
 
     kind = quoting.kind_of(cell)
@@ -77,7 +81,11 @@ pub fn Formula.with_inserted(self, added: [Cell]) -> Formula {
 }
 
 // Returns the formula with one cell left out, and the cursor in its place.
-pub fn Formula.without(self, at: Size) -> Formula { Formula(@cells[..at] + @cells[at + 1..], at) }
+pub fn Formula.without(self, at: Size) -> Formula {
+  require at < @cells.size
+
+  Formula(@cells[..at] + @cells[at + 1..], at)
+}
 
 pub fn Formula.move_cursor(edit self, position: Size) {
   require position <= @cells.size
@@ -93,6 +101,7 @@ pub fn Formula.is_at_line_start(self) -> Bool { @cursor == 0 or is_line_break(@c
 
 // Returns the position just after the indentation of the line that has this position.
 pub fn Formula.line_start(self, position: Size) -> Size {
+  require position <= @cells.size
   claim result <= position
   claim if quoting_at_end(@cells) is :outside { syntax.is_outside_quotes(@cells, result) }
 
@@ -112,6 +121,8 @@ pub fn Formula.line_end(self, position: Size) -> Size {
 }
 
 pub fn Formula.indent_at(self, position: Size) -> Size {
+  require position <= @cells.size
+
   if @cells[..position].last_where(is_line_break) is some(:line_break(indent)) { indent } else { 0 }
 }
 

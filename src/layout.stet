@@ -74,9 +74,14 @@ fn wanted_gaps(cells: [Cell]) -> List<Gap> {
 // A group gets a line for each argument if it's long, or if it has two of these: several arguments,
 // a call inside it, and being an outermost call. So LEN(TRIM(A1)) stays whole inside another call.
 fn openers_to_spread(shape: Outline) -> Set<Size> {
+  proved require shape.has_groups_until(shape.kinds.size)
+  proved require every index, group in shape.groups { (group.parent else -1) < index }
+
   // Spaces aren't measured, so that spreading a second time changes nothing.
   var width_before: List<Int> = [0]
   for at, kind in shape.kinds {
+    invariant width_before.size == at + 1 and every width in width_before { 0 <= width <= at }
+
     width_before.push(width_before[at] + if kind.is_space() { 0 } else { 1 })
   }
 

@@ -138,6 +138,7 @@ pub fn current_group(formula: Formula, shape: Outline) -> Group? {
 // Returns where a closer belongs after the cells from `start` to `end`, which is in front of any
 // separator or operator that leads on to the next line.
 pub fn end_of_value(formula: Formula, shape: Outline, start: Size, end: Size) -> Size {
+  require end <= shape.kinds.size, shape.kinds.size == formula.cells.size
   claim if start <= end {
     start <= result <= end and is_whole(shape.kinds, result, end)
   } by {
@@ -206,6 +207,7 @@ pub fn closer_moved(formula: Formula, shape: Outline, group: Group, position: Si
   proved require is_outside_quotes(formula.cells, position)
   claim is_harmless(result, formula)
   claim if group.is_closed { result.moves_bracket(formula.cells, group.end, position) }
+  claim result.cursor == formula.cursor and result.adds_bracket_first(position)
 
   var change = Change { cursor: formula.cursor }
   if group.is_closed {

@@ -50,7 +50,9 @@ pub fn Outline.new(cells: [Cell]) -> Outline {
   for at in 0..cells.size {
     invariant outline.kinds == kinds and outline.has_groups_until(at)
     invariant are_open(open, outline.groups, kinds, at)
-    invariant every group in outline.groups { is_name(cells, group.start, group.opener) }
+    invariant every index, group in outline.groups {
+      is_name(cells, group.start, group.opener) and (group.parent else -1) < index
+    }
 
     kind = outline.kinds[at]
     if kind.is_space() { continue }
@@ -181,6 +183,7 @@ pub fn Outline.next_at_same_depth(self, start: Size, wanted: Kind) -> Size {
 }
 
 pub fn Outline.before_spaces(self, position: Size) -> Size {
+  require position <= @kinds.size
   claim only_spaces(@kinds, result, position) and (result == 0 or not @kinds[result - 1].is_space())
   claim is_whole(@kinds, result, position) by { levels.is_flat(@kinds, result, position) }
 
@@ -192,6 +195,7 @@ pub fn Outline.before_spaces(self, position: Size) -> Size {
 }
 
 pub fn Outline.after_spaces(self, position: Size) -> Size {
+  require position <= @kinds.size
   claim only_spaces(@kinds, position, result)
     and (result == @kinds.size or not @kinds[result].is_space())
   claim is_whole(@kinds, position, result) by { levels.is_flat(@kinds, position, result) }

@@ -5,7 +5,9 @@ pub spec fn Outline.describes(self, cells: [Cell]) -> Bool {
   kinds_agree(@kinds, cells)
     and @has_groups_until(@kinds.size)
     and (not is_balanced(cells) or is_whole(@kinds, 0, @kinds.size))
-    and every group in @groups { is_name(cells, group.start, group.opener) }
+    and every index, group in @groups {
+      is_name(cells, group.start, group.opener) and (group.parent else -1) < index
+    }
 }
 
 // A name may be empty. It holds no separator or operator, and isn't a number.

@@ -24,6 +24,8 @@ spec fn plainly_typed(cells: [Cell], cursor: Size, typing: Typing) -> List<Cell>
 }
 
 pub fn after_typing(before: Formula, typing: Typing) -> Formula {
+  claim never panics
+
   // While a quote is unfinished, a key adds or deletes its own character, and nothing else changes.
   // Only the key that finishes the quote may indent the lines again.
   claim if succeeds and quoting_at_end(before.cells) is not :outside {
@@ -80,6 +82,7 @@ fn opening(before: Formula, shape: Outline, opener: Cell) -> Change {
   proved require moves.is_ready(before, shape), is_outside_quotes(before.cells, before.cursor)
   proved require syntax.unquoted_kind(opener) is :opener
   claim moves.is_harmless(result, before)
+  claim result.cursor == before.cursor and result.adds_bracket_first(before.cursor)
 
   block_end = shape.next_at_same_depth(before.cursor, :line_break)
   var pair = Change { cursor: before.cursor }
@@ -91,7 +94,11 @@ fn opening(before: Formula, shape: Outline, opener: Cell) -> Change {
 // Typing a closer brings the one that's already there to the cursor.
 fn closing(before: Formula, shape: Outline, closer: Cell) -> Change {
   proved require moves.is_ready(before, shape), is_outside_quotes(before.cells, before.cursor)
+  require shape.is_balanced()
   claim if succeeds { moves.is_harmless(result, before) }
+  claim if succeeds {
+    result.cursor == before.cursor and result.adds_bracket_first(before.cursor)
+  }
 
   group = shape.group_around(before.cursor) else fail Refusal.outside_brackets
   if before.cells[group.end] != closer { fail Refusal.wrong_closer }
@@ -123,6 +130,8 @@ fn is_line_empty(formula: Formula) -> Bool {
 
 // `at` is the cell on one side of the cursor.
 fn after_deleting(before: Formula, at: Size) -> Formula {
+  require at < before.cells.size
+
   if before.has_unfinished_quote() {
     if before.cells[at] is :line_break(_) { fail Refusal.unfinished_quote }
     return before.without(at)
