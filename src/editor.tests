@@ -154,6 +154,65 @@ test "no command loses or reorders a value, even where the brackets don't balanc
   }
 }
 
+// Returns each unbroken run of word characters or of quoted text.
+fn whole_values(formula: Formula) -> List<Text> {
+  var found = List<Text>(), start: Size = 0
+  for run in syntax.kinds_of(formula.cells).chunks_by(kind => kind) {
+    if run[0] is :word | :quoted {
+      found.push(syntax.text_of(formula.cells[start..start + run.size]))
+    }
+
+    start += run.size
+  }
+
+  found
+}
+
+// Returns the commas and semicolons outside quotes, but for the one at `skipped`.
+fn separators(formula: Formula, skipped: Int = -1) -> List<Cell> {
+  kinds = syntax.kinds_of(formula.cells)
+  List
+    .filled_by(kinds.size, at => at)
+    .filter(at => kinds[at] is :separator and at != skipped)
+    .map(at => formula.cells[at])
+}
+
+// Returns whether the only separator that's missing is one that follows an empty call.
+fn lacks_separator_after_empty_call(fewer: Formula, more: Formula) -> Bool {
+  shape = Outline(more.cells)
+  shape.groups.filter(group => group.is_empty and group.is_closed).any(group => {
+    separators(fewer) == separators(more, skipped: shape.after_spaces(group.end + 1))
+  })
+}
+
+fn unpaired_brackets(formula: Formula) -> Int {
+  shape = Outline(formula.cells)
+  shape.stray_closers.size + shape.groups.count(group => not group.is_closed)
+}
+
+// This is what the claims about commands leave out.
+test "no command joins or splits a value, loses a separator or unpairs a bracket" (
+  pieces: List<Piece>,
+) {
+  start = Editor(each(joined(pieces.first_items(10)), `F(1,5;G();2,5+H(,5)"a")x`)).formula
+  command = each(Command.all)
+  for cursor in 0..=start.cells.size {
+    after = edits.after_command(Formula(start.cells, cursor), command) catch _ { continue }
+    expect unpaired_brackets(after) <= unpaired_brackets(start)
+
+    (was, now) = (whole_values(start), whole_values(after))
+    expect now == was or (command is :unwrap and lacks_one(now, was))
+
+    expect separators(after) == separators(start)
+      or (command is :pull | :indent and lacks_separator_after_empty_call(after, start))
+      or (command is :push | :outdent and lacks_separator_after_empty_call(start, after))
+  }
+}
+
+fn lacks_one(shorter: [Text], longer: [Text]) -> Bool {
+  List.filled_by(longer.size, at => at).any(at => longer[..at] + longer[at + 1..] == shorter)
+}
+
 fn lacks_only_a_name(after: Str, before: Str) -> Bool {
   gone = before.size - after.size
   gone > 0 and List.filled_by(after.size + 1, at => at).any(at => {

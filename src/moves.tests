@@ -84,6 +84,7 @@ test "a pull takes the next argument, and a push gives it back" {
 test "an empty call can pull, and an empty argument can be pulled" {
   check_pull("F(G(|),a,b)", "F(G(a|),b)")
   check_pull("F(|G(a),,b)", "F(|G(a,),b)")
+  expect after(:pull, "F(|G(),)") == "F(|G())"
 }
 
 test "a pull finishes the argument that the call is in first" {

@@ -1,12 +1,18 @@
 // A Session runs the view with no terminal.
-import ./helpers { picture_of }
+import ./helpers { Piece, joined, picture_of }
+import ./syntax
 
 const up = "\x1b[A"
 const down = "\x1b[B"
 const right = "\x1b[C"
+const left = "\x1b[D"
+const home = "\x1b[H"
 const end = "\x1b[F"
+const ctrl_home = "\x1b[1;5H"
 const ctrl_end = "\x1b[1;5F"
 const shift_tab = "\x1b[Z"
+const delete = "\x1b[3~"
+const page_up = "\x1b[5~"
 const page_down = "\x1b[6~"
 
 data Outcome { state: Editor, frame: tui.Frame }
@@ -45,6 +51,18 @@ test "the cursor keeps its column across a short line" {
 test "the cursor stops at the first and last lines" {
   expect after_keys("F(a,b)", up).picture() == "|F(\n  a,\n  b)"
   expect after_keys("F(a,b)", page_down).picture() == "F(\n  a,\n  |b)"
+}
+
+test "the cursor goes back by a character, a line, a page, or to a start" {
+  expect after_keys("F(a,bc)", "{ctrl_end}{left}").picture() == "F(\n  a,\n  bc|)"
+  expect after_keys("F(a,bc)", "{ctrl_end}{home}").picture() == "F(\n  a,\n  |bc)"
+  expect after_keys("F(a,bc)", "{ctrl_end}{up}").picture() == "F(\n  a,|\n  bc)"
+  expect after_keys("F(a,bc)", "{ctrl_end}{page_up}").picture() == "F(|\n  a,\n  bc)"
+  expect after_keys("F(a,bc)", "{ctrl_end}{ctrl_home}{left}").picture() == "|F(\n  a,\n  bc)"
+}
+
+test "Delete and Ctrl-H delete, and leave no space at the start of line 1" {
+  expect after_keys("", "= 1" + each("{home}{delete}", "{home}{right}\x08")).row(0) == " 1  1"
 }
 
 test "wide characters and newlines in quotes take their own room" {
@@ -117,4 +135,73 @@ test "a hint is marked and explained, and its bracket can be reached and moved" 
   mended = after_keys(broken, "\x0e\x0f\x0f")
   expect mended.picture() == "=IF(\n  AND(a, b|), 1, 2)" and mended.row(20) == ""
   expect after_keys("a", "\x0e").row(20) == "Nothing looks misplaced."
+}
+
+// What a user might do, as the terminal sends it.
+type Input = press(Keystroke) | type_piece(Piece) | paste(List<Piece>)
+
+table Keystroke | bytes: Str {
+  up            | up
+  down          | down
+  left          | left
+  right         | right
+  home          | home
+  end           | end
+  indent        | "\t"
+  outdent       | shift_tab
+  enter         | "\r"
+  backspace     | "\x7f"
+  delete        | delete
+  quote_mark    | "\""
+  pull          | "\x10"
+  push          | "\x0f"
+  unwrap        | "\x15"
+  spread        | "\x12"
+  next_hint     | "\x0e"
+  undo          | "\x1a"
+  redo          | "\x19"
+}
+
+fn Input.bytes(self) -> Text {
+  match self {
+    :press(key) => key.bytes
+    :type_piece(piece) => piece.text.replace("\n", "\r")
+    :paste(pieces) => pasted(joined(pieces))
+  }
+}
+
+// Draws a formula's lines from their text alone, with a guide for each bracket that's open.
+fn plain_rows(cells: [syntax.Cell]) -> List<Text> {
+  if cells.is_empty() { return ["Paste or type a formula."] }
+
+  var rows = List<Text>(), open = 0
+  for line in cells.split_where(cell => cell is :line_break(_)) {
+    text = syntax.text_of(line).replace("\n", "↵").trim_start()
+    rows.push("{"│ ".repeat(open)}{text}".trim_end())
+    for kind in syntax.kinds_of(line) {
+      if kind is :opener { open += 1 }
+      if kind is :closer { open = max(open - 1, 0) }
+    }
+  }
+
+  rows
+}
+
+type Inputs = List<Input> where it.size <= 12
+
+test "whatever keys are pressed, the screen indents each line by its open brackets" (
+  inputs: Inputs,
+) {
+  start = each("", `=IF(AND(a>1,F()),{1,2},T[(]&")",-IF(b, 'x)'!A1))`)
+  shown = after_keys(start, inputs.map(input => input.bytes()).join(""), size: (120, 40))
+  state = shown.state
+  if state.formula.has_unfinished_quote() or state.left_column > 0 { return }
+
+  rows = plain_rows(state.formula.cells)
+  gutter = max("{rows.size}".size, 2) + 2
+  for number, row in rows[state.top_row..].first_items(state.page_rows) {
+    on_screen = shown.row(number).pad_end(gutter)[gutter..]
+    fits = gutter + row.char_count() <= 120
+    expect if fits { on_screen == row } else { row.starts_with(on_screen) }
+  }
 }
