@@ -49,7 +49,6 @@ pub proof fn levels_count_owed(cells: [Cell], kinds: [Kind]) {
     not nesting(cells[..at]).is_broken and nesting(cells[..at]).owed.size == level(kinds, at)
   } by {
     unbroken_before(cells, at)
-    owed_size(cells, kinds, at)
   }
 }
 
@@ -59,14 +58,6 @@ proof fn unbroken_before(cells: [Cell], at: Int) {
   claim not nesting(cells[..at]).is_broken
 
   if at < cells.size { unbroken_before(cells, at + 1) }
-}
-
-proof fn owed_size(cells: [Cell], kinds: [Kind], at: Int) {
-  require kinds_agree(kinds, cells), 0 <= at <= cells.size, not nesting(cells[..at]).is_broken
-  decreases at
-  claim nesting(cells[..at]).owed.size == level(kinds, at)
-
-  if at > 0 { owed_size(cells, kinds, at - 1) }
 }
 
 // What's owed at the start of a stretch stays owed, beneath what the stretch itself opens.

@@ -67,7 +67,6 @@ fn append_punctuation(edit out: List<Cell>, added: [Cell]) {
   for at, cell in added {
     invariant quoted_text(out) == quoted_text(old out)
       and quoting_at_end(out) == quoting_at_end(old out)
-    invariant out == old out + added[..at] and values(out) == values(old out)
     invariant nesting(out)
       == nesting(old out).after_all(added[..at].filter(each => is_bracket(each)))
 

@@ -84,11 +84,7 @@ pub spec fn trimmed(cells: [Cell]) -> List<Cell> {
 fn without_final_newlines(take cells: List<Cell>) -> List<Cell> {
   claim result == trimmed(old cells)
 
-  while cells.last() is some(:char('\n' | '\r')) {
-    invariant trimmed(cells) == trimmed(old cells)
-
-    _ = cells.pop()
-  }
+  while cells.last() is some(:char('\n' | '\r')) { _ = cells.pop() }
 
   cells
 }

@@ -50,9 +50,6 @@ pub fn Outline.new(cells: [Cell]) -> Outline {
   for at in 0..cells.size {
     invariant outline.kinds == kinds and outline.has_groups_until(at)
     invariant are_open(open, outline.groups, kinds, at)
-    invariant every index, group in outline.groups {
-      is_name(cells, group.start, group.opener) and (group.parent else -1) < index
-    }
 
     kind = outline.kinds[at]
     if kind.is_space() { continue }
@@ -185,7 +182,7 @@ pub fn Outline.next_at_same_depth(self, start: Size, wanted: Kind) -> Size {
 pub fn Outline.before_spaces(self, position: Size) -> Size {
   require position <= @kinds.size
   claim only_spaces(@kinds, result, position) and (result == 0 or not @kinds[result - 1].is_space())
-  claim is_whole(@kinds, result, position) by { levels.is_flat(@kinds, result, position) }
+  claim is_whole(@kinds, result, position)
 
   if @kinds[..position].find_last_where(kind => not kind.is_space()) is some(at) {
     at + 1
@@ -198,7 +195,7 @@ pub fn Outline.after_spaces(self, position: Size) -> Size {
   require position <= @kinds.size
   claim only_spaces(@kinds, position, result)
     and (result == @kinds.size or not @kinds[result].is_space())
-  claim is_whole(@kinds, position, result) by { levels.is_flat(@kinds, position, result) }
+  claim is_whole(@kinds, position, result)
 
   position
     + (@kinds[position..].find_where(kind => not kind.is_space()) else @kinds.size - position)

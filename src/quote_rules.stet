@@ -49,14 +49,12 @@ pub proof fn text_and_sheet_names_are_quotes(before: [Cell], content: [Char], ma
   claim is_one_quote(before, [mark] + doubled(content, mark) + [mark])
 
   inside_marks(before, content, mark)
-  one_more(before, [mark] + doubled(content, mark), Quoting.outside.after(:char(mark)), mark)
 }
 
 pub proof fn column_names_are_quotes(before: [Cell], name: [Char]) {
   require quoting_at_end(before) is :outside
   claim is_one_quote(before, ['['] + escaped(name) + [']'])
 
-  one_more(before, [], :outside, '[')
   inside_name(before, ['['], :column, name)
   one_more(before, ['['] + escaped(name), :column, ']')
 }
@@ -66,7 +64,6 @@ pub proof fn lists_of_columns_are_quotes(before: [Cell], names: [List<Char>], be
   claim is_one_quote(before, ['['] + listed(names, between) + [']'])
 
   inside_list(before, names, between)
-  one_more(before, ['['] + listed(names, between), :column, ']')
 }
 
 // A quote that's open at the end of a line is unfinished, whatever follows.
@@ -92,9 +89,6 @@ proof fn inside_marks(before: [Cell], content: [Char], mark: Char) {
     spec written = [mark] + doubled(content[..content.size - 1], mark)
     inside_marks(before, content[..content.size - 1], mark)
     one_more(before, written, Quoting.outside.after(:char(mark)), last)
-    if last == mark { one_more(before, written + [mark], :outside, mark) }
-  } else {
-    one_more(before, [], :outside, mark)
   }
 }
 
@@ -105,7 +99,6 @@ proof fn inside_name(before: [Cell], start: [Char], quoting: Quoting, name: [Cha
   if name.last() is some(last) {
     spec written = start + escaped(name[..name.size - 1])
     inside_name(before, start, quoting, name[..name.size - 1])
-    one_more(before, written, quoting, last)
     one_more(before, written, quoting, '\'')
     one_more(before, written + ['\''], quoting.after(:char('\'')), last)
   }
@@ -121,10 +114,7 @@ proof fn inside_list(before: [Cell], names: [List<Char>], between: Char) {
     spec start = if earlier.is_empty() { written } else { written + [between] }
     inside_list(before, earlier, between)
     one_more(before, written, :column, between)
-    one_more(before, start, :column, '[')
     inside_name(before, start + ['['], :inner_column, last)
     one_more(before, start + ['['] + escaped(last), :inner_column, ']')
-  } else {
-    one_more(before, [], :outside, '[')
   }
 }

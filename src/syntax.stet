@@ -161,14 +161,9 @@ pub fn text_of(cells: [Cell]) -> Text {
   claim if cells.all(cell => cell is :char(_)) { characters(result) == cells }
 
   var text = ""
-  for at, cell in cells {
-    invariant if cells.all(each => each is :char(_)) { characters(text) == cells[..at] }
-
+  for cell in cells {
     match cell {
-      :char(char) => {
-        proof utf8_push(text, Int(char))
-        text.push_char(char)
-      }
+      :char(char) => text.push_char(char)
       :line_break(indent) => text.add("\n{"  ".repeat(indent)}")
     }
   }
