@@ -37,6 +37,11 @@ pub type Editor {
     history(@past, @formula, @future).is_one_step_from(old history(@past, @formula, @future))
   }
 
+  // Any other change ends a word, so the next letter isn't undone along with it.
+  claim every pub method except [press] {
+    if @is_typing_word { old @is_typing_word and @formula == old @formula }
+  }
+
   // While a quote is unfinished, only what I type, paste, delete or undo changes the formula.
   claim every pub method except [press, paste, clear, undo, redo] {
     if quoting_at_end((old @formula).cells) is not :outside {
@@ -69,6 +74,7 @@ spec fn History.is_one_step_from(self, before: History) -> Bool {
 
 pub fn Editor.new(text: Str, take known: Functions = Functions.built_in()) -> Editor {
   claim reads_the_same(result.formula.cells, trimmed(characters(text)))
+  claim result.past.is_empty() and result.future.is_empty()
 
   cells = without_final_newlines(syntax.cells_of(text))
   Editor { formula: layout.spread(cells, 0), known: Frozen.of(known) }
@@ -126,14 +132,18 @@ pub fn Editor.press(edit self, key: Typing) {
 
   // Only a further letter of a word is undone along with the step before it.
   claim history(@past, @formula, @future).is_one_step_from(old history(@past, @formula, @future))
-    or (old @is_typing_word
-      and @past == old @past
-      and @future.is_empty()
-      and key is :char(letter)
-      and syntax.unquoted_kind(:char(letter)) is :word)
+    or (old @is_typing_word and @past == old @past and @future.is_empty() and is_part_of_word(key))
+  claim if @is_typing_word and not is_part_of_word(key) {
+    old @is_typing_word and @formula == old @formula
+  }
 
-  is_word = key is :char(char) and syntax.unquoted_kind(:char(char)) is :word
-  @accept(typing.after_typing(@formula, key), is_word) catch refusal { @notice = refusal.message }
+  @accept(typing.after_typing(@formula, key), is_part_of_word(key)) catch refusal {
+    @notice = refusal.message
+  }
+}
+
+fn is_part_of_word(key: Typing) -> Bool {
+  key is :char(char) and syntax.unquoted_kind(:char(char)) is :word
 }
 
 pub fn Editor.paste(edit self, text: Str) {
@@ -149,6 +159,9 @@ pub fn Editor.paste(edit self, text: Str) {
 
 // A terminal sends each pasted newline as a carriage return.
 fn with_newlines_restored(text: Str) -> Text {
+  claim result == text.replace("\r\n", "\n").replace("\r", "\n")
+
+  // Nothing else in the paste is touched.
   claim not result.bytes.has('\r')
   claim if not text.bytes.has('\r') { result == text }
   claim utf8_chars(result).filter(is_not_newline) == utf8_chars(text).filter(is_not_newline)
