@@ -26,10 +26,12 @@
 - One semicolon outside braces makes semicolons the separator, and commas decimal points.
 - An export drops every space outside quotes, except one between two values or two operators.
 - A formula can be exported while it has hints, even if its brackets don't balance.
+- If the terminal can't be used or the export can't be written, the formula goes to standard error.
 - When the export goes to a terminal, control characters other than tabs and newlines are shown as �.
 - Indenting a line takes the lines nested under it along. Outdenting one takes its call's later lines
   out too, and supplies the call's closing bracket if that's missing.
-- Pushing out a call's only argument adds a separator, and pulling into an empty call drops one.
+- Pushing out a call's only argument adds a separator, and pulling into an empty call drops one, even
+  if the argument that's pulled is empty too.
 - A pull takes the rest of the current argument first, so `IF(a)>5,b` becomes `IF(a>5),b`.
 - A call's name is the letters, digits, `_`, `.`, `@` and `!` just before its bracket, unless they
   begin as a number does. So unwrapping `2(a)` keeps the 2, but `A1(a)` is read as a call.

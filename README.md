@@ -49,21 +49,43 @@ a count, write a list in the same format:
 
 ## What's proved
 
-- Spreading a formula out and collapsing it keeps every token in order, and so does a paste. If its
-  quotes are finished, the collapsed formula has none of the layout's line breaks.
-- Once every quote is finished, each line is indented by the number of brackets that are open at its
-  start, not counting those in quotes.
-- While a quote is unfinished, indenting, outdenting, pulling, pushing, unwrapping and spreading are
-  refused. Typing, deleting and pasting change only their own characters. The one that finishes the
-  quote may also change the spacing, but no other token.
-- A bracket that's typed inside a quote adds itself, and moves no other.
+The numbers are those of the rules in [NOTES.md](NOTES.md).
 
-That indenting, outdenting, pulling, pushing and unwrapping leave all quoted text as it was is
-checked on every call. One that would touch it is abandoned.
+1. **Tokens.** Loading a text, pasting, spreading, copying and exporting keep every token in order,
+   and all quoted text, but for two things: newlines at the very end of a file or a paste are
+   dropped, and a paste's carriage returns become newlines. A formula gives its one line whenever
+   its quotes are finished, and a file or a pipe gets just that line. Reading the file, sending the
+   line to the clipboard and printing it to a terminal are only tested.
+2. **Quotes.** `"text"`, `'sheet names'` and `[column names]` are quoted from their first mark to
+   their last, with doubled marks, escapes and lists of columns as Excel writes them. Nothing else
+   begins a quote. No command changes quoted text. A key either does what it would in a plain
+   editor, spacing aside, or leaves all quoted text and values as they were.
+3. **Unfinished quotes.** While there is one, indenting, outdenting, pulling, pushing, unwrapping
+   and spreading are refused. Typing, deleting and pasting change only their own characters, though
+   the one that finishes the quote may also change the spacing. Besides those, only clear, undo and
+   redo change the formula.
+4. **Indentation.** Once every quote is finished, each line, the first included, is indented by the
+   number of unquoted brackets that are open at its start, and by no spaces of its own. That the
+   screen draws it so is only tested.
+5. **Values and balance.** Indenting, outdenting, pulling, pushing and unwrapping leave balanced
+   brackets balanced. They keep every character in order, other than unquoted spacing, brackets,
+   commas and semicolons, except that unwrapping drops the name in front of one bracket. These are
+   only tested: that a command isn't refused needlessly, which bracket it moves, which call it
+   unwraps, what counts as a name, that it keeps commas and semicolons, that it doesn't join or
+   split words or quotes, and that it doesn't make unbalanced brackets worse.
+6. **Your work.** Each change is one step to undo, except that a word's letters may share one. Undo
+   and redo lose no version, and undoing everything brings back the formula that you started with.
+   What counts as a word's letter is only tested.
+   When a session ends, the program has exported the formula or else tried to write it to standard
+   error. That signals, Ctrl-C and a closed terminal end a session that way is only tested. Nothing
+   is printed if the program is killed outright or runs out of memory.
 
-The rest is only tested: where sheet names and column names begin and end, which bracket each command
-moves, that commands keep your values and keep brackets balanced, where lines break, the hints, undo,
-the keys and the screen, and reading and writing the text.
+Working out what a command, a typed key or a paste does to the formula can't panic. Other code, such
+as the hints and the drawing, still has checks at run time. That a panic during a key costs only
+that key is tested.
+
+The rest is only tested too: that typing keeps brackets balanced, where lines break, where the cursor
+goes, the hints, which key does what, and the screen.
 
 ## The code
 
@@ -77,3 +99,5 @@ the keys and the screen, and reading and writing the text.
 | functions, suspects, hints | Argument counts; the bracket to blame; what to say |
 | editor, motion | Undo and export; the cursor |
 | view, paint, main | The keys, the screen and the terminal |
+| values, balance, levels | The terms that the claims use; no code runs here |
+| quote_rules, outline_rules, change_rules, change_balance | Claims and lemmas about quotes, outlines and changes |
