@@ -122,6 +122,11 @@ test "unwrapping doesn't run two quotes together" {
   expect after(:unwrap, `"a"(|"b")"c"`) == `"a"| "b" "c"`
 }
 
+test "two comparisons don't become one when the bracket between them goes" {
+  expect after(:unwrap, "=A1<|TODAY()=TRUE") == "=A1<| =TRUE"
+  expect after(:pull, "F(|a<)>b") == "F(|a< >b)"
+}
+
 test "the current call is the one that the cursor is on, or else in" {
   expect after(:unwrap, "|=F(G(a))") == "|=G(a)"
   expect after(:unwrap, "F(G|(a))") == "F(|a)"

@@ -66,6 +66,11 @@ test "deleting an opener deletes its closer, and a closer is stepped over" {
   expect pressed("F(a|)", :delete) == "F(a)|"
 }
 
+test "the closer that goes with a deleted opener doesn't leave two values joined" {
+  expect pressed("=|(A1)B1", :delete) == "=|A1 B1"
+  expect pressed(`(|"a")"b"`, :backspace) == `|"a" "b"`
+}
+
 test "there's nothing to delete past either end" {
   expect pressed("|a", :backspace) == "|a" and pressed("a|", :delete) == "a|"
 }
