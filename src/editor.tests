@@ -154,15 +154,18 @@ test "no command loses or reorders a value, even where the brackets don't balanc
   }
 }
 
-// Returns each unbroken run of word characters or of quoted text.
-fn whole_values(formula: Formula) -> List<Text> {
-  var found = List<Text>(), start: Size = 0
-  for run in syntax.kinds_of(formula.cells).chunks_by(kind => kind) {
-    if run[0] is :word | :quoted {
-      found.push(syntax.text_of(formula.cells[start..start + run.size]))
+// Returns the words, quotes and operators, divided as a spreadsheet would divide them.
+fn terms(cells: [Cell]) -> List<Text> {
+  var found = List<Text>(), last_kind = syntax.Kind.blank
+  for at, kind in syntax.kinds_of(cells) {
+    text = syntax.text_of(cells[at..=at])
+    if kind is :word | :quoted | :operator {
+      continues = kind == last_kind
+        and (kind is not :operator or found[found.size - 1] + text is "<>" | "<=" | ">=")
+      if continues { found[found.size - 1].add(text) } else { found.push(text) }
     }
 
-    start += run.size
+    last_kind = kind
   }
 
   found
@@ -200,13 +203,62 @@ test "no command joins or splits a value, loses a separator or unpairs a bracket
     after = edits.after_command(Formula(start.cells, cursor), command) catch _ { continue }
     expect unpaired_brackets(after) <= unpaired_brackets(start)
 
-    (was, now) = (whole_values(start), whole_values(after))
-    expect now == was or (command is :unwrap and lacks_one(now, was))
-
+    expect keeps_terms(command, start, after)
     expect separators(after) == separators(start)
       or (command is :pull | :indent and lacks_separator_after_empty_call(after, start))
       or (command is :push | :outdent and lacks_separator_after_empty_call(start, after))
   }
+}
+
+// Every kind of term meets every other, across each bracket that the editor can move or remove.
+fn with_neighbors() -> Formula {
+  (left, right) = (neighbor(), neighbor())
+  helpers.drawn(
+    each(
+      "{left}F({right})",
+      "{left}F(){right}",
+      "{left}({right})",
+      "F({left}){right}",
+      "F({left}){right}\nx",
+      "F(x,\n{left}){right}",
+    )
+  )
+}
+
+fn neighbor() -> Str {
+  each("A1", `"a"`, "T[c]", "G(b)", "(b)", "<", ">", "=", "-", "%")
+}
+
+test "no command joins or splits the terms on each side of a bracket" {
+  start = with_neighbors()
+  for cursor in 0..=start.cells.size {
+    for command in Command.all {
+      after = edits.after_command(Formula(start.cells, cursor), command) catch _ { continue }
+      expect keeps_terms(command, start, after)
+    }
+  }
+}
+
+test "typing or deleting a bracket joins or splits terms there, and not at its partner" {
+  cells = with_neighbors().cells
+  for at, cell in cells {
+    here = Formula(cells, at)
+    for bracket in ['(', ')'] {
+      after = typing.after_typing(here, :char(bracket)) catch _ { continue }
+      expect terms(after.cells) == terms(here.with_inserted([Cell.char(bracket)]).cells)
+    }
+
+    if cell is not :char('(') { continue }
+    end = if cells[at + 1] is :char(')') { at + 2 } else { at + 1 }  // An empty pair goes as one.
+    expected = terms(cells[..at] + cells[end..])
+    expect terms(typing.after_typing(here, :delete).cells) == expected
+    expect terms(typing.after_typing(Formula(cells, at + 1), :backspace).cells) == expected
+  }
+}
+
+fn keeps_terms(command: Command, before: Formula, after: Formula) -> Bool {
+  (was, now) = (terms(before.cells), terms(after.cells))
+  now == was or (command is :unwrap and lacks_one(now, was))
 }
 
 fn lacks_one(shorter: [Text], longer: [Text]) -> Bool {
