@@ -36,6 +36,8 @@
 - A call's name is the letters, digits, `_`, `.`, `@` and `!` just before its bracket, unless they
   begin as a number does. So unwrapping `2(a)` keeps the 2, but `A1(a)` is read as a call.
 - Unwrapping adds no brackets to keep precedence, so `2*ABS(a+b)` becomes `2*a+b`.
+- Where the editor removes a bracket, it leaves a space if two values would run together, or two
+  comparisons would become `<>`, `<=` or `>=`. Where I delete one myself, it leaves none.
 - While the brackets balance, deleting an opening bracket deletes its partner, the cursor steps over a
   closing one in place of deleting it, and a closing bracket with nothing to close is refused. While
   they don't, brackets are typed and deleted like any character.

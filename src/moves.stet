@@ -105,10 +105,16 @@ pub fn unwrap(formula: Formula, shape: Outline) -> Change {
   end = if group.is_closed { group.end + 1 } else { group.end }
   var change = Change { cursor: formula.cursor }
   if group.is_empty {
-    remove_keeping_apart(edit change, shape, group.start, end)
+    remove_keeping_apart(edit change, formula, shape, group.start, end)
   } else {
-    remove_keeping_apart(edit change, shape, group.start, shape.after_spaces(group.opener + 1))
-    remove_keeping_apart(edit change, shape, shape.before_spaces(group.end), end)
+    remove_keeping_apart(
+      edit change,
+      formula,
+      shape,
+      group.start,
+      shape.after_spaces(group.opener + 1),
+    )
+    remove_keeping_apart(edit change, formula, shape, shape.before_spaces(group.end), end)
   }
 
   proof if is_balanced(formula.cells) {
@@ -213,7 +219,7 @@ pub fn closer_moved(formula: Formula, shape: Outline, group: Group, position: Si
   if group.is_closed {
     change.add(position, formula.cells[group.end])
     if position != group.end {
-      remove_keeping_apart(edit change, shape, group.end, group.end + 1)
+      remove_keeping_apart(edit change, formula, shape, group.end, group.end + 1)
     }
 
     change.removed.add(group.end)
@@ -224,8 +230,14 @@ pub fn closer_moved(formula: Formula, shape: Outline, group: Group, position: Si
   change
 }
 
-// Removes the cells from `start` to `end`, leaving a space if two values would run together.
-fn remove_keeping_apart(edit change: Change, shape: Outline, start: Size, end: Size) {
+// Removes the cells from `start` to `end`, leaving a space if their neighbors would run together.
+pub fn remove_keeping_apart(
+  edit change: Change,
+  formula: Formula,
+  shape: Outline,
+  start: Size,
+  end: Size,
+) {
   claim every at: Size {
     change.removed.has(at) == ((old change).removed.has(at) or start <= at < end)
   }
@@ -236,8 +248,15 @@ fn remove_keeping_apart(edit change: Change, shape: Outline, start: Size, end: S
   }
 
   for at in start..end { change.removed.add(at) }
-  if shape.kinds.get(start - 1) is some(:word | :quoted)
-      and shape.kinds.get(end) is some(:word | :quoted | :opener) {
-    change.add(end, :char(' '))
+  if would_run_together(formula, shape, start - 1, end) { change.add(end, :char(' ')) }
+}
+
+// Returns whether these two cells would be read as one value, one call or one comparison.
+fn would_run_together(formula: Formula, shape: Outline, left: Int, right: Int) -> Bool {
+  match (shape.kinds.get(left), formula.cells.get(left)) {
+    (some(:word | :quoted), _) => shape.kinds.get(right) is some(:word | :quoted | :opener)
+    (_, some(:char('<'))) => formula.cells.get(right) is some(:char('>' | '='))
+    (_, some(:char('>'))) => formula.cells.get(right) is some(:char('='))
+    else => false
   }
 }

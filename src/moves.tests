@@ -127,6 +127,10 @@ test "two comparisons don't become one when the bracket between them goes" {
   expect after(:pull, "F(|a<)>b") == "F(|a< >b)"
 }
 
+test "operators that can't be read as one get no space" {
+  expect after(:unwrap, "=A1*(|-B1)") == "=A1*|-B1"
+}
+
 test "the current call is the one that the cursor is on, or else in" {
   expect after(:unwrap, "|=F(G(a))") == "|=G(a)"
   expect after(:unwrap, "F(G|(a))") == "F(|a)"

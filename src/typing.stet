@@ -141,7 +141,9 @@ fn after_deleting(before: Formula, at: Size) -> Formula {
   if not shape.is_balanced() { return before.without(at) }
 
   if shape.groups.first_where(group => group.opener == at) is some(group) {
-    return change.applied(before, Change { removed: Set.of([at, group.end]), cursor: at })
+    var pair = Change { removed: Set.of([at]), cursor: at }
+    moves.remove_keeping_apart(edit pair, before, shape, group.end, group.end + 1)
+    return change.applied(before, pair)
   }
 
   // A closer only goes with its opener, so the cursor steps over it.
