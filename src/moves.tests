@@ -138,6 +138,12 @@ test "the current call is the one that the cursor is on, or else in" {
   expect after(each(:pull, :push, :unwrap), "F(a)+|b") fails :outside_brackets
 }
 
+test "an array's semicolon can't be moved out among commas, which would become decimal points" {
+  expect after(each(:push, :unwrap), `INDEX(A1,|{1;2;3},2,4)`) fails _
+  expect after(:outdent, "INDEX(\{1;\n|2},3,4)") fails _
+  expect after(:indent, "\{MAX(a,b);\n|c}") fails _
+}
+
 // A plain model of a formula, on which each command is a change to a list of arguments.
 type Value = Int where 0 <= it <= 3
 type Node = leaf(Value) | call(Node, List<Node>)
