@@ -146,7 +146,7 @@ test "an array's semicolon can't be moved out among commas, which would become d
 
 // A plain model of a formula, on which each command is a change to a list of arguments.
 type Value = Int where 0 <= it <= 3
-type Node = leaf(Value) | call(Node, List<Node>)
+type Node = leaf(Value) | call(Node, List<Node>) | array(Node, List<Node>)
 
 const leaves = ["A1", `"),("`, "'(x'!B2>T[y)]", "-5%"]
 
@@ -154,10 +154,13 @@ fn Node.text(self) -> Text {
   match self {
     :leaf(value) => leaves[value]
     :call(first, rest) => "G({first.text()}{following(rest)})"
+    :array(first, rest) => "\{{first.text()}{following(rest, ";")}}"
   }
 }
 
-fn following(nodes: [Node]) -> Text { nodes.map(node => ",{node.text()}").join("") }
+fn following(nodes: [Node], separator: Str = ",") -> Text {
+  nodes.map(node => "{separator}{node.text()}").join("")
+}
 
 // Spreads the formula out, and runs the command with the cursor on `target`.
 fn collapsed_after(command: Command, text: Str, target: Str) -> Text {
@@ -183,4 +186,28 @@ test "each command does to the text what it would to a tree" (
   expect collapsed_after(:push, together, "INNER") == apart
   expect collapsed_after(:outdent, together, "NEXT") == apart
   expect collapsed_after(:unwrap, apart, "INNER") == "{head}{kept},{moved}{tail}"
+}
+
+test "a command on one call or array leaves another call its arguments" (node: Node) {
+  start = layout.spread(syntax.cells_of("=OUTER({node.text()},0)+OTHER(1,2,3)"), 0)
+  for cursor in 0..=Outline(start.cells).groups[0].end {
+    here = Formula(start.cells, cursor)
+    for command in Command.all {
+      changed = edits.after_command(here, command) catch _ { continue }
+      expect Outline(changed.cells).groups.last()?.argument_count() == 3
+    }
+  }
+}
+
+test "a pull takes back any push, and only an array's row may be refused" (node: Node) {
+  start = layout.spread(syntax.cells_of("=OUTER({node.text()},1,2)"), 0)
+  for group in Outline(start.cells).groups {
+    pushed = edits.after_command(Formula(start.cells, group.opener), :push) catch _ {
+      expect group.separators.last() is some(at) and start.cells[at] is :char(';')
+      continue
+    }
+
+    expect spacing.collapsed(edits.after_command(pushed, :pull).cells)
+      == spacing.collapsed(start.cells)
+  }
 }
