@@ -23,7 +23,8 @@
 - While a quote is unfinished, lines can't be split or joined, and nothing can be exported. A formula
   that was pasted that way stays on one line until the quote is finished and Ctrl-R is pressed.
 - An array's braces move as round brackets do.
-- One semicolon outside braces makes semicolons the separator, and commas decimal points.
+- One semicolon outside braces makes semicolons the separator, and commas decimal points. So a
+  command is refused if it would turn my commas into those, by moving a semicolon out of an array.
 - An export drops every space outside quotes, except one between two values or two operators.
 - A formula can be exported while it has hints, even if its brackets don't balance.
 - If the terminal can't be used or the export can't be written, the formula goes to standard error.

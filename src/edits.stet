@@ -43,14 +43,21 @@ pub fn after_command(before: Formula, command: Command) -> Formula {
 
   if before.has_unfinished_quote() { fail Refusal.unfinished_quote }
   shape = Outline(before.cells)
-  match command {
+  after = match command {
     :indent => change.applied(before, moves.indent(before, shape))
     :outdent => change.applied(before, moves.outdent(before, shape))
     :pull => change.applied(before, moves.pull(before, shape))
     :push => change.applied(before, moves.push(before, shape))
     :unwrap => change.applied(before, moves.unwrap(before, shape))
-    :spread => layout.spread(before.cells, before.cursor)
+    :spread => return layout.spread(before.cells, before.cursor)
   }
+
+  // An array's semicolon that's left outside its braces would change how every call is read.
+  if outline.has_decimal_commas(after.cells) and not outline.has_decimal_commas(before.cells) {
+    fail Refusal.loose_semicolon
+  }
+
+  after
 }
 
 // A paste goes in as it is, even if its brackets don't balance. Unless it's only a small piece,

@@ -101,6 +101,10 @@ pub fn separator_in(cells: [Cell]) -> Char {
   ','
 }
 
+pub fn has_decimal_commas(cells: [Cell]) -> Bool {
+  kinds_with_decimal_commas(cells) != syntax.kinds_of(cells)
+}
+
 fn kinds_with_decimal_commas(cells: [Cell]) -> List<Kind> {
   claim kinds_agree(result, cells)
 
