@@ -64,6 +64,22 @@ test "a control character is exported to a pipe, but not to a terminal" {
   )
 }
 
+// Analysts strip this invisible mark, which sets the direction of text, out of imported data.
+const with_direction_mark = "=A1=\"\u{200e}\""
+
+test "it says so if a terminal is shown something other than the formula" {
+  given_formula(with_direction_mark)
+  Stdin.after(1s, each(ctrl_q, "\x03"))
+  _ = main()
+  expect Log.lines.any(line => line.contains("isn't exact"))
+}
+
+test "work that's left on standard error is exact, if that isn't a terminal" {
+  given_formula(with_direction_mark)
+  Terminal.attached = false
+  expect main() == 1 and Stderr.out == "{with_direction_mark}\n"
+}
+
 test "an unfinished quote isn't exported, and Ctrl-C leaves the work on standard error" {
   given_formula("=F(a,b)")
   Stdin.after(1s, "\"{ctrl_q}")
