@@ -5,6 +5,7 @@ import cli
 import io
 import screen_io { ScreenIo }
 import terminal
+import unix
 import extra/term_ui as ui
 import extra/tui
 import ./editor { Editor }
@@ -62,20 +63,28 @@ fn safe_for_terminal(line: Str) -> Text {
   safe
 }
 
+// What's printed is the text exactly, unless it's for a terminal and the user has been warned.
+spec fn is_faithful(printed: [u8], text: Str, stream: unix.Stream) -> Bool {
+  printed == "{text}\n".bytes
+    or (Terminal.is_terminal(stream) returned true
+      and printed == "{safe_for_terminal(text)}\n".bytes
+      and Log.line called)
+}
+
 // Leaves the work on standard error, where it can't be mistaken for an export.
 fn print_unexported(state: Editor) {
   claim state.formula.cells.is_empty()
-    or any io.print_error(text) returned _ { text == syntax.text_of(state.formula.cells) }
+    or any Stderr.write(printed) returned _ {
+      is_faithful(printed, syntax.text_of(state.formula.cells), :error)
+    }
 
   if not state.formula.cells.is_empty() { io.print_error(syntax.text_of(state.formula.cells)) }
 }
 
 fn export(state: Editor) {
   claim if succeeds { io.write_stdout returned _ }
-
-  // A file or a pipe gets the one line, exactly.
-  claim if succeeds and Terminal.is_terminal(:output) returned false {
-    io.printed() == "{state.one_line()}\n".bytes
+  claim if succeeds {
+    io.printed() is some(printed) and is_faithful(printed, state.one_line(), :output)
   }
 
   line = state.one_line()
