@@ -28,7 +28,8 @@
 - An export drops every space outside quotes, except one between two values or two operators.
 - A formula can be exported while it has hints, even if its brackets don't balance.
 - If the terminal can't be used or the export can't be written, the formula goes to standard error.
-- When the export goes to a terminal, control characters other than tabs and newlines are shown as �.
+- When the formula is printed to a terminal, marks of text direction and control characters other
+  than tabs and line endings are shown as �, with a warning. A file or a pipe gets them as they are.
 - Indenting a line takes the lines nested under it along. Outdenting one takes its call's later lines
   out too, and supplies the call's closing bracket if that's missing.
 - Pushing out a call's only argument adds a separator, and pulling into an empty call drops one, even

@@ -52,15 +52,25 @@ fn run_on_screen(
 }
 
 // A formula may come from anyone, so a terminal isn't given its control characters to act on.
-fn safe_for_terminal(line: Str) -> Text {
+fn safe_for_terminal(text: Str) -> Text {
+  chars = text.char_list()
   var safe = ""
-  for char in line.chars {
-    safe.push_char(
-      if char.is_unsafe_to_print() and char is not '\n' | '\t' { '\u{fffd}' } else { char }
-    )
+  for at, char in chars {
+    is_spacing = char is '\n' | '\t' or (char == '\r' and chars.get(at + 1) == '\n')
+    safe.push_char(if char.is_unsafe_to_print() and not is_spacing { '\u{fffd}' } else { char })
   }
 
   safe
+}
+
+// Returns what to print for the text, and warns the user if that isn't the same.
+fn printable_on(stream: unix.Stream, text: Str) -> Text {
+  shown = if Terminal.is_terminal(stream) { safe_for_terminal(text) } else { copy text }
+  if shown != text {
+    Log.line("brackets: the formula below isn't exact: \u{fffd} is what a terminal can't show")
+  }
+
+  "{shown}\n"
 }
 
 // What's printed is the text exactly, unless it's for a terminal and the user has been warned.
@@ -78,7 +88,10 @@ fn print_unexported(state: Editor) {
       is_faithful(printed, syntax.text_of(state.formula.cells), :error)
     }
 
-  if not state.formula.cells.is_empty() { io.print_error(syntax.text_of(state.formula.cells)) }
+  if state.formula.cells.is_empty() { return }
+
+  // If this fails, there's nowhere left to say so.
+  _ = Stderr.write(printable_on(:error, syntax.text_of(state.formula.cells)))
 }
 
 fn export(state: Editor) {
@@ -87,9 +100,7 @@ fn export(state: Editor) {
     io.printed() is some(printed) and is_faithful(printed, state.one_line(), :output)
   }
 
-  line = state.one_line()
-  shown = if Terminal.is_terminal(:output) { safe_for_terminal(line) } else { line }
-  io.write_stdout("{shown}\n")
+  io.write_stdout(printable_on(:output, state.one_line()))
 }
 
 // Returns the exit code.

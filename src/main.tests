@@ -74,6 +74,19 @@ test "it says so if a terminal is shown something other than the formula" {
   expect Log.lines.any(line => line.contains("isn't exact"))
 }
 
+test "tabs and line endings are printed to a terminal as they are, with no warning" {
+  given_formula("\"a\tb\r\nc\"")
+  Stdin.after(1s, each(ctrl_q, "\x03"))
+  printed = if main() == 0 { Stdout.out } else { Stderr.out }
+  expect printed.ends_with("\"a\tb\r\nc\"\n") and Log.lines.is_empty()
+}
+
+test "work that's left on a terminal can't act on it" {
+  given_formula("\"\x1b[8m\r\"")
+  Stdin.after(1s, "\x03")
+  expect main() == 130 and Stderr.out == "\"\u{fffd}[8m\u{fffd}\"\n"
+}
+
 test "work that's left on standard error is exact, if that isn't a terminal" {
   given_formula(with_direction_mark)
   Terminal.attached = false

@@ -78,6 +78,15 @@ def left_by_closing_the_terminal(word):
     return errors.decode()
 
 
+def left_by_ctrl_c(text):
+    with running(stderr=subprocess.PIPE) as (program, keyboard):
+        os.write(keyboard, (paste(text) + "\x03").encode())
+        output, errors = program.communicate(timeout=60)
+
+    assert output == b"" and program.returncode == 130, (output, program.returncode)
+    return errors.decode()
+
+
 def check(actual, line):
     assert actual == line + "\n", actual[:500]
 
@@ -93,6 +102,7 @@ def main():
     check(exported(keys, ["--functions", "ours.txt"]), "=SUM(MARGIN(a),b)")
 
     check(left_by_closing_the_terminal("98765"), "98765")
+    check(left_by_ctrl_c('"\u200e\x01"'), '"\u200e\x01"')
 
     # Excel allows 8,192 characters and 64 levels. This is far past both.
     levels = 2000
