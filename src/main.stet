@@ -112,6 +112,12 @@ fn edit_and_print(
   claim succeeds
   claim export returned _ or print_unexported called
 
+  // What's printed is the formula as the session left it.
+  claim after run_on_screen(edited, _) returned _ {
+    (any export(printed) returned _ { printed.formula == edited.formula })
+      or any print_unexported(printed) returned _ { printed.formula == edited.formula }
+  }
+
   ending = run_on_screen(edit state, show) catch e {
     print_unexported(state)
     return io.report(1, "brackets: can't use the terminal: {e}")
