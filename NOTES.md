@@ -2,11 +2,25 @@
 
 ## Open questions
 - **Whose formulas?** SPEC.md doesn't name a language. The editor reads those of Excel and Google
-  Sheets, with commas or semicolons between arguments.
+  Sheets, with commas or semicolons between arguments. The hints go by Excel alone, so they object to
+  what only Sheets allows, such as `ROUND(a)`, a `FILTER` with three conditions, or `IF (a,b)`.
 - **What if quoted text holds a line break?** It can't be both kept and exported as one line. The
   editor keeps it, since losing it would change what the formula gives.
 - **Should a pasted formula with a missing or extra bracket be repaired?** That would add or drop a
   token, so the editor only points to it.
+- **Should unwrapping keep precedence?** It adds no brackets, so `2*ABS(a+b)` becomes `2*a+b`, with
+  no warning. It could drop just the name there, and leave `2*(a+b)`.
+- **What else is part of a call's name?** Unwrapping `'My Tools.xlam'!MARGIN(a)` leaves
+  `'My Tools.xlam' a`, since no command changes quoted text. Unwrapping `A1(a)` drops the `A1`, since
+  it looks like `LOG10(a)`. A list of the functions whose names look like cells could keep it.
+- **Should there be a setting for decimal commas?** Only a semicolon shows them. So `=SUMME(A:A)*1,19`
+  gets a false hint, and Ctrl-O makes `ABS(1),5` of `ABS(1,5)`.
+- **Should Space at a line's start indent?** It does. But a terminal that doesn't mark its pastes
+  sends them as keys, and then a paste's own indentation moves its brackets.
+- **Should the work be saved to a file when the terminal closes?** It goes to standard error, which
+  is usually that same terminal, so it's lost. The program writes no files.
+- **Where should a paste into an empty editor leave the cursor?** It's at the start, for reading from
+  the top. So pasting `=A1` and then `+B1` gives `+B1=A1`.
 
 ## Rules that must always hold
 1. Spreading my formula out and collapsing it again keeps every token, in order.
@@ -36,8 +50,7 @@
   if the argument that's pulled is empty too.
 - A pull takes the rest of the current argument first, so `IF(a)>5,b` becomes `IF(a>5),b`.
 - A call's name is the letters, digits, `_`, `.`, `@` and `!` just before its bracket, unless they
-  begin as a number does. So unwrapping `2(a)` keeps the 2, but `A1(a)` is read as a call.
-- Unwrapping adds no brackets to keep precedence, so `2*ABS(a+b)` becomes `2*a+b`.
+  begin as a number does. So unwrapping `2(a)` keeps the 2.
 - Where the editor removes a bracket, it leaves a space if two values would run together, or two
   comparisons would become `<>`, `<=` or `>=`. Where I delete one myself, it leaves none.
 - While the brackets balance, deleting an opening bracket deletes its partner, the cursor steps over a

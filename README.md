@@ -54,12 +54,14 @@ The numbers are those of the rules in [NOTES.md](NOTES.md).
 1. **Tokens.** Loading a text, pasting, spreading, copying and exporting keep every token in order,
    and all quoted text, but for two things: newlines at the very end of a file or a paste are
    dropped, and a paste's carriage returns become newlines. A formula gives its one line whenever
-   its quotes are finished, and a file or a pipe gets just that line. Reading the file, sending the
-   line to the clipboard and printing it to a terminal are only tested.
+   its quotes are finished. A file or a pipe gets just that line, and so does a terminal, unless a
+   message comes with it. What a terminal is shown then, reading the file and sending the line to
+   the clipboard are only tested.
 2. **Quotes.** `"text"`, `'sheet names'` and `[column names]` are quoted from their first mark to
    their last, with doubled marks, escapes and lists of columns as Excel writes them. Nothing else
    begins a quote. No command changes quoted text. A key either does what it would in a plain
-   editor, spacing aside, or leaves all quoted text and values as they were.
+   editor, spacing aside, or keeps all the characters of quoted text and values, in order. Which of
+   the two it does is only tested.
 3. **Unfinished quotes.** While there is one, indenting, outdenting, pulling, pushing, unwrapping
    and spreading are refused. Typing, deleting and pasting change only their own characters, though
    the one that finishes the quote may also change the spacing. Besides those, only clear, undo and
@@ -72,20 +74,22 @@ The numbers are those of the rules in [NOTES.md](NOTES.md).
    commas and semicolons, except that unwrapping drops the name in front of one bracket. These are
    only tested: that a command isn't refused needlessly, which bracket it moves, which call it
    unwraps, what counts as a name, that it keeps commas and semicolons, that it doesn't join or
-   split words or quotes, and that it doesn't make unbalanced brackets worse.
+   split words, quotes or operators, and that it doesn't make unbalanced brackets worse. That it
+   doesn't turn commas into decimal points is checked on every command.
 6. **Your work.** Each change is one step to undo, except that a word's letters may share one. Undo
    and redo lose no version, and undoing everything brings back the formula that you started with.
    What counts as a word's letter is only tested.
-   When a session ends, the program has exported the formula or else tried to write it to standard
-   error. That signals, Ctrl-C and a closed terminal end a session that way is only tested. Nothing
-   is printed if the program is killed outright or runs out of memory.
+   When a session ends, the program has exported the formula as you left it, or else tried to write
+   it to standard error, just as exactly. That signals, Ctrl-C and a closed terminal end a session
+   that way is only tested. The work is lost if the program is killed outright or runs out of
+   memory, or if you close the terminal that standard error goes to.
 
 Working out what a command, a typed key or a paste does to the formula can't panic. Other code, such
 as the hints and the drawing, still has checks at run time. That a panic during a key costs only
 that key is tested.
 
-The rest is only tested too: that typing keeps brackets balanced, where lines break, where the cursor
-goes, the hints, which key does what, and the screen.
+The rest is only tested too: that typing keeps brackets balanced and values apart, where lines break,
+where the cursor goes, the hints, which key does what, and the screen.
 
 ## The code
 
