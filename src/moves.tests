@@ -194,26 +194,22 @@ test "each command does to the text what it would to a tree" (
   expect collapsed_after(:unwrap, apart, "INNER") == "{head}{kept},{moved}{tail}"
 }
 
-test "a command on one call or array leaves another call its arguments" (node: Node) {
+test "a command on one call or array leaves another call its arguments" (node: Node, place: u16) {
   start = layout.spread(syntax.cells_of("=OUTER({node.text()},0)+OTHER(1,2,3)"), 0)
-  for cursor in 0..=Outline(start.cells).groups[0].end {
-    here = Formula(start.cells, cursor)
-    for command in Command.all {
-      changed = edits.after_command(here, command) catch _ { continue }
-      expect Outline(changed.cells).groups.last()?.argument_count() == 3
-    }
-  }
+  here = Formula(start.cells, place % (Outline(start.cells).groups[0].end + 1))
+  changed = edits.after_command(here, each(Command.all)) catch _ { return }
+  expect Outline(changed.cells).groups.last()?.argument_count() == 3
 }
 
-test "a pull takes back any push, and only an array's row may be refused" (node: Node) {
+test "a pull takes back any push, and only an array's row may be refused" (node: Node, place: u16) {
   start = layout.spread(syntax.cells_of("=OUTER({node.text()},1,2)"), 0)
-  for group in Outline(start.cells).groups {
-    pushed = edits.after_command(Formula(start.cells, group.opener), :push) catch _ {
-      expect group.separators.last() is some(at) and start.cells[at] is :char(';')
-      continue
-    }
-
-    expect spacing.collapsed(edits.after_command(pushed, :pull).cells)
-      == spacing.collapsed(start.cells)
+  groups = Outline(start.cells).groups
+  group = groups[place % groups.size]
+  pushed = edits.after_command(Formula(start.cells, group.opener), :push) catch _ {
+    expect group.separators.last() is some(at) and start.cells[at] is :char(';')
+    return
   }
+
+  pulled = edits.after_command(pushed, :pull)
+  expect spacing.collapsed(pulled.cells) == spacing.collapsed(start.cells)
 }
