@@ -14,6 +14,8 @@ const shift_tab = "\x1b[Z"
 const delete = "\x1b[3~"
 const page_up = "\x1b[5~"
 const page_down = "\x1b[6~"
+const ctrl_u = "\x15"
+const ctrl_z = "\x1a"
 
 data Outcome { state: Editor, frame: tui.Frame }
 
@@ -135,6 +137,69 @@ test "a hint is marked and explained, and its bracket can be reached and moved" 
   mended = after_keys(broken, "\x0e\x0f\x0f")
   expect mended.picture() == "=IF(\n  AND(a, b|), 1, 2)" and mended.row(20) == ""
   expect after_keys("a", "\x0e").row(20) == "Nothing looks misplaced."
+}
+
+// Pastes the formula, puts the cursor just inside the named call's bracket, and types the keys.
+fn after_keys_in(text: Str, name: Str, keys: Str) -> Outcome {
+  cells = Editor(text).formula.cells
+  call = Outline(cells).groups.first_where(group => group.name(cells) == name)
+    else panic("the formula has no {name}")
+  after_keys("", pasted(text) + right.repeat(call.opener + 1) + keys)
+}
+
+fn Outcome.line(self) -> Text { @state.one_line() }
+
+fn Outcome.message(self) -> Text { "{@row(20)} {@row(21)}".trim() }
+
+const kept = "The brackets were kept"
+const warned = "order of working may have changed"
+
+test "unwrapping drops the name first, and brackets that group only with a warning" {
+  once = after_keys_in("=2*ABS(A1+B1)", "ABS", ctrl_u)
+  expect once.picture() == "=2*(|A1+B1)" and once.message().contains(kept)
+
+  twice = after_keys_in("=2*ABS(A1+B1)", "ABS", ctrl_u + ctrl_u)
+  expect twice.line() == "=2*A1+B1" and twice.message().contains(warned)
+
+  undone = after_keys_in("=2*ABS(A1+B1)", "ABS", ctrl_u + ctrl_u + ctrl_z + ctrl_z)
+  expect undone.line() == "=2*ABS(A1+B1)" and undone.message() == ""
+}
+
+test "brackets that are kept around two arguments get a hint, until one is deleted" {
+  margin = "=IFERROR(B2-C2,0)/B2"
+  unwrapped = after_keys_in(margin, "IFERROR", ctrl_u)
+  expect unwrapped.line() == "=(B2-C2,0)/B2" and unwrapped.message().contains(kept)
+  expect unwrapped.message().contains("(…) has 2 arguments, but takes 1.")
+
+  mended = after_keys_in(margin, "IFERROR", "{ctrl_u}{down}{end}{left}{delete.repeat(3)}")
+  expect mended.line() == "=(B2-C2)/B2" and mended.message() == ""
+}
+
+test "brackets that don't group go without a message" {
+  (text, name, expected) = each(
+    ("=ABS(A1+B1)", "ABS", "=A1+B1"),
+    ("=IF(C1>0,ABS(A1-B1),0)", "ABS", "=IF(C1>0,A1-B1,0)"),
+    ("=2*SUM(A1:A9)", "SUM", "=2*A1:A9"),
+    (`=A1&TRIM("a-b")`, "TRIM", `=A1&"a-b"`),
+    ("=2*ABS(SUM(A1+B1))", "ABS", "=2*SUM(A1+B1)"),
+  )
+  shown = after_keys_in(text, name, ctrl_u)
+  expect shown.line() == expected and shown.message() == ""
+}
+
+test "an inner pair groups once the call around it has gone" {
+  expect after_keys_in("=2*ABS(SUM(A1+B1))", "ABS", ctrl_u + ctrl_u).line() == "=2*(A1+B1)"
+}
+
+test "operators aren't ranked, and one on either side is enough" {
+  (text, expected) = each(
+    ("=1+ABS(A1*B1)", "=1+(A1*B1)"),
+    ("=-ABS(A1+B1)", "=-(A1+B1)"),
+    ("=ABS(A1-B1)%", "=(A1-B1)%"),
+    ("=C1=ABS(A1-B1)", "=C1=(A1-B1)"),
+  )
+  shown = after_keys_in(text, "ABS", ctrl_u)
+  expect shown.line() == expected and shown.message().contains(kept)
 }
 
 // What a user might do, as the terminal sends it.
