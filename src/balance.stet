@@ -7,6 +7,9 @@ pub spec data Nesting { owed: List<Cell>, is_broken: Bool }
 
 pub spec fn is_bracket(cell: Cell) -> Bool { cell is :char('(' | ')' | '{' | '}') }
 
+// Those in quotes are counted too.
+pub spec fn bracket_count(cells: [Cell]) -> Int { cells.count(cell => is_bracket(cell)) }
+
 pub spec fn Nesting.after(self, cell: Cell) -> Nesting {
   match cell {
     :char('(') => Nesting { ..self, owed: @owed + [Cell.char(')')] }

@@ -1,7 +1,8 @@
 // The edits that aren't a single typed key: commands and pastes.
-import ./balance { is_balanced }
+import ./balance { bracket_count, is_balanced }
 import ./change
 import ./formula { Formula }
+import ./grouping { groups_operators }
 import ./layout
 import ./moves
 import ./outline { Outline }
@@ -36,6 +37,14 @@ pub fn after_command(before: Formula, command: Command) -> Formula {
 
   // Brackets that balance still do.
   claim if succeeds and is_balanced(before.cells) { is_balanced(result.cells) }
+
+  // Unwrapping a named call never removes brackets that group.
+  spec old_shape = Outline(before.cells)
+  claim if succeeds and command is :unwrap and moves.current_group(before, old_shape) is some(group) {
+    if group.is_call() and groups_operators(before.cells, old_shape.kinds, group) {
+      bracket_count(result.cells) == bracket_count(before.cells)
+    }
+  }
 
   claim if command is :spread and quoting_at_end(before.cells) is :outside {
     succeeds and reads_the_same(result.cells, before.cells)

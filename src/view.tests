@@ -202,6 +202,55 @@ test "operators aren't ranked, and one on either side is enough" {
   expect shown.line() == expected and shown.message().contains(kept)
 }
 
+// Arithmetic, in which SAME is a function that gives back its argument.
+type Term = two | three | plain(Sum) | same(Sum)
+type Sum = term(Term) | plus(Term, Sum) | times(Term, Sum)
+
+fn Term.text(self) -> Text {
+  match self {
+    :two => "2"
+    :three => "3"
+    :plain(sum) => "({sum.text()})"
+    :same(sum) => "SAME({sum.text()})"
+  }
+}
+
+fn Sum.text(self) -> Text {
+  match self {
+    :term(term) => term.text()
+    :plus(term, rest) => "{term.text()}+{rest.text()}"
+    :times(term, rest) => "{term.text()} * {rest.text()}"
+  }
+}
+
+// Works a Sum's text out as a spreadsheet would, modulo a prime so that it can't overflow.
+fn worked_out(text: Str) -> Int {
+  if text.find(')') is some(closer) {
+    opener = text[..closer].find_last('(') else panic("the brackets don't balance")
+    inner = worked_out(text[opener + 1..closer])
+    return worked_out("{text[..opener].trim_suffix("SAME")}{inner}{text[closer + 1..]}")
+  }
+
+  prime = 1_000_003
+  if text.cut('+') is (first, some(rest)) { return (worked_out(first) + worked_out(rest)) % prime }
+  if text.cut('*') is (first, some(rest)) { return worked_out(first) * worked_out(rest) % prime }
+  text.trim().to_int() else panic("{text} isn't a number")
+}
+
+test "unwrapping changes an answer only at plain brackets, and with a warning" (
+  sum: Sum,
+  place: u16,
+) {
+  text = "={sum.text()}"
+  groups = Outline(Editor(text).formula.cells).groups
+  if groups.is_empty() { return }
+
+  group = groups[place % groups.size]
+  shown = after_keys(text, right.repeat(group.opener) + ctrl_u)
+  expect worked_out(shown.line()[1..]) == worked_out(text[1..])
+    or (not group.is_call() and shown.message().contains(warned))
+}
+
 // What a user might do, as the terminal sends it.
 type Input = press(Keystroke) | type_piece(Piece) | paste(List<Piece>)
 
