@@ -8,8 +8,6 @@
   editor keeps it, since losing it would change what the formula gives.
 - **Should a pasted formula with a missing or extra bracket be repaired?** That would add or drop a
   token, so the editor only points to it.
-- **Should unwrapping keep precedence?** It adds no brackets, so `2*ABS(a+b)` becomes `2*a+b`, with
-  no warning. It could drop just the name there, and leave `2*(a+b)`.
 - **What else is part of a call's name?** Unwrapping `'My Tools.xlam'!MARGIN(a)` leaves
   `'My Tools.xlam' a`, since no command changes quoted text. Unwrapping `A1(a)` drops the `A1`, since
   it looks like `LOG10(a)`. A list of the functions whose names look like cells could keep it.
@@ -30,6 +28,8 @@
 5. Indenting, pulling, pushing and unwrapping never lose or reorder my values, and never unbalance
    my brackets.
 6. I don't lose my work: every change can be undone, and the formula is printed however I leave.
+7. Unwrapping never removes brackets that group without telling me, and never removes those of a
+   named call that group.
 
 ## Other rules
 - `"text"`, `'sheet names'` and `[column names]` are all quotes. A quote that's still open at the end
@@ -51,6 +51,8 @@
 - A pull takes the rest of the current argument first, so `IF(a)>5,b` becomes `IF(a>5),b`.
 - A call's name is the letters, digits, `_`, `.`, `@` and `!` just before its bracket, unless they
   begin as a number does. So unwrapping `2(a)` keeps the 2.
+- A bracket that's never closed groups as if it closed at the formula's end, so unwrapping `2*ABS(a+b`
+  gives `2*(a+b`. An operator within an array's braces is in an inner pair.
 - Where the editor removes a bracket, it leaves a space if two values would run together, or two
   comparisons would become `<>`, `<=` or `>=`. Where I delete one myself, it leaves none.
 - While the brackets balance, deleting an opening bracket deletes its partner, the cursor steps over a

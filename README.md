@@ -37,6 +37,14 @@ Go down to line 5 and press Shift-Tab:
 
 The arrows, Home, End, Ctrl-Home, Ctrl-End, Page Up and Page Down move the cursor.
 
+## Unwrapping
+
+Round brackets *group* if an operator stands just before or after the call, and another directly
+inside it, in any argument. The operators are `+ - * / ^ & = < > %` outside quotes, other than the
+formula's leading `=`, and they aren't ranked. If a named call's brackets group, Ctrl-U drops only the
+name, and says so: `=2*ABS(A1+B1)` becomes `=2*(A1+B1)`. It always removes plain brackets, but if they
+grouped, it warns that the order of working may have changed.
+
 ## Hints
 
 When a call has the wrong number of arguments, the editor marks the closing bracket that's most
@@ -83,6 +91,10 @@ The numbers are those of the rules in [NOTES.md](NOTES.md).
    it to standard error, just as exactly. That signals, Ctrl-C and a closed terminal end a session
    that way is only tested. The work is lost if the program is killed outright or runs out of
    memory, or if you close the terminal that standard error goes to.
+7. **Grouping.** If the highlighted call's brackets group, unwrapping removes no bracket if it has a
+   name, and leaves the warning if it has none. If they don't, it leaves neither message. These are
+   only tested: that it's the highlighted call that's unwrapped, that the screen shows the message,
+   and that a sum of products keeps its answer unless you're warned.
 
 Working out what a command, a typed key or a paste does to the formula can't panic. Other code, such
 as the hints and the drawing, still has checks at run time. That a panic during a key costs only
@@ -99,6 +111,7 @@ where the cursor goes, the hints, which key does what, and the screen.
 | formula | The formula and its cursor, always indented by its brackets |
 | spacing, layout | Respacing that keeps the tokens; where to break lines |
 | moves, change | Which brackets a command moves; moving them without touching quotes |
+| grouping | Which brackets group, and what to say on unwrapping them |
 | edits, typing, refusal | Commands and pastes; single keys; why one wasn't allowed |
 | functions, suspects, hints | Argument counts; the bracket to blame; what to say |
 | editor, motion | Undo and export; the cursor |

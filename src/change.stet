@@ -3,9 +3,11 @@
 part change_rules, change_balance
 
 import ./balance {
-  Nesting, is_balanced, is_bracket, is_bracket_at, levels_count_owed, nesting, stays_owed,
+  Nesting, bracket_count, is_balanced, is_bracket, is_bracket_at, levels_count_owed, nesting,
+  stays_owed,
 }
 import ./formula { Formula }
+import ./grouping { Remark }
 import ./levels { is_whole, kinds_agree, level, stays_inside }
 import ./outline { Group, Outline }
 import ./syntax { Cell, Kind, is_outside_quotes, kind_at, quoted_text, quoting_at_end }
@@ -16,6 +18,7 @@ pub data Change {
   removed: Set<Size> = Set(),
   added: Map<Size, List<Cell>> = Map(),
   cursor: Size,  // It stays in front of anything that's added there.
+  remark: Remark? = none,
 }
 
 pub fn Change.add(edit self, position: Size, cell: Cell) {
@@ -30,6 +33,10 @@ pub fn applied(before: Formula, change: Change) -> Formula {
   claim values(result.cells) == change.values_left(before.cells, before.cells.size)
   claim if change.keeps_values(before.cells) { values(result.cells) == values(before.cells) }
   claim nesting(result.cells) == change.nesting_after(before.cells, before.cells.size)
+  claim if change.keeps_brackets(before.cells) {
+    bracket_count(result.cells) == bracket_count(before.cells)
+  }
+
   claim if change.cursor <= before.cells.size and change.adds_bracket_first(change.cursor) {
     result.cursor < result.cells.size
   }
@@ -41,6 +48,7 @@ pub fn applied(before: Formula, change: Change) -> Formula {
     invariant quoted_text(out) == quoted_text(cells[..at])
     invariant values(out) == change.values_left(cells, at)
     invariant nesting(out) == change.nesting_before(cells, at)
+    invariant if change.keeps_brackets(cells) { bracket_count(out) == bracket_count(cells[..at]) }
     invariant cursor <= out.size
     invariant if change.cursor < at and change.adds_bracket_first(change.cursor) {
       out.get(cursor) is some(added) and is_bracket(added)

@@ -1,5 +1,5 @@
-// Which changes keep the brackets balanced: one that moves a closer past whole pairs, and one that
-// removes a pair.
+// Which changes keep the brackets balanced: one that moves a closer past whole pairs, one that
+// removes a pair, and one that touches no bracket.
 part of change
 
 pub spec fn Change.brackets_added_at(self, position: Int) -> List<Cell> {
@@ -47,6 +47,11 @@ pub spec fn Change.removes_pair(self, cells: [Cell], opener: Int, closer: Int) -
   }
 }
 
+pub spec fn Change.keeps_brackets(self, cells: [Cell]) -> Bool {
+  (every at in 0..cells.size { not (@removed.has(at) and is_bracket(cells[at])) })
+    and every at in 0..=cells.size { @brackets_added_at(at).is_empty() }
+}
+
 spec fn Change.leaves_brackets(self, cells: [Cell], start: Int, end: Int) -> Bool {
   every at in start..end {
     not @removes_bracket(cells, at) and (at == start or @brackets_added_at(at).is_empty())
@@ -80,6 +85,13 @@ proof fn stays_in_step(change: Change, cells: [Cell], start: Int, end: Int) {
   claim change.nesting_before(cells, end) == nesting(cells[..end])
 
   if end > start + 1 { stays_in_step(change, cells, start, end - 1) }
+}
+
+pub proof fn keeping_balances(change: Change, cells: [Cell]) {
+  require change.keeps_brackets(cells)
+  claim change.keeps_balance(cells)
+
+  if cells.size > 0 { stays_in_step(change, cells, 0, cells.size) }
 }
 
 // A closer can move either way past whole pairs.

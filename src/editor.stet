@@ -2,6 +2,7 @@
 import ./edits { Command }
 import ./formula { Formula }
 import ./functions { Functions }
+import ./grouping { Remark }
 import ./hints
 import ./layout
 import ./motion { Motion }
@@ -15,6 +16,7 @@ pub type Editor {
   pub readonly formula: Formula,
   pub readonly known: Frozen<Functions>,
   pub notice: Text = "",            // what came of the last key, if that needs saying
+  pub remark: Remark? = none,       // on the last key, if it unwrapped brackets that group
   pub for_clipboard: Text? = none,  // an export that main hasn't yet sent to the terminal
   pub top_row: Int = 0,
   pub left_column: Int = 0,
@@ -114,13 +116,19 @@ pub fn Editor.go_to_next_hint(edit self) {
 }
 
 pub fn Editor.run(edit self, command: Command) {
-  claim if edits.after_command(old @formula, command) returns next {
-    @formula == next
+  claim if edits.after_command(old @formula, command) returns edited {
+    @formula == edited.formula and @remark == edited.remark
   } else {
     @formula == old @formula
   }
 
-  @accept(edits.after_command(@formula, command)) catch refusal { @notice = refusal.message }
+  edited = edits.after_command(@formula, command) catch refusal {
+    @notice = refusal.message
+    return
+  }
+
+  @remark = edited.remark
+  @accept(edited.formula)
 }
 
 pub fn Editor.press(edit self, key: Typing) {

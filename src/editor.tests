@@ -200,7 +200,7 @@ test "no command joins or splits a value, loses a separator or unpairs a bracket
   start = Editor(each(joined(pieces.first_items(10)), `F(1,5;G();2,5+H(,5)"a")x`)).formula
   command = each(Command.all)
   for cursor in 0..=start.cells.size {
-    after = edits.after_command(Formula(start.cells, cursor), command) catch _ { continue }
+    after = edits.after_command(Formula(start.cells, cursor), command).formula catch _ { continue }
     expect unpaired_brackets(after) <= unpaired_brackets(start)
 
     expect keeps_terms(command, start, after)
@@ -233,7 +233,10 @@ test "no command joins or splits the terms on each side of a bracket" {
   start = with_neighbors()
   for cursor in 0..=start.cells.size {
     for command in Command.all {
-      after = edits.after_command(Formula(start.cells, cursor), command) catch _ { continue }
+      after = edits.after_command(Formula(start.cells, cursor), command).formula catch _ {
+        continue
+      }
+
       expect keeps_terms(command, start, after)
     }
   }

@@ -2,7 +2,7 @@
 import ./balance { bracket_count, is_balanced }
 import ./change
 import ./formula { Formula }
-import ./grouping { groups_operators }
+import ./grouping { Remark, groups_operators }
 import ./layout
 import ./moves
 import ./outline { Outline }
@@ -13,6 +13,8 @@ import ./values { values }
 
 pub type Command = indent | outdent | pull | push | unwrap | spread
 
+pub data Edited { formula: Formula, remark: Remark? = none }
+
 pub spec fn lacks_only_a_name(after: [Cell], before: [Cell]) -> Bool {
   any opener in 0..before.size {
     syntax.kind_at(before, opener) is :opener and any start in 0..=opener {
@@ -22,51 +24,66 @@ pub spec fn lacks_only_a_name(after: [Cell], before: [Cell]) -> Bool {
   }
 }
 
-pub fn after_command(before: Formula, command: Command) -> Formula {
+pub fn after_command(before: Formula, command: Command) -> Edited {
   claim never panics
 
   // While a quote is unfinished, the editor makes no structural changes.
   claim if quoting_at_end(before.cells) is not :outside { fails }
 
   // Quoted text, with any brackets in it, is never changed or reordered.
-  claim if succeeds { quoted_text(result.cells) == quoted_text(before.cells) }
+  claim if succeeds {
+    quoted_text(result.formula.cells) == quoted_text(before.cells)
+  }
 
   // No value is lost, added or reordered, except that unwrapping drops a call's name.
-  claim if succeeds and command is not :unwrap { values(result.cells) == values(before.cells) }
-  claim if succeeds and command is :unwrap { lacks_only_a_name(result.cells, before.cells) }
+  claim if succeeds and command is not :unwrap {
+    values(result.formula.cells) == values(before.cells)
+  }
+
+  claim if succeeds and command is :unwrap { lacks_only_a_name(result.formula.cells, before.cells) }
 
   // Brackets that balance still do.
-  claim if succeeds and is_balanced(before.cells) { is_balanced(result.cells) }
+  claim if succeeds and is_balanced(before.cells) { is_balanced(result.formula.cells) }
 
-  // Unwrapping a named call never removes brackets that group.
+  // Unwrapping never removes a named call's brackets if they group, or plain ones without saying
+  // so.
   spec old_shape = Outline(before.cells)
-  claim if succeeds and command is :unwrap and moves.current_group(before, old_shape) is some(group) {
-    if group.is_call() and groups_operators(before.cells, old_shape.kinds, group) {
-      bracket_count(result.cells) == bracket_count(before.cells)
+  claim if succeeds
+      and command is :unwrap
+      and moves.current_group(before, old_shape) is some(group) {
+    if not groups_operators(before.cells, old_shape.kinds, group) {
+      result.remark is none
+    } else if group.is_call() {
+      bracket_count(result.formula.cells) == bracket_count(before.cells)
+        and result.remark is some(:brackets_kept)
+    } else {
+      result.remark is some(:brackets_removed)
     }
   }
 
   claim if command is :spread and quoting_at_end(before.cells) is :outside {
-    succeeds and reads_the_same(result.cells, before.cells)
+    succeeds and reads_the_same(result.formula.cells, before.cells)
   }
 
   if before.has_unfinished_quote() { fail Refusal.unfinished_quote }
   shape = Outline(before.cells)
-  after = match command {
-    :indent => change.applied(before, moves.indent(before, shape))
-    :outdent => change.applied(before, moves.outdent(before, shape))
-    :pull => change.applied(before, moves.pull(before, shape))
-    :push => change.applied(before, moves.push(before, shape))
-    :unwrap => change.applied(before, moves.unwrap(before, shape))
-    :spread => return layout.spread(before.cells, before.cursor)
+  planned = match command {
+    :indent => moves.indent(before, shape)
+    :outdent => moves.outdent(before, shape)
+    :pull => moves.pull(before, shape)
+    :push => moves.push(before, shape)
+    :unwrap => moves.unwrap(before, shape)
+    :spread => return Edited { formula: layout.spread(before.cells, before.cursor) }
   }
+
+  after = change.applied(before, planned)
 
   // An array's semicolon that's left outside its braces would change how every call is read.
   if outline.has_decimal_commas(after.cells) and not outline.has_decimal_commas(before.cells) {
     fail Refusal.loose_semicolon
   }
 
-  after
+  Edited { formula: after, remark: planned.remark }
 }
 
 // A paste goes in as it is, even if its brackets don't balance. Unless it's only a small piece,

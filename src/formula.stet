@@ -1,6 +1,6 @@
 // The formula that's being edited. Its indentation is always worked out from its brackets, so the
 // two can't disagree.
-import ./balance { nesting }
+import ./balance { bracket_count, nesting }
 import ./spacing { reading, reads_the_same, tokens }
 import ./syntax { Cell, quoted_text, quoting_at_end }
 import ./values { values }
@@ -41,6 +41,7 @@ pub type Formula { pub readonly cells: List<Cell>, pub readonly cursor: Size }
 pub fn Formula.new(take cells: List<Cell>, cursor: Size) -> Formula {
   require cursor <= cells.size
   claim reads_the_same(result.cells, cells)
+  claim bracket_count(result.cells) == bracket_count(cells)
   claim if quoting_at_end(cells) is not :outside { result.cells == cells }
   claim if cursor < cells.size and not is_blank_at(cells, cursor) {
     result.cursor < result.cells.size
@@ -58,6 +59,7 @@ pub fn Formula.new(take cells: List<Cell>, cursor: Size) -> Formula {
     invariant quoted_text(out) == quoted_text(cells[..at]) and values(out) == values(cells[..at])
     invariant if cursor < at and not is_blank_at(cells, cursor) { new_cursor < out.size }
     invariant nesting(out) == nesting(cells[..at])
+    invariant bracket_count(out) == bracket_count(cells[..at])
 
     kind = quoting.kind_of(cell)
     is_leading_blank = kind is :blank and out.last() is none | some(:line_break(_))

@@ -1,8 +1,11 @@
 // Works out which brackets have to move for each command. Nothing here touches the indentation,
 // which follows once they have.
 import ./balance { is_balanced }
-import ./change { Change, all_but_dropped_are_left, moving_balances, removing_balances }
+import ./change {
+  Change, all_but_dropped_are_left, keeping_balances, moving_balances, removing_balances,
+}
 import ./formula { Formula }
+import ./grouping
 import ./levels { is_whole }
 import ./outline { Group, Outline }
 import ./refusal { Refusal }
@@ -87,7 +90,8 @@ pub fn push(formula: Formula, shape: Outline) -> Change {
   Change { ..shortened(formula, shape, group, end), cursor: min(formula.cursor, end) }
 }
 
-// The current call's name and brackets go, and its arguments take its place.
+// The current call's name and brackets go, and its arguments take its place. If the brackets group,
+// only the name goes, unless there's none.
 pub fn unwrap(formula: Formula, shape: Outline) -> Change {
   proved require is_ready(formula, shape)
   claim if succeeds {
@@ -101,10 +105,22 @@ pub fn unwrap(formula: Formula, shape: Outline) -> Change {
     }
   }
 
+  claim if succeeds {
+    current_group(formula, shape) is some(group)
+      and result.remark == grouping.remark_for(formula.cells, shape, group)
+  }
+
+  claim if succeeds and result.remark is some(:brackets_kept) {
+    result.keeps_brackets(formula.cells)
+  }
+
   group = current_group(formula, shape) else fail Refusal.outside_brackets
   end = if group.is_closed { group.end + 1 } else { group.end }
-  var change = Change { cursor: formula.cursor }
-  if group.is_empty {
+  remark = grouping.remark_for(formula.cells, shape, group)
+  var change = Change { cursor: formula.cursor, remark }
+  if remark is some(:brackets_kept) {
+    remove_keeping_apart(edit change, formula, shape, group.start, group.opener)
+  } else if group.is_empty {
     remove_keeping_apart(edit change, formula, shape, group.start, end)
   } else {
     remove_keeping_apart(
@@ -117,7 +133,9 @@ pub fn unwrap(formula: Formula, shape: Outline) -> Change {
     remove_keeping_apart(edit change, formula, shape, shape.before_spaces(group.end), end)
   }
 
-  proof if is_balanced(formula.cells) {
+  proof if remark is some(:brackets_kept) {
+    keeping_balances(change, formula.cells)
+  } else if is_balanced(formula.cells) {
     removing_balances(change, formula.cells, shape.kinds, group.opener, group.end)
   }
 

@@ -1,11 +1,12 @@
 import ./edits { Command }
+import ./grouping { Remark }
 import ./helpers { drawn, picture_of }
 import ./layout
 import ./spacing
 import ./syntax
 
 fn after(command: Command, picture: Str) -> Text {
-  picture_of(edits.after_command(drawn(picture), command))
+  picture_of(edits.after_command(drawn(picture), command).formula)
 }
 
 // Checks that indenting makes the second picture from the first, and outdenting undoes that.
@@ -111,6 +112,24 @@ test "unwrapping leaves the arguments" {
   expect after(:unwrap, "|F(a") == "|a"
 }
 
+fn remark_on(picture: Str) -> Remark? { edits.after_command(drawn(picture), :unwrap).remark }
+
+test "any operator makes brackets group, in any argument, and across spaces and lines" {
+  operator = each("+", "-", "*", "/", "^", "&", "=", "<", ">", "%")
+  expect after(:unwrap, "a{operator} \nF(|b,c{operator}d)") == "a{operator} \n(|b,c{operator}d)"
+  expect after(:unwrap, "G|F(H(b){operator}c) \n{operator}d") == "|(H(b){operator}c) \n{operator}d"
+}
+
+test "an array doesn't group, and some signs aren't operators that count" {
+  expect remark_on(each(`2*{|1+2}`, `2*F(|{-1})`, "a:F(|b+c):d", "\n=F(|a+b)", "2*F(|T[a-b])"))
+    is none
+}
+
+test "a bracket that's never closed can group too" {
+  expect after(:unwrap, "2*F(|a+b") == "2*(|a+b"
+  expect remark_on("2*(|a+b") is some(:brackets_removed)
+}
+
 test "unwrapping takes only a name, and no value that stands in front of the bracket" {
   expect after(:unwrap, "IF(A1,B1,SUM(|C1;C2))") == "IF(A1,B1,| C1;C2)"
   expect after(:unwrap, "=2(|A1+B1)") == "=2| A1+B1"
@@ -171,7 +190,7 @@ fn following(nodes: [Node], separator: Str = ",") -> Text {
 // Spreads the formula out, and runs the command with the cursor on `target`.
 fn collapsed_after(command: Command, text: Str, target: Str) -> Text {
   cursor = text.find_bytes(target) else panic("the formula has no {target}")
-  changed = edits.after_command(layout.spread(syntax.cells_of(text), cursor), command)
+  changed = edits.after_command(layout.spread(syntax.cells_of(text), cursor), command).formula
   syntax.text_of(spacing.collapsed(changed.cells))
 }
 
@@ -197,7 +216,7 @@ test "each command does to the text what it would to a tree" (
 test "a command on one call or array leaves another call its arguments" (node: Node, place: u16) {
   start = layout.spread(syntax.cells_of("=OUTER({node.text()},0)+OTHER(1,2,3)"), 0)
   here = Formula(start.cells, place % (Outline(start.cells).groups[0].end + 1))
-  changed = edits.after_command(here, each(Command.all)) catch _ { return }
+  changed = edits.after_command(here, each(Command.all)).formula catch _ { return }
   expect Outline(changed.cells).groups.last()?.argument_count() == 3
 }
 
@@ -205,11 +224,11 @@ test "a pull takes back any push, and only an array's row may be refused" (node:
   start = layout.spread(syntax.cells_of("=OUTER({node.text()},1,2)"), 0)
   groups = Outline(start.cells).groups
   group = groups[place % groups.size]
-  pushed = edits.after_command(Formula(start.cells, group.opener), :push) catch _ {
+  pushed = edits.after_command(Formula(start.cells, group.opener), :push).formula catch _ {
     expect group.separators.last() is some(at) and start.cells[at] is :char(';')
     return
   }
 
-  pulled = edits.after_command(pushed, :pull)
+  pulled = edits.after_command(pushed, :pull).formula
   expect spacing.collapsed(pulled.cells) == spacing.collapsed(start.cells)
 }

@@ -66,7 +66,10 @@ test "a closer that's one argument out of place in a real formula is blamed" {
   var noticed = 0, missed = List<Text>()
   for group in Outline(cells).groups {
     for command in [edits.Command.pull, edits.Command.push] {
-      damaged = edits.after_command(Formula(cells, group.opener), command) catch _ { continue }
+      damaged = edits.after_command(Formula(cells, group.opener), command).formula catch _ {
+        continue
+      }
+
       found = miscounts_in(damaged.cells)
       if found.is_empty() { continue }
       noticed += 1

@@ -61,7 +61,9 @@ pub fn after_typing(before: Formula, typing: Typing) -> Formula {
 fn after_char(before: Formula, char: Char) -> Formula {
   cell = Cell.char(char)
   if before.has_unfinished_quote() or before.is_in_quote() { return before.with_inserted([cell]) }
-  if char == ' ' and before.is_at_line_start() { return edits.after_command(before, :indent) }
+  if char == ' ' and before.is_at_line_start() {
+    return edits.after_command(before, :indent).formula
+  }
 
   kind = syntax.unquoted_kind(cell)
   shape = Outline(before.cells)
@@ -115,7 +117,7 @@ fn after_backspace(before: Formula) -> Formula {
   if before.cursor == 0 { return before }
   deletes_indentation = before.is_at_line_start() and before.indent_at(before.cursor) > 0
   if deletes_indentation and not is_line_empty(before) {
-    return edits.after_command(before, :outdent)
+    return edits.after_command(before, :outdent).formula
   }
 
   after_deleting(before, before.cursor - 1)

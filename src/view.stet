@@ -110,6 +110,9 @@ fn message(state: Editor, found: [Hint]) {
     return ui.text(state.notice, style: Style { color: :yellow })
   }
 
+  // A remark leaves the hint in view, since an unwrap may have left too many arguments.
+  if state.remark is some(remark) { ui.text(remark.message, style: Style { color: :yellow }) }
+
   index = hints.at_cursor(found, state.formula) else 0
   hint = found.get(index) else return
   line = motion.row_of(state.formula, hint.at) + 1
@@ -119,7 +122,7 @@ fn message(state: Editor, found: [Hint]) {
 
 // Returns false for an event that means nothing here.
 fn handle(edit state: Editor, event: tui.Event) -> Bool {
-  if event is :key(_, _) | :paste(_) { state.notice.clear() }
+  if event is :key(_, _) | :paste(_) { (state.notice, state.remark) = ("", none) }
   match event {
     :paste(text) => state.paste(text)
     :key(:char('n'), :ctrl) => state.go_to_next_hint()
