@@ -115,6 +115,25 @@ test "a paste is spread out, and so is typing after Ctrl-R" {
   expect after_keys("", "=F(a,b)\x12").picture() == "=F(\n  a,\n  b)|"
 }
 
+test "a paste that isn't marked keeps its brackets where they were" {
+  keys = "=IF(\r  A1>0,\r  SUM(B1,B2),\r  \"n\"\r)"
+  expect after_keys("", keys).line() == `=IF(A1>0,SUM(B1,B2),"n")`
+}
+
+test "a line feed in a paste that isn't marked keeps two values apart" {
+  expect after_keys("", "=SUM(A1:B5\nB2:C9)").line() == "=SUM(A1:B5 B2:C9)"
+}
+
+test "Space at a line's start changes nothing, and is no step to undo" {
+  text = `=IF(A1>0,SUM(B1,B2),"n")`
+  to_line_4 = pasted(text) + down.repeat(3)
+  spaced = after_keys("", "{to_line_4} ")
+  expect spaced.picture() == "=IF(\n  A1>0,\n  SUM(B1, B2),\n  |\"n\")" and spaced.message() == ""
+  expect after_keys("", "{to_line_4} \t").line() == `=IF(A1>0,SUM(B1,B2,"n"))`
+  expect after_keys("", "{to_line_4} \t{ctrl_z}").line() == text
+  expect after_keys("", "{to_line_4} {ctrl_z}").line() == ""
+}
+
 test "Ctrl-X clears, Ctrl-Z undoes and Ctrl-Y redoes" {
   expect after_keys("a", "\x18").picture() == "|"
   expect after_keys("a", "\x18\x1a").picture() == "|a"
