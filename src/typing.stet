@@ -1,5 +1,6 @@
 // Typing and deleting. Brackets that balance are kept that way. If they don't, or a quote is
 // unfinished, a bracket is typed and deleted like any character, so that the user can mend them.
+import ./balance { is_bracket }
 import ./change { Change }
 import ./edits
 import ./formula { Formula }
@@ -40,6 +41,12 @@ pub fn after_typing(before: Formula, typing: Typing) -> Formula {
   // A bracket that's typed inside a quote is only a character.
   claim if typing is :char(_) and quoting_at_end(before.cells[..before.cursor]) is not :outside {
     succeeds and tokens(result.cells) == tokens(plainly_typed(before.cells, before.cursor, typing))
+  }
+
+  // Of the keys that a paste can arrive as, only a bracket may do more than add itself.
+  claim if (typing is :char(char) and not is_bracket(:char(char)))
+    or (typing is :enter and succeeds) {
+    succeeds and reads_the_same(result.cells, plainly_typed(before.cells, before.cursor, typing))
   }
 
   // A key that does more than it would in a plain editor leaves my values and quoted text alone.

@@ -124,6 +124,34 @@ test "a line feed in a paste that isn't marked keeps two values apart" {
   expect after_keys("", "=SUM(A1:B5\nB2:C9)").line() == "=SUM(A1:B5 B2:C9)"
 }
 
+// Joins the pieces into a formula whose brackets balance, whichever closers were drawn.
+fn balanced(pieces: [Piece]) -> Text {
+  var text = "", owed = List<Str>()
+  for piece in pieces {
+    if piece is :call | :other_call | :open { owed.push(")") }
+    if piece is :array { owed.push("}") }
+    text.add(
+      if piece is :close | :close_too | :array_end {
+        (owed.pop() else "") + piece.text[1..]
+      } else {
+        piece.text
+      }
+    )
+  }
+
+  text + owed.reversed().join("")
+}
+
+test "a formula that's indented with spaces is the same whether or not its paste is marked" (
+  pieces: List<Piece>,
+) {
+  formula = balanced(pieces)
+  own_layout = syntax.text_of(Editor(formula).formula.cells)
+  text = each(formula, formula.replace("\n", "\n   "), own_layout)
+  keys = text.replace("\n", each("\r", "\n", "\r\n"))
+  expect after_keys("", keys).line() == after_keys("", pasted(keys)).line()
+}
+
 test "Space at a line's start changes nothing, and is no step to undo" {
   text = `=IF(A1>0,SUM(B1,B2),"n")`
   to_line_4 = pasted(text) + down.repeat(3)
