@@ -13,8 +13,6 @@
   it looks like `LOG10(a)`. A list of the functions whose names look like cells could keep it.
 - **Should there be a setting for decimal commas?** Only a semicolon shows them. So `=SUMME(A:A)*1,19`
   gets a false hint, and Ctrl-O makes `ABS(1),5` of `ABS(1,5)`.
-- **Should Space at a line's start indent?** It does. But a terminal that doesn't mark its pastes
-  sends them as keys, and then a paste's own indentation moves its brackets.
 - **Should the work be saved to a file when the terminal closes?** It goes to standard error, which
   is usually that same terminal, so it's lost. The program writes no files.
 - **Where should a paste into an empty editor leave the cursor?** It's at the start, for reading from
@@ -30,6 +28,9 @@
 6. I don't lose my work: every change can be undone, and the formula is printed however I leave.
 7. Unwrapping never removes brackets that group without telling me, and never removes those of a
    named call that group.
+8. A formula that's indented with spaces, and has no line break in its quotes, comes back with the
+   same tokens whether or not my terminal marks the paste, so long as its brackets balance. A tab or
+   other control character is still a key, as README.md says.
 
 ## Other rules
 - `"text"`, `'sheet names'` and `[column names]` are all quotes. A quote that's still open at the end
@@ -58,6 +59,8 @@
 - While the brackets balance, deleting an opening bracket deletes its partner, the cursor steps over a
   closing one in place of deleting it, and a closing bracket with nothing to close is refused. While
   they don't, brackets are typed and deleted like any character.
+- Space at a line's start changes nothing and adds no step to undo, unless a quote is unfinished.
+- Ctrl-J is Enter, since a line feed in a paste that isn't marked arrives as that key.
 - Backspace at a line's start joins it to the line above if it's not indented or holds no value.
   Delete at a line's end always joins.
 - A paste outside quotes spreads the whole formula again if it has a bracket or several lines.

@@ -22,7 +22,7 @@ Go down to line 5 and press Shift-Tab:
 
 | Key | What it does |
 |-|-|
-| Tab, or Space at a line's start | Indent the line, into the call that ends the line above |
+| Tab | Indent the line, into the call that ends the line above |
 | Shift-Tab, or Backspace at a line's start | Outdent the line, closing its call on the line above |
 | `(` | Open a bracket, which closes at the end of the line |
 | `)` | Bring the closing bracket to the cursor |
@@ -54,6 +54,22 @@ a count, write a list in the same format:
 
     echo "MARGIN 2-3" > ours.txt
     tmp/main --functions ours.txt
+
+## Limits
+
+Most terminals mark a paste. One that doesn't sends it as keys, and the editor can't tell it from
+typing. Indentation with spaces does no harm there, but:
+
+- A tab is the Tab key. It indents its line if it can, which moves a bracket. In a quote, it's lost.
+- A line break in a quote is lost.
+- Any other control character is lost or acts as its key, even in a quote.
+- Brackets that don't balance are changed, and no hint is left: a missing closer is added at the
+  end, and one that's extra or of the wrong kind is dropped.
+- The formula isn't spread until you press Ctrl-R, and the cursor is left at the paste's end. A
+  final line break is kept, and a CR LF counts as two.
+- It's undone a word or a key at a time, and it's slow: 8,000 characters take some ten seconds.
+
+Loading the formula from a file avoids all of these.
 
 ## What's proved
 
@@ -95,6 +111,9 @@ The numbers are those of the rules in [NOTES.md](NOTES.md).
    name, and leaves the warning if it has none. If they don't, it leaves neither message. These are
    only tested: that it's the highlighted call that's unwrapped, that the screen shows the message,
    and that a sum of products keeps its answer unless you're warned.
+8. **Pastes that aren't marked.** Typing any character but a bracket adds just that character,
+   spacing that means nothing aside, and so does Enter unless it's refused. That typed brackets end
+   up in their places, and so that the whole formula comes back the same, is only tested.
 
 Working out what a command, a typed key or a paste does to the formula can't panic. Other code, such
 as the hints and the drawing, still has checks at run time. That a panic during a key costs only

@@ -43,9 +43,9 @@ pub fn after_typing(before: Formula, typing: Typing) -> Formula {
     succeeds and tokens(result.cells) == tokens(plainly_typed(before.cells, before.cursor, typing))
   }
 
-  // Of the keys that a paste can arrive as, only a bracket may do more than add itself.
+  // A paste may arrive as keys, so Enter and every character but a bracket add only themselves.
   claim if (typing is :char(char) and not is_bracket(:char(char)))
-    or (typing is :enter and succeeds) {
+      or (typing is :enter and succeeds) {
     succeeds and reads_the_same(result.cells, plainly_typed(before.cells, before.cursor, typing))
   }
 
@@ -68,9 +68,6 @@ pub fn after_typing(before: Formula, typing: Typing) -> Formula {
 fn after_char(before: Formula, char: Char) -> Formula {
   cell = Cell.char(char)
   if before.has_unfinished_quote() or before.is_in_quote() { return before.with_inserted([cell]) }
-  if char == ' ' and before.is_at_line_start() {
-    return edits.after_command(before, :indent).formula
-  }
 
   kind = syntax.unquoted_kind(cell)
   shape = Outline(before.cells)

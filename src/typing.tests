@@ -48,8 +48,8 @@ test "the first line never begins with a space" {
   expect picture_of(after_typing(Formula(syntax.cells_of(` "a`), 3), :char('"'))) == `"a"|`
 }
 
-test "Space and Backspace change the indentation at the start of a line" {
-  expect typed("F(a),\n|b", " ") == "F(a,\n  |b)"
+test "at the start of a line, Space changes nothing and Backspace outdents" {
+  expect typed("F(a),\n|b", " ") == "F(a),\n|b"
   expect pressed("F(a,\n  |b)", :backspace) == "F(a),\n|b"
 }
 

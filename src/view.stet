@@ -37,6 +37,7 @@ table command_for(key: Key, mods: Mods) -> Command? {
 table typing_for(key: Key, mods: Mods) -> Typing? {
   :char(char) | :plain => :char(char)
   :enter      | _      => :enter
+  :char('j')  | :ctrl  => :enter  // a line feed, in a paste that isn't marked
   :backspace  | _      => :backspace
   :char('h')  | :ctrl  => :backspace  // as some terminals send it
   :delete     | _      => :delete

@@ -142,8 +142,11 @@ fn balanced(pieces: [Piece]) -> Text {
   text + owed.reversed().join("")
 }
 
+// The screen is drawn for each key, so test/run.py has the long formula.
+type Pieces = List<Piece> where it.size <= 24
+
 test "a formula that's indented with spaces is the same whether or not its paste is marked" (
-  pieces: List<Piece>,
+  pieces: Pieces,
 ) {
   formula = balanced(pieces)
   own_layout = syntax.text_of(Editor(formula).formula.cells)

@@ -104,6 +104,13 @@ def main():
     check(left_by_closing_the_terminal("98765"), "98765")
     check(left_by_ctrl_c('"\u200e\x01"'), '"\u200e\x01"')
 
+    # A paste that isn't marked arrives as keys. This one has Excel's 64 levels.
+    lines = ["=IF("]
+    for level in range(1, 64):
+        lines += ["  " * level + line for line in ("AND(A1>5,LEN(B1)<9),", '"é(",', "IF(")]
+    lines.append("  " * 64 + "a,b" + ")" * 64)
+    check(exported("\r".join(lines)), "".join(line.strip() for line in lines))
+
     # Excel allows 8,192 characters and 64 levels. This is far past both.
     levels = 2000
     huge = "=" + 'IF(AND(A1>5,LEN(B1)<9),"é (""a""",' * levels + "0" + ")" * levels
