@@ -252,6 +252,17 @@ test "operators aren't ranked, and one on either side is enough" {
   expect shown.line() == expected and shown.message().contains(kept)
 }
 
+test "a call whose name is joined to quoted text isn't unwrapped, even if its brackets group" {
+  text = each("='My Tools.xlam'!MARGIN(A1)", "=2*[1]!MARGIN(A1+B1)", "=[1]!MARGIN(A1+B1)*2")
+  shown = after_keys_in(text, "!MARGIN", ctrl_u)
+  expect shown.line() == text and shown.message().contains("can't be unwrapped")
+}
+
+test "a name with no quotes goes whole, and a quote elsewhere doesn't matter" {
+  expect after_keys_in("=Tools.xlam!MARGIN(A1)", "Tools.xlam!MARGIN", ctrl_u).line() == "=A1"
+  expect after_keys_in("='Q1'!A1+ABS(B1)", "ABS", ctrl_u).line() == "='Q1'!A1+B1"
+}
+
 // Arithmetic, in which SAME is a function that gives back its argument.
 type Term = two | three | plain(Sum) | same(Sum)
 type Sum = term(Term) | plus(Term, Sum) | times(Term, Sum)
