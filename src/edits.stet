@@ -15,10 +15,12 @@ pub type Command = indent | outdent | pull | push | unwrap | spread
 
 pub data Edited { formula: Formula, remark: Remark? = none }
 
+// The name has to be a whole one. Quoted text that's joined to its front would be part of it.
 pub spec fn lacks_only_a_name(after: [Cell], before: [Cell]) -> Bool {
   any opener in 0..before.size {
     syntax.kind_at(before, opener) is :opener and any start in 0..=opener {
       outline.is_name(before, start, opener)
+        and (start == opener or syntax.kind_at(before, start - 1) is not :quoted)
         and values(after) == values(before[..start]) + values(before[opener..])
     }
   }
@@ -35,7 +37,7 @@ pub fn after_command(before: Formula, command: Command) -> Edited {
     quoted_text(result.formula.cells) == quoted_text(before.cells)
   }
 
-  // No value is lost, added or reordered, except that unwrapping drops a call's name.
+  // No value is lost, added or reordered, except that unwrapping drops a call's whole name.
   claim if succeeds and command is not :unwrap {
     values(result.formula.cells) == values(before.cells)
   }
