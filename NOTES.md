@@ -8,9 +8,6 @@
   editor keeps it, since losing it would change what the formula gives.
 - **Should a pasted formula with a missing or extra bracket be repaired?** That would add or drop a
   token, so the editor only points to it.
-- **What else is part of a call's name?** Unwrapping `'My Tools.xlam'!MARGIN(a)` leaves
-  `'My Tools.xlam' a`, since no command changes quoted text. Unwrapping `A1(a)` drops the `A1`, since
-  it looks like `LOG10(a)`. A list of the functions whose names look like cells could keep it.
 - **Should there be a setting for decimal commas?** Only a semicolon shows them. So `=SUMME(A:A)*1,19`
   gets a false hint, and Ctrl-O makes `ABS(1),5` of `ABS(1,5)`.
 - **Should the work be saved to a file when the terminal closes?** It goes to standard error, which
@@ -51,7 +48,7 @@
   if the argument that's pulled is empty too.
 - A pull takes the rest of the current argument first, so `IF(a)>5,b` becomes `IF(a>5),b`.
 - A call's name is the letters, digits, `_`, `.`, `@` and `!` just before its bracket, unless they
-  begin as a number does. So unwrapping `2(a)` keeps the 2.
+  begin as a number does. So unwrapping `2(a)` keeps the 2. `A1(a)` is a call, as `LOG10(a)` is.
 - A bracket that's never closed groups as if it closed at the formula's end, so unwrapping `2*ABS(a+b`
   gives `2*(a+b`. An operator within an array's braces is in an inner pair.
 - Where the editor removes a bracket, it leaves a space if two values would run together, or two

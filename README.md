@@ -45,6 +45,9 @@ formula's leading `=`, and they aren't ranked. If a named call's brackets group,
 name, and says so: `=2*ABS(A1+B1)` becomes `=2*(A1+B1)`. It always removes plain brackets, but if they
 grouped, it warns that the order of working may have changed.
 
+A call whose name is joined to quoted text in front of it, as in `'My Tools.xlam'!MARGIN(A1)` or
+`[1]!MARGIN(A1)`, can't be unwrapped, whether or not its brackets group.
+
 ## Hints
 
 When a call has the wrong number of arguments, the editor marks the closing bracket that's most
@@ -95,11 +98,12 @@ The numbers are those of the rules in [NOTES.md](NOTES.md).
    screen draws it so is only tested.
 5. **Values and balance.** Indenting, outdenting, pulling, pushing and unwrapping leave balanced
    brackets balanced. They keep every character in order, other than unquoted spacing, brackets,
-   commas and semicolons, except that unwrapping drops the name in front of one bracket. These are
-   only tested: that a command isn't refused needlessly, which bracket it moves, which call it
-   unwraps, what counts as a name, that it keeps commas and semicolons, that it doesn't join or
-   split words, quotes or operators, and that it doesn't make unbalanced brackets worse. That it
-   doesn't turn commas into decimal points is checked on every command.
+   commas and semicolons, except that unwrapping drops the name in front of one bracket, and never
+   one that's joined to quoted text. These are only tested: that a command isn't refused needlessly,
+   that such an unwrap is refused, which bracket a command moves, which call it unwraps, what counts
+   as a name, that it keeps commas and semicolons, that it doesn't join or split words, quotes or
+   operators, and that it doesn't make unbalanced brackets worse. That it doesn't turn commas into
+   decimal points is checked on every command.
 6. **Your work.** Each change is one step to undo, except that a word's letters may share one. Undo
    and redo lose no version, and undoing everything brings back the formula that you started with.
    What counts as a word's letter is only tested.

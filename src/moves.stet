@@ -100,8 +100,9 @@ pub fn unwrap(formula: Formula, shape: Outline) -> Change {
 
   claim if succeeds {
     any group in shape.groups {
-      result.values_left(formula.cells, formula.cells.size)
-        == values(formula.cells[..group.start]) + values(formula.cells[group.opener..])
+      not has_quoted_name(shape, group)
+        and result.values_left(formula.cells, formula.cells.size)
+          == values(formula.cells[..group.start]) + values(formula.cells[group.opener..])
     }
   }
 
@@ -115,6 +116,8 @@ pub fn unwrap(formula: Formula, shape: Outline) -> Change {
   }
 
   group = current_group(formula, shape) else fail Refusal.outside_brackets
+  if has_quoted_name(shape, group) { fail Refusal.quoted_name }
+
   end = if group.is_closed { group.end + 1 } else { group.end }
   remark = grouping.remark_for(formula.cells, shape, group)
   var change = Change { cursor: formula.cursor, remark }
@@ -143,6 +146,11 @@ pub fn unwrap(formula: Formula, shape: Outline) -> Change {
     change, formula.cells, group.start, group.opener, formula.cells.size,
   )
   change
+}
+
+// The name in 'My Tools.xlam'!MARGIN(a) can't go whole, since no command changes quoted text.
+fn has_quoted_name(shape: Outline, group: Group) -> Bool {
+  group.is_call() and shape.kinds.get(group.start - 1) is some(:quoted)
 }
 
 // Returns the group whose name or opener the cursor is on, or else the one around the cursor.

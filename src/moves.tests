@@ -137,6 +137,12 @@ test "unwrapping takes only a name, and no value that stands in front of the bra
   expect after(:unwrap, "=A1×(|B1)") == "=A1×| B1"
 }
 
+test "a name that's joined to any kind of quote is refused, but not one that's a space away" {
+  quote = each(`"a"`, "'b c'", "[1]", "T[c]")
+  expect after(:unwrap, quote + each("!F(|a)", "S!F(|)", "|F(a")) fails :quoted_name
+  expect after(:unwrap, "{quote} F(|a)") == "{quote} |a"
+}
+
 test "unwrapping doesn't run two quotes together" {
   expect after(:unwrap, `"a"(|"b")"c"`) == `"a"| "b" "c"`
 }
