@@ -1,20 +1,5 @@
 # Notes
 
-## Open questions
-- **Whose formulas?** SPEC.md doesn't name a language. The editor reads those of Excel and Google
-  Sheets, with commas or semicolons between arguments. The hints go by Excel alone, so they object to
-  what only Sheets allows, such as `ROUND(a)`, a `FILTER` with three conditions, or `IF (a,b)`.
-- **What if quoted text holds a line break?** It can't be both kept and exported as one line. The
-  editor keeps it, since losing it would change what the formula gives.
-- **Should a pasted formula with a missing or extra bracket be repaired?** That would add or drop a
-  token, so the editor only points to it.
-- **Should there be a setting for decimal commas?** Only a semicolon shows them. So `=SUMME(A:A)*1,19`
-  gets a false hint, and Ctrl-O makes `ABS(1),5` of `ABS(1,5)`.
-- **Should the work be saved to a file when the terminal closes?** It goes to standard error, which
-  is usually that same terminal, so it's lost. The program writes no files.
-- **Where should a paste into an empty editor leave the cursor?** It's at the start, for reading from
-  the top. So pasting `=A1` and then `+B1` gives `+B1=A1`.
-
 ## Rules that must always hold
 1. Spreading my formula out and collapsing it again keeps every token, in order.
 2. Brackets inside quoted text are never moved or counted.
@@ -30,6 +15,10 @@
    other control character is still a key, as README.md says.
 
 ## Other rules
+- Formulas are those of Excel and Google Sheets, with commas or semicolons between arguments.
+- A line break in quoted text is kept, even in the export, which is then more than one line.
+- A pasted formula with a missing or extra bracket is pointed at, and not repaired.
+- A paste into an empty editor leaves the cursor at the start, so a second paste goes in front.
 - `"text"`, `'sheet names'` and `[column names]` are all quotes. A quote that's still open at the end
   of its line is unfinished. A newline inside one is shown as ↵.
 - While a quote is unfinished, lines can't be split or joined, and nothing can be exported. A formula

@@ -60,6 +60,15 @@ a count, write a list in the same format:
 
 ## Limits
 
+- The hints go by Excel's counts, so they object to what only Sheets allows, such as `ROUND(a)` or a
+  `FILTER` with three conditions. A Sheets user can give a list of their own, as above.
+- Only a semicolon shows that commas are decimal points, and there's no setting. So
+  `=SUMME(A:A)*1,19` gets a false hint, and Ctrl-O makes `ABS(1),5` of `ABS(1,5)`.
+- The program writes no files, so there's no rescue file. If the terminal closes, the formula goes
+  to standard error, and is lost if that's the same terminal.
+
+### Pastes that aren't marked
+
 Most terminals mark a paste. One that doesn't sends it as keys, and the editor can't tell it from
 typing. Indentation with spaces does no harm there, but:
 
