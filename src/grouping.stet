@@ -18,11 +18,11 @@ pub spec fn groups_operators(cells: [Cell], kinds: [Kind], group: Group) -> Bool
       is_operator_at(cells, kinds, at)
         and (only_spaces(kinds, at + 1, group.start) or only_spaces(kinds, group.end + 1, at))
     })
-    and has_operator_inside(cells, kinds, group, group.end)
+    and has_operator_inside(cells, kinds, group)
 }
 
-spec fn has_operator_inside(cells: [Cell], kinds: [Kind], group: Group, end: Int) -> Bool {
-  any at in group.opener + 1..end {
+spec fn has_operator_inside(cells: [Cell], kinds: [Kind], group: Group) -> Bool {
+  any at in group.opener + 1..group.end {
     is_operator_at(cells, kinds, at) and level(kinds, at) == level(kinds, group.opener + 1)
   }
 }
@@ -47,12 +47,11 @@ pub fn remark_for(cells: [Cell], shape: Outline, group: Group) -> Remark? {
 
 fn holds_operator(cells: [Cell], shape: Outline, group: Group) -> Bool {
   proved require shape.describes(cells), shape.groups.has(group)
-  claim result == has_operator_inside(cells, shape.kinds, group, group.end)
+  claim result == has_operator_inside(cells, shape.kinds, group)
 
   var depth = 0
   for at in group.opener + 1..group.end {
     invariant depth == level(shape.kinds, at) - level(shape.kinds, group.opener + 1)
-    invariant not has_operator_inside(cells, shape.kinds, group, at)
 
     if depth == 0 and is_operator(cells, shape, at) { return true }
     if shape.kinds[at] is :opener { depth += 1 }
