@@ -27,10 +27,10 @@ spec fn has_operator_inside(cells: [Cell], kinds: [Kind], group: Group) -> Bool 
   }
 }
 
-// What the user is told on unwrapping brackets that group.
+// What the user is told on unwrapping brackets that group. It gets only one row if there's a hint.
 pub table Remark   | message: Str {
-  brackets_kept    | "The brackets were kept, since they group. Press ^U again to remove them."
-  brackets_removed | "Those brackets grouped, so the order of working may have changed."
+  brackets_kept    | "The brackets were kept, as they group."
+  brackets_removed | "The order of working may have changed."
 }
 
 pub fn remark_for(cells: [Cell], shape: Outline, group: Group) -> Remark? {

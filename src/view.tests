@@ -225,6 +225,12 @@ test "brackets that are kept around two arguments get a hint, until one is delet
   expect mended.line() == "=(B2-C2)/B2" and mended.message() == ""
 }
 
+test "a long hint doesn't crowd out the warning, even on a narrow screen" {
+  keys = right.repeat(4) + ctrl_u
+  shown = after_keys("=2*(a+b)+IF(AND(a,b,1,2))", keys, size: (each(80, 40), 24))
+  expect shown.message().contains(warned)
+}
+
 test "brackets that don't group go without a message" {
   (text, name, expected) = each(
     ("=ABS(A1+B1)", "ABS", "=A1+B1"),
