@@ -61,7 +61,8 @@ a count, write a list in the same format:
 ## Limits
 
 - The hints go by Excel's counts, so they object to what only Sheets allows, such as `ROUND(a)` or a
-  `FILTER` with three conditions. A Sheets user can give a list of their own, as above.
+  `FILTER` with three conditions. A Sheets user can give a list of their own, as above. No list
+  makes `IF (a,b)`, with its space, a call.
 - Only a semicolon shows that commas are decimal points, and there's no setting. So
   `=SUMME(A:A)*1,19` gets a false hint, and Ctrl-O makes `ABS(1),5` of `ABS(1,5)`.
 - The program writes no files, so there's no rescue file. If the terminal closes, the formula goes
@@ -75,7 +76,7 @@ typing. Indentation with spaces does no harm there, but:
 - A tab is the Tab key. It indents its line if it can, which moves a bracket. In a quote, it's lost.
 - A line break in a quote is lost.
 - Any other control character is lost or acts as its key, even in a quote.
-- Brackets that don't balance are changed, and no hint is left: a missing closer is added at the
+- Brackets that don't balance are changed, and not pointed at: a missing closer is added at the
   end, and one that's extra or of the wrong kind is dropped.
 - The formula isn't spread until you press Ctrl-R, and the cursor is left at the paste's end. A
   final line break is kept, and a CR LF counts as two.
@@ -97,7 +98,7 @@ The numbers are those of the rules in [NOTES.md](NOTES.md).
    their last, with doubled marks, escapes and lists of columns as Excel writes them. Nothing else
    begins a quote. No command changes quoted text. A key either does what it would in a plain
    editor, spacing aside, or keeps all the characters of quoted text and values, in order. Which of
-   the two it does is only tested.
+   the two a typed bracket, Backspace or Delete does is only tested.
 3. **Unfinished quotes.** While there is one, indenting, outdenting, pulling, pushing, unwrapping
    and spreading are refused. Typing, deleting and pasting change only their own characters, though
    the one that finishes the quote may also change the spacing. Besides those, only clear, undo and
