@@ -13,6 +13,10 @@
 8. A formula that's indented with spaces, and has no line break in its quotes, comes back with the
    same tokens whether or not my terminal marks the paste, so long as its brackets balance. A tab or
    other control character is still a key, as README.md says.
+9. Ctrl-F moves just one closing bracket. It never loses or reorders my values, changes quoted text
+   or unbalances my brackets.
+10. Labels are never part of my formula: the cursor can't enter one, and nothing copied or printed
+    has one.
 
 ## Other rules
 - Formulas are those of Excel and Google Sheets, with commas or semicolons between arguments.
@@ -53,3 +57,18 @@
   Newlines at the end of a paste or a file are dropped.
 - A function that isn't in the list may have any number of arguments. Plain brackets should hold one,
   so a union such as `(A1,B1)` gets a hint.
+- An argument's name may have letters of any alphabet. The name after a bracketed run also goes to a
+  last argument that would begin the first round, as in `LAMBDA(1)`.
+- A line begins an argument if the argument's first character is the line's first. An empty argument
+  begins at the separator or bracket that ends it. A label stands two spaces after the line's text.
+- The cursor's argument is that of the innermost brackets around it, so on a call's name it's the one
+  that the call is in. The status line names it even while labels are hidden.
+- Ctrl-L redraws the whole screen too.
+- For a `?`, a number has at most one sign and one `%`, and no exponent.
+- Misfits are in the reading order of their arguments' starts, wherever their hints point.
+- Ctrl-F acts on the hint that's shown. If that has no fix, it's refused, even if another hint has one.
+- A fix that pulls takes the rest of the current argument first, and drops one separator if the call
+  was empty. Like a command, a fix is refused if it would turn my commas into decimal points.
+- A hint about counts has no fix, and still offers `^O` or `^P`, if the move wouldn't suit both calls
+  after all. That takes an empty call or argument, as in `IF(ABS(,b))`, or an extra closer in the way.
+- Two arguments are pushed out of an AND or OR only if it's the whole of the IF's only argument.
