@@ -1,5 +1,6 @@
-// The names of functions, and how many arguments each takes. functions.txt shows the format.
+// The names of functions, and the arguments that each takes. functions.txt shows the format.
 import unicode
+import ./parameters { Parameters }
 
 const built_in_list: Str = embed "functions.txt"
 
@@ -23,13 +24,15 @@ pub fn Arity.description(self) -> Text {
   }
 }
 
-pub type Functions { by_name: Map<Text, Arity> = Map() }
+data Signature { arity: Arity, parameters: Parameters = Parameters {} }
+
+pub type Functions { by_name: Map<Text, Signature> = Map() }
 
 pub data InvalidLine { number: Int }
 
 pub InvalidLine is Shown {
   fn text(self) -> LogLine {
-    "line {@number} of the list of functions isn't like NOT 1, IF 2-3, SUM 1+ or SUMIFS 3+ pairs"
+    "line {@number} of the list of functions isn't like NOT 1, IF 2-3, SUM 1+ or SUMIFS 3+ pairs, or with names, IF 2-3: condition? then else or SUM 1+: (number!)"
   }
 }
 
@@ -39,21 +42,32 @@ pub fn Functions.built_in() -> Functions {
   known
 }
 
-// A name that's already known gets the new count.
+// A name that's already known gets the new line whole, even if that names no arguments.
 pub fn Functions.add_list(edit self, list: Str) {
   for index, line in list.lines() {
     words = line.cut('#').0.words().list()
     if words.is_empty() { continue }
-    @by_name[key_for(words[0])] = parse_arity(words[1..])
+    @by_name[key_for(words[0])] = parse_signature(words[1..].join(" "))
       else fail InvalidLine { number: index + 1 }
   }
 }
 
-pub fn Functions.find(self, name: Str) -> Arity? { @by_name.get(key_for(name)) }
+pub fn Functions.find(self, name: Str) -> Arity? { @by_name.get(key_for(name))?.arity }
+
+pub fn Functions.parameters_of(self, name: Str) -> read Parameters? {
+  @by_name.get(key_for(name))?.parameters
+}
 
 // Excel writes these prefixes on some names in the files that it saves.
 fn key_for(name: Str) -> Text {
   unicode.upper(name).trim_prefix("@").trim_prefix("_XLFN.").trim_prefix("_XLWS.")
+}
+
+fn parse_signature(text: Str) -> Signature? {
+  (counts, after_colon) = text.cut(':')
+  arity = try parse_arity(counts.words().list())
+  names = after_colon else return Signature { arity }
+  Signature { arity, parameters: try parameters.parse(names, arity.most) }
 }
 
 fn parse_arity(words: [Str]) -> Arity? {

@@ -41,3 +41,65 @@ test "a line that isn't a name and a count is refused" {
   )
   expect known.add_list("G 1\n{line}") fails InvalidLine { number: 2 }
 }
+
+// Returns the names of a call's arguments with their marks, and a - for each that has none.
+fn Functions.names(self, function: Str, count: Size) -> Text {
+  named = @parameters_of(function) else panic("{function} isn't known")
+  List
+    .filled_by(count, index => {
+      parameter = named.at(index, count) else return copy "-"
+      match parameter.mark {
+        some(:no_literal) => "{parameter.name}?"
+        some(:no_comparison) => "{parameter.name}!"
+        none => parameter.name
+      }
+    })
+    .join(" ")
+}
+
+fn names_from(line: Str, count: Size) -> Text {
+  var known = Functions {}
+  known.add_list(line)
+  known.names("F", count)
+}
+
+test "with a greatest count, further arguments have no name" {
+  expect names_from("F 2-3: price cost! rate?  # ours: new", 4) == "price cost! rate? -"
+  expect names_from("F 2 :größe\t_2", 2) == "größe _2"
+  expect names_from(each("F 0:", "F 1", "F 1+"), 1) == "-"
+}
+
+test "a bracketed run repeats, and a name after it is for a last argument that begins a round" {
+  expect names_from("F 3+ pairs: a (b! c?)", 6) == "a b! c? b! c? b!"
+  expect names_from("F 3+: a (b c) d", 5) == "a b c b c"
+  expect names_from("F 3+: a (b c) d", 6) == "a b c b c d"
+  expect names_from("F 1+: ( a ) b!", 3) == "a a b!"
+  expect names_from("F 1+: (a) b", 1) == "b"
+}
+
+test "names that don't suit the count, or aren't names, make a bad line" {
+  line = each(
+    "MARGIN 2-3: price cost",
+    "MARGIN 2+: price cost",
+    "MARGIN 2: (price cost)",
+    "MARGIN 1: price?!",
+    "F: a",
+    "F 1:",
+    "F 1: a b",
+    "F 1: ?",
+    "F 1: a!?",
+    "F 1: a?b",
+    "F 1: a-b",
+    "F 1: a:",
+    "F 1+:",
+    "F 1+: ()",
+    "F 1+: (a",
+    "F 1+: a)",
+    "F 1+: )a(",
+    "F 1+: ((a))",
+    "F 1+: (a)?",
+    "F 1+: (a) (b)",
+    "F 1+: (a) b c",
+  )
+  expect names_from(line, 1) fails InvalidLine { number: 1 }
+}
