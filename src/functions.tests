@@ -103,3 +103,41 @@ test "names that don't suit the count, or aren't names, make a bad line" {
   )
   expect names_from(line, 1) fails InvalidLine { number: 1 }
 }
+
+test "the built-in names are those that the owner chose" {
+  known = Functions.built_in()
+  expect known.names("if", 3) == "condition? then else"
+  expect known.names("AND", 2) == "condition? condition?"
+  expect known.names("SUMIFS", 5) == "sum_range! range! criterion! range! criterion!"
+  expect known.names("SWITCH", 6) == "value match result match result default"
+  expect known.names("LET", 5) == "name value name value result"
+}
+
+const without_comparisons = "ABS COUNT COUNTA COUNTIF COUNTIFS LEFT LEN MAX MIN MOD MONTH RIGHT "
+  + "ROUND SUM SUMIF SUMIFS TRIM VLOOKUP WEEKDAY YEAR"
+
+fn expected_mark(function: Str, index: Int) -> parameters.Mark? {
+  match function {
+    "AND" | "OR" | "XOR" | "NOT" => :no_literal
+    "IF" if index == 0 => :no_literal
+    "IFS" if index % 2 == 0 => :no_literal
+    else => if without_comparisons.words().has(function) { :no_comparison } else { none }
+  }
+}
+
+test "every built-in argument is named, and only the chosen ones are marked" {
+  for function, signature in Functions.built_in().by_name {
+    for count in 0..=(signature.arity.most else 7) {
+      for index in 0..count {
+        expect signature.parameters.at(index, count) is some(parameter)
+          and parameter.mark == expected_mark(function, index)
+      }
+    }
+  }
+}
+
+test "a user's line replaces the built-in one whole, even if it has no names" {
+  var known = Functions.built_in()
+  known.add_list("IF 2-3\nNOT 1: test")
+  expect known.names("IF", 3) == "- - -" and known.names("NOT", 1) == "test"
+}

@@ -3,153 +3,161 @@
 #   IF 2-3           two or three
 #   SUM 1+           one or more
 #   SUMIFS 3+ pairs  three, five, seven and so on
+#
+# A colon and the arguments' names may follow.
+#   IF 2-3: condition? then else             as many names as the greatest count
+#   SUM 1+: (number!)                        with +, one bracketed run, which repeats
+#   SWITCH 3+: value (match result) default  then one for a last argument that would begin a round
+#
+# An argument marked ? gets a hint if it's just a text or a number, and one marked ! if it holds a
+# comparison.
 
 # Logic
-AND 1+
+AND 1+: (condition?)
 FALSE 0
-IF 2-3
-IFERROR 2
-IFNA 2
-IFS 2+ pairs
-ISBLANK 1
-ISERR 1
-ISERROR 1
-ISEVEN 1
-ISLOGICAL 1
-ISNA 1
-ISNUMBER 1
-ISODD 1
-ISTEXT 1
-LAMBDA 1+
-LET 3+ pairs
-N 1
+IF 2-3: condition? then else
+IFERROR 2: value if_error
+IFNA 2: value if_na
+IFS 2+ pairs: (condition? then)
+ISBLANK 1: value
+ISERR 1: value
+ISERROR 1: value
+ISEVEN 1: number
+ISLOGICAL 1: value
+ISNA 1: value
+ISNUMBER 1: value
+ISODD 1: number
+ISTEXT 1: value
+LAMBDA 1+: (parameter) result
+LET 3+ pairs: (name value) result
+N 1: value
 NA 0
-NOT 1
-OR 1+
-SWITCH 3+
+NOT 1: condition?
+OR 1+: (condition?)
+SWITCH 3+: value (match result) default
 TRUE 0
-XOR 1+
+XOR 1+: (condition?)
 
 # Lookups and arrays
-CHOOSE 2+
-COLUMN 0-1
-COLUMNS 1
-FILTER 2-3
-GETPIVOTDATA 2+ pairs
-HLOOKUP 3-4
-HSTACK 1+
-INDEX 2-4
-INDIRECT 1-2
-LOOKUP 2-3
-MATCH 2-3
-OFFSET 3-5
-ROW 0-1
-ROWS 1
-SEQUENCE 1-4
-SORT 1-4
-SORTBY 2+
-TRANSPOSE 1
-UNIQUE 1-3
-VLOOKUP 3-4
-VSTACK 1+
-XLOOKUP 3-6
-XMATCH 2-4
+CHOOSE 2+: index (choice)
+COLUMN 0-1: reference
+COLUMNS 1: array
+FILTER 2-3: array include if_empty
+GETPIVOTDATA 2+ pairs: data_field pivot_table (field item)
+HLOOKUP 3-4: value table row approximate
+HSTACK 1+: (array)
+INDEX 2-4: array row column area
+INDIRECT 1-2: address a1_style
+LOOKUP 2-3: value lookup_range result_range
+MATCH 2-3: value range match_type
+OFFSET 3-5: reference rows columns height width
+ROW 0-1: reference
+ROWS 1: array
+SEQUENCE 1-4: rows columns start step
+SORT 1-4: array index order by_column
+SORTBY 2+: array (by_array order)
+TRANSPOSE 1: array
+UNIQUE 1-3: array by_column exactly_once
+VLOOKUP 3-4: value! table! column! approximate!
+VSTACK 1+: (array)
+XLOOKUP 3-6: value lookup_range result_range if_not_found match_mode search_mode
+XMATCH 2-4: value range match_mode search_mode
 
 # Totals
-AGGREGATE 3+
-AVERAGE 1+
-AVERAGEIF 2-3
-AVERAGEIFS 3+ pairs
-COUNT 1+
-COUNTA 1+
-COUNTBLANK 1
-COUNTIF 2
-COUNTIFS 2+ pairs
-LARGE 2
-MAX 1+
-MAXIFS 3+ pairs
-MEDIAN 1+
-MIN 1+
-MINIFS 3+ pairs
-PERCENTILE 2
-PRODUCT 1+
-RANK 2-3
-RANK.EQ 2-3
-SMALL 2
-STDEV 1+
-STDEV.P 1+
-STDEV.S 1+
-SUBTOTAL 2+
-SUM 1+
-SUMIF 2-3
-SUMIFS 3+ pairs
-SUMPRODUCT 1+
+AGGREGATE 3+: function options range (range_or_k)
+AVERAGE 1+: (number)
+AVERAGEIF 2-3: range criterion average_range
+AVERAGEIFS 3+ pairs: average_range (range criterion)
+COUNT 1+: (value!)
+COUNTA 1+: (value!)
+COUNTBLANK 1: range
+COUNTIF 2: range! criterion!
+COUNTIFS 2+ pairs: (range! criterion!)
+LARGE 2: array rank
+MAX 1+: (number!)
+MAXIFS 3+ pairs: max_range (range criterion)
+MEDIAN 1+: (number)
+MIN 1+: (number!)
+MINIFS 3+ pairs: min_range (range criterion)
+PERCENTILE 2: array fraction
+PRODUCT 1+: (number)
+RANK 2-3: number range order
+RANK.EQ 2-3: number range order
+SMALL 2: array rank
+STDEV 1+: (number)
+STDEV.P 1+: (number)
+STDEV.S 1+: (number)
+SUBTOTAL 2+: function (range)
+SUM 1+: (number!)
+SUMIF 2-3: range! criterion! sum_range!
+SUMIFS 3+ pairs: sum_range! (range! criterion!)
+SUMPRODUCT 1+: (array)
 
 # Numbers
-ABS 1
-CEILING 2
-EXP 1
-FLOOR 2
-INT 1
-LN 1
-LOG 1-2
-MOD 2
-MROUND 2
-POWER 2
-QUOTIENT 2
+ABS 1: number!
+CEILING 2: number multiple
+EXP 1: number
+FLOOR 2: number multiple
+INT 1: number
+LN 1: number
+LOG 1-2: number base
+MOD 2: number! divisor!
+MROUND 2: number multiple
+POWER 2: number power
+QUOTIENT 2: number divisor
 RAND 0
-RANDBETWEEN 2
-ROUND 2
-ROUNDDOWN 2
-ROUNDUP 2
-SIGN 1
-SQRT 1
-TRUNC 1-2
+RANDBETWEEN 2: lowest highest
+ROUND 2: number! digits!
+ROUNDDOWN 2: number digits
+ROUNDUP 2: number digits
+SIGN 1: number
+SQRT 1: number
+TRUNC 1-2: number digits
 
 # Text
-CHAR 1
-CLEAN 1
-CONCAT 1+
-CONCATENATE 1+
-EXACT 2
-FIND 2-3
-LEFT 1-2
-LEN 1
-LOWER 1
-MID 3
-PROPER 1
-REPLACE 4
-REPT 2
-RIGHT 1-2
-SEARCH 2-3
-SUBSTITUTE 3-4
-TEXT 2
-TEXTAFTER 2-6
-TEXTBEFORE 2-6
-TEXTJOIN 3+
-TEXTSPLIT 2-6
-TRIM 1
-UPPER 1
-VALUE 1
+CHAR 1: code
+CLEAN 1: text
+CONCAT 1+: (text)
+CONCATENATE 1+: (text)
+EXACT 2: text other_text
+FIND 2-3: sought text start
+LEFT 1-2: text! length!
+LEN 1: text!
+LOWER 1: text
+MID 3: text start length
+PROPER 1: text
+REPLACE 4: text start length new_text
+REPT 2: text times
+RIGHT 1-2: text! length!
+SEARCH 2-3: sought text start
+SUBSTITUTE 3-4: text old_text new_text instance
+TEXT 2: value format
+TEXTAFTER 2-6: text delimiter instance match_mode match_end if_not_found
+TEXTBEFORE 2-6: text delimiter instance match_mode match_end if_not_found
+TEXTJOIN 3+: delimiter ignore_empty (text)
+TEXTSPLIT 2-6: text column_delimiter row_delimiter ignore_empty match_mode pad_with
+TRIM 1: text!
+UPPER 1: text
+VALUE 1: text
 
 # Dates
-DATE 3
-DATEDIF 3
-DATEVALUE 1
-DAY 1
-DAYS 2
-EDATE 2
-EOMONTH 2
-HOUR 1
-ISOWEEKNUM 1
-MINUTE 1
-MONTH 1
-NETWORKDAYS 2-3
+DATE 3: year month day
+DATEDIF 3: start_date end_date unit
+DATEVALUE 1: text
+DAY 1: date
+DAYS 2: end_date start_date
+EDATE 2: start_date months
+EOMONTH 2: start_date months
+HOUR 1: time
+ISOWEEKNUM 1: date
+MINUTE 1: time
+MONTH 1: date!
+NETWORKDAYS 2-3: start_date end_date holidays
 NOW 0
-TIME 3
+TIME 3: hour minute second
 TODAY 0
-WEEKDAY 1-2
-WEEKNUM 1-2
-WORKDAY 2-3
-YEAR 1
-YEARFRAC 2-3
+WEEKDAY 1-2: date! numbering!
+WEEKNUM 1-2: date numbering
+WORKDAY 2-3: start_date days holidays
+YEAR 1: date!
+YEARFRAC 2-3: start_date end_date basis

@@ -16,7 +16,7 @@ import ./view
 // Edits a nested formula, keeping its brackets and its indentation in agreement.
 data Options {
   file: cli.File?,       // a formula to start with; the file is never changed
-  functions: cli.File?,  // more functions, with a line such as `MARGIN 2-3` for each
+  functions: cli.File?,  // more functions, with a line such as `MARGIN 2: price cost` for each
 }
 
 Options is cli.Cli { file as "FILE", functions as "--functions LIST" }
