@@ -18,6 +18,7 @@ pub type Editor {
   pub notice: Text = "",            // what came of the last key, if that needs saying
   pub remark: Remark? = none,       // on the last key, if it unwrapped brackets that group
   pub for_clipboard: Text? = none,  // an export that main hasn't yet sent to the terminal
+  pub shows_labels: Bool = true,
   pub top_row: Int = 0,
   pub left_column: Int = 0,
   pub page_rows: Size = 1,

@@ -34,6 +34,20 @@ pub fn Group.argument_count(self) -> Int {
   if @is_empty { 0 } else { @separators.size + 1 }
 }
 
+// Returns the index of the argument that has this position.
+pub fn Group.argument_index(self, position: Size) -> Size {
+  @separators.partition_point(at => at < position)
+}
+
+// An argument's start and end take in the spaces around it.
+pub fn Group.argument_start(self, index: Size) -> Size {
+  if index == 0 { @opener + 1 } else { @separators[index - 1] + 1 }
+}
+
+pub fn Group.argument_end(self, index: Size) -> Size {
+  if index == @separators.size { @end } else { @separators[index] }
+}
+
 pub data Outline {
   kinds: List<Kind>,
   groups: List<Group> = [],             // in the order of their openers

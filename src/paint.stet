@@ -1,8 +1,9 @@
-// Draws the formula, with line numbers, indentation guides and colors.
+// Draws the formula, with line numbers, indentation guides, colors and labels.
 import extra/tui { Color, Frame, Style }
 import ./editor { Editor }
 import ./formula { Formula }
 import ./hints { Hint }
+import ./labels
 import ./motion { columns_per_level }
 import ./moves
 import ./outline { Outline }
@@ -12,6 +13,8 @@ import ./syntax
 const level_colors: [Color; 4] = [:cyan, :yellow, :magenta, :blue]
 
 const hint_style = Style { color: :red, bold: true, reverse: true, underline: true }
+
+const columns_before_label = 2
 
 fn level_color(level: Size) -> Color { level_colors[level % level_colors.size] }
 
@@ -41,6 +44,7 @@ pub fn draw(edit frame: Frame, state: Editor, shape: Outline, hints: [Hint]) {
   for hint in hints { styles[hint.at] = hint_style }
   gutter = gutter_width(formula)
   origin = gutter - state.left_column
+  has_labels = state.shows_labels and not formula.has_unfinished_quote()
   var start: Size = 0, indent: Size = 0
   for row in 0..=min(last_row(formula), state.top_row + frame.rows) {
     end = formula.line_end(start)
@@ -48,6 +52,15 @@ pub fn draw(edit frame: Frame, state: Editor, shape: Outline, hints: [Hint]) {
       frame.put(origin, row - state.top_row, "", Style {})
       append_guides(edit frame, indent)
       append_cells(edit frame, formula.cells[start..end], styles[start..end])
+      if has_labels
+          and labels.for_line(formula.cells, shape, state.known.value, start) is some(label) {
+        column = origin + motion.column_of(formula, end) + columns_before_label
+        fits = gutter <= column <= frame.columns - tui.display_width(label)
+        if fits {
+          frame.put(column, row - state.top_row, label, Style { dim: true })
+        }
+      }
+
       number = "{row + 1}".pad_start(gutter - 2)
       frame.put(0, row - state.top_row, number, Style { dim: not start <= formula.cursor <= end })
       has_hint = hints.any(hint => start <= hint.at < end)

@@ -4,9 +4,10 @@ import extra/tui { Key, Mods, Style }
 import ./editor { Editor }
 import ./edits { Command }
 import ./hints { Hint }
+import ./labels
 import ./motion { Motion }
 import ./moves
-import ./outline { Outline }
+import ./outline { Group, Outline }
 import ./paint
 import ./typing { Typing }
 
@@ -55,11 +56,12 @@ const key_help: List<List<(Str, Str)>> = [
   ],
   [
     ("^N", "next hint"),
+    ("^L", "labels"),
     ("^Z", "undo"),
     ("^Y", "redo"),
     ("^X", "clear"),
-    ("^E", "copy line"),
-    ("^Q", "quit and print"),
+    ("^E", "copy"),
+    ("^Q", "quit"),
   ],
 ]
 
@@ -96,14 +98,22 @@ fn current_call(state: Editor, shape: Outline) -> Text {
 
   count = group.argument_count()
   place = if formula.cursor > group.opener and count > 0 {
-    "argument {group.separators.count(at => at < formula.cursor) + 1} of {count}"
+    "argument {group.argument_index(formula.cursor) + 1} of {count}"
   } else {
     count.with_noun("argument", "arguments")
   }
 
   arity = state.known.find(group.name(formula.cells))
   takes = if arity is some(known) { " (takes {known.description()})" } else { "" }
-  " {group.label(formula.cells)}: {place}{takes}"
+  " {group.label(formula.cells)}: {place}{takes}{cursor_argument(state, shape, group) else ""}"
+}
+
+// On the current call's name, the cursor is in an argument of the call around that.
+fn cursor_argument(state: Editor, shape: Outline, current: Group) -> Text? {
+  formula = state.formula
+  call = try shape.group_around(formula.cursor)
+  name = try labels.name_at(formula.cells, state.known.value, call, formula.cursor)
+  if call.opener == current.opener { " - {name}" } else { " - {call.name(formula.cells)}'s {name}" }
 }
 
 fn message(state: Editor, found: [Hint]) {
@@ -127,6 +137,7 @@ fn handle(edit state: Editor, event: tui.Event) -> Bool {
   match event {
     :paste(text) => state.paste(text)
     :key(:char('n'), :ctrl) => state.go_to_next_hint()
+    :key(:char('l'), :ctrl) => toggle_labels(edit state)
     :key(:char('z'), :ctrl) => state.undo()
     :key(:char('y'), :ctrl) => state.redo()
     :key(:char('x'), :ctrl) => state.clear()
@@ -139,6 +150,11 @@ fn handle(edit state: Editor, event: tui.Event) -> Bool {
   }
 
   true
+}
+
+fn toggle_labels(edit state: Editor) {
+  state.shows_labels = not state.shows_labels
+  ui.repaint()  // Ctrl-L is also the usual way to mend a garbled screen.
 }
 
 fn quit_if_exportable(edit state: Editor) {

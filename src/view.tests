@@ -14,6 +14,8 @@ const shift_tab = "\x1b[Z"
 const delete = "\x1b[3~"
 const page_up = "\x1b[5~"
 const page_down = "\x1b[6~"
+const ctrl_e = "\x05"
+const ctrl_l = "\x0c"
 const ctrl_u = "\x15"
 const ctrl_z = "\x1a"
 
@@ -32,15 +34,15 @@ fn Outcome.picture(self) -> Text { picture_of(@state.formula) }
 
 fn Outcome.row(self, number: Size) -> Text { @frame.text().lines()[number].trim_end() }
 
-test "the formula is shown spread out, with line numbers and guides" {
+test "the formula is shown spread out, with line numbers, guides and labels" {
   shown = after_keys("=IF(AND(F(a),b),1,2)", "")
   expect List.filled_by(6, row => shown.row(row)) == [
     " 1  =IF(",
-    " 2  │ AND(",
-    " 3  │ │ F(a),",
-    " 4  │ │ b),",
-    " 5  │ 1,",
-    " 6  │ 2)",
+    " 2  │ AND(  condition",
+    " 3  │ │ F(a),  condition",
+    " 4  │ │ b),  condition",
+    " 5  │ 1,  then",
+    " 6  │ 2)  else",
   ]
   expect shown.frame.cursor == (4, 0)
 }
@@ -181,12 +183,87 @@ test "the status line describes the current call" {
 test "a hint is marked and explained, and its bracket can be reached and moved" {
   broken = "=IF(AND(a,b,1,2))"
   shown = after_keys(broken, "")
-  expect shown.row(1) == " 2! │ AND(a, b, 1, 2))"
+  expect shown.row(1) == " 2! │ AND(a, b, 1, 2))  condition"
   expect shown.row(20).starts_with("Line 2: AND probably closes too late")
 
   mended = after_keys(broken, "\x0e\x0f\x0f")
   expect mended.picture() == "=IF(\n  AND(a, b|), 1, 2)" and mended.row(20) == ""
   expect after_keys("a", "\x0e").row(20) == "Nothing looks misplaced."
+}
+
+// Returns the dim text that ends each line of the formula, or "" where there's none.
+fn Outcome.labels(self) -> List<Text> {
+  rows = motion.row_of(@state.formula, @state.formula.cells.size) + 1
+  @frame.runs()[..rows].map(runs => match runs.last_where(run => not run.text.is_blank()) {
+    some(run) if run.style == Style { dim: true } and run.text.trim().to_int() is none =>
+      copy run.text.trim()
+    else => copy ""
+  })
+}
+
+const choice = `=IF(A1>0,SUM(B1,B2),"n")`
+
+test "a line that begins a named argument is labeled, and the label follows the brackets" {
+  to_line_4 = pasted(choice) + down.repeat(3)
+  expect after_keys("", to_line_4).labels() == ["", "condition", "then", "else"]
+  expect after_keys("", "{to_line_4}\t").labels() == ["", "condition", "then", "number"]
+  expect after_keys("", "{to_line_4}\t{ctrl_z}").labels() == ["", "condition", "then", "else"]
+}
+
+test "repeated arguments are labeled in rounds" {
+  expect after_keys("", pasted(`=SWITCH(LEFT(A1),"N",1,"S",2,0)`)).labels()
+    == ["", "value", "match", "result", "match", "result", "default"]
+  expect after_keys("", pasted("=LET(x,ABS(A1),x*2)")).labels() == ["", "name", "value", "result"]
+}
+
+test "an empty argument is labeled, but not a blank line, a further line or an extra argument" {
+  expect after_keys("IF(a,,b,c)", "").labels() == ["", "condition", "then", "else", ""]
+  expect after_keys("IF(a+b,c)", "{down}\r{right}\r").labels() == ["", "", "condition", "", "then"]
+}
+
+test "Ctrl-L hides and shows the labels, and is no step to undo" {
+  hidden = pasted(choice) + ctrl_l
+  expect after_keys("", hidden).labels() == ["", "", "", ""]
+  expect after_keys("", hidden + ctrl_l).labels() == ["", "condition", "then", "else"]
+  expect after_keys("", hidden + ctrl_z).line() == ""
+  expect after_keys("", "{hidden}{ctrl_z}\x19").labels() == ["", "", "", ""]
+}
+
+test "no label shows while a quote is unfinished" {
+  quoted = pasted(choice) + each(down, ctrl_end) + "\""
+  expect after_keys("", quoted).labels() == ["", "", "", ""]
+  expect after_keys("", "{quoted}\x7f").labels() == ["", "condition", "then", "else"]
+}
+
+test "a label is shown only if it fits whole" {
+  expect after_keys("IF(a,b)", "", size: (19, 24)).row(1) == " 2  │ a,  condition"
+  expect after_keys("IF(a,b)", "", size: (18, 24)).row(1) == " 2  │ a,"
+}
+
+test "scrolling sideways never leaves part of a label" {
+  shown = after_keys("IF(a,{"b".repeat(each(25..45))})", ctrl_end, size: (40, 24))
+  expect shown.labels()[1] == if shown.state.left_column <= 6 { "condition" } else { "" }
+}
+
+test "the cursor can't enter a label, and none is copied or exported" {
+  expect after_keys(choice, "{down}{end}").frame.cursor == (11, 1)
+  expect after_keys(choice, "{down}{end}{right}").frame.cursor == (6, 2)
+
+  copied = after_keys("", pasted(choice) + ctrl_e)
+  expect copied.state.for_clipboard == choice and copied.line() == choice
+}
+
+test "the status line names the cursor's argument, even while labels are hidden" {
+  first = each("", ctrl_l)
+  expect after_keys(choice, first + down.repeat(3)).row(19)
+    == " IF: argument 3 of 3 (takes 2 or 3) - else"
+  expect after_keys(choice, first + down.repeat(2)).row(19)
+    == " SUM: 2 arguments (takes 1 or more) - IF's then"
+}
+
+test "the help fits in 80 columns" {
+  expect after_keys("", "").row(23)
+    == "^N next hint  ^L labels  ^Z undo  ^Y redo  ^X clear  ^E copy  ^Q quit"
 }
 
 // Pastes the formula, puts the cursor just inside the named call's bracket, and types the keys.
@@ -351,6 +428,29 @@ fn Input.bytes(self) -> Text {
   }
 }
 
+// Works out each line's label by counting separators, for a formula that calls IF and AND.
+fn plain_labels(cells: [syntax.Cell]) -> List<Str> {
+  shape = Outline(cells)
+  var found: List<Str> = List.filled(cells.count(cell => cell is :line_break(_)) + 1, "")
+  for call in shape.groups.filter(group => not group.is_empty) {
+    for index, before in [call.opener] + call.separators {
+      start = shape.after_spaces(before + 1)
+      if cells[start - 1] is not :line_break(_) { continue }
+      found[cells[..start].count(cell => cell is :line_break(_))] = match (
+        call.name(cells)[..],
+        index,
+      ) {
+        ("IF", 0) | ("AND", _) => "condition"
+        ("IF", 1) => "then"
+        ("IF", 2) => "else"
+        else => ""
+      }
+    }
+  }
+
+  found
+}
+
 // Draws a formula's lines from their text alone, with a guide for each bracket that's open.
 fn plain_rows(cells: [syntax.Cell]) -> List<Text> {
   if cells.is_empty() { return ["Paste or type a formula."] }
@@ -370,7 +470,7 @@ fn plain_rows(cells: [syntax.Cell]) -> List<Text> {
 
 type Inputs = List<Input> where it.size <= 12
 
-test "whatever keys are pressed, the screen indents each line by its open brackets" (
+test "whatever keys are pressed, the screen indents and labels each line by its brackets" (
   inputs: Inputs,
 ) {
   start = each("", `=IF(AND(a>1,F()),{1,2},T[(]&")",-IF(b, 'x)'!A1))`)
@@ -379,10 +479,17 @@ test "whatever keys are pressed, the screen indents each line by its open bracke
   if state.formula.has_unfinished_quote() or state.left_column > 0 { return }
 
   rows = plain_rows(state.formula.cells)
+  names = plain_labels(state.formula.cells)
   gutter = max("{rows.size}".size, 2) + 2
   for number, row in rows[state.top_row..].first_items(state.page_rows) {
     on_screen = shown.row(number).pad_end(gutter)[gutter..]
-    fits = gutter + row.char_count() <= 120
-    expect if fits { on_screen == row } else { row.starts_with(on_screen) }
+    labeled = "{row}  {names[state.top_row + number]}".trim_end()
+    expect if gutter + labeled.char_count() <= 120 {
+      on_screen == labeled
+    } else if gutter + row.char_count() <= 120 {
+      on_screen == row
+    } else {
+      row.starts_with(on_screen)
+    }
   }
 }
