@@ -116,6 +116,16 @@ pub fn Editor.go_to_next_hint(edit self) {
   (@goal_column, @is_typing_word) = (none, false)
 }
 
+pub fn Editor.fix(edit self) {
+  found = hints.hints_for(@formula, Outline(@formula.cells), @known.value)
+  fix = found.get(hints.shown_index(found, @formula))?.fix else {
+    @notice = Refusal.nothing_to_fix.message
+    return
+  }
+
+  @accept(edits.after_fix(@formula, fix)) catch refusal { @notice = refusal.message }
+}
+
 pub fn Editor.run(edit self, command: Command) {
   claim if edits.after_command(old @formula, command) returns edited {
     @formula == edited.formula and @remark == edited.remark

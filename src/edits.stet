@@ -1,10 +1,10 @@
-// The edits that aren't a single typed key: commands and pastes.
+// The edits that aren't a single typed key: commands, fixes and pastes.
 import ./balance { bracket_count, is_balanced }
 import ./change
 import ./formula { Formula }
 import ./grouping { Remark, groups_operators }
 import ./layout
-import ./moves
+import ./moves { Fix }
 import ./outline { Outline }
 import ./refusal { Refusal }
 import ./spacing { reads_the_same }
@@ -79,13 +79,22 @@ pub fn after_command(before: Formula, command: Command) -> Edited {
   }
 
   after = change.applied(before, planned)
+  check_commas(before, after)
+  Edited { formula: after, remark: planned.remark }
+}
 
-  // An array's semicolon that's left outside its braces would change how every call is read.
+pub fn after_fix(before: Formula, fix: Fix) -> Formula {
+  if before.has_unfinished_quote() { fail Refusal.unfinished_quote }
+  after = change.applied(before, moves.make_fix(before, Outline(before.cells), fix))
+  check_commas(before, after)
+  after
+}
+
+// An array's semicolon that's left outside its braces would change how every call is read.
+fn check_commas(before: Formula, after: Formula) {
   if outline.has_decimal_commas(after.cells) and not outline.has_decimal_commas(before.cells) {
     fail Refusal.loose_semicolon
   }
-
-  Edited { formula: after, remark: planned.remark }
 }
 
 // A paste goes in as it is, even if its brackets don't balance. Unless it's only a small piece,

@@ -59,7 +59,7 @@ pub fn Functions.parameters_of(self, name: Str) -> read Parameters? {
 }
 
 // Excel writes these prefixes on some names in the files that it saves.
-fn key_for(name: Str) -> Text {
+pub fn key_for(name: Str) -> Text {
   unicode.upper(name).trim_prefix("@").trim_prefix("_XLFN.").trim_prefix("_XLWS.")
 }
 

@@ -1,13 +1,14 @@
-// Says what looks wrong with a formula, and where. A hint never changes anything.
+// Says what looks wrong with a formula, where, and how to fix it. Nothing here changes it.
 import ./formula { Formula }
 import ./functions { Functions }
+import ./moves { Fix }
 import ./outline { Outline }
 import ./spacing
 import ./suspects { Holder, Miscount }
 import ./syntax { Cell, Kind }
 
 // `at` is the cell to point to.
-pub data Hint { at: Size, message: Text }
+pub data Hint { at: Size, message: Text, fix: Fix? = none }
 
 // The most useful come first.
 pub fn hints_for(formula: Formula, shape: Outline, known: Functions) -> List<Hint> {
@@ -24,9 +25,9 @@ pub fn hints_for(formula: Formula, shape: Outline, known: Functions) -> List<Hin
     + about_unjoined_lines(shape)
 }
 
-// Returns the index of the hint that points to the cursor.
-pub fn at_cursor(hints: [Hint], formula: Formula) -> Size? {
-  hints.find_where(hint => hint.at == formula.cursor)
+// Returns the index of the hint that points to the cursor, or else of the first.
+pub fn shown_index(hints: [Hint], formula: Formula) -> Size {
+  hints.find_where(hint => hint.at == formula.cursor) else 0
 }
 
 // Returns where to go for the next hint, which is the first unless the cursor is at one.
@@ -43,14 +44,21 @@ pub fn next_position(hints: [Hint], formula: Formula) -> Size? {
   positions.get(next)
 }
 
+table advice_for(is_late: Bool, has_fix: Bool) -> Str {
+  true  | true  => "probably closes too late (^F fixes it)"
+  true  | false => "probably closes too late (^O pushes out)"
+  false | true  => "probably closes too early (^F fixes it)"
+  false | false => "probably closes too early (^P pulls in)"
+}
+
 fn about_miscount(cells: [Cell], shape: Outline, found: Miscount) -> Hint {
   // Nested calls often have the same name, so the message has to say which one is meant.
   is_outer = found.suspect is some(blamed) and found.holder.group?.opener != blamed.group.opener
   problem = describe(cells, found.holder, is_outer)
   if found.suspect is some(suspect) {
-    advice = if suspect.shift < 0 { "too late (^O pushes out)" } else { "too early (^P pulls in)" }
-    message = "{suspect.group.label(cells)} probably closes {advice}. {problem}"
-    return Hint { at: suspect.group.end, message }
+    advice = advice_for(is_late: suspect.shift < 0, has_fix: suspect.fix is not none)
+    message = "{suspect.group.label(cells)} {advice}. {problem}"
+    return Hint { at: suspect.group.end, message, fix: suspect.fix }
   }
 
   at = match found.holder.group {

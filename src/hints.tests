@@ -12,16 +12,27 @@ fn pointed(picture: Str) -> List<Text> {
 
 test "a suspect's closer is pointed to, with the reason" {
   expect pointed("IF(AND(a,b))") == [
-    "IF(AND(a,b|)) AND probably closes too late (^O pushes out). The IF around it has 1 argument, but takes 2 or 3.",
+    "IF(AND(a,b|)) AND probably closes too late (^F fixes it). The IF around it has 1 argument, but takes 2 or 3.",
   ]
   expect pointed("IF(a,b),c")
-    == ["IF(a,b|),c IF probably closes too early (^P pulls in). An argument is outside every call."]
+    == ["IF(a,b|),c IF probably closes too early (^F fixes it). An argument is outside every call."]
 }
 
 test "a suspect may be the call whose count is wrong" {
   expect pointed("F(MID(a,1),2)") == [
-    "F(MID(a,1|),2) MID probably closes too early (^P pulls in). MID has 2 arguments, but takes 3.",
+    "F(MID(a,1|),2) MID probably closes too early (^F fixes it). MID has 2 arguments, but takes 3.",
   ]
+}
+
+test "a suspect that no pushes or pulls would suit has no fix" {
+  (text, key) = each(
+    ("IF(ABS(,b))", "^O"),
+    ("IF(ABS(),,a,b)", "^P"),
+    ("IF(ABS()+1,a,b,c)", "^P"),
+    ("MID(a),1),2", "^P"),
+  )
+  hint = hints_in(drawn(text))[0]
+  expect hint.fix is none and hint.message.contains(key)
 }
 
 test "with no suspect, the call itself is pointed to" {
@@ -31,7 +42,7 @@ test "with no suspect, the call itself is pointed to" {
 
 test "a missing closer is traced to the call that took its parent's" {
   expect pointed("IF(NOT(a,1,2)") == [
-    "IF(NOT(a,1,2|) NOT probably closes too late (^O pushes out). The IF around it has 1 argument, but takes 2 or 3.",
+    "IF(NOT(a,1,2|) NOT probably closes too late (^F fixes it). The IF around it has 1 argument, but takes 2 or 3.",
     "IF|(NOT(a,1,2) IF is never closed. Type the missing bracket where it belongs.",
   ]
 }

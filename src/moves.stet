@@ -12,6 +12,10 @@ import ./refusal { Refusal }
 import ./syntax { Cell, is_outside_quotes, quoting_at_end }
 import ./values { values }
 
+// How a hint would move a closer: back to a separator or an operator that stands directly in its
+// group, or on by some pulls.
+pub type Fix = close_before(at: Size) | pull(closer: Size, times: Int)
+
 // No quote is unfinished, and the outline is this formula's.
 pub spec fn is_ready(formula: Formula, shape: Outline) -> Bool {
   quoting_at_end(formula.cells) is :outside and shape.describes(formula.cells)
@@ -63,17 +67,22 @@ pub fn pull(formula: Formula, shape: Outline) -> Change {
 
   group = current_group(formula, shape) else fail Refusal.outside_brackets
   if not group.is_closed { fail Refusal.nothing_to_pull }
-  next = shape.after_spaces(group.end + 1)
+  end = end_of_pull(shape, group.end + 1)
+  var change = extended(formula, shape, group, end)
+  if formula.cursor == group.end { change.cursor = end }
+  change
+}
+
+// Returns where one pull takes a closer that's in front of this position.
+fn end_of_pull(shape: Outline, position: Size) -> Size {
+  next = shape.after_spaces(position)
   start = match shape.kinds.get(next) {
     none | some(:closer) => fail Refusal.nothing_to_pull
     some(:separator) => next + 1
     else => next
   }
 
-  end = shape.before_spaces(shape.next_at_same_depth(start, :separator))
-  var change = extended(formula, shape, group, end)
-  if formula.cursor == group.end { change.cursor = end }
-  change
+  shape.before_spaces(shape.next_at_same_depth(start, :separator))
 }
 
 // The current call gives up its last argument. The cursor stays in the call, ready for another
@@ -88,6 +97,30 @@ pub fn push(formula: Formula, shape: Outline) -> Change {
   if group.is_empty { fail Refusal.nothing_to_push }
   end = shape.before_spaces(group.separators.last() else group.opener + 1)
   Change { ..shortened(formula, shape, group, end), cursor: min(formula.cursor, end) }
+}
+
+// One closer moves as the fix says, and the cursor goes to it.
+pub fn make_fix(formula: Formula, shape: Outline, fix: Fix) -> Change {
+  proved require is_ready(formula, shape)
+  require if fix is :close_before(at) { shape.kinds.get(at) is some(:separator | :operator) }
+
+  match fix {
+    :close_before(at) => {
+      end = shape.before_spaces(at)
+      Change { ..shortened(formula, shape, closed_group_around(shape, at), end), cursor: end }
+    }
+    :pull(closer, times) => {
+      group = closed_group_around(shape, closer)
+      var end: Size = group.end + 1
+      for _ in 0..times { end = end_of_pull(shape, end) }
+      Change { ..extended(formula, shape, group, end), cursor: end }
+    }
+  }
+}
+
+fn closed_group_around(shape: Outline, position: Size) -> Group {
+  if shape.group_around(position) is some(group) and group.is_closed { return group }
+  panic("only a call that's closed has a fix")
 }
 
 // The current call's name and brackets go, and its arguments take its place. If the brackets group,

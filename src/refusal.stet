@@ -5,6 +5,7 @@ pub table Refusal  | message: Str {
   outside_brackets | "There's no bracket open here."
   nothing_to_pull  | "There's nothing after this call to pull in."
   nothing_to_push  | "This call has no argument to push out."
+  nothing_to_fix   | "There's no fix to make: ^F works only when the hint that's shown offers it."
   quoted_name      | "This call can't be unwrapped: the quoted text in front is part of its name."
   loose_semicolon  | "An array's semicolon has to stay in its braces. Change it to a comma first."
   inside_quote     | "A line can't be split inside a quote."

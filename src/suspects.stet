@@ -3,14 +3,15 @@
 // Moving one closer hands arguments between a call and the call around it. So a closer is a suspect
 // if some such move leaves both of them with a number that they accept.
 import ./functions { Arity, Functions }
+import ./moves { Fix }
 import ./outline { Group, Outline }
-import ./syntax { Cell }
+import ./syntax { Cell, Kind }
 
 // A call, a pair of plain brackets or the whole formula. `arity` is none if it isn't known.
 pub data Holder { group: Group?, count: Int, arity: Arity? }
 
 // `shift` is how many more arguments the group should have, or fewer if it's negative.
-pub data Suspect { group: Group, shift: Int }
+pub data Suspect { group: Group, shift: Int, fix: Fix? }
 
 pub data Miscount { holder: Holder, suspect: Suspect? }
 
@@ -24,13 +25,18 @@ data Doubt {
 
 Doubt is Ordered
 
-data Candidate { child: Size, shift: Int, doubt: Doubt }
+data Candidate { child: Size, parent: Size, shift: Int, doubt: Doubt }
 
 const one_value = Arity { fewest: 1, most: 1 }
 
 fn Holder.accepts(self, count: Int) -> Bool { @arity?.accepts(count) else true }
 
 fn Holder.is_miscounted(self) -> Bool { not @accepts(@count) }
+
+fn Holder.separators_after(self, shape: Outline, position: Size) -> [Size] {
+  separators = if @group is some(group) { group.separators[..] } else { shape.loose_separators[..] }
+  separators[separators.partition_point(at => at < position)..]
+}
 
 // Where one closer explains two miscounts, only the outer one is returned.
 pub fn miscounts(cells: [Cell], shape: Outline, known: Functions) -> List<Miscount> {
@@ -44,16 +50,11 @@ pub fn miscounts(cells: [Cell], shape: Outline, known: Functions) -> List<Miscou
     (inner, outer) = (holders[child + 1], holders[parent])
     if not group.is_closed or not (inner.is_miscounted() or outer.is_miscounted()) { continue }
 
-    separators = if outer.group is some(around) {
-      around.separators[..]
-    } else {
-      shape.loose_separators[..]
-    }
-
-    later = separators.size - separators.partition_point(at => at < group.end)
+    later = outer.separators_after(shape, group.end).size
     shift = smallest_shift(inner, outer, later) else continue
     candidate = Candidate {
       child,
+      parent,
       shift,
       doubt: doubt_about(cells, shape, group, inner, outer, shift),
     }
@@ -73,8 +74,18 @@ pub fn miscounts(cells: [Cell], shape: Outline, known: Functions) -> List<Miscou
       blamed.add(candidate.child)
     }
 
-    suspect = best.get(index)
-      .map(chosen => Suspect { group: shape.groups[chosen.child], shift: chosen.shift })
+    suspect = best.get(index).map(chosen => {
+      (group, shift) = (shape.groups[chosen.child], chosen.shift)
+      (inner, outer) = (holders[chosen.child + 1], holders[chosen.parent])
+      fix = if shift < 0 {
+        fix_by_pushing(cells, shape, group, inner, outer, -shift)
+      } else {
+        fix_by_pulling(shape, group, inner, outer, shift)
+      }
+
+      Suspect { group, shift, fix }
+    })
+
     found.push(Miscount { holder, suspect })
   }
 
@@ -127,15 +138,67 @@ fn doubt_about(
   shift: Int,
 ) -> Doubt {
   is_lone_condition = inner.count == 1 and group.name(cells).upper_ascii() is "AND" | "OR"
-  is_followed_by_separator = shape.kinds.get(shape.after_spaces(group.end + 1)) is some(:separator)
   Doubt {
     explains_one_fault: not (outer.is_miscounted()
       and (inner.is_miscounted() or is_lone_condition)),
-    splits_a_value: shift > 0 and not is_followed_by_separator,
+    splits_a_value: shift > 0 and kind_after(shape, group.end) is not some(:separator),
     looseness: match inner.arity {
       some(arity) => if arity.most is none { 1 } else { 0 }
       none => 2
     },
     distance: shift.abs(),
   }
+}
+
+// Returns what follows this cell, spaces aside.
+fn kind_after(shape: Outline, at: Size) -> Kind? { shape.kinds.get(shape.after_spaces(at + 1)) }
+
+fn fix_by_pushing(
+  cells: [Cell],
+  shape: Outline,
+  group: Group,
+  inner: Holder,
+  outer: Holder,
+  fewest: Int,
+) -> Fix? {
+  pushes = if has_swallowed_branches(cells, shape, group, outer) { 2 } else { fewest }
+  separator = group.separators[group.separators.size - pushes]
+
+  // An empty argument that's left by itself counts as none.
+  becomes_empty = shape.before_spaces(separator) == group.opener + 1
+  if becomes_empty and not inner.accepts(0) { none } else { :close_before(separator) }
+}
+
+// In IF(AND(a,b,c,d)), the last two are more likely the IF's then and else.
+fn has_swallowed_branches(cells: [Cell], shape: Outline, group: Group, outer: Holder) -> Bool {
+  around = outer.group else return false
+  functions.key_for(group.name(cells)) is "AND" | "OR"
+    and group.argument_count() >= 4
+    and functions.key_for(around.name(cells)) == "IF"
+    and shape.after_spaces(around.opener + 1) == group.start
+    and shape.after_spaces(group.end + 1) == around.end
+}
+
+fn fix_by_pulling(shape: Outline, group: Group, inner: Holder, outer: Holder, shift: Int) -> Fix? {
+  later = outer.separators_after(shape, group.end)
+
+  // The first pull takes any rest of the current argument, which gives an empty call its first.
+  has_rest = kind_after(shape, group.end) is not some(:separator)
+  arguments = if has_rest and group.is_empty {
+    try smallest_shift(Holder { ..inner, count: 1 }, outer, later.size)
+  } else {
+    shift
+  }
+
+  stays_empty = group.is_empty
+    and not has_rest
+    and arguments == 1
+    and kind_after(shape, later[0]) is none | some(:separator | :closer)
+  if stays_empty and not inner.accepts(0) { return none }
+
+  // No pull gets past a closer that's extra.
+  stray = shape.stray_closers.get(shape.stray_closers.partition_point(at => at < group.end))
+  if arguments > 0 and stray is some(at) and at < later[arguments - 1] { return none }
+
+  :pull(group.end, if has_rest { arguments + 1 } else { arguments })
 }

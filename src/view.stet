@@ -56,6 +56,7 @@ const key_help: List<List<(Str, Str)>> = [
   ],
   [
     ("^N", "next hint"),
+    ("^F", "fix"),
     ("^L", "labels"),
     ("^Z", "undo"),
     ("^Y", "redo"),
@@ -124,7 +125,7 @@ fn message(state: Editor, found: [Hint]) {
   // A remark leaves the hint in view, since an unwrap may have left too many arguments.
   if state.remark is some(remark) { ui.text(remark.message, style: Style { color: :yellow }) }
 
-  index = hints.at_cursor(found, state.formula) else 0
+  index = hints.shown_index(found, state.formula)
   hint = found.get(index) else return
   line = motion.row_of(state.formula, hint.at) + 1
   others = if found.size > 1 { " (hint {index + 1} of {found.size})" } else { "" }
@@ -137,6 +138,7 @@ fn handle(edit state: Editor, event: tui.Event) -> Bool {
   match event {
     :paste(text) => state.paste(text)
     :key(:char('n'), :ctrl) => state.go_to_next_hint()
+    :key(:char('f'), :ctrl) => state.fix()
     :key(:char('l'), :ctrl) => toggle_labels(edit state)
     :key(:char('z'), :ctrl) => state.undo()
     :key(:char('y'), :ctrl) => state.redo()

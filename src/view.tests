@@ -15,7 +15,9 @@ const delete = "\x1b[3~"
 const page_up = "\x1b[5~"
 const page_down = "\x1b[6~"
 const ctrl_e = "\x05"
+const ctrl_f = "\x06"
 const ctrl_l = "\x0c"
+const ctrl_n = "\x0e"
 const ctrl_u = "\x15"
 const ctrl_z = "\x1a"
 
@@ -191,6 +193,57 @@ test "a hint is marked and explained, and its bracket can be reached and moved" 
   expect after_keys("a", "\x0e").row(20) == "Nothing looks misplaced."
 }
 
+fn fixed(text: Str) -> Text { after_keys("", pasted(text) + ctrl_f).line() }
+
+test "Ctrl-F makes the fewest pushes or pulls that suit both calls" {
+  expect fixed(`=IF(ISNA(A1,"none",B1))`) == `=IF(ISNA(A1),"none",B1)`
+  expect fixed(`=IFERROR(MID(A1),2,3,"")`) == `=IFERROR(MID(A1,2,3),"")`
+  expect fixed("=MID(a)&b,F(1,2),3") == "=MID(a&b,F(1,2),3)"
+  expect fixed("=IF(ABS(),a,b,c)") == "=IF(ABS(a),b,c)"
+  expect fixed("=IF(ABS()-a,b,c)") == "=IF(ABS(-a),b,c)"
+  expect fixed("=IF(NOT(a,b,c)") == "=IF(NOT(a),b,c"
+}
+
+test "an AND or OR with four arguments or more that's all of an IF gives up two" {
+  expect fixed("=IF(AND(A1>0,B1>0,C1,D1))") == "=IF(AND(A1>0,B1>0),C1,D1)"
+  expect fixed("=@if(or(a,b,c,d,e))") == "=@if(or(a,b,c),d,e)"
+
+  expect fixed("=IF(AND(A1>0,B1>0,C1))") == "=IF(AND(A1>0,B1>0),C1)"
+  expect fixed("=IF(XOR(a,b,c,d))") == "=IF(XOR(a,b,c),d)"
+  expect fixed("=IFERROR(AND(a,b,c,d))") == "=IFERROR(AND(a,b,c),d)"
+  expect fixed("=IF(-AND(a,b,c,d))") == "=IF(-AND(a,b,c),d)"
+  expect fixed("=IF(AND(a,b,c,d)+1)") == "=IF(AND(a,b,c),d+1)"
+}
+
+test "a fix leaves the cursor at the moved bracket, and is one step to undo" {
+  (text, picture) =
+    each(("=IF(ISNA(a,b,c))", "=IF(\n  ISNA(a|), b, c)"), ("=MID(a),b,c", "=MID(a,\n  b,\n  c|)"))
+  expect after_keys(text, ctrl_f).picture() == picture
+  expect after_keys(text, ctrl_f + ctrl_z).picture() == after_keys(text, "").picture()
+}
+
+test "Ctrl-F fixes the hint at the cursor, or else the first" {
+  text = "=IF(ISNA(a,b))+IF(ISNA(c,d))"
+  expect after_keys(text, ctrl_end + ctrl_f).line() == "=IF(ISNA(a),b)+IF(ISNA(c,d))"
+  expect after_keys(text, ctrl_n + ctrl_n + ctrl_f).line() == "=IF(ISNA(a,b))+IF(ISNA(c),d)"
+}
+
+test "Ctrl-F is refused if the hint that's shown has no fix" {
+  (text, keys) = each(
+    ("=IF(a,b)", ""),
+    ("=MID(a)", ""),
+    (`=IF(ISNA(a,b))&"`, ""),
+    ("=IF(ISNA(a,b))+MID(a)", "\x0e\x0e"),
+  )
+  shown = after_keys(text, keys + ctrl_f)
+  expect shown.picture() == after_keys(text, keys).picture() and shown.message().contains("no fix")
+}
+
+test "a fix can't turn commas into decimal points" {
+  shown = after_keys(`=MID(a,{1;2})`, ctrl_f)
+  expect shown.line() == `=MID(a,{1;2})` and shown.message().contains("array's semicolon")
+}
+
 // Returns the dim text that ends each line of the formula, or "" where there's none.
 fn Outcome.labels(self) -> List<Text> {
   rows = motion.row_of(@state.formula, @state.formula.cells.size) + 1
@@ -263,7 +316,7 @@ test "the status line names the cursor's argument, even while labels are hidden"
 
 test "the help fits in 80 columns" {
   expect after_keys("", "").row(23)
-    == "^N next hint  ^L labels  ^Z undo  ^Y redo  ^X clear  ^E copy  ^Q quit"
+    == "^N next hint  ^F fix  ^L labels  ^Z undo  ^Y redo  ^X clear  ^E copy  ^Q quit"
 }
 
 // Pastes the formula, puts the cursor just inside the named call's bracket, and types the keys.
@@ -416,6 +469,7 @@ table Keystroke | bytes: Str {
   unwrap        | "\x15"
   spread        | "\x12"
   next_hint     | "\x0e"
+  fix           | ctrl_f
   undo          | "\x1a"
   redo          | "\x19"
 }
