@@ -1,6 +1,7 @@
 // Says what looks wrong with a formula, where, and how to fix it. Nothing here changes it.
 import ./formula { Formula }
 import ./functions { Functions }
+import ./misfits { Misfit }
 import ./moves { Fix }
 import ./outline { Outline }
 import ./spacing
@@ -19,10 +20,17 @@ pub fn hints_for(formula: Formula, shape: Outline, known: Functions) -> List<Hin
     ]
   }
 
-  miscounts = suspects.miscounts(cells, shape, known).sorted_by(found => found.suspect is none)
-  miscounts.map(found => about_miscount(cells, shape, found))
+  odd = misfits.misfits(cells, shape, known).map(found => about_misfit(cells, found))
+  fixable = odd.filter(hint => hint.fix is not none)
+  blamed = Set.of(fixable.map(hint => hint.at))
+  miscounts = suspects.miscounts(cells, shape, known)
+    .filter(found => not (found.suspect is some(suspect) and blamed.has(suspect.group.end)))
+    .sorted_by(found => found.suspect is none)
+  fixable
+    + miscounts.map(found => about_miscount(cells, shape, found))
     + about_balance(cells, shape)
     + about_unjoined_lines(shape)
+    + odd.filter(hint => hint.fix is none)
 }
 
 // Returns the index of the hint that points to the cursor, or else of the first.
@@ -49,6 +57,20 @@ table advice_for(is_late: Bool, has_fix: Bool) -> Str {
   true  | false => "probably closes too late (^O pushes out)"
   false | true  => "probably closes too early (^F fixes it)"
   false | false => "probably closes too early (^P pulls in)"
+}
+
+fn about_misfit(cells: [Cell], found: Misfit) -> Hint {
+  call = found.call.name(cells)
+  oddity = match found.oddity {
+    :text => "is just text"
+    :number => "is just a number"
+    :comparison(_) => "holds a comparison"
+  }
+
+  problem = "{found.name} (argument {found.argument + 1}) {oddity}."
+  fix = found.fix else return Hint { at: found.start, message: "{call}'s {problem}" }
+  advice = advice_for(is_late: true, has_fix: true)
+  Hint { at: found.call.end, message: "{call} {advice}. Its {problem}", fix }
 }
 
 fn about_miscount(cells: [Cell], shape: Outline, found: Miscount) -> Hint {

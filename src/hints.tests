@@ -59,6 +59,39 @@ test "a line with nothing to join it to the one above is pointed to" {
   expect pointed("F(a b,\n  c\n  +\n  -d\n  )") == []
 }
 
+test "a misfit with a fix points to the closer, in place of a hint about counts" {
+  expect pointed(`=IF(AND(A1>0,B1>0,"y"),"n")`) == [
+    `=IF(AND(A1>0,B1>0,"y"|),"n") AND probably closes too late (^F fixes it). Its condition (argument 3) is just text.`,
+  ]
+  expect pointed(`=IF(AND(A1>0,B1>0,"y","n"))`) == [
+    `=IF(AND(A1>0,B1>0,"y","n"|)) AND probably closes too late (^F fixes it). Its condition (argument 3) is just text.`,
+  ]
+  expect pointed(`=IF(OR(WEEKDAY(A2,2>=6,B2="x")),1,0)`) == [
+    `=IF(OR(WEEKDAY(A2,2>=6,B2="x"|)),1,0) WEEKDAY probably closes too late (^F fixes it). Its numbering (argument 2) holds a comparison.`,
+  ]
+}
+
+test "a misfit with no fix points to the argument, and only a call's first has a hint" {
+  expect pointed(`OR(a, 5,"b")`) == [`OR(a, |5,"b") OR's condition (argument 2) is just a number.`]
+}
+
+test "misfits come first with a fix and last without, each in reading order" {
+  found = hints_in(drawn("F((OR(NOT(1),2)),MID(a),SUM(LEN(a>0)>1),AND(ABS(a>0),1)\nb"))
+  expect found.map(hint => copy hint.message.cut(' ').0)
+    == ["SUM", "LEN", "ABS", "AND", "MID", "F", "No", "NOT's", "OR's"]
+}
+
+test "comparisons and texts in their usual places get no hint" {
+  text = each(
+    "=SUM(--(A1:A9>5))",
+    `=COUNTIF(A:A,">5")`,
+    "=SUM(T[a>b])",
+    `=AND(A1,"y"=B1,TRUE)`,
+    "=MATCH(TRUE,A:A>5,0)",
+  )
+  expect pointed(text) == []
+}
+
 test "an unfinished quote is the only hint" {
   expect pointed(`IF(MID(a),"b)`)
     == [`IF(MID(a),|"b) This quote isn't finished. No bracket or line will move until it is.`]

@@ -168,6 +168,7 @@ test "it says so if there's no terminal" {
 
 test "a mistake in the list of functions is reported with its line" {
   Env.arguments = ["--functions", "ours.txt"]
-  Fs.files["ours.txt"] = copy "MARGIN 2\nMARKUP some\n".bytes
+  mistake = each("MARKUP some", "MARGIN 2-3: price cost")
+  Fs.files["ours.txt"] = copy "MARGIN 2\n{mistake}\n".bytes
   expect main() == 1 and Log.lines.any(line => line.contains("line 2 of the list of functions"))
 }

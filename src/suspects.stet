@@ -93,17 +93,27 @@ pub fn miscounts(cells: [Cell], shape: Outline, known: Functions) -> List<Miscou
 }
 
 fn holder_for(cells: [Cell], shape: Outline, known: Functions, group: Group) -> Holder {
+  Holder { group, count: group.argument_count(), arity: arity_of(cells, shape, known, group) }
+}
+
+fn arity_of(cells: [Cell], shape: Outline, known: Functions, group: Group) -> Arity? {
   // An array holds any number of values, and so do the second brackets of LAMBDA(…)(…).
   is_list = cells[group.opener] is :char('{') or shape.kinds.get(group.opener - 1) is some(:closer)
-  arity = if group.is_call() {
-    known.find(group.name(cells))
-  } else if is_list {
-    none
-  } else {
-    one_value
-  }
+  if group.is_call() { known.find(group.name(cells)) } else if is_list { none } else { one_value }
+}
 
-  Holder { group, count: group.argument_count(), arity }
+// Returns whether what's around the group would be within its greatest count with these arguments.
+pub fn has_room_around(
+  cells: [Cell],
+  shape: Outline,
+  known: Functions,
+  group: Group,
+  added: Int,
+) -> Bool {
+  parent = group.parent else return one_value.accepts(shape.loose_separators.size + 1 + added)
+  around = shape.groups[parent]
+  most = arity_of(cells, shape, known, around)?.most else return true
+  around.argument_count() + added <= most
 }
 
 // Returns the fewest arguments to move into `inner`, or out of it, that would suit both. `later` is

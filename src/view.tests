@@ -1,4 +1,5 @@
 // A Session runs the view with no terminal.
+import ./functions { Functions }
 import ./helpers { Piece, joined, picture_of }
 import ./syntax
 
@@ -24,8 +25,10 @@ const ctrl_z = "\x1a"
 data Outcome { state: Editor, frame: tui.Frame }
 
 // Opens the formula, and then types the keys.
-fn after_keys(text: Str, keys: Str, size: (Int, Int) = (80, 24)) -> Outcome {
-  var state = Editor(text), session = ui.Session.new(size)
+fn after_keys(text: Str, keys: Str, size: (Int, Int) = (80, 24), list: Str = "") -> Outcome {
+  var known = Functions.built_in()
+  known.add_list(list)
+  var state = Editor(text, known), session = ui.Session.new(size)
   _ = session.render((edit provider) => with ui.View = edit provider { show(edit state) })
   session.send_keys(keys)
   frame = session.render((edit provider) => with ui.View = edit provider { show(edit state) })
@@ -213,6 +216,43 @@ test "an AND or OR with four arguments or more that's all of an IF gives up two"
   expect fixed("=IFERROR(AND(a,b,c,d))") == "=IFERROR(AND(a,b,c),d)"
   expect fixed("=IF(-AND(a,b,c,d))") == "=IF(-AND(a,b,c),d)"
   expect fixed("=IF(AND(a,b,c,d)+1)") == "=IF(AND(a,b,c),d+1)"
+}
+
+test "Ctrl-F pushes out a condition that's just a value, with all that follows it" {
+  text = each(`=IF(AND(A1>0,B1>0,"y"),"n")`, `=IF(AND(A1>0,B1>0,"y","n"))`)
+  shown = after_keys("", pasted(text) + ctrl_f)
+  expect shown.line() == `=IF(AND(A1>0,B1>0),"y","n")` and shown.message() == ""
+  expect after_keys("", pasted(text) + ctrl_f + ctrl_z).line() == text
+  expect fixed("=IF(AND(A1>0;B1>0;0,5);0)") == "=IF(AND(A1>0;B1>0);0,5;0)"
+}
+
+test "Ctrl-F moves a comparison out of one call at a time" {
+  keys = pasted(`=IF(LEN(TRIM(D2>0)),"y","n")`) + ctrl_f
+  expect after_keys("", keys).line() == `=IF(LEN(TRIM(D2)>0),"y","n")`
+  expect after_keys("", keys + ctrl_f).line() == `=IF(LEN(TRIM(D2))>0,"y","n")`
+
+  third = after_keys("", keys + ctrl_f + ctrl_f)
+  expect third.line() == `=IF(LEN(TRIM(D2))>0,"y","n")` and third.message().contains("no fix")
+  expect fixed(`=IF(OR(WEEKDAY(A2,2>=6,B2="x")),1,0)`) == `=IF(OR(WEEKDAY(A2,2)>=6,B2="x"),1,0)`
+}
+
+test "Ctrl-N goes to a misfit that has no fix, and Ctrl-F changes nothing" {
+  (text, argument, message) = each(
+    (`=IF(OR(C2="A","B"),1,0)`, `|"B"`, "Line 2: OR's condition (argument 2) is just text."),
+    (`=IF("y",1,0)`, `|"y"`, "Line 2: IF's condition (argument 1) is just text."),
+    ("=ROUND(A1>0,2)", "|A1", "Line 2: ROUND's number (argument 1) holds a comparison."),
+  )
+  shown = after_keys("", pasted(text) + ctrl_n)
+  expect shown.picture().contains(argument) and shown.message() == message and fixed(text) == text
+}
+
+test "a user's list gives its own marks, and takes away the built-in names" {
+  list = "MARGIN 2-3: price cost! rate\nIF 2-3"
+  expect after_keys("", pasted("=MARGIN(A1,B1>0)") + ctrl_f, list: list).line()
+    == "=MARGIN(A1,B1)>0"
+
+  shown = after_keys("", pasted(`=IF("y",ABS(A1),0)`), list: list)
+  expect shown.message() == "" and shown.labels() == ["", "", "", ""]
 }
 
 test "a fix leaves the cursor at the moved bracket, and is one step to undo" {

@@ -1,0 +1,97 @@
+// Finds arguments that don't fit their places. They can show that a call closes too late even when
+// every count is right.
+import ./functions { Functions }
+import ./moves { Fix }
+import ./outline { Group, Outline }
+import ./suspects
+import ./syntax { Cell }
+
+pub type Oddity = text | number | comparison(at: Size)
+
+// `argument` is an index into the call's arguments, and `start` is that argument's first cell.
+pub data Misfit { call: Group, argument: Size, start: Size, name: Text, oddity: Oddity, fix: Fix? }
+
+// Returns each call's first misfit, in reading order.
+pub fn misfits(cells: [Cell], shape: Outline, known: Functions) -> List<Misfit> {
+  shape.groups
+    .filter_map(call => first_misfit(cells, shape, known, call))
+    .sorted_by(misfit => misfit.start)
+}
+
+fn first_misfit(cells: [Cell], shape: Outline, known: Functions, call: Group) -> Misfit? {
+  named = try known.parameters_of(call.name(cells))
+  for argument in 0..call.argument_count() {
+    parameter = try named.at(argument, call.argument_count())
+    mark = parameter.mark else continue
+    start = shape.after_spaces(call.argument_start(argument))
+    end = shape.before_spaces(call.argument_end(argument))
+    if start >= end { continue }
+
+    found = match mark {
+      :no_literal => lone_literal(cells, shape, start, end)
+      :no_comparison => first_comparison(cells, shape, start, end)
+    }
+
+    oddity = found else continue
+    fix = fix_for(cells, shape, known, call, argument, oddity)
+    return Misfit { call, argument, start, name: parameter.name, oddity, fix }
+  }
+
+  none
+}
+
+fn lone_literal(cells: [Cell], shape: Outline, start: Size, end: Size) -> Oddity? {
+  if shape.kinds[start..end].has(:opener) { return none }
+  text = syntax.text_of(cells[start..end])
+  if is_text(text) { :text } else if is_number(text) { :number } else { none }
+}
+
+fn is_text(text: Str) -> Bool {
+  inside = text.strip_prefix("\"")?.strip_suffix("\"") else return false
+  not inside.replace("\"\"", "").has('"')
+}
+
+// A comma that's within an argument is a decimal point.
+fn is_number(text: Str) -> Bool {
+  unsigned = text.strip_prefix("-") else text.trim_prefix("+")
+  number = unsigned.trim_suffix("%").trim().bytes
+  digits = number.count(byte => byte.is_digit())
+  points = number.count(byte => byte is '.' | ',')
+  digits > 0 and points <= 1 and digits + points == number.size
+}
+
+// This jumps over inner brackets, so that a deep formula's cells are each read only once.
+fn first_comparison(cells: [Cell], shape: Outline, start: Size, end: Size) -> Oddity? {
+  var at = start
+  while at < end {
+    match shape.kinds[at] {
+      :operator if cells[at] is :char('=' | '<' | '>') => return :comparison(at)
+      :opener => at = shape.groups[shape.groups.partition_point(group => group.opener < at)].end
+      else => at += 1
+    }
+  }
+
+  none
+}
+
+fn fix_for(
+  cells: [Cell],
+  shape: Outline,
+  known: Functions,
+  call: Group,
+  argument: Size,
+  oddity: Oddity,
+) -> Fix? {
+  (boundary, kept) = match oddity {
+    :text | :number => (try call.separators.get(argument - 1), Int(argument))
+    :comparison(at) => (at, argument + 1)
+  }
+
+  arity = known.find(call.name(cells)) else panic("only a known function has marks")
+  keeps_first = shape.before_spaces(boundary) > call.opener + 1
+  is_possible = call.is_closed
+    and arity.accepts(kept)
+    and keeps_first
+    and suspects.has_room_around(cells, shape, known, call, call.argument_count() - kept)
+  if is_possible { :close_before(boundary) } else { none }
+}

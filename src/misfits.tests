@@ -1,0 +1,81 @@
+import ./edits
+import ./formula { Formula }
+import ./helpers { drawn, picture_of }
+
+fn misfits_in(formula: Formula) -> List<Misfit> {
+  misfits(formula.cells, Outline(formula.cells), Functions.built_in())
+}
+
+fn oddity_in(text: Str) -> Oddity? { misfits_in(drawn(text)).first()?.oddity }
+
+test "a condition is a misfit if it's just one text or one number" {
+  expect oddity_in("NOT({each(`"y"`, `""`, ` "a""b(," `, `""""`)})") is some(:text)
+  expect oddity_in("NOT({each("0", "-1", "+1.5", ".5", "5.", "-12.5%", " -\n5 % ")})")
+    is some(:number)
+  expect oddity_in("AND(a;-0,5%)") is some(:number)
+}
+
+test "anything else may be a condition" {
+  argument = each(
+    "",
+    " ",
+    "A1",
+    "TRUE",
+    "F(1)",
+    "(1)",
+    `{1}`,
+    "1+1",
+    "1 2",
+    "1:1",
+    "--1",
+    "+-1",
+    "-",
+    ".",
+    "%",
+    "1%%",
+    "1.2.3",
+    "1E5",
+    `"a"&"b"`,
+    `"a" "b"`,
+    `"a"="b"`,
+    `-"a"`,
+    `"a"'b'"c"`,
+    "'a'",
+    "[a]",
+  )
+  expect oddity_in("AND(a,{argument})") is none
+}
+
+test "a comparison is a misfit only if it stands directly in a marked argument" {
+  expect oddity_in("SUM(F(a=b){each("=", "<", ">", "<>", ">=")}c=d)") is some(:comparison(10))
+  expect oddity_in("SUM({each("(a>b)", `{a>b}`, `">"`, "'a>b'!C1", "T[a>b]", "a+b")})") is none
+  expect oddity_in(each("SUMPRODUCT(a>b)", "ABS(a,b>c)", "SUM(F(a>b")) is none
+}
+
+// Returns the formula after its first misfit's fix, if that has one.
+fn fixed(text: Str) -> Text? {
+  formula = drawn(text)
+  picture_of(edits.after_fix(formula, try misfits_in(formula)[0].fix))
+}
+
+test "a fix closes the call after the last value that it keeps" {
+  expect fixed("IF(\n  AND(a ,\n    1),\n  2)") == "IF(\n  AND(a|) ,\n  1,\n  2)"
+  expect fixed("LEN(a\n  <>0)") == "LEN(a|)\n<>0"
+}
+
+test "an array or an unknown function has room for any arguments" {
+  expect fixed("F(AND(a,1,2,3))") == "F(AND(a|),1,2,3)"
+  expect fixed(`{SUM(a>1,b)}`) == `{SUM(a|)>1,b}`
+}
+
+test "only the greatest count of what's around the call matters" {
+  expect fixed("REPLACE(AND(a,1))") == "REPLACE(AND(a|),1)"
+  expect fixed("IFS(AND(a,1),b)") == "IFS(AND(a|),1,b)"
+  expect fixed(each("AND(a,1)", "(AND(a,1))", "IF(AND(a,1),b,c)", "N(LEN(a>0),b)", "LEN(a>0),b"))
+    is none
+}
+
+test "there's no fix if the call isn't closed, or would lose its count or its first argument" {
+  expect fixed(each("LEN(a>0", "F(MOD(a>0,b))", "F(IFS(a,b,1,c", "F(COUNTIFS(a,b,c>0,d))")) is none
+  expect fixed(each("F(AND(1,a))", "F(AND( ,1))", "F(LEN( >0))")) is none
+}
