@@ -63,7 +63,7 @@ test "a word is undone at once, and a new edit ends what could be redone" {
 // One thing that a user might do, at any place in the formula.
 data Step { place: u16, action: Action }
 
-type Action = run(Command) | press(Typing) | type_piece(Piece) | paste(List<Piece>) | clear
+type Action = run(Command) | press(Typing) | type_piece(Piece) | paste(List<Piece>) | clear | fix
 
 fn Editor.take_step(edit self, step: Step) {
   @formula.move_cursor(step.place % (@formula.cells.size + 1))
@@ -73,6 +73,7 @@ fn Editor.take_step(edit self, step: Step) {
     :type_piece(piece) => @type_text(piece.text)
     :paste(pieces) => @paste(joined(pieces))
     :clear => @clear()
+    :fix => @fix()
   }
 }
 
@@ -208,6 +209,33 @@ test "no command joins or splits a value, loses a separator or unpairs a bracket
       or (command is :pull | :indent and lacks_separator_after_empty_call(after, start))
       or (command is :push | :outdent and lacks_separator_after_empty_call(start, after))
   }
+}
+
+test "a fix moves just the closer that its hint points to, and keeps every term" (
+  pieces: List<Piece>,
+) {
+  head = each("", "IF(NOT(a,", "F(SUM(a<", "F(AND(a,1,", "MID(a),", "IF(ABS(),")
+  var state = Editor("{head}{joined(pieces.first_items(12))})")
+  start = state.formula
+  for hint in hints.hints_for(start, Outline(start.cells), state.known.value) {
+    if hint.fix is none { continue }
+    (state.formula, state.notice) = (Formula(start.cells, hint.at), "")
+    state.fix()
+    if state.notice == Refusal.loose_semicolon.message { continue }
+
+    after = state.formula
+    expect state.notice == "" and after.cells != start.cells
+    expect after.cells[after.cursor] == start.cells[hint.at]
+    expect skeleton(after.without(after.cursor)) == skeleton(start.without(hint.at))
+    expect terms(after.cells) == terms(start.cells)
+    expect unpaired_brackets(after) == unpaired_brackets(start)
+    expect separators(after) == separators(start) or lacks_separator_after_empty_call(after, start)
+  }
+}
+
+// Returns all but the separators and spaces.
+fn skeleton(formula: Formula) -> List<Cell> {
+  formula.cells.filter(cell => syntax.unquoted_kind(cell) is not :blank | :line_break | :separator)
 }
 
 // Every kind of term meets every other, across each bracket that the editor can move or remove.

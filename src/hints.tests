@@ -1,4 +1,6 @@
+import ./edits
 import ./helpers { Piece, drawn, joined, picture_of }
+import ./layout
 
 fn hints_in(formula: Formula) -> List<Hint> {
   hints_for(formula, Outline(formula.cells), Functions.built_in())
@@ -107,4 +109,82 @@ test "going to the next hint visits each of them" (pieces: List<Piece>) {
   }
 
   expect hints.all(hint => hint.at < formula.cells.size and visited.has(hint.at))
+}
+
+// A plain model of one call inside another, with the rules written out for just these.
+table Call | opening: Str | fewest: Int | most: Int | mark: Char {
+  choice   | "IF("        | 2           | 3         | '?'
+  either   | "OR("        | 1           | 99        | '?'
+  round    | "ROUND("     | 2           | 2         | '!'
+  sum      | "SUM("       | 1           | 99        | '!'
+  middle   | "MID("       | 3           | 3         | ' '
+  unknown  | "F("         | 0           | 99        | ' '
+  plain    | "("          | 1           | 1         | ' '
+}
+
+table Argument | text: Str {
+  cell         | "A1"
+  words        | `">,)"`
+  number       | "-1.5%"
+  comparison   | "A1>=1"
+  sheltered    | "T[a<b,1]"
+}
+
+type Arguments = List<Argument> where it.size <= 4
+
+fn Call.accepts(self, count: Int) -> Bool { @fewest <= count <= @most }
+
+fn Call.rejects(self, index: Int, argument: Argument) -> Bool {
+  if index >= @most or (self is :choice and index > 0) { return false }
+  (@mark == '?' and argument is :words | :number) or (@mark == '!' and argument is :comparison)
+}
+
+fn listed(arguments: [Argument]) -> Text { arguments.map(argument => ",{argument.text}").join("") }
+
+// The inner call has the first `inside` of the arguments.
+fn nested(outer: Call, inner: Call, arguments: [Argument], inside: Size) -> Text {
+  "={outer.opening}{inner.opening}{listed(arguments[..inside])[1..]}){listed(arguments[inside..])})"
+}
+
+fn expected_fix(outer: Call, inner: Call, arguments: [Argument], inside: Size) -> Text? {
+  total = arguments.size + 1  // in both calls
+  misfit = List.filled_by(inside, at => at).find_where(at => inner.rejects(at, arguments[at]))
+  if misfit is some(at) {
+    kept = if inner.mark == '!' { at + 1 } else { at }
+    if inner.accepts(kept) and total - kept <= outer.most {
+      text = nested(outer, inner, arguments, kept)
+      if inner.mark == '?' { return text }
+      (before, after) = text.cut_text(">=1)")
+      return "{before})>=1{after else panic("there's no comparison")}"
+    }
+  }
+
+  kept = try List
+    .filled_by(arguments.size, at => at + 1)
+    .filter(count => inner.accepts(count) and outer.accepts(total - count))
+    .min_by(count => (count - inside).abs())
+  if kept == inside { return none }
+  has_branches = outer is :choice and inner is :either and inside >= 4 and inside == arguments.size
+  nested(outer, inner, arguments, if has_branches { inside - 2 } else { kept })
+}
+
+test "a fix does to the text what the rules do to lists of arguments" (
+  first: Argument,
+  inside: Arguments,
+  later: Arguments,
+) {
+  (arguments, known) = ([first] + inside + later, Functions.built_in())
+  for outer in Call.all {
+    for inner in Call.all {
+      formula = layout.spread(syntax.cells_of(nested(outer, inner, arguments, inside.size + 1)), 0)
+      shape = Outline(formula.cells)
+      fixes = hints_for(formula, shape, known)
+        .filter(hint => hint.at == shape.groups[1].end)
+        .filter_map(hint => hint.fix)
+      results =
+        fixes.map(fix => syntax.text_of(spacing.collapsed(edits.after_fix(formula, fix).cells)))
+      expect results.size <= 1
+      expect results.first() == expected_fix(outer, inner, arguments, inside.size + 1)
+    }
+  }
 }

@@ -12,6 +12,7 @@ import threading
 
 DOWN, SHIFT_TAB, CTRL_END = "\x1b[B", "\x1b[Z", "\x1b[1;5F"
 NEXT_HINT, PUSH, QUIT, UNDO, UNWRAP = "\x0e", "\x0f", "\x11", "\x1a", "\x15"
+FIX, LABELS = "\x06", "\x0c"
 
 
 def paste(text):
@@ -52,6 +53,7 @@ def wait_for(keyboard, shown):
     while shown not in screen:
         assert select.select([keyboard], [], [], 60)[0], f"{shown} was never shown"
         screen += os.read(keyboard, 4096)
+    return screen
 
 
 def exported(keys, arguments=()):
@@ -87,6 +89,17 @@ def left_by_ctrl_c(text):
     return errors.decode()
 
 
+def check_labels():
+    """Ctrl-L has to reach the editor, though the terminal library has a use for it too."""
+    with running() as (_, keyboard):
+        os.write(keyboard, paste("=IF(a,b,98765)").encode())
+        wait_for(keyboard, b"takes")
+        for are_shown in (False, True):
+            os.write(keyboard, LABELS.encode())
+            screen = wait_for(keyboard, b"undo")
+            assert b"98765" in screen and (b"else" in screen) == are_shown, screen
+
+
 def check(actual, line):
     assert actual == line + "\n", actual[:500]
 
@@ -95,6 +108,9 @@ def main():
     # A misplaced bracket is mended by indentation, and then by following the hint.
     check(exported(paste('=IF(AND(a, F(b), "(y"))') + DOWN * 4 + SHIFT_TAB), '=IF(AND(a,F(b)),"(y")')
     check(exported(paste("=IF(AND(a,b,1,2))") + NEXT_HINT + PUSH * 2), "=IF(AND(a,b),1,2)")
+
+    check(exported(paste('=IF(LEN(TRIM(D2>0)),"y","n")') + FIX * 3), '=IF(LEN(TRIM(D2))>0,"y","n")')
+    check_labels()
 
     with open("ours.txt", "w") as ours:
         ours.write("MARGIN 1\n")
@@ -115,6 +131,10 @@ def main():
     levels = 2000
     huge = "=" + 'IF(AND(A1>5,LEN(B1)<9),"é (""a""",' * levels + "0" + ")" * levels
     check(exported(paste(huge) + DOWN * 4 + "\t" + UNWRAP + UNDO * 2 + CTRL_END + "+1"), huge + "+1")
+
+    # Here every level has a misfit, and the first two are fixed.
+    wrong = huge.replace("LEN(B1)<9", "LEN(B1<9)")
+    check(exported(paste(wrong) + FIX * 2), wrong.replace("LEN(B1<9)", "LEN(B1)<9", 2))
 
 
 if __name__ == "__main__":
