@@ -1,4 +1,5 @@
 // The state of an editing session. This module knows nothing about keys.
+import ./balance { is_balanced }
 import ./edits { Command }
 import ./formula { Formula }
 import ./functions { Functions }
@@ -9,8 +10,9 @@ import ./motion { Motion }
 import ./outline { Outline }
 import ./refusal { Refusal }
 import ./spacing { reads_the_same }
-import ./syntax { Cell, characters, quoting_at_end }
+import ./syntax { Cell, characters, quoted_text, quoting_at_end }
 import ./typing { Typing }
+import ./values { values }
 
 pub type Editor {
   pub readonly formula: Formula,
@@ -117,6 +119,11 @@ pub fn Editor.go_to_next_hint(edit self) {
 }
 
 pub fn Editor.fix(edit self) {
+  spec before = (old @formula).cells
+  claim values(@formula.cells) == values(before)
+  claim quoted_text(@formula.cells) == quoted_text(before)
+  claim if is_balanced(before) { is_balanced(@formula.cells) }
+
   found = hints.hints_for(@formula, Outline(@formula.cells), @known.value)
   fix = found.get(hints.shown_index(found, @formula))?.fix else {
     @notice = Refusal.nothing_to_fix.message

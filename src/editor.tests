@@ -133,7 +133,7 @@ fn quote_marks(formula: Formula) -> Int {
 }
 
 // Returns all but the brackets, separators and spaces.
-fn values(formula: Formula) -> Text {
+fn values_of(formula: Formula) -> Text {
   var text = ""
   for at, kind in syntax.kinds_of(formula.cells) {
     if kind is :word | :operator | :quoted { text.add(syntax.text_of(formula.cells[at..=at])) }
@@ -148,9 +148,9 @@ test "no command loses or reorders a value, even where the brackets don't balanc
 ) {
   var state = Editor(if each(true, false) { joined(start) } else { copy nested })
   for (place, command) in steps {
-    before = values(state.formula)
+    before = values_of(state.formula)
     state.take_step(Step { place, action: :run(command) })
-    after = values(state.formula)
+    after = values_of(state.formula)
     expect after == before or (command is :unwrap and lacks_only_a_name(after, before))
   }
 }

@@ -84,6 +84,12 @@ pub fn after_command(before: Formula, command: Command) -> Edited {
 }
 
 pub fn after_fix(before: Formula, fix: Fix) -> Formula {
+  // However wrong a hint's guess is, its fix keeps my values, my quoted text and my balance.
+  claim if succeeds { values(result.cells) == values(before.cells) }
+  claim if succeeds { quoted_text(result.cells) == quoted_text(before.cells) }
+  claim if succeeds and is_balanced(before.cells) { is_balanced(result.cells) }
+  claim if quoting_at_end(before.cells) is not :outside { fails }
+
   if before.has_unfinished_quote() { fail Refusal.unfinished_quote }
   after = change.applied(before, moves.make_fix(before, Outline(before.cells), fix))
   check_commas(before, after)

@@ -67,14 +67,20 @@ pub fn pull(formula: Formula, shape: Outline) -> Change {
 
   group = current_group(formula, shape) else fail Refusal.outside_brackets
   if not group.is_closed { fail Refusal.nothing_to_pull }
-  end = end_of_pull(shape, group.end + 1)
+  end = end_of_pull(formula, shape, group.end + 1)
   var change = extended(formula, shape, group, end)
   if formula.cursor == group.end { change.cursor = end }
   change
 }
 
 // Returns where one pull takes a closer that's in front of this position.
-fn end_of_pull(shape: Outline, position: Size) -> Size {
+fn end_of_pull(formula: Formula, shape: Outline, position: Size) -> Size {
+  proved require is_ready(formula, shape), position <= shape.kinds.size
+  claim if succeeds { is_outside_quotes(formula.cells, result) }
+  claim if succeeds and is_balanced(formula.cells) and shape.before_spaces(position) == position {
+    is_whole(shape.kinds, position, result)
+  }
+
   next = shape.after_spaces(position)
   start = match shape.kinds.get(next) {
     none | some(:closer) => fail Refusal.nothing_to_pull
@@ -103,6 +109,15 @@ pub fn push(formula: Formula, shape: Outline) -> Change {
 pub fn make_fix(formula: Formula, shape: Outline, fix: Fix) -> Change {
   proved require is_ready(formula, shape)
   require if fix is :close_before(at) { shape.kinds.get(at) is some(:separator | :operator) }
+  claim if succeeds {
+    is_harmless(result, formula) and result.keeps_balance(formula.cells)
+  }
+
+  claim if succeeds {
+    any group in shape.groups {
+      group.is_closed and result.moves_bracket(formula.cells, group.end, result.cursor)
+    }
+  }
 
   match fix {
     :close_before(at) => {
@@ -112,7 +127,13 @@ pub fn make_fix(formula: Formula, shape: Outline, fix: Fix) -> Change {
     :pull(closer, times) => {
       group = closed_group_around(shape, closer)
       var end: Size = group.end + 1
-      for _ in 0..times { end = end_of_pull(shape, end) }
+      for _ in 0..times {
+        invariant is_outside_quotes(formula.cells, end) and shape.before_spaces(end) == end
+        invariant if is_balanced(formula.cells) { is_whole(shape.kinds, group.end + 1, end) }
+
+        end = end_of_pull(formula, shape, end)
+      }
+
       Change { ..extended(formula, shape, group, end), cursor: end }
     }
   }
@@ -235,6 +256,7 @@ fn extended(formula: Formula, shape: Outline, group: Group, position: Size) -> C
   proved require is_ready(formula, shape), shape.groups.has(group)
   proved require is_outside_quotes(formula.cells, position)
   claim is_harmless(result, formula)
+  claim if group.is_closed { result.moves_bracket(formula.cells, group.end, position) }
   claim if is_whole(shape.kinds, group.end + 1, position) { result.keeps_balance(formula.cells) }
 
   var change = closer_moved(formula, shape, group, position)
@@ -253,6 +275,7 @@ fn shortened(formula: Formula, shape: Outline, group: Group, position: Size) -> 
   proved require is_ready(formula, shape), shape.groups.has(group)
   proved require is_outside_quotes(formula.cells, position)
   claim is_harmless(result, formula)
+  claim if group.is_closed { result.moves_bracket(formula.cells, group.end, position) }
   claim if is_whole(shape.kinds, position, group.end) { result.keeps_balance(formula.cells) }
 
   var change = closer_moved(formula, shape, group, position)
