@@ -11,12 +11,12 @@ follows. When you quit, the formula is printed as one line.
 Try pasting `=IF(AND(B2>100,ISBLANK(C2),"late (web)"),0)`, whose `AND` closes one argument too late.
 Go down to line 5 and press Shift-Tab:
 
-     1  =IF(                      1  =IF(
-     2  │ AND(                    2  │ AND(
-     3  │ │ B2>100,               3  │ │ B2>100,
-     4  │ │ ISBLANK(C2),          4  │ │ ISBLANK(C2)),
-     5  │ │ "late (web)"),        5  │ "late (web)",
-     6  │ 0)                      6  │ 0)
+     1  =IF(                                1  =IF(
+     2  │ AND(  condition                   2  │ AND(  condition
+     3  │ │ B2>100,  condition              3  │ │ B2>100,  condition
+     4  │ │ ISBLANK(C2),  condition         4  │ │ ISBLANK(C2)),  condition
+     5! │ │ "late (web)"),  condition       5  │ "late (web)",  then
+     6  │ 0)  then                          6  │ 0)  else
 
 ## Keys
 
@@ -30,6 +30,8 @@ Go down to line 5 and press Shift-Tab:
 | Ctrl-U | Unwrap the highlighted call, leaving its arguments |
 | Ctrl-R | Spread the whole formula out again |
 | Ctrl-N | Go to the next hint |
+| Ctrl-F | Make the fix of the hint at the cursor, or else of the first hint |
+| Ctrl-L | Hide or show the labels |
 | Ctrl-Z, Ctrl-Y, Ctrl-X | Undo, redo, clear |
 | Ctrl-E | Copy the formula as one line, if your terminal lets programs set the clipboard |
 | Ctrl-Q | Quit, and print the formula as one line |
@@ -48,15 +50,45 @@ grouped, it warns that the order of working may have changed.
 A call whose name is joined to quoted text in front of it, as in `'My Tools.xlam'!MARGIN(A1)` or
 `[1]!MARGIN(A1)`, can't be unwrapped, whether or not its brackets group.
 
+## Names and labels
+
+A line that begins a named argument shows the name after its text, if that fits, and the status line
+names the cursor's argument. A label is no part of the formula.
+
+The editor knows Excel's common functions, in [src/functions.txt](src/functions.txt), whose top
+explains the format. To add your own, write a list like it. Your line replaces a built-in one whole,
+so `IF 2-3` leaves IF with no names and no marks.
+
+    echo 'MARGIN 2-3: price cost! rate' > ours.txt
+    tmp/main --functions ours.txt
+
 ## Hints
 
 When a call has the wrong number of arguments, the editor marks the closing bracket that's most
-likely to blame. `examples/markdown.txt` has one to find: press Ctrl-N, and then Ctrl-O twice. It
-knows Excel's common functions, in [src/functions.txt](src/functions.txt). To add your own or change
-a count, write a list in the same format:
+likely to blame, and Ctrl-F makes the fewest pushes or pulls that suit both calls. An AND or OR that
+has four or more arguments and is an IF's only argument gives up two, for *then* and *else*.
+`examples/markdown.txt` has one to find: press Ctrl-N, and then Ctrl-F.
 
-    echo "MARGIN 2-3" > ours.txt
-    tmp/main --functions ours.txt
+Even where the counts are right, each call's first *misfit* gets a hint:
+
+| Mark | The argument is a misfit if | Ctrl-F closes the call |
+|-|-|-|
+| `?` | it's just one text or number, as in `AND(A1>0,"y")` | after the previous argument |
+| `!` | `=`, `<` or `>` stands directly in it, as in `LEN(A1>0)` | before the first comparison |
+
+There's a fix only if the call is closed, keeps its first argument and a count that it accepts, and
+what's around it isn't then over its greatest count. Such a hint points to the bracket and comes
+first. Any other misfit's points to the argument and comes last.
+
+### What the guesses miss
+
+- Anything but a bare text or number may be a condition. So a call, a cell, a sum or `1E5` in a
+  condition's place gets no hint, as in `=IF(AND(A1>0,SUM(B:B)),0)`.
+- A comparison goes unnoticed in inner brackets or an argument that has no mark, as in `INT(A1>0)`.
+  So does arithmetic on the wrong side of a bracket, as in `SUM(A1,B1*2)`.
+- A call that closes too early is found only by a count, so `=IF(AND(A1>0),B1>0,"y")` gets no hint.
+- What you meant may get one, as `=MAX(A1>0,B1)` and `=IF(1,A1,B1)` do. And a fix may not be what
+  you meant: `=IF(OR(C2="A","B"),1)` becomes `=IF(OR(C2="A"),"B",1)`. Ctrl-Z takes it back.
 
 ## Limits
 
@@ -99,10 +131,10 @@ The numbers are those of the rules in [NOTES.md](NOTES.md).
    begins a quote. No command changes quoted text. A key either does what it would in a plain
    editor, spacing aside, or keeps all the characters of quoted text and values, in order. Which of
    the two a typed bracket, Backspace or Delete does is only tested.
-3. **Unfinished quotes.** While there is one, indenting, outdenting, pulling, pushing, unwrapping
-   and spreading are refused. Typing, deleting and pasting change only their own characters, though
-   the one that finishes the quote may also change the spacing. Besides those, only clear, undo and
-   redo change the formula.
+3. **Unfinished quotes.** While there is one, indenting, outdenting, pulling, pushing, unwrapping,
+   fixing and spreading are refused. Typing, deleting and pasting change only their own characters,
+   though the one that finishes the quote may also change the spacing. Besides those, only clear,
+   undo and redo change the formula.
 4. **Indentation.** Once every quote is finished, each line, the first included, is indented by the
    number of unquoted brackets that are open at its start, and by no spaces of its own. That the
    screen draws it so is only tested.
@@ -128,10 +160,18 @@ The numbers are those of the rules in [NOTES.md](NOTES.md).
 8. **Pastes that aren't marked.** Typing any character but a bracket adds just that character,
    spacing that means nothing aside, and so does Enter unless it's refused. That typed brackets end
    up in their places, and so that the whole formula comes back the same, is only tested.
+9. **Fixes.** Whatever a hint has guessed, Ctrl-F keeps all quoted text, leaves balanced brackets
+   balanced, and keeps every character in order, other than unquoted spacing, brackets, commas and
+   semicolons. The change that it plans moves one closing bracket, and adds or removes no other
+   bracket. That a fix aims inside a closed pair, and not into a quote, is checked on every fix.
+   These are only tested: that the other brackets end up where they were, which bracket moves and
+   where to, and that it keeps commas and semicolons, but for one after an empty call that pulls.
+10. **Labels.** What's copied or printed is the formula alone, by 1 and 6. That the cursor can't
+    enter a label, and which label a line gets, are only tested.
 
 Working out what a command, a typed key or a paste does to the formula can't panic. Other code, such
-as the hints and the drawing, still has checks at run time. That a panic during a key costs only
-that key is tested.
+as the hints, their fixes and the drawing, still has checks at run time. That a panic during a key
+costs only that key is tested.
 
 The rest is only tested too: that typing keeps brackets balanced and values apart, where lines break,
 where the cursor goes, the hints, which key does what, and the screen.
@@ -145,8 +185,9 @@ where the cursor goes, the hints, which key does what, and the screen.
 | spacing, layout | Respacing that keeps the tokens; where to break lines |
 | moves, change | Which brackets a command moves; moving them without touching quotes |
 | grouping | Which brackets group, and what to say on unwrapping them |
-| edits, typing, refusal | Commands and pastes; single keys; why one wasn't allowed |
-| functions, suspects, hints | Argument counts; the bracket to blame; what to say |
+| edits, typing, refusal | Commands, fixes and pastes; single keys; why one wasn't allowed |
+| functions, parameters, labels | Argument counts; their names and marks; the name at a place |
+| suspects, misfits, hints | The bracket to blame for a count; arguments that don't fit; what to say |
 | editor, motion | Undo and export; the cursor |
 | view, paint, main | The keys, the screen and the terminal |
 | values, balance, levels | The terms that the claims use; no code runs here |

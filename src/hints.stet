@@ -1,4 +1,4 @@
-// Says what looks wrong with a formula, where, and how to fix it. Nothing here changes it.
+// Says what looks wrong with a formula, where, and what would fix it. A hint only offers its fix.
 import ./formula { Formula }
 import ./functions { Functions }
 import ./misfits { Misfit }
