@@ -1,15 +1,20 @@
 # Notes
 
+## Open question
+- Should Ctrl-K go by the kept argument alone, in judging whether brackets group? Rule 7 holds for it,
+  and an operator in *any* argument makes brackets group. So keeping `B1` in `=2*IF(A1>0,B1,0)` gives
+  `=2*(B1)`, with a spare pair that a second Ctrl-K removes.
+
 ## Rules that must always hold
 1. Spreading my formula out and collapsing it again keeps every token, in order.
 2. Brackets inside quoted text are never moved or counted.
 3. While a quote is unfinished, the editor changes nothing but what I type, paste, delete or undo.
 4. Once every quote is finished, each line is indented by the number of brackets open at its start.
-5. Indenting, pulling, pushing and unwrapping never lose or reorder my values, and never unbalance
-   my brackets.
+5. Indenting, pulling, pushing and unwrapping with Ctrl-U never lose or reorder my values, and never
+   unbalance my brackets.
 6. I don't lose my work: every change can be undone, and the formula is printed however I leave.
 7. Unwrapping never removes brackets that group without telling me, and never removes those of a
-   named call that group.
+   named call that group. That goes for Ctrl-K as well as Ctrl-U.
 8. A formula that's indented with spaces, and has no line break in its quotes, comes back with the
    same tokens whether or not my terminal marks the paste, so long as its brackets balance. A tab or
    other control character is still a key, as README.md says.
@@ -17,6 +22,8 @@
    or unbalances my brackets.
 10. Labels are never part of my formula: the cursor can't enter one, and nothing copied or printed
     has one.
+11. Ctrl-K changes no token of the argument that it keeps, and deletes nothing outside the call.
+12. If my brackets balanced before Ctrl-K, they still do.
 
 ## Other rules
 - Formulas are those of Excel and Google Sheets, with commas or semicolons between arguments.
@@ -44,6 +51,9 @@
   begin as a number does. So unwrapping `2(a)` keeps the 2. `A1(a)` is a call, as `LOG10(a)` is.
 - A bracket that's never closed groups as if it closed at the formula's end, so unwrapping `2*ABS(a+b`
   gives `2*(a+b`. An operator within an array's braces is in an inner pair.
+- Ctrl-K drops the spaces and line breaks on each side of the argument that it keeps, even where the
+  brackets stay. An argument with nothing but those is empty.
+- A call that's closed by a brace, as in `F(a,b}`, counts as closed, and Ctrl-K drops that brace.
 - Where the editor removes a bracket, it leaves a space if two values would run together, or two
   comparisons would become `<>`, `<=` or `>=`. Where I delete one myself, it leaves none.
 - While the brackets balance, deleting an opening bracket deletes its partner, the cursor steps over a
