@@ -1,5 +1,5 @@
 // Every bracket that the editor itself moves, adds or removes goes through `applied`. Its callers
-// have to prove that they leave quoted text alone.
+// have to prove that each quote stays or goes whole.
 part change_rules, change_balance
 
 import ./balance {
@@ -27,8 +27,11 @@ pub fn Change.add(edit self, position: Size, cell: Cell) {
 
 pub fn applied(before: Formula, change: Change) -> Formula {
   require not before.has_unfinished_quote()
-  proved require change.spares_quotes(before.cells)
-  claim quoted_text(result.cells) == quoted_text(before.cells)
+  proved require change.splits_no_quote(before.cells)
+  claim if change.spares_quotes(before.cells) {
+    quoted_text(result.cells) == quoted_text(before.cells)
+  }
+
   claim quoting_at_end(result.cells) is :outside
   claim values(result.cells) == change.values_left(before.cells, before.cells.size)
   claim if change.keeps_values(before.cells) { values(result.cells) == values(before.cells) }
@@ -44,8 +47,9 @@ pub fn applied(before: Formula, change: Change) -> Formula {
   cells = before.cells
   var out = List<Cell>(), cursor: Size = 0
   for at, cell in cells {
-    invariant quoting_at_end(out) == quoting_at_end(cells[..at])
-    invariant quoted_text(out) == quoted_text(cells[..at])
+    invariant quoting_at_end(out)
+      == if at > 0 and change.removed.has(at - 1) { :outside } else { quoting_at_end(cells[..at]) }
+    invariant if change.spares_quotes(cells) { quoted_text(out) == quoted_text(cells[..at]) }
     invariant values(out) == change.values_left(cells, at)
     invariant nesting(out) == change.nesting_before(cells, at)
     invariant if change.keeps_brackets(cells) { bracket_count(out) == bracket_count(cells[..at]) }

@@ -5,15 +5,26 @@ pub spec fn Change.added_at(self, position: Int) -> List<Cell> {
   if position >= 0 and @added.get(position) is some(cells) { cells } else { [] }
 }
 
-// It removes nothing that's quoted, and adds only punctuation, outside quotes.
+// It adds only punctuation, outside quotes.
+pub spec fn Change.adds_only_punctuation(self, cells: [Cell]) -> Bool {
+  every at in 0..=cells.size {
+    @added_at(at).is_empty()
+      or (is_outside_quotes(cells, at) and @added_at(at).all(cell => is_punctuation(cell)))
+  }
+}
+
+// Each quote stays or goes whole.
+pub spec fn Change.splits_no_quote(self, cells: [Cell]) -> Bool {
+  @adds_only_punctuation(cells) and every at in 1..cells.size {
+    is_outside_quotes(cells, at) or @removed.has(at) == @removed.has(at - 1)
+  }
+}
+
+// Each quote stays.
 pub spec fn Change.spares_quotes(self, cells: [Cell]) -> Bool {
-  (every at in 0..cells.size {
+  @adds_only_punctuation(cells) and every at in 0..cells.size {
     if @removed.has(at) { kind_at(cells, at) is not :quoted }
-  })
-    and every at in 0..=cells.size {
-      @added_at(at).is_empty()
-        or (is_outside_quotes(cells, at) and @added_at(at).all(cell => is_punctuation(cell)))
-    }
+  }
 }
 
 // The values that it removes are those from `start` to `end`.

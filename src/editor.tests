@@ -1,4 +1,5 @@
 import ./helpers { Piece, joined, picture_of }
+import ./moves
 import ./outline { Outline }
 
 fn Editor.type_text(edit self, text: Str) {
@@ -150,6 +151,8 @@ test "no command loses or reorders a value, even where the brackets don't balanc
   for (place, command) in steps {
     before = values_of(state.formula)
     state.take_step(Step { place, action: :run(command) })
+    if command is :keep { continue }  // It's meant to drop values.
+
     after = values_of(state.formula)
     expect after == before or (command is :unwrap and lacks_only_a_name(after, before))
   }
@@ -201,11 +204,14 @@ test "no command joins or splits a value, loses a separator or unpairs a bracket
   start = Editor(each(joined(pieces.first_items(10)), `F(1,5;G();2,5+H(,5)"a")x`)).formula
   command = each(Command.all)
   for cursor in 0..=start.cells.size {
-    after = edits.after_command(Formula(start.cells, cursor), command).formula catch _ { continue }
+    here = Formula(start.cells, cursor)
+    after = edits.after_command(here, command).formula catch _ { continue }
     expect unpaired_brackets(after) <= unpaired_brackets(start)
 
-    expect keeps_terms(command, start, after)
+    expect keeps_terms(command, here, after)
     expect separators(after) == separators(start)
+      or (command is :keep
+        and separators(after) == parts_kept(here).flat_map(part => separators(part)))
       or (command is :pull | :indent and lacks_separator_after_empty_call(after, start))
       or (command is :push | :outdent and lacks_separator_after_empty_call(start, after))
   }
@@ -260,12 +266,10 @@ fn neighbor() -> Str {
 test "no command joins or splits the terms on each side of a bracket" {
   start = with_neighbors()
   for cursor in 0..=start.cells.size {
+    here = Formula(start.cells, cursor)
     for command in Command.all {
-      after = edits.after_command(Formula(start.cells, cursor), command).formula catch _ {
-        continue
-      }
-
-      expect keeps_terms(command, start, after)
+      after = edits.after_command(here, command).formula catch _ { continue }
+      expect keeps_terms(command, here, after)
     }
   }
 }
@@ -287,7 +291,20 @@ test "typing or deleting a bracket joins or splits terms there, and not at its p
   }
 }
 
+// Returns what's in front of the current call, the cursor's argument, and what's after the call.
+fn parts_kept(formula: Formula) -> List<Formula> {
+  cells = formula.cells
+  call = moves.current_group(formula, Outline(cells)) else panic("there's no call to unwrap")
+  start = call.separators.last_where(at => at < formula.cursor) else call.opener
+  end = call.separators.first_where(at => at >= formula.cursor) else call.end
+  [cells[..call.start], cells[start + 1..end], cells[call.end + 1..]].map(part => Formula(part, 0))
+}
+
 fn keeps_terms(command: Command, before: Formula, after: Formula) -> Bool {
+  if command is :keep {
+    return terms(after.cells) == parts_kept(before).flat_map(part => terms(part.cells))
+  }
+
   (was, now) = (terms(before.cells), terms(after.cells))
   now == was or (command is :unwrap and lacks_one(now, was))
 }

@@ -11,7 +11,7 @@ import ./spacing { reads_the_same }
 import ./syntax { Cell, quoted_text, quoting_at_end }
 import ./values { values }
 
-pub type Command = indent | outdent | pull | push | unwrap | spread
+pub type Command = indent | outdent | pull | push | unwrap | keep | spread
 
 pub data Edited { formula: Formula, remark: Remark? = none }
 
@@ -32,13 +32,15 @@ pub fn after_command(before: Formula, command: Command) -> Edited {
   // While a quote is unfinished, the editor makes no structural changes.
   claim if quoting_at_end(before.cells) is not :outside { fails }
 
-  // Quoted text, with any brackets in it, is never changed or reordered.
-  claim if succeeds {
+  // Quoted text, with any brackets in it, is never changed or reordered. Only keeping one argument
+  // drops any.
+  claim if succeeds and command is not :keep {
     quoted_text(result.formula.cells) == quoted_text(before.cells)
   }
 
-  // No value is lost, added or reordered, except that unwrapping drops a call's whole name.
-  claim if succeeds and command is not :unwrap {
+  // No value is lost, added or reordered, except that unwrapping drops a call's whole name, and
+  // keeping one argument drops the others too.
+  claim if succeeds and command is not :unwrap | :keep {
     values(result.formula.cells) == values(before.cells)
   }
 
@@ -75,6 +77,7 @@ pub fn after_command(before: Formula, command: Command) -> Edited {
     :pull => moves.pull(before, shape)
     :push => moves.push(before, shape)
     :unwrap => moves.unwrap(before, shape)
+    :keep => moves.keep(before, shape)
     :spread => return Edited { formula: layout.spread(before.cells, before.cursor) }
   }
 

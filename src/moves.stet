@@ -169,9 +169,7 @@ pub fn unwrap(formula: Formula, shape: Outline) -> Change {
     result.keeps_brackets(formula.cells)
   }
 
-  group = current_group(formula, shape) else fail Refusal.outside_brackets
-  if has_quoted_name(shape, group) { fail Refusal.quoted_name }
-
+  group = group_to_unwrap(formula, shape)
   end = if group.is_closed { group.end + 1 } else { group.end }
   remark = grouping.remark_for(formula.cells, shape, group)
   var change = Change { cursor: formula.cursor, remark }
@@ -202,7 +200,55 @@ pub fn unwrap(formula: Formula, shape: Outline) -> Change {
   change
 }
 
-// The name in 'My Tools.xlam'!MARGIN(a) can't go whole, since no command changes quoted text.
+// The cursor's argument takes the current call's place, and the cursor goes to its start. A named
+// call's brackets stay around it if they group.
+pub fn keep(formula: Formula, shape: Outline) -> Change {
+  proved require is_ready(formula, shape)
+
+  group = group_to_unwrap(formula, shape)
+  if formula.cells[group.opener] is :char('{') { fail Refusal.keeping_in_array }
+  if not group.is_closed { fail Refusal.never_closed }
+  (start, end) = argument_at(shape, group, formula.cursor)
+  if start >= end { fail Refusal.nothing_to_keep }
+
+  remark = grouping.remark_for(formula.cells, shape, group)
+  (first, last) = if remark is some(:brackets_kept) {
+    (group.opener, group.end)
+  } else {
+    (start, end - 1)
+  }
+
+  var change = Change { cursor: start, remark }
+  for at in group.start..group.end + 1 {
+    if not (start <= at < end or at == first or at == last) { change.removed.add(at) }
+  }
+
+  // A space in front goes where the call began, so that the cursor comes after it.
+  if would_run_together(formula, shape, group.start - 1, first) {
+    change.add(group.start, :char(' '))
+  }
+
+  if would_run_together(formula, shape, last, group.end + 1) {
+    change.add(group.end + 1, :char(' '))
+  }
+
+  change
+}
+
+// Returns the start and end of the argument that has this position, without the spaces around it.
+// In front of the opener, that's the first argument.
+pub fn argument_at(shape: Outline, group: Group, position: Size) -> (Size, Size) {
+  index = group.argument_index(position)
+  (shape.after_spaces(group.argument_start(index)), shape.before_spaces(group.argument_end(index)))
+}
+
+fn group_to_unwrap(formula: Formula, shape: Outline) -> Group {
+  group = current_group(formula, shape) else fail Refusal.outside_brackets
+  if has_quoted_name(shape, group) { fail Refusal.quoted_name }
+  group
+}
+
+// The name in 'My Tools.xlam'!MARGIN(a) can't go whole, since unwrapping leaves that quote alone.
 fn has_quoted_name(shape: Outline, group: Group) -> Bool {
   group.is_call() and shape.kinds.get(group.start - 1) is some(:quoted)
 }

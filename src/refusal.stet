@@ -7,6 +7,9 @@ pub table Refusal  | message: Str {
   nothing_to_push  | "This call has no argument to push out."
   nothing_to_fix   | "There's no fix to make: ^F works only when the hint that's shown offers it."
   quoted_name      | "This call can't be unwrapped: the quoted text in front is part of its name."
+  nothing_to_keep  | "There's no argument to keep here, or it's empty."
+  keeping_in_array | "^K keeps an argument of a call, and these are an array's braces."
+  never_closed     | "This call is never closed, so there's no telling where its arguments end."
   loose_semicolon  | "An array's semicolon has to stay in its braces. Change it to a comma first."
   inside_quote     | "A line can't be split inside a quote."
   wrong_closer     | "The bracket that's open here is of the other kind."

@@ -31,6 +31,7 @@ table command_for(key: Key, mods: Mods) -> Command? {
   :char('p') | :ctrl  => :pull
   :char('o') | :ctrl  => :push
   :char('u') | :ctrl  => :unwrap
+  :char('k') | :ctrl  => :keep
   :char('r') | :ctrl  => :spread
   _          | _      => none
 }
@@ -49,9 +50,10 @@ const key_help: List<List<(Str, Str)>> = [
   [
     ("Tab", "indent"),
     ("Shift-Tab", "outdent"),
-    ("^P", "pull in"),
-    ("^O", "push out"),
+    ("^P", "pull"),
+    ("^O", "push"),
     ("^U", "unwrap"),
+    ("^K", "keep"),
     ("^R", "spread"),
   ],
   [

@@ -17,9 +17,11 @@ const page_up = "\x1b[5~"
 const page_down = "\x1b[6~"
 const ctrl_e = "\x05"
 const ctrl_f = "\x06"
+const ctrl_k = "\x0b"
 const ctrl_l = "\x0c"
 const ctrl_n = "\x0e"
 const ctrl_u = "\x15"
+const ctrl_y = "\x19"
 const ctrl_z = "\x1a"
 
 data Outcome { state: Editor, frame: tui.Frame }
@@ -355,6 +357,8 @@ test "the status line names the cursor's argument, even while labels are hidden"
 }
 
 test "the help fits in 80 columns" {
+  expect after_keys("", "").row(22)
+    == "Tab indent  Shift-Tab outdent  ^P pull  ^O push  ^U unwrap  ^K keep  ^R spread"
   expect after_keys("", "").row(23)
     == "^N next hint  ^F fix  ^L labels  ^Z undo  ^Y redo  ^X clear  ^E copy  ^Q quit"
 }
@@ -439,6 +443,78 @@ test "a name with no quotes goes whole, and a quote elsewhere doesn't matter" {
   expect after_keys_in("='Q1'!A1+ABS(B1)", "ABS", ctrl_u).line() == "='Q1'!A1+B1"
 }
 
+test "Ctrl-K keeps one argument, and is one step to undo" {
+  start = pasted(`=IFERROR(VLOOKUP(A2,S!A:D,4,FALSE),"")`)
+  shown = after_keys("", start + ctrl_k)
+  expect shown.line() == "=VLOOKUP(A2,S!A:D,4,FALSE)"
+  expect shown.picture() == "=|VLOOKUP(A2, S!A:D, 4, FALSE)"
+  expect after_keys("", start + ctrl_k + ctrl_z).picture() == after_keys("", start).picture()
+  expect after_keys("", start + ctrl_k + ctrl_z + ctrl_y).picture() == shown.picture()
+}
+
+test "Ctrl-K leaves the cursor at the argument's start, and Ctrl-U still keeps them all" {
+  to_line_3 = pasted("=IF(A1>0,ROUND(B1*C1,2),0)") + down + down
+  shown = after_keys("", to_line_3 + ctrl_k)
+  expect shown.line() == "=IF(A1>0,B1*C1,0)" and shown.message() == ""
+  expect after_keys("", "{to_line_3}{ctrl_k}-").line() == "=IF(A1>0,-B1*C1,0)"
+  expect after_keys("", to_line_3 + ctrl_u).line() == "=IF(A1>0,B1*C1,2,0)"
+}
+
+test "Ctrl-K keeps the argument that the status line counts, with its lines" {
+  to_line_3 = pasted(`=IF(B2>=1000,"Top",IF(ISBLANK(B2),"","Basic"))`) + down + down
+  expect after_keys("", to_line_3 + ctrl_k).line() == `="Top"`
+  expect after_keys("", to_line_3 + end).row(19).contains("argument 3 of 3")
+
+  shown = after_keys("", to_line_3 + end + ctrl_k)
+  expect shown.line() == `=IF(ISBLANK(B2),"","Basic")`
+  expect List.filled_by(5, row => shown.row(row))
+    == [" 1  =IF(", " 2  │ ISBLANK(B2),  condition", ` 3  │ "",  then`, ` 4  │ "Basic")  else`, ""]
+}
+
+test "Ctrl-K leaves what's outside the call, and takes plain brackets for a call" {
+  (text, expected) = each(("=IFERROR(SUM(A:A),0)*B2", "=SUM(A:A)*B2"), ("=(A1+B1)", "=A1+B1"))
+  shown = after_keys("", pasted(text) + ctrl_k)
+  expect shown.line() == expected and shown.message() == ""
+}
+
+test "Ctrl-K isn't misled by quoted brackets or decimal commas" {
+  (text, expected) = each((`=IF(A1="a,b)","x(","y")`, `="x("`), ("=IF(A1>0;0,5;0)", "=0,5"))
+  expect after_keys("", pasted(text) + down + down + ctrl_k).line() == expected
+}
+
+test "a refused Ctrl-K says why, changes nothing and is no step to undo" {
+  (text, keys, reason) = each(
+    ("=A1", "", "no bracket open"),
+    ("=TODAY()", "", "no argument to keep"),
+    ("=IF(,1,0)", "", "no argument to keep"),
+    (`={1,2}`, "", "array's braces"),
+    ("=IFERROR(A1,0", "", "no telling where"),
+    ("='My Tools.xlam'!MARGIN(A1,B1)", down, "can't be unwrapped"),
+  )
+  start = pasted(text) + keys
+  shown = after_keys("", start + ctrl_k)
+  expect shown.picture() == after_keys("", start).picture() and shown.message().contains(reason)
+  expect after_keys("", start + ctrl_k + ctrl_z).line() == ""
+}
+
+test "Ctrl-K keeps a named call's brackets if they group, and warns if plain ones did" {
+  keys = pasted("=IFERROR(B2-C2,0)/B2") + ctrl_k
+  once = after_keys("", keys)
+  expect once.line() == "=(B2-C2)/B2" and once.message() == "{kept}, as they group."
+
+  twice = after_keys("", keys + ctrl_k)
+  expect twice.line() == "=B2-C2/B2" and twice.message().contains(warned)
+}
+
+test "an operator in an argument that Ctrl-K drops makes the brackets group too" {
+  keys = pasted("=2*IF(A1>0,B1,0)") + down + down + ctrl_k
+  once = after_keys("", keys)
+  expect once.picture() == "=2*(|B1)" and once.message().contains(kept)
+
+  twice = after_keys("", keys + ctrl_k)
+  expect twice.picture() == "=2*|B1" and twice.message() == ""
+}
+
 // Arithmetic, in which SAME is a function that gives back its argument.
 type Term = two | three | plain(Sum) | same(Sum)
 type Sum = term(Term) | plus(Term, Sum) | times(Term, Sum)
@@ -483,7 +559,7 @@ test "unwrapping changes an answer only at plain brackets, and with a warning" (
   if groups.is_empty() { return }
 
   group = groups[place % groups.size]
-  shown = after_keys(text, right.repeat(group.opener) + ctrl_u)
+  shown = after_keys(text, right.repeat(group.opener) + each(ctrl_u, ctrl_k))
   expect worked_out(shown.line()[1..]) == worked_out(text[1..])
     or (not group.is_call() and shown.message().contains(warned))
 }
@@ -507,6 +583,7 @@ table Keystroke | bytes: Str {
   pull          | "\x10"
   push          | "\x0f"
   unwrap        | "\x15"
+  keep          | ctrl_k
   spread        | "\x12"
   next_hint     | "\x0e"
   fix           | ctrl_f
