@@ -1,6 +1,6 @@
 import ./edits { Command }
 import ./grouping { Remark }
-import ./helpers { drawn, picture_of }
+import ./helpers { Piece, drawn, joined, picture_of }
 import ./layout
 import ./spacing
 import ./syntax
@@ -237,4 +237,80 @@ test "a pull takes back any push, and only an array's row may be refused" (node:
 
   pulled = edits.after_command(pushed, :pull).formula
   expect spacing.collapsed(pulled.cells) == spacing.collapsed(start.cells)
+}
+
+test "keeping an argument leaves its own line breaks, and no empty line" {
+  expect after(:keep, "F(\n  G(\n    a,\n\n    b\n\n    +|c\n    ,d\n  ),\n  e)")
+    == "F(\n  |b\n  \n  +c,\n  e)"
+  expect after(:keep, "F(\n  a,\n  b|+c\n)\n*2") == "(|b+c)\n*2"
+}
+
+test "the argument to keep is the first on the call's name, and changes after a separator" {
+  expect after(:keep, each("|=FG(a, b)", "=F|G(a, b)", "=FG|(a, b)", "=FG(a|, b)")) == "=|a"
+  expect after(:keep, each("=FG(a,| b)", "=FG(a, b|)")) == "=|b"
+  expect after(:keep, "F(a,G|(b,c))") == "F(a,|b)"
+}
+
+test "only the argument to keep has to be there, and only its call has to be closed" {
+  expect after(:keep, "F(,|a,)") == "|a"
+  expect after(:keep, each("F(a,| \n,b)", "F(a,|)", "F(| )")) fails :nothing_to_keep
+  expect after(:keep, "F(G(|a,b),c") == "F(|a,c"
+  expect after(:keep, "F(G(a,b),|c") fails :never_closed
+  expect after(:keep, "F(|a,b})") == "|a)"
+}
+
+test "an array can be kept, and a call in one can be unwrapped" {
+  expect after(:keep, `F(G({1;2}|,3),4)`) == `F(|{1;2},4)`
+  expect after(:keep, `{F(a,|b);c}`) == `{|b;c}`
+  expect after(:keep, `F({|1},2)`) fails :keeping_in_array
+}
+
+test "a kept argument doesn't run into its neighbors, and the cursor is still at its start" {
+  expect after(:keep, "2(a,|b)c") == "2 |b c"
+  expect after(:keep, `"a"(|"b",1)"c"`) == `"a" |"b" "c"`
+  expect after(:keep, "F(|a,b)(c)") == "|a (c)"
+}
+
+test "keeping does to the text what it would to a tree" (
+  before: List<Node>,
+  kept: Node,
+  later: List<Node>,
+) {
+  (head, tail) = (`=OUTER("a(",`, ",'b)'!C1)")
+  argument = "KEPT({kept.text()})"
+  call = "INNER(0{following(before)},{argument}{following(later)})"
+  start = layout.spread(syntax.cells_of(head + call + tail), 0)
+  inner = Outline(start.cells).groups[1]
+
+  // The cursor is at the argument's end, or else just after the separator in front of it.
+  index = before.size + 1
+  cursor = each(inner.argument_start(index), inner.argument_end(index))
+  changed = edits.after_command(Formula(start.cells, cursor), :keep).formula
+  expect syntax.text_of(spacing.collapsed(changed.cells)) == head + argument + tail
+  expect syntax.text_of(changed.cells[changed.cursor..]).starts_with("KEPT(")
+}
+
+fn is_refused(command: Command, here: Formula) -> Bool {
+  _ = edits.after_command(here, command) catch _ { return true }
+  false
+}
+
+test "keeping is refused wherever unwrapping is, and for an array, an open call or no argument" (
+  pieces: List<Piece>,
+) {
+  cells = layout.spread(syntax.cells_of(joined(pieces.first_items(10)) + each("", "))")), 0).cells
+  for cursor in 0..=cells.size {
+    here = Formula(cells, cursor)
+    if is_refused(:unwrap, here) {
+      expect is_refused(:keep, here)
+      continue
+    }
+
+    call = current_group(here, Outline(cells)) else panic("there's no call to unwrap")
+    start = call.separators.last_where(at => at < cursor) else call.opener
+    end = call.separators.first_where(at => at >= cursor) else call.end
+    is_empty = syntax.text_of(cells[start + 1..end]).is_blank()
+    expect is_refused(:keep, here)
+      == (cells[call.opener] is :char('{') or not call.is_closed or is_empty)
+  }
 }

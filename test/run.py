@@ -10,9 +10,9 @@ import subprocess
 import termios
 import threading
 
-DOWN, SHIFT_TAB, CTRL_END = "\x1b[B", "\x1b[Z", "\x1b[1;5F"
+DOWN, LEFT, SHIFT_TAB, CTRL_END = "\x1b[B", "\x1b[D", "\x1b[Z", "\x1b[1;5F"
 NEXT_HINT, PUSH, QUIT, UNDO, UNWRAP = "\x0e", "\x0f", "\x11", "\x1a", "\x15"
-FIX, LABELS = "\x06", "\x0c"
+FIX, KEEP, LABELS = "\x06", "\x0b", "\x0c"
 
 
 def paste(text):
@@ -112,6 +112,8 @@ def main():
     check(exported(paste('=IF(LEN(TRIM(D2>0)),"y","n")') + FIX * 3), '=IF(LEN(TRIM(D2))>0,"y","n")')
     check_labels()
 
+    check(exported(paste('=IFERROR(B2-C2,"")/B2') + KEEP), "=(B2-C2)/B2")
+
     with open("ours.txt", "w") as ours:
         ours.write("MARGIN 1\n")
     keys = paste("=SUM(MARGIN(a,b))") + NEXT_HINT + PUSH
@@ -131,6 +133,11 @@ def main():
     levels = 2000
     huge = "=" + 'IF(AND(A1>5,LEN(B1)<9),"é (""a""",' * levels + "0" + ")" * levels
     check(exported(paste(huge) + DOWN * 4 + "\t" + UNWRAP + UNDO * 2 + CTRL_END + "+1"), huge + "+1")
+
+    # Ctrl-K drops all but the first condition, or else just the outermost level.
+    check(exported(paste(huge) + KEEP), "=AND(A1>5,LEN(B1)<9)")
+    inner = huge.replace('IF(AND(A1>5,LEN(B1)<9),"é (""a""",', "", 1)[:-1]
+    check(exported(paste(huge) + CTRL_END + LEFT + KEEP), inner)
 
     # Here every level has a misfit, and the first two are fixed.
     wrong = huge.replace("LEN(B1)<9", "LEN(B1<9)")
