@@ -25,6 +25,14 @@ pub fn Change.add(edit self, position: Size, cell: Cell) {
   @added.get_or_insert(position, []).push(cell)
 }
 
+pub fn Change.remove(edit self, start: Size, end: Size) {
+  claim every at: Size {
+    @removed.has(at) == ((old @removed).has(at) or start <= at < end)
+  }
+
+  for at in start..end { @removed.add(at) }
+}
+
 pub fn applied(before: Formula, change: Change) -> Formula {
   require not before.has_unfinished_quote()
   proved require change.splits_no_quote(before.cells)

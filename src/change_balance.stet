@@ -1,5 +1,5 @@
 // Which changes keep the brackets balanced: one that moves a closer past whole pairs, one that
-// removes a pair, and one that touches no bracket.
+// removes a pair, one that trims a whole stretch to a smaller one, and one that touches no bracket.
 part of change
 
 pub spec fn Change.brackets_added_at(self, position: Int) -> List<Cell> {
@@ -161,4 +161,59 @@ pub proof fn removing_balances(
   prove nesting(cells[..closer]) == nesting(cells[..opener + 1])
   prove change.nesting_after(cells, closer + 1) == nesting(cells[..closer + 1])
   if closer + 1 < cells.size { stays_in_step(change, cells, closer + 1, cells.size) }
+}
+
+// The brackets that it removes are those from `from` to `to`, but for those from `start` to `end`.
+spec fn Change.trims_brackets(
+  self,
+  cells: [Cell],
+  from: Int,
+  start: Int,
+  end: Int,
+  to: Int,
+) -> Bool {
+  every at in 0..=cells.size {
+    @removes_bracket(cells, at)
+        == (is_bracket_at(cells, at) and (from <= at < start or end <= at < to))
+      and @brackets_added_at(at).is_empty()
+  }
+}
+
+// A stretch that loses all its brackets opens and closes none.
+proof fn skips(change: Change, cells: [Cell], start: Int, end: Int) {
+  require 0 <= start <= end <= cells.size
+  require every at in start..end {
+    change.removes_bracket(cells, at) == is_bracket_at(cells, at)
+  }
+
+  require every at in start..=end { change.brackets_added_at(at).is_empty() }
+  decreases end
+  claim change.nesting_after(cells, end) == change.nesting_after(cells, start)
+
+  if end > start { skips(change, cells, start, end - 1) }
+}
+
+pub proof fn trimming_balances(
+  change: Change,
+  cells: [Cell],
+  kinds: [Kind],
+  from: Int,
+  start: Int,
+  end: Int,
+  to: Int,
+) {
+  require kinds_agree(kinds, cells), is_balanced(cells), from <= start < end <= to
+  require is_whole(kinds, from, to), is_whole(kinds, start, end)
+  require change.trims_brackets(cells, from, start, end, to)
+  claim change.keeps_balance(cells)
+
+  levels_count_owed(cells, kinds)
+  if from > 0 { stays_in_step(change, cells, 0, from) }
+  skips(change, cells, from, start)
+  replays(change, cells, kinds, start, end)
+  skips(change, cells, end, to)
+  stays_owed(cells, kinds, from, to)
+  prove change.nesting_after(cells, end) == nesting(cells[..from])
+  prove nesting(cells[..to]) == nesting(cells[..from])
+  if to < cells.size { stays_in_step(change, cells, to, cells.size) }
 }

@@ -3,6 +3,7 @@
 import ./balance { is_balanced }
 import ./change {
   Change, all_but_dropped_are_left, keeping_balances, moving_balances, removing_balances,
+  trimming_balances,
 }
 import ./formula { Formula }
 import ./grouping
@@ -204,6 +205,9 @@ pub fn unwrap(formula: Formula, shape: Outline) -> Change {
 // call's brackets stay around it if they group.
 pub fn keep(formula: Formula, shape: Outline) -> Change {
   proved require is_ready(formula, shape)
+  claim if succeeds {
+    result.splits_no_quote(formula.cells) and result.keeps_balance(formula.cells)
+  }
 
   group = group_to_unwrap(formula, shape)
   if formula.cells[group.opener] is :char('{') { fail Refusal.keeping_in_array }
@@ -219,9 +223,10 @@ pub fn keep(formula: Formula, shape: Outline) -> Change {
   }
 
   var change = Change { cursor: start, remark }
-  for at in group.start..group.end + 1 {
-    if not (start <= at < end or at == first or at == last) { change.removed.add(at) }
-  }
+  change.remove(group.start, first)
+  change.remove(first + 1, start)
+  change.remove(end, last)
+  change.remove(last + 1, group.end + 1)
 
   // A space in front goes where the call began, so that the cursor comes after it.
   if would_run_together(formula, shape, group.start - 1, first) {
@@ -232,12 +237,28 @@ pub fn keep(formula: Formula, shape: Outline) -> Change {
     change.add(group.end + 1, :char(' '))
   }
 
+  proof if is_balanced(formula.cells) and remark is some(:brackets_kept) {
+    trimming_balances(change, formula.cells, shape.kinds, group.opener + 1, start, end, group.end)
+  } else if is_balanced(formula.cells) {
+    levels.is_flat(shape.kinds, group.start, group.opener)
+    trimming_balances(change, formula.cells, shape.kinds, group.start, start, end, group.end + 1)
+  }
+
   change
 }
 
 // Returns the start and end of the argument that has this position, without the spaces around it.
 // In front of the opener, that's the first argument.
 pub fn argument_at(shape: Outline, group: Group, position: Size) -> (Size, Size) {
+  proved require group.is_right_until(shape.kinds, shape.kinds.size), group.is_closed
+  claim if result.0 < result.1 {
+    group.opener < result.0
+      and result.1 <= group.end
+      and is_whole(shape.kinds, result.0, result.1)
+      and shape.kinds[result.0 - 1] is not :quoted
+      and shape.kinds[result.1] is not :quoted
+  }
+
   index = group.argument_index(position)
   (shape.after_spaces(group.argument_start(index)), shape.before_spaces(group.argument_end(index)))
 }
@@ -375,7 +396,7 @@ pub fn remove_keeping_apart(
       or (at == end and change.added_at(at) == (old change).added_at(at) + [Cell.char(' ')])
   }
 
-  for at in start..end { change.removed.add(at) }
+  change.remove(start, end)
   if would_run_together(formula, shape, start - 1, end) { change.add(end, :char(' ')) }
 }
 
