@@ -10,6 +10,7 @@ import ./formula { Formula }
 import ./grouping { Remark }
 import ./levels { is_whole, kinds_agree, level, stays_inside }
 import ./outline { Group, Outline }
+import ./spacing { reads_the_same }
 import ./syntax { Cell, Kind, is_outside_quotes, kind_at, quoted_text, quoting_at_end }
 import ./values { is_punctuation, is_value_at, values }
 
@@ -40,6 +41,7 @@ pub fn applied(before: Formula, change: Change) -> Formula {
     quoted_text(result.cells) == quoted_text(before.cells)
   }
 
+  claim reads_the_same(result.cells, change.made_until(before.cells, before.cells.size))
   claim quoting_at_end(result.cells) is :outside
   claim values(result.cells) == change.values_left(before.cells, before.cells.size)
   claim if change.keeps_values(before.cells) { values(result.cells) == values(before.cells) }
@@ -58,6 +60,7 @@ pub fn applied(before: Formula, change: Change) -> Formula {
     invariant quoting_at_end(out)
       == if at > 0 and change.removed.has(at - 1) { :outside } else { quoting_at_end(cells[..at]) }
     invariant if change.spares_quotes(cells) { quoted_text(out) == quoted_text(cells[..at]) }
+    invariant out == change.made_before(cells, at)
     invariant values(out) == change.values_left(cells, at)
     invariant nesting(out) == change.nesting_before(cells, at)
     invariant if change.keeps_brackets(cells) { bracket_count(out) == bracket_count(cells[..at]) }

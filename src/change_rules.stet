@@ -72,3 +72,43 @@ pub proof fn all_but_dropped_are_left(
     all_but_dropped_are_left(change, cells, start, end, read - 1)
   }
 }
+
+// The changed formula as far as `position`, with anything that's added there.
+pub spec fn Change.made_until(self, cells: [Cell], position: Int) -> List<Cell> {
+  @made_before(cells, position) + @added_at(position)
+}
+
+pub spec fn Change.made_before(self, cells: [Cell], position: Int) -> List<Cell> {
+  decreases position
+
+  if not 0 < position <= cells.size { return [] }
+  at = position - 1
+  so_far = @made_before(cells, at) + @added_at(at)
+  if @removed.has(at) { so_far } else { so_far + [cells[at]] }
+}
+
+// A stretch that it leaves alone is copied.
+pub proof fn copies(change: Change, cells: [Cell], start: Int, end: Int) {
+  require 0 <= start < end <= cells.size
+  require every at in start..end {
+    not change.removed.has(at) and (at == start or change.added_at(at).is_empty())
+  }
+
+  decreases end
+  claim change.made_before(cells, end) == change.made_until(cells, start) + cells[start..end]
+
+  if end > start + 1 { copies(change, cells, start, end - 1) }
+}
+
+// A stretch that it removes leaves nothing.
+pub proof fn omits(change: Change, cells: [Cell], start: Int, end: Int) {
+  require 0 <= start < end <= cells.size
+  require every at in start..end {
+    change.removed.has(at) and (at == start or change.added_at(at).is_empty())
+  }
+
+  decreases end
+  claim change.made_before(cells, end) == change.made_until(cells, start)
+
+  if end > start + 1 { omits(change, cells, start, end - 1) }
+}

@@ -65,6 +65,23 @@ pub fn after_command(before: Formula, command: Command) -> Edited {
     }
   }
 
+  // Keeping changes no token of the cursor's argument, and deletes nothing outside the call. It
+  // treats brackets that group as unwrapping does.
+  claim if succeeds and command is :keep {
+    moves.current_group(before, old_shape) is some(call)
+      and call.is_closed
+      and moves.argument_at(old_shape, call, before.cursor) is (start, end)
+      and call.opener < start < end <= call.end
+      and (result.remark is not none) == groups_operators(before.cells, old_shape.kinds, call)
+      and (result.remark is some(:brackets_kept)) == (result.remark is not none and call.is_call())
+      and moves.has_call_replaced(
+        result.formula.cells,
+        before.cells,
+        call,
+        moves.kept_part(before.cells, call, start, end, result.remark is some(:brackets_kept)),
+      )
+  }
+
   claim if command is :spread and quoting_at_end(before.cells) is :outside {
     succeeds and reads_the_same(result.formula.cells, before.cells)
   }

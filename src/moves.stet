@@ -1,15 +1,18 @@
 // Works out which brackets have to move for each command. Nothing here touches the indentation,
 // which follows once they have.
+part keep_rules
+
 import ./balance { is_balanced }
 import ./change {
-  Change, all_but_dropped_are_left, keeping_balances, moving_balances, removing_balances,
-  trimming_balances,
+  Change, all_but_dropped_are_left, copies, keeping_balances, moving_balances, omits,
+  removing_balances, trimming_balances,
 }
 import ./formula { Formula }
 import ./grouping
 import ./levels { is_whole }
 import ./outline { Group, Outline }
 import ./refusal { Refusal }
+import ./spacing { reads_the_same }
 import ./syntax { Cell, is_outside_quotes, quoting_at_end }
 import ./values { values }
 
@@ -209,6 +212,20 @@ pub fn keep(formula: Formula, shape: Outline) -> Change {
     result.splits_no_quote(formula.cells) and result.keeps_balance(formula.cells)
   }
 
+  claim if succeeds {
+    current_group(formula, shape) is some(call)
+      and call.is_closed
+      and result.remark == grouping.remark_for(formula.cells, shape, call)
+      and argument_at(shape, call, formula.cursor) is (from, to)
+      and call.opener < from < to <= call.end
+      and has_call_replaced(
+        result.made_until(formula.cells, formula.cells.size),
+        formula.cells,
+        call,
+        kept_part(formula.cells, call, from, to, result.remark is some(:brackets_kept)),
+      )
+  }
+
   group = group_to_unwrap(formula, shape)
   if formula.cells[group.opener] is :char('{') { fail Refusal.keeping_in_array }
   if not group.is_closed { fail Refusal.never_closed }
@@ -216,12 +233,10 @@ pub fn keep(formula: Formula, shape: Outline) -> Change {
   if start >= end { fail Refusal.nothing_to_keep }
 
   remark = grouping.remark_for(formula.cells, shape, group)
-  (first, last) = if remark is some(:brackets_kept) {
-    (group.opener, group.end)
-  } else {
-    (start, end - 1)
-  }
+  has_brackets = remark is some(:brackets_kept)
+  (first, last) = if has_brackets { (group.opener, group.end) } else { (start, end - 1) }
 
+  // Of the call, only the argument stays, and the cells at `first` and `last`.
   var change = Change { cursor: start, remark }
   change.remove(group.start, first)
   change.remove(first + 1, start)
@@ -229,15 +244,15 @@ pub fn keep(formula: Formula, shape: Outline) -> Change {
   change.remove(last + 1, group.end + 1)
 
   // A space in front goes where the call began, so that the cursor comes after it.
-  if would_run_together(formula, shape, group.start - 1, first) {
-    change.add(group.start, :char(' '))
-  }
+  joins_left = would_run_together(formula, shape, group.start - 1, first)
+  joins_right = would_run_together(formula, shape, last, group.end + 1)
+  if joins_left { change.add(group.start, :char(' ')) }
+  if joins_right { change.add(group.end + 1, :char(' ')) }
 
-  if would_run_together(formula, shape, last, group.end + 1) {
-    change.add(group.end + 1, :char(' '))
-  }
-
-  proof if is_balanced(formula.cells) and remark is some(:brackets_kept) {
+  proof leaves_kept_part(
+    change, formula.cells, group, start, end, has_brackets, joins_left, joins_right,
+  )
+  proof if is_balanced(formula.cells) and has_brackets {
     trimming_balances(change, formula.cells, shape.kinds, group.opener + 1, start, end, group.end)
   } else if is_balanced(formula.cells) {
     levels.is_flat(shape.kinds, group.start, group.opener)
