@@ -214,6 +214,5 @@ pub proof fn trimming_balances(
   skips(change, cells, end, to)
   stays_owed(cells, kinds, from, to)
   prove change.nesting_after(cells, end) == nesting(cells[..from])
-  prove nesting(cells[..to]) == nesting(cells[..from])
   if to < cells.size { stays_in_step(change, cells, to, cells.size) }
 }
