@@ -28,6 +28,7 @@ Go down to line 5 and press Shift-Tab:
 | `)` | Bring the closing bracket to the cursor |
 | Ctrl-P, Ctrl-O | Pull the next argument into the highlighted call, or push its last one out |
 | Ctrl-U | Unwrap the highlighted call, leaving its arguments |
+| Ctrl-K | Unwrap the highlighted call, keeping just the cursor's argument |
 | Ctrl-R | Spread the whole formula out again |
 | Ctrl-N | Go to the next hint |
 | Ctrl-F | Make the fix of the hint at the cursor, or else of the first hint |
@@ -49,6 +50,19 @@ grouped, it warns that the order of working may have changed.
 
 A call whose name is joined to quoted text in front of it, as in `'My Tools.xlam'!MARGIN(A1)` or
 `[1]!MARGIN(A1)`, can't be unwrapped, whether or not its brackets group.
+
+### Keeping one argument
+
+Ctrl-K unwraps a call, or plain brackets, and keeps just the argument that the status line counts. On
+the call's name, that's the first, so `=IFERROR(SUM(A:A),0)*B2` becomes `=SUM(A:A)*B2`. The argument
+keeps its line breaks, and the cursor goes to its start.
+
+Brackets that group are treated as by Ctrl-U, so `=IFERROR(B2-C2,0)/B2` becomes `=(B2-C2)/B2`. An
+operator in an argument that goes counts too, so keeping `B1` in `=2*IF(A1>0,B1,0)` gives `=2*(B1)`.
+A second Ctrl-K removes the pair.
+
+It's refused wherever Ctrl-U is, for an array's braces, for a call that's never closed, and if the
+argument is empty or there's none.
 
 ## Names and labels
 
@@ -96,7 +110,8 @@ first. Any other misfit's points to the argument and comes last.
   `FILTER` with three conditions. A Sheets user can give a list of their own, as above. No list
   makes `IF (a,b)`, with its space, a call.
 - Only a semicolon shows that commas are decimal points, and there's no setting. So
-  `=SUMME(A:A)*1,19` gets a false hint, and Ctrl-O makes `ABS(1),5` of `ABS(1,5)`.
+  `=SUMME(A:A)*1,19` gets a false hint, and Ctrl-O makes `ABS(1),5` of `ABS(1,5)`. The same goes
+  once Ctrl-K has dropped the last semicolon.
 - The program writes no files, so there's no rescue file. If the terminal closes, the formula goes
   to standard error, and is lost if that's the same terminal.
 
@@ -128,19 +143,20 @@ The numbers are those of the rules in [NOTES.md](NOTES.md).
    the clipboard are only tested.
 2. **Quotes.** `"text"`, `'sheet names'` and `[column names]` are quoted from their first mark to
    their last, with doubled marks, escapes and lists of columns as Excel writes them. Nothing else
-   begins a quote. No command changes quoted text. A key either does what it would in a plain
-   editor, spacing aside, or keeps all the characters of quoted text and values, in order. Which of
-   the two a typed bracket, Backspace or Delete does is only tested.
+   begins a quote. No command changes quoted text, except that Ctrl-K drops whole quotes along with
+   their arguments. A typed key either does what it would in a plain editor, spacing aside, or keeps
+   all the characters of quoted text and values, in order. Which of the two a typed bracket,
+   Backspace or Delete does is only tested.
 3. **Unfinished quotes.** While there is one, indenting, outdenting, pulling, pushing, unwrapping,
-   fixing and spreading are refused. Typing, deleting and pasting change only their own characters,
-   though the one that finishes the quote may also change the spacing. Besides those, only clear,
-   undo and redo change the formula.
+   keeping, fixing and spreading are refused. Typing, deleting and pasting change only their own
+   characters, though the one that finishes the quote may also change the spacing. Besides those,
+   only clear, undo and redo change the formula.
 4. **Indentation.** Once every quote is finished, each line, the first included, is indented by the
    number of unquoted brackets that are open at its start, and by no spaces of its own. That the
    screen draws it so is only tested.
-5. **Values and balance.** Indenting, outdenting, pulling, pushing and unwrapping leave balanced
+5. **Values and balance.** Indenting, outdenting, pulling, pushing and Ctrl-U leave balanced
    brackets balanced. They keep every character in order, other than unquoted spacing, brackets,
-   commas and semicolons, except that unwrapping drops the name in front of one bracket, and never
+   commas and semicolons, except that Ctrl-U drops the name in front of one bracket, and never
    one that's joined to quoted text. These are only tested: that a command isn't refused needlessly,
    that such an unwrap is refused, which bracket a command moves, which call it unwraps, what counts
    as a name, that it keeps commas and semicolons, that it doesn't join or split words, quotes or
@@ -153,10 +169,11 @@ The numbers are those of the rules in [NOTES.md](NOTES.md).
    it to standard error, just as exactly. That signals, Ctrl-C and a closed terminal end a session
    that way is only tested. The work is lost if the program is killed outright or runs out of
    memory, or if you close the terminal that standard error goes to.
-7. **Grouping.** If the highlighted call's brackets group, unwrapping removes no bracket if it has a
-   name, and leaves the warning if it has none. If they don't, it leaves neither message. These are
-   only tested: that it's the highlighted call that's unwrapped, that the screen shows the message,
-   and that a sum of products keeps its answer unless you're warned.
+7. **Grouping.** If the highlighted call's brackets group, Ctrl-U removes no bracket if it has a
+   name, and Ctrl-K keeps that pair. Both leave the warning if it has none. If they don't group,
+   there's neither message. These are only tested: that it's the highlighted call that Ctrl-U
+   unwraps, that the screen shows the message, and that a sum of products keeps its answer unless
+   you're warned.
 8. **Pastes that aren't marked.** Typing any character but a bracket adds just that character,
    spacing that means nothing aside, and so does Enter unless it's refused. That typed brackets end
    up in their places, and so that the whole formula comes back the same, is only tested.
@@ -168,6 +185,12 @@ The numbers are those of the rules in [NOTES.md](NOTES.md).
    where to, and that it keeps commas and semicolons, but for one after an empty call that pulls.
 10. **Labels.** What's copied or printed is the formula alone, by 1 and 6. That the cursor can't
     enter a label, and which label a line gets, are only tested.
+11. **Keeping one argument.** After Ctrl-K, the tokens are those of the old formula with the
+    highlighted call replaced by one unchanged stretch from between its brackets. At most a space is
+    added on each side, and the brackets stay as 7 says. These are only tested: which call is
+    highlighted, that the stretch is the whole of the cursor's argument, that it doesn't run into
+    what's beside it, that it keeps its line breaks, and when Ctrl-K is refused.
+12. **Balance after Ctrl-K.** Brackets that balanced still do.
 
 Working out what a command, a typed key or a paste does to the formula can't panic. Other code, such
 as the hints, their fixes and the drawing, still has checks at run time. That a panic during a key
@@ -183,7 +206,7 @@ where the cursor goes, the hints, which key does what, and the screen.
 | syntax, outline | What each character is; which brackets pair up |
 | formula | The formula and its cursor, always indented by its brackets |
 | spacing, layout | Respacing that keeps the tokens; where to break lines |
-| moves, change | Which brackets a command moves; moving them without touching quotes |
+| moves, change | Which brackets a command moves; moving them without splitting a quote |
 | grouping | Which brackets group, and what to say on unwrapping them |
 | edits, typing, refusal | Commands, fixes and pastes; single keys; why one wasn't allowed |
 | functions, parameters, labels | Argument counts; their names and marks; the name at a place |
@@ -191,4 +214,4 @@ where the cursor goes, the hints, which key does what, and the screen.
 | editor, motion | Undo and export; the cursor |
 | view, paint, main | The keys, the screen and the terminal |
 | values, balance, levels | The terms that the claims use; no code runs here |
-| quote_rules, outline_rules, change_rules, change_balance | Claims and lemmas about quotes, outlines and changes |
+| quote_rules, outline_rules, change_rules, change_balance, keep_rules | Claims and lemmas about quotes, outlines, changes and Ctrl-K |
