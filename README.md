@@ -59,7 +59,7 @@ keeps its line breaks, and the cursor goes to its start.
 
 Brackets that group are treated as by Ctrl-U, so `=IFERROR(B2-C2,0)/B2` becomes `=(B2-C2)/B2`. An
 operator in an argument that goes counts too, so keeping `B1` in `=2*IF(A1>0,B1,0)` gives `=2*(B1)`.
-A second Ctrl-K removes the pair.
+A second Ctrl-K removes the pair. If you write decimal commas, see [Limits](#limits) first.
 
 It's refused wherever Ctrl-U is, for an array's braces, for a call that's never closed, and if the
 argument is empty or there's none.
@@ -111,7 +111,8 @@ first. Any other misfit's points to the argument and comes last.
   makes `IF (a,b)`, with its space, a call.
 - Only a semicolon shows that commas are decimal points, and there's no setting. So
   `=SUMME(A:A)*1,19` gets a false hint, and Ctrl-O makes `ABS(1),5` of `ABS(1,5)`. The same goes
-  once Ctrl-K has dropped the last semicolon.
+  once Ctrl-K has dropped the last semicolon. **Ctrl-K can then drop digits with no warning:** it
+  makes `=B1*1` of `=B1*(1,19)`.
 - The program writes no files, so there's no rescue file. If the terminal closes, the formula goes
   to standard error, and is lost if that's the same terminal.
 
@@ -133,71 +134,77 @@ Loading the formula from a file avoids all of these.
 
 ## What's proved
 
-The numbers are those of the rules in [NOTES.md](NOTES.md).
+The numbers are those of the rules in [NOTES.md](NOTES.md). Below, your *values* are all quoted text,
+and every other character but spacing, brackets, commas and semicolons.
 
 1. **Tokens.** Loading a text, pasting, spreading, copying and exporting keep every token in order,
-   and all quoted text, but for two things: newlines at the very end of a file or a paste are
-   dropped, and a paste's carriage returns become newlines. A formula gives its one line whenever
-   its quotes are finished. A file or a pipe gets just that line, and so does a terminal, unless a
-   message comes with it. What a terminal is shown then, reading the file and sending the line to
-   the clipboard are only tested.
+   and all quoted text. But newlines at the very end of a file or a paste are dropped, and a paste's
+   carriage returns become newlines. A formula can be collapsed to one line whenever its quotes are
+   finished. A file or a pipe gets exactly that line, and a terminal gets it exactly or with a
+   message. Reading the file, sending the line to the clipboard, and what a terminal is shown when
+   it isn't exact are only tested.
 2. **Quotes.** `"text"`, `'sheet names'` and `[column names]` are quoted from their first mark to
    their last, with doubled marks, escapes and lists of columns as Excel writes them. Nothing else
    begins a quote. No command changes quoted text, except that Ctrl-K drops whole quotes along with
    their arguments. A typed key either does what it would in a plain editor, spacing aside, or keeps
-   all the characters of quoted text and values, in order. Which of the two a typed bracket,
-   Backspace or Delete does is only tested.
+   your values in order. Which of the two a typed bracket, Backspace or Delete does is only tested.
 3. **Unfinished quotes.** While there is one, indenting, outdenting, pulling, pushing, unwrapping,
    keeping, fixing and spreading are refused. Typing, deleting and pasting change only their own
    characters, though the one that finishes the quote may also change the spacing. Besides those,
    only clear, undo and redo change the formula.
-4. **Indentation.** Once every quote is finished, each line, the first included, is indented by the
-   number of unquoted brackets that are open at its start, and by no spaces of its own. That the
-   screen draws it so is only tested.
+4. **Indentation.** Once every quote is finished, each line is indented by the number of unquoted
+   brackets that are open at its start, and by no spaces of its own.
 5. **Values and balance.** Indenting, outdenting, pulling, pushing and Ctrl-U leave balanced
-   brackets balanced. They keep every character in order, other than unquoted spacing, brackets,
-   commas and semicolons, except that Ctrl-U drops the name in front of one bracket, and never
-   one that's joined to quoted text. These are only tested: that a command isn't refused needlessly,
-   that such an unwrap is refused, which bracket a command moves, which call it unwraps, what counts
-   as a name, that it keeps commas and semicolons, that it doesn't join or split words, quotes or
-   operators, and that it doesn't make unbalanced brackets worse. That it doesn't turn commas into
-   decimal points is checked on every command.
+   brackets balanced, and keep your values in order. The exception is that Ctrl-U drops the name in
+   front of one bracket, though never a name that's joined to quoted text. That they don't make
+   unbalanced brackets worse is only tested.
 6. **Your work.** Each change is one step to undo, except that a word's letters may share one. Undo
    and redo lose no version, and undoing everything brings back the formula that you started with.
-   What counts as a word's letter is only tested.
    When a session ends, the program has exported the formula as you left it, or else tried to write
-   it to standard error, just as exactly. That signals, Ctrl-C and a closed terminal end a session
-   that way is only tested. The work is lost if the program is killed outright or runs out of
-   memory, or if you close the terminal that standard error goes to.
-7. **Grouping.** If the highlighted call's brackets group, Ctrl-U removes no bracket if it has a
-   name, and Ctrl-K keeps that pair. Both leave the warning if it has none. If they don't group,
-   there's neither message. These are only tested: that it's the highlighted call that Ctrl-U
-   unwraps, that the screen shows the message, and that a sum of products keeps its answer unless
-   you're warned.
-8. **Pastes that aren't marked.** Typing any character but a bracket adds just that character,
-   spacing that means nothing aside, and so does Enter unless it's refused. That typed brackets end
-   up in their places, and so that the whole formula comes back the same, is only tested.
-9. **Fixes.** Whatever a hint has guessed, Ctrl-F keeps all quoted text, leaves balanced brackets
-   balanced, and keeps every character in order, other than unquoted spacing, brackets, commas and
-   semicolons. The change that it plans moves one closing bracket, and adds or removes no other
-   bracket. That a fix aims inside a closed pair, and not into a quote, is checked on every fix.
-   These are only tested: that the other brackets end up where they were, which bracket moves and
-   where to, and that it keeps commas and semicolons, but for one after an empty call that pulls.
+   it to standard error. What counts as a word is only tested, and so is that signals, Ctrl-C and a
+   closed terminal end a session that way. The work is lost if the program is killed outright or
+   runs out of memory, or if you close the terminal that standard error goes to.
+7. **Grouping.** If the highlighted call has a name and its brackets group, Ctrl-U and Ctrl-K keep
+   those brackets and say so. If it's plain brackets that group, both keys warn you. Otherwise
+   there's neither message. That a sum of products keeps its answer unless you're warned is only
+   tested.
+8. **Pastes that aren't marked.** Typing any printable character but a bracket adds just that
+   character, and Enter adds just a line break, unless it's refused. Spacing that means nothing may
+   change. That typed brackets end up in their places, and so that the whole formula comes back the
+   same, is only tested.
+9. **Fixes.** Whatever a hint has guessed, Ctrl-F keeps your values in order and leaves balanced
+   brackets balanced. It plans to move one closing bracket and no other, but that the others end up
+   where they were is only tested. That a fix aims inside a closed pair, and not into a quote, is
+   checked on every fix.
 10. **Labels.** What's copied or printed is the formula alone, by 1 and 6. That the cursor can't
     enter a label, and which label a line gets, are only tested.
-11. **Keeping one argument.** After Ctrl-K, the tokens are those of the old formula with the
-    highlighted call replaced by one unchanged stretch from between its brackets. At most a space is
-    added on each side, and the brackets stay as 7 says. These are only tested: which call is
-    highlighted, that the stretch is the whole of the cursor's argument, that it doesn't run into
-    what's beside it, that it keeps its line breaks, and when Ctrl-K is refused.
+11. **Keeping one argument.** Ctrl-K replaces the highlighted call with one unchanged stretch from
+    between its brackets, and deletes nothing outside the call. It may add a space on each side, and
+    the brackets stay as 7 says. That the stretch is the cursor's *whole* argument is only tested,
+    and with decimal commas it may not be, as [Limits](#limits) shows.
 12. **Balance after Ctrl-K.** Brackets that balanced still do.
 
 Working out what a command, a typed key or a paste does to the formula can't panic. Other code, such
 as the hints, their fixes and the drawing, still has checks at run time. That a panic during a key
 costs only that key is tested.
 
-The rest is only tested too: that typing keeps brackets balanced and values apart, where lines break,
-where the cursor goes, the hints, which key does what, and the screen.
+### What those proofs leave out
+
+Nothing proved tells a decimal comma from a separator. Every command and fix is checked as it runs,
+so that it doesn't turn separators into decimal commas. Nothing checks the other way around.
+
+These are only tested:
+
+- **What a key acts on:** which key does what, which call is highlighted, where a call's name
+  begins, that Ctrl-U unwraps the highlighted call, and which bracket moves and where to.
+- **When a key is refused,** other than for an unfinished quote.
+- **Commas and semicolons:** that indenting, outdenting, pulling, pushing, Ctrl-U and Ctrl-F keep
+  them, but for one that's added or dropped after an empty call.
+- **Neighbors:** that no command, fix or typed bracket runs two words, quotes or operators together,
+  and that no command or fix splits a word or an operator.
+- **Typing:** that it keeps balanced brackets balanced.
+- **What you see:** where lines break, where the cursor goes, the hints, and all that's drawn,
+  including the indentation and the messages.
 
 ## The code
 
