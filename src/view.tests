@@ -21,6 +21,7 @@ const ctrl_k = "\x0b"
 const ctrl_l = "\x0c"
 const ctrl_n = "\x0e"
 const ctrl_u = "\x15"
+const ctrl_x = "\x18"
 const ctrl_y = "\x19"
 const ctrl_z = "\x1a"
 
@@ -513,6 +514,40 @@ test "an operator in an argument that Ctrl-K drops makes the brackets group too"
 
   twice = after_keys("", keys + ctrl_k)
   expect twice.picture() == "=2*|B1" and twice.message() == ""
+}
+
+test "decimal commas outlast the last semicolon that Ctrl-K drops" {
+  keys = pasted("=B1*IF(A1>0;1,19;1,07)") + down + down + ctrl_k
+  once = after_keys("", keys)
+  expect once.line() == "=B1*(1,19)" and once.message() == "{kept}, as they group."
+
+  twice = after_keys("", keys + ctrl_k)
+  expect twice.line() == "=B1*1,19" and twice.message() == ""
+  expect after_keys("", keys + ctrl_k + ctrl_z + ctrl_z + ctrl_y + ctrl_k).line() == "=B1*1,19"
+  expect after_keys("", pasted("=IFERROR(WURZEL(B1*0,5);0)") + ctrl_k + ctrl_k).line() == "=B1*0,5"
+}
+
+test "a decimal comma gets no hint or fix once the last semicolon has been dropped" {
+  keys = pasted("=IFERROR(SUM(A:A)*1,19;0)") + ctrl_k
+  shown = after_keys("", keys)
+  expect shown.line() == "=SUM(A:A)*1,19" and shown.message() == ""
+
+  refused = after_keys("", keys + ctrl_f)
+  expect refused.line() == "=SUM(A:A)*1,19" and refused.message().contains("no fix")
+}
+
+test "a dropped semicolon is forgotten once the editor is empty, and undo brings it back" {
+  emptied =
+    pasted("=IFERROR(SUM(A:A)*1,19;0)") + ctrl_k + each(ctrl_x, ctrl_u + end + "\x7f".repeat(9))
+  expect after_keys("", emptied + pasted("=ROUND(A1*1,2)") + ctrl_k).line() == "=A1*1"
+
+  keys = pasted("=IFERROR(ABS(A1*1,19);0)") + ctrl_k + ctrl_x + ctrl_z + ctrl_k
+  expect after_keys("", keys).line() == "=A1*1,19"
+}
+
+test "a semicolon that I delete myself is forgotten" {
+  keys = pasted("=ROUND(A1*1,2)") + "{ctrl_end};\x7f{ctrl_home}{ctrl_k}"
+  expect after_keys("", keys).line() == "=A1*1"
 }
 
 // Arithmetic, in which SAME is a function that gives back its argument.
