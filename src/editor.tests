@@ -114,6 +114,41 @@ test "each change is one step to undo, and redo retraces them" (
   }
 }
 
+fn has_loose_semicolon(formula: Formula) -> Bool {
+  shape = Outline(formula.cells)
+  lists = shape.groups.filter(group => formula.cells[group.opener] is :char('('))
+  (shape.loose_separators + lists.flat_map(group => group.separators)).any(
+    at => formula.cells[at] is :char(';')
+  )
+}
+
+test "commas are decimal points from when a command takes the last semicolon until all is gone" (
+  place: u16,
+  steps: List<Step>,
+) {
+  start = each("=IF(ABS(1,5);2,5)", `F(1,5+{1};2)`, "F(1,5+ABS();2)", "\{F(1,5;G(2))}")
+  first = Step { place, action: each(Action.run(each(Command.all)), Action.fix) }
+  var state = Editor(start), was_taken = false
+  for step in [first] + steps.first_items(12) {
+    had_semicolon = has_loose_semicolon(state.formula)
+    state.formula.move_cursor(step.place % (state.formula.cells.size + 1))
+    may_outdent = step.action is :press(:backspace) and state.formula.is_at_line_start()
+    state.take_step(step)
+
+    (cells, has_semicolon) = (state.formula.cells, has_loose_semicolon(state.formula))
+    is_command = step.action is :run(_) | :fix or may_outdent
+    if is_command and had_semicolon and not has_semicolon { was_taken = true }
+    if cells.is_empty() { was_taken = false }
+
+    shape = Outline(cells)
+    for at, kind in syntax.kinds_of(cells) {
+      if kind is :separator and cells[at] is :char(',') {
+        expect (shape.kinds[at] is :word) == (has_semicolon or was_taken)
+      }
+    }
+  }
+}
+
 const nested = `=IF(AND(a>1,F()),SUM({1,2},T[(])&")",-IF(OR(b,(c+d)*2),,'x)'!A1)%)+G(H(e),f)`
 
 test "brackets that balance stay balanced, unless a quote mark or a paste changes that" (

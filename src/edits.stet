@@ -49,6 +49,11 @@ pub fn after_command(before: Formula, command: Command) -> Edited {
   // Brackets that balance still do.
   claim if succeeds and is_balanced(before.cells) { is_balanced(result.formula.cells) }
 
+  // My decimal commas never become separators.
+  claim if succeeds and outline.separator_in(before.cells) == ';' {
+    not Outline(result.formula.cells).has_separating_comma(result.formula.cells)
+  }
+
   // Unwrapping never removes a named call's brackets if they group, or plain ones without saying
   // so.
   spec old_shape = Outline(before.cells)
@@ -109,6 +114,11 @@ pub fn after_fix(before: Formula, fix: Fix) -> Formula {
   claim if succeeds { quoted_text(result.cells) == quoted_text(before.cells) }
   claim if succeeds and is_balanced(before.cells) { is_balanced(result.cells) }
   claim if quoting_at_end(before.cells) is not :outside { fails }
+
+  // My decimal commas never become separators.
+  claim if succeeds and outline.separator_in(before.cells) == ';' {
+    not Outline(result.cells).has_separating_comma(result.cells)
+  }
 
   if before.has_unfinished_quote() { fail Refusal.unfinished_quote }
   after = change.applied(before, moves.make_fix(before, Outline(before.cells), fix))

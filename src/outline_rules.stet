@@ -10,6 +10,12 @@ pub spec fn Outline.describes(self, cells: [Cell]) -> Bool {
     }
 }
 
+pub spec fn Outline.has_separating_comma(self, cells: [Cell]) -> Bool {
+  any at in 0..cells.size {
+    cells[at] is :char(',') and @kinds.get(at) is some(:separator)
+  }
+}
+
 // A name may be empty. It holds no separator or operator, and isn't a number.
 pub spec fn is_name(cells: [Cell], start: Int, end: Int) -> Bool {
   0 <= start <= end < cells.size
