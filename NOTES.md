@@ -24,6 +24,7 @@
     has one.
 11. Ctrl-K changes no token of the argument that it keeps, and deletes nothing outside the call.
 12. If my brackets balanced before Ctrl-K, they still do.
+13. No command or fix turns my decimal commas into separators.
 
 ## Other rules
 - Formulas are those of Excel and Google Sheets, with commas or semicolons between arguments.
@@ -37,6 +38,9 @@
 - An array's braces move as round brackets do.
 - One semicolon outside braces makes semicolons the separator, and commas decimal points. So a
   command is refused if it would turn my commas into those, by moving a semicolon out of an array.
+- If a command or a fix drops the last such semicolon, or moves it into braces, the formula is read as
+  if it still had one until it has no character or line break left, even if I type and delete another.
+  Backspace counts as a command where it outdents, and no other typed key does.
 - An export drops every space outside quotes, except one between two values or two operators.
 - A formula can be exported while it has hints, even if its brackets don't balance.
 - If the terminal can't be used or the export can't be written, the formula goes to standard error.

@@ -59,10 +59,17 @@ keeps its line breaks, and the cursor goes to its start.
 
 Brackets that group are treated as by Ctrl-U, so `=IFERROR(B2-C2,0)/B2` becomes `=(B2-C2)/B2`. An
 operator in an argument that goes counts too, so keeping `B1` in `=2*IF(A1>0,B1,0)` gives `=2*(B1)`.
-A second Ctrl-K removes the pair. If you write decimal commas, see [Limits](#limits) first.
+A second Ctrl-K removes the pair.
 
 It's refused wherever Ctrl-U is, for an array's braces, for a call that's never closed, and if the
 argument is empty or there's none.
+
+## Decimal commas
+
+A semicolon outside braces shows that commas are decimal points. If a command or a fix takes the last
+one away, the formula is read as if it still had one until the editor is empty. So two presses of
+Ctrl-K make `=B1*1,19` of `=B1*IF(A1>0;1,19;1,07)`. Undo and redo bring back each version as it was
+read. If you delete the last semicolon yourself, see [Limits](#limits).
 
 ## Names and labels
 
@@ -109,10 +116,10 @@ first. Any other misfit's points to the argument and comes last.
 - The hints go by Excel's counts, so they object to what only Sheets allows, such as `ROUND(a)` or a
   `FILTER` with three conditions. A Sheets user can give a list of their own, as above. No list
   makes `IF (a,b)`, with its space, a call.
-- Only a semicolon shows that commas are decimal points, and there's no setting. So
-  `=SUMME(A:A)*1,19` gets a false hint, and Ctrl-O makes `ABS(1),5` of `ABS(1,5)`. The same goes
-  once Ctrl-K has dropped the last semicolon. **Ctrl-K can then drop digits with no warning:** it
-  makes `=B1*1` of `=B1*(1,19)`.
+- Only a semicolon shows that commas are decimal points, and there's no setting. So in a formula that
+  never had one, or whose last one you deleted yourself, commas are separators. `=SUMME(A:A)*1,19`
+  then gets a false hint, Ctrl-O makes `ABS(1),5` of `ABS(1,5)`, and **Ctrl-K can drop digits with no
+  warning:** it makes `=A1*1` of `=ABS(A1*1,19)`.
 - The program writes no files, so there's no rescue file. If the terminal closes, the formula goes
   to standard error, and is lost if that's the same terminal.
 
@@ -181,8 +188,11 @@ and every other character but spacing, brackets, commas and semicolons.
 11. **Keeping one argument.** Ctrl-K replaces the highlighted call with one unchanged stretch from
     between its brackets, and deletes nothing outside the call. It may add a space on each side, and
     the brackets stay as 7 says. That the stretch is the cursor's *whole* argument is only tested,
-    and with decimal commas it may not be, as [Limits](#limits) shows.
+    and with decimal commas but no semicolon it may not be, as [Limits](#limits) shows.
 12. **Balance after Ctrl-K.** Brackets that balanced still do.
+13. **Decimal commas.** If a formula is read as having them, no comma is a separator after a command
+    or a fix. A semicolon that's remembered stays so through typing and pasting, and is forgotten once
+    the formula is empty. Which formulas are read that way to begin with is only tested.
 
 Working out what a command, a typed key or a paste does to the formula can't panic. Other code, such
 as the hints, their fixes and the drawing, still has checks at run time. That a panic during a key
@@ -190,8 +200,7 @@ costs only that key is tested.
 
 ### What those proofs leave out
 
-Nothing proved tells a decimal comma from a separator. Every command and fix is checked as it runs,
-so that it doesn't turn separators into decimal commas. Nothing checks the other way around.
+Every command and fix is checked as it runs, so that it doesn't turn separators into decimal commas.
 
 These are only tested:
 

@@ -42,7 +42,7 @@ pub fn applied(before: Formula, change: Change) -> Formula {
   }
 
   claim reads_the_same(result.cells, change.made_until(before.cells, before.cells.size))
-  claim quoting_at_end(result.cells) is :outside
+  claim quoting_at_end(result.cells) is :outside and result.remembers_as(before)
   claim values(result.cells) == change.values_left(before.cells, before.cells.size)
   claim if change.keeps_values(before.cells) { values(result.cells) == values(before.cells) }
   claim nesting(result.cells) == change.nesting_after(before.cells, before.cells.size)
@@ -77,7 +77,7 @@ pub fn applied(before: Formula, change: Change) -> Formula {
   if change.cursor == cells.size { cursor = out.size }
   if change.added.get(cells.size) is some(added) { append_punctuation(edit out, added) }
   proof if change.keeps_values(cells) { all_but_dropped_are_left(change, cells, 0, 0, cells.size) }
-  Formula(out, cursor)
+  Formula(out, cursor, before.remembers_semicolon)
 }
 
 fn append_punctuation(edit out: List<Cell>, added: [Cell]) {

@@ -82,7 +82,7 @@ pub fn Editor.new(text: Str, take known: Functions = Functions.built_in()) -> Ed
   claim result.past.is_empty() and result.future.is_empty()
 
   cells = without_final_newlines(syntax.cells_of(text))
-  Editor { formula: layout.spread(cells, 0), known: Frozen.of(known) }
+  Editor { formula: layout.spread(Formula(cells, 0)), known: Frozen.of(known) }
 }
 
 // A file or a copied spreadsheet cell ends in a newline that isn't part of the formula.
@@ -108,7 +108,7 @@ pub fn Editor.move(edit self, step: Motion) {
 }
 
 pub fn Editor.go_to_next_hint(edit self) {
-  found = hints.hints_for(@formula, Outline(@formula.cells), @known.value)
+  found = hints.hints_for(@formula, Outline(@formula), @known.value)
   position = hints.next_position(found, @formula) else {
     @notice = "Nothing looks misplaced."
     return
@@ -124,7 +124,7 @@ pub fn Editor.fix(edit self) {
   claim quoted_text(@formula.cells) == quoted_text(before)
   claim if is_balanced(before) { is_balanced(@formula.cells) }
 
-  found = hints.hints_for(@formula, Outline(@formula.cells), @known.value)
+  found = hints.hints_for(@formula, Outline(@formula), @known.value)
   fix = found.get(hints.shown_index(found, @formula))?.fix else {
     @notice = Refusal.nothing_to_fix.message
     return

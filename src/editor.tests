@@ -1,6 +1,5 @@
-import ./helpers { Piece, joined, picture_of }
+import ./helpers { Piece, joined, outline_of, picture_of }
 import ./moves
-import ./outline { Outline }
 
 fn Editor.type_text(edit self, text: Str) {
   for char in text.chars { @press(:char(char)) }
@@ -115,7 +114,7 @@ test "each change is one step to undo, and redo retraces them" (
 }
 
 fn has_loose_semicolon(formula: Formula) -> Bool {
-  shape = Outline(formula.cells)
+  shape = outline_of(formula)
   lists = shape.groups.filter(group => formula.cells[group.opener] is :char('('))
   (shape.loose_separators + lists.flat_map(group => group.separators)).any(
     at => formula.cells[at] is :char(';')
@@ -140,7 +139,7 @@ test "commas are decimal points from when a command takes the last semicolon unt
     if is_command and had_semicolon and not has_semicolon { was_taken = true }
     if cells.is_empty() { was_taken = false }
 
-    shape = Outline(cells)
+    shape = outline_of(state.formula)
     for at, kind in syntax.kinds_of(cells) {
       if kind is :separator and cells[at] is :char(',') {
         expect (shape.kinds[at] is :word) == (has_semicolon or was_taken)
@@ -160,7 +159,7 @@ test "brackets that balance stay balanced, unless a quote mark or a paste change
     state.take_step(step)
     is_user_made = step.action is :paste(_) or quote_marks(state.formula) != quotes_before
     if is_user_made { state = Editor(nested) }
-    expect Outline(state.formula.cells).is_balanced()
+    expect outline_of(state.formula).is_balanced()
   }
 }
 
@@ -221,14 +220,14 @@ fn separators(formula: Formula, skipped: Int = -1) -> List<Cell> {
 
 // Returns whether the only separator that's missing is one that follows an empty call.
 fn lacks_separator_after_empty_call(fewer: Formula, more: Formula) -> Bool {
-  shape = Outline(more.cells)
+  shape = outline_of(more)
   shape.groups.filter(group => group.is_empty and group.is_closed).any(group => {
     separators(fewer) == separators(more, skipped: shape.after_spaces(group.end + 1))
   })
 }
 
 fn unpaired_brackets(formula: Formula) -> Int {
-  shape = Outline(formula.cells)
+  shape = outline_of(formula)
   shape.stray_closers.size + shape.groups.count(group => not group.is_closed)
 }
 
@@ -258,7 +257,7 @@ test "a fix moves just the closer that its hint points to, and keeps every term"
   head = each("", "IF(NOT(a,", "F(SUM(a<", "F(AND(a,1,", "MID(a),", "IF(ABS(),")
   var state = Editor("{head}{joined(pieces.first_items(12))})")
   start = state.formula
-  for hint in hints.hints_for(start, Outline(start.cells), state.known.value) {
+  for hint in hints.hints_for(start, outline_of(start), state.known.value) {
     if hint.fix is none { continue }
     (state.formula, state.notice) = (Formula(start.cells, hint.at), "")
     state.fix()
@@ -329,7 +328,7 @@ test "typing or deleting a bracket joins or splits terms there, and not at its p
 // Returns what's in front of the current call, the cursor's argument, and what's after the call.
 fn parts_kept(formula: Formula) -> List<Formula> {
   cells = formula.cells
-  call = moves.current_group(formula, Outline(cells)) else panic("there's no call to unwrap")
+  call = moves.current_group(formula, outline_of(formula)) else panic("there's no call to unwrap")
   start = call.separators.last_where(at => at < formula.cursor) else call.opener
   end = call.separators.first_where(at => at >= formula.cursor) else call.end
   [cells[..call.start], cells[start + 1..end], cells[call.end + 1..]].map(part => Formula(part, 0))

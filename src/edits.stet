@@ -50,13 +50,15 @@ pub fn after_command(before: Formula, command: Command) -> Edited {
   claim if succeeds and is_balanced(before.cells) { is_balanced(result.formula.cells) }
 
   // My decimal commas never become separators.
-  claim if succeeds and outline.separator_in(before.cells) == ';' {
-    not Outline(result.formula.cells).has_separating_comma(result.formula.cells)
+  claim if succeeds and outline.separator_in(before) == ';' {
+    if Outline(result.formula) returns shape {
+      not shape.has_separating_comma(result.formula.cells)
+    }
   }
 
   // Unwrapping never removes a named call's brackets if they group, or plain ones without saying
   // so.
-  spec old_shape = Outline(before.cells)
+  spec old_shape = Outline(before)
   claim if succeeds
       and command is :unwrap
       and moves.current_group(before, old_shape) is some(group) {
@@ -92,7 +94,7 @@ pub fn after_command(before: Formula, command: Command) -> Edited {
   }
 
   if before.has_unfinished_quote() { fail Refusal.unfinished_quote }
-  shape = Outline(before.cells)
+  shape = Outline(before)
   planned = match command {
     :indent => moves.indent(before, shape)
     :outdent => moves.outdent(before, shape)
@@ -100,12 +102,12 @@ pub fn after_command(before: Formula, command: Command) -> Edited {
     :push => moves.push(before, shape)
     :unwrap => moves.unwrap(before, shape)
     :keep => moves.keep(before, shape)
-    :spread => return Edited { formula: layout.spread(before.cells, before.cursor) }
+    :spread => return Edited { formula: with_separator_of(before, layout.spread(before)) }
   }
 
   after = change.applied(before, planned)
   check_commas(before, after)
-  Edited { formula: after, remark: planned.remark }
+  Edited { formula: with_separator_of(before, after), remark: planned.remark }
 }
 
 pub fn after_fix(before: Formula, fix: Fix) -> Formula {
@@ -116,21 +118,35 @@ pub fn after_fix(before: Formula, fix: Fix) -> Formula {
   claim if quoting_at_end(before.cells) is not :outside { fails }
 
   // My decimal commas never become separators.
-  claim if succeeds and outline.separator_in(before.cells) == ';' {
-    not Outline(result.cells).has_separating_comma(result.cells)
+  claim if succeeds and outline.separator_in(before) == ';' {
+    if Outline(result) returns shape { not shape.has_separating_comma(result.cells) }
   }
 
   if before.has_unfinished_quote() { fail Refusal.unfinished_quote }
-  after = change.applied(before, moves.make_fix(before, Outline(before.cells), fix))
+  after = change.applied(before, moves.make_fix(before, Outline(before), fix))
   check_commas(before, after)
-  after
+  with_separator_of(before, after)
 }
 
 // An array's semicolon that's left outside its braces would change how every call is read.
 fn check_commas(before: Formula, after: Formula) {
-  if outline.has_decimal_commas(after.cells) and not outline.has_decimal_commas(before.cells) {
+  if outline.has_decimal_commas(after) and not outline.has_decimal_commas(before) {
     fail Refusal.loose_semicolon
   }
+}
+
+// So would losing the last semicolon that's outside braces, if it weren't remembered.
+fn with_separator_of(before: Formula, take after: Formula) -> Formula {
+  claim result.cells == (old after).cells
+  claim if outline.separator_in(before) == ';' {
+    result.cells.is_empty() or outline.separator_in(result) == ';'
+  }
+
+  if outline.separator_in(before) == ';' and outline.separator_in(after) != ';' {
+    after.remember_semicolon()
+  }
+
+  after
 }
 
 // A paste goes in as it is, even if its brackets don't balance. Unless it's only a small piece,
@@ -141,11 +157,12 @@ pub fn after_paste(before: Formula, pasted: [Cell]) -> Formula {
   spec expected = before.cells[..before.cursor] + pasted + before.cells[before.cursor..]
   claim reads_the_same(result.cells, expected)
   claim if quoting_at_end(expected) is not :outside { result.cells == expected }
+  claim result.remembers_as(before)
 
-  if before.cells.is_empty() { return layout.spread(pasted, 0) }
+  if before.cells.is_empty() { return layout.spread(Formula(pasted, 0)) }
 
   plain = before.with_inserted(pasted)
   has_structure = pasted.any(cell => cell is :char('(' | ')' | '{' | '}' | '\n'))
   if before.has_unfinished_quote() or before.is_in_quote() or not has_structure { return plain }
-  layout.spread(plain.cells, plain.cursor)
+  layout.spread(plain)
 }

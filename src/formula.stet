@@ -31,15 +31,24 @@ pub spec fn is_blank_at(cells: [Cell], at: Int) -> Bool {
   cells.get(at) is some(:char(' ' | '\t' | '\n' | '\r'))
 }
 
-// The cursor is the gap before the cell with that index.
-pub type Formula { pub readonly cells: List<Cell>, pub readonly cursor: Size }
-  where cursor <= cells.size
+pub type Formula {
+  pub readonly cells: List<Cell>,
+  pub readonly cursor: Size,  // the gap before the cell with that index
+  // A command or a fix took the last semicolon, so the formula is read as if it still had one.
+  pub readonly remembers_semicolon: Bool,
+} where cursor <= cells.size
+  claim if @cells.is_empty() { not @remembers_semicolon }
   claim if quoting_at_end(@cells) is :outside { indentation_agrees(@cells) }
 
 // While a quote is unfinished there's no telling which brackets count, so the lines stay where they
 // were.
-pub fn Formula.new(take cells: List<Cell>, cursor: Size) -> Formula {
+pub fn Formula.new(
+  take cells: List<Cell>,
+  cursor: Size,
+  remembers_semicolon: Bool = false,
+) -> Formula {
   require cursor <= cells.size
+  claim result.remembers_semicolon == (remembers_semicolon and not result.cells.is_empty())
   claim reads_the_same(result.cells, cells)
   claim bracket_count(result.cells) == bracket_count(cells)
   claim if quoting_at_end(cells) is not :outside { result.cells == cells }
@@ -47,7 +56,9 @@ pub fn Formula.new(take cells: List<Cell>, cursor: Size) -> Formula {
     result.cursor < result.cells.size
   }
 
-  if syntax.open_quote(cells) is not :outside { return Formula { cells, cursor } }
+  if syntax.open_quote(cells) is not :outside {
+    return Formula { cells, cursor, remembers_semicolon }
+  }
 
   var out = List<Cell>(), new_cursor: Size = 0, quoting = syntax.Quoting.outside, depth: Size = 0
   for at, cell in cells {
@@ -74,19 +85,30 @@ pub fn Formula.new(take cells: List<Cell>, cursor: Size) -> Formula {
     quoting = quoting.after(cell)
   }
 
-  Formula { cells: out, cursor: new_cursor }
+  Formula {
+    remembers_semicolon: remembers_semicolon and not out.is_empty(),
+    cells: out,
+    cursor: new_cursor,
+  }
 }
+
+// Returns whether this remembers a semicolon just if the earlier one did, unless it's now empty.
+pub spec fn Formula.remembers_as(self, earlier: Formula) -> Bool {
+  @remembers_semicolon == (earlier.remembers_semicolon and not @cells.is_empty())
+}
+
+pub fn Formula.remember_semicolon(edit self) { @remembers_semicolon = not @cells.is_empty() }
 
 // Returns the formula with these cells in front of the cursor.
 pub fn Formula.with_inserted(self, added: [Cell]) -> Formula {
-  Formula(@cells[..@cursor] + added + @cells[@cursor..], @cursor + added.size)
+  Formula(@cells[..@cursor] + added + @cells[@cursor..], @cursor + added.size, @remembers_semicolon)
 }
 
 // Returns the formula with one cell left out, and the cursor in its place.
 pub fn Formula.without(self, at: Size) -> Formula {
   require at < @cells.size
 
-  Formula(@cells[..at] + @cells[at + 1..], at)
+  Formula(@cells[..at] + @cells[at + 1..], at, @remembers_semicolon)
 }
 
 pub fn Formula.move_cursor(edit self, position: Size) {

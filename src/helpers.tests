@@ -1,5 +1,7 @@
 // Tests write a formula as it's shown, with a | for the cursor.
 import ./formula { Formula }
+import ./layout
+import ./outline { Outline }
 import ./syntax { Cell }
 
 // Each line of the picture is a line of the formula. With no |, the cursor is at the start.
@@ -19,6 +21,13 @@ pub fn drawn(picture: Str) -> Formula {
 pub fn picture_of(shown: Formula) -> Text {
   "{syntax.text_of(shown.cells[..shown.cursor])}|{syntax.text_of(shown.cells[shown.cursor..])}"
 }
+
+// Returns the formula as it's laid out on loading.
+pub fn spread_out(text: Str, cursor: Size = 0) -> Formula {
+  layout.spread(Formula(syntax.cells_of(text), cursor))
+}
+
+pub fn outline_of(shown: Formula) -> Outline { Outline(shown) }
 
 // Generated formulas are made of these, in any order, so most of them are broken in some way.
 pub table Piece | text: Str {

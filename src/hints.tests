@@ -1,9 +1,8 @@
 import ./edits
-import ./helpers { Piece, drawn, joined, picture_of }
-import ./layout
+import ./helpers { Piece, drawn, joined, outline_of, picture_of, spread_out }
 
 fn hints_in(formula: Formula) -> List<Hint> {
-  hints_for(formula, Outline(formula.cells), Functions.built_in())
+  hints_for(formula, outline_of(formula), Functions.built_in())
 }
 
 // Returns each hint as the formula with a | where it points, and then its message.
@@ -191,8 +190,8 @@ test "a fix does to the text what the rules do to lists of arguments" (
   (arguments, known) = ([first] + inside + later, Functions.built_in())
   for outer in Call.all {
     for inner in Call.all {
-      formula = layout.spread(syntax.cells_of(nested(outer, inner, arguments, inside.size + 1)), 0)
-      shape = Outline(formula.cells)
+      formula = spread_out(nested(outer, inner, arguments, inside.size + 1))
+      shape = outline_of(formula)
       fixes = hints_for(formula, shape, known)
         .filter(hint => hint.at == shape.groups[1].end)
         .filter_map(hint => hint.fix)

@@ -10,19 +10,19 @@ import ./syntax { Cell, Kind, quoting_at_end }
 const comfortable_width = 48
 
 // Lays the whole formula out afresh. The cursor stays with the token that it was at.
-pub fn spread(cells: [Cell], cursor: Size) -> Formula {
-  require cursor <= cells.size
-  claim reads_the_same(result.cells, cells)
-  claim if quoting_at_end(cells) is not :outside { result.cells == cells }
+pub fn spread(before: Formula) -> Formula {
+  claim reads_the_same(result.cells, before.cells) and result.remembers_as(before)
+  claim if quoting_at_end(before.cells) is not :outside { result.cells == before.cells }
+  claim if before.cells.is_empty() { result.cells.is_empty() }
 
-  if syntax.open_quote(cells) is not :outside { return Formula(copy cells, cursor) }
-  spaced = spacing.respaced(cells, wanted_gaps(cells))
-  Formula(spaced, same_position(cells, cursor, spaced))
+  if before.has_unfinished_quote() { return before }
+  spaced = spacing.respaced(before.cells, wanted_gaps(before))
+  Formula(spaced, same_position(before.cells, before.cursor, spaced), before.remembers_semicolon)
 }
 
 // Spreading a formula out and collapsing it again keeps every token, in order.
 pub proof fn round_trip(cells: [Cell]) {
-  claim if spread(cells, 0) returns laid_out {
+  claim if Formula(cells, 0) returns plain and spread(plain) returns laid_out {
     if spacing.collapsed(laid_out.cells) returns line { tokens(line) == tokens(cells) }
   }
 }
@@ -40,8 +40,9 @@ fn same_position(before: [Cell], position: Size, after: [Cell]) -> Size {
   after.size
 }
 
-fn wanted_gaps(cells: [Cell]) -> List<Gap> {
-  shape = Outline(cells)
+fn wanted_gaps(formula: Formula) -> List<Gap> {
+  cells = formula.cells
+  shape = Outline(formula)
   spread_openers = openers_to_spread(shape)
   var gaps = List.filled(cells.size, Gap.nothing)
   var open_are_spread = List<Bool>(), follows_spread_group = false

@@ -1,6 +1,6 @@
-import ./helpers { Piece, drawn, joined, picture_of }
+import ./helpers { Piece, drawn, joined, picture_of, spread_out }
 
-fn spread_text(text: Str) -> Text { syntax.text_of(spread(syntax.cells_of(text), 0).cells) }
+fn spread_text(text: Str) -> Text { syntax.text_of(spread_out(text).cells) }
 
 test "a call that holds calls gets a line for each argument" {
   expect spread_text(`=IF(AND(A1>0,B1<TODAY()),"a, (b",IF(OR(C1,D1),1,2))`) == """
@@ -48,20 +48,20 @@ test "a formula with an unfinished quote isn't spread" {
 
 test "the cursor stays with its token" {
   before = drawn("F(a,  G(b|c))")
-  expect picture_of(spread(before.cells, before.cursor)) == "F(\n  a,\n  G(b|c))"
+  expect picture_of(spread(before)) == "F(\n  a,\n  G(b|c))"
 }
 
 test "spreading and collapsing gives what collapsing alone does" (pieces: List<Piece>) {
-  cells = syntax.cells_of(joined(pieces))
-  expect spacing.collapsed(spread(cells, 0).cells) == spacing.collapsed(cells)
+  text = joined(pieces)
+  expect spacing.collapsed(spread_out(text).cells) == spacing.collapsed(syntax.cells_of(text))
 }
 
 test "a formula with no spaces comes back exactly" (pieces: List<Piece>) {
-  cells = syntax.cells_of(joined(pieces.filter(piece => piece is not :space | :newline)))
-  expect spacing.collapsed(spread(cells, 0).cells) == cells
+  text = joined(pieces.filter(piece => piece is not :space | :newline))
+  expect spacing.collapsed(spread_out(text).cells) == syntax.cells_of(text)
 }
 
 test "spreading a second time changes nothing" (pieces: List<Piece>) {
-  once = spread(syntax.cells_of(joined(pieces)), 0)
-  expect spread(once.cells, 0).cells == once.cells
+  once = spread_out(joined(pieces))
+  expect spread(once).cells == once.cells
 }

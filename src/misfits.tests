@@ -1,9 +1,9 @@
 import ./edits
 import ./formula { Formula }
-import ./helpers { drawn, picture_of }
+import ./helpers { drawn, outline_of, picture_of }
 
 fn misfits_in(formula: Formula) -> List<Misfit> {
-  misfits(formula.cells, Outline(formula.cells), Functions.built_in())
+  misfits(formula.cells, outline_of(formula), Functions.built_in())
 }
 
 fn oddity_in(text: Str) -> Oddity? { misfits_in(drawn(text)).first()?.oddity }

@@ -364,7 +364,7 @@ fn shortened(formula: Formula, shape: Outline, group: Group, position: Size) -> 
   next = shape.after_spaces(position)
   becomes_empty = shape.before_spaces(position) == group.opener + 1
   if becomes_empty and next < group.end and shape.kinds[next] is not :separator {
-    change.add(position, :char(outline.separator_in(formula.cells)))
+    change.add(position, :char(outline.separator_in(formula)))
   }
 
   proof moving_balances(change, formula.cells, shape, group, position)

@@ -1,7 +1,6 @@
 import ./edits { Command }
 import ./grouping { Remark }
-import ./helpers { Piece, drawn, joined, picture_of }
-import ./layout
+import ./helpers { Piece, drawn, joined, outline_of, picture_of, spread_out }
 import ./spacing
 import ./syntax
 
@@ -196,7 +195,7 @@ fn following(nodes: [Node], separator: Str = ",") -> Text {
 // Spreads the formula out, and runs the command with the cursor on `target`.
 fn collapsed_after(command: Command, text: Str, target: Str) -> Text {
   cursor = text.find_bytes(target) else panic("the formula has no {target}")
-  changed = edits.after_command(layout.spread(syntax.cells_of(text), cursor), command).formula
+  changed = edits.after_command(spread_out(text, cursor), command).formula
   syntax.text_of(spacing.collapsed(changed.cells))
 }
 
@@ -220,15 +219,15 @@ test "each command does to the text what it would to a tree" (
 }
 
 test "a command on one call or array leaves another call its arguments" (node: Node, place: u16) {
-  start = layout.spread(syntax.cells_of("=OUTER({node.text()},0)+OTHER(1,2,3)"), 0)
-  here = Formula(start.cells, place % (Outline(start.cells).groups[0].end + 1))
+  start = spread_out("=OUTER({node.text()},0)+OTHER(1,2,3)")
+  here = Formula(start.cells, place % (outline_of(start).groups[0].end + 1))
   changed = edits.after_command(here, each(Command.all)).formula catch _ { return }
-  expect Outline(changed.cells).groups.last()?.argument_count() == 3
+  expect outline_of(changed).groups.last()?.argument_count() == 3
 }
 
 test "a pull takes back any push, and only an array's row may be refused" (node: Node, place: u16) {
-  start = layout.spread(syntax.cells_of("=OUTER({node.text()},1,2)"), 0)
-  groups = Outline(start.cells).groups
+  start = spread_out("=OUTER({node.text()},1,2)")
+  groups = outline_of(start).groups
   group = groups[place % groups.size]
   pushed = edits.after_command(Formula(start.cells, group.opener), :push).formula catch _ {
     expect group.separators.last() is some(at) and start.cells[at] is :char(';')
@@ -279,8 +278,8 @@ test "keeping does to the text what it would to a tree" (
   (head, tail) = (`=OUTER("a(",`, ",'b)'!C1)")
   argument = "KEPT({kept.text()})"
   call = "INNER(0{following(before)},{argument}{following(later)})"
-  start = layout.spread(syntax.cells_of(head + call + tail), 0)
-  inner = Outline(start.cells).groups[1]
+  start = spread_out(head + call + tail)
+  inner = outline_of(start).groups[1]
 
   // The cursor is at the argument's end, or else just after the separator in front of it.
   index = before.size + 1
@@ -298,7 +297,7 @@ fn is_refused(command: Command, here: Formula) -> Bool {
 test "keeping is refused wherever unwrapping is, and for an array, an open call or no argument" (
   pieces: List<Piece>,
 ) {
-  cells = layout.spread(syntax.cells_of(joined(pieces.first_items(10)) + each("", "))")), 0).cells
+  cells = spread_out(joined(pieces.first_items(10)) + each("", "))")).cells
   for cursor in 0..=cells.size {
     here = Formula(cells, cursor)
     if is_refused(:unwrap, here) {
@@ -306,7 +305,7 @@ test "keeping is refused wherever unwrapping is, and for an array, an open call 
       continue
     }
 
-    call = current_group(here, Outline(cells)) else panic("there's no call to unwrap")
+    call = current_group(here, outline_of(here)) else panic("there's no call to unwrap")
     start = call.separators.last_where(at => at < cursor) else call.opener
     end = call.separators.first_where(at => at >= cursor) else call.end
     is_empty = syntax.text_of(cells[start + 1..end]).is_blank()

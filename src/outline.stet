@@ -6,6 +6,7 @@ part outline_rules
 
 import unicode
 import ./balance { is_balanced, levels_count_owed }
+import ./formula { Formula }
 import ./levels { is_whole, kinds_agree, level, only_spaces, stays_inside }
 import ./syntax { Cell, Kind, kind_at }
 
@@ -56,10 +57,12 @@ pub data Outline {
   mismatched_closers: List<Size> = [],  // as in (1}
 }
 
-pub fn Outline.new(cells: [Cell]) -> Outline {
-  claim result.describes(cells)
+pub fn Outline.new(formula: Formula) -> Outline {
+  claim result.describes(formula.cells)
+  claim if separator_in(formula) == ';' { not result.has_separating_comma(formula.cells) }
 
-  var outline = Outline { kinds: kinds_with_decimal_commas(cells) }, open = List<Size>()
+  cells = formula.cells
+  var outline = Outline { kinds: kinds_with_decimal_commas(formula) }, open = List<Size>()
   spec kinds = outline.kinds
   for at in 0..cells.size {
     invariant outline.kinds == kinds and outline.has_groups_until(at)
@@ -101,7 +104,10 @@ pub fn closer_for(opener: Cell) -> Cell {
 
 // Returns the character between arguments. Semicolons in braces divide an array's rows, so only one
 // outside them shows that the formula is from a country that writes 1,5 for 1.5.
-pub fn separator_in(cells: [Cell]) -> Char {
+pub fn separator_in(formula: Formula) -> Char {
+  if formula.remembers_semicolon { return ';' }
+
+  cells = formula.cells
   var open = List<Cell>()
   for at, kind in syntax.kinds_of(cells) {
     match kind {
@@ -115,15 +121,16 @@ pub fn separator_in(cells: [Cell]) -> Char {
   ','
 }
 
-pub fn has_decimal_commas(cells: [Cell]) -> Bool {
-  kinds_with_decimal_commas(cells) != syntax.kinds_of(cells)
+pub fn has_decimal_commas(formula: Formula) -> Bool {
+  kinds_with_decimal_commas(formula) != syntax.kinds_of(formula.cells)
 }
 
-fn kinds_with_decimal_commas(cells: [Cell]) -> List<Kind> {
-  claim kinds_agree(result, cells)
+fn kinds_with_decimal_commas(formula: Formula) -> List<Kind> {
+  claim kinds_agree(result, formula.cells)
 
+  cells = formula.cells
   var kinds = syntax.kinds_of(cells)
-  if separator_in(cells) == ';' {
+  if separator_in(formula) == ';' {
     for at, edit kind in kinds {
       if kind is :separator and cells[at] is :char(',') { kind = :word }
     }

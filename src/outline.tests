@@ -1,9 +1,11 @@
-fn outline_of(formula: Str) -> Outline { Outline.new(syntax.cells_of(formula)) }
+import ./helpers { drawn }
+
+fn outline_of(formula: Str) -> Outline { helpers.outline_of(drawn(formula)) }
 
 // Returns the name and the number of arguments of each group.
 fn calls(formula: Str) -> Text {
   outline_of(formula).groups
-    .map(group => "{group.name(syntax.cells_of(formula))}/{group.argument_count()}")
+    .map(group => "{group.name(drawn(formula).cells)}/{group.argument_count()}")
     .join(" ")
 }
 

@@ -1,16 +1,17 @@
 import ./edits
 import ./formula { Formula }
+import ./helpers { drawn, outline_of }
 
-fn miscounts_in(cells: [Cell]) -> List<Miscount> {
-  miscounts(cells, Outline(cells), Functions.built_in())
+fn miscounts_in(formula: Formula) -> List<Miscount> {
+  miscounts(formula.cells, outline_of(formula), Functions.built_in())
 }
 
 // Returns the name and the shift of each miscount's suspect.
 fn blamed(text: Str) -> Text {
-  cells = syntax.cells_of(text)
-  miscounts_in(cells)
+  formula = drawn(text)
+  miscounts_in(formula)
     .map(found => match found.suspect {
-      some(suspect) => "{suspect.group.label(cells)} {suspect.shift}"
+      some(suspect) => "{suspect.group.label(formula.cells)} {suspect.shift}"
       none => "nobody"
     })
     .join(", ")
@@ -53,8 +54,8 @@ test "if no one closer would mend it, none is blamed" {
 test "a huge count in a user's list is handled" {
   var known = Functions.built_in()
   known.add_list("F {Int.max_value()}+\nG 0-{Int.max_value()}")
-  cells = syntax.cells_of("F(G(),F(),G(F(a),b),c)")
-  expect miscounts(cells, Outline(cells), known).size == 3
+  formula = drawn("F(G(),F(),G(F(a),b),c)")
+  expect miscounts(formula.cells, outline_of(formula), known).size == 3
 }
 
 const markdown_rule = `=IF(AND(B2>100,OR(C2="A",C2="B"),LEN(TRIM(D2))>0),ROUND(E2*0.8,2),`
@@ -64,13 +65,13 @@ const markdown_rule = `=IF(AND(B2>100,OR(C2="A",C2="B"),LEN(TRIM(D2))>0),ROUND(E
 test "a closer that's one argument out of place in a real formula is blamed" {
   cells = syntax.cells_of(markdown_rule)
   var noticed = 0, missed = List<Text>()
-  for group in Outline(cells).groups {
+  for group in outline_of(Formula(cells, 0)).groups {
     for command in [edits.Command.pull, edits.Command.push] {
       damaged = edits.after_command(Formula(cells, group.opener), command).formula catch _ {
         continue
       }
 
-      found = miscounts_in(damaged.cells)
+      found = miscounts_in(damaged)
       if found.is_empty() { continue }
       noticed += 1
       if not found.any(miscount => miscount.suspect?.group.opener == group.opener) {

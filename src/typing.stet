@@ -56,6 +56,9 @@ pub fn after_typing(before: Formula, typing: Typing) -> Formula {
         and quoted_text(result.cells) == quoted_text(before.cells))
   }
 
+  // A semicolon that's remembered stays so until the formula is empty.
+  claim if succeeds and before.remembers_semicolon { result.remembers_as(before) }
+
   match typing {
     :char(char) => after_char(before, char)
     :enter => after_enter(before)
@@ -70,7 +73,7 @@ fn after_char(before: Formula, char: Char) -> Formula {
   if before.has_unfinished_quote() or before.is_in_quote() { return before.with_inserted([cell]) }
 
   kind = syntax.unquoted_kind(cell)
-  shape = Outline(before.cells)
+  shape = Outline(before)
   if kind is not :opener | :closer or not shape.is_balanced() {
     return before.with_inserted([cell])
   }
@@ -143,7 +146,7 @@ fn after_deleting(before: Formula, at: Size) -> Formula {
     return before.without(at)
   }
 
-  shape = Outline(before.cells)
+  shape = Outline(before)
   if not shape.is_balanced() { return before.without(at) }
 
   if shape.groups.first_where(group => group.opener == at) is some(group) {

@@ -1,5 +1,4 @@
-import ./helpers { Piece, drawn, joined, picture_of }
-import ./layout
+import ./helpers { Piece, drawn, joined, outline_of, picture_of, spread_out }
 import ./spacing
 
 fn typed_into(start: Formula, text: Str) -> Formula {
@@ -99,10 +98,10 @@ test "lines aren't split, joined or outdented while a quote is unfinished" {
 }
 
 test "typing a whole value anywhere adds just what was typed" (pieces: List<Piece>, place: u16) {
-  start = layout.spread(syntax.cells_of("F({joined(pieces)})"), 0)
+  start = spread_out("F({joined(pieces)})")
   cursor = place % (start.cells.size + 1)
   here = Formula(start.cells, cursor)
-  if here.is_in_quote() or not Outline(here.cells).is_balanced() { return }
+  if here.is_in_quote() or not outline_of(here).is_balanced() { return }
 
   value = `+G(H(1),"a)",{2},T[(])+`
   expected = here.with_inserted(syntax.cells_of(value))

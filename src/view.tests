@@ -1,6 +1,7 @@
 // A Session runs the view with no terminal.
+import ./formula { Formula }
 import ./functions { Functions }
-import ./helpers { Piece, joined, picture_of }
+import ./helpers { Piece, joined, outline_of, picture_of }
 import ./syntax
 
 const up = "\x1b[A"
@@ -366,8 +367,8 @@ test "the help fits in 80 columns" {
 
 // Pastes the formula, puts the cursor just inside the named call's bracket, and types the keys.
 fn after_keys_in(text: Str, name: Str, keys: Str) -> Outcome {
-  cells = Editor(text).formula.cells
-  call = Outline(cells).groups.first_where(group => group.name(cells) == name)
+  formula = Editor(text).formula
+  call = outline_of(formula).groups.first_where(group => group.name(formula.cells) == name)
     else panic("the formula has no {name}")
   after_keys("", pasted(text) + right.repeat(call.opener + 1) + keys)
 }
@@ -590,7 +591,7 @@ test "unwrapping changes an answer only at plain brackets, and with a warning" (
   place: u16,
 ) {
   text = "={sum.text()}"
-  groups = Outline(Editor(text).formula.cells).groups
+  groups = outline_of(Editor(text).formula).groups
   if groups.is_empty() { return }
 
   group = groups[place % groups.size]
@@ -635,8 +636,8 @@ fn Input.bytes(self) -> Text {
 }
 
 // Works out each line's label by counting separators, for a formula that calls IF and AND.
-fn plain_labels(cells: [syntax.Cell]) -> List<Str> {
-  shape = Outline(cells)
+fn plain_labels(formula: Formula) -> List<Str> {
+  (cells, shape) = (formula.cells, outline_of(formula))
   var found: List<Str> = List.filled(cells.count(cell => cell is :line_break(_)) + 1, "")
   for call in shape.groups.filter(group => not group.is_empty) {
     for index, before in [call.opener] + call.separators {
@@ -685,7 +686,7 @@ test "whatever keys are pressed, the screen indents and labels each line by its 
   if state.formula.has_unfinished_quote() or state.left_column > 0 { return }
 
   rows = plain_rows(state.formula.cells)
-  names = plain_labels(state.formula.cells)
+  names = plain_labels(state.formula)
   gutter = max("{rows.size}".size, 2) + 2
   for number, row in rows[state.top_row..].first_items(state.page_rows) {
     on_screen = shown.row(number).pad_end(gutter)[gutter..]
