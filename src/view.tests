@@ -551,6 +551,36 @@ test "a semicolon that I delete myself is forgotten" {
   expect after_keys("", keys).line() == "=A1*1"
 }
 
+// Puts another kind of space in place of each dot.
+fn with_spaces(text: Str, space: Str = "\u{a0}") -> Text { text.replace("·", space) }
+
+test "a no-break space doesn't hide the operator that makes brackets group" {
+  text = with_spaces("=IFERROR(B2-C2,0)·/·B2", each("\u{a0}", "\u{202f}", "\u{3000}"))
+  shown = after_keys("", pasted(text) + ctrl_k)
+  expect shown.line() == "=(B2-C2)/B2" and shown.message().contains(kept)
+
+  plain = after_keys_in(with_spaces("=2·*·(A1+B1)"), "", ctrl_u)
+  expect plain.line() == "=2*A1+B1" and plain.message().contains(warned)
+}
+
+test "a no-break space doesn't hide a misfit" {
+  expect fixed(with_spaces(`=IF(AND(A1>0,·B1>0,·"y"),·"n")`)) == `=IF(AND(A1>0,B1>0),"y","n")`
+  expect fixed(with_spaces("=IF(AND(A1>0,-·5·%),0)")) == "=IF(AND(A1>0),-5%,0)"
+}
+
+test "a no-break space is exported as a plain one if it matters, and as itself in quotes" {
+  expect after_keys("", pasted(with_spaces(`=SUM(A1:B5·B1:C9)·&·"a·b"`))).line()
+    == with_spaces(`=SUM(A1:B5 B1:C9)&"a·b"`)
+  expect after_keys("", with_spaces("=a·{left}\"{right}\"")).line() == with_spaces(`=a"·"`)
+}
+
+test "a formula that's indented with no-break spaces can be pasted, loaded or typed" {
+  text = with_spaces("=B2*\n····IFERROR(\n········1-C2,\n········1)")
+  shown = each(after_keys("", pasted(text)), after_keys(text, ""), after_keys("", text))
+  expect shown.line() == "=B2*IFERROR(1-C2,1)"
+  expect after_keys("", pasted(text) + down + ctrl_k).line() == "=B2*(1-C2)"
+}
+
 // Arithmetic, in which SAME is a function that gives back its argument.
 type Term = two | three | plain(Sum) | same(Sum)
 type Sum = term(Term) | plus(Term, Sum) | times(Term, Sum)
