@@ -1,4 +1,5 @@
 // Tests write a formula as it's shown, with a | for the cursor.
+import unicode
 import ./formula { Formula }
 import ./layout
 import ./outline { Outline }
@@ -52,3 +53,9 @@ pub table Piece | text: Str {
 }
 
 pub fn joined(pieces: [Piece]) -> Text { pieces.map(piece => piece.text).join("") }
+
+// Unicode's category Zs, from its own tables.
+pub const space_separators = List
+  .filled_by(0x110000, code => code)
+  .filter_map(code => Char.of(u32(code)))
+  .filter(char => unicode.category(char) is :space_separator)

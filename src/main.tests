@@ -93,6 +93,13 @@ test "work that's left on standard error is exact, if that isn't a terminal" {
   expect main() == 1 and Stderr.out == "{with_direction_mark}\n"
 }
 
+test "work that's left on standard error has plain spaces outside its quotes, once they're finished" {
+  given_formula("")
+  (typed, printed) = each(("a\u{a0}&\"\u{a0}\"", "a &\"\u{a0}\"\n"), ("a\u{a0}b\"", "a\u{a0}b\"\n"))
+  Stdin.after(1s, "{typed}\x03")
+  expect main() == 130 and Stderr.out == printed
+}
+
 test "an unfinished quote isn't exported, and Ctrl-C leaves the work on standard error" {
   given_formula("=F(a,b)")
   Stdin.after(1s, "\"{ctrl_q}")

@@ -1,3 +1,5 @@
+import ./helpers { space_separators }
+
 // Returns the formula with a dot in place of each quoted character.
 fn masked(formula: Str) -> Text {
   cells = cells_of(formula)
@@ -40,3 +42,11 @@ test "a quote can hold a newline, but can't run on to the next line of the layou
 }
 
 test "text is written out as it was read" (text: Text) { expect text_of(cells_of(text)) == text }
+
+test "outside quotes, Unicode's space separators are blank, as are just tabs and line endings" {
+  for code in 0..0x110000 {
+    char = Char.of(u32(code)) else continue
+    expect (unquoted_kind(:char(char)) is :blank)
+      == (space_separators.has(char) or char is '\t' | '\n' | '\r')
+  }
+}

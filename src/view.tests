@@ -1,7 +1,7 @@
 // A Session runs the view with no terminal.
 import ./formula { Formula }
 import ./functions { Functions }
-import ./helpers { Piece, joined, outline_of, picture_of }
+import ./helpers { Piece, joined, outline_of, picture_of, space_separators }
 import ./syntax
 
 const up = "\x1b[A"
@@ -730,3 +730,19 @@ test "whatever keys are pressed, the screen indents and labels each line by its 
     }
   }
 }
+
+test "outside quotes, no kind of space makes a difference to the screen or the export" (
+  inputs: Inputs,
+  pick: u8,
+) {
+  space = "{space_separators[pick % space_separators.size]}"
+  start = each("", " = IF( AND( a > 1 ,\n  - 5 % ) , 2 * ABS( b + c ) , F( ) d:e  f:g ) ")
+  keys = inputs.map(input => input.bytes()).filter(sent => not has_quote_mark(sent)).join("")
+  plain = after_keys(start, keys)
+  other = after_keys(start.replace(" ", space), keys.replace(" ", space))
+  expect other.frame.runs() == plain.frame.runs() and other.frame.cursor == plain.frame.cursor
+  expect other.line() == plain.line()
+}
+
+// A key's escape sequence has a [ of its own.
+fn has_quote_mark(keys: Str) -> Bool { keys.has('"') or keys.has('\'') or keys.has(']') }
