@@ -25,6 +25,7 @@
 11. Ctrl-K changes no token of the argument that it keeps, and deletes nothing outside the call.
 12. If my brackets balanced before Ctrl-K, they still do.
 13. No command or fix turns my decimal commas into separators.
+14. Outside quotes, it makes no difference which kind of space I used.
 
 ## Other rules
 - Formulas are those of Excel and Google Sheets, with commas or semicolons between arguments.
@@ -41,6 +42,8 @@
 - If a command or a fix drops the last such semicolon, or moves it into braces, the formula is read as
   if it still had one until it has no character or line break left, even if I type and delete another.
   Backspace counts as a command where it outdents, and no other typed key does.
+- A no-break space that I type outside quotes is drawn as a plain one, but is itself again if I put
+  quotes around it. While a quote is unfinished, the work that goes to standard error keeps every one.
 - An export drops every space outside quotes, except one between two values or two operators.
 - A formula can be exported while it has hints, even if its brackets don't balance.
 - If the terminal can't be used or the export can't be written, the formula goes to standard error.

@@ -64,6 +64,12 @@ A second Ctrl-K removes the pair.
 It's refused wherever Ctrl-U is, for an array's braces, for a call that's never closed, and if the
 argument is empty or there's none.
 
+## Spaces
+
+Outside quotes, a no-break space, or any other of Unicode's space separators (category Zs), acts just
+as a plain space does. So an export drops it, or has a plain space where one matters. In quotes, it's
+kept exactly. A list of functions may have such spaces too.
+
 ## Decimal commas
 
 A semicolon outside braces shows that commas are decimal points. If a command or a fix takes the last
@@ -193,6 +199,9 @@ and every other character but spacing, brackets, commas and semicolons.
 13. **Decimal commas.** If a formula is read as having them, no comma is a separator after a command
     or a fix. A semicolon that's remembered stays so through typing and pasting, and is forgotten once
     the formula is empty. Which formulas are read that way to begin with is only tested.
+14. **Kinds of space.** Outside quotes, every space separator is spacing, in all of the above, and so
+    are tabs and line endings, but no other character. That the keys, the hints, the screen and the
+    export are then just as with plain spaces is only tested.
 
 Working out what a command, a typed key or a paste does to the formula can't panic. Other code, such
 as the hints, their fixes and the drawing, still has checks at run time. That a panic during a key

@@ -2,7 +2,7 @@
 // two can't disagree.
 import ./balance { bracket_count, nesting }
 import ./spacing { reading, reads_the_same, tokens }
-import ./syntax { Cell, quoted_text, quoting_at_end }
+import ./syntax { Cell, is_white_space, quoted_text, quoting_at_end }
 import ./values { values }
 
 // How many brackets are open after these cells. A closer with nothing to close is ignored.
@@ -28,7 +28,7 @@ pub spec fn indentation_agrees(cells: [Cell]) -> Bool {
 }
 
 pub spec fn is_blank_at(cells: [Cell], at: Int) -> Bool {
-  cells.get(at) is some(:char(' ' | '\t' | '\n' | '\r'))
+  cells.get(at) is some(cell) and is_white_space(cell)
 }
 
 pub type Formula {
@@ -118,6 +118,14 @@ pub fn Formula.move_cursor(edit self, position: Size) {
 }
 
 pub fn Formula.has_unfinished_quote(self) -> Bool { syntax.open_quote(@cells) is not :outside }
+
+// An unfinished quote hides which spaces are quoted, so none is made plain then.
+pub fn Formula.plain_cells(self) -> List<Cell> {
+  claim syntax.differs_only_by_plain_spaces(result, @cells)
+  claim if quoting_at_end(@cells) is not :outside { result == @cells }
+
+  if @has_unfinished_quote() { @cells } else { syntax.with_plain_spaces(@cells) }
+}
 
 pub fn Formula.is_in_quote(self) -> Bool { syntax.open_quote(@cells[..@cursor]) is not :outside }
 

@@ -45,7 +45,7 @@ pub fn Functions.built_in() -> Functions {
 // A name that's already known gets the new line whole, even if that names no arguments.
 pub fn Functions.add_list(edit self, list: Str) {
   for index, line in list.lines() {
-    words = line.cut('#').0.words().list()
+    words = unicode.words(line.cut('#').0)
     if words.is_empty() { continue }
     @by_name[key_for(words[0])] = parse_signature(words[1..].join(" "))
       else fail InvalidLine { number: index + 1 }

@@ -141,3 +141,9 @@ test "a user's line replaces the built-in one whole, even if it has no names" {
   known.add_list("IF 2-3\nNOT 1: test")
   expect known.names("IF", 3) == "- - -" and known.names("NOT", 1) == "test"
 }
+
+test "any kind of space will do in a list" {
+  var known = Functions {}
+  known.add_list(" MARGIN 2: price cost".replace(" ", each("\u{a0}", "\u{3000}")))
+  expect known.find("MARGIN") == Arity { fewest: 2, most: 2 }
+}

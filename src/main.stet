@@ -85,13 +85,13 @@ spec fn is_faithful(printed: [u8], text: Str, stream: unix.Stream) -> Bool {
 fn print_unexported(state: Editor) {
   claim state.formula.cells.is_empty()
     or any Stderr.write(printed) returned _ {
-      is_faithful(printed, syntax.text_of(state.formula.cells), :error)
+      is_faithful(printed, syntax.text_of(state.formula.plain_cells()), :error)
     }
 
   if state.formula.cells.is_empty() { return }
 
   // If this fails, there's nowhere left to say so.
-  _ = Stderr.write(printable_on(:error, syntax.text_of(state.formula.cells)))
+  _ = Stderr.write(printable_on(:error, syntax.text_of(state.formula.plain_cells())))
 }
 
 fn export(state: Editor) {

@@ -42,7 +42,7 @@ fn first_misfit(cells: [Cell], shape: Outline, known: Functions, call: Group) ->
 
 fn lone_literal(cells: [Cell], shape: Outline, start: Size, end: Size) -> Oddity? {
   if shape.kinds[start..end].has(:opener) { return none }
-  text = syntax.text_of(cells[start..end])
+  text = syntax.text_of(syntax.with_plain_spaces(cells[start..end]))
   if is_text(text) { :text } else if is_number(text) { :number } else { none }
 }
 

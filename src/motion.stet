@@ -8,7 +8,12 @@ pub const columns_per_level = 2
 // `rows` goes down by that many, or up if it's negative.
 pub type Motion = left | right | rows(Int) | line_start | line_end | top | bottom
 
-// Returns how some cells of one line are shown.
+// Returns the line that has this position, as far as that, with the spaces that are drawn.
+pub fn line_until(formula: Formula, position: Size) -> List<Cell> {
+  syntax.with_plain_spaces(formula.cells[formula.line_start(position)..position])
+}
+
+// Returns how some cells of such a line are shown.
 pub fn shown_text(cells: [Cell]) -> Text {
   syntax.text_of(cells).replace("\n", "↵").replace("\r", "↵").replace("\t", "→")
 }
@@ -18,7 +23,7 @@ pub fn row_of(formula: Formula, position: Size) -> Size {
 }
 
 pub fn column_of(formula: Formula, position: Size) -> Int {
-  before = shown_text(formula.cells[formula.line_start(position)..position])
+  before = shown_text(line_until(formula, position))
   formula.indent_at(position) * columns_per_level + tui.display_width(before)
 }
 
@@ -50,9 +55,9 @@ fn start_of_row_below(formula: Formula, count: Int) -> Size {
 fn position_near(formula: Formula, line_start: Size, goal_column: Int) -> Size {
   line_end = formula.line_end(line_start)
   var column = column_of(formula, line_start)
-  for at in line_start..line_end {
-    column += tui.display_width(shown_text(formula.cells[at..=at]))
-    if column > goal_column { return at }
+  for offset, cell in line_until(formula, line_end) {
+    column += tui.display_width(shown_text([cell]))
+    if column > goal_column { return line_start + offset }
   }
 
   line_end

@@ -51,7 +51,7 @@ pub fn draw(edit frame: Frame, state: Editor, shape: Outline, hints: [Hint]) {
     if row >= state.top_row {
       frame.put(origin, row - state.top_row, "", Style {})
       append_guides(edit frame, indent)
-      append_cells(edit frame, formula.cells[start..end], styles[start..end])
+      append_cells(edit frame, motion.line_until(formula, end), styles[start..end])
       if has_labels
           and labels.for_line(formula.cells, shape, state.known.value, start) is some(label) {
         column = origin + motion.column_of(formula, end) + columns_before_label

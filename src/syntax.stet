@@ -49,6 +49,7 @@ pub fn unquoted_kind(cell: Cell) -> Kind {
   :char(char) = cell else return :line_break
   match char {
     ' ' | '\t' | '\n' | '\r' => :blank
+    '\u{a0}' | '\u{1680}' | '\u{2000}'..='\u{200a}' | '\u{202f}' | '\u{205f}' | '\u{3000}' => :blank
     '"' | '\'' | '[' => :quoted
     '+' | '-' | '*' | '/' | '^' | '&' | '=' | '<' | '>' | '%' | ':' => :operator
     ',' | ';' => :separator
@@ -63,14 +64,19 @@ pub fn Quoting.kind_of(self, cell: Cell) -> Kind {
   if self is :outside { unquoted_kind(cell) } else { :quoted }
 }
 
+// A tab, a line ending, or one of Unicode's space separators, which are its category Zs.
+pub spec fn is_white_space(cell: Cell) -> Bool {
+  cell is :char('\t' | '\n' | '\r' | ' ' | '\u{a0}' | '\u{1680}' | '\u{2000}'..='\u{200a}')
+    or cell is :char('\u{202f}' | '\u{205f}' | '\u{3000}')
+}
+
 // The claims about tokens and quoted text rest on the functions above, so these and the ones in
-// quote_rules.stet pin them down. Nothing but white space outside quotes is ever thought safe to
-// drop.
+// quote_rules.stet pin them down. All white space outside quotes is thought safe to drop, and
+// nothing else is.
 claim every quoting: Quoting {
   every char: Char {
-    if quoting.kind_of(:char(char)) is :blank | :line_break {
-      quoting is :outside and char is ' ' | '\t' | '\n' | '\r'
-    }
+    (quoting.kind_of(:char(char)) is :blank | :line_break)
+      == (quoting is :outside and is_white_space(:char(char)))
   }
 }
 
@@ -142,6 +148,23 @@ pub fn kinds_of(cells: [Cell]) -> List<Kind> {
   }
 
   kinds
+}
+
+pub spec fn differs_only_by_plain_spaces(after: [Cell], before: [Cell]) -> Bool {
+  after.size == before.size and every at in 0..before.size {
+    after[at] == before[at] or (kind_at(before, at) is :blank and after[at] is :char(' '))
+  }
+}
+
+// Makes each no-break space, and the like, a plain one where it's outside quotes.
+pub fn with_plain_spaces(cells: [Cell]) -> List<Cell> {
+  claim differs_only_by_plain_spaces(result, cells)
+
+  kinds = kinds_of(cells)
+  List.filled_by(cells.size, at => match cells[at] {
+    :char(char) if char > '\x7f' and kinds[at] is :blank => Cell.char(' ')
+    else => cells[at]
+  })
 }
 
 // A cell for each character of the text.

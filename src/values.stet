@@ -1,8 +1,8 @@
 // What a user's values are, for the claims that commands keep them.
-import ./syntax { Cell, quoting_at_end }
+import ./syntax { Cell, is_white_space, quoting_at_end }
 
 pub spec fn is_punctuation(cell: Cell) -> Bool {
-  cell is :line_break(_) | :char(' ' | '\t' | '\n' | '\r' | '(' | ')' | '{' | '}' | ',' | ';')
+  is_white_space(cell) or cell is :line_break(_) | :char('(' | ')' | '{' | '}' | ',' | ';')
 }
 
 pub spec fn is_value_at(cells: [Cell], at: Int) -> Bool {
