@@ -581,6 +581,44 @@ test "a formula that's indented with no-break spaces can be pasted, loaded or ty
   expect after_keys("", pasted(text) + down + ctrl_k).line() == "=B2*(1-C2)"
 }
 
+test "a known name that's a space from its bracket is a call, with lines and labels" {
+  shown = after_keys("", pasted("=IF (A1=1, SUM (1,2), 3)"))
+  expect shown.labels() == ["", "condition", "then", "else"] and shown.message() == ""
+  expect shown.row(19) == " IF: 3 arguments (takes 2 or 3)"
+  expect shown.line() == "=IF (A1=1,SUM (1,2),3)"
+}
+
+test "a call with a space before its bracket gets the hints that it would without" {
+  keys = pasted("=IF(A1>0,MAX (B1,0))")
+  expect after_keys("", keys).message() == ""
+
+  refused = after_keys("", keys + ctrl_f)
+  expect refused.line() == "=IF(A1>0,MAX (B1,0))" and refused.message().contains("no fix")
+  expect fixed(`=IF (AND (A1>0,B1>0,"y"),"n")`) == `=IF (AND (A1>0,B1>0),"y","n")`
+}
+
+test "unwrapping drops the spacing after a known name" {
+  expect after_keys("", pasted("=IFERROR (A1,0)") + ctrl_k).line() == "=A1"
+  expect after_keys("", pasted(with_spaces("=iferror·(B2-C2,0)/B2")) + ctrl_k).line()
+    == "=(B2-C2)/B2"
+  expect after_keys("", "=2*ABS \r(A1+B1){left}{ctrl_u}").picture() == "=2*(A1+B1|)"
+}
+
+test "after any other name and a space, brackets are plain, unless it's in my list" {
+  expect after_keys_in("=SUM(A1:B5 (B1:C9))", "", ctrl_u).line() == "=SUM(A1:B5 B1:C9)"
+
+  keys = pasted("=MARGIN (A1)") + end + left + ctrl_u
+  expect after_keys("", keys).line() == "=MARGIN A1"
+  expect after_keys("", keys, list: "MARGIN 1").line() == "=A1"
+}
+
+test "a line break before a call's bracket gets no hint, and no closer is put there" {
+  (keys, row) = ("=F(G(a),\rMAX\r(b,c))", each("", up))
+  expect after_keys("", keys).message() == ""
+  expect after_keys("", "{keys}{row}\t").line() == "=F(G(a,MAX (b,c)))"
+  expect after_keys("", keys + row + shift_tab).line() == "=F(G(a)),MAX (b,c)"
+}
+
 // Arithmetic, in which SAME is a function that gives back its argument.
 type Term = two | three | plain(Sum) | same(Sum)
 type Sum = term(Term) | plus(Term, Sum) | times(Term, Sum)
