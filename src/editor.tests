@@ -273,6 +273,51 @@ test "a fix moves just the closer that its hint points to, and keeps every term"
   }
 }
 
+// Puts the gap in front of the bracket of each IF and AND. The cursor stays with its cell.
+fn with_gaps(formula: Formula, gap: [Cell]) -> Formula {
+  var cells = copy formula.cells, cursor = formula.cursor
+  for call in reverse outline_of(formula).groups {
+    if call.name(formula.cells) is not "IF" | "AND" { continue }
+    cells = cells[..call.opener] + gap + cells[call.opener..]
+    if formula.cursor >= call.opener { cursor += gap.size }
+  }
+
+  Formula(cells, cursor)
+}
+
+// Returns what I'm told, and how the export would be laid out, but for those gaps.
+fn outcome_of(start: Formula, action: Action) -> List<Text> {
+  var state = Editor("")
+  state.formula = start
+  state.take_step(Step { place: u16(start.cursor), action })
+
+  found = hints.hints_for(state.formula, outline_of(state.formula), state.known.value)
+  lines = syntax.text_of(helpers.spread_out(state.one_line()).cells)
+  [
+    lines.replace("IF (", "IF(").replace("AND (", "AND("),
+    state.notice,
+    state.remark?.message else "",
+  ] + found.map(hint => hint.message)
+}
+
+test "spacing between a known name and its bracket makes no difference to a key or a hint" (
+  pieces: List<Piece>,
+  place: u16,
+) {
+  text = joined(pieces.filter(piece => piece is not :space | :newline).first_items(8))
+  cells = helpers.spread_out(each(text, "F(F(a),IF({text}),2*AND(b+c,1))")).cells
+  tight = Formula(cells, place % (cells.size + 1))
+  spaced = with_gaps(tight, each(syntax.cells_of(" \t"), copy [Cell.line_break(0)][..]))
+  var actions = Command.all.map(command => Action.run(command)) + [Action.fix]
+
+  // A bracket that's typed inside a name leaves one that isn't known.
+  is_in_name = outline_of(tight).groups.any(call => call.start < tight.cursor < call.opener)
+  if not is_in_name { actions.push(:type_piece(:open)) }
+  for action in actions {
+    expect outcome_of(spaced, action) == outcome_of(tight, action)
+  }
+}
+
 // Returns all but the separators and spaces.
 fn skeleton(formula: Formula) -> List<Cell> {
   formula.cells.filter(cell => syntax.unquoted_kind(cell) is not :blank | :line_break | :separator)
