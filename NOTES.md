@@ -56,6 +56,8 @@
 - A pull takes the rest of the current argument first, so `IF(a)>5,b` becomes `IF(a>5),b`.
 - A call's name is the letters, digits, `_`, `.`, `@` and `!` just before its bracket, unless they
   begin as a number does. So unwrapping `2(a)` keeps the 2. `A1(a)` is a call, as `LOG10(a)` is.
+- A line break between a known name and its bracket is spacing too, and gets no hint. For Tab,
+  Shift-Tab and a typed `(`, the two lines count as one.
 - A bracket that's never closed groups as if it closed at the formula's end, so unwrapping `2*ABS(a+b`
   gives `2*(a+b`. An operator within an array's braces is in an inner pair.
 - Ctrl-K drops the spaces and line breaks on each side of the argument that it keeps, even where the

@@ -70,6 +70,10 @@ Outside quotes, a no-break space, or any other of Unicode's space separators (ca
 as a plain space does. So an export drops it, or has a plain space where one matters. In quotes, it's
 kept exactly. A list of functions may have such spaces too.
 
+A name that's in the [list of functions](#names-and-labels), and is followed by only spacing and `(`,
+is that function's call, as in `=IF (A1>0,1,0)`. Unwrapping drops that spacing with the name.
+Otherwise an export keeps one space there.
+
 ## Decimal commas
 
 A semicolon outside braces shows that commas are decimal points. If a command or a fix takes the last
@@ -120,8 +124,10 @@ first. Any other misfit's points to the argument and comes last.
 ## Limits
 
 - The hints go by Excel's counts, so they object to what only Sheets allows, such as `ROUND(a)` or a
-  `FILTER` with three conditions. A Sheets user can give a list of their own, as above. No list
-  makes `IF (a,b)`, with its space, a call.
+  `FILTER` with three conditions. A Sheets user can give a list of their own, as above.
+- After a name that isn't in the list and a space, brackets are plain, since a space may intersect
+  two ranges. So Ctrl-U makes `=MARGIN A1` of `=MARGIN (A1)`, unless you list `MARGIN`. A range that
+  ends in a listed name is taken for a call, as the `N` of `A:N (2:2)` is.
 - Only a semicolon shows that commas are decimal points, and there's no setting. So in a formula that
   never had one, or whose last one you deleted yourself, commas are separators. `=SUMME(A:A)*1,19`
   then gets a false hint, Ctrl-O makes `ABS(1),5` of `ABS(1,5)`, and **Ctrl-K can drop digits with no
@@ -169,8 +175,9 @@ and every other character but spacing, brackets, commas and semicolons.
    brackets that are open at its start, and by no spaces of its own.
 5. **Values and balance.** Indenting, outdenting, pulling, pushing and Ctrl-U leave balanced
    brackets balanced, and keep your values in order. The exception is that Ctrl-U drops the name in
-   front of one bracket, though never a name that's joined to quoted text. That they don't make
-   unbalanced brackets worse is only tested.
+   front of one bracket, though never a name that's joined to quoted text, nor one that's apart from
+   its bracket and isn't in the list of functions. That they don't make unbalanced brackets worse is
+   only tested.
 6. **Your work.** Each change is one step to undo, except that a word's letters may share one. Undo
    and redo lose no version, and undoing everything brings back the formula that you started with.
    When a session ends, the program has exported the formula as you left it, or else tried to write

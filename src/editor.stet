@@ -82,7 +82,7 @@ pub fn Editor.new(text: Str, take known: Functions = Functions.built_in()) -> Ed
   claim result.past.is_empty() and result.future.is_empty()
 
   cells = without_final_newlines(syntax.cells_of(text))
-  Editor { formula: layout.spread(Formula(cells, 0)), known: Frozen.of(known) }
+  Editor { formula: layout.spread(Formula(cells, 0), known), known: Frozen.of(known) }
 }
 
 // A file or a copied spreadsheet cell ends in a newline that isn't part of the formula.
@@ -108,7 +108,7 @@ pub fn Editor.move(edit self, step: Motion) {
 }
 
 pub fn Editor.go_to_next_hint(edit self) {
-  found = hints.hints_for(@formula, Outline(@formula), @known.value)
+  found = hints.hints_for(@formula, Outline(@formula, @known.value), @known.value)
   position = hints.next_position(found, @formula) else {
     @notice = "Nothing looks misplaced."
     return
@@ -124,23 +124,23 @@ pub fn Editor.fix(edit self) {
   claim quoted_text(@formula.cells) == quoted_text(before)
   claim if is_balanced(before) { is_balanced(@formula.cells) }
 
-  found = hints.hints_for(@formula, Outline(@formula), @known.value)
+  found = hints.hints_for(@formula, Outline(@formula, @known.value), @known.value)
   fix = found.get(hints.shown_index(found, @formula))?.fix else {
     @notice = Refusal.nothing_to_fix.message
     return
   }
 
-  @accept(edits.after_fix(@formula, fix)) catch refusal { @notice = refusal.message }
+  @accept(edits.after_fix(@formula, fix, @known.value)) catch refusal { @notice = refusal.message }
 }
 
 pub fn Editor.run(edit self, command: Command) {
-  claim if edits.after_command(old @formula, command) returns edited {
+  claim if edits.after_command(old @formula, command, @known.value) returns edited {
     @formula == edited.formula and @remark == edited.remark
   } else {
     @formula == old @formula
   }
 
-  edited = edits.after_command(@formula, command) catch refusal {
+  edited = edits.after_command(@formula, command, @known.value) catch refusal {
     @notice = refusal.message
     return
   }
@@ -150,7 +150,7 @@ pub fn Editor.run(edit self, command: Command) {
 }
 
 pub fn Editor.press(edit self, key: Typing) {
-  claim if typing.after_typing(old @formula, key) returns next {
+  claim if typing.after_typing(old @formula, key, @known.value) returns next {
     @formula == next
   } else {
     @formula == old @formula
@@ -163,7 +163,7 @@ pub fn Editor.press(edit self, key: Typing) {
     old @is_typing_word and @formula == old @formula
   }
 
-  @accept(typing.after_typing(@formula, key), is_part_of_word(key)) catch refusal {
+  @accept(typing.after_typing(@formula, key, @known.value), is_part_of_word(key)) catch refusal {
     @notice = refusal.message
   }
 }
@@ -180,7 +180,7 @@ pub fn Editor.paste(edit self, text: Str) {
   claim if quoting_at_end(expected) is not :outside { @formula.cells == expected }
 
   cells = without_final_newlines(syntax.cells_of(with_newlines_restored(text)))
-  @accept(edits.after_paste(@formula, cells))
+  @accept(edits.after_paste(@formula, cells, @known.value))
 }
 
 // A terminal sends each pasted newline as a carriage return.

@@ -1,4 +1,4 @@
-import ./helpers { Piece, joined, outline_of, picture_of }
+import ./helpers { Piece, built_in, joined, outline_of, picture_of }
 import ./moves
 
 fn Editor.type_text(edit self, text: Str) {
@@ -239,7 +239,7 @@ test "no command joins or splits a value, loses a separator or unpairs a bracket
   command = each(Command.all)
   for cursor in 0..=start.cells.size {
     here = Formula(start.cells, cursor)
-    after = edits.after_command(here, command).formula catch _ { continue }
+    after = edits.after_command(here, command, built_in).formula catch _ { continue }
     expect unpaired_brackets(after) <= unpaired_brackets(start)
 
     expect keeps_terms(command, here, after)
@@ -347,7 +347,7 @@ test "no command joins or splits the terms on each side of a bracket" {
   for cursor in 0..=start.cells.size {
     here = Formula(start.cells, cursor)
     for command in Command.all {
-      after = edits.after_command(here, command).formula catch _ { continue }
+      after = edits.after_command(here, command, built_in).formula catch _ { continue }
       expect keeps_terms(command, here, after)
     }
   }
@@ -358,15 +358,16 @@ test "typing or deleting a bracket joins or splits terms there, and not at its p
   for at, cell in cells {
     here = Formula(cells, at)
     for bracket in ['(', ')'] {
-      after = typing.after_typing(here, :char(bracket)) catch _ { continue }
+      after = typing.after_typing(here, :char(bracket), built_in) catch _ { continue }
       expect terms(after.cells) == terms(here.with_inserted([Cell.char(bracket)]).cells)
     }
 
     if cell is not :char('(') { continue }
     end = if cells[at + 1] is :char(')') { at + 2 } else { at + 1 }  // An empty pair goes as one.
     expected = terms(cells[..at] + cells[end..])
-    expect terms(typing.after_typing(here, :delete).cells) == expected
-    expect terms(typing.after_typing(Formula(cells, at + 1), :backspace).cells) == expected
+    expect terms(typing.after_typing(here, :delete, built_in).cells) == expected
+    expect terms(typing.after_typing(Formula(cells, at + 1), :backspace, built_in).cells)
+      == expected
   }
 }
 

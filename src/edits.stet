@@ -2,6 +2,7 @@
 import ./balance { bracket_count, is_balanced }
 import ./change
 import ./formula { Formula }
+import ./functions { Functions }
 import ./grouping { Remark, groups_operators }
 import ./layout
 import ./moves { Fix }
@@ -16,17 +17,20 @@ pub type Command = indent | outdent | pull | push | unwrap | keep | spread
 pub data Edited { formula: Formula, remark: Remark? = none }
 
 // The name has to be a whole one. Quoted text that's joined to its front would be part of it.
-pub spec fn lacks_only_a_name(after: [Cell], before: [Cell]) -> Bool {
+pub spec fn lacks_only_a_name(after: [Cell], before: [Cell], known: Functions) -> Bool {
   any opener in 0..before.size {
     syntax.kind_at(before, opener) is :opener and any start in 0..=opener {
-      outline.is_name(before, start, opener)
-        and (start == opener or syntax.kind_at(before, start - 1) is not :quoted)
-        and values(after) == values(before[..start]) + values(before[opener..])
+      any end in start..=opener {
+        outline.is_name_of(before, start, end, opener)
+          and outline.may_be_called(before, start, end, opener, known)
+          and (start == opener or syntax.kind_at(before, start - 1) is not :quoted)
+          and values(after) == values(before[..start]) + values(before[end..])
+      }
     }
   }
 }
 
-pub fn after_command(before: Formula, command: Command) -> Edited {
+pub fn after_command(before: Formula, command: Command, known: Functions) -> Edited {
   claim never panics
 
   // While a quote is unfinished, the editor makes no structural changes.
@@ -44,21 +48,23 @@ pub fn after_command(before: Formula, command: Command) -> Edited {
     values(result.formula.cells) == values(before.cells)
   }
 
-  claim if succeeds and command is :unwrap { lacks_only_a_name(result.formula.cells, before.cells) }
+  claim if succeeds and command is :unwrap {
+    lacks_only_a_name(result.formula.cells, before.cells, known)
+  }
 
   // Brackets that balance still do.
   claim if succeeds and is_balanced(before.cells) { is_balanced(result.formula.cells) }
 
   // My decimal commas never become separators.
   claim if succeeds and outline.separator_in(before) == ';' {
-    if Outline(result.formula) returns shape {
-      not shape.has_separating_comma(result.formula.cells)
+    if Outline(result.formula, known) returns shape {
+      not outline.has_separating_comma(result.formula.cells, shape.kinds)
     }
   }
 
   // Unwrapping never removes a named call's brackets if they group, or plain ones without saying
   // so.
-  spec old_shape = Outline(before)
+  spec old_shape = Outline(before, known)
   claim if succeeds
       and command is :unwrap
       and moves.current_group(before, old_shape) is some(group) {
@@ -94,7 +100,7 @@ pub fn after_command(before: Formula, command: Command) -> Edited {
   }
 
   if before.has_unfinished_quote() { fail Refusal.unfinished_quote }
-  shape = Outline(before)
+  shape = Outline(before, known)
   planned = match command {
     :indent => moves.indent(before, shape)
     :outdent => moves.outdent(before, shape)
@@ -102,7 +108,7 @@ pub fn after_command(before: Formula, command: Command) -> Edited {
     :push => moves.push(before, shape)
     :unwrap => moves.unwrap(before, shape)
     :keep => moves.keep(before, shape)
-    :spread => return Edited { formula: with_separator_of(before, layout.spread(before)) }
+    :spread => return Edited { formula: with_separator_of(before, layout.spread(before, known)) }
   }
 
   after = change.applied(before, planned)
@@ -110,7 +116,7 @@ pub fn after_command(before: Formula, command: Command) -> Edited {
   Edited { formula: with_separator_of(before, after), remark: planned.remark }
 }
 
-pub fn after_fix(before: Formula, fix: Fix) -> Formula {
+pub fn after_fix(before: Formula, fix: Fix, known: Functions) -> Formula {
   // However wrong a hint's guess is, its fix keeps my values, my quoted text and my balance.
   claim if succeeds { values(result.cells) == values(before.cells) }
   claim if succeeds { quoted_text(result.cells) == quoted_text(before.cells) }
@@ -119,11 +125,13 @@ pub fn after_fix(before: Formula, fix: Fix) -> Formula {
 
   // My decimal commas never become separators.
   claim if succeeds and outline.separator_in(before) == ';' {
-    if Outline(result) returns shape { not shape.has_separating_comma(result.cells) }
+    if Outline(result, known) returns shape {
+      not outline.has_separating_comma(result.cells, shape.kinds)
+    }
   }
 
   if before.has_unfinished_quote() { fail Refusal.unfinished_quote }
-  after = change.applied(before, moves.make_fix(before, Outline(before), fix))
+  after = change.applied(before, moves.make_fix(before, Outline(before, known), fix))
   check_commas(before, after)
   with_separator_of(before, after)
 }
@@ -151,7 +159,7 @@ fn with_separator_of(before: Formula, take after: Formula) -> Formula {
 
 // A paste goes in as it is, even if its brackets don't balance. Unless it's only a small piece,
 // such as a cell's address, the formula is then spread out.
-pub fn after_paste(before: Formula, pasted: [Cell]) -> Formula {
+pub fn after_paste(before: Formula, pasted: [Cell], known: Functions) -> Formula {
   claim never panics
 
   spec expected = before.cells[..before.cursor] + pasted + before.cells[before.cursor..]
@@ -159,10 +167,10 @@ pub fn after_paste(before: Formula, pasted: [Cell]) -> Formula {
   claim if quoting_at_end(expected) is not :outside { result.cells == expected }
   claim result.remembers_as(before)
 
-  if before.cells.is_empty() { return layout.spread(Formula(pasted, 0)) }
+  if before.cells.is_empty() { return layout.spread(Formula(pasted, 0), known) }
 
   plain = before.with_inserted(pasted)
   has_structure = pasted.any(cell => cell is :char('(' | ')' | '{' | '}' | '\n'))
   if before.has_unfinished_quote() or before.is_in_quote() or not has_structure { return plain }
-  layout.spread(plain)
+  layout.spread(plain, known)
 }

@@ -1,9 +1,12 @@
 // Tests write a formula as it's shown, with a | for the cursor.
 import unicode
 import ./formula { Formula }
+import ./functions { Functions }
 import ./layout
 import ./outline { Outline }
 import ./syntax { Cell }
+
+pub const built_in = Functions.built_in()
 
 // Each line of the picture is a line of the formula. With no |, the cursor is at the start.
 pub fn drawn(picture: Str) -> Formula {
@@ -25,10 +28,10 @@ pub fn picture_of(shown: Formula) -> Text {
 
 // Returns the formula as it's laid out on loading.
 pub fn spread_out(text: Str, cursor: Size = 0) -> Formula {
-  layout.spread(Formula(syntax.cells_of(text), cursor))
+  layout.spread(Formula(syntax.cells_of(text), cursor), built_in)
 }
 
-pub fn outline_of(shown: Formula) -> Outline { Outline(shown) }
+pub fn outline_of(shown: Formula) -> Outline { Outline(shown, built_in) }
 
 // Generated formulas are made of these, in any order, so most of them are broken in some way.
 pub table Piece | text: Str {

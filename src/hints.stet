@@ -124,7 +124,10 @@ fn about_unjoined_lines(shape: Outline) -> List<Hint> {
   for at, kind in shape.kinds {
     if kind.is_space() { continue }
     begins_line = at > 0 and shape.kinds[at - 1] is :line_break
-    if begins_line and kind is not :operator and spacing.space_matters(last, kind) {
+    if begins_line
+        and kind is not :operator
+        and spacing.space_matters(last, kind)
+        and shape.call_split_at(at) is none {
       hints.push(Hint { at, message: "No separator or operator joins this line to the one above." })
     }
 

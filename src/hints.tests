@@ -1,9 +1,7 @@
 import ./edits
-import ./helpers { Piece, drawn, joined, outline_of, picture_of, spread_out }
+import ./helpers { Piece, built_in, drawn, joined, outline_of, picture_of, spread_out }
 
-fn hints_in(formula: Formula) -> List<Hint> {
-  hints_for(formula, outline_of(formula), Functions.built_in())
-}
+fn hints_in(formula: Formula) -> List<Hint> { hints_for(formula, outline_of(formula), built_in) }
 
 // Returns each hint as the formula with a | where it points, and then its message.
 fn pointed(picture: Str) -> List<Text> {
@@ -187,7 +185,7 @@ test "a fix does to the text what the rules do to lists of arguments" (
   inside: Arguments,
   later: Arguments,
 ) {
-  (arguments, known) = ([first] + inside + later, Functions.built_in())
+  (arguments, known) = ([first] + inside + later, built_in)
   for outer in Call.all {
     for inner in Call.all {
       formula = spread_out(nested(outer, inner, arguments, inside.size + 1))
@@ -195,8 +193,9 @@ test "a fix does to the text what the rules do to lists of arguments" (
       fixes = hints_for(formula, shape, known)
         .filter(hint => hint.at == shape.groups[1].end)
         .filter_map(hint => hint.fix)
-      results =
-        fixes.map(fix => syntax.text_of(spacing.collapsed(edits.after_fix(formula, fix).cells)))
+      results = fixes.map(
+        fix => syntax.text_of(spacing.collapsed(edits.after_fix(formula, fix, built_in).cells))
+      )
       expect results.size <= 1
       expect results.first() == expected_fix(outer, inner, arguments, inside.size + 1)
     }

@@ -1,6 +1,7 @@
 // Spreads a formula into an indented shape. This only chooses where lines should break, and leaves
 // it to `spacing.respaced` to keep the tokens.
 import ./formula { Formula }
+import ./functions { Functions }
 import ./outline { Outline }
 import ./spacing { Gap, reads_the_same, tokens }
 import ./syntax { Cell, Kind, quoting_at_end }
@@ -10,19 +11,19 @@ import ./syntax { Cell, Kind, quoting_at_end }
 const comfortable_width = 48
 
 // Lays the whole formula out afresh. The cursor stays with the token that it was at.
-pub fn spread(before: Formula) -> Formula {
+pub fn spread(before: Formula, known: Functions) -> Formula {
   claim reads_the_same(result.cells, before.cells) and result.remembers_as(before)
   claim if quoting_at_end(before.cells) is not :outside { result.cells == before.cells }
   claim if before.cells.is_empty() { result.cells.is_empty() }
 
   if before.has_unfinished_quote() { return before }
-  spaced = spacing.respaced(before.cells, wanted_gaps(before))
+  spaced = spacing.respaced(before.cells, wanted_gaps(before, known))
   Formula(spaced, same_position(before.cells, before.cursor, spaced), before.remembers_semicolon)
 }
 
 // Spreading a formula out and collapsing it again keeps every token, in order.
-pub proof fn round_trip(cells: [Cell]) {
-  claim if Formula(cells, 0) returns plain and spread(plain) returns laid_out {
+pub proof fn round_trip(cells: [Cell], known: Functions) {
+  claim if Formula(cells, 0) returns plain and spread(plain, known) returns laid_out {
     if spacing.collapsed(laid_out.cells) returns line { tokens(line) == tokens(cells) }
   }
 }
@@ -40,9 +41,9 @@ fn same_position(before: [Cell], position: Size, after: [Cell]) -> Size {
   after.size
 }
 
-fn wanted_gaps(formula: Formula) -> List<Gap> {
+fn wanted_gaps(formula: Formula, known: Functions) -> List<Gap> {
   cells = formula.cells
-  shape = Outline(formula)
+  shape = Outline(formula, known)
   spread_openers = openers_to_spread(shape)
   var gaps = List.filled(cells.size, Gap.nothing)
   var open_are_spread = List<Bool>(), follows_spread_group = false

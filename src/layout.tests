@@ -1,4 +1,4 @@
-import ./helpers { Piece, drawn, joined, picture_of, spread_out }
+import ./helpers { Piece, built_in, drawn, joined, picture_of, spread_out }
 
 fn spread_text(text: Str) -> Text { syntax.text_of(spread_out(text).cells) }
 
@@ -48,7 +48,7 @@ test "a formula with an unfinished quote isn't spread" {
 
 test "the cursor stays with its token" {
   before = drawn("F(a,  G(b|c))")
-  expect picture_of(spread(before)) == "F(\n  a,\n  G(b|c))"
+  expect picture_of(spread(before, built_in)) == "F(\n  a,\n  G(b|c))"
 }
 
 test "spreading and collapsing gives what collapsing alone does" (pieces: List<Piece>) {
@@ -63,5 +63,5 @@ test "a formula with no spaces comes back exactly" (pieces: List<Piece>) {
 
 test "spreading a second time changes nothing" (pieces: List<Piece>) {
   once = spread_out(joined(pieces))
-  expect spread(once).cells == once.cells
+  expect spread(once, built_in).cells == once.cells
 }

@@ -1,9 +1,9 @@
 import ./edits
 import ./formula { Formula }
-import ./helpers { drawn, outline_of, picture_of }
+import ./helpers { built_in, drawn, outline_of, picture_of }
 
 fn misfits_in(formula: Formula) -> List<Misfit> {
-  misfits(formula.cells, outline_of(formula), Functions.built_in())
+  misfits(formula.cells, outline_of(formula), built_in)
 }
 
 fn oddity_in(text: Str) -> Oddity? { misfits_in(drawn(text)).first()?.oddity }
@@ -55,7 +55,7 @@ test "a comparison is a misfit only if it stands directly in a marked argument" 
 // Returns the formula after its first misfit's fix, if that has one.
 fn fixed(text: Str) -> Text? {
   formula = drawn(text)
-  picture_of(edits.after_fix(formula, try misfits_in(formula)[0].fix))
+  picture_of(edits.after_fix(formula, try misfits_in(formula)[0].fix, built_in))
 }
 
 test "a fix closes the call after the last value that it keeps" {

@@ -36,7 +36,7 @@ pub fn indent(formula: Formula, shape: Outline) -> Change {
     is_harmless(result, formula) and result.keeps_balance(formula.cells)
   }
 
-  start = formula.line_start(formula.cursor)
+  start = start_of_line(formula, shape)
   above = end_of_value(formula, shape, 0, start)
   group = shape.groups.first_where(group => group.is_closed and group.end + 1 == above)
     else fail Refusal.nothing_to_enter
@@ -57,9 +57,20 @@ pub fn outdent(formula: Formula, shape: Outline) -> Change {
     is_harmless(result, formula) and result.keeps_balance(formula.cells)
   }
 
-  start = formula.line_start(formula.cursor)
+  start = start_of_line(formula, shape)
   group = shape.group_around(start) else fail Refusal.outside_brackets
   shortened(formula, shape, group, end_of_value(formula, shape, group.opener + 1, start))
+}
+
+// Returns where the cursor's line begins. A call's name and its bracket count as being on one line,
+// so that no closer comes between them.
+fn start_of_line(formula: Formula, shape: Outline) -> Size {
+  proved require is_ready(formula, shape)
+  claim is_outside_quotes(formula.cells, result)
+
+  var start = formula.line_start(formula.cursor)
+  while shape.call_split_at(start) is some(call) { start = formula.line_start(call.start) }
+  start
 }
 
 // The current call takes in the rest of the argument that it's in, or else the next argument.
@@ -160,7 +171,7 @@ pub fn unwrap(formula: Formula, shape: Outline) -> Change {
     any group in shape.groups {
       not has_quoted_name(shape, group)
         and result.values_left(formula.cells, formula.cells.size)
-          == values(formula.cells[..group.start]) + values(formula.cells[group.opener..])
+          == values(formula.cells[..group.start]) + values(formula.cells[group.name_end..])
     }
   }
 
@@ -199,7 +210,7 @@ pub fn unwrap(formula: Formula, shape: Outline) -> Change {
   }
 
   proof all_but_dropped_are_left(
-    change, formula.cells, group.start, group.opener, formula.cells.size,
+    change, formula.cells, group.start, group.name_end, formula.cells.size,
   )
   change
 }

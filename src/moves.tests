@@ -1,11 +1,11 @@
 import ./edits { Command }
 import ./grouping { Remark }
-import ./helpers { Piece, drawn, joined, outline_of, picture_of, spread_out }
+import ./helpers { Piece, built_in, drawn, joined, outline_of, picture_of, spread_out }
 import ./spacing
 import ./syntax
 
 fn after(command: Command, picture: Str) -> Text {
-  picture_of(edits.after_command(drawn(picture), command).formula)
+  picture_of(edits.after_command(drawn(picture), command, built_in).formula)
 }
 
 // Checks that indenting makes the second picture from the first, and outdenting undoes that.
@@ -111,7 +111,9 @@ test "unwrapping leaves the arguments" {
   expect after(:unwrap, "|F(a") == "|a"
 }
 
-fn remark_on(picture: Str) -> Remark? { edits.after_command(drawn(picture), :unwrap).remark }
+fn remark_on(picture: Str) -> Remark? {
+  edits.after_command(drawn(picture), :unwrap, built_in).remark
+}
 
 test "any operator makes brackets group, in any argument, and across spaces and lines" {
   operator = each("+", "-", "*", "/", "^", "&", "=", "<", ">", "%")
@@ -195,7 +197,7 @@ fn following(nodes: [Node], separator: Str = ",") -> Text {
 // Spreads the formula out, and runs the command with the cursor on `target`.
 fn collapsed_after(command: Command, text: Str, target: Str) -> Text {
   cursor = text.find_bytes(target) else panic("the formula has no {target}")
-  changed = edits.after_command(spread_out(text, cursor), command).formula
+  changed = edits.after_command(spread_out(text, cursor), command, built_in).formula
   syntax.text_of(spacing.collapsed(changed.cells))
 }
 
@@ -221,7 +223,7 @@ test "each command does to the text what it would to a tree" (
 test "a command on one call or array leaves another call its arguments" (node: Node, place: u16) {
   start = spread_out("=OUTER({node.text()},0)+OTHER(1,2,3)")
   here = Formula(start.cells, place % (outline_of(start).groups[0].end + 1))
-  changed = edits.after_command(here, each(Command.all)).formula catch _ { return }
+  changed = edits.after_command(here, each(Command.all), built_in).formula catch _ { return }
   expect outline_of(changed).groups.last()?.argument_count() == 3
 }
 
@@ -229,12 +231,16 @@ test "a pull takes back any push, and only an array's row may be refused" (node:
   start = spread_out("=OUTER({node.text()},1,2)")
   groups = outline_of(start).groups
   group = groups[place % groups.size]
-  pushed = edits.after_command(Formula(start.cells, group.opener), :push).formula catch _ {
+  pushed = edits.after_command(
+    Formula(start.cells, group.opener),
+    :push,
+    built_in,
+  ).formula catch _ {
     expect group.separators.last() is some(at) and start.cells[at] is :char(';')
     return
   }
 
-  pulled = edits.after_command(pushed, :pull).formula
+  pulled = edits.after_command(pushed, :pull, built_in).formula
   expect spacing.collapsed(pulled.cells) == spacing.collapsed(start.cells)
 }
 
@@ -284,13 +290,13 @@ test "keeping does to the text what it would to a tree" (
   // The cursor is at the argument's end, or else just after the separator in front of it.
   index = before.size + 1
   cursor = each(inner.argument_start(index), inner.argument_end(index))
-  changed = edits.after_command(Formula(start.cells, cursor), :keep).formula
+  changed = edits.after_command(Formula(start.cells, cursor), :keep, built_in).formula
   expect syntax.text_of(spacing.collapsed(changed.cells)) == head + argument + tail
   expect syntax.text_of(changed.cells[changed.cursor..]).starts_with("KEPT(")
 }
 
 fn is_refused(command: Command, here: Formula) -> Bool {
-  _ = edits.after_command(here, command) catch _ { return true }
+  _ = edits.after_command(here, command, built_in) catch _ { return true }
   false
 }
 

@@ -7,12 +7,14 @@ part outline_rules
 import unicode
 import ./balance { is_balanced, levels_count_owed }
 import ./formula { Formula }
+import ./functions { Functions }
 import ./levels { is_whole, kinds_agree, level, only_spaces, stays_inside }
 import ./syntax { Cell, Kind, kind_at }
 
 // A pair of brackets, with the name before them if they're a call.
 pub data Group {
-  start: Size,  // where the name begins, or else the opener
+  start: Size,     // where the name begins, or else the opener
+  name_end: Size,  // Only spacing stands between this and the opener.
   opener: Size,
   end: Size,  // the closer, or else the end of the formula
   is_closed: Bool = false,
@@ -23,7 +25,7 @@ pub data Group {
 
 pub fn Group.is_call(self) -> Bool { @start < @opener }
 
-pub fn Group.name(self, cells: [Cell]) -> Text { syntax.text_of(cells[@start..@opener]) }
+pub fn Group.name(self, cells: [Cell]) -> Text { syntax.text_of(cells[@start..@name_end]) }
 
 // Returns what to call the group in a message.
 pub fn Group.label(self, cells: [Cell]) -> Text {
@@ -57,15 +59,23 @@ pub data Outline {
   mismatched_closers: List<Size> = [],  // as in (1}
 }
 
-pub fn Outline.new(formula: Formula) -> Outline {
+pub fn Outline.new(formula: Formula, known: Functions) -> Outline {
   claim result.describes(formula.cells)
-  claim if separator_in(formula) == ';' { not result.has_separating_comma(formula.cells) }
+  claim every group in result.groups {
+    may_be_called(formula.cells, group.start, group.name_end, group.opener, known)
+  }
+
+  claim if separator_in(formula) == ';' { not has_separating_comma(formula.cells, result.kinds) }
 
   cells = formula.cells
   var outline = Outline { kinds: kinds_with_decimal_commas(formula) }, open = List<Size>()
   spec kinds = outline.kinds
   for at in 0..cells.size {
     invariant outline.kinds == kinds and outline.has_groups_until(at)
+    invariant every group in outline.groups {
+      may_be_called(cells, group.start, group.name_end, group.opener, known)
+    }
+
     invariant are_open(open, outline.groups, kinds, at)
 
     kind = outline.kinds[at]
@@ -88,8 +98,15 @@ pub fn Outline.new(formula: Formula) -> Outline {
     }
 
     if kind is :opener {
-      start = name_start(cells, outline.kinds, at)
-      outline.groups.push(Group { start, opener: at, end: cells.size, parent: open.last() })
+      (start, name_end) = name_before(cells, outline, known, at)
+      outline.groups.push(Group {
+        start,
+        name_end,
+        opener: at,
+        end: cells.size,
+        parent: open.last(),
+      })
+
       open.push(outline.groups.size - 1)
     }
   }
@@ -127,6 +144,7 @@ pub fn has_decimal_commas(formula: Formula) -> Bool {
 
 fn kinds_with_decimal_commas(formula: Formula) -> List<Kind> {
   claim kinds_agree(result, formula.cells)
+  claim if separator_in(formula) == ';' { not has_separating_comma(formula.cells, result) }
 
   cells = formula.cells
   var kinds = syntax.kinds_of(cells)
@@ -139,17 +157,27 @@ fn kinds_with_decimal_commas(formula: Formula) -> List<Kind> {
   kinds
 }
 
-fn name_start(cells: [Cell], kinds: [Kind], opener: Size) -> Size {
-  proved require kinds_agree(kinds, cells), opener < cells.size, kinds[opener] is :opener
-  claim is_name(cells, result, opener)
+// Returns the start and end of the name that this bracket calls. A space may intersect two ranges,
+// so only a known function's name reaches across one.
+fn name_before(cells: [Cell], shape: Outline, known: Functions, opener: Size) -> (Size, Size) {
+  proved require kinds_agree(shape.kinds, cells),
+    opener < cells.size,
+    shape.kinds[opener] is :opener
+  claim is_name_of(cells, result.0, result.1, opener)
+  claim may_be_called(cells, result.0, result.1, opener, known)
 
-  var start = opener
-  if cells[opener] is :char('(') {
-    while start > 0 and kinds[start - 1] is :word and is_name_part(cells[start - 1]) { start -= 1 }
+  if cells[opener] is not :char('(') { return (opener, opener) }
+  end = shape.before_spaces(opener)
+  var start = end
+  while start > 0 and shape.kinds[start - 1] is :word and is_name_part(cells[start - 1]) {
+    start -= 1
   }
 
   // A number in front of a bracket is a value, which unwrapping mustn't take for a name.
-  if cells[start] is :char('0'..='9' | '.') { opener } else { start }
+  is_call = start < end
+    and cells[start] is not :char('0'..='9' | '.')
+    and (end == opener or known.find(syntax.text_of(cells[start..end])) is not none)
+  if is_call { (start, end) } else { (opener, opener) }
 }
 
 // A name may have a prefix, as in @SUM and Book.xlam!MARGIN.
@@ -181,8 +209,17 @@ pub fn Outline.group_around(self, position: Size) -> Group? {
   @groups.last_where(group => group.opener < position <= group.end)
 }
 
-// Returns the first cell of this kind that isn't in a group that opens after `start`. If there's
-// none before the end of the group around `start`, it returns that end.
+// Returns the call that has spacing after its name, if that's just in front of this position.
+pub fn Outline.call_split_at(self, position: Size) -> Group? {
+  claim if result is some(call) { @groups.has(call) and call.name_end < position }
+
+  call = try @groups.get(@groups.partition_point(group => group.opener < position))
+  if call.name_end < position { call } else { none }
+}
+
+// Returns the first cell of this kind that isn't in a group that opens after `start`, or between a
+// call's name and its bracket. If there's none before the end of the group around `start`, it
+// returns that end.
 pub fn Outline.next_at_same_depth(self, start: Size, wanted: Kind) -> Size {
   claim if start <= @kinds.size { stays_inside(@kinds, start, result) }
   claim result == @kinds.size
@@ -196,7 +233,10 @@ pub fn Outline.next_at_same_depth(self, start: Size, wanted: Kind) -> Size {
     }
 
     kind = @kinds[at]
-    if depth == 0 and (kind == wanted or kind is :closer) { return at }
+    if depth == 0 and (kind is :closer or (kind == wanted and @call_split_at(at + 1) is none)) {
+      return at
+    }
+
     if kind is :opener { depth += 1 }
     if kind is :closer { depth -= 1 }
   }

@@ -6,21 +6,38 @@ pub spec fn Outline.describes(self, cells: [Cell]) -> Bool {
     and @has_groups_until(@kinds.size)
     and (not is_balanced(cells) or is_whole(@kinds, 0, @kinds.size))
     and every index, group in @groups {
-      is_name(cells, group.start, group.opener) and (group.parent else -1) < index
+      is_name_of(cells, group.start, group.name_end, group.opener)
+        and (group.parent else -1) < index
     }
 }
 
-pub spec fn Outline.has_separating_comma(self, cells: [Cell]) -> Bool {
+pub spec fn has_separating_comma(cells: [Cell], kinds: [Kind]) -> Bool {
   any at in 0..cells.size {
-    cells[at] is :char(',') and @kinds.get(at) is some(:separator)
+    cells[at] is :char(',') and kinds.get(at) is some(:separator)
   }
 }
 
-// A name may be empty. It holds no separator or operator, and isn't a number.
-pub spec fn is_name(cells: [Cell], start: Int, end: Int) -> Bool {
-  0 <= start <= end < cells.size
+// A name may be empty. It holds no separator or operator, isn't a number, and has at most spacing
+// between it and its bracket.
+pub spec fn is_name_of(cells: [Cell], start: Int, end: Int, opener: Int) -> Bool {
+  0 <= start <= end <= opener < cells.size
+    and (start < end or end == opener)
     and cells[start] is not :char('0'..='9' | '.')
-    and every at in start..end { is_name_part(cells[at]) and kind_at(cells, at) is :word }
+    and (every at in start..end { is_name_part(cells[at]) and kind_at(cells, at) is :word })
+    and every at in end..opener { kind_at(cells, at) is :blank | :line_break }
+}
+
+// A name that's apart from its bracket is that of a known function.
+pub spec fn may_be_called(
+  cells: [Cell],
+  start: Int,
+  end: Int,
+  opener: Int,
+  known: Functions,
+) -> Bool {
+  end == opener
+    or (0 <= start <= end <= cells.size
+      and known.find(syntax.text_of(cells[start..end])) is not none)
 }
 
 // Each opener before `read` has a group, in order, which is right as far as that.

@@ -1,9 +1,9 @@
 import ./edits
 import ./formula { Formula }
-import ./helpers { drawn, outline_of }
+import ./helpers { built_in, drawn, outline_of }
 
 fn miscounts_in(formula: Formula) -> List<Miscount> {
-  miscounts(formula.cells, outline_of(formula), Functions.built_in())
+  miscounts(formula.cells, outline_of(formula), built_in)
 }
 
 // Returns the name and the shift of each miscount's suspect.
@@ -67,7 +67,11 @@ test "a closer that's one argument out of place in a real formula is blamed" {
   var noticed = 0, missed = List<Text>()
   for group in outline_of(Formula(cells, 0)).groups {
     for command in [edits.Command.pull, edits.Command.push] {
-      damaged = edits.after_command(Formula(cells, group.opener), command).formula catch _ {
+      damaged = edits.after_command(
+        Formula(cells, group.opener),
+        command,
+        built_in,
+      ).formula catch _ {
         continue
       }
 

@@ -4,6 +4,7 @@ import ./balance { is_bracket }
 import ./change { Change }
 import ./edits
 import ./formula { Formula }
+import ./functions { Functions }
 import ./moves
 import ./outline { Outline }
 import ./refusal { Refusal }
@@ -24,7 +25,7 @@ spec fn plainly_typed(cells: [Cell], cursor: Size, typing: Typing) -> List<Cell>
   }
 }
 
-pub fn after_typing(before: Formula, typing: Typing) -> Formula {
+pub fn after_typing(before: Formula, typing: Typing, known: Functions) -> Formula {
   claim never panics
 
   // While a quote is unfinished, a key adds or deletes its own character, and nothing else changes.
@@ -60,20 +61,20 @@ pub fn after_typing(before: Formula, typing: Typing) -> Formula {
   claim if succeeds and before.remembers_semicolon { result.remembers_as(before) }
 
   match typing {
-    :char(char) => after_char(before, char)
+    :char(char) => after_char(before, char, known)
     :enter => after_enter(before)
-    :backspace => after_backspace(before)
+    :backspace => after_backspace(before, known)
     :delete if before.cursor == before.cells.size => before
-    :delete => after_deleting(before, before.cursor)
+    :delete => after_deleting(before, before.cursor, known)
   }
 }
 
-fn after_char(before: Formula, char: Char) -> Formula {
+fn after_char(before: Formula, char: Char, known: Functions) -> Formula {
   cell = Cell.char(char)
   if before.has_unfinished_quote() or before.is_in_quote() { return before.with_inserted([cell]) }
 
   kind = syntax.unquoted_kind(cell)
-  shape = Outline(before)
+  shape = Outline(before, known)
   if kind is not :opener | :closer or not shape.is_balanced() {
     return before.with_inserted([cell])
   }
@@ -120,14 +121,14 @@ fn after_enter(before: Formula) -> Formula {
   before.with_inserted([Cell.line_break(0)])
 }
 
-fn after_backspace(before: Formula) -> Formula {
+fn after_backspace(before: Formula, known: Functions) -> Formula {
   if before.cursor == 0 { return before }
   deletes_indentation = before.is_at_line_start() and before.indent_at(before.cursor) > 0
   if deletes_indentation and not is_line_empty(before) {
-    return edits.after_command(before, :outdent).formula
+    return edits.after_command(before, :outdent, known).formula
   }
 
-  after_deleting(before, before.cursor - 1)
+  after_deleting(before, before.cursor - 1, known)
 }
 
 // Returns whether the cursor's line has no value from the cursor on, as just after Enter.
@@ -138,7 +139,7 @@ fn is_line_empty(formula: Formula) -> Bool {
 }
 
 // `at` is the cell on one side of the cursor.
-fn after_deleting(before: Formula, at: Size) -> Formula {
+fn after_deleting(before: Formula, at: Size, known: Functions) -> Formula {
   require at < before.cells.size
 
   if before.has_unfinished_quote() {
@@ -146,7 +147,7 @@ fn after_deleting(before: Formula, at: Size) -> Formula {
     return before.without(at)
   }
 
-  shape = Outline(before)
+  shape = Outline(before, known)
   if not shape.is_balanced() { return before.without(at) }
 
   if shape.groups.first_where(group => group.opener == at) is some(group) {

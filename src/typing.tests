@@ -1,10 +1,10 @@
-import ./helpers { Piece, drawn, joined, outline_of, picture_of, spread_out }
+import ./helpers { Piece, built_in, drawn, joined, outline_of, picture_of, spread_out }
 import ./spacing
 
 fn typed_into(start: Formula, text: Str) -> Formula {
   var current = copy start
   for char in text.chars {
-    current = after_typing(current, if char == '\n' { :enter } else { :char(char) })
+    current = after_typing(current, if char == '\n' { :enter } else { :char(char) }, built_in)
   }
 
   current
@@ -12,7 +12,9 @@ fn typed_into(start: Formula, text: Str) -> Formula {
 
 fn typed(picture: Str, text: Str) -> Text { picture_of(typed_into(drawn(picture), text)) }
 
-fn pressed(picture: Str, key: Typing) -> Text { picture_of(after_typing(drawn(picture), key)) }
+fn pressed(picture: Str, key: Typing) -> Text {
+  picture_of(after_typing(drawn(picture), key, built_in))
+}
 
 test "an opener brings its closer, at the end of its line" {
   expect typed("|", "=IF(") == "=IF(|)"
@@ -44,7 +46,8 @@ test "the first line never begins with a space" {
   expect pressed("|= 1", :delete) == "|1"
   expect pressed("=|  1", :backspace) == "|1"
   expect pressed("|( a)", :delete) == "|a"
-  expect picture_of(after_typing(Formula(syntax.cells_of(` "a`), 3), :char('"'))) == `"a"|`
+  expect picture_of(after_typing(Formula(syntax.cells_of(` "a`), 3), :char('"'), built_in))
+    == `"a"|`
 }
 
 test "at the start of a line, Space changes nothing and Backspace outdents" {

@@ -80,7 +80,7 @@ fn help_runs(entry: (Str, Str)) -> List<tui.Run> {
 pub fn show(edit state: Editor) {
   ui.intercept_keys(event => handle(edit state, event))
 
-  shape = Outline(state.formula)
+  shape = Outline(state.formula, state.known.value)
   found = hints.hints_for(state.formula, shape, state.known.value)
   ui.with_size((columns, rows) => {
     state.page_rows = rows
