@@ -283,6 +283,23 @@ test "Ctrl-F is refused if the hint that's shown has no fix" {
   expect shown.picture() == after_keys(text, keys).picture() and shown.message().contains("no fix")
 }
 
+test "a hint about counts doesn't blame an array's brace" {
+  (text, message) = each(
+    (`=VLOOKUP(A1,{1,"a";2,"b"},2,0,"")`, "Line 6: VLOOKUP has 5 arguments, but takes 3 or 4."),
+    (`=INDEX({1,2;3,4})`, "Line 1: INDEX has 1 argument, but takes 2 to 4."),
+  )
+  expect after_keys("", pasted(text)).message() == message
+
+  refused = after_keys("", pasted(text) + ctrl_f)
+  expect refused.line() == text and refused.message().contains("no fix")
+}
+
+test "Ctrl-F still moves a round bracket beside an array, and Ctrl-P still moves a brace" {
+  expect fixed(`=IFERROR(VLOOKUP(A1,{1,"a";2,"b"},2,0,""))`)
+    == `=IFERROR(VLOOKUP(A1,{1,"a";2,"b"},2,0),"")`
+  expect after_keys_in(`=SUM({1,2},3)`, "", "\x10").line() == `=SUM({1,2,3})`
+}
+
 test "a fix can't turn commas into decimal points" {
   shown = after_keys(`=MID(a,{1;2})`, ctrl_f)
   expect shown.line() == `=MID(a,{1;2})` and shown.message().contains("array's semicolon")
