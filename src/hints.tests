@@ -123,6 +123,17 @@ test "going to the next hint visits each of them" (pieces: List<Piece>) {
   expect hints.all(hint => hint.at < formula.cells.size and visited.has(hint.at))
 }
 
+test "a hint only ever blames a round bracket that closes another" (pieces: List<Piece>) {
+  head = each("", "MID(a,\{1,", "NOT(\{1},", "\{LEN(a<", "F(AND(a,1,", "\{1")
+  formula = drawn(head + joined(pieces.first_items(8)) + each("", ")", "}", "})", "),1"))
+  groups = outline_of(formula).groups
+  for hint in hints_in(formula) {
+    if hint.fix is none and not hint.message.contains("probably closes") { continue }
+    blamed = groups.first_where(group => group.end == hint.at) else panic("it blames no closer")
+    expect [formula.cells[blamed.opener], formula.cells[blamed.end]] == syntax.cells_of("()")
+  }
+}
+
 // A plain model of one call inside another, with the rules written out for just these.
 table Call | opening: Str | fewest: Int | most: Int | mark: Char {
   choice   | "IF("        | 2           | 3         | '?'

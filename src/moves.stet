@@ -128,9 +128,13 @@ pub fn make_fix(formula: Formula, shape: Outline, fix: Fix) -> Change {
     is_harmless(result, formula) and result.keeps_balance(formula.cells)
   }
 
+  // It moves one closer, which isn't a brace and doesn't close one.
   claim if succeeds {
     any group in shape.groups {
-      group.is_closed and result.moves_bracket(formula.cells, group.end, result.cursor)
+      group.is_closed
+        and formula.cells[group.opener] is :char('(')
+        and formula.cells[group.end] is :char(')')
+        and result.moves_bracket(formula.cells, group.end, result.cursor)
     }
   }
 
