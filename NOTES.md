@@ -26,6 +26,7 @@
 12. If my brackets balanced before Ctrl-K, they still do.
 13. No command or fix turns my decimal commas into separators.
 14. Outside quotes, it makes no difference which kind of space I used.
+15. Ctrl-F never moves an array's brace.
 
 ## Other rules
 - Formulas are those of Excel and Google Sheets, with commas or semicolons between arguments.
@@ -36,7 +37,8 @@
   of its line is unfinished. A newline inside one is shown as ↵.
 - While a quote is unfinished, lines can't be split or joined, and nothing can be exported. A formula
   that was pasted that way stays on one line until the quote is finished and Ctrl-R is pressed.
-- An array's braces move as round brackets do.
+- For every key but Ctrl-F, an array's braces move as round brackets do. A pair that's half round and
+  half brace, as in `{1,LEN(a>0}`, is never blamed or fixed either.
 - One semicolon outside braces makes semicolons the separator, and commas decimal points. So a
   command is refused if it would turn my commas into those, by moving a semicolon out of an array.
 - If a command or a fix drops the last such semicolon, or moves it into braces, the formula is read as

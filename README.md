@@ -100,6 +100,8 @@ likely to blame, and Ctrl-F makes the fewest pushes or pulls that suit both call
 has four or more arguments and is an IF's only argument gives up two, for *then* and *else*.
 `examples/markdown.txt` has one to find: press Ctrl-N, and then Ctrl-F.
 
+An array's brace is never blamed. If no round bracket suits, the hint just gives the count.
+
 Even where the counts are right, each call's first *misfit* gets a hint:
 
 | Mark | The argument is a misfit if | Ctrl-F closes the call |
@@ -107,9 +109,9 @@ Even where the counts are right, each call's first *misfit* gets a hint:
 | `?` | it's just one text or number, as in `AND(A1>0,"y")` | after the previous argument |
 | `!` | `=`, `<` or `>` stands directly in it, as in `LEN(A1>0)` | before the first comparison |
 
-There's a fix only if the call is closed, keeps its first argument and a count that it accepts, and
-what's around it isn't then over its greatest count. Such a hint points to the bracket and comes
-first. Any other misfit's points to the argument and comes last.
+There's a fix only if the call is closed by a `)`, keeps its first argument and a count that it
+accepts, and what's around it isn't then over its greatest count. Such a hint points to the bracket
+and comes first. Any other misfit's points to the argument and comes last.
 
 ### What the guesses miss
 
@@ -209,6 +211,8 @@ and every other character but spacing, brackets, commas and semicolons.
 14. **Kinds of space.** Outside quotes, every space separator is spacing, in all of the above, and so
     are tabs and line endings, but no other character. That the keys, the hints, the screen and the
     export are then just as with plain spaces is only tested.
+15. **Arrays.** That the closer which a fix plans to move is a `)` that closes a `(` is checked on
+    every fix. That no hint blames any other is only tested.
 
 Working out what a command, a typed key or a paste does to the formula can't panic. Other code, such
 as the hints, their fixes and the drawing, still has checks at run time. That a panic during a key

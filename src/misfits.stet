@@ -89,7 +89,7 @@ fn fix_for(
 
   arity = known.find(call.name(cells)) else panic("only a known function has marks")
   keeps_first = shape.before_spaces(boundary) > call.opener + 1
-  is_possible = call.is_closed
+  is_possible = call.is_round_pair(cells)
     and arity.accepts(kept)
     and keeps_first
     and suspects.has_room_around(cells, shape, known, call, call.argument_count() - kept)

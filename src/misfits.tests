@@ -75,7 +75,8 @@ test "only the greatest count of what's around the call matters" {
     is none
 }
 
-test "there's no fix if the call isn't closed, or would lose its count or its first argument" {
+test "there's no fix if the call has no round closer, or would lose its count or its first argument" {
   expect fixed(each("LEN(a>0", "F(MOD(a>0,b))", "F(IFS(a,b,1,c", "F(COUNTIFS(a,b,c>0,d))")) is none
+  expect fixed(each(`{1,LEN(a>0}`, `F(AND(a,1})`)) is none
   expect fixed(each("F(AND(1,a))", "F(AND( ,1))", "F(LEN( >0))")) is none
 }

@@ -141,10 +141,13 @@ pub fn make_fix(formula: Formula, shape: Outline, fix: Fix) -> Change {
   match fix {
     :close_before(at) => {
       end = shape.before_spaces(at)
-      Change { ..shortened(formula, shape, closed_group_around(shape, at), end), cursor: end }
+      Change {
+        ..shortened(formula, shape, round_pair_around(formula, shape, at), end),
+        cursor: end,
+      }
     }
     :pull(closer, times) => {
-      group = closed_group_around(shape, closer)
+      group = round_pair_around(formula, shape, closer)
       var end: Size = group.end + 1
       for _ in 0..times {
         invariant is_outside_quotes(formula.cells, end) and shape.before_spaces(end) == end
@@ -158,9 +161,12 @@ pub fn make_fix(formula: Formula, shape: Outline, fix: Fix) -> Change {
   }
 }
 
-fn closed_group_around(shape: Outline, position: Size) -> Group {
-  if shape.group_around(position) is some(group) and group.is_closed { return group }
-  panic("only a call that's closed has a fix")
+fn round_pair_around(formula: Formula, shape: Outline, position: Size) -> Group {
+  if shape.group_around(position) is some(group) and group.is_round_pair(formula.cells) {
+    return group
+  }
+
+  panic("only a pair of round brackets has a fix")
 }
 
 // The current call's name and brackets go, and its arguments take its place. If the brackets group,

@@ -27,6 +27,11 @@ pub fn Group.is_call(self) -> Bool { @start < @opener }
 
 pub fn Group.name(self, cells: [Cell]) -> Text { syntax.text_of(cells[@start..@name_end]) }
 
+// Only such a closer may be blamed or fixed. A brace is an array's, even if it pairs up wrongly.
+pub fn Group.is_round_pair(self, cells: [Cell]) -> Bool {
+  @is_closed and cells[@opener] is :char('(') and cells[@end] is :char(')')
+}
+
 // Returns what to call the group in a message.
 pub fn Group.label(self, cells: [Cell]) -> Text {
   if @is_call() { return @name(cells) }

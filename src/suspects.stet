@@ -48,7 +48,9 @@ pub fn miscounts(cells: [Cell], shape: Outline, known: Functions) -> List<Miscou
   for child, group in shape.groups {
     parent = if group.parent is some(index) { index + 1 } else { 0 }
     (inner, outer) = (holders[child + 1], holders[parent])
-    if not group.is_closed or not (inner.is_miscounted() or outer.is_miscounted()) { continue }
+    if not group.is_round_pair(cells) or not (inner.is_miscounted() or outer.is_miscounted()) {
+      continue
+    }
 
     later = outer.separators_after(shape, group.end).size
     shift = smallest_shift(inner, outer, later) else continue

@@ -301,8 +301,8 @@ test "Ctrl-F still moves a round bracket beside an array, and Ctrl-P still moves
 }
 
 test "a fix can't turn commas into decimal points" {
-  shown = after_keys(`=MID(a,{1;2})`, ctrl_f)
-  expect shown.line() == `=MID(a,{1;2})` and shown.message().contains("array's semicolon")
+  shown = after_keys(`={MID(a),1;2}`, ctrl_f)
+  expect shown.line() == `={MID(a),1;2}` and shown.message().contains("array's semicolon")
 }
 
 // Returns the dim text that ends each line of the formula, or "" where there's none.
