@@ -272,6 +272,33 @@ test "Ctrl-F fixes the hint at the cursor, or else the first" {
   expect after_keys(text, ctrl_n + ctrl_n + ctrl_f).line() == "=IF(ISNA(a,b))+IF(ISNA(c),d)"
 }
 
+test "Ctrl-N shows each hint in turn, even those that share a place, and is no step to undo" {
+  (count, round, outer) = ("ROUND has 1 argument", "ROUND is never closed", "IF is never closed")
+  (text, messages) = each(
+    ("=ROUND(A1*1.19", copy [count, round, count][..]),
+    ("=IF(A1>0,ROUND(A1*1.19", copy [count, outer, round, count][..]),
+  )
+  for index, message in messages {
+    keys = pasted(text) + ctrl_n.repeat(index + 1)
+    expect after_keys("", keys).message().contains(message)
+    expect after_keys("", keys + ctrl_z).line() == ""
+  }
+}
+
+test "the hint that Ctrl-N went to is shown until the formula changes or the cursor moves" {
+  (start, to_second) = ("=ROUND(A1*1.19", ctrl_n + ctrl_n)
+  idle = each(ctrl_l, ctrl_e + ctrl_l, ctrl_f + ctrl_l, ctrl_y + ctrl_l, up)
+  expect after_keys(start, to_second + idle).message().ends_with("(hint 2 of 2)")
+
+  away_and_back = each(left + right, "x{ctrl_z}", ctrl_x + ctrl_z)
+  expect after_keys(start, to_second + away_and_back).message().ends_with("(hint 1 of 2)")
+}
+
+test "a change that leaves the cursor in its place brings back the first hint there" {
+  shown = after_keys("=MID((a", ctrl_n + ctrl_n + delete)
+  expect shown.picture() == "=MID|(a" and shown.message().ends_with("(hint 1 of 2)")
+}
+
 test "Ctrl-F is refused if the hint that's shown has no fix" {
   (text, keys) = each(
     ("=IF(a,b)", ""),
