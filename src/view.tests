@@ -1,7 +1,8 @@
 // A Session runs the view with no terminal.
+import ./edits
 import ./formula { Formula }
 import ./functions { Functions }
-import ./helpers { Piece, joined, outline_of, picture_of, space_separators }
+import ./helpers { Piece, built_in, joined, outline_of, picture_of, space_separators }
 import ./syntax
 
 const up = "\x1b[A"
@@ -164,6 +165,30 @@ test "a formula that's indented with spaces is the same whether or not its paste
   text = each(formula, formula.replace("\n", "\n   "), own_layout)
   keys = text.replace("\n", each("\r", "\n", "\r\n"))
   expect after_keys("", keys).line() == after_keys("", pasted(keys)).line()
+}
+
+test "Ctrl-N shows every hint in order and begins again, and Ctrl-F acts on the one that's shown" (
+  pieces: Pieces,
+) {
+  text = joined(pieces.first_items(8))
+  start = Editor(text).formula
+  found = hints.hints_for(start, outline_of(start), built_in)
+  if found.size < 2 { return }
+
+  first = if found.find_where(hint => hint.at == 0) is some(index) { index + 1 } else { 0 }
+  for presses in 1..=found.size + 1 {
+    (keys, index) = (ctrl_n.repeat(presses), (first + presses - 1) % found.size)
+    (shown, hint) = (after_keys(text, keys, size: (200, 24)), found[index])
+    expect shown.state.formula.cursor == hint.at
+    expect shown.message().ends_with("{hint.message} (hint {index + 1} of {found.size})")
+
+    expected = match hint.fix {
+      some(fix) => edits.after_fix(start, fix, built_in) catch _ { copy start }
+      none => copy start
+    }
+
+    expect after_keys(text, keys + ctrl_f).state.formula.cells == expected.cells
+  }
 }
 
 test "Space at a line's start changes nothing, and is no step to undo" {
