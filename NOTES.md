@@ -87,6 +87,8 @@
 - Ctrl-L redraws the whole screen too.
 - For a `?`, a number has at most one sign and one `%`, and no exponent.
 - Misfits are in the reading order of their arguments' starts, wherever their hints point.
+- Ctrl-N goes to the first hint, unless the cursor is at one. A key that neither changes the formula
+  nor moves the cursor leaves the same hint shown.
 - Ctrl-F acts on the hint that's shown. If that has no fix, it's refused, even if another hint has one.
 - A fix that pulls takes the rest of the current argument first, and drops one separator if the call
   was empty. Like a command, a fix is refused if it would turn my commas into decimal points.

@@ -30,8 +30,8 @@ Go down to line 5 and press Shift-Tab:
 | Ctrl-U | Unwrap the highlighted call, leaving its arguments |
 | Ctrl-K | Unwrap the highlighted call, keeping just the cursor's argument |
 | Ctrl-R | Spread the whole formula out again |
-| Ctrl-N | Go to the next hint |
-| Ctrl-F | Make the fix of the hint at the cursor, or else of the first hint |
+| Ctrl-N | Go to the next hint, even if it's in the same place |
+| Ctrl-F | Make the fix of the hint that's shown |
 | Ctrl-L | Hide or show the labels |
 | Ctrl-Z, Ctrl-Y, Ctrl-X | Undo, redo, clear |
 | Ctrl-E | Copy the formula as one line, if your terminal lets programs set the clipboard |
@@ -112,6 +112,9 @@ Even where the counts are right, each call's first *misfit* gets a hint:
 There's a fix only if the call is closed by a `)`, keeps its first argument and a count that it
 accepts, and what's around it isn't then over its greatest count. Such a hint points to the bracket
 and comes first. Any other misfit's points to the argument and comes last.
+
+The hint that's shown is the one that Ctrl-N went to, until the formula changes or another key moves
+the cursor. Otherwise it's the first at the cursor, or else the first of all.
 
 ### What the guesses miss
 

@@ -17,9 +17,10 @@ import ./values { values }
 pub type Editor {
   pub readonly formula: Formula,
   pub readonly known: Frozen<Functions>,
-  pub notice: Text = "",            // what came of the last key, if that needs saying
-  pub remark: Remark? = none,       // on the last key, if it unwrapped brackets that group
-  pub for_clipboard: Text? = none,  // an export that main hasn't yet sent to the terminal
+  pub readonly visited_hint: Size? = none,  // the index of the one that the cursor was taken to
+  pub notice: Text = "",                    // what came of the last key, if that needs saying
+  pub remark: Remark? = none,               // on the last key, if it unwrapped brackets that group
+  pub for_clipboard: Text? = none,          // an export that main hasn't yet sent to the terminal
   pub shows_labels: Bool = true,
   pub top_row: Int = 0,
   pub left_column: Int = 0,
@@ -52,6 +53,11 @@ pub type Editor {
     if quoting_at_end((old @formula).cells) is not :outside {
       @formula.cells == (old @formula).cells
     }
+  }
+
+  // The hint that I went to is forgotten just when the formula changes or the cursor moves.
+  claim every pub method except [go_to_next_hint] {
+    @visited_hint == if @formula == old @formula { old @visited_hint } else { none }
   }
 
 // The versions that undo and redo can reach. The nearest is last in each list.
@@ -102,20 +108,22 @@ fn without_final_newlines(take cells: List<Cell>) -> List<Cell> {
 
 pub fn Editor.move(edit self, step: Motion) {
   goal_column = @goal_column else motion.column_of(@formula, @formula.cursor)
-  @formula.move_cursor(motion.destination(@formula, step, goal_column))
+  position = motion.destination(@formula, step, goal_column)
+  if position != @formula.cursor { @visited_hint = none }
+  @formula.move_cursor(position)
   @goal_column = if step is :rows(_) { goal_column } else { none }
   @is_typing_word = false
 }
 
 pub fn Editor.go_to_next_hint(edit self) {
   found = hints.hints_for(@formula, Outline(@formula, @known.value), @known.value)
-  position = hints.next_position(found, @formula) else {
+  index = hints.next_index(found, @formula, @visited_hint) else {
     @notice = "Nothing looks misplaced."
     return
   }
 
-  @formula.move_cursor(position)
-  (@goal_column, @is_typing_word) = (none, false)
+  @formula.move_cursor(found[index].at)
+  (@visited_hint, @goal_column, @is_typing_word) = (index, none, false)
 }
 
 pub fn Editor.fix(edit self) {
@@ -125,7 +133,7 @@ pub fn Editor.fix(edit self) {
   claim if is_balanced(before) { is_balanced(@formula.cells) }
 
   found = hints.hints_for(@formula, Outline(@formula, @known.value), @known.value)
-  fix = found.get(hints.shown_index(found, @formula))?.fix else {
+  fix = found.get(hints.shown_index(found, @formula, @visited_hint))?.fix else {
     @notice = Refusal.nothing_to_fix.message
     return
   }
@@ -277,5 +285,6 @@ pub fn Editor.redo(edit self) {
 }
 
 fn Editor.show(edit self, take next: Formula) {
+  if next != @formula { @visited_hint = none }
   (@formula, @goal_column, @is_typing_word) = (next, none, false)
 }

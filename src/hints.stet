@@ -33,23 +33,22 @@ pub fn hints_for(formula: Formula, shape: Outline, known: Functions) -> List<Hin
     + odd.filter(hint => hint.fix is none)
 }
 
-// Returns the index of the hint that points to the cursor, or else of the first.
-pub fn shown_index(hints: [Hint], formula: Formula) -> Size {
-  hints.find_where(hint => hint.at == formula.cursor) else 0
+// Returns the index of the hint that the cursor is at. Several may point there, so `visited` is the
+// one that it was taken to, if any.
+fn index_at_cursor(hints: [Hint], formula: Formula, visited: Size?) -> Size? {
+  visited else hints.find_where(hint => hint.at == formula.cursor)
 }
 
-// Returns where to go for the next hint, which is the first unless the cursor is at one.
-pub fn next_position(hints: [Hint], formula: Formula) -> Size? {
-  var seen = Set<Size>()
-  for hint in hints { seen.add(hint.at) }
-  positions = seen.keys()
-  next = if positions.find(formula.cursor) is some(index) {
-    (index + 1) % positions.size
-  } else {
-    0
-  }
+// The first hint is shown unless the cursor is at one.
+pub fn shown_index(hints: [Hint], formula: Formula, visited: Size?) -> Size {
+  index_at_cursor(hints, formula, visited) else 0
+}
 
-  positions.get(next)
+// The next hint is the first unless the cursor is at one.
+pub fn next_index(hints: [Hint], formula: Formula, visited: Size?) -> Size? {
+  if hints.is_empty() { return none }
+  current = index_at_cursor(hints, formula, visited) else return 0
+  (current + 1) % hints.size
 }
 
 table advice_for(is_late: Bool, has_fix: Bool) -> Str {

@@ -114,13 +114,15 @@ test "an unfinished quote is the only hint" {
 test "going to the next hint visits each of them" (pieces: List<Piece>) {
   var formula = drawn(joined(pieces))
   hints = hints_in(formula)
-  var visited = Set<Size>()
+  var visited = List<Size>()
   for _ in hints {
-    formula.move_cursor(next_position(hints, formula) else panic("there's no next hint"))
-    visited.add(formula.cursor)
+    index = next_index(hints, formula, visited.last()) else panic("there's no next hint")
+    formula.move_cursor(hints[index].at)
+    visited.push(index)
   }
 
-  expect hints.all(hint => hint.at < formula.cells.size and visited.has(hint.at))
+  expect hints.all(hint => hint.at < formula.cells.size)
+  expect visited.sorted() == List.filled_by(hints.size, index => index)
 }
 
 test "a hint only ever blames a round bracket that closes another" (pieces: List<Piece>) {

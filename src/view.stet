@@ -127,7 +127,7 @@ fn message(state: Editor, found: [Hint]) {
   // A remark leaves the hint in view, since an unwrap may have left too many arguments.
   if state.remark is some(remark) { ui.text(remark.message, style: Style { color: :yellow }) }
 
-  index = hints.shown_index(found, state.formula)
+  index = hints.shown_index(found, state.formula, state.visited_hint)
   hint = found.get(index) else return
   line = motion.row_of(state.formula, hint.at) + 1
   others = if found.size > 1 { " (hint {index + 1} of {found.size})" } else { "" }
