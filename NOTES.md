@@ -1,10 +1,5 @@
 # Notes
 
-## Open question
-- Should Ctrl-K go by the kept argument alone, in judging whether brackets group? Rule 7 holds for it,
-  and an operator in *any* argument makes brackets group. So keeping `B1` in `=2*IF(A1>0,B1,0)` gives
-  `=2*(B1)`, with a spare pair that a second Ctrl-K removes.
-
 ## Rules that must always hold
 1. Spreading my formula out and collapsing it again keeps every token, in order.
 2. Brackets inside quoted text are never moved or counted.
@@ -56,8 +51,8 @@
 - Pushing out a call's only argument adds a separator, and pulling into an empty call drops one, even
   if the argument that's pulled is empty too.
 - A pull takes the rest of the current argument first, so `IF(a)>5,b` becomes `IF(a>5),b`.
-- A call's name is the letters, digits, `_`, `.`, `@` and `!` just before its bracket, unless they
-  begin as a number does. So unwrapping `2(a)` keeps the 2. `A1(a)` is a call, as `LOG10(a)` is.
+- A call's name is the letters, digits, `_`, `.`, `@` and `!` before its bracket, unless they begin as a
+  number does. So unwrapping `2(a)` keeps the 2. `A1(a)` is a call, as `LOG10(a)` is, but `A1 (a)` isn't.
 - A line break between a known name and its bracket is spacing too, and gets no hint. For Tab,
   Shift-Tab and a typed `(`, the two lines count as one.
 - A bracket that's never closed groups as if it closed at the formula's end, so unwrapping `2*ABS(a+b`

@@ -97,7 +97,9 @@ so `IF 2-3` leaves IF with no names and no marks.
 
 When a call has the wrong number of arguments, the editor marks the closing bracket that's most
 likely to blame, and Ctrl-F makes the fewest pushes or pulls that suit both calls. An AND or OR that
-has four or more arguments and is an IF's only argument gives up two, for *then* and *else*.
+has four or more arguments and is an IF's only argument gives up two, for *then* and *else*. But if
+its last argument is a bare number or text, it may give up just that one, so
+`=IF(AND(A1>0,B1>0,C1*2,0))` becomes `=IF(AND(A1>0,B1>0,C1*2),0)`.
 `examples/markdown.txt` has one to find: press Ctrl-N, and then Ctrl-F.
 
 An array's brace is never blamed. If no round bracket suits, the hint just gives the count.
@@ -137,6 +139,17 @@ the cursor. Otherwise it's the first at the cursor, or else the first of all.
   never had one, or whose last one you deleted yourself, commas are separators. `=SUMME(A:A)*1,19`
   then gets a false hint, Ctrl-O makes `ABS(1),5` of `ABS(1,5)`, and **Ctrl-K can drop digits with no
   warning:** it makes `=A1*1` of `=ABS(A1*1,19)`.
+- Where a closer is missing, the next one counts in its place. So in `=IF(A1>0,ROUND(B1*C1,2,0)`,
+  Ctrl-K on ROUND drops the `0` that was meant for IF. Follow the hints first.
+- Where a closer is extra, a call that you type uses it up, and the hints about it go.
+- Unwrapping leaves a space before what was joined to the call's end, so Ctrl-K makes `=A1 .Price` of
+  `=IFERROR(A1,B1).Price`, and `A1 #` of `IFERROR(A1,B1)#`.
+- A name can't begin with a dot. So Ctrl-K on the 9 makes `A1:.INDEX 9` of `A1:.INDEX(A:A,9)`.
+- A file's or a paste's lines are always joined into one formula. So a line that lacks its comma gets
+  no hint: the lines `=IF(A1>0,`, `"y"` and `"n")` become `=IF(A1>0,"y" "n")`.
+- In a list of functions, a colon straight after the name, as in `MARGIN: 2`, is accepted, and the
+  line does nothing.
+- A formula can't be piped in, even with `/dev/stdin` as the file.
 - The program writes no files, so there's no rescue file. If the terminal closes, the formula goes
   to standard error, and is lost if that's the same terminal.
 
@@ -211,9 +224,9 @@ and every other character but spacing, brackets, commas and semicolons.
 13. **Decimal commas.** If a formula is read as having them, no comma is a separator after a command
     or a fix. A semicolon that's remembered stays so through typing and pasting, and is forgotten once
     the formula is empty. Which formulas are read that way to begin with is only tested.
-14. **Kinds of space.** Outside quotes, every space separator is spacing, in all of the above, and so
-    are tabs and line endings, but no other character. That the keys, the hints, the screen and the
-    export are then just as with plain spaces is only tested.
+14. **Kinds of space.** Outside quotes, tabs, line endings and 17 kinds of space are spacing, in all
+    of the above, and no other character is. That those 17 are Unicode's space separators is only
+    tested, and so is that the keys, hints, screen and export are just as with plain spaces.
 15. **Arrays.** That the closer which a fix plans to move is a `)` that closes a `(` is checked on
     every fix. That no hint blames any other is only tested.
 
@@ -243,7 +256,7 @@ These are only tested:
 | In src/ | What it has |
 |-|-|
 | syntax, outline | What each character is; which brackets pair up |
-| formula | The formula and its cursor, always indented by its brackets |
+| formula | The formula, always indented by its brackets, with its cursor and any remembered semicolon |
 | spacing, layout | Respacing that keeps the tokens; where to break lines |
 | moves, change | Which brackets a command moves; moving them without splitting a quote |
 | grouping | Which brackets group, and what to say on unwrapping them |

@@ -688,6 +688,20 @@ test "a line break before a call's bracket gets no hint, and no closer is put th
   expect after_keys("", keys + row + shift_tab).line() == "=F(G(a)),MAX (b,c)"
 }
 
+test "the gaps that README.md gives are as it says" {
+  (text, keys, expected) = each(
+    ("=IF(AND(A1>0,B1>0,C1*2,0))", ctrl_f, "=IF(AND(A1>0,B1>0,C1*2),0)"),
+    ("=ABS(A1*1,19)", ctrl_k, "=A1*1"),
+    ("=SUM(A:N (2:2))", "{ctrl_end}{left}{left}{ctrl_u}", "=SUM(A:2:2)"),
+    ("=IF(A1>0,ROUND(B1*C1,2,0)", down + down + ctrl_k, "=IF(A1>0,B1*C1"),
+    ("=IF(A1>0,B1+C1)*2,0)", "{down}{down}ABS(D1)+", "=IF(A1>0,ABS(D1)+B1+C1*2,0)"),
+    ("=IFERROR(A1,B1).Price", ctrl_k, "=A1 .Price"),
+    ("A1:.INDEX(A:A,9)", ctrl_end + left + ctrl_k, "A1:.INDEX 9"),
+    ("=IF(A1>0,\n\"y\"\n\"n\")", "", `=IF(A1>0,"y" "n")`),
+  )
+  expect after_keys("", pasted(text) + keys).line() == expected
+}
+
 // Arithmetic, in which SAME is a function that gives back its argument.
 type Term = two | three | plain(Sum) | same(Sum)
 type Sum = term(Term) | plus(Term, Sum) | times(Term, Sum)
