@@ -119,6 +119,11 @@ def main():
     keys = paste("=SUM(MARGIN(a,b))") + NEXT_HINT + PUSH
     check(exported(keys, ["--functions", "ours.txt"]), "=SUM(MARGIN(a),b)")
 
+    # Other kinds of space have to reach the editor, whether they're typed or pasted.
+    text = '=SUM(A1:B5\u00a0B1:C9)\u3000&\u202f"a\u00a0b"'
+    for keys in (text, paste(text)):
+        check(exported(keys), '=SUM(A1:B5 B1:C9)&"a\u00a0b"')
+
     check(left_by_closing_the_terminal("98765"), "98765")
     check(left_by_ctrl_c('"\u200e\x01"'), '"\u200e\x01"')
 
@@ -142,6 +147,10 @@ def main():
     # Here every level has a misfit, and the first two are fixed.
     wrong = huge.replace("LEN(B1)<9", "LEN(B1<9)")
     check(exported(paste(wrong) + FIX * 2), wrong.replace("LEN(B1<9)", "LEN(B1)<9", 2))
+
+    # Every call has a no-break space before its bracket, and the only semicolon is dropped.
+    spaced = "IFERROR\u00a0(" + "ABS\u00a0(" * levels + "1,5" + ")" * levels + ";0)"
+    check(exported(paste(spaced) + KEEP * 3), "ABS (" * (levels - 2) + "1,5" + ")" * (levels - 2))
 
 
 if __name__ == "__main__":
