@@ -120,7 +120,6 @@ proof fn moving_right_balances(change: Change, cells: [Cell], kinds: [Kind], fro
   if from > 0 { stays_in_step(change, cells, 0, from) }
   if to > from + 1 { replays(change, cells, kinds, from + 1, to) }
   stays_owed(cells, kinds, from + 1, to)
-  prove change.nesting_before(cells, to) == nesting(cells[..from])
   prove nesting(cells[..to]) == nesting(cells[..from + 1])
   prove change.nesting_after(cells, to) == nesting(cells[..to])
   if to < cells.size { stays_in_step(change, cells, to, cells.size) }
@@ -213,6 +212,5 @@ pub proof fn trimming_balances(
   replays(change, cells, kinds, start, end)
   skips(change, cells, end, to)
   stays_owed(cells, kinds, from, to)
-  prove change.nesting_after(cells, end) == nesting(cells[..from])
   if to < cells.size { stays_in_step(change, cells, to, cells.size) }
 }

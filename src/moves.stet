@@ -330,8 +330,6 @@ pub fn end_of_value(formula: Formula, shape: Outline, start: Size, end: Size) ->
   require end <= shape.kinds.size, shape.kinds.size == formula.cells.size
   claim if start <= end {
     start <= result <= end and is_whole(shape.kinds, result, end)
-  } by {
-    if start <= end { levels.is_flat(shape.kinds, result, end) }
   }
 
   claim every at in result..end {

@@ -56,7 +56,7 @@ pub proof fn column_names_are_quotes(before: [Cell], name: [Char]) {
   claim is_one_quote(before, ['['] + escaped(name) + [']'])
 
   inside_name(before, ['['], :column, name)
-  one_more(before, ['['] + escaped(name), :column, ']')
+  one_more(before, ['['] + escaped(name), :column, ']')  // The closing mark ends the quote.
 }
 
 pub proof fn lists_of_columns_are_quotes(before: [Cell], names: [List<Char>], between: Char) {
@@ -99,7 +99,7 @@ proof fn inside_name(before: [Cell], start: [Char], quoting: Quoting, name: [Cha
   if name.last() is some(last) {
     spec written = start + escaped(name[..name.size - 1])
     inside_name(before, start, quoting, name[..name.size - 1])
-    one_more(before, written, quoting, '\'')
+    one_more(before, written, quoting, '\'')  // An apostrophe escapes whatever follows it.
     one_more(before, written + ['\''], quoting.after(:char('\'')), last)
   }
 }
