@@ -62,6 +62,8 @@ pub fn after_command(before: Formula, command: Command, known: Functions) -> Edi
     }
   }
 
+  claim if succeeds and before.remembers_semicolon { result.formula.remembers_as(before) }
+
   // Unwrapping never removes a named call's brackets if they group, or plain ones without saying
   // so.
   spec old_shape = Outline(before, known)
@@ -146,6 +148,7 @@ fn check_commas(before: Formula, after: Formula) {
 // So would losing the last semicolon that's outside braces, if it weren't remembered.
 fn with_separator_of(before: Formula, take after: Formula) -> Formula {
   claim result.cells == (old after).cells
+  claim if (old after).remembers_semicolon { result.remembers_semicolon }
   claim if outline.separator_in(before) == ';' {
     result.cells.is_empty() or outline.separator_in(result) == ';'
   }
