@@ -58,7 +58,12 @@ pub table Piece | text: Str {
 pub fn joined(pieces: [Piece]) -> Text { pieces.map(piece => piece.text).join("") }
 
 // Unicode's category Zs, from its own tables.
-pub const space_separators = List
-  .filled_by(0x110000, code => code)
-  .filter_map(code => Char.of(u32(code)))
-  .filter(char => unicode.category(char) is :space_separator)
+pub const space_separators = chars_in(unicode.category_ranges("Zs") else panic("Zs isn't known"))
+
+// Each range is its first code and its last.
+fn chars_in(ranges: [Int]) -> List<Char> {
+  ranges.chunks(2)
+    .list()
+    .flat_map(range => List.filled_by(range[1] - range[0] + 1, offset => range[0] + offset))
+    .filter_map(code => Char.of(u32(code)))
+}
