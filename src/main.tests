@@ -3,6 +3,7 @@ import sim
 import sockets { FakeSignals }
 import system { FakeDisk, FakeEnv, FakeLog, FakeStdin, FakeStdout }
 import unix { FakeTerminal }
+import ./keyboard { ctrl_b, ctrl_c, ctrl_e, ctrl_q, ctrl_x, ctrl_z, down, tab }
 
 shared type FakeStderr { out: List<u8> = [] }
 
@@ -22,10 +23,6 @@ with Env = FakeEnv { vars: Map(), arguments: ["formula.txt"] },
   Stdout, Console = FakeStdout.new(),
   Terminal = FakeTerminal.new()
 
-const ctrl_q = "\x11"
-const ctrl_x = "\x18"
-const ctrl_z = "\x1a"
-
 fn given_formula(text: Str) {
   run_as_written()  // If a key were lost, the program would rightly keep running.
   Fs.files["formula.txt"] = copy text.bytes
@@ -41,14 +38,14 @@ test "the formula is shown, Ctrl-Q quits, and the terminal is put back" {
 test "quitting prints the edited formula as one line, and leaves the file alone" {
   text = "\u{feff}=IF(AND(a), b,\r\n  1, 2)\r\n"
   given_formula(text)
-  Stdin.after(1s, "\x1b[B\x1b[B\t{ctrl_q}")
+  Stdin.after(1s, "{down}{down}{tab}{ctrl_q}")
   expect main() == 0 and Stdout.out.ends_with("=IF(AND(a,b),1,2)\n")
   expect Fs.files["formula.txt"] == text
 }
 
 test "Ctrl-E sends the line to the clipboard, once" {
   given_formula("=F(a, b)")
-  Stdin.after(1s, "\x05")
+  Stdin.after(1s, ctrl_e)
   Stdin.after(2s, ctrl_q)
   expect main() == 0
   expect (Stdout.out.utf8() else "").count(tui.copy_to_clipboard("=F(a,b)")) == 1
@@ -69,21 +66,21 @@ const with_direction_mark = "=A1=\"\u{200e}\""
 
 test "it says so if a terminal is shown something other than the formula" {
   given_formula(with_direction_mark)
-  Stdin.after(1s, each(ctrl_q, "\x03"))
+  Stdin.after(1s, each(ctrl_q, ctrl_c))
   _ = main()
   expect Log.lines.any(line => line.contains("isn't exact"))
 }
 
 test "tabs and line endings are printed to a terminal as they are, with no warning" {
   given_formula("\"a\tb\r\nc\"")
-  Stdin.after(1s, each(ctrl_q, "\x03"))
+  Stdin.after(1s, each(ctrl_q, ctrl_c))
   printed = if main() == 0 { Stdout.out } else { Stderr.out }
   expect printed.ends_with("\"a\tb\r\nc\"\n") and Log.lines.is_empty()
 }
 
 test "work that's left on a terminal can't act on it" {
   given_formula("\"\x1b[8m\r\"")
-  Stdin.after(1s, "\x03")
+  Stdin.after(1s, ctrl_c)
   expect main() == 130 and Stderr.out == "\"\u{fffd}[8m\u{fffd}\"\n"
 }
 
@@ -96,14 +93,14 @@ test "work that's left on standard error is exact, if that isn't a terminal" {
 test "work that's left on standard error has plain spaces outside its quotes, once they're finished" {
   given_formula("")
   (typed, printed) = each(("a\u{a0}&\"\u{a0}\"", "a &\"\u{a0}\"\n"), ("a\u{a0}b\"", "a\u{a0}b\"\n"))
-  Stdin.after(1s, "{typed}\x03")
+  Stdin.after(1s, "{typed}{ctrl_c}")
   expect main() == 130 and Stderr.out == printed
 }
 
 test "an unfinished quote isn't exported, and Ctrl-C leaves the work on standard error" {
   given_formula("=F(a,b)")
   Stdin.after(1s, "\"{ctrl_q}")
-  Stdin.after(2s, "\x03")
+  Stdin.after(2s, ctrl_c)
   expect main() == 130 and Stdout.out.contains("exporting.")
   expect Stderr.out == "\"=F(\n  a,\n  b)\n"
 }
@@ -154,7 +151,7 @@ fn show_with_bug(edit state: Editor, edit provider: ui.ViewProvider) {
 test "a panic costs only its own key: the work is kept, and can be undone, edited and exported" {
   run_as_written()
   sim.allow_panics(2)
-  Stdin.after(1s, "=F(a+b\x02{ctrl_z}c\x02{ctrl_q}")
+  Stdin.after(1s, "=F(a+b{ctrl_b}{ctrl_z}c{ctrl_b}{ctrl_q}")
   expect edit_and_print(
     Editor(""),
     (edit state, edit provider) => show_with_bug(edit state, edit provider),

@@ -1,31 +1,13 @@
 // A Session runs the view with no terminal.
-import ./edits
 import ./formula { Formula }
 import ./functions { Functions }
 import ./helpers { Piece, built_in, joined, outline_of, picture_of, space_separators }
+import ./keyboard {
+  backspace, ctrl_e, ctrl_end, ctrl_f, ctrl_h, ctrl_home, ctrl_k, ctrl_l, ctrl_n, ctrl_o, ctrl_p,
+  ctrl_r, ctrl_u, ctrl_x, ctrl_y, ctrl_z, delete, down, end, enter, home, left, page_down, page_up,
+  pasted, right, shift_tab, tab, up,
+}
 import ./syntax
-
-const up = "\x1b[A"
-const down = "\x1b[B"
-const right = "\x1b[C"
-const left = "\x1b[D"
-const home = "\x1b[H"
-const end = "\x1b[F"
-const ctrl_home = "\x1b[1;5H"
-const ctrl_end = "\x1b[1;5F"
-const shift_tab = "\x1b[Z"
-const delete = "\x1b[3~"
-const page_up = "\x1b[5~"
-const page_down = "\x1b[6~"
-const ctrl_e = "\x05"
-const ctrl_f = "\x06"
-const ctrl_k = "\x0b"
-const ctrl_l = "\x0c"
-const ctrl_n = "\x0e"
-const ctrl_u = "\x15"
-const ctrl_x = "\x18"
-const ctrl_y = "\x19"
-const ctrl_z = "\x1a"
 
 data Outcome { state: Editor, frame: tui.Frame }
 
@@ -68,15 +50,15 @@ test "the cursor stops at the first and last lines" {
 }
 
 test "the cursor goes back by a character, a line, a page, or to a start" {
-  expect after_keys("F(a,bc)", "{ctrl_end}{left}").picture() == "F(\n  a,\n  bc|)"
-  expect after_keys("F(a,bc)", "{ctrl_end}{home}").picture() == "F(\n  a,\n  |bc)"
-  expect after_keys("F(a,bc)", "{ctrl_end}{up}").picture() == "F(\n  a,|\n  bc)"
-  expect after_keys("F(a,bc)", "{ctrl_end}{page_up}").picture() == "F(|\n  a,\n  bc)"
-  expect after_keys("F(a,bc)", "{ctrl_end}{ctrl_home}{left}").picture() == "|F(\n  a,\n  bc)"
+  expect after_keys("F(a,bc)", ctrl_end + left).picture() == "F(\n  a,\n  bc|)"
+  expect after_keys("F(a,bc)", ctrl_end + home).picture() == "F(\n  a,\n  |bc)"
+  expect after_keys("F(a,bc)", ctrl_end + up).picture() == "F(\n  a,|\n  bc)"
+  expect after_keys("F(a,bc)", ctrl_end + page_up).picture() == "F(|\n  a,\n  bc)"
+  expect after_keys("F(a,bc)", ctrl_end + ctrl_home + left).picture() == "|F(\n  a,\n  bc)"
 }
 
 test "Delete and Ctrl-H delete, and leave no space at the start of line 1" {
-  expect after_keys("", "= 1" + each("{home}{delete}", "{home}{right}\x08")).row(0) == " 1  1"
+  expect after_keys("", "= 1" + each("{home}{delete}", home + right + ctrl_h)).row(0) == " 1  1"
 }
 
 test "wide characters and newlines in quotes take their own room" {
@@ -92,11 +74,11 @@ test "the screen scrolls down and sideways to the cursor" {
 }
 
 test "a screen of any size can be drawn" (columns: u8, rows: u8) {
-  _ = after_keys("=IF(AND(F(a),b),1,2)", "{ctrl_end}{page_down}", size: (Int(columns), Int(rows)))
+  _ = after_keys("=IF(AND(F(a),b),1,2)", ctrl_end + page_down, size: (Int(columns), Int(rows)))
 }
 
 test "Tab and Shift-Tab move a closer" {
-  expect after_keys("F(G(a),b)", "{down}{down}\t").picture() == "F(\n  G(a,\n    |b))"
+  expect after_keys("F(G(a),b)", "{down}{down}{tab}").picture() == "F(\n  G(a,\n    |b))"
   expect after_keys("F(G(a),b)", "{down}{down}{shift_tab}").picture() == "F(\n  G(a)),\n|b"
 }
 
@@ -106,9 +88,9 @@ test "a refusal is explained until the next key" {
 }
 
 test "Ctrl-P pulls, Ctrl-O pushes and Ctrl-U unwraps" {
-  expect after_keys("F(G(a),b)", "{down}\x10").picture() == "F(\n  |G(a,\n    b))"
-  expect after_keys("F(G(a),b)", "\x0f").picture() == "|F(\n  G(a)),\nb"
-  expect after_keys("F(G(a),b)", "{down}\x15").picture() == "F(\n  |a,\n  b)"
+  expect after_keys("F(G(a),b)", down + ctrl_p).picture() == "F(\n  |G(a,\n    b))"
+  expect after_keys("F(G(a),b)", ctrl_o).picture() == "|F(\n  G(a)),\nb"
+  expect after_keys("F(G(a),b)", down + ctrl_u).picture() == "F(\n  |a,\n  b)"
 }
 
 test "the call that the commands would act on is highlighted" {
@@ -116,15 +98,14 @@ test "the call that the commands would act on is highlighted" {
 }
 
 test "a formula can be typed" {
-  expect after_keys("", "=IF(\rab\x7f,\r\"é)\")").picture() == "=IF(\n  a,\n  \"é)\")|"
+  expect after_keys("", "=IF({enter}ab{backspace},{enter}\"é)\")").picture()
+    == "=IF(\n  a,\n  \"é)\")|"
 }
-
-fn pasted(text: Str) -> Text { "\x1b[200~{text}\x1b[201~" }
 
 test "a paste is spread out, and so is typing after Ctrl-R" {
   expect after_keys("", "").row(0) == " 1  Paste or type a formula."
   expect after_keys("", pasted("=F(a,\r\tb)\r")).picture() == "|=F(\n  a,\n  b)"
-  expect after_keys("", "=F(a,b)\x12").picture() == "=F(\n  a,\n  b)|"
+  expect after_keys("", "=F(a,b){ctrl_r}").picture() == "=F(\n  a,\n  b)|"
 }
 
 test "a paste that isn't marked keeps its brackets where they were" {
@@ -196,15 +177,15 @@ test "Space at a line's start changes nothing, and is no step to undo" {
   to_line_4 = pasted(text) + down.repeat(3)
   spaced = after_keys("", "{to_line_4} ")
   expect spaced.picture() == "=IF(\n  A1>0,\n  SUM(B1, B2),\n  |\"n\")" and spaced.message() == ""
-  expect after_keys("", "{to_line_4} \t").line() == `=IF(A1>0,SUM(B1,B2,"n"))`
-  expect after_keys("", "{to_line_4} \t{ctrl_z}").line() == text
+  expect after_keys("", "{to_line_4} {tab}").line() == `=IF(A1>0,SUM(B1,B2,"n"))`
+  expect after_keys("", "{to_line_4} {tab}{ctrl_z}").line() == text
   expect after_keys("", "{to_line_4} {ctrl_z}").line() == ""
 }
 
 test "Ctrl-X clears, Ctrl-Z undoes and Ctrl-Y redoes" {
-  expect after_keys("a", "\x18").picture() == "|"
-  expect after_keys("a", "\x18\x1a").picture() == "|a"
-  expect after_keys("a", "\x18\x1a\x19").picture() == "|"
+  expect after_keys("a", ctrl_x).picture() == "|"
+  expect after_keys("a", ctrl_x + ctrl_z).picture() == "|a"
+  expect after_keys("a", ctrl_x + ctrl_z + ctrl_y).picture() == "|"
 }
 
 test "the status line describes the current call" {
@@ -220,9 +201,9 @@ test "a hint is marked and explained, and its bracket can be reached and moved" 
   expect shown.row(1) == " 2! │ AND(a, b, 1, 2))  condition"
   expect shown.row(20).starts_with("Line 2: AND probably closes too late")
 
-  mended = after_keys(broken, "\x0e\x0f\x0f")
+  mended = after_keys(broken, ctrl_n + ctrl_o + ctrl_o)
   expect mended.picture() == "=IF(\n  AND(a, b|), 1, 2)" and mended.row(20) == ""
-  expect after_keys("a", "\x0e").row(20) == "Nothing looks misplaced."
+  expect after_keys("a", ctrl_n).row(20) == "Nothing looks misplaced."
 }
 
 fn fixed(text: Str) -> Text { after_keys("", pasted(text) + ctrl_f).line() }
@@ -329,7 +310,7 @@ test "Ctrl-F is refused if the hint that's shown has no fix" {
     ("=IF(a,b)", ""),
     ("=MID(a)", ""),
     (`=IF(ISNA(a,b))&"`, ""),
-    ("=IF(ISNA(a,b))+MID(a)", "\x0e\x0e"),
+    ("=IF(ISNA(a,b))+MID(a)", ctrl_n + ctrl_n),
   )
   shown = after_keys(text, keys + ctrl_f)
   expect shown.picture() == after_keys(text, keys).picture() and shown.message().contains("no fix")
@@ -349,7 +330,7 @@ test "a hint about counts doesn't blame an array's brace" {
 test "Ctrl-F still moves a round bracket beside an array, and Ctrl-P still moves a brace" {
   expect fixed(`=IFERROR(VLOOKUP(A1,{1,"a";2,"b"},2,0,""))`)
     == `=IFERROR(VLOOKUP(A1,{1,"a";2,"b"},2,0),"")`
-  expect after_keys_in(`=SUM({1,2},3)`, "", "\x10").line() == `=SUM({1,2,3})`
+  expect after_keys_in(`=SUM({1,2},3)`, "", ctrl_p).line() == `=SUM({1,2,3})`
 }
 
 test "a fix can't turn commas into decimal points" {
@@ -372,8 +353,8 @@ const choice = `=IF(A1>0,SUM(B1,B2),"n")`
 test "a line that begins a named argument is labeled, and the label follows the brackets" {
   to_line_4 = pasted(choice) + down.repeat(3)
   expect after_keys("", to_line_4).labels() == ["", "condition", "then", "else"]
-  expect after_keys("", "{to_line_4}\t").labels() == ["", "condition", "then", "number"]
-  expect after_keys("", "{to_line_4}\t{ctrl_z}").labels() == ["", "condition", "then", "else"]
+  expect after_keys("", "{to_line_4}{tab}").labels() == ["", "condition", "then", "number"]
+  expect after_keys("", "{to_line_4}{tab}{ctrl_z}").labels() == ["", "condition", "then", "else"]
 }
 
 test "repeated arguments are labeled in rounds" {
@@ -384,7 +365,8 @@ test "repeated arguments are labeled in rounds" {
 
 test "an empty argument is labeled, but not a blank line, a further line or an extra argument" {
   expect after_keys("IF(a,,b,c)", "").labels() == ["", "condition", "then", "else", ""]
-  expect after_keys("IF(a+b,c)", "{down}\r{right}\r").labels() == ["", "", "condition", "", "then"]
+  expect after_keys("IF(a+b,c)", "{down}{enter}{right}{enter}").labels()
+    == ["", "", "condition", "", "then"]
 }
 
 test "Ctrl-L hides and shows the labels, and is no step to undo" {
@@ -392,13 +374,13 @@ test "Ctrl-L hides and shows the labels, and is no step to undo" {
   expect after_keys("", hidden).labels() == ["", "", "", ""]
   expect after_keys("", hidden + ctrl_l).labels() == ["", "condition", "then", "else"]
   expect after_keys("", hidden + ctrl_z).line() == ""
-  expect after_keys("", "{hidden}{ctrl_z}\x19").labels() == ["", "", "", ""]
+  expect after_keys("", "{hidden}{ctrl_z}{ctrl_y}").labels() == ["", "", "", ""]
 }
 
 test "no label shows while a quote is unfinished" {
   quoted = pasted(choice) + each(down, ctrl_end) + "\""
   expect after_keys("", quoted).labels() == ["", "", "", ""]
-  expect after_keys("", "{quoted}\x7f").labels() == ["", "condition", "then", "else"]
+  expect after_keys("", "{quoted}{backspace}").labels() == ["", "condition", "then", "else"]
 }
 
 test "a label is shown only if it fits whole" {
@@ -608,7 +590,7 @@ test "a decimal comma gets no hint or fix once the last semicolon has been dropp
 
 test "a dropped semicolon is forgotten once the editor is empty, and undo brings it back" {
   emptied =
-    pasted("=IFERROR(SUM(A:A)*1,19;0)") + ctrl_k + each(ctrl_x, ctrl_u + end + "\x7f".repeat(9))
+    pasted("=IFERROR(SUM(A:A)*1,19;0)") + ctrl_k + each(ctrl_x, ctrl_u + end + backspace.repeat(9))
   expect after_keys("", emptied + pasted("=ROUND(A1*1,2)") + ctrl_k).line() == "=A1*1"
 
   keys = pasted("=IFERROR(ABS(A1*1,19);0)") + ctrl_k + ctrl_x + ctrl_z + ctrl_k
@@ -616,7 +598,7 @@ test "a dropped semicolon is forgotten once the editor is empty, and undo brings
 }
 
 test "a semicolon that I delete myself is forgotten" {
-  keys = pasted("=ROUND(A1*1,2)") + "{ctrl_end};\x7f{ctrl_home}{ctrl_k}"
+  keys = pasted("=ROUND(A1*1,2)") + "{ctrl_end};{backspace}{ctrl_home}{ctrl_k}"
   expect after_keys("", keys).line() == "=A1*1"
 }
 
@@ -670,7 +652,7 @@ test "unwrapping drops the spacing after a known name" {
   expect after_keys("", pasted("=IFERROR (A1,0)") + ctrl_k).line() == "=A1"
   expect after_keys("", pasted(with_spaces("=iferror·(B2-C2,0)/B2")) + ctrl_k).line()
     == "=(B2-C2)/B2"
-  expect after_keys("", "=2*ABS \r(A1+B1){left}{ctrl_u}").picture() == "=2*(A1+B1|)"
+  expect after_keys("", "=2*ABS {enter}(A1+B1){left}{ctrl_u}").picture() == "=2*(A1+B1|)"
 }
 
 test "after any other name and a space, brackets are plain, unless it's in my list" {
@@ -682,9 +664,9 @@ test "after any other name and a space, brackets are plain, unless it's in my li
 }
 
 test "a line break before a call's bracket gets no hint, and no closer is put there" {
-  (keys, row) = ("=F(G(a),\rMAX\r(b,c))", each("", up))
+  (keys, row) = ("=F(G(a),{enter}MAX{enter}(b,c))", each("", up))
   expect after_keys("", keys).message() == ""
-  expect after_keys("", "{keys}{row}\t").line() == "=F(G(a,MAX (b,c)))"
+  expect after_keys("", "{keys}{row}{tab}").line() == "=F(G(a,MAX (b,c)))"
   expect after_keys("", keys + row + shift_tab).line() == "=F(G(a)),MAX (b,c)"
 }
 
@@ -761,27 +743,27 @@ table Keystroke | bytes: Str {
   right         | right
   home          | home
   end           | end
-  indent        | "\t"
+  indent        | tab
   outdent       | shift_tab
-  enter         | "\r"
-  backspace     | "\x7f"
+  enter         | enter
+  backspace     | backspace
   delete        | delete
   quote_mark    | "\""
-  pull          | "\x10"
-  push          | "\x0f"
-  unwrap        | "\x15"
+  pull          | ctrl_p
+  push          | ctrl_o
+  unwrap        | ctrl_u
   keep          | ctrl_k
-  spread        | "\x12"
-  next_hint     | "\x0e"
+  spread        | ctrl_r
+  next_hint     | ctrl_n
   fix           | ctrl_f
-  undo          | "\x1a"
-  redo          | "\x19"
+  undo          | ctrl_z
+  redo          | ctrl_y
 }
 
 fn Input.bytes(self) -> Text {
   match self {
     :press(key) => key.bytes
-    :type_piece(piece) => piece.text.replace("\n", "\r")
+    :type_piece(piece) => piece.text.replace("\n", enter)
     :paste(pieces) => pasted(joined(pieces))
   }
 }

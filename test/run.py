@@ -12,7 +12,7 @@ import threading
 
 DOWN, LEFT, SHIFT_TAB, CTRL_END = "\x1b[B", "\x1b[D", "\x1b[Z", "\x1b[1;5F"
 NEXT_HINT, PUSH, QUIT, UNDO, UNWRAP = "\x0e", "\x0f", "\x11", "\x1a", "\x15"
-FIX, KEEP, LABELS = "\x06", "\x0b", "\x0c"
+FIX, INTERRUPT, KEEP, LABELS, TAB = "\x06", "\x03", "\x0b", "\x0c", "\t"
 
 
 def paste(text):
@@ -82,7 +82,7 @@ def left_by_closing_the_terminal(word):
 
 def left_by_ctrl_c(text):
     with running(stderr=subprocess.PIPE) as (program, keyboard):
-        os.write(keyboard, (paste(text) + "\x03").encode())
+        os.write(keyboard, (paste(text) + INTERRUPT).encode())
         output, errors = program.communicate(timeout=60)
 
     assert output == b"" and program.returncode == 130, (output, program.returncode)
@@ -137,7 +137,7 @@ def main():
     # Excel allows 8,192 characters and 64 levels. This is far past both.
     levels = 2000
     huge = "=" + 'IF(AND(A1>5,LEN(B1)<9),"é (""a""",' * levels + "0" + ")" * levels
-    check(exported(paste(huge) + DOWN * 4 + "\t" + UNWRAP + UNDO * 2 + CTRL_END + "+1"), huge + "+1")
+    check(exported(paste(huge) + DOWN * 4 + TAB + UNWRAP + UNDO * 2 + CTRL_END + "+1"), huge + "+1")
 
     # Ctrl-K drops all but the first condition, or else just the outermost level.
     check(exported(paste(huge) + KEEP), "=AND(A1>5,LEN(B1)<9)")
