@@ -55,6 +55,9 @@ pub table Piece | text: Str {
   column        | "[c (]"
 }
 
+// Few enough to draw the screen for each key. test/run.py has the long formulas.
+pub type Pieces = List<Piece> where it.size <= 24
+
 pub fn joined(pieces: [Piece]) -> Text { pieces.map(piece => piece.text).join("") }
 
 // Unicode's category Zs, from its own tables.

@@ -1,4 +1,6 @@
 // What a terminal sends for each key that the tests press.
+import ./helpers { Piece, joined }
+
 pub const up = "\x1b[A"
 pub const down = "\x1b[B"
 pub const right = "\x1b[C"
@@ -35,3 +37,40 @@ pub const ctrl_z = "\x1a"
 
 // Marks the text as a paste, as most terminals do.
 pub fn pasted(text: Str) -> Text { "\x1b[200~{text}\x1b[201~" }
+
+// What a user might do, as the terminal sends it.
+pub type Input = press(Keystroke) | type_piece(Piece) | paste(List<Piece>)
+
+pub type Inputs = List<Input> where it.size <= 12
+
+pub table Keystroke | bytes: Str {
+  up                | up
+  down              | down
+  left              | left
+  right             | right
+  home              | home
+  end               | end
+  indent            | tab
+  outdent           | shift_tab
+  enter             | enter
+  backspace         | backspace
+  delete            | delete
+  quote_mark        | "\""
+  pull              | ctrl_p
+  push              | ctrl_o
+  unwrap            | ctrl_u
+  keep              | ctrl_k
+  spread            | ctrl_r
+  next_hint         | ctrl_n
+  fix               | ctrl_f
+  undo              | ctrl_z
+  redo              | ctrl_y
+}
+
+pub fn Input.bytes(self) -> Text {
+  match self {
+    :press(key) => key.bytes
+    :type_piece(piece) => piece.text.replace("\n", enter)
+    :paste(pieces) => pasted(joined(pieces))
+  }
+}

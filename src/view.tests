@@ -1,30 +1,12 @@
-// A Session runs the view with no terminal.
 import ./formula { Formula }
-import ./functions { Functions }
-import ./helpers { Piece, built_in, joined, outline_of, picture_of, space_separators }
+import ./helpers { Piece, Pieces, built_in, joined, outline_of, space_separators }
 import ./keyboard {
-  backspace, ctrl_e, ctrl_end, ctrl_f, ctrl_h, ctrl_home, ctrl_k, ctrl_l, ctrl_n, ctrl_o, ctrl_p,
-  ctrl_r, ctrl_u, ctrl_x, ctrl_y, ctrl_z, delete, down, end, enter, home, left, page_down, page_up,
-  pasted, right, shift_tab, tab, up,
+  Inputs, backspace, ctrl_e, ctrl_end, ctrl_f, ctrl_h, ctrl_home, ctrl_k, ctrl_l, ctrl_n, ctrl_o,
+  ctrl_p, ctrl_r, ctrl_u, ctrl_x, ctrl_y, ctrl_z, delete, down, end, enter, home, left, page_down,
+  page_up, pasted, right, shift_tab, tab, up,
 }
+import ./screen { after_keys, after_keys_in, kept_remark, line_after_ctrl_f, order_warning }
 import ./syntax
-
-data Outcome { state: Editor, frame: tui.Frame }
-
-// Opens the formula, and then types the keys.
-fn after_keys(text: Str, keys: Str, size: (Int, Int) = (80, 24), list: Str = "") -> Outcome {
-  var known = Functions.built_in()
-  known.add_list(list)
-  var state = Editor(text, known), session = ui.Session.new(size)
-  _ = session.render((edit provider) => with ui.View = edit provider { show(edit state) })
-  session.send_keys(keys)
-  frame = session.render((edit provider) => with ui.View = edit provider { show(edit state) })
-  Outcome { state, frame }
-}
-
-fn Outcome.picture(self) -> Text { picture_of(@state.formula) }
-
-fn Outcome.row(self, number: Size) -> Text { @frame.text().lines()[number].trim_end() }
 
 test "the formula is shown spread out, with line numbers, guides and labels" {
   shown = after_keys("=IF(AND(F(a),b),1,2)", "")
@@ -135,9 +117,6 @@ fn balanced(pieces: [Piece]) -> Text {
   text + owed.reversed().join("")
 }
 
-// The screen is drawn for each key, so test/run.py has the long formula.
-type Pieces = List<Piece> where it.size <= 24
-
 test "a formula that's indented with spaces is the same whether or not its paste is marked" (
   pieces: Pieces,
 ) {
@@ -189,10 +168,10 @@ test "Ctrl-X clears, Ctrl-Z undoes and Ctrl-Y redoes" {
 }
 
 test "the status line describes the current call" {
-  expect after_keys("if(a,b)", "").row(19) == " if: 2 arguments (takes 2 or 3)"
-  expect after_keys("F(a,b,c)", "{down}{down}").row(19) == " F: argument 2 of 3"
-  expect after_keys("(a)", "").row(19) == " (…): 1 argument"
-  expect after_keys("F(\"", "").row(19) == " Paused until the quote is finished"
+  expect after_keys("if(a,b)", "").status_line() == " if: 2 arguments (takes 2 or 3)"
+  expect after_keys("F(a,b,c)", "{down}{down}").status_line() == " F: argument 2 of 3"
+  expect after_keys("(a)", "").status_line() == " (…): 1 argument"
+  expect after_keys("F(\"", "").status_line() == " Paused until the quote is finished"
 }
 
 test "a hint is marked and explained, and its bracket can be reached and moved" {
@@ -206,26 +185,24 @@ test "a hint is marked and explained, and its bracket can be reached and moved" 
   expect after_keys("a", ctrl_n).row(20) == "Nothing looks misplaced."
 }
 
-fn fixed(text: Str) -> Text { after_keys("", pasted(text) + ctrl_f).line() }
-
 test "Ctrl-F makes the fewest pushes or pulls that suit both calls" {
-  expect fixed(`=IF(ISNA(A1,"none",B1))`) == `=IF(ISNA(A1),"none",B1)`
-  expect fixed(`=IFERROR(MID(A1),2,3,"")`) == `=IFERROR(MID(A1,2,3),"")`
-  expect fixed("=MID(a)&b,F(1,2),3") == "=MID(a&b,F(1,2),3)"
-  expect fixed("=IF(ABS(),a,b,c)") == "=IF(ABS(a),b,c)"
-  expect fixed("=IF(ABS()-a,b,c)") == "=IF(ABS(-a),b,c)"
-  expect fixed("=IF(NOT(a,b,c)") == "=IF(NOT(a),b,c"
+  expect line_after_ctrl_f(`=IF(ISNA(A1,"none",B1))`) == `=IF(ISNA(A1),"none",B1)`
+  expect line_after_ctrl_f(`=IFERROR(MID(A1),2,3,"")`) == `=IFERROR(MID(A1,2,3),"")`
+  expect line_after_ctrl_f("=MID(a)&b,F(1,2),3") == "=MID(a&b,F(1,2),3)"
+  expect line_after_ctrl_f("=IF(ABS(),a,b,c)") == "=IF(ABS(a),b,c)"
+  expect line_after_ctrl_f("=IF(ABS()-a,b,c)") == "=IF(ABS(-a),b,c)"
+  expect line_after_ctrl_f("=IF(NOT(a,b,c)") == "=IF(NOT(a),b,c"
 }
 
 test "an AND or OR with four arguments or more that's all of an IF gives up two" {
-  expect fixed("=IF(AND(A1>0,B1>0,C1,D1))") == "=IF(AND(A1>0,B1>0),C1,D1)"
-  expect fixed("=@if(or(a,b,c,d,e))") == "=@if(or(a,b,c),d,e)"
+  expect line_after_ctrl_f("=IF(AND(A1>0,B1>0,C1,D1))") == "=IF(AND(A1>0,B1>0),C1,D1)"
+  expect line_after_ctrl_f("=@if(or(a,b,c,d,e))") == "=@if(or(a,b,c),d,e)"
 
-  expect fixed("=IF(AND(A1>0,B1>0,C1))") == "=IF(AND(A1>0,B1>0),C1)"
-  expect fixed("=IF(XOR(a,b,c,d))") == "=IF(XOR(a,b,c),d)"
-  expect fixed("=IFERROR(AND(a,b,c,d))") == "=IFERROR(AND(a,b,c),d)"
-  expect fixed("=IF(-AND(a,b,c,d))") == "=IF(-AND(a,b,c),d)"
-  expect fixed("=IF(AND(a,b,c,d)+1)") == "=IF(AND(a,b,c),d+1)"
+  expect line_after_ctrl_f("=IF(AND(A1>0,B1>0,C1))") == "=IF(AND(A1>0,B1>0),C1)"
+  expect line_after_ctrl_f("=IF(XOR(a,b,c,d))") == "=IF(XOR(a,b,c),d)"
+  expect line_after_ctrl_f("=IFERROR(AND(a,b,c,d))") == "=IFERROR(AND(a,b,c),d)"
+  expect line_after_ctrl_f("=IF(-AND(a,b,c,d))") == "=IF(-AND(a,b,c),d)"
+  expect line_after_ctrl_f("=IF(AND(a,b,c,d)+1)") == "=IF(AND(a,b,c),d+1)"
 }
 
 test "Ctrl-F pushes out a condition that's just a value, with all that follows it" {
@@ -233,7 +210,7 @@ test "Ctrl-F pushes out a condition that's just a value, with all that follows i
   shown = after_keys("", pasted(text) + ctrl_f)
   expect shown.line() == `=IF(AND(A1>0,B1>0),"y","n")` and shown.message() == ""
   expect after_keys("", pasted(text) + ctrl_f + ctrl_z).line() == text
-  expect fixed("=IF(AND(A1>0;B1>0;0,5);0)") == "=IF(AND(A1>0;B1>0);0,5;0)"
+  expect line_after_ctrl_f("=IF(AND(A1>0;B1>0;0,5);0)") == "=IF(AND(A1>0;B1>0);0,5;0)"
 }
 
 test "Ctrl-F moves a comparison out of one call at a time" {
@@ -243,7 +220,8 @@ test "Ctrl-F moves a comparison out of one call at a time" {
 
   third = after_keys("", keys + ctrl_f + ctrl_f)
   expect third.line() == `=IF(LEN(TRIM(D2))>0,"y","n")` and third.message().contains("no fix")
-  expect fixed(`=IF(OR(WEEKDAY(A2,2>=6,B2="x")),1,0)`) == `=IF(OR(WEEKDAY(A2,2)>=6,B2="x"),1,0)`
+  expect line_after_ctrl_f(`=IF(OR(WEEKDAY(A2,2>=6,B2="x")),1,0)`)
+    == `=IF(OR(WEEKDAY(A2,2)>=6,B2="x"),1,0)`
 }
 
 test "Ctrl-N goes to a misfit that has no fix, and Ctrl-F changes nothing" {
@@ -253,7 +231,9 @@ test "Ctrl-N goes to a misfit that has no fix, and Ctrl-F changes nothing" {
     ("=ROUND(A1>0,2)", "|A1", "Line 2: ROUND's number (argument 1) holds a comparison."),
   )
   shown = after_keys("", pasted(text) + ctrl_n)
-  expect shown.picture().contains(argument) and shown.message() == message and fixed(text) == text
+  expect shown.picture().contains(argument)
+    and shown.message() == message
+    and line_after_ctrl_f(text) == text
 }
 
 test "a user's list gives its own marks, and takes away the built-in names" {
@@ -328,7 +308,7 @@ test "a hint about counts doesn't blame an array's brace" {
 }
 
 test "Ctrl-F still moves a round bracket beside an array, and Ctrl-P still moves a brace" {
-  expect fixed(`=IFERROR(VLOOKUP(A1,{1,"a";2,"b"},2,0,""))`)
+  expect line_after_ctrl_f(`=IFERROR(VLOOKUP(A1,{1,"a";2,"b"},2,0,""))`)
     == `=IFERROR(VLOOKUP(A1,{1,"a";2,"b"},2,0),"")`
   expect after_keys_in(`=SUM({1,2},3)`, "", ctrl_p).line() == `=SUM({1,2,3})`
 }
@@ -336,16 +316,6 @@ test "Ctrl-F still moves a round bracket beside an array, and Ctrl-P still moves
 test "a fix can't turn commas into decimal points" {
   shown = after_keys(`={MID(a),1;2}`, ctrl_f)
   expect shown.line() == `={MID(a),1;2}` and shown.message().contains("array's semicolon")
-}
-
-// Returns the dim text that ends each line of the formula, or "" where there's none.
-fn Outcome.labels(self) -> List<Text> {
-  rows = motion.row_of(@state.formula, @state.formula.cells.size) + 1
-  @frame.runs()[..rows].map(runs => match runs.last_where(run => not run.text.is_blank()) {
-    some(run) if run.style == Style { dim: true } and run.text.trim().to_int() is none =>
-      copy run.text.trim()
-    else => copy ""
-  })
 }
 
 const choice = `=IF(A1>0,SUM(B1,B2),"n")`
@@ -403,9 +373,9 @@ test "the cursor can't enter a label, and none is copied or exported" {
 
 test "the status line names the cursor's argument, even while labels are hidden" {
   first = each("", ctrl_l)
-  expect after_keys(choice, first + down.repeat(3)).row(19)
+  expect after_keys(choice, first + down.repeat(3)).status_line()
     == " IF: argument 3 of 3 (takes 2 or 3) - else"
-  expect after_keys(choice, first + down.repeat(2)).row(19)
+  expect after_keys(choice, first + down.repeat(2)).status_line()
     == " SUM: 2 arguments (takes 1 or more) - IF's then"
 }
 
@@ -416,27 +386,12 @@ test "the help fits in 80 columns" {
     == "^N next hint  ^F fix  ^L labels  ^Z undo  ^Y redo  ^X clear  ^E copy  ^Q quit"
 }
 
-// Pastes the formula, puts the cursor just inside the named call's bracket, and types the keys.
-fn after_keys_in(text: Str, name: Str, keys: Str) -> Outcome {
-  formula = Editor(text).formula
-  call = outline_of(formula).groups.first_where(group => group.name(formula.cells) == name)
-    else panic("the formula has no {name}")
-  after_keys("", pasted(text) + right.repeat(call.opener + 1) + keys)
-}
-
-fn Outcome.line(self) -> Text { @state.one_line() }
-
-fn Outcome.message(self) -> Text { "{@row(20)} {@row(21)}".trim() }
-
-const kept = "The brackets were kept"
-const warned = "order of working may have changed"
-
 test "unwrapping drops the name first, and brackets that group only with a warning" {
   once = after_keys_in("=2*ABS(A1+B1)", "ABS", ctrl_u)
-  expect once.picture() == "=2*(|A1+B1)" and once.message().contains(kept)
+  expect once.picture() == "=2*(|A1+B1)" and once.message().contains(kept_remark)
 
   twice = after_keys_in("=2*ABS(A1+B1)", "ABS", ctrl_u + ctrl_u)
-  expect twice.line() == "=2*A1+B1" and twice.message().contains(warned)
+  expect twice.line() == "=2*A1+B1" and twice.message().contains(order_warning)
 
   undone = after_keys_in("=2*ABS(A1+B1)", "ABS", ctrl_u + ctrl_u + ctrl_z + ctrl_z)
   expect undone.line() == "=2*ABS(A1+B1)" and undone.message() == ""
@@ -445,7 +400,7 @@ test "unwrapping drops the name first, and brackets that group only with a warni
 test "brackets that are kept around two arguments get a hint, until one is deleted" {
   margin = "=IFERROR(B2-C2,0)/B2"
   unwrapped = after_keys_in(margin, "IFERROR", ctrl_u)
-  expect unwrapped.line() == "=(B2-C2,0)/B2" and unwrapped.message().contains(kept)
+  expect unwrapped.line() == "=(B2-C2,0)/B2" and unwrapped.message().contains(kept_remark)
   expect unwrapped.message().contains("(…) has 2 arguments, but takes 1.")
 
   mended = after_keys_in(margin, "IFERROR", "{ctrl_u}{down}{end}{left}{delete.repeat(3)}")
@@ -455,7 +410,7 @@ test "brackets that are kept around two arguments get a hint, until one is delet
 test "a long hint doesn't crowd out the warning, even on a narrow screen" {
   keys = right.repeat(4) + ctrl_u
   shown = after_keys("=2*(a+b)+IF(AND(a,b,1,2))", keys, size: (each(80, 40), 24))
-  expect shown.message().contains(warned)
+  expect shown.message().contains(order_warning)
 }
 
 test "brackets that don't group go without a message" {
@@ -482,7 +437,7 @@ test "operators aren't ranked, and one on either side is enough" {
     ("=C1=ABS(A1-B1)", "=C1=(A1-B1)"),
   )
   shown = after_keys_in(text, "ABS", ctrl_u)
-  expect shown.line() == expected and shown.message().contains(kept)
+  expect shown.line() == expected and shown.message().contains(kept_remark)
 }
 
 test "a call whose name is joined to quoted text isn't unwrapped, even if its brackets group" {
@@ -516,7 +471,7 @@ test "Ctrl-K leaves the cursor at the argument's start, and Ctrl-U still keeps t
 test "Ctrl-K keeps the argument that the status line counts, with its lines" {
   to_line_3 = pasted(`=IF(B2>=1000,"Top",IF(ISBLANK(B2),"","Basic"))`) + down + down
   expect after_keys("", to_line_3 + ctrl_k).line() == `="Top"`
-  expect after_keys("", to_line_3 + end).row(19).contains("argument 3 of 3")
+  expect after_keys("", to_line_3 + end).status_line().contains("argument 3 of 3")
 
   shown = after_keys("", to_line_3 + end + ctrl_k)
   expect shown.line() == `=IF(ISBLANK(B2),"","Basic")`
@@ -553,16 +508,16 @@ test "a refused Ctrl-K says why, changes nothing and is no step to undo" {
 test "Ctrl-K keeps a named call's brackets if they group, and warns if plain ones did" {
   keys = pasted("=IFERROR(B2-C2,0)/B2") + ctrl_k
   once = after_keys("", keys)
-  expect once.line() == "=(B2-C2)/B2" and once.message() == "{kept}, as they group."
+  expect once.line() == "=(B2-C2)/B2" and once.message() == "{kept_remark}, as they group."
 
   twice = after_keys("", keys + ctrl_k)
-  expect twice.line() == "=B2-C2/B2" and twice.message().contains(warned)
+  expect twice.line() == "=B2-C2/B2" and twice.message().contains(order_warning)
 }
 
 test "an operator in an argument that Ctrl-K drops makes the brackets group too" {
   keys = pasted("=2*IF(A1>0,B1,0)") + down + down + ctrl_k
   once = after_keys("", keys)
-  expect once.picture() == "=2*(|B1)" and once.message().contains(kept)
+  expect once.picture() == "=2*(|B1)" and once.message().contains(kept_remark)
 
   twice = after_keys("", keys + ctrl_k)
   expect twice.picture() == "=2*|B1" and twice.message() == ""
@@ -571,7 +526,7 @@ test "an operator in an argument that Ctrl-K drops makes the brackets group too"
 test "decimal commas outlast the last semicolon that Ctrl-K drops" {
   keys = pasted("=B1*IF(A1>0;1,19;1,07)") + down + down + ctrl_k
   once = after_keys("", keys)
-  expect once.line() == "=B1*(1,19)" and once.message() == "{kept}, as they group."
+  expect once.line() == "=B1*(1,19)" and once.message() == "{kept_remark}, as they group."
 
   twice = after_keys("", keys + ctrl_k)
   expect twice.line() == "=B1*1,19" and twice.message() == ""
@@ -608,15 +563,16 @@ fn with_spaces(text: Str, space: Str = "\u{a0}") -> Text { text.replace("·", sp
 test "a no-break space doesn't hide the operator that makes brackets group" {
   text = with_spaces("=IFERROR(B2-C2,0)·/·B2", each("\u{a0}", "\u{202f}", "\u{3000}"))
   shown = after_keys("", pasted(text) + ctrl_k)
-  expect shown.line() == "=(B2-C2)/B2" and shown.message().contains(kept)
+  expect shown.line() == "=(B2-C2)/B2" and shown.message().contains(kept_remark)
 
   plain = after_keys_in(with_spaces("=2·*·(A1+B1)"), "", ctrl_u)
-  expect plain.line() == "=2*A1+B1" and plain.message().contains(warned)
+  expect plain.line() == "=2*A1+B1" and plain.message().contains(order_warning)
 }
 
 test "a no-break space doesn't hide a misfit" {
-  expect fixed(with_spaces(`=IF(AND(A1>0,·B1>0,·"y"),·"n")`)) == `=IF(AND(A1>0,B1>0),"y","n")`
-  expect fixed(with_spaces("=IF(AND(A1>0,-·5·%),0)")) == "=IF(AND(A1>0),-5%,0)"
+  expect line_after_ctrl_f(with_spaces(`=IF(AND(A1>0,·B1>0,·"y"),·"n")`))
+    == `=IF(AND(A1>0,B1>0),"y","n")`
+  expect line_after_ctrl_f(with_spaces("=IF(AND(A1>0,-·5·%),0)")) == "=IF(AND(A1>0),-5%,0)"
 }
 
 test "a no-break space is exported as a plain one if it matters, and as itself in quotes" {
@@ -635,7 +591,7 @@ test "a formula that's indented with no-break spaces can be pasted, loaded or ty
 test "a known name that's a space from its bracket is a call, with lines and labels" {
   shown = after_keys("", pasted("=IF (A1=1, SUM (1,2), 3)"))
   expect shown.labels() == ["", "condition", "then", "else"] and shown.message() == ""
-  expect shown.row(19) == " IF: 3 arguments (takes 2 or 3)"
+  expect shown.status_line() == " IF: 3 arguments (takes 2 or 3)"
   expect shown.line() == "=IF (A1=1,SUM (1,2),3)"
 }
 
@@ -645,7 +601,7 @@ test "a call with a space before its bracket gets the hints that it would withou
 
   refused = after_keys("", keys + ctrl_f)
   expect refused.line() == "=IF(A1>0,MAX (B1,0))" and refused.message().contains("no fix")
-  expect fixed(`=IF (AND (A1>0,B1>0,"y"),"n")`) == `=IF (AND (A1>0,B1>0),"y","n")`
+  expect line_after_ctrl_f(`=IF (AND (A1>0,B1>0,"y"),"n")`) == `=IF (AND (A1>0,B1>0),"y","n")`
 }
 
 test "unwrapping drops the spacing after a known name" {
@@ -730,42 +686,7 @@ test "unwrapping changes an answer only at plain brackets, and with a warning" (
   group = groups[place % groups.size]
   shown = after_keys(text, right.repeat(group.opener) + each(ctrl_u, ctrl_k))
   expect worked_out(shown.line()[1..]) == worked_out(text[1..])
-    or (not group.is_call() and shown.message().contains(warned))
-}
-
-// What a user might do, as the terminal sends it.
-type Input = press(Keystroke) | type_piece(Piece) | paste(List<Piece>)
-
-table Keystroke | bytes: Str {
-  up            | up
-  down          | down
-  left          | left
-  right         | right
-  home          | home
-  end           | end
-  indent        | tab
-  outdent       | shift_tab
-  enter         | enter
-  backspace     | backspace
-  delete        | delete
-  quote_mark    | "\""
-  pull          | ctrl_p
-  push          | ctrl_o
-  unwrap        | ctrl_u
-  keep          | ctrl_k
-  spread        | ctrl_r
-  next_hint     | ctrl_n
-  fix           | ctrl_f
-  undo          | ctrl_z
-  redo          | ctrl_y
-}
-
-fn Input.bytes(self) -> Text {
-  match self {
-    :press(key) => key.bytes
-    :type_piece(piece) => piece.text.replace("\n", enter)
-    :paste(pieces) => pasted(joined(pieces))
-  }
+    or (not group.is_call() and shown.message().contains(order_warning))
 }
 
 // Works out each line's label by counting separators, for a formula that calls IF and AND.
@@ -807,8 +728,6 @@ fn plain_rows(cells: [syntax.Cell]) -> List<Text> {
 
   rows
 }
-
-type Inputs = List<Input> where it.size <= 12
 
 test "whatever keys are pressed, the screen indents and labels each line by its brackets" (
   inputs: Inputs,
