@@ -1,5 +1,6 @@
-import ./helpers { Piece, built_in, joined, outline_of, picture_of }
-import ./moves
+import ./helpers {
+  Piece, built_in, call_and_argument, drawn, hints_in, joined, outline_of, picture_of, spread_out,
+}
 
 fn Editor.type_text(edit self, text: Str) {
   for char in text.chars { @press(:char(char)) }
@@ -148,17 +149,17 @@ test "commas are decimal points from when a command takes the last semicolon unt
   }
 }
 
-const nested = `=IF(AND(a>1,F()),SUM({1,2},T[(])&")",-IF(OR(b,(c+d)*2),,'x)'!A1)%)+G(H(e),f)`
+const deep_formula = `=IF(AND(a>1,F()),SUM({1,2},T[(])&")",-IF(OR(b,(c+d)*2),,'x)'!A1)%)+G(H(e),f)`
 
 test "brackets that balance stay balanced, unless a quote mark or a paste changes that" (
   steps: List<Step>,
 ) {
-  var state = Editor(nested)
+  var state = Editor(deep_formula)
   for step in steps {
     quotes_before = quote_marks(state.formula)
     state.take_step(step)
     is_user_made = step.action is :paste(_) or quote_marks(state.formula) != quotes_before
-    if is_user_made { state = Editor(nested) }
+    if is_user_made { state = Editor(deep_formula) }
     expect outline_of(state.formula).is_balanced()
   }
 }
@@ -181,14 +182,14 @@ test "no command loses or reorders a value, even where the brackets don't balanc
   start: List<Piece>,
   steps: List<(u16, Command)>,
 ) {
-  var state = Editor(if each(true, false) { joined(start) } else { copy nested })
+  var state = Editor(if each(true, false) { joined(start) } else { copy deep_formula })
   for (place, command) in steps {
     before = values_of(state.formula)
     state.take_step(Step { place, action: :run(command) })
     if command is :keep { continue }  // It's meant to drop values.
 
     after = values_of(state.formula)
-    expect after == before or (command is :unwrap and lacks_only_a_name(after, before))
+    expect after == before or (command is :unwrap and lacks_one_word(after, before))
   }
 }
 
@@ -257,7 +258,7 @@ test "a fix moves just the closer that its hint points to, and keeps every term"
   head = each("", "IF(NOT(a,", "F(SUM(a<", "F(AND(a,1,", "MID(a),", "IF(ABS(),")
   var state = Editor("{head}{joined(pieces.first_items(12))})")
   start = state.formula
-  for hint in hints.hints_for(start, outline_of(start), state.known.value) {
+  for hint in hints_in(start) {
     if hint.fix is none { continue }
     (state.formula, state.notice) = (Formula(start.cells, hint.at), "")
     state.fix()
@@ -291,8 +292,8 @@ fn outcome_of(start: Formula, action: Action) -> List<Text> {
   state.formula = start
   state.take_step(Step { place: u16(start.cursor), action })
 
-  found = hints.hints_for(state.formula, outline_of(state.formula), state.known.value)
-  lines = syntax.text_of(helpers.spread_out(state.one_line()).cells)
+  found = hints_in(state.formula)
+  lines = syntax.text_of(spread_out(state.one_line()).cells)
   [
     lines.replace("IF (", "IF(").replace("AND (", "AND("),
     state.notice,
@@ -305,7 +306,7 @@ test "spacing between a known name and its bracket makes no difference to a key 
   place: u16,
 ) {
   text = joined(pieces.filter(piece => piece is not :space | :newline).first_items(8))
-  cells = helpers.spread_out(each(text, "F(F(a),IF({text}),2*AND(b+c,1))")).cells
+  cells = spread_out(each(text, "F(F(a),IF({text}),2*AND(b+c,1))")).cells
   tight = Formula(cells, place % (cells.size + 1))
   spaced = with_gaps(tight, each(syntax.cells_of(" \t"), copy [Cell.line_break(0)][..]))
   var actions = Command.all.map(command => Action.run(command)) + [Action.fix]
@@ -326,7 +327,7 @@ fn skeleton(formula: Formula) -> List<Cell> {
 // Every kind of term meets every other, across each bracket that the editor can move or remove.
 fn with_neighbors() -> Formula {
   (left, right) = (neighbor(), neighbor())
-  helpers.drawn(
+  drawn(
     each(
       "{left}F({right})",
       "{left}F(){right}",
@@ -374,10 +375,8 @@ test "typing or deleting a bracket joins or splits terms there, and not at its p
 // Returns what's in front of the current call, the cursor's argument, and what's after the call.
 fn parts_kept(formula: Formula) -> List<Formula> {
   cells = formula.cells
-  call = moves.current_group(formula, outline_of(formula)) else panic("there's no call to unwrap")
-  start = call.separators.last_where(at => at < formula.cursor) else call.opener
-  end = call.separators.first_where(at => at >= formula.cursor) else call.end
-  [cells[..call.start], cells[start + 1..end], cells[call.end + 1..]].map(part => Formula(part, 0))
+  (call, argument) = call_and_argument(formula)
+  [cells[..call.start], argument[..], cells[call.end + 1..]].map(part => Formula(part, 0))
 }
 
 fn keeps_terms(command: Command, before: Formula, after: Formula) -> Bool {
@@ -386,14 +385,14 @@ fn keeps_terms(command: Command, before: Formula, after: Formula) -> Bool {
   }
 
   (was, now) = (terms(before.cells), terms(after.cells))
-  now == was or (command is :unwrap and lacks_one(now, was))
+  now == was or (command is :unwrap and lacks_one_term(now, was))
 }
 
-fn lacks_one(shorter: [Text], longer: [Text]) -> Bool {
+fn lacks_one_term(shorter: [Text], longer: [Text]) -> Bool {
   List.filled_by(longer.size, at => at).any(at => longer[..at] + longer[at + 1..] == shorter)
 }
 
-fn lacks_only_a_name(after: Str, before: Str) -> Bool {
+fn lacks_one_word(after: Str, before: Str) -> Bool {
   gone = before.size - after.size
   gone > 0 and List.filled_by(after.size + 1, at => at).any(at => {
     before[..at] + before[at + gone..] == after

@@ -1,21 +1,23 @@
-fn arity_of(name: Str) -> Arity {
+fn built_in_arity(name: Str) -> Arity {
   Functions.built_in().find(name) else panic("{name} isn't known")
 }
 
 fn accepted(name: Str) -> List<Int> {
-  List.filled_by(8, count => count).filter(count => arity_of(name).accepts(count))
+  List.filled_by(8, count => count).filter(count => built_in_arity(name).accepts(count))
 }
 
 test "each kind of count accepts what it should" {
-  expect accepted("TODAY") == [0] and arity_of("TODAY").description() == "0"
-  expect accepted("IF") == [2, 3] and arity_of("IF").description() == "2 or 3"
-  expect accepted("OFFSET") == [3, 4, 5] and arity_of("OFFSET").description() == "3 to 5"
-  expect accepted("SWITCH") == [3, 4, 5, 6, 7] and arity_of("SWITCH").description() == "3 or more"
-  expect accepted("SUMIFS") == [3, 5, 7] and arity_of("SUMIFS").description() == "3, then pairs"
+  expect accepted("TODAY") == [0] and built_in_arity("TODAY").description() == "0"
+  expect accepted("IF") == [2, 3] and built_in_arity("IF").description() == "2 or 3"
+  expect accepted("OFFSET") == [3, 4, 5] and built_in_arity("OFFSET").description() == "3 to 5"
+  expect accepted("SWITCH") == [3, 4, 5, 6, 7]
+    and built_in_arity("SWITCH").description() == "3 or more"
+  expect accepted("SUMIFS") == [3, 5, 7]
+    and built_in_arity("SUMIFS").description() == "3, then pairs"
 }
 
 test "a name is found in any case, and behind Excel's prefixes" {
-  expect arity_of(each("sort", "@Sort", "_xlfn._xlws.SORT")) == arity_of("SORT")
+  expect built_in_arity(each("sort", "@Sort", "_xlfn._xlws.SORT")) == built_in_arity("SORT")
   expect Functions.built_in().find(each("", "MARGIN")) is none
 }
 

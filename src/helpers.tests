@@ -1,9 +1,13 @@
 // Tests write a formula as it's shown, with a | for the cursor.
 import unicode
+import ./edits { Command }
 import ./formula { Formula }
 import ./functions { Functions }
+import ./hints { Hint }
 import ./layout
-import ./outline { Outline }
+import ./moves
+import ./outline { Group, Outline }
+import ./spacing
 import ./syntax { Cell }
 
 pub const built_in = Functions.built_in()
@@ -32,6 +36,25 @@ pub fn spread_out(text: Str, cursor: Size = 0) -> Formula {
 }
 
 pub fn outline_of(shown: Formula) -> Outline { Outline(shown, built_in) }
+
+pub fn hints_in(formula: Formula) -> List<Hint> {
+  hints.hints_for(formula, outline_of(formula), built_in)
+}
+
+pub fn one_line(cells: [Cell]) -> Text { syntax.text_of(spacing.collapsed(cells)) }
+
+// Returns the picture that the command makes of this one.
+pub fn after(command: Command, picture: Str) -> Text {
+  picture_of(edits.after_command(drawn(picture), command, built_in).formula)
+}
+
+// Returns the highlighted call, and all that's between the separators on each side of the cursor.
+pub fn call_and_argument(formula: Formula) -> (Group, List<Cell>) {
+  call = moves.current_group(formula, outline_of(formula)) else panic("there's no call to unwrap")
+  start = call.separators.last_where(at => at < formula.cursor) else call.opener
+  end = call.separators.first_where(at => at >= formula.cursor) else call.end
+  (call, copy formula.cells[start + 1..end])
+}
 
 // Generated formulas are made of these, in any order, so most of them are broken in some way.
 pub table Piece | text: Str {

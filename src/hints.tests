@@ -1,7 +1,7 @@
 import ./edits
-import ./helpers { Piece, built_in, drawn, joined, outline_of, picture_of, spread_out }
-
-fn hints_in(formula: Formula) -> List<Hint> { hints_for(formula, outline_of(formula), built_in) }
+import ./helpers {
+  Piece, built_in, drawn, hints_in, joined, one_line, outline_of, picture_of, spread_out,
+}
 
 // Returns each hint as the formula with a | where it points, and then its message.
 fn pointed(picture: Str) -> List<Text> {
@@ -198,17 +198,15 @@ test "a fix does to the text what the rules do to lists of arguments" (
   inside: Arguments,
   later: Arguments,
 ) {
-  (arguments, known) = ([first] + inside + later, built_in)
+  arguments = [first] + inside + later
   for outer in Call.all {
     for inner in Call.all {
       formula = spread_out(nested(outer, inner, arguments, inside.size + 1))
       shape = outline_of(formula)
-      fixes = hints_for(formula, shape, known)
+      fixes = hints_in(formula)
         .filter(hint => hint.at == shape.groups[1].end)
         .filter_map(hint => hint.fix)
-      results = fixes.map(
-        fix => syntax.text_of(spacing.collapsed(edits.after_fix(formula, fix, built_in).cells))
-      )
+      results = fixes.map(fix => one_line(edits.after_fix(formula, fix, built_in).cells))
       expect results.size <= 1
       expect results.first() == expected_fix(outer, inner, arguments, inside.size + 1)
     }

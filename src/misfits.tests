@@ -53,30 +53,33 @@ test "a comparison is a misfit only if it stands directly in a marked argument" 
 }
 
 // Returns the formula after its first misfit's fix, if that has one.
-fn fixed(text: Str) -> Text? {
+fn after_first_fix(text: Str) -> Text? {
   formula = drawn(text)
   picture_of(edits.after_fix(formula, try misfits_in(formula)[0].fix, built_in))
 }
 
 test "a fix closes the call after the last value that it keeps" {
-  expect fixed("IF(\n  AND(a ,\n    1),\n  2)") == "IF(\n  AND(a|) ,\n  1,\n  2)"
-  expect fixed("LEN(a\n  <>0)") == "LEN(a|)\n<>0"
+  expect after_first_fix("IF(\n  AND(a ,\n    1),\n  2)") == "IF(\n  AND(a|) ,\n  1,\n  2)"
+  expect after_first_fix("LEN(a\n  <>0)") == "LEN(a|)\n<>0"
 }
 
 test "an array or an unknown function has room for any arguments" {
-  expect fixed("F(AND(a,1,2,3))") == "F(AND(a|),1,2,3)"
-  expect fixed(`{SUM(a>1,b)}`) == `{SUM(a|)>1,b}`
+  expect after_first_fix("F(AND(a,1,2,3))") == "F(AND(a|),1,2,3)"
+  expect after_first_fix(`{SUM(a>1,b)}`) == `{SUM(a|)>1,b}`
 }
 
 test "only the greatest count of what's around the call matters" {
-  expect fixed("REPLACE(AND(a,1))") == "REPLACE(AND(a|),1)"
-  expect fixed("IFS(AND(a,1),b)") == "IFS(AND(a|),1,b)"
-  expect fixed(each("AND(a,1)", "(AND(a,1))", "IF(AND(a,1),b,c)", "N(LEN(a>0),b)", "LEN(a>0),b"))
-    is none
+  expect after_first_fix("REPLACE(AND(a,1))") == "REPLACE(AND(a|),1)"
+  expect after_first_fix("IFS(AND(a,1),b)") == "IFS(AND(a|),1,b)"
+  expect after_first_fix(
+    each("AND(a,1)", "(AND(a,1))", "IF(AND(a,1),b,c)", "N(LEN(a>0),b)", "LEN(a>0),b")
+  ) is none
 }
 
 test "there's no fix if the call has no round closer, or would lose its count or its first argument" {
-  expect fixed(each("LEN(a>0", "F(MOD(a>0,b))", "F(IFS(a,b,1,c", "F(COUNTIFS(a,b,c>0,d))")) is none
-  expect fixed(each(`{1,LEN(a>0}`, `F(AND(a,1})`)) is none
-  expect fixed(each("F(AND(1,a))", "F(AND( ,1))", "F(LEN( >0))")) is none
+  expect after_first_fix(
+    each("LEN(a>0", "F(MOD(a>0,b))", "F(IFS(a,b,1,c", "F(COUNTIFS(a,b,c>0,d))")
+  ) is none
+  expect after_first_fix(each(`{1,LEN(a>0}`, `F(AND(a,1})`)) is none
+  expect after_first_fix(each("F(AND(1,a))", "F(AND( ,1))", "F(LEN( >0))")) is none
 }

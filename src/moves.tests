@@ -1,11 +1,7 @@
 import ./edits { Command }
 import ./grouping { Remark }
-import ./helpers { Piece, built_in, drawn, joined, outline_of, picture_of, spread_out }
-import ./spacing
-import ./syntax
-
-fn after(command: Command, picture: Str) -> Text {
-  picture_of(edits.after_command(drawn(picture), command, built_in).formula)
+import ./helpers {
+  Piece, after, built_in, call_and_argument, drawn, joined, one_line, outline_of, spread_out,
 }
 
 // Checks that indenting makes the second picture from the first, and outdenting undoes that.
@@ -198,7 +194,7 @@ fn following(nodes: [Node], separator: Str = ",") -> Text {
 fn collapsed_after(command: Command, text: Str, target: Str) -> Text {
   cursor = text.find_bytes(target) else panic("the formula has no {target}")
   changed = edits.after_command(spread_out(text, cursor), command, built_in).formula
-  syntax.text_of(spacing.collapsed(changed.cells))
+  one_line(changed.cells)
 }
 
 test "each command does to the text what it would to a tree" (
@@ -291,7 +287,7 @@ test "keeping does to the text what it would to a tree" (
   index = before.size + 1
   cursor = each(inner.argument_start(index), inner.argument_end(index))
   changed = edits.after_command(Formula(start.cells, cursor), :keep, built_in).formula
-  expect syntax.text_of(spacing.collapsed(changed.cells)) == head + argument + tail
+  expect one_line(changed.cells) == head + argument + tail
   expect syntax.text_of(changed.cells[changed.cursor..]).starts_with("KEPT(")
 }
 
@@ -311,10 +307,8 @@ test "keeping is refused wherever unwrapping is, and for an array, an open call 
       continue
     }
 
-    call = current_group(here, outline_of(here)) else panic("there's no call to unwrap")
-    start = call.separators.last_where(at => at < cursor) else call.opener
-    end = call.separators.first_where(at => at >= cursor) else call.end
-    is_empty = syntax.text_of(cells[start + 1..end]).is_blank()
+    (call, argument) = call_and_argument(here)
+    is_empty = syntax.text_of(argument).is_blank()
     expect is_refused(:keep, here)
       == (cells[call.opener] is :char('{') or not call.is_closed or is_empty)
   }

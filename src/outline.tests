@@ -1,10 +1,8 @@
-import ./helpers { drawn }
-
-fn outline_of(formula: Str) -> Outline { helpers.outline_of(drawn(formula)) }
+import ./helpers { drawn, outline_of }
 
 // Returns the name and the number of arguments of each group.
 fn calls(formula: Str) -> Text {
-  outline_of(formula).groups
+  outline_of(drawn(formula)).groups
     .map(group => "{group.name(drawn(formula).cells)}/{group.argument_count()}")
     .join(" ")
 }
@@ -37,15 +35,15 @@ test "where semicolons divide the arguments, a comma is a decimal point" {
 }
 
 test "brackets that don't balance are found" {
-  expect outline_of(`F(G(")"),{1})`).is_balanced()
-  expect not outline_of(each("F(G(a)", "F(a))", ")(", "F(a}")).is_balanced()
-  expect outline_of("F(a),b)").stray_closers == [6]
-  expect outline_of("F(a),b)").loose_separators == [4]
-  expect outline_of("F(G(a)").groups.map(group => group.is_closed) == [false, true]
+  expect outline_of(drawn(`F(G(")"),{1})`)).is_balanced()
+  expect not outline_of(drawn(each("F(G(a)", "F(a))", ")(", "F(a}"))).is_balanced()
+  expect outline_of(drawn("F(a),b)")).stray_closers == [6]
+  expect outline_of(drawn("F(a),b)")).loose_separators == [4]
+  expect outline_of(drawn("F(G(a)")).groups.map(group => group.is_closed) == [false, true]
 }
 
 test "a position is in the innermost group around it" {
-  outline = outline_of("F(G(a),b)")
+  outline = outline_of(drawn("F(G(a),b)"))
   openers = List.filled_by(10, position => outline.group_around(position)?.opener else -1)
   expect openers == [-1, -1, 1, 1, 3, 3, 1, 1, 1, -1]
 }

@@ -1,5 +1,5 @@
 import ./formula { Formula }
-import ./helpers { Piece, Pieces, built_in, joined, outline_of, space_separators }
+import ./helpers { Piece, Pieces, built_in, hints_in, joined, outline_of, space_separators }
 import ./keyboard {
   Inputs, backspace, ctrl_e, ctrl_end, ctrl_f, ctrl_h, ctrl_home, ctrl_k, ctrl_l, ctrl_n, ctrl_o,
   ctrl_p, ctrl_r, ctrl_u, ctrl_x, ctrl_y, ctrl_z, delete, down, end, enter, home, left, page_down,
@@ -132,7 +132,7 @@ test "Ctrl-N shows every hint in order and begins again, and Ctrl-F acts on the 
 ) {
   text = joined(pieces.first_items(8))
   start = Editor(text).formula
-  found = hints.hints_for(start, outline_of(start), built_in)
+  found = hints_in(start)
   if found.size < 2 { return }
 
   first = if found.find_where(hint => hint.at == 0) is some(index) { index + 1 } else { 0 }
