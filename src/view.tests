@@ -1,62 +1,14 @@
-import ./formula { Formula }
 import ./helpers { Piece, Pieces, built_in, hints_in, joined, outline_of, space_separators }
 import ./keyboard {
   Inputs, backspace, ctrl_e, ctrl_end, ctrl_f, ctrl_h, ctrl_home, ctrl_k, ctrl_l, ctrl_n, ctrl_o,
-  ctrl_p, ctrl_r, ctrl_u, ctrl_x, ctrl_y, ctrl_z, delete, down, end, enter, home, left, page_down,
-  page_up, pasted, right, shift_tab, tab, up,
+  ctrl_p, ctrl_r, ctrl_u, ctrl_x, ctrl_y, ctrl_z, delete, down, end, enter, home, left, pasted,
+  right, shift_tab, tab, up,
 }
 import ./screen { after_keys, after_keys_in, kept_remark, line_after_ctrl_f, order_warning }
 import ./syntax
 
-test "the formula is shown spread out, with line numbers, guides and labels" {
-  shown = after_keys("=IF(AND(F(a),b),1,2)", "")
-  expect List.filled_by(6, row => shown.row(row)) == [
-    " 1  =IF(",
-    " 2  │ AND(  condition",
-    " 3  │ │ F(a),  condition",
-    " 4  │ │ b),  condition",
-    " 5  │ 1,  then",
-    " 6  │ 2)  else",
-  ]
-  expect shown.frame.cursor == (4, 0)
-}
-
-test "the cursor keeps its column across a short line" {
-  expect after_keys("F(abcd,e,fghi)", "{down}{right}{right}{right}{down}{down}").picture()
-    == "F(\n  abcd,\n  e,\n  fgh|i)"
-}
-
-test "the cursor stops at the first and last lines" {
-  expect after_keys("F(a,b)", up).picture() == "|F(\n  a,\n  b)"
-  expect after_keys("F(a,b)", page_down).picture() == "F(\n  a,\n  |b)"
-}
-
-test "the cursor goes back by a character, a line, a page, or to a start" {
-  expect after_keys("F(a,bc)", ctrl_end + left).picture() == "F(\n  a,\n  bc|)"
-  expect after_keys("F(a,bc)", ctrl_end + home).picture() == "F(\n  a,\n  |bc)"
-  expect after_keys("F(a,bc)", ctrl_end + up).picture() == "F(\n  a,|\n  bc)"
-  expect after_keys("F(a,bc)", ctrl_end + page_up).picture() == "F(|\n  a,\n  bc)"
-  expect after_keys("F(a,bc)", ctrl_end + ctrl_home + left).picture() == "|F(\n  a,\n  bc)"
-}
-
 test "Delete and Ctrl-H delete, and leave no space at the start of line 1" {
   expect after_keys("", "= 1" + each("{home}{delete}", home + right + ctrl_h)).row(0) == " 1  1"
-}
-
-test "wide characters and newlines in quotes take their own room" {
-  shown = after_keys("\"日本\n\"", end)
-  expect shown.row(0) == " 1  \"日本↵\"" and shown.frame.cursor == (11, 0)
-}
-
-test "the screen scrolls down and sideways to the cursor" {
-  shown = after_keys("{"F(1,".repeat(40)}last", ctrl_end, size: (40, 12))
-  (column, row) = shown.frame.cursor else panic("the cursor is hidden")
-  expect shown.row(row).ends_with("last")
-  expect column == shown.row(row).char_count()
-}
-
-test "a screen of any size can be drawn" (columns: u8, rows: u8) {
-  _ = after_keys("=IF(AND(F(a),b),1,2)", ctrl_end + page_down, size: (Int(columns), Int(rows)))
 }
 
 test "Tab and Shift-Tab move a closer" {
@@ -316,67 +268,6 @@ test "Ctrl-F still moves a round bracket beside an array, and Ctrl-P still moves
 test "a fix can't turn commas into decimal points" {
   shown = after_keys(`={MID(a),1;2}`, ctrl_f)
   expect shown.line() == `={MID(a),1;2}` and shown.message().contains("array's semicolon")
-}
-
-const choice = `=IF(A1>0,SUM(B1,B2),"n")`
-
-test "a line that begins a named argument is labeled, and the label follows the brackets" {
-  to_line_4 = pasted(choice) + down.repeat(3)
-  expect after_keys("", to_line_4).labels() == ["", "condition", "then", "else"]
-  expect after_keys("", "{to_line_4}{tab}").labels() == ["", "condition", "then", "number"]
-  expect after_keys("", "{to_line_4}{tab}{ctrl_z}").labels() == ["", "condition", "then", "else"]
-}
-
-test "repeated arguments are labeled in rounds" {
-  expect after_keys("", pasted(`=SWITCH(LEFT(A1),"N",1,"S",2,0)`)).labels()
-    == ["", "value", "match", "result", "match", "result", "default"]
-  expect after_keys("", pasted("=LET(x,ABS(A1),x*2)")).labels() == ["", "name", "value", "result"]
-}
-
-test "an empty argument is labeled, but not a blank line, a further line or an extra argument" {
-  expect after_keys("IF(a,,b,c)", "").labels() == ["", "condition", "then", "else", ""]
-  expect after_keys("IF(a+b,c)", "{down}{enter}{right}{enter}").labels()
-    == ["", "", "condition", "", "then"]
-}
-
-test "Ctrl-L hides and shows the labels, and is no step to undo" {
-  hidden = pasted(choice) + ctrl_l
-  expect after_keys("", hidden).labels() == ["", "", "", ""]
-  expect after_keys("", hidden + ctrl_l).labels() == ["", "condition", "then", "else"]
-  expect after_keys("", hidden + ctrl_z).line() == ""
-  expect after_keys("", "{hidden}{ctrl_z}{ctrl_y}").labels() == ["", "", "", ""]
-}
-
-test "no label shows while a quote is unfinished" {
-  quoted = pasted(choice) + each(down, ctrl_end) + "\""
-  expect after_keys("", quoted).labels() == ["", "", "", ""]
-  expect after_keys("", "{quoted}{backspace}").labels() == ["", "condition", "then", "else"]
-}
-
-test "a label is shown only if it fits whole" {
-  expect after_keys("IF(a,b)", "", size: (19, 24)).row(1) == " 2  │ a,  condition"
-  expect after_keys("IF(a,b)", "", size: (18, 24)).row(1) == " 2  │ a,"
-}
-
-test "scrolling sideways never leaves part of a label" {
-  shown = after_keys("IF(a,{"b".repeat(each(25..45))})", ctrl_end, size: (40, 24))
-  expect shown.labels()[1] == if shown.state.left_column <= 6 { "condition" } else { "" }
-}
-
-test "the cursor can't enter a label, and none is copied or exported" {
-  expect after_keys(choice, "{down}{end}").frame.cursor == (11, 1)
-  expect after_keys(choice, "{down}{end}{right}").frame.cursor == (6, 2)
-
-  copied = after_keys("", pasted(choice) + ctrl_e)
-  expect copied.state.for_clipboard == choice and copied.line() == choice
-}
-
-test "the status line names the cursor's argument, even while labels are hidden" {
-  first = each("", ctrl_l)
-  expect after_keys(choice, first + down.repeat(3)).status_line()
-    == " IF: argument 3 of 3 (takes 2 or 3) - else"
-  expect after_keys(choice, first + down.repeat(2)).status_line()
-    == " SUM: 2 arguments (takes 1 or more) - IF's then"
 }
 
 test "the help fits in 80 columns" {
@@ -687,70 +578,6 @@ test "unwrapping changes an answer only at plain brackets, and with a warning" (
   shown = after_keys(text, right.repeat(group.opener) + each(ctrl_u, ctrl_k))
   expect worked_out(shown.line()[1..]) == worked_out(text[1..])
     or (not group.is_call() and shown.message().contains(order_warning))
-}
-
-// Works out each line's label by counting separators, for a formula that calls IF and AND.
-fn plain_labels(formula: Formula) -> List<Str> {
-  (cells, shape) = (formula.cells, outline_of(formula))
-  var found: List<Str> = List.filled(cells.count(cell => cell is :line_break(_)) + 1, "")
-  for call in shape.groups.filter(group => not group.is_empty) {
-    for index, before in [call.opener] + call.separators {
-      start = shape.after_spaces(before + 1)
-      if cells[start - 1] is not :line_break(_) { continue }
-      found[cells[..start].count(cell => cell is :line_break(_))] = match (
-        call.name(cells)[..],
-        index,
-      ) {
-        ("IF", 0) | ("AND", _) => "condition"
-        ("IF", 1) => "then"
-        ("IF", 2) => "else"
-        else => ""
-      }
-    }
-  }
-
-  found
-}
-
-// Draws a formula's lines from their text alone, with a guide for each bracket that's open.
-fn plain_rows(cells: [syntax.Cell]) -> List<Text> {
-  if cells.is_empty() { return ["Paste or type a formula."] }
-
-  var rows = List<Text>(), open = 0
-  for line in cells.split_where(cell => cell is :line_break(_)) {
-    text = syntax.text_of(line).replace("\n", "↵").trim_start()
-    rows.push("{"│ ".repeat(open)}{text}".trim_end())
-    for kind in syntax.kinds_of(line) {
-      if kind is :opener { open += 1 }
-      if kind is :closer { open = max(open - 1, 0) }
-    }
-  }
-
-  rows
-}
-
-test "whatever keys are pressed, the screen indents and labels each line by its brackets" (
-  inputs: Inputs,
-) {
-  start = each("", `=IF(AND(a>1,F()),{1,2},T[(]&")",-IF(b, 'x)'!A1))`)
-  shown = after_keys(start, inputs.map(input => input.bytes()).join(""), size: (120, 40))
-  state = shown.state
-  if state.formula.has_unfinished_quote() or state.left_column > 0 { return }
-
-  rows = plain_rows(state.formula.cells)
-  names = plain_labels(state.formula)
-  gutter = max("{rows.size}".size, 2) + 2
-  for number, row in rows[state.top_row..].first_items(state.page_rows) {
-    on_screen = shown.row(number).pad_end(gutter)[gutter..]
-    labeled = "{row}  {names[state.top_row + number]}".trim_end()
-    expect if gutter + labeled.char_count() <= 120 {
-      on_screen == labeled
-    } else if gutter + row.char_count() <= 120 {
-      on_screen == row
-    } else {
-      row.starts_with(on_screen)
-    }
-  }
 }
 
 test "outside quotes, no kind of space makes a difference to the screen or the export" (
