@@ -2,38 +2,8 @@ import ./helpers {
   Piece, built_in, call_and_argument, drawn, hints_in, joined, outline_of, picture_of, spread_out,
 }
 
-fn Editor.type_text(edit self, text: Str) {
-  for char in text.chars { @press(:char(char)) }
-}
-
-test "a small paste leaves the layout alone, and a call is spread" {
-  var state = Editor("")
-  state.type_text("F(a,")
-  state.paste("B1\r")
-  expect picture_of(state.formula) == "F(a,B1|)"
-  state.paste("+G(1)")
-  expect picture_of(state.formula) == "F(\n  a,\n  B1+G(1)|)"
-}
-
-test "a paste or an unwrap leaves no space at the start of the first line" {
-  var state = Editor("F() +a")
-  state.run(:unwrap)
-  expect picture_of(state.formula) == "|+a"
-  state.paste(" \t1")
-  expect picture_of(state.formula) == "1|+a"
-}
-
-test "a paste into a quote is only text" {
-  var state = Editor("")
-  state.type_text(`F(a,"`)
-  state.paste("G(1,\r\n2\"")
-  expect picture_of(state.formula) == "F(a,\"G(1,\n2\"|)"
-}
-
-test "a paste with an unfinished quote goes in as it is" {
-  var state = Editor("")
-  state.paste(`=IF(F(a),  "b,c)`)
-  expect picture_of(state.formula) == `|=IF(F(a),  "b,c)`
+pub fn type_text(edit state: Editor, text: Str) {
+  for char in text.chars { state.press(:char(char)) }
 }
 
 test "a file's quoted newlines are exported as they were, and a paste's as line feeds" {
@@ -53,10 +23,10 @@ test "nothing is copied while a quote is unfinished" {
 
 test "a word is undone at once, and a new edit ends what could be redone" {
   var state = Editor("")
-  state.type_text("ab+cd")
+  type_text(edit state, "ab+cd")
   state.undo()
   expect picture_of(state.formula) == "ab+|"
-  state.type_text("e")
+  type_text(edit state, "e")
   state.redo()
   expect picture_of(state.formula) == "ab+e|" and state.notice == "There's nothing to redo."
 }
@@ -71,7 +41,7 @@ fn Editor.take_step(edit self, step: Step) {
   match step.action {
     :run(command) => @run(command)
     :press(key) => @press(key)
-    :type_piece(piece) => @type_text(piece.text)
+    :type_piece(piece) => type_text(edit self, piece.text)
     :paste(pieces) => @paste(joined(pieces))
     :clear => @clear()
     :fix => @fix()

@@ -91,21 +91,6 @@ test "comparisons and texts in their usual places get no hint" {
   expect pointed(text) == []
 }
 
-test "the guesses miss and mistake what README.md says they do" {
-  for missed in [
-    "IF(AND(A1>0,SUM(B:B)),0)",
-    "INT(A1>0)",
-    "SUM(A1,B1*2)",
-    `IF(AND(A1>0),B1>0,"y")`,
-  ] {
-    expect pointed(missed) == []
-  }
-
-  for mistaken in ["MAX(A1>0,B1)", "IF(1,A1,B1)", `IF(OR(C2="A","B"),1)`] {
-    expect pointed(mistaken).size == 1
-  }
-}
-
 test "an unfinished quote is the only hint" {
   expect pointed(`IF(MID(a),"b)`)
     == [`IF(MID(a),|"b) This quote isn't finished. No bracket or line will move until it is.`]

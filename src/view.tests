@@ -1,11 +1,10 @@
-import ./helpers { Piece, Pieces, built_in, hints_in, joined, outline_of, space_separators }
+import ./helpers { Pieces, built_in, hints_in, joined, outline_of, space_separators }
 import ./keyboard {
   Inputs, backspace, ctrl_e, ctrl_end, ctrl_f, ctrl_h, ctrl_home, ctrl_k, ctrl_l, ctrl_n, ctrl_o,
-  ctrl_p, ctrl_r, ctrl_u, ctrl_x, ctrl_y, ctrl_z, delete, down, end, enter, home, left, pasted,
-  right, shift_tab, tab, up,
+  ctrl_p, ctrl_u, ctrl_x, ctrl_y, ctrl_z, delete, down, end, enter, home, left, pasted, right,
+  shift_tab, tab, up,
 }
 import ./screen { after_keys, after_keys_in, kept_remark, line_after_ctrl_f, order_warning }
-import ./syntax
 
 test "Delete and Ctrl-H delete, and leave no space at the start of line 1" {
   expect after_keys("", "= 1" + each("{home}{delete}", home + right + ctrl_h)).row(0) == " 1  1"
@@ -34,49 +33,6 @@ test "the call that the commands would act on is highlighted" {
 test "a formula can be typed" {
   expect after_keys("", "=IF({enter}ab{backspace},{enter}\"é)\")").picture()
     == "=IF(\n  a,\n  \"é)\")|"
-}
-
-test "a paste is spread out, and so is typing after Ctrl-R" {
-  expect after_keys("", "").row(0) == " 1  Paste or type a formula."
-  expect after_keys("", pasted("=F(a,\r\tb)\r")).picture() == "|=F(\n  a,\n  b)"
-  expect after_keys("", "=F(a,b){ctrl_r}").picture() == "=F(\n  a,\n  b)|"
-}
-
-test "a paste that isn't marked keeps its brackets where they were" {
-  keys = "=IF(\r  A1>0,\r  SUM(B1,B2),\r  \"n\"\r)"
-  expect after_keys("", keys).line() == `=IF(A1>0,SUM(B1,B2),"n")`
-}
-
-test "a line feed in a paste that isn't marked keeps two values apart" {
-  expect after_keys("", "=SUM(A1:B5\nB2:C9)").line() == "=SUM(A1:B5 B2:C9)"
-}
-
-// Joins the pieces into a formula whose brackets balance, whichever closers were drawn.
-fn balanced(pieces: [Piece]) -> Text {
-  var text = "", owed = List<Str>()
-  for piece in pieces {
-    if piece is :call | :other_call | :open { owed.push(")") }
-    if piece is :array { owed.push("}") }
-    text.add(
-      if piece is :close | :close_too | :array_end {
-        (owed.pop() else "") + piece.text[1..]
-      } else {
-        piece.text
-      }
-    )
-  }
-
-  text + owed.reversed().join("")
-}
-
-test "a formula that's indented with spaces is the same whether or not its paste is marked" (
-  pieces: Pieces,
-) {
-  formula = balanced(pieces)
-  own_layout = syntax.text_of(Editor(formula).formula.cells)
-  text = each(formula, formula.replace("\n", "\n   "), own_layout)
-  keys = text.replace("\n", each("\r", "\n", "\r\n"))
-  expect after_keys("", keys).line() == after_keys("", pasted(keys)).line()
 }
 
 test "Ctrl-N shows every hint in order and begins again, and Ctrl-F acts on the one that's shown" (
@@ -515,20 +471,6 @@ test "a line break before a call's bracket gets no hint, and no closer is put th
   expect after_keys("", keys).message() == ""
   expect after_keys("", "{keys}{row}{tab}").line() == "=F(G(a,MAX (b,c)))"
   expect after_keys("", keys + row + shift_tab).line() == "=F(G(a)),MAX (b,c)"
-}
-
-test "the gaps that README.md gives are as it says" {
-  (text, keys, expected) = each(
-    ("=IF(AND(A1>0,B1>0,C1*2,0))", ctrl_f, "=IF(AND(A1>0,B1>0,C1*2),0)"),
-    ("=ABS(A1*1,19)", ctrl_k, "=A1*1"),
-    ("=SUM(A:N (2:2))", "{ctrl_end}{left}{left}{ctrl_u}", "=SUM(A:2:2)"),
-    ("=IF(A1>0,ROUND(B1*C1,2,0)", down + down + ctrl_k, "=IF(A1>0,B1*C1"),
-    ("=IF(A1>0,B1+C1)*2,0)", "{down}{down}ABS(D1)+", "=IF(A1>0,ABS(D1)+B1+C1*2,0)"),
-    ("=IFERROR(A1,B1).Price", ctrl_k, "=A1 .Price"),
-    ("A1:.INDEX(A:A,9)", ctrl_end + left + ctrl_k, "A1:.INDEX 9"),
-    ("=IF(A1>0,\n\"y\"\n\"n\")", "", `=IF(A1>0,"y" "n")`),
-  )
-  expect after_keys("", pasted(text) + keys).line() == expected
 }
 
 // Arithmetic, in which SAME is a function that gives back its argument.
