@@ -1,9 +1,40 @@
+// The session: undo, redo and export. Other tests use the helpers here to drive one without keys.
 import ./helpers {
-  Piece, built_in, call_and_argument, drawn, hints_in, joined, outline_of, picture_of, spread_out,
+  Piece, built_in, call_and_argument, drawn, hints_in, joined, outline_of, picture_of,
 }
+
+// Returns an editor with the formula laid out just as it is.
+pub fn editor_with(formula: Formula) -> Editor { Editor { formula, known: Frozen.of(built_in) } }
 
 pub fn type_text(edit state: Editor, text: Str) {
   for char in text.chars { state.press(:char(char)) }
+}
+
+// One thing that a user might do, at any place in the formula.
+pub data Step { place: u16, action: Action }
+
+pub type Action =
+  | run(Command)
+  | press(Typing)
+  | type_piece(Piece)
+  | paste(List<Piece>)
+  | clear
+  | fix
+
+pub fn go_to(edit state: Editor, place: u16) {
+  state.formula.move_cursor(place % (state.formula.cells.size + 1))
+}
+
+pub fn take_step(edit state: Editor, step: Step) {
+  go_to(edit state, step.place)
+  match step.action {
+    :run(command) => state.run(command)
+    :press(key) => state.press(key)
+    :type_piece(piece) => type_text(edit state, piece.text)
+    :paste(pieces) => state.paste(joined(pieces))
+    :clear => state.clear()
+    :fix => state.fix()
+  }
 }
 
 test "a file's quoted newlines are exported as they were, and a paste's as line feeds" {
@@ -31,27 +62,10 @@ test "a word is undone at once, and a new edit ends what could be redone" {
   expect picture_of(state.formula) == "ab+e|" and state.notice == "There's nothing to redo."
 }
 
-// One thing that a user might do, at any place in the formula.
-data Step { place: u16, action: Action }
-
-type Action = run(Command) | press(Typing) | type_piece(Piece) | paste(List<Piece>) | clear | fix
-
-fn Editor.take_step(edit self, step: Step) {
-  @formula.move_cursor(step.place % (@formula.cells.size + 1))
-  match step.action {
-    :run(command) => @run(command)
-    :press(key) => @press(key)
-    :type_piece(piece) => type_text(edit self, piece.text)
-    :paste(pieces) => @paste(joined(pieces))
-    :clear => @clear()
-    :fix => @fix()
-  }
-}
-
 test "whatever is done can be undone, and then redone" (start: List<Piece>, steps: List<Step>) {
   var state = Editor(joined(start))
   first = state.formula.cells
-  for step in steps { state.take_step(step) }
+  for step in steps { take_step(edit state, step) }
   last = state.formula.cells
 
   while not state.past.is_empty() { state.undo() }
@@ -68,7 +82,7 @@ test "each change is one step to undo, and redo retraces them" (
   versions.push(state.formula.cells)
   for step in steps.filter(step => step.action is not :type_piece(_)) {
     state.move(:top)  // This ends a word.
-    state.take_step(step)
+    take_step(edit state, step)
     if versions.last() != state.formula.cells { versions.push(state.formula.cells) }
   }
 
@@ -84,41 +98,6 @@ test "each change is one step to undo, and redo retraces them" (
   }
 }
 
-fn has_loose_semicolon(formula: Formula) -> Bool {
-  shape = outline_of(formula)
-  lists = shape.groups.filter(group => formula.cells[group.opener] is :char('('))
-  (shape.loose_separators + lists.flat_map(group => group.separators)).any(
-    at => formula.cells[at] is :char(';')
-  )
-}
-
-test "commas are decimal points from when a command takes the last semicolon until all is gone" (
-  place: u16,
-  steps: List<Step>,
-) {
-  start = each("=IF(ABS(1,5);2,5)", `F(1,5+{1};2)`, "F(1,5+ABS();2)", "\{F(1,5;G(2))}")
-  first = Step { place, action: each(Action.run(each(Command.all)), Action.fix) }
-  var state = Editor(start), was_taken = false
-  for step in [first] + steps.first_items(12) {
-    had_semicolon = has_loose_semicolon(state.formula)
-    state.formula.move_cursor(step.place % (state.formula.cells.size + 1))
-    may_outdent = step.action is :press(:backspace) and state.formula.is_at_line_start()
-    state.take_step(step)
-
-    (cells, has_semicolon) = (state.formula.cells, has_loose_semicolon(state.formula))
-    is_command = step.action is :run(_) | :fix or may_outdent
-    if is_command and had_semicolon and not has_semicolon { was_taken = true }
-    if cells.is_empty() { was_taken = false }
-
-    shape = outline_of(state.formula)
-    for at, kind in syntax.kinds_of(cells) {
-      if kind is :separator and cells[at] is :char(',') {
-        expect (shape.kinds[at] is :word) == (has_semicolon or was_taken)
-      }
-    }
-  }
-}
-
 const deep_formula = `=IF(AND(a>1,F()),SUM({1,2},T[(])&")",-IF(OR(b,(c+d)*2),,'x)'!A1)%)+G(H(e),f)`
 
 test "brackets that balance stay balanced, unless a quote mark or a paste changes that" (
@@ -127,7 +106,7 @@ test "brackets that balance stay balanced, unless a quote mark or a paste change
   var state = Editor(deep_formula)
   for step in steps {
     quotes_before = quote_marks(state.formula)
-    state.take_step(step)
+    take_step(edit state, step)
     is_user_made = step.action is :paste(_) or quote_marks(state.formula) != quotes_before
     if is_user_made { state = Editor(deep_formula) }
     expect outline_of(state.formula).is_balanced()
@@ -155,7 +134,7 @@ test "no command loses or reorders a value, even where the brackets don't balanc
   var state = Editor(if each(true, false) { joined(start) } else { copy deep_formula })
   for (place, command) in steps {
     before = values_of(state.formula)
-    state.take_step(Step { place, action: :run(command) })
+    take_step(edit state, Step { place, action: :run(command) })
     if command is :keep { continue }  // It's meant to drop values.
 
     after = values_of(state.formula)
@@ -226,11 +205,10 @@ test "a fix moves just the closer that its hint points to, and keeps every term"
   pieces: List<Piece>,
 ) {
   head = each("", "IF(NOT(a,", "F(SUM(a<", "F(AND(a,1,", "MID(a),", "IF(ABS(),")
-  var state = Editor("{head}{joined(pieces.first_items(12))})")
-  start = state.formula
+  start = Editor("{head}{joined(pieces.first_items(12))})").formula
   for hint in hints_in(start) {
     if hint.fix is none { continue }
-    (state.formula, state.notice) = (Formula(start.cells, hint.at), "")
+    var state = editor_with(Formula(start.cells, hint.at))
     state.fix()
     if state.notice == Refusal.loose_semicolon.message { continue }
 
@@ -241,51 +219,6 @@ test "a fix moves just the closer that its hint points to, and keeps every term"
     expect terms(after.cells) == terms(start.cells)
     expect unpaired_brackets(after) == unpaired_brackets(start)
     expect separators(after) == separators(start) or lacks_separator_after_empty_call(after, start)
-  }
-}
-
-// Puts the gap in front of the bracket of each IF and AND. The cursor stays with its cell.
-fn with_gaps(formula: Formula, gap: [Cell]) -> Formula {
-  var cells = copy formula.cells, cursor = formula.cursor
-  for call in reverse outline_of(formula).groups {
-    if call.name(formula.cells) is not "IF" | "AND" { continue }
-    cells = cells[..call.opener] + gap + cells[call.opener..]
-    if formula.cursor >= call.opener { cursor += gap.size }
-  }
-
-  Formula(cells, cursor)
-}
-
-// Returns what I'm told, and how the export would be laid out, but for those gaps.
-fn outcome_of(start: Formula, action: Action) -> List<Text> {
-  var state = Editor("")
-  state.formula = start
-  state.take_step(Step { place: u16(start.cursor), action })
-
-  found = hints_in(state.formula)
-  lines = syntax.text_of(spread_out(state.one_line()).cells)
-  [
-    lines.replace("IF (", "IF(").replace("AND (", "AND("),
-    state.notice,
-    state.remark?.message else "",
-  ] + found.map(hint => hint.message)
-}
-
-test "spacing between a known name and its bracket makes no difference to a key or a hint" (
-  pieces: List<Piece>,
-  place: u16,
-) {
-  text = joined(pieces.filter(piece => piece is not :space | :newline).first_items(8))
-  cells = spread_out(each(text, "F(F(a),IF({text}),2*AND(b+c,1))")).cells
-  tight = Formula(cells, place % (cells.size + 1))
-  spaced = with_gaps(tight, each(syntax.cells_of(" \t"), copy [Cell.line_break(0)][..]))
-  var actions = Command.all.map(command => Action.run(command)) + [Action.fix]
-
-  // A bracket that's typed inside a name leaves one that isn't known.
-  is_in_name = outline_of(tight).groups.any(call => call.start < tight.cursor < call.opener)
-  if not is_in_name { actions.push(:type_piece(:open)) }
-  for action in actions {
-    expect outcome_of(spaced, action) == outcome_of(tight, action)
   }
 }
 

@@ -93,3 +93,6 @@ fn chars_in(ranges: [Int]) -> List<Char> {
     .flat_map(range => List.filled_by(range[1] - range[0] + 1, offset => range[0] + offset))
     .filter_map(code => Char.of(u32(code)))
 }
+
+// Puts another kind of space in place of each dot.
+pub fn with_spaces(text: Str, space: Str = "\u{a0}") -> Text { text.replace("·", space) }

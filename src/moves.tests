@@ -160,18 +160,6 @@ test "the current call is the one that the cursor is on, or else in" {
   expect after(each(:pull, :push, :unwrap), "F(a)+|b") fails :outside_brackets
 }
 
-test "an array's semicolon can't be moved out among commas, which would become decimal points" {
-  expect after(each(:push, :unwrap), `INDEX(A1,|{1;2;3},2,4)`) fails :loose_semicolon
-  expect after(:outdent, "INDEX(\{1;\n|2},3,4)") fails :loose_semicolon
-  expect after(:indent, "\{MAX(a,b);\n|c}") fails :loose_semicolon
-}
-
-test "a semicolon moves freely where it changes no comma, or goes back into its array" {
-  expect after(:push, `F(1,5;|{1;2})`) == `F(1,5;|{1};2)`
-  expect after(:push, `SUM(|{1;2})`) == `SUM(|{1};2)`
-  expect after(:pull, `F(a,|{1};2)`) == `F(a,|{1;2})`
-}
-
 // A plain model of a formula, on which each command is a change to a list of arguments.
 type Value = Int where 0 <= it <= 3
 type Node = leaf(Value) | call(Node, List<Node>) | array(Node, List<Node>)

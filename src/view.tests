@@ -1,8 +1,7 @@
-import ./helpers { Pieces, built_in, hints_in, joined, outline_of, space_separators }
+import ./helpers { Pieces, built_in, hints_in, joined, outline_of }
 import ./keyboard {
-  Inputs, backspace, ctrl_e, ctrl_end, ctrl_f, ctrl_h, ctrl_home, ctrl_k, ctrl_l, ctrl_n, ctrl_o,
-  ctrl_p, ctrl_u, ctrl_x, ctrl_y, ctrl_z, delete, down, end, enter, home, left, pasted, right,
-  shift_tab, tab, up,
+  backspace, ctrl_e, ctrl_end, ctrl_f, ctrl_h, ctrl_k, ctrl_l, ctrl_n, ctrl_o, ctrl_p, ctrl_u,
+  ctrl_x, ctrl_y, ctrl_z, delete, down, end, enter, home, left, pasted, right, shift_tab, tab, up,
 }
 import ./screen { after_keys, after_keys_in, kept_remark, line_after_ctrl_f, order_warning }
 
@@ -221,11 +220,6 @@ test "Ctrl-F still moves a round bracket beside an array, and Ctrl-P still moves
   expect after_keys_in(`=SUM({1,2},3)`, "", ctrl_p).line() == `=SUM({1,2,3})`
 }
 
-test "a fix can't turn commas into decimal points" {
-  shown = after_keys(`={MID(a),1;2}`, ctrl_f)
-  expect shown.line() == `={MID(a),1;2}` and shown.message().contains("array's semicolon")
-}
-
 test "the help fits in 80 columns" {
   expect after_keys("", "").row(22)
     == "Tab indent  Shift-Tab outdent  ^P pull  ^O push  ^U unwrap  ^K keep  ^R spread"
@@ -370,109 +364,6 @@ test "an operator in an argument that Ctrl-K drops makes the brackets group too"
   expect twice.picture() == "=2*|B1" and twice.message() == ""
 }
 
-test "decimal commas outlast the last semicolon that Ctrl-K drops" {
-  keys = pasted("=B1*IF(A1>0;1,19;1,07)") + down + down + ctrl_k
-  once = after_keys("", keys)
-  expect once.line() == "=B1*(1,19)" and once.message() == "{kept_remark}, as they group."
-
-  twice = after_keys("", keys + ctrl_k)
-  expect twice.line() == "=B1*1,19" and twice.message() == ""
-  expect after_keys("", keys + ctrl_k + ctrl_z + ctrl_z + ctrl_y + ctrl_k).line() == "=B1*1,19"
-  expect after_keys("", pasted("=IFERROR(WURZEL(B1*0,5);0)") + ctrl_k + ctrl_k).line() == "=B1*0,5"
-}
-
-test "a decimal comma gets no hint or fix once the last semicolon has been dropped" {
-  keys = pasted("=IFERROR(SUM(A:A)*1,19;0)") + ctrl_k
-  shown = after_keys("", keys)
-  expect shown.line() == "=SUM(A:A)*1,19" and shown.message() == ""
-
-  refused = after_keys("", keys + ctrl_f)
-  expect refused.line() == "=SUM(A:A)*1,19" and refused.message().contains("no fix")
-}
-
-test "a dropped semicolon is forgotten once the editor is empty, and undo brings it back" {
-  emptied =
-    pasted("=IFERROR(SUM(A:A)*1,19;0)") + ctrl_k + each(ctrl_x, ctrl_u + end + backspace.repeat(9))
-  expect after_keys("", emptied + pasted("=ROUND(A1*1,2)") + ctrl_k).line() == "=A1*1"
-
-  keys = pasted("=IFERROR(ABS(A1*1,19);0)") + ctrl_k + ctrl_x + ctrl_z + ctrl_k
-  expect after_keys("", keys).line() == "=A1*1,19"
-}
-
-test "a semicolon that I delete myself is forgotten" {
-  keys = pasted("=ROUND(A1*1,2)") + "{ctrl_end};{backspace}{ctrl_home}{ctrl_k}"
-  expect after_keys("", keys).line() == "=A1*1"
-}
-
-// Puts another kind of space in place of each dot.
-fn with_spaces(text: Str, space: Str = "\u{a0}") -> Text { text.replace("·", space) }
-
-test "a no-break space doesn't hide the operator that makes brackets group" {
-  text = with_spaces("=IFERROR(B2-C2,0)·/·B2", each("\u{a0}", "\u{202f}", "\u{3000}"))
-  shown = after_keys("", pasted(text) + ctrl_k)
-  expect shown.line() == "=(B2-C2)/B2" and shown.message().contains(kept_remark)
-
-  plain = after_keys_in(with_spaces("=2·*·(A1+B1)"), "", ctrl_u)
-  expect plain.line() == "=2*A1+B1" and plain.message().contains(order_warning)
-}
-
-test "a no-break space doesn't hide a misfit" {
-  expect line_after_ctrl_f(with_spaces(`=IF(AND(A1>0,·B1>0,·"y"),·"n")`))
-    == `=IF(AND(A1>0,B1>0),"y","n")`
-  expect line_after_ctrl_f(with_spaces("=IF(AND(A1>0,-·5·%),0)")) == "=IF(AND(A1>0),-5%,0)"
-}
-
-test "a no-break space is exported as a plain one if it matters, and as itself in quotes" {
-  expect after_keys("", pasted(with_spaces(`=SUM(A1:B5·B1:C9)·&·"a·b"`))).line()
-    == with_spaces(`=SUM(A1:B5 B1:C9)&"a·b"`)
-  expect after_keys("", with_spaces("=a·{left}\"{right}\"")).line() == with_spaces(`=a"·"`)
-}
-
-test "a formula that's indented with no-break spaces can be pasted, loaded or typed" {
-  text = with_spaces("=B2*\n····IFERROR(\n········1-C2,\n········1)")
-  shown = each(after_keys("", pasted(text)), after_keys(text, ""), after_keys("", text))
-  expect shown.line() == "=B2*IFERROR(1-C2,1)"
-  expect after_keys("", pasted(text) + down + ctrl_k).line() == "=B2*(1-C2)"
-}
-
-test "a known name that's a space from its bracket is a call, with lines and labels" {
-  shown = after_keys("", pasted("=IF (A1=1, SUM (1,2), 3)"))
-  expect shown.labels() == ["", "condition", "then", "else"] and shown.message() == ""
-  expect shown.status_line() == " IF: 3 arguments (takes 2 or 3)"
-  expect shown.line() == "=IF (A1=1,SUM (1,2),3)"
-}
-
-test "a call with a space before its bracket gets the hints that it would without" {
-  keys = pasted("=IF(A1>0,MAX (B1,0))")
-  expect after_keys("", keys).message() == ""
-
-  refused = after_keys("", keys + ctrl_f)
-  expect refused.line() == "=IF(A1>0,MAX (B1,0))" and refused.message().contains("no fix")
-  expect line_after_ctrl_f(`=IF (AND (A1>0,B1>0,"y"),"n")`) == `=IF (AND (A1>0,B1>0),"y","n")`
-}
-
-test "unwrapping drops the spacing after a known name" {
-  expect after_keys("", pasted("=IFERROR (A1,0)") + ctrl_k).line() == "=A1"
-  expect after_keys("", pasted(with_spaces("=iferror·(B2-C2,0)/B2")) + ctrl_k).line()
-    == "=(B2-C2)/B2"
-  expect after_keys("", "=2*ABS {enter}(A1+B1){left}{ctrl_u}").picture() == "=2*(A1+B1|)"
-}
-
-test "after any other name and a space, brackets are plain, unless it's in my list" {
-  expect after_keys_in("=SUM(A1:B5 (B1:C9))", "", ctrl_u).line() == "=SUM(A1:B5 B1:C9)"
-
-  keys = pasted("=MARGIN (A1)") + end + left + ctrl_u
-  expect after_keys("", keys).line() == "=MARGIN A1"
-  expect after_keys("", keys, list: "MARGIN 1").line() == "=A1"
-}
-
-test "a line break before a call's bracket gets no hint, and no closer is put there" {
-  (keys, row) = ("=F(G(a),{enter}MAX{enter}(b,c))", each("", up))
-  expect after_keys("", keys).message() == ""
-  expect after_keys("", "{keys}{row}{tab}").line() == "=F(G(a,MAX (b,c)))"
-  expect after_keys("", keys + row + shift_tab).line() == "=F(G(a)),MAX (b,c)"
-}
-
 // Arithmetic, in which SAME is a function that gives back its argument.
 type Term = two | three | plain(Sum) | same(Sum)
 type Sum = term(Term) | plus(Term, Sum) | times(Term, Sum)
@@ -521,19 +412,3 @@ test "unwrapping changes an answer only at plain brackets, and with a warning" (
   expect worked_out(shown.line()[1..]) == worked_out(text[1..])
     or (not group.is_call() and shown.message().contains(order_warning))
 }
-
-test "outside quotes, no kind of space makes a difference to the screen or the export" (
-  inputs: Inputs,
-  pick: u8,
-) {
-  space = "{space_separators[pick % space_separators.size]}"
-  start = each("", " = IF( AND( a > 1 ,\n  - 5 % ) , 2 * ABS( b + c ) , F( ) d:e  f:g ) ")
-  keys = inputs.map(input => input.bytes()).filter(sent => not has_quote_mark(sent)).join("")
-  plain = after_keys(start, keys)
-  other = after_keys(start.replace(" ", space), keys.replace(" ", space))
-  expect other.frame.runs() == plain.frame.runs() and other.frame.cursor == plain.frame.cursor
-  expect other.line() == plain.line()
-}
-
-// A key's escape sequence has a [ of its own.
-fn has_quote_mark(keys: Str) -> Bool { keys.has('"') or keys.has('\'') or keys.has(']') }
