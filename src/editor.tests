@@ -1,7 +1,6 @@
 // The session: undo, redo and export. Other tests use the helpers here to drive one without keys.
-import ./helpers {
-  Piece, built_in, call_and_argument, drawn, hints_in, joined, outline_of, picture_of,
-}
+import ./helpers { Piece, built_in, hints_in, joined, picture_of }
+import ./terms { lacks_separator_after_empty_call, separators, terms, unpaired_brackets }
 
 // Returns an editor with the formula laid out just as it is.
 pub fn editor_with(formula: Formula) -> Editor { Editor { formula, known: Frozen.of(built_in) } }
@@ -98,109 +97,6 @@ test "each change is one step to undo, and redo retraces them" (
   }
 }
 
-const deep_formula = `=IF(AND(a>1,F()),SUM({1,2},T[(])&")",-IF(OR(b,(c+d)*2),,'x)'!A1)%)+G(H(e),f)`
-
-test "brackets that balance stay balanced, unless a quote mark or a paste changes that" (
-  steps: List<Step>,
-) {
-  var state = Editor(deep_formula)
-  for step in steps {
-    quotes_before = quote_marks(state.formula)
-    take_step(edit state, step)
-    is_user_made = step.action is :paste(_) or quote_marks(state.formula) != quotes_before
-    if is_user_made { state = Editor(deep_formula) }
-    expect outline_of(state.formula).is_balanced()
-  }
-}
-
-fn quote_marks(formula: Formula) -> Int {
-  formula.cells.count(cell => cell is :char('"' | '\'' | '[' | ']'))
-}
-
-// Returns all but the brackets, separators and spaces.
-fn values_of(formula: Formula) -> Text {
-  var text = ""
-  for at, kind in syntax.kinds_of(formula.cells) {
-    if kind is :word | :operator | :quoted { text.add(syntax.text_of(formula.cells[at..=at])) }
-  }
-
-  text
-}
-
-test "no command loses or reorders a value, even where the brackets don't balance" (
-  start: List<Piece>,
-  steps: List<(u16, Command)>,
-) {
-  var state = Editor(if each(true, false) { joined(start) } else { copy deep_formula })
-  for (place, command) in steps {
-    before = values_of(state.formula)
-    take_step(edit state, Step { place, action: :run(command) })
-    if command is :keep { continue }  // It's meant to drop values.
-
-    after = values_of(state.formula)
-    expect after == before or (command is :unwrap and lacks_one_word(after, before))
-  }
-}
-
-// Returns the words, quotes and operators, divided as a spreadsheet would divide them.
-fn terms(cells: [Cell]) -> List<Text> {
-  var found = List<Text>(), last_kind = syntax.Kind.blank
-  for at, kind in syntax.kinds_of(cells) {
-    text = syntax.text_of(cells[at..=at])
-    if kind is :word | :quoted | :operator {
-      continues = kind == last_kind
-        and (kind is not :operator or found[found.size - 1] + text is "<>" | "<=" | ">=")
-      if continues { found[found.size - 1].add(text) } else { found.push(text) }
-    }
-
-    last_kind = kind
-  }
-
-  found
-}
-
-// Returns the commas and semicolons outside quotes, but for the one at `skipped`.
-fn separators(formula: Formula, skipped: Int = -1) -> List<Cell> {
-  kinds = syntax.kinds_of(formula.cells)
-  List
-    .filled_by(kinds.size, at => at)
-    .filter(at => kinds[at] is :separator and at != skipped)
-    .map(at => formula.cells[at])
-}
-
-// Returns whether the only separator that's missing is one that follows an empty call.
-fn lacks_separator_after_empty_call(fewer: Formula, more: Formula) -> Bool {
-  shape = outline_of(more)
-  shape.groups.filter(group => group.is_empty and group.is_closed).any(group => {
-    separators(fewer) == separators(more, skipped: shape.after_spaces(group.end + 1))
-  })
-}
-
-fn unpaired_brackets(formula: Formula) -> Int {
-  shape = outline_of(formula)
-  shape.stray_closers.size + shape.groups.count(group => not group.is_closed)
-}
-
-// This is what the claims about commands leave out.
-test "no command joins or splits a value, loses a separator or unpairs a bracket" (
-  pieces: List<Piece>,
-) {
-  start = Editor(each(joined(pieces.first_items(10)), `F(1,5;G();2,5+H(,5)"a")x`)).formula
-  command = each(Command.all)
-  for cursor in 0..=start.cells.size {
-    here = Formula(start.cells, cursor)
-    after = edits.after_command(here, command, built_in).formula catch _ { continue }
-    expect unpaired_brackets(after) <= unpaired_brackets(start)
-
-    expect keeps_terms(command, here, after)
-    expect separators(after) == separators(start)
-      or (command is :keep
-        and separators(after) == parts_kept(here).flat_map(part => separators(part)))
-      or (command is :pull | :indent and lacks_separator_after_empty_call(after, start))
-      or (command is :push | :outdent and lacks_separator_after_empty_call(start, after))
-  }
-}
-
 test "a fix moves just the closer that its hint points to, and keeps every term" (
   pieces: List<Piece>,
 ) {
@@ -225,80 +121,4 @@ test "a fix moves just the closer that its hint points to, and keeps every term"
 // Returns all but the separators and spaces.
 fn skeleton(formula: Formula) -> List<Cell> {
   formula.cells.filter(cell => syntax.unquoted_kind(cell) is not :blank | :line_break | :separator)
-}
-
-// Every kind of term meets every other, across each bracket that the editor can move or remove.
-fn with_neighbors() -> Formula {
-  (left, right) = (neighbor(), neighbor())
-  drawn(
-    each(
-      "{left}F({right})",
-      "{left}F(){right}",
-      "{left}({right})",
-      "F({left}){right}",
-      "F({left}){right}\nx",
-      "F(x,\n{left}){right}",
-    )
-  )
-}
-
-fn neighbor() -> Str {
-  each("A1", `"a"`, "T[c]", "G(b)", "(b)", "<", ">", "=", "-", "%")
-}
-
-test "no command joins or splits the terms on each side of a bracket" {
-  start = with_neighbors()
-  for cursor in 0..=start.cells.size {
-    here = Formula(start.cells, cursor)
-    for command in Command.all {
-      after = edits.after_command(here, command, built_in).formula catch _ { continue }
-      expect keeps_terms(command, here, after)
-    }
-  }
-}
-
-test "typing or deleting a bracket joins or splits terms there, and not at its partner" {
-  cells = with_neighbors().cells
-  for at, cell in cells {
-    here = Formula(cells, at)
-    for bracket in ['(', ')'] {
-      after = typing.after_typing(here, :char(bracket), built_in) catch _ { continue }
-      expect terms(after.cells) == terms(here.with_inserted([Cell.char(bracket)]).cells)
-    }
-
-    if cell is not :char('(') { continue }
-    end = if cells[at + 1] is :char(')') { at + 2 } else { at + 1 }  // An empty pair goes as one.
-    expected = terms(cells[..at] + cells[end..])
-    expect terms(typing.after_typing(here, :delete, built_in).cells) == expected
-    expect terms(typing.after_typing(Formula(cells, at + 1), :backspace, built_in).cells)
-      == expected
-  }
-}
-
-// Returns what's in front of the current call, the cursor's argument, and what's after the call.
-fn parts_kept(formula: Formula) -> List<Formula> {
-  cells = formula.cells
-  (call, argument) = call_and_argument(formula)
-  [cells[..call.start], argument[..], cells[call.end + 1..]].map(part => Formula(part, 0))
-}
-
-fn keeps_terms(command: Command, before: Formula, after: Formula) -> Bool {
-  if command is :keep {
-    return terms(after.cells) == parts_kept(before).flat_map(part => terms(part.cells))
-  }
-
-  (was, now) = (terms(before.cells), terms(after.cells))
-  now == was or (command is :unwrap and lacks_one_term(now, was))
-}
-
-fn lacks_one_term(shorter: [Text], longer: [Text]) -> Bool {
-  List.filled_by(longer.size, at => at).any(at => longer[..at] + longer[at + 1..] == shorter)
-}
-
-fn lacks_one_word(after: Str, before: Str) -> Bool {
-  gone = before.size - after.size
-  gone > 0 and List.filled_by(after.size + 1, at => at).any(at => {
-    before[..at] + before[at + gone..] == after
-      and before[at..at + gone].chars.all(char => syntax.unquoted_kind(:char(char)) is :word)
-  })
 }
