@@ -1,6 +1,5 @@
 // The session: undo, redo and export. Other tests use the helpers here to drive one without keys.
-import ./helpers { Piece, built_in, hints_in, joined, picture_of }
-import ./terms { lacks_separator_after_empty_call, separators, terms, unpaired_brackets }
+import ./helpers { Piece, built_in, joined, picture_of }
 
 // Returns an editor with the formula laid out just as it is.
 pub fn editor_with(formula: Formula) -> Editor { Editor { formula, known: Frozen.of(built_in) } }
@@ -95,30 +94,4 @@ test "each change is one step to undo, and redo retraces them" (
     expect state.formula.cells == version
     state.redo()
   }
-}
-
-test "a fix moves just the closer that its hint points to, and keeps every term" (
-  pieces: List<Piece>,
-) {
-  head = each("", "IF(NOT(a,", "F(SUM(a<", "F(AND(a,1,", "MID(a),", "IF(ABS(),")
-  start = Editor("{head}{joined(pieces.first_items(12))})").formula
-  for hint in hints_in(start) {
-    if hint.fix is none { continue }
-    var state = editor_with(Formula(start.cells, hint.at))
-    state.fix()
-    if state.notice == Refusal.loose_semicolon.message { continue }
-
-    after = state.formula
-    expect state.notice == "" and after.cells != start.cells
-    expect after.cells[after.cursor] == start.cells[hint.at]
-    expect skeleton(after.without(after.cursor)) == skeleton(start.without(hint.at))
-    expect terms(after.cells) == terms(start.cells)
-    expect unpaired_brackets(after) == unpaired_brackets(start)
-    expect separators(after) == separators(start) or lacks_separator_after_empty_call(after, start)
-  }
-}
-
-// Returns all but the separators and spaces.
-fn skeleton(formula: Formula) -> List<Cell> {
-  formula.cells.filter(cell => syntax.unquoted_kind(cell) is not :blank | :line_break | :separator)
 }

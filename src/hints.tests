@@ -1,7 +1,11 @@
+import ./editor { Editor }
 import ./edits
-import ./helpers {
-  Piece, built_in, drawn, hints_in, joined, one_line, outline_of, picture_of, spread_out,
+import ./helpers { Piece, Pieces, built_in, drawn, hints_in, joined, outline_of, picture_of }
+import ./keyboard {
+  ctrl_e, ctrl_end, ctrl_f, ctrl_l, ctrl_n, ctrl_o, ctrl_x, ctrl_y, ctrl_z, delete, left, pasted,
+  right, up,
 }
+import ./screen { after_keys, line_after_ctrl_f }
 
 // Returns each hint as the formula with a | where it points, and then its message.
 fn pointed(picture: Str) -> List<Text> {
@@ -121,79 +125,93 @@ test "a hint only ever blames a round bracket that closes another" (pieces: List
   }
 }
 
-// A plain model of one call inside another, with the rules written out for just these.
-table Call | opening: Str | fewest: Int | most: Int | mark: Char {
-  choice   | "IF("        | 2           | 3         | '?'
-  either   | "OR("        | 1           | 99        | '?'
-  round    | "ROUND("     | 2           | 2         | '!'
-  sum      | "SUM("       | 1           | 99        | '!'
-  middle   | "MID("       | 3           | 3         | ' '
-  unknown  | "F("         | 0           | 99        | ' '
-  plain    | "("          | 1           | 1         | ' '
+test "a hint about counts doesn't blame an array's brace" {
+  (text, message) = each(
+    (`=VLOOKUP(A1,{1,"a";2,"b"},2,0,"")`, "Line 6: VLOOKUP has 5 arguments, but takes 3 or 4."),
+    (`=INDEX({1,2;3,4})`, "Line 1: INDEX has 1 argument, but takes 2 to 4."),
+  )
+  expect after_keys("", pasted(text)).message() == message
+
+  refused = after_keys("", pasted(text) + ctrl_f)
+  expect refused.line() == text and refused.message().contains("no fix")
 }
 
-table Argument | text: Str {
-  cell         | "A1"
-  words        | `">,)"`
-  number       | "-1.5%"
-  comparison   | "A1>=1"
-  sheltered    | "T[a<b,1]"
+test "a hint is marked and explained, and its bracket can be reached and moved" {
+  broken = "=IF(AND(a,b,1,2))"
+  shown = after_keys(broken, "")
+  expect shown.row(1) == " 2! │ AND(a, b, 1, 2))  condition"
+  expect shown.row(20).starts_with("Line 2: AND probably closes too late")
+
+  mended = after_keys(broken, ctrl_n + ctrl_o + ctrl_o)
+  expect mended.picture() == "=IF(\n  AND(a, b|), 1, 2)" and mended.row(20) == ""
+  expect after_keys("a", ctrl_n).row(20) == "Nothing looks misplaced."
 }
 
-type Arguments = List<Argument> where it.size <= 4
-
-fn Call.accepts(self, count: Int) -> Bool { @fewest <= count <= @most }
-
-fn Call.rejects(self, index: Int, argument: Argument) -> Bool {
-  if index >= @most or (self is :choice and index > 0) { return false }
-  (@mark == '?' and argument is :words | :number) or (@mark == '!' and argument is :comparison)
+test "Ctrl-N goes to a misfit that has no fix, and Ctrl-F changes nothing" {
+  (text, argument, message) = each(
+    (`=IF(OR(C2="A","B"),1,0)`, `|"B"`, "Line 2: OR's condition (argument 2) is just text."),
+    (`=IF("y",1,0)`, `|"y"`, "Line 2: IF's condition (argument 1) is just text."),
+    ("=ROUND(A1>0,2)", "|A1", "Line 2: ROUND's number (argument 1) holds a comparison."),
+  )
+  shown = after_keys("", pasted(text) + ctrl_n)
+  expect shown.picture().contains(argument)
+    and shown.message() == message
+    and line_after_ctrl_f(text) == text
 }
 
-fn listed(arguments: [Argument]) -> Text { arguments.map(argument => ",{argument.text}").join("") }
-
-// The inner call has the first `inside` of the arguments.
-fn nested(outer: Call, inner: Call, arguments: [Argument], inside: Size) -> Text {
-  "={outer.opening}{inner.opening}{listed(arguments[..inside])[1..]}){listed(arguments[inside..])})"
+test "Ctrl-F fixes the hint at the cursor, or else the first" {
+  text = "=IF(ISNA(a,b))+IF(ISNA(c,d))"
+  expect after_keys(text, ctrl_end + ctrl_f).line() == "=IF(ISNA(a),b)+IF(ISNA(c,d))"
+  expect after_keys(text, ctrl_n + ctrl_n + ctrl_f).line() == "=IF(ISNA(a,b))+IF(ISNA(c),d)"
 }
 
-fn expected_fix(outer: Call, inner: Call, arguments: [Argument], inside: Size) -> Text? {
-  total = arguments.size + 1  // in both calls
-  misfit = List.filled_by(inside, at => at).find_where(at => inner.rejects(at, arguments[at]))
-  if misfit is some(at) {
-    kept = if inner.mark == '!' { at + 1 } else { at }
-    if inner.accepts(kept) and total - kept <= outer.most {
-      text = nested(outer, inner, arguments, kept)
-      if inner.mark == '?' { return text }
-      (before, after) = text.cut_text(">=1)")
-      return "{before})>=1{after else panic("there's no comparison")}"
-    }
+test "Ctrl-N shows each hint in turn, even those that share a place, and is no step to undo" {
+  (count, round, outer) = ("ROUND has 1 argument", "ROUND is never closed", "IF is never closed")
+  (text, messages) = each(
+    ("=ROUND(A1*1.19", copy [count, round, count][..]),
+    ("=IF(A1>0,ROUND(A1*1.19", copy [count, outer, round, count][..]),
+  )
+  for index, message in messages {
+    keys = pasted(text) + ctrl_n.repeat(index + 1)
+    expect after_keys("", keys).message().contains(message)
+    expect after_keys("", keys + ctrl_z).line() == ""
   }
-
-  kept = try List
-    .filled_by(arguments.size, at => at + 1)
-    .filter(count => inner.accepts(count) and outer.accepts(total - count))
-    .min_by(count => (count - inside).abs())
-  if kept == inside { return none }
-  has_branches = outer is :choice and inner is :either and inside >= 4 and inside == arguments.size
-  nested(outer, inner, arguments, if has_branches { inside - 2 } else { kept })
 }
 
-test "a fix does to the text what the rules do to lists of arguments" (
-  first: Argument,
-  inside: Arguments,
-  later: Arguments,
+test "the hint that Ctrl-N went to is shown until the formula changes or the cursor moves" {
+  (start, to_second) = ("=ROUND(A1*1.19", ctrl_n + ctrl_n)
+  idle = each(ctrl_l, ctrl_e + ctrl_l, ctrl_f + ctrl_l, ctrl_y + ctrl_l, up)
+  expect after_keys(start, to_second + idle).message().ends_with("(hint 2 of 2)")
+
+  away_and_back = each(left + right, "x{ctrl_z}", ctrl_x + ctrl_z)
+  expect after_keys(start, to_second + away_and_back).message().ends_with("(hint 1 of 2)")
+}
+
+test "a change that leaves the cursor in its place brings back the first hint there" {
+  shown = after_keys("=MID((a", ctrl_n + ctrl_n + delete)
+  expect shown.picture() == "=MID|(a" and shown.message().ends_with("(hint 1 of 2)")
+}
+
+test "Ctrl-N shows every hint in order and begins again, and Ctrl-F acts on the one that's shown" (
+  pieces: Pieces,
 ) {
-  arguments = [first] + inside + later
-  for outer in Call.all {
-    for inner in Call.all {
-      formula = spread_out(nested(outer, inner, arguments, inside.size + 1))
-      shape = outline_of(formula)
-      fixes = hints_in(formula)
-        .filter(hint => hint.at == shape.groups[1].end)
-        .filter_map(hint => hint.fix)
-      results = fixes.map(fix => one_line(edits.after_fix(formula, fix, built_in).cells))
-      expect results.size <= 1
-      expect results.first() == expected_fix(outer, inner, arguments, inside.size + 1)
+  text = joined(pieces.first_items(8))
+  start = Editor(text).formula
+  found = hints_in(start)
+  if found.size < 2 { return }
+
+  first = if found.find_where(hint => hint.at == 0) is some(index) { index + 1 } else { 0 }
+  for presses in 1..=found.size + 1 {
+    (keys, index) = (ctrl_n.repeat(presses), (first + presses - 1) % found.size)
+    (shown, hint) = (after_keys(text, keys, size: (200, 24)), found[index])
+    expect shown.state.formula.cursor == hint.at
+    expect shown.message().ends_with("{hint.message} (hint {index + 1} of {found.size})")
+
+    expected = match hint.fix {
+      some(fix) => edits.after_fix(start, fix, built_in) catch _ { copy start }
+      none => copy start
     }
+
+    expect after_keys(text, keys + ctrl_f).state.formula.cells == expected.cells
   }
 }

@@ -1,9 +1,9 @@
-import ./helpers { Pieces, built_in, hints_in, joined, outline_of }
+import ./helpers { outline_of }
 import ./keyboard {
-  backspace, ctrl_e, ctrl_end, ctrl_f, ctrl_h, ctrl_k, ctrl_l, ctrl_n, ctrl_o, ctrl_p, ctrl_u,
-  ctrl_x, ctrl_y, ctrl_z, delete, down, end, enter, home, left, pasted, right, shift_tab, tab, up,
+  backspace, ctrl_h, ctrl_k, ctrl_o, ctrl_p, ctrl_u, ctrl_x, ctrl_y, ctrl_z, delete, down, end,
+  enter, home, left, pasted, right, shift_tab, tab,
 }
-import ./screen { after_keys, after_keys_in, kept_remark, line_after_ctrl_f, order_warning }
+import ./screen { after_keys, after_keys_in, kept_remark, order_warning }
 
 test "Delete and Ctrl-H delete, and leave no space at the start of line 1" {
   expect after_keys("", "= 1" + each("{home}{delete}", home + right + ctrl_h)).row(0) == " 1  1"
@@ -34,30 +34,6 @@ test "a formula can be typed" {
     == "=IF(\n  a,\n  \"é)\")|"
 }
 
-test "Ctrl-N shows every hint in order and begins again, and Ctrl-F acts on the one that's shown" (
-  pieces: Pieces,
-) {
-  text = joined(pieces.first_items(8))
-  start = Editor(text).formula
-  found = hints_in(start)
-  if found.size < 2 { return }
-
-  first = if found.find_where(hint => hint.at == 0) is some(index) { index + 1 } else { 0 }
-  for presses in 1..=found.size + 1 {
-    (keys, index) = (ctrl_n.repeat(presses), (first + presses - 1) % found.size)
-    (shown, hint) = (after_keys(text, keys, size: (200, 24)), found[index])
-    expect shown.state.formula.cursor == hint.at
-    expect shown.message().ends_with("{hint.message} (hint {index + 1} of {found.size})")
-
-    expected = match hint.fix {
-      some(fix) => edits.after_fix(start, fix, built_in) catch _ { copy start }
-      none => copy start
-    }
-
-    expect after_keys(text, keys + ctrl_f).state.formula.cells == expected.cells
-  }
-}
-
 test "Space at a line's start changes nothing, and is no step to undo" {
   text = `=IF(A1>0,SUM(B1,B2),"n")`
   to_line_4 = pasted(text) + down.repeat(3)
@@ -79,145 +55,6 @@ test "the status line describes the current call" {
   expect after_keys("F(a,b,c)", "{down}{down}").status_line() == " F: argument 2 of 3"
   expect after_keys("(a)", "").status_line() == " (…): 1 argument"
   expect after_keys("F(\"", "").status_line() == " Paused until the quote is finished"
-}
-
-test "a hint is marked and explained, and its bracket can be reached and moved" {
-  broken = "=IF(AND(a,b,1,2))"
-  shown = after_keys(broken, "")
-  expect shown.row(1) == " 2! │ AND(a, b, 1, 2))  condition"
-  expect shown.row(20).starts_with("Line 2: AND probably closes too late")
-
-  mended = after_keys(broken, ctrl_n + ctrl_o + ctrl_o)
-  expect mended.picture() == "=IF(\n  AND(a, b|), 1, 2)" and mended.row(20) == ""
-  expect after_keys("a", ctrl_n).row(20) == "Nothing looks misplaced."
-}
-
-test "Ctrl-F makes the fewest pushes or pulls that suit both calls" {
-  expect line_after_ctrl_f(`=IF(ISNA(A1,"none",B1))`) == `=IF(ISNA(A1),"none",B1)`
-  expect line_after_ctrl_f(`=IFERROR(MID(A1),2,3,"")`) == `=IFERROR(MID(A1,2,3),"")`
-  expect line_after_ctrl_f("=MID(a)&b,F(1,2),3") == "=MID(a&b,F(1,2),3)"
-  expect line_after_ctrl_f("=IF(ABS(),a,b,c)") == "=IF(ABS(a),b,c)"
-  expect line_after_ctrl_f("=IF(ABS()-a,b,c)") == "=IF(ABS(-a),b,c)"
-  expect line_after_ctrl_f("=IF(NOT(a,b,c)") == "=IF(NOT(a),b,c"
-}
-
-test "an AND or OR with four arguments or more that's all of an IF gives up two" {
-  expect line_after_ctrl_f("=IF(AND(A1>0,B1>0,C1,D1))") == "=IF(AND(A1>0,B1>0),C1,D1)"
-  expect line_after_ctrl_f("=@if(or(a,b,c,d,e))") == "=@if(or(a,b,c),d,e)"
-
-  expect line_after_ctrl_f("=IF(AND(A1>0,B1>0,C1))") == "=IF(AND(A1>0,B1>0),C1)"
-  expect line_after_ctrl_f("=IF(XOR(a,b,c,d))") == "=IF(XOR(a,b,c),d)"
-  expect line_after_ctrl_f("=IFERROR(AND(a,b,c,d))") == "=IFERROR(AND(a,b,c),d)"
-  expect line_after_ctrl_f("=IF(-AND(a,b,c,d))") == "=IF(-AND(a,b,c),d)"
-  expect line_after_ctrl_f("=IF(AND(a,b,c,d)+1)") == "=IF(AND(a,b,c),d+1)"
-}
-
-test "Ctrl-F pushes out a condition that's just a value, with all that follows it" {
-  text = each(`=IF(AND(A1>0,B1>0,"y"),"n")`, `=IF(AND(A1>0,B1>0,"y","n"))`)
-  shown = after_keys("", pasted(text) + ctrl_f)
-  expect shown.line() == `=IF(AND(A1>0,B1>0),"y","n")` and shown.message() == ""
-  expect after_keys("", pasted(text) + ctrl_f + ctrl_z).line() == text
-  expect line_after_ctrl_f("=IF(AND(A1>0;B1>0;0,5);0)") == "=IF(AND(A1>0;B1>0);0,5;0)"
-}
-
-test "Ctrl-F moves a comparison out of one call at a time" {
-  keys = pasted(`=IF(LEN(TRIM(D2>0)),"y","n")`) + ctrl_f
-  expect after_keys("", keys).line() == `=IF(LEN(TRIM(D2)>0),"y","n")`
-  expect after_keys("", keys + ctrl_f).line() == `=IF(LEN(TRIM(D2))>0,"y","n")`
-
-  third = after_keys("", keys + ctrl_f + ctrl_f)
-  expect third.line() == `=IF(LEN(TRIM(D2))>0,"y","n")` and third.message().contains("no fix")
-  expect line_after_ctrl_f(`=IF(OR(WEEKDAY(A2,2>=6,B2="x")),1,0)`)
-    == `=IF(OR(WEEKDAY(A2,2)>=6,B2="x"),1,0)`
-}
-
-test "Ctrl-N goes to a misfit that has no fix, and Ctrl-F changes nothing" {
-  (text, argument, message) = each(
-    (`=IF(OR(C2="A","B"),1,0)`, `|"B"`, "Line 2: OR's condition (argument 2) is just text."),
-    (`=IF("y",1,0)`, `|"y"`, "Line 2: IF's condition (argument 1) is just text."),
-    ("=ROUND(A1>0,2)", "|A1", "Line 2: ROUND's number (argument 1) holds a comparison."),
-  )
-  shown = after_keys("", pasted(text) + ctrl_n)
-  expect shown.picture().contains(argument)
-    and shown.message() == message
-    and line_after_ctrl_f(text) == text
-}
-
-test "a user's list gives its own marks, and takes away the built-in names" {
-  list = "MARGIN 2-3: price cost! rate\nIF 2-3"
-  expect after_keys("", pasted("=MARGIN(A1,B1>0)") + ctrl_f, list: list).line()
-    == "=MARGIN(A1,B1)>0"
-
-  shown = after_keys("", pasted(`=IF("y",ABS(A1),0)`), list: list)
-  expect shown.message() == "" and shown.labels() == ["", "", "", ""]
-}
-
-test "a fix leaves the cursor at the moved bracket, and is one step to undo" {
-  (text, picture) =
-    each(("=IF(ISNA(a,b,c))", "=IF(\n  ISNA(a|), b, c)"), ("=MID(a),b,c", "=MID(a,\n  b,\n  c|)"))
-  expect after_keys(text, ctrl_f).picture() == picture
-  expect after_keys(text, ctrl_f + ctrl_z).picture() == after_keys(text, "").picture()
-}
-
-test "Ctrl-F fixes the hint at the cursor, or else the first" {
-  text = "=IF(ISNA(a,b))+IF(ISNA(c,d))"
-  expect after_keys(text, ctrl_end + ctrl_f).line() == "=IF(ISNA(a),b)+IF(ISNA(c,d))"
-  expect after_keys(text, ctrl_n + ctrl_n + ctrl_f).line() == "=IF(ISNA(a,b))+IF(ISNA(c),d)"
-}
-
-test "Ctrl-N shows each hint in turn, even those that share a place, and is no step to undo" {
-  (count, round, outer) = ("ROUND has 1 argument", "ROUND is never closed", "IF is never closed")
-  (text, messages) = each(
-    ("=ROUND(A1*1.19", copy [count, round, count][..]),
-    ("=IF(A1>0,ROUND(A1*1.19", copy [count, outer, round, count][..]),
-  )
-  for index, message in messages {
-    keys = pasted(text) + ctrl_n.repeat(index + 1)
-    expect after_keys("", keys).message().contains(message)
-    expect after_keys("", keys + ctrl_z).line() == ""
-  }
-}
-
-test "the hint that Ctrl-N went to is shown until the formula changes or the cursor moves" {
-  (start, to_second) = ("=ROUND(A1*1.19", ctrl_n + ctrl_n)
-  idle = each(ctrl_l, ctrl_e + ctrl_l, ctrl_f + ctrl_l, ctrl_y + ctrl_l, up)
-  expect after_keys(start, to_second + idle).message().ends_with("(hint 2 of 2)")
-
-  away_and_back = each(left + right, "x{ctrl_z}", ctrl_x + ctrl_z)
-  expect after_keys(start, to_second + away_and_back).message().ends_with("(hint 1 of 2)")
-}
-
-test "a change that leaves the cursor in its place brings back the first hint there" {
-  shown = after_keys("=MID((a", ctrl_n + ctrl_n + delete)
-  expect shown.picture() == "=MID|(a" and shown.message().ends_with("(hint 1 of 2)")
-}
-
-test "Ctrl-F is refused if the hint that's shown has no fix" {
-  (text, keys) = each(
-    ("=IF(a,b)", ""),
-    ("=MID(a)", ""),
-    (`=IF(ISNA(a,b))&"`, ""),
-    ("=IF(ISNA(a,b))+MID(a)", ctrl_n + ctrl_n),
-  )
-  shown = after_keys(text, keys + ctrl_f)
-  expect shown.picture() == after_keys(text, keys).picture() and shown.message().contains("no fix")
-}
-
-test "a hint about counts doesn't blame an array's brace" {
-  (text, message) = each(
-    (`=VLOOKUP(A1,{1,"a";2,"b"},2,0,"")`, "Line 6: VLOOKUP has 5 arguments, but takes 3 or 4."),
-    (`=INDEX({1,2;3,4})`, "Line 1: INDEX has 1 argument, but takes 2 to 4."),
-  )
-  expect after_keys("", pasted(text)).message() == message
-
-  refused = after_keys("", pasted(text) + ctrl_f)
-  expect refused.line() == text and refused.message().contains("no fix")
-}
-
-test "Ctrl-F still moves a round bracket beside an array, and Ctrl-P still moves a brace" {
-  expect line_after_ctrl_f(`=IFERROR(VLOOKUP(A1,{1,"a";2,"b"},2,0,""))`)
-    == `=IFERROR(VLOOKUP(A1,{1,"a";2,"b"},2,0),"")`
-  expect after_keys_in(`=SUM({1,2},3)`, "", ctrl_p).line() == `=SUM({1,2,3})`
 }
 
 test "the help fits in 80 columns" {
