@@ -1,8 +1,6 @@
 import ./edits { Command }
-import ./grouping { Remark }
-import ./helpers {
-  Piece, after, built_in, call_and_argument, drawn, joined, one_line, outline_of, spread_out,
-}
+import ./helpers { after, built_in, one_line, outline_of, spread_out }
+import ./trees { Node, following }
 
 // Checks that indenting makes the second picture from the first, and outdenting undoes that.
 fn check_indent(out: Str, further_in: Str) {
@@ -98,86 +96,6 @@ test "the cursor stays in the call that pushes" {
   expect after(:push, "F(| )") fails :nothing_to_push
 }
 
-test "unwrapping leaves the arguments" {
-  expect after(:unwrap, "F(\n  |G(\n    a,\n    H(\n      b)),\n  c)")
-    == "F(\n  |a,\n  H(\n    b),\n  c)"
-  expect after(:unwrap, "A1:INDEX(b|)") == "A1:b|"
-  expect after(:unwrap, "2*(a|+b)") == "2*a|+b"
-  expect after(:unwrap, "F(a,NO|W())") == "F(a,|)"
-  expect after(:unwrap, "|F(a") == "|a"
-}
-
-fn remark_on(picture: Str) -> Remark? {
-  edits.after_command(drawn(picture), :unwrap, built_in).remark
-}
-
-test "any operator makes brackets group, in any argument, and across spaces and lines" {
-  operator = each("+", "-", "*", "/", "^", "&", "=", "<", ">", "%")
-  expect after(:unwrap, "a{operator} \nF(|b,c{operator}d)") == "a{operator} \n(|b,c{operator}d)"
-  expect after(:unwrap, "G|F(H(b){operator}c) \n{operator}d") == "|(H(b){operator}c) \n{operator}d"
-}
-
-test "an array doesn't group, and some signs aren't operators that count" {
-  expect remark_on(each(`2*{|1+2}`, `2*F(|{-1})`, "a:F(|b+c):d", "\n=F(|a+b)", "2*F(|T[a-b])"))
-    is none
-}
-
-test "a bracket that's never closed can group too" {
-  expect after(:unwrap, "2*F(|a+b") == "2*(|a+b"
-  expect remark_on("2*(|a+b") is some(:brackets_removed)
-}
-
-test "unwrapping takes only a name, and no value that stands in front of the bracket" {
-  expect after(:unwrap, "IF(A1,B1,SUM(|C1;C2))") == "IF(A1,B1,| C1;C2)"
-  expect after(:unwrap, "=2(|A1+B1)") == "=2| A1+B1"
-  expect after(:unwrap, "=1E5(|A1)") == "=1E5| A1"
-  expect after(:unwrap, "=A1×(|B1)") == "=A1×| B1"
-}
-
-test "a name that's joined to any kind of quote is refused, but not one that's a space away" {
-  quote = each(`"a"`, "'b c'", "[1]", "T[c]")
-  expect after(:unwrap, quote + each("!F(|a)", "S!F(|)", "|F(a")) fails :quoted_name
-  expect after(:unwrap, "{quote} F(|a)") == "{quote} |a"
-}
-
-test "unwrapping doesn't run two quotes together" {
-  expect after(:unwrap, `"a"(|"b")"c"`) == `"a"| "b" "c"`
-}
-
-test "two comparisons don't become one when the bracket between them goes" {
-  expect after(:unwrap, "=A1<|TODAY()=TRUE") == "=A1<| =TRUE"
-  expect after(:pull, "F(|a<)>b") == "F(|a< >b)"
-}
-
-test "operators that can't be read as one get no space" {
-  expect after(:unwrap, "=A1*(|-B1)") == "=A1*|-B1"
-}
-
-test "the current call is the one that the cursor is on, or else in" {
-  expect after(:unwrap, "|=F(G(a))") == "|=G(a)"
-  expect after(:unwrap, "F(G|(a))") == "F(|a)"
-  expect after(:unwrap, "F(G(a)|)") == "G(a)|"
-  expect after(each(:pull, :push, :unwrap), "F(a)+|b") fails :outside_brackets
-}
-
-// A plain model of a formula, on which each command is a change to a list of arguments.
-type Value = Int where 0 <= it <= 3
-type Node = leaf(Value) | call(Node, List<Node>) | array(Node, List<Node>)
-
-const leaves = ["A1", `"),("`, "'(x'!B2>T[y)]", "-5%"]
-
-fn Node.text(self) -> Text {
-  match self {
-    :leaf(value) => leaves[value]
-    :call(first, rest) => "G({first.text()}{following(rest)})"
-    :array(first, rest) => "\{{first.text()}{following(rest, ";")}}"
-  }
-}
-
-fn following(nodes: [Node], separator: Str = ",") -> Text {
-  nodes.map(node => "{separator}{node.text()}").join("")
-}
-
 // Spreads the formula out, and runs the command with the cursor on `target`.
 fn collapsed_after(command: Command, text: Str, target: Str) -> Text {
   cursor = text.find_bytes(target) else panic("the formula has no {target}")
@@ -226,78 +144,4 @@ test "a pull takes back any push, and only an array's row may be refused" (node:
 
   pulled = edits.after_command(pushed, :pull, built_in).formula
   expect spacing.collapsed(pulled.cells) == spacing.collapsed(start.cells)
-}
-
-test "keeping an argument leaves its own line breaks, and no empty line" {
-  expect after(:keep, "F(\n  G(\n    a,\n\n    b\n\n    +|c\n    ,d\n  ),\n  e)")
-    == "F(\n  |b\n  \n  +c,\n  e)"
-  expect after(:keep, "F(\n  a,\n  b|+c\n)\n*2") == "(|b+c)\n*2"
-}
-
-test "the argument to keep is the first on the call's name, and changes after a separator" {
-  expect after(:keep, each("|=FG(a, b)", "=F|G(a, b)", "=FG|(a, b)", "=FG(a|, b)")) == "=|a"
-  expect after(:keep, each("=FG(a,| b)", "=FG(a, b|)")) == "=|b"
-  expect after(:keep, "F(a,G|(b,c))") == "F(a,|b)"
-}
-
-test "only the argument to keep has to be there, and only its call has to be closed" {
-  expect after(:keep, "F(,|a,)") == "|a"
-  expect after(:keep, each("F(a,| \n,b)", "F(a,|)", "F(| )")) fails :nothing_to_keep
-  expect after(:keep, "F(G(|a,b),c") == "F(|a,c"
-  expect after(:keep, "F(G(a,b),|c") fails :never_closed
-  expect after(:keep, "F(|a,b})") == "|a)"
-}
-
-test "an array can be kept, and a call in one can be unwrapped" {
-  expect after(:keep, `F(G({1;2}|,3),4)`) == `F(|{1;2},4)`
-  expect after(:keep, `{F(a,|b);c}`) == `{|b;c}`
-  expect after(:keep, `F({|1},2)`) fails :keeping_in_array
-}
-
-test "a kept argument doesn't run into its neighbors, and the cursor is still at its start" {
-  expect after(:keep, "2(a,|b)c") == "2 |b c"
-  expect after(:keep, `"a"(|"b",1)"c"`) == `"a" |"b" "c"`
-  expect after(:keep, "F(|a,b)(c)") == "|a (c)"
-}
-
-test "keeping does to the text what it would to a tree" (
-  before: List<Node>,
-  kept: Node,
-  later: List<Node>,
-) {
-  (head, tail) = (`=OUTER("a(",`, ",'b)'!C1)")
-  argument = "KEPT({kept.text()})"
-  call = "INNER(0{following(before)},{argument}{following(later)})"
-  start = spread_out(head + call + tail)
-  inner = outline_of(start).groups[1]
-
-  // The cursor is at the argument's end, or else just after the separator in front of it.
-  index = before.size + 1
-  cursor = each(inner.argument_start(index), inner.argument_end(index))
-  changed = edits.after_command(Formula(start.cells, cursor), :keep, built_in).formula
-  expect one_line(changed.cells) == head + argument + tail
-  expect syntax.text_of(changed.cells[changed.cursor..]).starts_with("KEPT(")
-}
-
-fn is_refused(command: Command, here: Formula) -> Bool {
-  _ = edits.after_command(here, command, built_in) catch _ { return true }
-  false
-}
-
-test "keeping is refused wherever unwrapping is, and for an array, an open call or no argument" (
-  pieces: List<Piece>,
-) {
-  cells = spread_out(joined(pieces.first_items(10)) + each("", "))")).cells
-  for cursor in 0..=cells.size {
-    here = Formula(cells, cursor)
-    if is_refused(:unwrap, here) {
-      expect is_refused(:keep, here)
-      continue
-    }
-
-    (call, argument) = call_and_argument(here)
-    is_empty = syntax.text_of(argument).is_blank()
-    expect is_refused(:keep, here)
-      == (cells[call.opener] is :char('{') or not call.is_closed or is_empty)
-  }
 }

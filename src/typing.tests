@@ -1,5 +1,6 @@
 import ./helpers { Piece, built_in, drawn, joined, outline_of, picture_of, spread_out }
-import ./spacing
+import ./keyboard { ctrl_z, down, pasted, tab }
+import ./screen { after_keys }
 
 fn typed_into(start: Formula, text: Str) -> Formula {
   var current = copy start
@@ -109,4 +110,14 @@ test "typing a whole value anywhere adds just what was typed" (pieces: List<Piec
   value = `+G(H(1),"a)",{2},T[(])+`
   expected = here.with_inserted(syntax.cells_of(value))
   expect spacing.collapsed(typed_into(here, value).cells) == spacing.collapsed(expected.cells)
+}
+
+test "Space at a line's start changes nothing, and is no step to undo" {
+  text = `=IF(A1>0,SUM(B1,B2),"n")`
+  to_line_4 = pasted(text) + down.repeat(3)
+  spaced = after_keys("", "{to_line_4} ")
+  expect spaced.picture() == "=IF(\n  A1>0,\n  SUM(B1, B2),\n  |\"n\")" and spaced.message() == ""
+  expect after_keys("", "{to_line_4} {tab}").line() == `=IF(A1>0,SUM(B1,B2,"n"))`
+  expect after_keys("", "{to_line_4} {tab}{ctrl_z}").line() == text
+  expect after_keys("", "{to_line_4} {ctrl_z}").line() == ""
 }
