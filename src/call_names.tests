@@ -3,7 +3,7 @@ import ./editor { Action, Step, editor_with, take_step }
 import ./edits { Command }
 import ./formula { Formula }
 import ./helpers { Piece, hints_in, joined, outline_of, spread_out, with_spaces }
-import ./keyboard { ctrl_f, ctrl_k, ctrl_u, end, enter, left, pasted, shift_tab, tab, up }
+import ./keyboard { ctrl_f, ctrl_k, ctrl_u, down, end, enter, left, pasted, shift_tab, tab, up }
 import ./screen { after_keys, after_keys_in, line_after_ctrl_f }
 import ./syntax { Cell }
 
@@ -12,6 +12,14 @@ test "a known name that's a space from its bracket is a call, with lines and lab
   expect shown.labels() == ["", "condition", "then", "else"] and shown.message() == ""
   expect shown.status_line() == " IF: 3 arguments (takes 2 or 3)"
   expect shown.line() == "=IF (A1=1,SUM (1,2),3)"
+}
+
+test "a known name may have a prefix as well as a space" {
+  start = pasted("=_xlfn.IFS (A1>0,1,TRUE,2)")
+  shown = after_keys("", start)
+  expect shown.labels() == ["", "condition", "then", "condition", "then"]
+  expect shown.status_line() == " _xlfn.IFS: 4 arguments (takes 2, then pairs)"
+  expect after_keys("", start + down + down + ctrl_k).line() == "=1"
 }
 
 test "a call with a space before its bracket gets the hints that it would without" {

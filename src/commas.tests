@@ -3,7 +3,8 @@ import ./edits { Command }
 import ./formula { Formula }
 import ./helpers { after, outline_of }
 import ./keyboard {
-  backspace, ctrl_end, ctrl_f, ctrl_home, ctrl_k, ctrl_u, ctrl_x, ctrl_y, ctrl_z, down, end, pasted,
+  backspace, ctrl_end, ctrl_f, ctrl_home, ctrl_k, ctrl_o, ctrl_p, ctrl_r, ctrl_u, ctrl_x, ctrl_y,
+  ctrl_z, down, end, left, pasted,
 }
 import ./screen { after_keys, kept_remark }
 import ./syntax
@@ -92,4 +93,22 @@ test "a semicolon moves freely where it changes no comma, or goes back into its 
 test "a fix can't turn commas into decimal points" {
   shown = after_keys(`={MID(a),1;2}`, ctrl_f)
   expect shown.line() == `={MID(a),1;2}` and shown.message().contains("array's semicolon")
+}
+
+test "a dropped semicolon is remembered through a push, a spread and a paste" {
+  keys = pasted("=IFERROR(ABS(A1*1,19);0)") + ctrl_k
+  expect after_keys("", keys + ctrl_o).line() == "=ABS();A1*1,19"
+  expect after_keys("", keys + ctrl_r + ctrl_k).line() == "=A1*1,19"
+
+  shown = after_keys("", keys + ctrl_end + pasted("+ABS(0,5)"))
+  expect shown.line() == "=ABS(A1*1,19)+ABS(0,5)" and shown.message() == ""
+}
+
+test "a semicolon that's pulled into braces is remembered, unlike one that's pasted there" {
+  keys = pasted(`=SUM({1};2)*ABS(1,5)`) + down + ctrl_p
+  pulled = after_keys("", keys)
+  expect pulled.line() == `=SUM({1;2})*ABS(1,5)` and pulled.message() == ""
+  expect after_keys("", keys + ctrl_end + left + ctrl_k).line() == `=SUM({1;2})*1,5`
+  expect after_keys("", pasted(`=SUM({1;2})*ABS(1,5)`)).message()
+    == "Line 3: ABS has 2 arguments, but takes 1."
 }

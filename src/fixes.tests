@@ -29,6 +29,11 @@ test "an AND or OR with four arguments or more that's all of an IF gives up two"
   expect line_after_ctrl_f("=IF(AND(a,b,c,d)+1)") == "=IF(AND(a,b,c),d+1)"
 }
 
+test "an OR with one argument is the likelier to blame, but not if its name has a prefix" {
+  expect line_after_ctrl_f("=IF(A1,IF(OR(B1),C1,1,2))") == "=IF(A1,IF(OR(B1,C1),1,2))"
+  expect line_after_ctrl_f("=IF(A1,IF(@OR(B1),C1,1,2))") == "=IF(A1,IF(@OR(B1),C1,1),2)"
+}
+
 test "Ctrl-F pushes out a condition that's just a value, with all that follows it" {
   text = each(`=IF(AND(A1>0,B1>0,"y"),"n")`, `=IF(AND(A1>0,B1>0,"y","n"))`)
   shown = after_keys("", pasted(text) + ctrl_f)

@@ -3,7 +3,7 @@ import sim
 import sockets { FakeSignals }
 import system { FakeDisk, FakeEnv, FakeLog, FakeStdin, FakeStdout }
 import unix { FakeTerminal }
-import ./keyboard { ctrl_b, ctrl_c, ctrl_e, ctrl_q, ctrl_x, ctrl_z, down, tab }
+import ./keyboard { ctrl_b, ctrl_c, ctrl_e, ctrl_q, ctrl_x, ctrl_z, down, pasted, tab }
 
 shared type FakeStderr { out: List<u8> = [] }
 
@@ -175,4 +175,22 @@ test "a mistake in the list of functions is reported with its line" {
   mistake = each("MARKUP some", "MARGIN 2-3: price cost")
   Fs.files["ours.txt"] = copy "MARGIN 2\n{mistake}\n".bytes
   expect main() == 1 and Log.lines.any(line => line.contains("line 2 of the list of functions"))
+}
+
+test "a list of functions may begin with a byte order mark" {
+  run_as_written()
+  Env.arguments = ["--functions", "ours.txt"]
+  Fs.files["ours.txt"] = copy "\u{feff}MARGIN 2: price cost\n".bytes
+  Stdin.after(1s, pasted("=MARGIN(A1,B1)"))
+  Stdin.after(2s, ctrl_q)
+  expect main() == 0 and Stdout.out.ends_with("=MARGIN(A1,B1)\n")
+
+  places = ["A1", "price", "B1", "cost"].filter_map(word => Stdout.out.find_bytes(word))
+  expect places.size == 4 and places.is_sorted()
+}
+
+test "it says so if the list of functions is missing, and prints nothing" {
+  Env.arguments = ["--functions", "ours.txt"]
+  expect main() == 1 and Log.lines.any(line => line.contains("ours.txt"))
+  expect Stdout.out.is_empty()
 }

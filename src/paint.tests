@@ -1,5 +1,5 @@
 import ./helpers { outline_of }
-import ./keyboard { Inputs, ctrl_end, end, page_down }
+import ./keyboard { Inputs, ctrl_end, down, end, page_down, pasted }
 import ./screen { after_keys }
 
 test "the formula is shown spread out, with line numbers, guides and labels" {
@@ -25,6 +25,18 @@ test "the screen scrolls down and sideways to the cursor" {
   (column, row) = shown.frame.cursor else panic("the cursor is hidden")
   expect shown.row(row).ends_with("last")
   expect column == shown.row(row).char_count()
+}
+
+test "the gutter widens for a line number of three digits" {
+  arguments = List.filled_by(120, index => "A{index + 1}").join(",")
+  shown = after_keys("", pasted("=SUM({arguments})") + ctrl_end)
+  expect shown.row(0) == "103  │ A102,  number" and shown.row(18) == "121  │ A120)  number"
+}
+
+test "the gutter stays whole when the screen scrolls sideways" {
+  shown = after_keys("", pasted("=IF(A1,\"{"x".repeat(90)}\",MID(B1))") + down + down + end)
+  expect List.filled_by(4, row => shown.row(row))
+    == [" 1", " 2", " 3  {"x".repeat(61)}\",  then", " 4!"]
 }
 
 test "a screen of any size can be drawn" (columns: u8, rows: u8) {

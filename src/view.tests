@@ -1,7 +1,7 @@
 // Which key does what, and the lines under the formula.
 import ./keyboard {
-  backspace, ctrl_h, ctrl_o, ctrl_p, ctrl_u, ctrl_x, ctrl_y, ctrl_z, delete, down, enter, home,
-  right, shift_tab, tab,
+  backspace, ctrl_e, ctrl_h, ctrl_o, ctrl_p, ctrl_u, ctrl_x, ctrl_y, ctrl_z, delete, down, enter,
+  home, pasted, right, shift_tab, tab,
 }
 import ./screen { after_keys }
 
@@ -41,6 +41,15 @@ test "the status line describes the current call" {
   expect after_keys("F(a,b,c)", "{down}{down}").status_line() == " F: argument 2 of 3"
   expect after_keys("(a)", "").status_line() == " (…): 1 argument"
   expect after_keys("F(\"", "").status_line() == " Paused until the quote is finished"
+}
+
+test "the status line describes an array, and Ctrl-E says what it copied" {
+  on_array = pasted(`=SUM({1,2;3,4},5)`) + down
+  expect after_keys("", on_array).status_line() == ` {…}: 4 arguments - SUM's number`
+
+  in_array = on_array + right.repeat(3)
+  expect after_keys("", in_array).status_line() == ` {…}: argument 2 of 4`
+  expect after_keys("", in_array + ctrl_e).message() == `Sent to the clipboard: =SUM({1,2;3,4},5)`
 }
 
 test "the help fits in 80 columns" {
