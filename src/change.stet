@@ -77,7 +77,7 @@ pub fn applied(before: Formula, change: Change) -> Formula {
   if change.cursor == cells.size { cursor = out.size }
   if change.added.get(cells.size) is some(added) { append_punctuation(edit out, added) }
   proof if change.keeps_values(cells) { all_but_dropped_are_left(change, cells, 0, 0, cells.size) }
-  Formula(out, cursor, before.remembers_semicolon)
+  before.with_cells(out, cursor)
 }
 
 fn append_punctuation(edit out: List<Cell>, added: [Cell]) {

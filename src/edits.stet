@@ -170,7 +170,7 @@ pub fn after_paste(before: Formula, pasted: [Cell], known: Functions) -> Formula
   claim if quoting_at_end(expected) is not :outside { result.cells == expected }
   claim result.remembers_as(before)
 
-  if before.cells.is_empty() { return layout.spread(Formula(pasted, 0), known) }
+  if before.cells.is_empty() { return layout.spread(before.with_cells(pasted, 0), known) }
 
   plain = before.with_inserted(pasted)
   has_structure = pasted.any(cell => cell is :char('(' | ')' | '{' | '}' | '\n'))

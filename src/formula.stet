@@ -40,15 +40,20 @@ pub type Formula {
   claim if @cells.is_empty() { not @remembers_semicolon }
   claim if quoting_at_end(@cells) is :outside { indentation_agrees(@cells) }
 
-// While a quote is unfinished there's no telling which brackets count, so the lines stay where they
-// were.
-pub fn Formula.new(
-  take cells: List<Cell>,
-  cursor: Size,
-  remembers_semicolon: Bool = false,
-) -> Formula {
+// Begins a formula that has no past. An edit has to use `with_cells`, so that it can't forget a
+// semicolon, and package.stet sees to that.
+pub fn Formula.new(take cells: List<Cell>, cursor: Size) -> Formula {
   require cursor <= cells.size
-  claim result.remembers_semicolon == (remembers_semicolon and not result.cells.is_empty())
+  claim not result.remembers_semicolon
+
+  Formula { cells: [], cursor: 0, remembers_semicolon: false }.with_cells(cells, cursor)
+}
+
+// Returns this formula's next version, indented by its brackets. While a quote is unfinished
+// there's no telling which brackets count, so the lines stay where they were.
+pub fn Formula.with_cells(self, take cells: List<Cell>, cursor: Size) -> Formula {
+  require cursor <= cells.size
+  claim result.remembers_as(self)
   claim reads_the_same(result.cells, cells)
   claim bracket_count(result.cells) == bracket_count(cells)
   claim if quoting_at_end(cells) is not :outside { result.cells == cells }
@@ -57,7 +62,7 @@ pub fn Formula.new(
   }
 
   if syntax.open_quote(cells) is not :outside {
-    return Formula { cells, cursor, remembers_semicolon }
+    return Formula { cells, cursor, remembers_semicolon: @remembers_semicolon }
   }
 
   var out = List<Cell>(), new_cursor: Size = 0, quoting = syntax.Quoting.outside, depth: Size = 0
@@ -86,7 +91,7 @@ pub fn Formula.new(
   }
 
   Formula {
-    remembers_semicolon: remembers_semicolon and not out.is_empty(),
+    remembers_semicolon: @remembers_semicolon and not out.is_empty(),
     cells: out,
     cursor: new_cursor,
   }
@@ -101,14 +106,14 @@ pub fn Formula.remember_semicolon(edit self) { @remembers_semicolon = not @cells
 
 // Returns the formula with these cells in front of the cursor.
 pub fn Formula.with_inserted(self, added: [Cell]) -> Formula {
-  Formula(@cells[..@cursor] + added + @cells[@cursor..], @cursor + added.size, @remembers_semicolon)
+  @with_cells(@cells[..@cursor] + added + @cells[@cursor..], @cursor + added.size)
 }
 
 // Returns the formula with one cell left out, and the cursor in its place.
 pub fn Formula.without(self, at: Size) -> Formula {
   require at < @cells.size
 
-  Formula(@cells[..at] + @cells[at + 1..], at, @remembers_semicolon)
+  @with_cells(@cells[..at] + @cells[at + 1..], at)
 }
 
 pub fn Formula.move_cursor(edit self, position: Size) {

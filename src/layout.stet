@@ -18,7 +18,7 @@ pub fn spread(before: Formula, known: Functions) -> Formula {
 
   if before.has_unfinished_quote() { return before }
   spaced = spacing.respaced(before.cells, wanted_gaps(before, known))
-  Formula(spaced, same_position(before.cells, before.cursor, spaced), before.remembers_semicolon)
+  before.with_cells(spaced, same_position(before.cells, before.cursor, spaced))
 }
 
 // Spreading a formula out and collapsing it again keeps every token, in order.
