@@ -1,6 +1,7 @@
 // The edits that aren't a single typed key: commands, fixes and pastes.
 import ./balance { bracket_count, is_balanced }
-import ./change
+import ./change { Change }
+import ./commas
 import ./formula { Formula }
 import ./functions { Functions }
 import ./grouping { Remark, groups_operators }
@@ -56,9 +57,9 @@ pub fn after_command(before: Formula, command: Command, known: Functions) -> Edi
   claim if succeeds and is_balanced(before.cells) { is_balanced(result.formula.cells) }
 
   // My decimal commas never become separators.
-  claim if succeeds and outline.separator_in(before) == ';' {
+  claim if succeeds and commas.uses_semicolons(before) {
     if Outline(result.formula, known) returns shape {
-      not outline.has_separating_comma(result.formula.cells, shape.kinds)
+      not commas.has_separating_comma(result.formula.cells, shape.kinds)
     }
   }
 
@@ -103,19 +104,23 @@ pub fn after_command(before: Formula, command: Command, known: Functions) -> Edi
 
   if before.has_unfinished_quote() { fail Refusal.unfinished_quote }
   shape = Outline(before, known)
-  planned = match command {
-    :indent => moves.indent(before, shape)
-    :outdent => moves.outdent(before, shape)
-    :pull => moves.pull(before, shape)
-    :push => moves.push(before, shape)
-    :unwrap => moves.unwrap(before, shape)
-    :keep => moves.keep(before, shape)
-    :spread => return Edited { formula: with_separator_of(before, layout.spread(before, known)) }
+  edited = match command {
+    :indent => after_change(before, moves.indent(before, shape))
+    :outdent => after_change(before, moves.outdent(before, shape))
+    :pull => after_change(before, moves.pull(before, shape))
+    :push => after_change(before, moves.push(before, shape))
+    :unwrap => after_change(before, moves.unwrap(before, shape))
+    :keep => after_change(before, moves.keep(before, shape))
+    :spread => Edited { formula: layout.spread(before, known) }
   }
 
-  after = change.applied(before, planned)
-  check_commas(before, after)
-  Edited { formula: with_separator_of(before, after), remark: planned.remark }
+  Edited { remark: edited.remark, formula: commas.read_as_before(before, edited.formula) }
+}
+
+fn after_change(before: Formula, planned: Change) -> Edited {
+  proved require quoting_at_end(before.cells) is :outside, planned.splits_no_quote(before.cells)
+
+  Edited { formula: change.applied(before, planned), remark: planned.remark }
 }
 
 pub fn after_fix(before: Formula, fix: Fix, known: Functions) -> Formula {
@@ -126,38 +131,15 @@ pub fn after_fix(before: Formula, fix: Fix, known: Functions) -> Formula {
   claim if quoting_at_end(before.cells) is not :outside { fails }
 
   // My decimal commas never become separators.
-  claim if succeeds and outline.separator_in(before) == ';' {
+  claim if succeeds and commas.uses_semicolons(before) {
     if Outline(result, known) returns shape {
-      not outline.has_separating_comma(result.cells, shape.kinds)
+      not commas.has_separating_comma(result.cells, shape.kinds)
     }
   }
 
   if before.has_unfinished_quote() { fail Refusal.unfinished_quote }
-  after = change.applied(before, moves.make_fix(before, Outline(before, known), fix))
-  check_commas(before, after)
-  with_separator_of(before, after)
-}
-
-// An array's semicolon that's left outside its braces would change how every call is read.
-fn check_commas(before: Formula, after: Formula) {
-  if outline.has_decimal_commas(after) and not outline.has_decimal_commas(before) {
-    fail Refusal.loose_semicolon
-  }
-}
-
-// So would losing the last semicolon that's outside braces, if it weren't remembered.
-fn with_separator_of(before: Formula, take after: Formula) -> Formula {
-  claim result.cells == (old after).cells
-  claim if (old after).remembers_semicolon { result.remembers_semicolon }
-  claim if outline.separator_in(before) == ';' {
-    result.cells.is_empty() or outline.separator_in(result) == ';'
-  }
-
-  if outline.separator_in(before) == ';' and outline.separator_in(after) != ';' {
-    after.remember_semicolon()
-  }
-
-  after
+  planned = moves.make_fix(before, Outline(before, known), fix)
+  commas.read_as_before(before, change.applied(before, planned))
 }
 
 // A paste goes in as it is, even if its brackets don't balance. Unless it's only a small piece,

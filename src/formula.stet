@@ -1,6 +1,7 @@
 // The formula that's being edited. Its indentation is always worked out from its brackets, so the
 // two can't disagree.
 import ./balance { bracket_count, nesting }
+import ./semicolons { semicolons }
 import ./spacing { reading, reads_the_same, tokens }
 import ./syntax { Cell, is_white_space, quoted_text, quoting_at_end }
 import ./values { values }
@@ -33,9 +34,8 @@ pub spec fn is_blank_at(cells: [Cell], at: Int) -> Bool {
 
 pub type Formula {
   pub readonly cells: List<Cell>,
-  pub readonly cursor: Size,  // the gap before the cell with that index
-  // A command or a fix took the last semicolon, so the formula is read as if it still had one.
-  pub readonly remembers_semicolon: Bool,
+  pub readonly cursor: Size,               // the gap before the cell with that index
+  pub readonly remembers_semicolon: Bool,  // as commas.stet explains
 } where cursor <= cells.size
   claim if @cells.is_empty() { not @remembers_semicolon }
   claim if quoting_at_end(@cells) is :outside { indentation_agrees(@cells) }
@@ -56,6 +56,7 @@ pub fn Formula.with_cells(self, take cells: List<Cell>, cursor: Size) -> Formula
   claim result.remembers_as(self)
   claim reads_the_same(result.cells, cells)
   claim bracket_count(result.cells) == bracket_count(cells)
+  claim semicolons(result.cells) == semicolons(cells)
   claim if quoting_at_end(cells) is not :outside { result.cells == cells }
   claim if cursor < cells.size and not is_blank_at(cells, cursor) {
     result.cursor < result.cells.size
@@ -74,7 +75,7 @@ pub fn Formula.with_cells(self, take cells: List<Cell>, cursor: Size) -> Formula
     invariant out.is_empty() or reading(out).has_space == reading(cells[..at]).has_space
     invariant quoted_text(out) == quoted_text(cells[..at]) and values(out) == values(cells[..at])
     invariant if cursor < at and not is_blank_at(cells, cursor) { new_cursor < out.size }
-    invariant nesting(out) == nesting(cells[..at])
+    invariant nesting(out) == nesting(cells[..at]) and semicolons(out) == semicolons(cells[..at])
     invariant bracket_count(out) == bracket_count(cells[..at])
 
     kind = quoting.kind_of(cell)

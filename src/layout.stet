@@ -3,6 +3,7 @@
 import ./formula { Formula }
 import ./functions { Functions }
 import ./outline { Outline }
+import ./semicolons { semicolons }
 import ./spacing { Gap, reads_the_same, tokens }
 import ./syntax { Cell, Kind, quoting_at_end }
 
@@ -13,6 +14,7 @@ const comfortable_width = 48
 // Lays the whole formula out afresh. The cursor stays with the token that it was at.
 pub fn spread(before: Formula, known: Functions) -> Formula {
   claim reads_the_same(result.cells, before.cells) and result.remembers_as(before)
+  claim semicolons(result.cells) == semicolons(before.cells)
   claim if quoting_at_end(before.cells) is not :outside { result.cells == before.cells }
   claim if before.cells.is_empty() { result.cells.is_empty() }
 

@@ -7,6 +7,7 @@ import ./change {
   Change, all_but_dropped_are_left, copies, keeping_balances, moving_balances, omits,
   removing_balances, trimming_balances,
 }
+import ./commas
 import ./formula { Formula }
 import ./grouping
 import ./levels { is_whole }
@@ -383,7 +384,7 @@ fn shortened(formula: Formula, shape: Outline, group: Group, position: Size) -> 
   next = shape.after_spaces(position)
   becomes_empty = shape.before_spaces(position) == group.opener + 1
   if becomes_empty and next < group.end and shape.kinds[next] is not :separator {
-    change.add(position, :char(outline.separator_in(formula)))
+    change.add(position, commas.separator_for(formula))
   }
 
   proof moving_balances(change, formula.cells, shape, group, position)

@@ -6,6 +6,7 @@ part outline_rules
 
 import unicode
 import ./balance { is_balanced, levels_count_owed }
+import ./commas { has_separating_comma, uses_semicolons }
 import ./formula { Formula }
 import ./functions { Functions }
 import ./levels { is_whole, kinds_agree, level, only_spaces, stays_inside }
@@ -70,10 +71,10 @@ pub fn Outline.new(formula: Formula, known: Functions) -> Outline {
     may_be_called(formula.cells, group.start, group.name_end, group.opener, known)
   }
 
-  claim if separator_in(formula) == ';' { not has_separating_comma(formula.cells, result.kinds) }
+  claim if uses_semicolons(formula) { not has_separating_comma(formula.cells, result.kinds) }
 
   cells = formula.cells
-  var outline = Outline { kinds: kinds_with_decimal_commas(formula) }, open = List<Size>()
+  var outline = Outline { kinds: commas.kinds_in(formula) }, open = List<Size>()
   spec kinds = outline.kinds
   for at in 0..cells.size {
     invariant outline.kinds == kinds and outline.has_groups_until(at)
@@ -122,44 +123,6 @@ pub fn Outline.new(formula: Formula, known: Functions) -> Outline {
 
 pub fn closer_for(opener: Cell) -> Cell {
   if opener is :char('{') { :char('}') } else { :char(')') }
-}
-
-// Returns the character between arguments. Semicolons in braces divide an array's rows, so only one
-// outside them shows that the formula is from a country that writes 1,5 for 1.5.
-pub fn separator_in(formula: Formula) -> Char {
-  if formula.remembers_semicolon { return ';' }
-
-  cells = formula.cells
-  var open = List<Cell>()
-  for at, kind in syntax.kinds_of(cells) {
-    match kind {
-      :opener => open.push(cells[at])
-      :closer => _ = open.pop()
-      :separator if cells[at] is :char(';') and open.last() is not some(:char('{')) => return ';'
-      else => {}
-    }
-  }
-
-  ','
-}
-
-pub fn has_decimal_commas(formula: Formula) -> Bool {
-  kinds_with_decimal_commas(formula) != syntax.kinds_of(formula.cells)
-}
-
-fn kinds_with_decimal_commas(formula: Formula) -> List<Kind> {
-  claim kinds_agree(result, formula.cells)
-  claim if separator_in(formula) == ';' { not has_separating_comma(formula.cells, result) }
-
-  cells = formula.cells
-  var kinds = syntax.kinds_of(cells)
-  if separator_in(formula) == ';' {
-    for at, edit kind in kinds {
-      if kind is :separator and cells[at] is :char(',') { kind = :word }
-    }
-  }
-
-  kinds
 }
 
 // Returns the start and end of the name that this bracket calls. A space may intersect two ranges,

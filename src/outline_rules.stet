@@ -11,12 +11,6 @@ pub spec fn Outline.describes(self, cells: [Cell]) -> Bool {
     }
 }
 
-pub spec fn has_separating_comma(cells: [Cell], kinds: [Kind]) -> Bool {
-  any at in 0..cells.size {
-    cells[at] is :char(',') and kinds.get(at) is some(:separator)
-  }
-}
-
 // A name may be empty. It holds no separator or operator, isn't a number, and has at most spacing
 // between it and its bracket.
 pub spec fn is_name_of(cells: [Cell], start: Int, end: Int, opener: Int) -> Bool {

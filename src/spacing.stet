@@ -1,5 +1,6 @@
 // Changes the spaces and line breaks of a formula without changing its tokens.
 import ./balance { nesting }
+import ./semicolons { semicolons }
 import ./syntax { Cell, Kind, quoted_text, quoting_at_end }
 import ./values { values }
 
@@ -55,6 +56,7 @@ pub table space_matters(left: Kind, right: Kind) -> Bool {
 pub fn respaced(cells: [Cell], wanted: [Gap]) -> List<Cell> {
   require wanted.size == cells.size
   claim reads_the_same(result, cells)
+  claim semicolons(result) == semicolons(cells)
   claim if wanted.all(gap => gap is not :line_break) and quoting_at_end(cells) is :outside {
     result.all(cell => cell is :char(_))
   }
@@ -66,7 +68,7 @@ pub fn respaced(cells: [Cell], wanted: [Gap]) -> List<Cell> {
     invariant reading(cells[..at]).has_space == has_space and not reading(out).has_space
     invariant reading(out).tokens == reading(cells[..at]).tokens
     invariant quoted_text(out) == quoted_text(cells[..at]) and values(out) == values(cells[..at])
-    invariant nesting(out) == nesting(cells[..at])
+    invariant nesting(out) == nesting(cells[..at]) and semicolons(out) == semicolons(cells[..at])
     invariant quoting is :outside or (last is :quoted and not has_space)
 
     kind = quoting.kind_of(cell)
