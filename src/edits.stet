@@ -5,6 +5,7 @@ import ./commas
 import ./formula { Formula }
 import ./functions { Functions }
 import ./grouping { Remark, groups_operators }
+import ./highlight { current_group }
 import ./layout
 import ./moves { Fix }
 import ./outline { Outline }
@@ -68,9 +69,7 @@ pub fn after_command(before: Formula, command: Command, known: Functions) -> Edi
   // Unwrapping never removes a named call's brackets if they group, or plain ones without saying
   // so.
   spec old_shape = Outline(before, known)
-  claim if succeeds
-      and command is :unwrap
-      and moves.current_group(before, old_shape) is some(group) {
+  claim if succeeds and command is :unwrap and current_group(before, old_shape) is some(group) {
     if not groups_operators(before.cells, old_shape.kinds, group) {
       result.remark is none
     } else if group.is_call() {
@@ -84,7 +83,7 @@ pub fn after_command(before: Formula, command: Command, known: Functions) -> Edi
   // Keeping changes no token of the cursor's argument, and deletes nothing outside the call. It
   // treats brackets that group as unwrapping does.
   claim if succeeds and command is :keep {
-    moves.current_group(before, old_shape) is some(call)
+    current_group(before, old_shape) is some(call)
       and call.is_closed
       and moves.argument_at(old_shape, call, before.cursor) is (start, end)
       and call.opener < start < end <= call.end

@@ -3,9 +3,9 @@ import unicode
 import ./edits { Command }
 import ./formula { Formula }
 import ./functions { Functions }
+import ./highlight { current_group }
 import ./hints { Hint }
 import ./layout
-import ./moves
 import ./outline { Group, Outline }
 import ./spacing
 import ./syntax { Cell }
@@ -50,7 +50,7 @@ pub fn after(command: Command, picture: Str) -> Text {
 
 // Returns the highlighted call, and all that's between the separators on each side of the cursor.
 pub fn call_and_argument(formula: Formula) -> (Group, List<Cell>) {
-  call = moves.current_group(formula, outline_of(formula)) else panic("there's no call to unwrap")
+  call = current_group(formula, outline_of(formula)) else panic("there's no call to unwrap")
   start = call.separators.last_where(at => at < formula.cursor) else call.opener
   end = call.separators.first_where(at => at >= formula.cursor) else call.end
   (call, copy formula.cells[start + 1..end])

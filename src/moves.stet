@@ -10,6 +10,7 @@ import ./change {
 import ./commas
 import ./formula { Formula }
 import ./grouping
+import ./highlight { current_group }
 import ./levels { is_whole }
 import ./outline { Group, Outline }
 import ./refusal { Refusal }
@@ -309,20 +310,6 @@ fn group_to_unwrap(formula: Formula, shape: Outline) -> Group {
 // The name in 'My Tools.xlam'!MARGIN(a) can't go whole, since unwrapping leaves that quote alone.
 fn has_quoted_name(shape: Outline, group: Group) -> Bool {
   group.is_call() and shape.kinds.get(group.start - 1) is some(:quoted)
-}
-
-// Returns the group whose name or opener the cursor is on, or else the one around the cursor.
-pub fn current_group(formula: Formula, shape: Outline) -> Group? {
-  claim if result is some(group) { shape.groups.has(group) }
-
-  // At the start of a line such as =IF( the cursor counts as being on the name.
-  var position = formula.cursor
-  if formula.is_at_line_start() {
-    while shape.kinds.get(position) is some(:operator | :blank) { position += 1 }
-  }
-
-  shape.groups.first_where(group => group.start <= position <= group.opener)
-    else shape.group_around(position)
 }
 
 // Returns where a closer belongs after the cells from `start` to `end`, which is in front of any

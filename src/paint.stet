@@ -2,10 +2,10 @@
 import extra/tui { Color, Frame, Style }
 import ./editor { Editor }
 import ./formula { Formula }
+import ./highlight { current_group }
 import ./hints { Hint }
 import ./labels
 import ./motion { columns_per_level }
-import ./moves
 import ./outline { Outline }
 import ./syntax
 
@@ -113,7 +113,7 @@ fn styles_of(formula: Formula, shape: Outline) -> List<Style> {
   if syntax.unfinished_quote(formula.cells) is some(start) {
     styles[start..].fill(Style {})
     styles[start..formula.line_end(start)].fill(Style { color: :red })
-  } else if moves.current_group(formula, shape) is some(group) {
+  } else if current_group(formula, shape) is some(group) {
     for edit style in styles[group.start..=group.opener] { style.reverse = true }
     if group.is_closed { styles[group.end].reverse = true }
   }

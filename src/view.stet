@@ -3,10 +3,10 @@ import extra/term_ui as ui
 import extra/tui { Key, Mods, Style }
 import ./editor { Editor }
 import ./edits { Command }
+import ./highlight { current_group }
 import ./hints { Hint }
 import ./labels
 import ./motion { Motion }
-import ./moves
 import ./outline { Group, Outline }
 import ./paint
 import ./typing { Typing }
@@ -97,7 +97,7 @@ pub fn show(edit state: Editor) {
 fn current_call(state: Editor, shape: Outline) -> Text {
   formula = state.formula
   if formula.has_unfinished_quote() { return " Paused until the quote is finished" }
-  group = moves.current_group(formula, shape) else return " "
+  group = current_group(formula, shape) else return " "
 
   count = group.argument_count()
   place = if formula.cursor > group.opener and count > 0 {
