@@ -34,6 +34,37 @@ pub fn Change.remove(edit self, start: Size, end: Size) {
   for at in start..end { @removed.add(at) }
 }
 
+// Removes the cells from `start` to `end`, leaving a space if their neighbors would run together.
+pub fn remove_keeping_apart(
+  edit change: Change,
+  formula: Formula,
+  shape: Outline,
+  start: Size,
+  end: Size,
+) {
+  claim every at: Size {
+    change.removed.has(at) == ((old change).removed.has(at) or start <= at < end)
+  }
+
+  claim every at: Size {
+    change.added_at(at) == (old change).added_at(at)
+      or (at == end and change.added_at(at) == (old change).added_at(at) + [Cell.char(' ')])
+  }
+
+  change.remove(start, end)
+  if would_run_together(formula, shape, start - 1, end) { change.add(end, :char(' ')) }
+}
+
+// Returns whether these two cells would be read as one value, one call or one comparison.
+pub fn would_run_together(formula: Formula, shape: Outline, left: Int, right: Int) -> Bool {
+  match (shape.kinds.get(left), formula.cells.get(left)) {
+    (some(:word | :quoted), _) => shape.kinds.get(right) is some(:word | :quoted | :opener)
+    (_, some(:char('<'))) => formula.cells.get(right) is some(:char('>' | '='))
+    (_, some(:char('>'))) => formula.cells.get(right) is some(:char('='))
+    else => false
+  }
+}
+
 pub fn applied(before: Formula, change: Change) -> Formula {
   require not before.has_unfinished_quote()
   proved require change.splits_no_quote(before.cells)

@@ -1,6 +1,11 @@
 // What a change has to be like, to keep quoted text and values.
 part of change
 
+// No quote is unfinished, and the outline is this formula's.
+pub spec fn is_ready(formula: Formula, shape: Outline) -> Bool {
+  quoting_at_end(formula.cells) is :outside and shape.describes(formula.cells)
+}
+
 pub spec fn Change.added_at(self, position: Int) -> List<Cell> {
   if position >= 0 and @added.get(position) is some(cells) { cells } else { [] }
 }
@@ -35,6 +40,10 @@ pub spec fn Change.drops_values(self, cells: [Cell], start: Int, end: Int) -> Bo
 }
 
 pub spec fn Change.keeps_values(self, cells: [Cell]) -> Bool { @drops_values(cells, 0, 0) }
+
+pub spec fn is_harmless(change: Change, formula: Formula) -> Bool {
+  change.spares_quotes(formula.cells) and change.keeps_values(formula.cells)
+}
 
 // The values in front of `end` that it doesn't remove.
 pub spec fn Change.values_left(self, cells: [Cell], end: Int) -> List<Cell> {

@@ -12,6 +12,7 @@ import ./outline { Outline }
 import ./refusal { Refusal }
 import ./spacing { reads_the_same }
 import ./syntax { Cell, quoted_text, quoting_at_end }
+import ./unwrapping
 import ./values { values }
 
 pub type Command = indent | outdent | pull | push | unwrap | keep | spread
@@ -85,15 +86,15 @@ pub fn after_command(before: Formula, command: Command, known: Functions) -> Edi
   claim if succeeds and command is :keep {
     current_group(before, old_shape) is some(call)
       and call.is_closed
-      and moves.argument_at(old_shape, call, before.cursor) is (start, end)
+      and unwrapping.argument_at(old_shape, call, before.cursor) is (start, end)
       and call.opener < start < end <= call.end
       and (result.remark is not none) == groups_operators(before.cells, old_shape.kinds, call)
       and (result.remark is some(:brackets_kept)) == (result.remark is not none and call.is_call())
-      and moves.has_call_replaced(
+      and unwrapping.has_call_replaced(
         result.formula.cells,
         before.cells,
         call,
-        moves.kept_part(before.cells, call, start, end, result.remark is some(:brackets_kept)),
+        unwrapping.kept_part(before.cells, call, start, end, result.remark is some(:brackets_kept)),
       )
   }
 
@@ -108,8 +109,8 @@ pub fn after_command(before: Formula, command: Command, known: Functions) -> Edi
     :outdent => after_change(before, moves.outdent(before, shape))
     :pull => after_change(before, moves.pull(before, shape))
     :push => after_change(before, moves.push(before, shape))
-    :unwrap => after_change(before, moves.unwrap(before, shape))
-    :keep => after_change(before, moves.keep(before, shape))
+    :unwrap => after_change(before, unwrapping.unwrap(before, shape))
+    :keep => after_change(before, unwrapping.keep(before, shape))
     :spread => Edited { formula: layout.spread(before, known) }
   }
 

@@ -1,5 +1,5 @@
 // What keeping one argument leaves of a formula.
-part of moves
+part of unwrapping
 
 // What takes the call's place: the argument from `start` to `end`, in the call's brackets if they
 // stay.

@@ -1,5 +1,6 @@
 import ./edits { Command }
 import ./helpers { after, built_in, one_line, outline_of, spread_out }
+import ./spacing
 import ./trees { Node, following }
 
 // Checks that indenting makes the second picture from the first, and outdenting undoes that.

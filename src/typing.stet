@@ -1,7 +1,7 @@
 // Typing and deleting. Brackets that balance are kept that way. If they don't, or a quote is
 // unfinished, a bracket is typed and deleted like any character, so that the user can mend them.
 import ./balance { is_bracket }
-import ./change { Change }
+import ./change { Change, is_harmless, is_ready, remove_keeping_apart }
 import ./edits
 import ./formula { Formula }
 import ./functions { Functions }
@@ -89,9 +89,9 @@ fn after_char(before: Formula, char: Char, known: Functions) -> Formula {
 
 // A new bracket closes at the end of its line, or of the lines nested under that.
 fn opening(before: Formula, shape: Outline, opener: Cell) -> Change {
-  proved require moves.is_ready(before, shape), is_outside_quotes(before.cells, before.cursor)
+  proved require is_ready(before, shape), is_outside_quotes(before.cells, before.cursor)
   proved require syntax.unquoted_kind(opener) is :opener
-  claim moves.is_harmless(result, before)
+  claim is_harmless(result, before)
   claim result.cursor == before.cursor and result.adds_bracket_first(before.cursor)
 
   block_end = shape.next_at_same_depth(before.cursor, :line_break)
@@ -103,9 +103,9 @@ fn opening(before: Formula, shape: Outline, opener: Cell) -> Change {
 
 // Typing a closer brings the one that's already there to the cursor.
 fn closing(before: Formula, shape: Outline, closer: Cell) -> Change {
-  proved require moves.is_ready(before, shape), is_outside_quotes(before.cells, before.cursor)
+  proved require is_ready(before, shape), is_outside_quotes(before.cells, before.cursor)
   require shape.is_balanced()
-  claim if succeeds { moves.is_harmless(result, before) }
+  claim if succeeds { is_harmless(result, before) }
   claim if succeeds {
     result.cursor == before.cursor and result.adds_bracket_first(before.cursor)
   }
@@ -152,7 +152,7 @@ fn after_deleting(before: Formula, at: Size, known: Functions) -> Formula {
 
   if shape.groups.first_where(group => group.opener == at) is some(group) {
     var pair = Change { removed: Set.of([at]), cursor: at }
-    moves.remove_keeping_apart(edit pair, before, shape, group.end, group.end + 1)
+    remove_keeping_apart(edit pair, before, shape, group.end, group.end + 1)
     return change.applied(before, pair)
   }
 
