@@ -2,12 +2,13 @@
 import ./balance { bracket_count, is_balanced }
 import ./change { Change }
 import ./commas
+import ./fixes { Fix }
 import ./formula { Formula }
 import ./functions { Functions }
 import ./grouping { Remark, groups_operators }
 import ./highlight { current_group }
 import ./layout
-import ./moves { Fix }
+import ./moves
 import ./outline { Outline }
 import ./refusal { Refusal }
 import ./spacing { reads_the_same }
@@ -138,7 +139,7 @@ pub fn after_fix(before: Formula, fix: Fix, known: Functions) -> Formula {
   }
 
   if before.has_unfinished_quote() { fail Refusal.unfinished_quote }
-  planned = moves.make_fix(before, Outline(before, known), fix)
+  planned = fixes.make_fix(before, Outline(before, known), fix)
   commas.read_as_before(before, change.applied(before, planned))
 }
 

@@ -1,7 +1,6 @@
 // What Ctrl-F does. hints.tests has which hint it acts on.
 import ./editor { Editor, editor_with }
 import ./edits
-import ./formula { Formula }
 import ./helpers { Piece, built_in, hints_in, joined, one_line, outline_of, spread_out }
 import ./keyboard { ctrl_f, ctrl_n, ctrl_p, ctrl_z, pasted }
 import ./refusal { Refusal }
@@ -179,10 +178,10 @@ test "a fix does to the text what the rules do to lists of arguments" (
     for inner in Call.all {
       formula = spread_out(nested(outer, inner, arguments, inside.size + 1))
       shape = outline_of(formula)
-      fixes = hints_in(formula)
+      offered = hints_in(formula)
         .filter(hint => hint.at == shape.groups[1].end)
         .filter_map(hint => hint.fix)
-      results = fixes.map(fix => one_line(edits.after_fix(formula, fix, built_in).cells))
+      results = offered.map(fix => one_line(edits.after_fix(formula, fix, built_in).cells))
       expect results.size <= 1
       expect results.first() == expected_fix(outer, inner, arguments, inside.size + 1)
     }

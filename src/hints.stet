@@ -1,8 +1,8 @@
 // Says what looks wrong with a formula, where, and what would fix it. A hint only offers its fix.
+import ./fixes { Fix }
 import ./formula { Formula }
 import ./functions { Functions }
 import ./misfits { Misfit }
-import ./moves { Fix }
 import ./outline { Outline }
 import ./spacing
 import ./suspects { Holder, Miscount }

@@ -1,7 +1,7 @@
 // Finds arguments that don't fit their places. They can show that a call closes too late even when
 // every count is right.
+import ./fixes { Fix }
 import ./functions { Functions }
-import ./moves { Fix }
 import ./outline { Group, Outline }
 import ./suspects
 import ./syntax { Cell }

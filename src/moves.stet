@@ -1,5 +1,5 @@
-// Works out which brackets have to move for each command. Nothing here touches the indentation,
-// which follows once they have.
+// Works out where a closer has to move to indent, outdent, pull or push. Fixes and typed brackets
+// move theirs by the same steps. Nothing here touches the indentation, which follows the brackets.
 import ./balance { is_balanced }
 import ./change { Change, is_harmless, is_ready, moving_balances, remove_keeping_apart }
 import ./commas
@@ -9,10 +9,6 @@ import ./levels { is_whole }
 import ./outline { Group, Outline }
 import ./refusal { Refusal }
 import ./syntax { is_outside_quotes }
-
-// How a hint would move a closer: back to a separator or an operator that stands directly in its
-// group, or on by some pulls.
-pub type Fix = close_before(at: Size) | pull(closer: Size, times: Int)
 
 // The bracket that ends the line above moves to the end of this line and those nested under it.
 pub fn indent(formula: Formula, shape: Outline) -> Change {
@@ -74,7 +70,7 @@ pub fn pull(formula: Formula, shape: Outline) -> Change {
 }
 
 // Returns where one pull takes a closer that's in front of this position.
-fn end_of_pull(formula: Formula, shape: Outline, position: Size) -> Size {
+pub fn end_of_pull(formula: Formula, shape: Outline, position: Size) -> Size {
   proved require is_ready(formula, shape), position <= shape.kinds.size
   claim if succeeds { is_outside_quotes(formula.cells, result) }
   claim if succeeds and is_balanced(formula.cells) and shape.before_spaces(position) == position {
@@ -103,55 +99,6 @@ pub fn push(formula: Formula, shape: Outline) -> Change {
   if group.is_empty { fail Refusal.nothing_to_push }
   end = shape.before_spaces(group.separators.last() else group.opener + 1)
   Change { ..shortened(formula, shape, group, end), cursor: min(formula.cursor, end) }
-}
-
-// One closer moves as the fix says, and the cursor goes to it.
-pub fn make_fix(formula: Formula, shape: Outline, fix: Fix) -> Change {
-  proved require is_ready(formula, shape)
-  require if fix is :close_before(at) { shape.kinds.get(at) is some(:separator | :operator) }
-  claim if succeeds {
-    is_harmless(result, formula) and result.keeps_balance(formula.cells)
-  }
-
-  // It moves one closer, which isn't a brace and doesn't close one.
-  claim if succeeds {
-    any group in shape.groups {
-      group.is_closed
-        and formula.cells[group.opener] is :char('(')
-        and formula.cells[group.end] is :char(')')
-        and result.moves_bracket(formula.cells, group.end, result.cursor)
-    }
-  }
-
-  match fix {
-    :close_before(at) => {
-      end = shape.before_spaces(at)
-      Change {
-        ..shortened(formula, shape, round_pair_around(formula, shape, at), end),
-        cursor: end,
-      }
-    }
-    :pull(closer, times) => {
-      group = round_pair_around(formula, shape, closer)
-      var end: Size = group.end + 1
-      for _ in 0..times {
-        invariant is_outside_quotes(formula.cells, end) and shape.before_spaces(end) == end
-        invariant if is_balanced(formula.cells) { is_whole(shape.kinds, group.end + 1, end) }
-
-        end = end_of_pull(formula, shape, end)
-      }
-
-      Change { ..extended(formula, shape, group, end), cursor: end }
-    }
-  }
-}
-
-fn round_pair_around(formula: Formula, shape: Outline, position: Size) -> Group {
-  if shape.group_around(position) is some(group) and group.is_round_pair(formula.cells) {
-    return group
-  }
-
-  panic("only a pair of round brackets has a fix")
 }
 
 // Returns where a closer belongs after the cells from `start` to `end`, which is in front of any
@@ -183,7 +130,7 @@ pub fn end_of_value(formula: Formula, shape: Outline, start: Size, end: Size) ->
 
 // Moves the group's closer to the right. An empty call doesn't keep the separator that followed it,
 // which would give it an empty first argument.
-fn extended(formula: Formula, shape: Outline, group: Group, position: Size) -> Change {
+pub fn extended(formula: Formula, shape: Outline, group: Group, position: Size) -> Change {
   proved require is_ready(formula, shape), shape.groups.has(group)
   proved require is_outside_quotes(formula.cells, position)
   claim is_harmless(result, formula)
@@ -202,7 +149,7 @@ fn extended(formula: Formula, shape: Outline, group: Group, position: Size) -> C
 }
 
 // Moves the group's closer to the left. A first argument that's left outside gets a separator.
-fn shortened(formula: Formula, shape: Outline, group: Group, position: Size) -> Change {
+pub fn shortened(formula: Formula, shape: Outline, group: Group, position: Size) -> Change {
   proved require is_ready(formula, shape), shape.groups.has(group)
   proved require is_outside_quotes(formula.cells, position)
   claim is_harmless(result, formula)

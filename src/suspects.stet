@@ -2,8 +2,8 @@
 //
 // Moving one closer hands arguments between a call and the call around it. So a closer is a suspect
 // if some such move leaves both of them with a number that they accept.
+import ./fixes { Fix }
 import ./functions { Arity, Functions }
-import ./moves { Fix }
 import ./outline { Group, Outline }
 import ./syntax { Cell, Kind }
 
