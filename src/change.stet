@@ -27,6 +27,7 @@ pub fn Change.add(edit self, position: Size, cell: Cell) {
 }
 
 pub fn Change.remove(edit self, start: Size, end: Size) {
+  require start <= end
   claim every at: Size {
     @removed.has(at) == ((old @removed).has(at) or start <= at < end)
   }
@@ -42,6 +43,7 @@ pub fn remove_keeping_apart(
   start: Size,
   end: Size,
 ) {
+  require start <= end
   claim every at: Size {
     change.removed.has(at) == ((old change).removed.has(at) or start <= at < end)
   }

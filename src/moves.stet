@@ -167,7 +167,7 @@ pub fn shortened(formula: Formula, shape: Outline, group: Group, position: Size)
   change
 }
 
-// A group that has no closer gets one.
+// Puts the group's closer at this position, or a new one if it has none.
 pub fn closer_moved(formula: Formula, shape: Outline, group: Group, position: Size) -> Change {
   proved require is_ready(formula, shape), shape.groups.has(group)
   proved require is_outside_quotes(formula.cells, position)
@@ -176,15 +176,16 @@ pub fn closer_moved(formula: Formula, shape: Outline, group: Group, position: Si
   claim result.cursor == formula.cursor and result.adds_bracket_first(position)
 
   var change = Change { cursor: formula.cursor }
-  if group.is_closed {
-    change.add(position, formula.cells[group.end])
-    if position != group.end {
-      remove_keeping_apart(edit change, formula, shape, group.end, group.end + 1)
-    }
-
-    change.removed.add(group.end)
-  } else {
+  if not group.is_closed {
     change.add(position, outline.closer_for(formula.cells[group.opener]))
+    return change
+  }
+
+  change.add(position, formula.cells[group.end])
+  if position == group.end {
+    change.removed.add(group.end)  // It's put back in its own place, so no space is needed there.
+  } else {
+    remove_keeping_apart(edit change, formula, shape, group.end, group.end + 1)
   }
 
   change

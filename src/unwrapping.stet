@@ -102,16 +102,19 @@ pub fn keep(formula: Formula, shape: Outline) -> Change {
 
   remark = grouping.remark_for(formula.cells, shape, group)
   has_brackets = remark is some(:brackets_kept)
-  (first, last) = if has_brackets { (group.opener, group.end) } else { (start, end - 1) }
-
-  // Of the call, only the argument stays, and the cells at `first` and `last`.
   var change = Change { cursor: start, remark }
-  change.remove(group.start, first)
-  change.remove(first + 1, start)
-  change.remove(end, last)
-  change.remove(last + 1, group.end + 1)
+  if has_brackets {
+    change.remove(group.start, group.opener)
+    change.remove(group.opener + 1, start)
+    change.remove(end, group.end)
+  } else {
+    change.remove(group.start, start)
+    change.remove(end, group.end + 1)
+  }
 
-  // A space in front goes where the call began, so that the cursor comes after it.
+  // The first and last cells that stay get new neighbors. A space in front goes where the call
+  // began, so that the cursor comes after it.
+  (first, last) = if has_brackets { (group.opener, group.end) } else { (start, end - 1) }
   joins_left = would_run_together(formula, shape, group.start - 1, first)
   joins_right = would_run_together(formula, shape, last, group.end + 1)
   if joins_left { change.add(group.start, :char(' ')) }
