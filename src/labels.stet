@@ -13,10 +13,6 @@ pub fn name_at(cells: [Cell], known: Functions, call: Group, position: Size) -> 
 // Returns the name of the argument that begins where this line does.
 pub fn for_line(cells: [Cell], shape: Outline, known: Functions, line_start: Size) -> Text? {
   call = try shape.group_around(line_start)
-  start = call.argument_start(call.argument_index(line_start))
-  if shape.after_spaces(start) == line_start {
-    name_at(cells, known, call, line_start)
-  } else {
-    none
-  }
+  (start, _) = shape.trimmed_argument(call, call.argument_index(line_start))
+  if start == line_start { name_at(cells, known, call, line_start) } else { none }
 }

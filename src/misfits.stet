@@ -23,8 +23,7 @@ fn first_misfit(cells: [Cell], shape: Outline, known: Functions, call: Group) ->
   for argument in 0..call.argument_count() {
     parameter = try named.at(argument, call.argument_count())
     mark = parameter.mark else continue
-    start = shape.after_spaces(call.argument_start(argument))
-    end = shape.before_spaces(call.argument_end(argument))
+    (start, end) = shape.trimmed_argument(call, argument)
     if start >= end { continue }
 
     found = match mark {

@@ -212,6 +212,12 @@ pub fn Outline.next_at_same_depth(self, start: Size, wanted: Kind) -> Size {
   @kinds.size
 }
 
+// Returns the start and end of an argument, without the spaces around it. If it's empty, the start
+// is the separator or bracket that ends it, and the end is no further on.
+pub fn Outline.trimmed_argument(self, group: Group, index: Size) -> (Size, Size) {
+  (@after_spaces(group.argument_start(index)), @before_spaces(group.argument_end(index)))
+}
+
 pub fn Outline.before_spaces(self, position: Size) -> Size {
   require position <= @kinds.size
   claim only_spaces(@kinds, result, position) and (result == 0 or not @kinds[result - 1].is_space())

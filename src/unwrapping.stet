@@ -145,8 +145,7 @@ pub fn argument_at(shape: Outline, group: Group, position: Size) -> (Size, Size)
       and shape.kinds[result.1] is not :quoted
   }
 
-  index = group.argument_index(position)
-  (shape.after_spaces(group.argument_start(index)), shape.before_spaces(group.argument_end(index)))
+  shape.trimmed_argument(group, group.argument_index(position))
 }
 
 fn group_to_unwrap(formula: Formula, shape: Outline) -> Group {
