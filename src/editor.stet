@@ -251,7 +251,7 @@ fn Editor.accept(edit self, take next: Formula, is_word: Bool = false) {
     @future.clear()
   }
 
-  @show(next)
+  @set_formula(next)
   @is_typing_word = is_word and is_change
 }
 
@@ -267,7 +267,7 @@ pub fn Editor.undo(edit self) {
   }
 
   @future.push(Frozen.of(@formula))
-  @show(earlier.value)
+  @set_formula(earlier.value)
 }
 
 pub fn Editor.redo(edit self) {
@@ -281,10 +281,10 @@ pub fn Editor.redo(edit self) {
   }
 
   @past.push(Frozen.of(@formula))
-  @show(later.value)
+  @set_formula(later.value)
 }
 
-fn Editor.show(edit self, take next: Formula) {
+fn Editor.set_formula(edit self, take next: Formula) {
   if next != @formula { @visited_hint = none }
   (@formula, @goal_column, @is_typing_word) = (next, none, false)
 }

@@ -52,7 +52,7 @@ pub fn Functions.add_list(edit self, list: Str) {
   }
 }
 
-pub fn Functions.find(self, name: Str) -> Arity? { @by_name.get(key_for(name))?.arity }
+pub fn Functions.arity_of(self, name: Str) -> Arity? { @by_name.get(key_for(name))?.arity }
 
 pub fn Functions.parameters_of(self, name: Str) -> read Parameters? {
   @by_name.get(key_for(name))?.parameters

@@ -1,5 +1,5 @@
 fn built_in_arity(name: Str) -> Arity {
-  Functions.built_in().find(name) else panic("{name} isn't known")
+  Functions.built_in().arity_of(name) else panic("{name} isn't known")
 }
 
 fn accepted(name: Str) -> List<Int> {
@@ -18,14 +18,14 @@ test "each kind of count accepts what it should" {
 
 test "a name is found in any case, and behind Excel's prefixes" {
   expect built_in_arity(each("sort", "@Sort", "_xlfn._xlws.SORT")) == built_in_arity("SORT")
-  expect Functions.built_in().find(each("", "MARGIN")) is none
+  expect Functions.built_in().arity_of(each("", "MARGIN")) is none
 }
 
 test "a user's list adds names and replaces counts" {
   var known = Functions.built_in()
   known.add_list("# Ours\r\n\r\nzählenwenn 2  # German\r\nROUND\t1-2\r\n")
-  expect known.find("ZÄHLENWENN") == Arity { fewest: 2, most: 2 }
-  expect known.find("ROUND") == Arity { fewest: 1, most: 2 }
+  expect known.arity_of("ZÄHLENWENN") == Arity { fewest: 2, most: 2 }
+  expect known.arity_of("ROUND") == Arity { fewest: 1, most: 2 }
 }
 
 test "a line that isn't a name and a count is refused" {
@@ -147,5 +147,5 @@ test "a user's line replaces the built-in one whole, even if it has no names" {
 test "any kind of space will do in a list" {
   var known = Functions {}
   known.add_list(" MARGIN 2: price cost".replace(" ", each("\u{a0}", "\u{3000}")))
-  expect known.find("MARGIN") == Arity { fewest: 2, most: 2 }
+  expect known.arity_of("MARGIN") == Arity { fewest: 2, most: 2 }
 }

@@ -78,7 +78,7 @@ fn about_miscount(cells: [Cell], shape: Outline, found: Miscount) -> Hint {
   problem = describe(cells, found.holder, is_outer)
   if found.suspect is some(suspect) {
     advice = advice_for(is_late: suspect.shift < 0, has_fix: suspect.fix is not none)
-    message = "{suspect.group.label(cells)} {advice}. {problem}"
+    message = "{suspect.group.display_name(cells)} {advice}. {problem}"
     return Hint { at: suspect.group.end, message, fix: suspect.fix }
   }
 
@@ -94,14 +94,19 @@ fn describe(cells: [Cell], holder: Holder, is_outer: Bool) -> Text {
   group = holder.group else return "An argument is outside every call."
   arity = holder.arity else panic("any count suits a function that isn't known")
   count = holder.count.with_noun("argument", "arguments")
-  subject = if is_outer { "The {group.label(cells)} around it" } else { group.label(cells) }
+  subject = if is_outer {
+    "The {group.display_name(cells)} around it"
+  } else {
+    group.display_name(cells)
+  }
+
   "{subject} has {count}, but takes {arity.description()}."
 }
 
 fn about_balance(cells: [Cell], shape: Outline) -> List<Hint> {
   unclosed = shape.groups.filter(group => not group.is_closed).map(group => Hint {
     at: group.opener,
-    message: "{group.label(cells)} is never closed. Type the missing bracket where it belongs.",
+    message: "{group.display_name(cells)} is never closed. Type the missing bracket where it belongs.",
   })
 
   stray = shape.stray_closers.map(at => Hint {

@@ -86,7 +86,7 @@ fn fix_for(
     :comparison(at) => (at, argument + 1)
   }
 
-  arity = known.find(call.name(cells)) else panic("only a known function has marks")
+  arity = known.arity_of(call.name(cells)) else panic("only a known function has marks")
   keeps_first = shape.before_spaces(boundary) > call.opener + 1
   is_possible = call.is_round_pair(cells)
     and arity.accepts(kept)

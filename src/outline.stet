@@ -34,7 +34,7 @@ pub fn Group.is_round_pair(self, cells: [Cell]) -> Bool {
 }
 
 // Returns what to call the group in a message.
-pub fn Group.label(self, cells: [Cell]) -> Text {
+pub fn Group.display_name(self, cells: [Cell]) -> Text {
   if @is_call() { return @name(cells) }
   syntax.text_of([cells[@opener], :char('…'), closer_for(cells[@opener])])
 }
@@ -144,7 +144,7 @@ fn name_before(cells: [Cell], shape: Outline, known: Functions, opener: Size) ->
   // A number in front of a bracket is a value, which unwrapping mustn't take for a name.
   is_call = start < end
     and cells[start] is not :char('0'..='9' | '.')
-    and (end == opener or known.find(syntax.text_of(cells[start..end])) is not none)
+    and (end == opener or known.arity_of(syntax.text_of(cells[start..end])) is not none)
   if is_call { (start, end) } else { (opener, opener) }
 }
 

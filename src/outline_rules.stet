@@ -31,7 +31,7 @@ pub spec fn may_be_called(
 ) -> Bool {
   end == opener
     or (0 <= start <= end <= cells.size
-      and known.find(syntax.text_of(cells[start..end])) is not none)
+      and known.arity_of(syntax.text_of(cells[start..end])) is not none)
 }
 
 // Each opener before `read` has a group, in order, which is right as far as that.

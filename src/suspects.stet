@@ -101,7 +101,13 @@ fn holder_for(cells: [Cell], shape: Outline, known: Functions, group: Group) -> 
 fn arity_of(cells: [Cell], shape: Outline, known: Functions, group: Group) -> Arity? {
   // An array holds any number of values, and so do the second brackets of LAMBDA(…)(…).
   is_list = cells[group.opener] is :char('{') or shape.kinds.get(group.opener - 1) is some(:closer)
-  if group.is_call() { known.find(group.name(cells)) } else if is_list { none } else { one_value }
+  if group.is_call() {
+    known.arity_of(group.name(cells))
+  } else if is_list {
+    none
+  } else {
+    one_value
+  }
 }
 
 // Returns whether what's around the group would be within its greatest count with these arguments.

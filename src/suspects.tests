@@ -11,7 +11,7 @@ fn blamed(text: Str) -> Text {
   formula = drawn(text)
   miscounts_in(formula)
     .map(found => match found.suspect {
-      some(suspect) => "{suspect.group.label(formula.cells)} {suspect.shift}"
+      some(suspect) => "{suspect.group.display_name(formula.cells)} {suspect.shift}"
       none => "nobody"
     })
     .join(", ")

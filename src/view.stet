@@ -88,13 +88,13 @@ pub fn show(edit state: Editor) {
     ui.canvas((edit frame) => paint.draw(edit frame, state, shape, found))
   })
 
-  ui.label(current_call(state, shape), style: Style { reverse: true })
+  ui.label(status_line(state, shape), style: Style { reverse: true })
   ui.column(height: :fixed(2), () => message(state, found))
   for line in key_help { ui.styled_text(line.flat_map(help_runs), wraps: false) }
 }
 
 // Describes the call that the commands would act on.
-fn current_call(state: Editor, shape: Outline) -> Text {
+fn status_line(state: Editor, shape: Outline) -> Text {
   formula = state.formula
   if formula.has_unfinished_quote() { return " Paused until the quote is finished" }
   group = current_group(formula, shape) else return " "
@@ -106,9 +106,9 @@ fn current_call(state: Editor, shape: Outline) -> Text {
     count.with_noun("argument", "arguments")
   }
 
-  arity = state.known.find(group.name(formula.cells))
+  arity = state.known.arity_of(group.name(formula.cells))
   takes = if arity is some(known) { " (takes {known.description()})" } else { "" }
-  " {group.label(formula.cells)}: {place}{takes}{cursor_argument(state, shape, group) else ""}"
+  " {group.display_name(formula.cells)}: {place}{takes}{cursor_argument(state, shape, group) else ""}"
 }
 
 // On the current call's name, the cursor is in an argument of the call around that.
