@@ -74,12 +74,12 @@ pub fn applied(before: Formula, change: Change) -> Formula {
     quoted_text(result.cells) == quoted_text(before.cells)
   }
 
-  claim reads_the_same(result.cells, change.made_until(before.cells, before.cells.size))
+  claim reads_the_same(result.cells, change.made_after(before.cells, before.cells.size))
   claim quoting_at_end(result.cells) is :outside and result.remembers_as(before)
   claim values(result.cells) == change.values_left(before.cells, before.cells.size)
   claim if change.keeps_values(before.cells) { values(result.cells) == values(before.cells) }
   claim nesting(result.cells) == change.nesting_after(before.cells, before.cells.size)
-  claim if change.keeps_brackets(before.cells) {
+  claim if change.touches_no_bracket(before.cells) {
     bracket_count(result.cells) == bracket_count(before.cells)
   }
 
@@ -96,7 +96,10 @@ pub fn applied(before: Formula, change: Change) -> Formula {
     invariant out == change.made_before(cells, at)
     invariant values(out) == change.values_left(cells, at)
     invariant nesting(out) == change.nesting_before(cells, at)
-    invariant if change.keeps_brackets(cells) { bracket_count(out) == bracket_count(cells[..at]) }
+    invariant if change.touches_no_bracket(cells) {
+      bracket_count(out) == bracket_count(cells[..at])
+    }
+
     invariant cursor <= out.size
     invariant if change.cursor < at and change.adds_bracket_first(change.cursor) {
       out.get(cursor) is some(added) and is_bracket(added)

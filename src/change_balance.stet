@@ -24,6 +24,7 @@ pub spec fn Change.nesting_before(self, cells: [Cell], position: Int) -> Nesting
   if is_bracket_at(cells, at) and not @removed.has(at) { so_far.after(cells[at]) } else { so_far }
 }
 
+// The same, with anything that's added there.
 pub spec fn Change.nesting_after(self, cells: [Cell], position: Int) -> Nesting {
   @nesting_before(cells, position).after_all(@brackets_added_at(position))
 }
@@ -47,12 +48,14 @@ pub spec fn Change.removes_pair(self, cells: [Cell], opener: Int, closer: Int) -
   }
 }
 
-pub spec fn Change.keeps_brackets(self, cells: [Cell]) -> Bool {
+// It adds and removes no bracket anywhere, not even a quoted one.
+pub spec fn Change.touches_no_bracket(self, cells: [Cell]) -> Bool {
   (every at in 0..cells.size { not (@removed.has(at) and is_bracket(cells[at])) })
     and every at in 0..=cells.size { @brackets_added_at(at).is_empty() }
 }
 
-spec fn Change.leaves_brackets(self, cells: [Cell], start: Int, end: Int) -> Bool {
+// In this stretch it removes no bracket that counts, and adds none except at the start.
+spec fn Change.spares_brackets_between(self, cells: [Cell], start: Int, end: Int) -> Bool {
   every at in start..end {
     not @removes_bracket(cells, at) and (at == start or @brackets_added_at(at).is_empty())
   }
@@ -64,7 +67,7 @@ proof fn replays(change: Change, cells: [Cell], kinds: [Kind], start: Int, end: 
     is_balanced(cells),
     stays_inside(kinds, start, end),
     start < end
-  require change.leaves_brackets(cells, start, end)
+  require change.spares_brackets_between(cells, start, end)
   decreases end
 
   spec beneath = change.nesting_after(cells, start)
@@ -79,7 +82,7 @@ proof fn replays(change: Change, cells: [Cell], kinds: [Kind], start: Int, end: 
 
 // A stretch whose brackets are left alone ends as it did, if it begins as it did.
 proof fn stays_in_step(change: Change, cells: [Cell], start: Int, end: Int) {
-  require 0 <= start < end <= cells.size, change.leaves_brackets(cells, start, end)
+  require 0 <= start < end <= cells.size, change.spares_brackets_between(cells, start, end)
   require change.nesting_after(cells, start) == nesting(cells[..start])
   decreases end
   claim change.nesting_before(cells, end) == nesting(cells[..end])
@@ -87,8 +90,8 @@ proof fn stays_in_step(change: Change, cells: [Cell], start: Int, end: Int) {
   if end > start + 1 { stays_in_step(change, cells, start, end - 1) }
 }
 
-pub proof fn keeping_balances(change: Change, cells: [Cell]) {
-  require change.keeps_brackets(cells)
+pub proof fn touching_no_bracket_balances(change: Change, cells: [Cell]) {
+  require change.touches_no_bracket(cells)
   claim change.keeps_balance(cells)
 
   if cells.size > 0 { stays_in_step(change, cells, 0, cells.size) }

@@ -82,11 +82,7 @@ pub proof fn all_but_dropped_are_left(
   }
 }
 
-// The changed formula as far as `position`, with anything that's added there.
-pub spec fn Change.made_until(self, cells: [Cell], position: Int) -> List<Cell> {
-  @made_before(cells, position) + @added_at(position)
-}
-
+// The changed formula as far as `position`, in front of anything that's added there.
 pub spec fn Change.made_before(self, cells: [Cell], position: Int) -> List<Cell> {
   decreases position
 
@@ -94,6 +90,11 @@ pub spec fn Change.made_before(self, cells: [Cell], position: Int) -> List<Cell>
   at = position - 1
   so_far = @made_before(cells, at) + @added_at(at)
   if @removed.has(at) { so_far } else { so_far + [cells[at]] }
+}
+
+// The same, with anything that's added there.
+pub spec fn Change.made_after(self, cells: [Cell], position: Int) -> List<Cell> {
+  @made_before(cells, position) + @added_at(position)
 }
 
 // A stretch that it leaves alone is copied.
@@ -104,7 +105,7 @@ pub proof fn copies(change: Change, cells: [Cell], start: Int, end: Int) {
   }
 
   decreases end
-  claim change.made_before(cells, end) == change.made_until(cells, start) + cells[start..end]
+  claim change.made_before(cells, end) == change.made_after(cells, start) + cells[start..end]
 
   if end > start + 1 { copies(change, cells, start, end - 1) }
 }
@@ -117,7 +118,7 @@ pub proof fn omits(change: Change, cells: [Cell], start: Int, end: Int) {
   }
 
   decreases end
-  claim change.made_before(cells, end) == change.made_until(cells, start)
+  claim change.made_before(cells, end) == change.made_after(cells, start)
 
   if end > start + 1 { omits(change, cells, start, end - 1) }
 }

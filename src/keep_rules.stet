@@ -62,16 +62,16 @@ proof fn leaves_kept_part(
   }
 
   spec kept = kept_part(cells, call, start, end, has_brackets)
-  claim has_call_replaced(change.made_until(cells, cells.size), cells, call, kept)
+  claim has_call_replaced(change.made_after(cells, cells.size), cells, call, kept)
 
   if call.start > 0 { copies(change, cells, 0, call.start) }
   spec head = cells[..call.start] + space_if(in_front)
-  prove change.made_until(cells, call.start) == head
+  prove change.made_after(cells, call.start) == head
   copies(change, cells, start, end)
   if has_brackets {
     if call.start < call.opener { omits(change, cells, call.start, call.opener) }
     if call.opener + 1 < start { omits(change, cells, call.opener + 1, start) }
-    prove change.made_until(cells, start) == head + [cells[call.opener]]
+    prove change.made_after(cells, start) == head + [cells[call.opener]]
     if end < call.end { omits(change, cells, end, call.end) }
   } else {
     omits(change, cells, call.start, start)
@@ -80,6 +80,6 @@ proof fn leaves_kept_part(
 
   prove change.made_before(cells, call.end + 1) == head + kept
   if call.end + 1 < cells.size { copies(change, cells, call.end + 1, cells.size) }
-  prove change.made_until(cells, cells.size)
+  prove change.made_after(cells, cells.size)
     == head + kept + space_if(behind) + cells[call.end + 1..]
 }

@@ -3,8 +3,8 @@ part keep_rules
 
 import ./balance { is_balanced }
 import ./change {
-  Change, all_but_dropped_are_left, copies, is_ready, keeping_balances, omits, remove_keeping_apart,
-  removing_balances, trimming_balances, would_run_together,
+  Change, all_but_dropped_are_left, copies, is_ready, touching_no_bracket_balances, omits,
+  remove_keeping_apart, removing_balances, trimming_balances, would_run_together,
 }
 import ./formula { Formula }
 import ./grouping
@@ -38,7 +38,7 @@ pub fn unwrap(formula: Formula, shape: Outline) -> Change {
   }
 
   claim if succeeds and result.remark is some(:brackets_kept) {
-    result.keeps_brackets(formula.cells)
+    result.touches_no_bracket(formula.cells)
   }
 
   group = group_to_unwrap(formula, shape)
@@ -61,7 +61,7 @@ pub fn unwrap(formula: Formula, shape: Outline) -> Change {
   }
 
   proof if remark is some(:brackets_kept) {
-    keeping_balances(change, formula.cells)
+    touching_no_bracket_balances(change, formula.cells)
   } else if is_balanced(formula.cells) {
     removing_balances(change, formula.cells, shape.kinds, group.opener, group.end)
   }
@@ -87,7 +87,7 @@ pub fn keep(formula: Formula, shape: Outline) -> Change {
       and argument_at(shape, call, formula.cursor) is (from, to)
       and call.opener < from < to <= call.end
       and has_call_replaced(
-        result.made_until(formula.cells, formula.cells.size),
+        result.made_after(formula.cells, formula.cells.size),
         formula.cells,
         call,
         kept_part(formula.cells, call, from, to, result.remark is some(:brackets_kept)),
