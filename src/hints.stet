@@ -5,7 +5,8 @@ import ./functions { Functions }
 import ./misfits { Misfit }
 import ./outline { Outline }
 import ./spacing
-import ./suspects { Holder, Miscount }
+import ./survey { Holder, Survey }
+import ./suspects { Miscount }
 import ./syntax { Cell, Kind }
 
 // `at` is the cell to point to.
@@ -20,10 +21,11 @@ pub fn hints_for(formula: Formula, shape: Outline, known: Functions) -> List<Hin
     ]
   }
 
-  odd = misfits.misfits(cells, shape, known).map(found => about_misfit(cells, found))
+  survey = Survey(cells, shape, known)
+  odd = misfits.misfits(survey).map(found => about_misfit(cells, found))
   fixable = odd.filter(hint => hint.fix is not none)
   blamed = Set.of(fixable.map(hint => hint.at))
-  miscounts = suspects.miscounts(cells, shape, known)
+  miscounts = suspects.miscounts(survey)
     .filter(found => not (found.suspect is some(suspect) and blamed.has(suspect.group.end)))
     .sorted_by(found => found.suspect is none)
   fixable
@@ -74,7 +76,7 @@ fn about_misfit(cells: [Cell], found: Misfit) -> Hint {
 
 fn about_miscount(cells: [Cell], shape: Outline, found: Miscount) -> Hint {
   // Nested calls often have the same name, so the message has to say which one is meant.
-  is_outer = found.suspect is some(blamed) and found.holder.group?.opener != blamed.group.opener
+  is_outer = found.suspect is some(blamed) and found.holder.opener() != blamed.group.opener
   problem = describe(cells, found.holder, is_outer)
   if found.suspect is some(suspect) {
     advice = advice_for(is_late: suspect.shift < 0, has_fix: suspect.fix is not none)

@@ -1,10 +1,9 @@
 // Finds arguments that don't fit their places. They can show that a call closes too late even when
 // every count is right.
 import ./fixes { Fix }
-import ./functions { Functions }
-import ./outline { Group, Outline }
-import ./suspects
-import ./syntax { Cell }
+import ./outline { Group }
+import ./survey { Survey }
+import ./syntax
 
 pub type Oddity = text | number | comparison(at: Size)
 
@@ -12,36 +11,38 @@ pub type Oddity = text | number | comparison(at: Size)
 pub data Misfit { call: Group, argument: Size, start: Size, name: Text, oddity: Oddity, fix: Fix? }
 
 // Returns each call's first misfit, in reading order.
-pub fn misfits(cells: [Cell], shape: Outline, known: Functions) -> List<Misfit> {
-  shape.groups
-    .filter_map(call => first_misfit(cells, shape, known, call))
+pub fn misfits(survey: Survey) -> List<Misfit> {
+  survey.shape.groups
+    .filter_map(call => first_misfit(survey, call))
     .sorted_by(misfit => misfit.start)
 }
 
-fn first_misfit(cells: [Cell], shape: Outline, known: Functions, call: Group) -> Misfit? {
-  named = try known.parameters_of(call.name(cells))
+fn first_misfit(survey: Survey, call: Group) -> Misfit? {
+  named = try survey.known.parameters_of(call.name(survey.cells))
   for argument in 0..call.argument_count() {
     parameter = try named.at(argument, call.argument_count())
     mark = parameter.mark else continue
-    (start, end) = shape.trimmed_argument(call, argument)
+    (start, end) = survey.shape.trimmed_argument(call, argument)
     if start >= end { continue }
 
     found = match mark {
-      :no_literal => lone_literal(cells, shape, start, end)
-      :no_comparison => first_comparison(cells, shape, start, end)
+      :no_literal => lone_literal(survey, start, end)
+      :no_comparison => first_comparison(survey, start, end)
     }
 
     oddity = found else continue
-    fix = fix_for(cells, shape, known, call, argument, oddity)
+    fix = fix_for(survey, call, argument, oddity)
     return Misfit { call, argument, start, name: parameter.name, oddity, fix }
   }
 
   none
 }
 
-fn lone_literal(cells: [Cell], shape: Outline, start: Size, end: Size) -> Oddity? {
-  if shape.kinds[start..end].has(:opener) { return none }
-  text = syntax.text_of(syntax.with_plain_spaces(cells[start..end]))
+fn lone_literal(survey: Survey, start: Size, end: Size) -> Oddity? {
+  // No literal has a bracket outside quotes. Leaving at the first one saves writing out a deep
+  // formula's text again at every level.
+  if survey.shape.kinds[start..end].has(:opener) { return none }
+  text = syntax.text_of(syntax.with_plain_spaces(survey.cells[start..end]))
   if is_text(text) { :text } else if is_number(text) { :number } else { none }
 }
 
@@ -60,12 +61,13 @@ fn is_number(text: Str) -> Bool {
 }
 
 // This jumps over inner brackets, so that a deep formula's cells are each read only once.
-fn first_comparison(cells: [Cell], shape: Outline, start: Size, end: Size) -> Oddity? {
+fn first_comparison(survey: Survey, start: Size, end: Size) -> Oddity? {
+  groups = survey.shape.groups
   var at = start
   while at < end {
-    match shape.kinds[at] {
-      :operator if cells[at] is :char('=' | '<' | '>') => return :comparison(at)
-      :opener => at = shape.groups[shape.groups.partition_point(group => group.opener < at)].end
+    match survey.shape.kinds[at] {
+      :operator if survey.cells[at] is :char('=' | '<' | '>') => return :comparison(at)
+      :opener => at = groups[groups.partition_point(group => group.opener < at)].end
       else => at += 1
     }
   }
@@ -73,24 +75,18 @@ fn first_comparison(cells: [Cell], shape: Outline, start: Size, end: Size) -> Od
   none
 }
 
-fn fix_for(
-  cells: [Cell],
-  shape: Outline,
-  known: Functions,
-  call: Group,
-  argument: Size,
-  oddity: Oddity,
-) -> Fix? {
+fn fix_for(survey: Survey, call: Group, argument: Size, oddity: Oddity) -> Fix? {
   (boundary, kept) = match oddity {
     :text | :number => (try call.separators.get(argument - 1), Int(argument))
     :comparison(at) => (at, argument + 1)
   }
 
-  arity = known.arity_of(call.name(cells)) else panic("only a known function has marks")
-  keeps_first = shape.before_spaces(boundary) > call.opener + 1
-  is_possible = call.is_round_pair(cells)
+  arity =
+    survey.known.arity_of(call.name(survey.cells)) else panic("only a known function has marks")
+  keeps_first = survey.shape.before_spaces(boundary) > call.opener + 1
+  is_possible = call.is_round_pair(survey.cells)
     and arity.accepts(kept)
     and keeps_first
-    and suspects.has_room_around(cells, shape, known, call, call.argument_count() - kept)
+    and survey.holder_around(call).has_room_for(call.argument_count() - kept)
   if is_possible { :close_before(boundary) } else { none }
 }

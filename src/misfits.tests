@@ -3,7 +3,7 @@ import ./formula { Formula }
 import ./helpers { built_in, drawn, outline_of, picture_of }
 
 fn misfits_in(formula: Formula) -> List<Misfit> {
-  misfits(formula.cells, outline_of(formula), built_in)
+  misfits(Survey(formula.cells, outline_of(formula), built_in))
 }
 
 fn oddity_in(text: Str) -> Oddity? { misfits_in(drawn(text)).first()?.oddity }

@@ -3,12 +3,10 @@
 // Moving one closer hands arguments between a call and the call around it. So a closer is a suspect
 // if some such move leaves both of them with a number that they accept.
 import ./fixes { Fix }
-import ./functions { Arity, Functions }
+import ./functions
 import ./outline { Group, Outline }
-import ./syntax { Cell, Kind }
-
-// A call, a pair of plain brackets or the whole formula. `arity` is none if it isn't known.
-pub data Holder { group: Group?, count: Int, arity: Arity? }
+import ./survey { Holder, Survey }
+import ./syntax { Kind }
 
 // `shift` is how many more arguments the group should have, or fewer if it's negative.
 pub data Suspect { group: Group, shift: Int, fix: Fix? }
@@ -27,38 +25,38 @@ Doubt is Ordered
 
 data Candidate { child: Size, parent: Size, shift: Int, doubt: Doubt }
 
-const one_value = Arity { fewest: 1, most: 1 }
+fn separators_after(shape: Outline, holder: Holder, position: Size) -> [Size] {
+  separators = if holder.group is some(group) {
+    group.separators[..]
+  } else {
+    shape.loose_separators[..]
+  }
 
-fn Holder.accepts(self, count: Int) -> Bool { @arity?.accepts(count) else true }
-
-fn Holder.is_miscounted(self) -> Bool { not @accepts(@count) }
-
-fn Holder.separators_after(self, shape: Outline, position: Size) -> [Size] {
-  separators = if @group is some(group) { group.separators[..] } else { shape.loose_separators[..] }
   separators[separators.partition_point(at => at < position)..]
 }
 
 // Where one closer explains two miscounts, only the outer one is returned.
-pub fn miscounts(cells: [Cell], shape: Outline, known: Functions) -> List<Miscount> {
+pub fn miscounts(survey: Survey) -> List<Miscount> {
   // The whole formula comes first, so each group is one place later here than in the outline.
-  whole = Holder { group: none, count: shape.loose_separators.size + 1, arity: one_value }
-  holders = [whole] + shape.groups.map(group => holder_for(cells, shape, known, group))
+  holders = [survey.whole] + survey.holders
+  shape = survey.shape
 
   var best = Map<Size, Candidate>()
   for child, group in shape.groups {
     parent = if group.parent is some(index) { index + 1 } else { 0 }
     (inner, outer) = (holders[child + 1], holders[parent])
-    if not group.is_round_pair(cells) or not (inner.is_miscounted() or outer.is_miscounted()) {
+    if not group.is_round_pair(survey.cells)
+        or not (inner.is_miscounted() or outer.is_miscounted()) {
       continue
     }
 
-    later = outer.separators_after(shape, group.end).size
+    later = separators_after(shape, outer, group.end).size
     shift = smallest_shift(inner, outer, later) else continue
     candidate = Candidate {
       child,
       parent,
       shift,
-      doubt: doubt_about(cells, shape, group, inner, outer, shift),
+      doubt: doubt_about(survey, group, inner, outer, shift),
     }
 
     for index in [child + 1, parent] {
@@ -80,7 +78,7 @@ pub fn miscounts(cells: [Cell], shape: Outline, known: Functions) -> List<Miscou
       (group, shift) = (shape.groups[chosen.child], chosen.shift)
       (inner, outer) = (holders[chosen.child + 1], holders[chosen.parent])
       fix = if shift < 0 {
-        fix_by_pushing(cells, shape, group, inner, outer, -shift)
+        fix_by_pushing(survey, group, inner, outer, -shift)
       } else {
         fix_by_pulling(shape, group, inner, outer, shift)
       }
@@ -92,36 +90,6 @@ pub fn miscounts(cells: [Cell], shape: Outline, known: Functions) -> List<Miscou
   }
 
   found
-}
-
-fn holder_for(cells: [Cell], shape: Outline, known: Functions, group: Group) -> Holder {
-  Holder { group, count: group.argument_count(), arity: arity_of(cells, shape, known, group) }
-}
-
-fn arity_of(cells: [Cell], shape: Outline, known: Functions, group: Group) -> Arity? {
-  // An array holds any number of values, and so do the second brackets of LAMBDA(…)(…).
-  is_list = cells[group.opener] is :char('{') or shape.kinds.get(group.opener - 1) is some(:closer)
-  if group.is_call() {
-    known.arity_of(group.name(cells))
-  } else if is_list {
-    none
-  } else {
-    one_value
-  }
-}
-
-// Returns whether what's around the group would be within its greatest count with these arguments.
-pub fn has_room_around(
-  cells: [Cell],
-  shape: Outline,
-  known: Functions,
-  group: Group,
-  added: Int,
-) -> Bool {
-  parent = group.parent else return one_value.accepts(shape.loose_separators.size + 1 + added)
-  around = shape.groups[parent]
-  most = arity_of(cells, shape, known, around)?.most else return true
-  around.argument_count() + added <= most
 }
 
 // Returns the fewest arguments to move into `inner`, or out of it, that would suit both. `later` is
@@ -147,19 +115,12 @@ fn smallest_shift(inner: Holder, outer: Holder, later: Int) -> Int? {
   })
 }
 
-fn doubt_about(
-  cells: [Cell],
-  shape: Outline,
-  group: Group,
-  inner: Holder,
-  outer: Holder,
-  shift: Int,
-) -> Doubt {
-  is_lone_condition = inner.count == 1 and group.name(cells).upper_ascii() is "AND" | "OR"
+fn doubt_about(survey: Survey, group: Group, inner: Holder, outer: Holder, shift: Int) -> Doubt {
+  is_lone_condition = inner.count == 1 and group.name(survey.cells).upper_ascii() is "AND" | "OR"
   Doubt {
     explains_one_fault: not (outer.is_miscounted()
       and (inner.is_miscounted() or is_lone_condition)),
-    splits_a_value: shift > 0 and kind_after(shape, group.end) is not some(:separator),
+    splits_a_value: shift > 0 and kind_after(survey.shape, group.end) is not some(:separator),
     looseness: match inner.arity {
       some(arity) => if arity.most is none { 1 } else { 0 }
       none => 2
@@ -171,34 +132,27 @@ fn doubt_about(
 // Returns what follows this cell, spaces aside.
 fn kind_after(shape: Outline, at: Size) -> Kind? { shape.kinds.get(shape.after_spaces(at + 1)) }
 
-fn fix_by_pushing(
-  cells: [Cell],
-  shape: Outline,
-  group: Group,
-  inner: Holder,
-  outer: Holder,
-  fewest: Int,
-) -> Fix? {
-  pushes = if has_swallowed_branches(cells, shape, group, outer) { 2 } else { fewest }
+fn fix_by_pushing(survey: Survey, group: Group, inner: Holder, outer: Holder, fewest: Int) -> Fix? {
+  pushes = if has_swallowed_branches(survey, group, outer) { 2 } else { fewest }
   separator = group.separators[group.separators.size - pushes]
 
   // An empty argument that's left by itself counts as none.
-  becomes_empty = shape.before_spaces(separator) == group.opener + 1
+  becomes_empty = survey.shape.before_spaces(separator) == group.opener + 1
   if becomes_empty and not inner.accepts(0) { none } else { :close_before(separator) }
 }
 
 // In IF(AND(a,b,c,d)), the last two are more likely the IF's then and else.
-fn has_swallowed_branches(cells: [Cell], shape: Outline, group: Group, outer: Holder) -> Bool {
+fn has_swallowed_branches(survey: Survey, group: Group, outer: Holder) -> Bool {
   around = outer.group else return false
-  functions.key_for(group.name(cells)) is "AND" | "OR"
+  functions.key_for(group.name(survey.cells)) is "AND" | "OR"
     and group.argument_count() >= 4
-    and functions.key_for(around.name(cells)) == "IF"
-    and shape.after_spaces(around.opener + 1) == group.start
-    and shape.after_spaces(group.end + 1) == around.end
+    and functions.key_for(around.name(survey.cells)) == "IF"
+    and survey.shape.after_spaces(around.opener + 1) == group.start
+    and survey.shape.after_spaces(group.end + 1) == around.end
 }
 
 fn fix_by_pulling(shape: Outline, group: Group, inner: Holder, outer: Holder, shift: Int) -> Fix? {
-  later = outer.separators_after(shape, group.end)
+  later = separators_after(shape, outer, group.end)
 
   // The first pull takes any rest of the current argument, which gives an empty call its first.
   has_rest = kind_after(shape, group.end) is not some(:separator)

@@ -3,7 +3,7 @@ import ./formula { Formula }
 import ./helpers { built_in, drawn, outline_of }
 
 fn miscounts_in(formula: Formula) -> List<Miscount> {
-  miscounts(formula.cells, outline_of(formula), built_in)
+  miscounts(Survey(formula.cells, outline_of(formula), built_in))
 }
 
 // Returns the name and the shift of each miscount's suspect.
@@ -52,10 +52,10 @@ test "if no one closer would mend it, none is blamed" {
 }
 
 test "a huge count in a user's list is handled" {
-  var known = Functions.built_in()
+  var known = functions.Functions.built_in()
   known.add_list("F {Int.max_value()}+\nG 0-{Int.max_value()}")
   formula = drawn("F(G(),F(),G(F(a),b),c)")
-  expect miscounts(formula.cells, outline_of(formula), known).size == 3
+  expect miscounts(Survey(formula.cells, outline_of(formula), known)).size == 3
 }
 
 const markdown_rule = `=IF(AND(B2>100,OR(C2="A",C2="B"),LEN(TRIM(D2))>0),ROUND(E2*0.8,2),`
