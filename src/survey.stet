@@ -55,3 +55,9 @@ pub fn Survey.holder_around(self, group: Group) -> read Holder {
 
   if group.parent is some(parent) { @holders[parent] } else { @whole }
 }
+
+// Returns those whose counts are wrong, each in front of those that it holds.
+pub fn Survey.miscounted(self) -> List<Holder> {
+  inside = @holders.filter(holder => holder.is_miscounted())
+  if @whole.is_miscounted() { [@whole] + inside } else { inside }
+}

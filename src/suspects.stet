@@ -23,73 +23,52 @@ data Doubt {
 
 Doubt is Ordered
 
-data Candidate { child: Size, parent: Size, shift: Int, doubt: Doubt }
+// A move of one closer that would suit both its own call, `inner`, and what's around that.
+data Candidate { group: read Group, inner: read Holder, outer: read Holder, shift: Int }
 
-fn separators_after(shape: Outline, holder: Holder, position: Size) -> [Size] {
-  separators = if holder.group is some(group) {
-    group.separators[..]
-  } else {
-    shape.loose_separators[..]
-  }
-
-  separators[separators.partition_point(at => at < position)..]
-}
+data Ranked { candidate: Candidate, doubt: Doubt }
 
 // Where one closer explains two miscounts, only the outer one is returned.
 pub fn miscounts(survey: Survey) -> List<Miscount> {
-  // The whole formula comes first, so each group is one place later here than in the outline.
-  holders = [survey.whole] + survey.holders
-  shape = survey.shape
-
-  var best = Map<Size, Candidate>()
-  for child, group in shape.groups {
-    parent = if group.parent is some(index) { index + 1 } else { 0 }
-    (inner, outer) = (holders[child + 1], holders[parent])
-    if not group.is_round_pair(survey.cells)
-        or not (inner.is_miscounted() or outer.is_miscounted()) {
-      continue
-    }
-
-    later = separators_after(shape, outer, group.end).size
-    shift = smallest_shift(inner, outer, later) else continue
-    candidate = Candidate {
-      child,
-      parent,
-      shift,
-      doubt: doubt_about(survey, group, inner, outer, shift),
-    }
-
-    for index in [child + 1, parent] {
-      if best.get(index) is not some(rival) or candidate.doubt < rival.doubt {
-        best[index] = candidate
-      }
-    }
-  }
-
+  likeliest = likeliest_by_holder(survey)
   var found = List<Miscount>(), blamed = Set<Size>()
-  for index, holder in holders {
-    if not holder.is_miscounted() { continue }
-    if best.get(index) is some(candidate) {
-      if blamed.has(candidate.child) { continue }
-      blamed.add(candidate.child)
-    }
+  for holder in take survey.miscounted() {
+    candidate = likeliest.get(holder.opener())?.candidate
+    is_repeat = candidate is some(chosen) and not blamed.add(chosen.group.end)
+    if is_repeat { continue }
 
-    suspect = best.get(index).map(chosen => {
-      (group, shift) = (shape.groups[chosen.child], chosen.shift)
-      (inner, outer) = (holders[chosen.child + 1], holders[chosen.parent])
-      fix = if shift < 0 {
-        fix_by_pushing(survey, group, inner, outer, -shift)
-      } else {
-        fix_by_pulling(shape, group, inner, outer, shift)
-      }
-
-      Suspect { group, shift, fix }
-    })
-
+    suspect = candidate.map(chosen => suspect_for(survey, chosen))
     found.push(Miscount { holder, suspect })
   }
 
   found
+}
+
+// Returns the likeliest move that would change each holder's count, by that holder's opener. Of two
+// that are as likely, the earlier call's wins.
+fn likeliest_by_holder(survey: Survey) -> Map<Size?, Ranked> {
+  var likeliest = Map<Size?, Ranked>()
+  for inner in survey.holders {
+    candidate = candidate_for(survey, inner) else continue
+    doubt = doubt_about(survey, candidate)
+    for opener in [inner.opener(), candidate.outer.opener()] {
+      if likeliest.get(opener) is not some(rival) or doubt < rival.doubt {
+        likeliest[opener] = Ranked { candidate, doubt }
+      }
+    }
+  }
+
+  likeliest
+}
+
+fn candidate_for(survey: Survey, inner: Holder) -> Candidate? {
+  group = try inner.group
+  outer = survey.holder_around(group)
+  has_fault = inner.is_miscounted() or outer.is_miscounted()
+  if not (has_fault and group.is_round_pair(survey.cells)) { return none }
+
+  later = separators_after(survey.shape, outer, group.end).size
+  Candidate { group, inner, outer, shift: try smallest_shift(inner, outer, later) }
 }
 
 // Returns the fewest arguments to move into `inner`, or out of it, that would suit both. `later` is
@@ -115,8 +94,9 @@ fn smallest_shift(inner: Holder, outer: Holder, later: Int) -> Int? {
   })
 }
 
-fn doubt_about(survey: Survey, group: Group, inner: Holder, outer: Holder, shift: Int) -> Doubt {
-  is_lone_condition = inner.count == 1 and group.name(survey.cells).upper_ascii() is "AND" | "OR"
+fn doubt_about(survey: Survey, candidate: Candidate) -> Doubt {
+  Candidate { group, inner, outer, shift } = candidate
+  is_lone_condition = inner.count == 1 and is_bare_and_or(group.name(survey.cells))
   Doubt {
     explains_one_fault: not (outer.is_miscounted()
       and (inner.is_miscounted() or is_lone_condition)),
@@ -129,11 +109,25 @@ fn doubt_about(survey: Survey, group: Group, inner: Holder, outer: Holder, shift
   }
 }
 
-// Returns what follows this cell, spaces aside.
-fn kind_after(shape: Outline, at: Size) -> Kind? { shape.kinds.get(shape.after_spaces(at + 1)) }
+// These two differ on a name with a prefix, such as @OR. It can give an IF its two branches back,
+// but having one argument doesn't make it likelier to be blamed. Merging them would change fixes.
+fn is_bare_and_or(name: Str) -> Bool { name.upper_ascii() is "AND" | "OR" }
 
-fn fix_by_pushing(survey: Survey, group: Group, inner: Holder, outer: Holder, fewest: Int) -> Fix? {
-  pushes = if has_swallowed_branches(survey, group, outer) { 2 } else { fewest }
+fn is_and_or_with_any_prefix(name: Str) -> Bool { functions.key_for(name) is "AND" | "OR" }
+
+fn suspect_for(survey: Survey, candidate: Candidate) -> Suspect {
+  fix = if candidate.shift < 0 {
+    fix_by_pushing(survey, candidate)
+  } else {
+    fix_by_pulling(survey.shape, candidate)
+  }
+
+  Suspect { group: candidate.group, shift: candidate.shift, fix }
+}
+
+fn fix_by_pushing(survey: Survey, candidate: Candidate) -> Fix? {
+  Candidate { group, inner, outer, shift } = candidate
+  pushes = if has_swallowed_branches(survey, group, outer) { 2 } else { -shift }
   separator = group.separators[group.separators.size - pushes]
 
   // An empty argument that's left by itself counts as none.
@@ -144,14 +138,15 @@ fn fix_by_pushing(survey: Survey, group: Group, inner: Holder, outer: Holder, fe
 // In IF(AND(a,b,c,d)), the last two are more likely the IF's then and else.
 fn has_swallowed_branches(survey: Survey, group: Group, outer: Holder) -> Bool {
   around = outer.group else return false
-  functions.key_for(group.name(survey.cells)) is "AND" | "OR"
+  is_and_or_with_any_prefix(group.name(survey.cells))
     and group.argument_count() >= 4
     and functions.key_for(around.name(survey.cells)) == "IF"
     and survey.shape.after_spaces(around.opener + 1) == group.start
     and survey.shape.after_spaces(group.end + 1) == around.end
 }
 
-fn fix_by_pulling(shape: Outline, group: Group, inner: Holder, outer: Holder, shift: Int) -> Fix? {
+fn fix_by_pulling(shape: Outline, candidate: Candidate) -> Fix? {
+  Candidate { group, inner, outer, shift } = candidate
   later = separators_after(shape, outer, group.end)
 
   // The first pull takes any rest of the current argument, which gives an empty call its first.
@@ -174,3 +169,16 @@ fn fix_by_pulling(shape: Outline, group: Group, inner: Holder, outer: Holder, sh
 
   :pull(group.end, if has_rest { arguments + 1 } else { arguments })
 }
+
+fn separators_after(shape: Outline, holder: Holder, position: Size) -> [Size] {
+  separators = if holder.group is some(group) {
+    group.separators[..]
+  } else {
+    shape.loose_separators[..]
+  }
+
+  separators[separators.partition_point(at => at < position)..]
+}
+
+// Returns what follows this cell, spaces aside.
+fn kind_after(shape: Outline, at: Size) -> Kind? { shape.kinds.get(shape.after_spaces(at + 1)) }

@@ -1,5 +1,6 @@
 import ./edits
 import ./formula { Formula }
+import ./functions { Functions }
 import ./helpers { built_in, drawn, outline_of }
 
 fn miscounts_in(formula: Formula) -> List<Miscount> {
@@ -52,7 +53,7 @@ test "if no one closer would mend it, none is blamed" {
 }
 
 test "a huge count in a user's list is handled" {
-  var known = functions.Functions.built_in()
+  var known = Functions.built_in()
   known.add_list("F {Int.max_value()}+\nG 0-{Int.max_value()}")
   formula = drawn("F(G(),F(),G(F(a),b),c)")
   expect miscounts(Survey(formula.cells, outline_of(formula), known)).size == 3
