@@ -4,10 +4,9 @@ import ./edits { Command }
 import ./formula { Formula }
 import ./functions { Functions }
 import ./grouping { Remark }
-import ./hints
+import ./hints { Findings }
 import ./layout
 import ./motion { Motion }
-import ./outline { Outline }
 import ./refusal { Refusal }
 import ./spacing { reads_the_same }
 import ./syntax { Cell, characters, quoted_text, quoting_at_end }
@@ -115,8 +114,10 @@ pub fn Editor.move(edit self, step: Motion) {
   @is_typing_word = false
 }
 
+pub fn Editor.findings(self) -> Findings { Findings(@formula, @known.value) }
+
 pub fn Editor.go_to_next_hint(edit self) {
-  found = hints.hints_for(@formula, Outline(@formula, @known.value), @known.value)
+  found = @findings().hints
   index = hints.next_index(found, @formula, @visited_hint) else {
     @notice = "Nothing looks misplaced."
     return
@@ -132,7 +133,7 @@ pub fn Editor.fix(edit self) {
   claim quoted_text(@formula.cells) == quoted_text(before)
   claim if is_balanced(before) { is_balanced(@formula.cells) }
 
-  found = hints.hints_for(@formula, Outline(@formula, @known.value), @known.value)
+  found = @findings().hints
   fix = found.get(hints.shown_index(found, @formula, @visited_hint))?.fix else {
     @notice = Refusal.nothing_to_fix.message
     return

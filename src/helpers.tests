@@ -37,9 +37,7 @@ pub fn spread_out(text: Str, cursor: Size = 0) -> Formula {
 
 pub fn outline_of(shown: Formula) -> Outline { Outline(shown, built_in) }
 
-pub fn hints_in(formula: Formula) -> List<Hint> {
-  hints.hints_for(formula, outline_of(formula), built_in)
-}
+pub fn hints_in(formula: Formula) -> List<Hint> { hints.Findings(formula, built_in).hints }
 
 pub fn one_line(cells: [Cell]) -> Text { syntax.text_of(spacing.collapsed(cells)) }
 

@@ -12,8 +12,16 @@ import ./syntax { Cell, Kind }
 // `at` is the cell to point to.
 pub data Hint { at: Size, message: Text, fix: Fix? = none }
 
+// A formula's outline, which the screen needs too, and its hints.
+pub data Findings { shape: Outline, hints: List<Hint> }
+
+pub fn Findings.new(formula: Formula, known: Functions) -> Findings {
+  shape = Outline(formula, known)
+  Findings { hints: hints_for(formula, shape, known), shape }
+}
+
 // The most useful come first.
-pub fn hints_for(formula: Formula, shape: Outline, known: Functions) -> List<Hint> {
+fn hints_for(formula: Formula, shape: Outline, known: Functions) -> List<Hint> {
   cells = formula.cells
   if syntax.unfinished_quote(cells) is some(at) {
     return [

@@ -3,7 +3,7 @@ import extra/tui { Color, Frame, Style }
 import ./editor { Editor }
 import ./formula { Formula }
 import ./highlight { current_group }
-import ./hints { Hint }
+import ./hints { Findings }
 import ./labels
 import ./motion { columns_per_level }
 import ./outline { Outline }
@@ -38,8 +38,8 @@ fn scrolled(first: Int, size: Int, target: Int) -> Int {
   max(min(max(first, target + margin - size + 1), target - margin), 0)
 }
 
-pub fn draw(edit frame: Frame, state: Editor, shape: Outline, hints: [Hint]) {
-  formula = state.formula
+pub fn draw(edit frame: Frame, state: Editor, found: Findings) {
+  (formula, shape, hints) = (state.formula, found.shape, found.hints)
   var styles = styles_of(formula, shape)
   for hint in hints { styles[hint.at] = hint_style }
   gutter = gutter_width(formula)

@@ -80,16 +80,15 @@ fn help_runs(entry: (Str, Str)) -> List<tui.Run> {
 pub fn show(edit state: Editor) {
   ui.intercept_keys(event => handle(edit state, event))
 
-  shape = Outline(state.formula, state.known.value)
-  found = hints.hints_for(state.formula, shape, state.known.value)
+  found = state.findings()
   ui.with_size((columns, rows) => {
     state.page_rows = rows
     paint.scroll_to_cursor(edit state, columns, rows)
-    ui.canvas((edit frame) => paint.draw(edit frame, state, shape, found))
+    ui.canvas((edit frame) => paint.draw(edit frame, state, found))
   })
 
-  ui.label(status_line(state, shape), style: Style { reverse: true })
-  ui.column(height: :fixed(2), () => message(state, found))
+  ui.label(status_line(state, found.shape), style: Style { reverse: true })
+  ui.column(height: :fixed(2), () => message(state, found.hints))
   for line in key_help { ui.styled_text(line.flat_map(help_runs), wraps: false) }
 }
 
