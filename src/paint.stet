@@ -3,7 +3,7 @@ import extra/tui { Color, Frame, Style }
 import ./editor { Editor }
 import ./formula { Formula }
 import ./highlight { current_group }
-import ./hints { Findings }
+import ./hints { Findings, Hint }
 import ./labels
 import ./motion { columns_per_level }
 import ./outline { Outline }
@@ -38,48 +38,73 @@ fn scrolled(first: Int, size: Int, target: Int) -> Int {
   max(min(max(first, target + margin - size + 1), target - margin), 0)
 }
 
+// A line that's in view. `row` counts from the top of the frame, and `number` is as it's shown.
+data Line { row: Int, number: Int, start: Size, end: Size, indent: Size }
+
+// `origin` is the column where a line begins. Scrolling sideways takes it under the gutter, and
+// then off the screen.
+data Margins { gutter: Int, origin: Int }
+
 pub fn draw(edit frame: Frame, state: Editor, found: Findings) {
-  (formula, shape, hints) = (state.formula, found.shape, found.hints)
-  var styles = styles_of(formula, shape)
-  for hint in hints { styles[hint.at] = hint_style }
+  formula = state.formula
   gutter = gutter_width(formula)
-  origin = gutter - state.left_column
+  margins = Margins { gutter, origin: gutter - state.left_column }
+  styles = styles_of(formula, found)
   has_labels = state.shows_labels and not formula.has_unfinished_quote()
-  var start: Size = 0, indent: Size = 0
-  for row in 0..=min(last_row(formula), state.top_row + frame.rows) {
-    end = formula.line_end(start)
-    if row >= state.top_row {
-      frame.put(origin, row - state.top_row, "", Style {})
-      append_guides(edit frame, indent)
-      append_cells(edit frame, motion.line_until(formula, end), styles[start..end])
-      if has_labels
-          and labels.for_line(formula.cells, shape, state.known.value, start) is some(label) {
-        column = origin + motion.column_of(formula, end) + columns_before_label
-        fits = gutter <= column <= frame.columns - tui.display_width(label)
-        if fits {
-          frame.put(column, row - state.top_row, label, Style { dim: true })
-        }
-      }
+  for line in lines_in_view(formula, state.top_row, frame.rows) {
+    draw_text(edit frame, formula, styles, line, margins)
+    if has_labels { draw_label(edit frame, state, found.shape, line, margins) }
 
-      number = "{row + 1}".pad_start(gutter - 2)
-      frame.put(0, row - state.top_row, number, Style { dim: not start <= formula.cursor <= end })
-      has_hint = hints.any(hint => start <= hint.at < end)
-      frame.append(if has_hint { "! " } else { "  " }, Style { color: :red, bold: true })
-    }
-
-    if formula.cells.get(end) is some(:line_break(next_indent)) {
-      (start, indent) = (end + 1, next_indent)
-    }
+    // The gutter comes last, to cover whatever has scrolled under it.
+    draw_gutter(edit frame, formula, found.hints, line, margins)
   }
 
   if formula.cells.is_empty() {
-    frame.put(origin, 0, "Paste or type a formula.", Style { dim: true })
+    frame.put(margins.origin, 0, "Paste or type a formula.", Style { dim: true })
   }
 
   frame.cursor = (
-    origin + motion.column_of(formula, formula.cursor),
+    margins.origin + motion.column_of(formula, formula.cursor),
     motion.row_of(formula, formula.cursor) - state.top_row,
   )
+}
+
+fn lines_in_view(formula: Formula, top_row: Int, rows: Size) -> List<Line> {
+  var lines = List<Line>(), start: Size = 0, indent: Size = 0
+  for row in 0..top_row + rows {
+    end = formula.line_end(start)
+    if row >= top_row {
+      lines.push(Line { row: row - top_row, number: row + 1, start, end, indent })
+    }
+
+    some(:line_break(next_indent)) = formula.cells.get(end) else break
+    (start, indent) = (end + 1, next_indent)
+  }
+
+  lines
+}
+
+fn draw_text(edit frame: Frame, formula: Formula, styles: [Style], line: Line, margins: Margins) {
+  // This draws nothing. It sets where the appended text begins, as only `put` can.
+  frame.put(margins.origin, line.row, "", Style {})
+  append_guides(edit frame, line.indent)
+  append_cells(edit frame, motion.line_until(formula, line.end), styles[line.start..line.end])
+}
+
+// A label is drawn whole or not at all.
+fn draw_label(edit frame: Frame, state: Editor, shape: Outline, line: Line, margins: Margins) {
+  label = labels.for_line(state.formula.cells, shape, state.known.value, line.start) else return
+  column = margins.origin + motion.column_of(state.formula, line.end) + columns_before_label
+  fits = margins.gutter <= column <= frame.columns - tui.display_width(label)
+  if fits { frame.put(column, line.row, label, Style { dim: true }) }
+}
+
+fn draw_gutter(edit frame: Frame, formula: Formula, hints: [Hint], line: Line, margins: Margins) {
+  has_cursor = line.start <= formula.cursor <= line.end
+  number = "{line.number}".pad_start(margins.gutter - 2)
+  frame.put(0, line.row, number, Style { dim: not has_cursor })
+  has_hint = hints.any(hint => line.start <= hint.at < line.end)
+  frame.append(if has_hint { "! " } else { "  " }, Style { color: :red, bold: true })
 }
 
 fn append_guides(edit frame: Frame, indent: Size) {
@@ -98,7 +123,8 @@ fn append_cells(edit frame: Frame, cells: [syntax.Cell], styles: [Style]) {
   }
 }
 
-fn styles_of(formula: Formula, shape: Outline) -> List<Style> {
+fn styles_of(formula: Formula, found: Findings) -> List<Style> {
+  shape = found.shape
   var styles =
     shape.kinds.map(kind => Style { color: if kind is :quoted { :green } else { :usual } })
   var levels = List<Size>()
@@ -118,5 +144,6 @@ fn styles_of(formula: Formula, shape: Outline) -> List<Style> {
     if group.is_closed { styles[group.end].reverse = true }
   }
 
+  for hint in found.hints { styles[hint.at] = hint_style }
   styles
 }
