@@ -10,7 +10,7 @@
 import ./formula { Formula }
 import ./levels { kinds_agree }
 import ./refusal { Refusal }
-import ./semicolons { semicolons, stays_loose }
+import ./semicolons { semicolons }
 import ./syntax { Cell, Kind }
 
 pub spec fn has_separating_comma(cells: [Cell], kinds: [Kind]) -> Bool {
@@ -30,7 +30,6 @@ pub fn uses_semicolons(formula: Formula) -> Bool {
   for at, kind in syntax.kinds_of(cells) {
     invariant semicolons(cells[..at]).open == open and not semicolons(cells[..at]).has_loose
 
-    proof stays_loose(cells, at + 1)
     match kind {
       :opener => open.push(cells[at])
       :closer => _ = open.pop()

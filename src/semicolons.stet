@@ -22,12 +22,3 @@ pub spec fn semicolons(cells: [Cell]) -> Semicolons {
     else => before
   }
 }
-
-// Nothing that follows a loose semicolon makes it any less so.
-pub proof fn stays_loose(cells: [Cell], end: Int) {
-  require 0 <= end <= cells.size
-  decreases cells.size - end
-  claim if semicolons(cells[..end]).has_loose { semicolons(cells).has_loose }
-
-  if end < cells.size { stays_loose(cells, end + 1) }
-}
