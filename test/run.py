@@ -105,6 +105,10 @@ def check(actual, line):
 
 
 def main():
+    # This is the first example in README.md.
+    keys = paste('=IF(AND(B2>100,ISBLANK(C2),"late (web)"),0)') + DOWN * 4 + SHIFT_TAB
+    check(exported(keys), '=IF(AND(B2>100,ISBLANK(C2)),"late (web)",0)')
+
     # A misplaced bracket is mended by indentation, and then by following the hint.
     check(exported(paste('=IF(AND(a, F(b), "(y"))') + DOWN * 4 + SHIFT_TAB), '=IF(AND(a,F(b)),"(y")')
     check(exported(paste("=IF(AND(a,b,1,2))") + NEXT_HINT + PUSH * 2), "=IF(AND(a,b),1,2)")
