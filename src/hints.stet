@@ -114,9 +114,12 @@ fn describe(cells: [Cell], holder: Holder, is_outer: Bool) -> Text {
 }
 
 fn about_balance(cells: [Cell], shape: Outline) -> List<Hint> {
-  unclosed = shape.groups.filter(group => not group.is_closed).map(group => Hint {
-    at: group.opener,
-    message: "{group.display_name(cells)} is never closed. Type the missing bracket where it belongs.",
+  unclosed = shape.groups.filter(group => not group.is_closed).map(group => {
+    name = group.display_name(cells)
+    Hint {
+      at: group.opener,
+      message: "{name} is never closed. Type the missing bracket where it belongs.",
+    }
   })
 
   stray = shape.stray_closers.map(at => Hint {
